@@ -1,0 +1,31 @@
+import ./grid
+
+// Each tier, as its rows and the columns of its margin and its rivals.
+fn tiers_in(rows: [Str]) -> List<Text> {
+  sheet = grid.read_sheets(rows.join("\n"))[0]
+  find_tiers(sheet, runs.find_runs(sheet)).map(tier => {
+    "{tier.top}-{tier.bottom} {tier.margin.column()} {tier.rivals.map(run => run.column())}"
+  })
+}
+
+test "level margins share a tier" {
+  expect tiers_in(["1 a     1 c", "2 b     2 d", "", "1 e", "2 f"]) == ["0-1 0 [8]", "3-4 0 []"]
+}
+
+test "a tier is as tall as its taller panel" {
+  expect tiers_in(["1 a     1 c", "2 b     2 d", "        3 e"]) == ["0-2 0 [8]"]
+}
+
+test "a list in the testimony is only a rival, and makes no tier of its own" {
+  expect tiers_in(["1  We had:", "2     1 net", "3     2 pots", "4     3 lines"]) == ["0-3 0 [6]"]
+}
+
+test "a date in a header is no panel, but a page of one line is" {
+  expect tiers_in(["1 May 2026", "Page 8", "1 a", "2 b", "Page 9", "1 c"])
+    == ["2-3 0 []", "5-5 0 []"]
+  expect tiers_in(["Page 8", "1 May 2026", "1 a", "2 b"]) == ["2-3 0 []"]
+}
+
+test "the numbers in a word index make no tier" {
+  expect tiers_in(["Page 1", "1 4:2", "10 5:1", "11 7:3", "12 9:9", "2 3:3"]) == []
+}
