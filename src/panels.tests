@@ -1,0 +1,71 @@
+import ./grid
+
+// Each panel in a copy, as its page number and the column that it starts at.
+fn panels_of(rows: [Str]) -> Text {
+  sheets = grid.read_sheets(rows.join("\n"))
+  by_sheet = sheets.map(sheet => tiers.find_tiers(sheet, runs.find_runs(sheet)))
+  side = label_side(sheets, by_sheet)
+  usual = usual_pitch(sheets, by_sheet, side)
+  var found = List<Text>()
+  for index, sheet in sheets {
+    for tier in by_sheet[index] {
+      for panel in panels_in(tier, sheet, side, usual) {
+        found.push("{panel.page.map(page => "{page}") else "?"}@{panel.from_column}")
+      }
+    }
+  }
+
+  found.join(" ")
+}
+
+const lines = "1  Yes.                 1  No.\n2  Yes.                 2  No."
+
+test "page numbers may be above their panels or below them" {
+  top = "Page 5                  Page 7"
+  bottom = "Page 6                  Page 8"
+  expect panels_of([top, lines, bottom, lines]) == "5@0 7@24 6@0 8@24"
+  expect panels_of([lines, top, lines, bottom]) == "5@0 7@24 6@0 8@24"
+  expect panels_of([lines, "         5                       7"]) == "5@0 7@24"
+}
+
+test "the sheet's own number isn't taken for a page's" {
+  top = "Page 5                  Page 7"
+  expect panels_of([top, lines, "", "          Page 2 of 9"]) == "5@0 7@24"
+  expect panels_of(["          Page 2 of 9", lines, top]) == "5@0 7@24"
+  expect panels_of(["                        Page 2", "", "Page 5", lines]) == "5@0 ?@24"
+  expect panels_of([
+    "Page 1 of 1",
+    lines,
+    "         5                       6",
+    "1  Yes.\n2  No.",
+    "         7",
+  ]) == "5@0 6@24 7@0"
+}
+
+test "page numbers needn't share a row" {
+  expect panels_of(["Page 5", "                        Page 7", lines]) == "5@0 7@24"
+}
+
+test "a table that counts along with the margin isn't a panel" {
+  expect panels_of([
+    "Page 1                          Page 2",
+    "1  Haul                 1       1  Haul     1",
+    "2  Haul                 2       2  Haul     2",
+    "Page 3",
+    "1  Haul             1",
+    "2  Haul             2",
+  ]) == "1@0 2@32 3@0"
+}
+
+test "a panel with no page number isn't given one" {
+  expect panels_of(["Page 5", lines]) == "5@0 ?@24"
+  expect panels_of(["                        Page 7", lines]) == "?@0 7@24"
+}
+
+test "a page with no line numbers isn't part of its neighbor" {
+  expect panels_of([
+    "Page 5                  Page 7",
+    "1  Yes.                 I certify",
+    "2  Yes.                 this copy.",
+  ]) == "5@0 7@24"
+}
