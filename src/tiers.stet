@@ -42,13 +42,21 @@ fn is_like_a_margin(run: Run, sheet: Sheet) -> Bool {
 }
 
 // The tier whose leftmost run is `margin`, unless no run in it starts at line 1.
-fn tier_from(margin: Run, later: [Run]) -> Tier? {
+fn tier_from(margin: Run, later: [Run], sheet: Sheet) -> Tier? {
   rivals = later.filter(run => are_level(margin, run))
   if margin.first().number != 1 and not rivals.any(run => run.first().number == 1) { return none }
   var top = margin.first().row, bottom = margin.last().row
   for run in rivals {
-    top = min(top, run.first().row)
-    bottom = max(bottom, run.last().row)
+    // A page number may have joined a list in the testimony that's in the same column.
+    if labels.labels_in(sheet.rows[run.first().row].cells).is_empty() {
+      top = min(top, run.first().row)
+    }
+
+    ends_with_a_jump =
+      run.entries.last_items(2) is [before, last] and last.number > before.number + 1
+    if not ends_with_a_jump or labels.labels_in(sheet.rows[run.last().row].cells).is_empty() {
+      bottom = max(bottom, run.last().row)
+    }
   }
 
   Tier { margin, rivals, top, bottom }
@@ -60,7 +68,7 @@ pub fn find_tiers(sheet: Sheet, all_runs: [Run]) -> List<Tier> {
   var tiers = List<Tier>()
   for index, run in candidates {
     if tiers.any(tier => tier.top <= run.last().row and run.first().row <= tier.bottom) { continue }
-    if tier_from(run, candidates[index + 1..]) is some(tier) { tiers.push(tier) }
+    if tier_from(run, candidates[index + 1..], sheet) is some(tier) { tiers.push(tier) }
   }
 
   tiers.retain(tier => tier.top < tier.bottom or is_beside_a_label(tier.top, sheet))

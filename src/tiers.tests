@@ -29,3 +29,8 @@ test "a date in a header is no panel, but a page of one line is" {
 test "the numbers in a word index make no tier" {
   expect tiers_in(["Page 1", "1 4:2", "10 5:1", "11 7:3", "12 9:9", "2 3:3"]) == []
 }
+
+test "a page number in the same column as a list stays outside the tier" {
+  expect tiers_in(["     1", "1    2 nets", "2    3 pots"]) == ["1-2 0 [5]"]
+  expect tiers_in(["1    1 net", "2    2 pots", "     7"]) == ["0-1 0 [5]"]
+}

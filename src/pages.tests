@@ -1,0 +1,72 @@
+// Every line of a copy, and then its warnings. A "!" marks a line that has a gap before it.
+fn unpacked(rows: [Str]) -> List<Text> {
+  found = read_pages(rows.join("\n"))
+  lines = found.pages.flat_map(page => copy page.lines)
+  lines.map(
+    line => "{if line.gap_before is none { "" } else { "!" }}{line.place.text()} {line.text}"
+  ) + found.warnings.map(warning => "{warning.file_line}: {warning.message}")
+}
+
+const heading = "Page 1                  Page 2"
+
+test "margin numbers come off, and spoken numbers stay" {
+  expect unpacked([
+    heading,
+    "1  1 net and          1 1  2 boats",
+    "2  2   pots           2 2  3",
+    "3                       3",
+  ])
+    == [
+      "1:1 1 net and          1",
+      "1:2 2   pots           2",
+      "1:3 ",
+      "2:1 2 boats",
+      "2:2 3",
+      "2:3 ",
+    ]
+}
+
+test "an unnumbered row continues the line above it" {
+  expect unpacked([
+    heading,
+    "1  We had               1  Yes.",
+    "   2 boats",
+    "2  and a                2  No.",
+    "   net.",
+    "      Acme Reporting",
+  ]) == ["1:1 We had 2 boats", "1:2 and a net.", "2:1 Yes.", "2:2 No."]
+}
+
+test "a line whose number is lost is reported, and its number isn't guessed" {
+  expect unpacked(["Page 1", "1  a", "2  we had", "   3 boats", "4  b", "5  c"]) == [
+    "1:1 a",
+    "1:2 we had",
+    "!1:4 b",
+    "1:5 c",
+    "5: page 1 lacks the number of line 3, so that line is left out",
+  ]
+}
+
+test "a blank line needs no number" {
+  expect unpacked(["Page 1", "1  a", "2  b", "", "4  c", "5  d"])
+    == ["1:1 a", "1:2 b", "1:4 c", "1:5 d"]
+}
+
+test "a footer that starts with a number isn't a line" {
+  expect unpacked(["Page 9", "1  a", "2  b", "3 (Page 9)"]) == ["9:1 a", "9:2 b"]
+}
+
+test "what can't be cited is reported" {
+  expect unpacked([
+    "Page 1",
+    "1  a                    1  c",
+    "2  b                    2  d",
+    "\u{c}Word index",
+  ])
+    == [
+      "1:1 a",
+      "1:2 b",
+      "2: the top right panel of sheet 1 has no page number, so it's left out",
+      "4: sheet 2 has no numbered lines, so it's left out",
+    ]
+}
