@@ -19,6 +19,7 @@ pub data Line {
 pub data Page {
   number: Int,
   sheet: Int,
+  file_line: Int,
   position: Text,  // on the sheet, as in "top left"
   lines: List<Line>,
 }
@@ -125,7 +126,7 @@ fn Pages.add_panel(edit self, sheet: Sheet, tier: Tier, panel: Panel, position: 
   margin = panel.margin else return @warn(top, "{name} has no line numbers, so it's left out")
   number = panel.page else return @warn(top, "{name} has no page number, so it's left out")
   lines = read_lines(number, sheet, tier, panel, margin, edit @warnings)
-  @pages.push(Page { number, sheet: sheet.number, position, lines })
+  @pages.push(Page { number, sheet: sheet.number, file_line: top.file_line, position, lines })
 }
 
 // Returns the pages in the order that they're printed in: by sheet, by tier, and left to right.

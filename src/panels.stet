@@ -47,6 +47,14 @@ fn votes(label: Label, paired: [Label]) -> Int {
   if is_like_a_pair { 10 } else if label.is_worded { 2 } else { 1 }
 }
 
+// The labels in the tier's nearest row that has any, and in the next. One panel's number may be a
+// row further off than its neighbor's, but any beyond that is the sheet's.
+fn label_rows(tier: Tier, sheet: Sheet, side: LabelSide) -> List<List<Label>> {
+  rows = tier.rows_beside(side).map(row => labels.labels_in(sheet.rows[row].cells))
+  nearest = rows.find_where(row => not row.is_empty()) else return []
+  copy rows[nearest..].first_items(2)
+}
+
 // Panels are laid out alike, so their margins are as far apart as their page numbers are.
 fn labeled_pitch(tier: Tier, sheet: Sheet, side: LabelSide) -> Int? {
   own = tier.nearest_labels(sheet, side).filter(label => label.end > tier.margin.column())
@@ -64,9 +72,9 @@ fn has_gutter(run: Run, tier: Tier, sheet: Sheet) -> Bool {
 }
 
 // A table in the testimony can look just like a margin, so the page numbers decide where they can.
-fn right_margin(tier: Tier, sheet: Sheet, pitch: Int?, usual_pitch: Int) -> Run? {
-  left = tier.margin.column()
-  if pitch is some(expected) {
+// Otherwise the margin needs a gutter, and either a page number on each side or its usual place.
+fn right_margin(tier: Tier, sheet: Sheet, side: LabelSide, usual_pitch: Int) -> Run? {
+  if labeled_pitch(tier, sheet, side) is some(expected) {
     distance_of =
       tier.rivals.map(run => (run.first().start - tier.margin.first().start - expected).abs())
     if distance_of.find_min_by(distance => distance) is some(index)
@@ -75,8 +83,13 @@ fn right_margin(tier: Tier, sheet: Sheet, pitch: Int?, usual_pitch: Int) -> Run?
     }
   }
 
+  own_labels = label_rows(tier, sheet, side).flat_map(row => copy row)
   tier.rivals.first_where(run => {
-    4 * (run.column() - left) >= 3 * usual_pitch and has_gutter(run, tier, sheet)
+    pitch = run.column() - tier.margin.column()
+    parts_labels = own_labels.any(label => label.end <= run.column())
+      and own_labels.any(label => label.end > run.column())
+    (pitch >= usual_pitch - 3 or (parts_labels and pitch >= min_pitch))
+      and has_gutter(run, tier, sheet)
   })
 }
 
@@ -85,8 +98,8 @@ pub fn usual_pitch(sheets: [Sheet], tiers_by_sheet: [List<Tier>], side: LabelSid
   var pitches = List<Int>()
   for index, sheet in sheets {
     for tier in tiers_by_sheet[index] {
-      pitch = labeled_pitch(tier, sheet, side) else continue
-      if right_margin(tier, sheet, pitch, min_pitch) is some(run) {
+      if labeled_pitch(tier, sheet, side) is none { continue }
+      if right_margin(tier, sheet, side, min_pitch) is some(run) {
         pitches.push(run.column() - tier.margin.column())
       }
     }
@@ -97,14 +110,8 @@ pub fn usual_pitch(sheets: [Sheet], tiers_by_sheet: [List<Tier>], side: LabelSid
 
 // The page number nearest to the panel. Two in a row mean that the panel is really two.
 fn page_of(panel: Panel, tier: Tier, sheet: Sheet, side: LabelSide) -> Int? {
-  rows = tier.label_rows(side)
-  nearest = try rows.find_where(row => not labels.labels_in(sheet.rows[row].cells).is_empty())
-
-  // A neighbor's number may be a row nearer, but a number that's further off is the sheet's.
-  for row in rows[nearest..].first_items(2) {
-    found = labels.labels_in(sheet.rows[row].cells)
-      .filter(label => { panel.from_column < label.end <= panel.to_column })
-
+  for row in label_rows(tier, sheet, side) {
+    found = row.filter(label => panel.from_column < label.end <= panel.to_column)
     if not found.is_empty() {
       return if found.size == 1 { found[0].page } else { none }
     }
@@ -116,7 +123,7 @@ fn page_of(panel: Panel, tier: Tier, sheet: Sheet, side: LabelSide) -> Int? {
 // Returns the tier's one or two panels, from left to right.
 pub fn panels_in(tier: Tier, sheet: Sheet, side: LabelSide, usual: Int) -> List<Panel> {
   pitch = labeled_pitch(tier, sheet, side)
-  margin = right_margin(tier, sheet, pitch, usual)
+  margin = right_margin(tier, sheet, side, usual)
   left = tier.margin.column()
   gutter = margin.map(run => run.column()) else pitch.map(columns => left + columns)
   edge = Int.max_value()

@@ -26,6 +26,10 @@ pub fn Run.column(self) -> Int {
   @entries.map(entry => entry.start).min() else panic("it's empty")
 }
 
+pub fn Run.shares_rows(self, other: Run) -> Bool {
+  @first().row <= other.last().row and other.first().row <= @last().row
+}
+
 pub fn Run.on_row(self, row: Int) -> Entry? {
   entry = try @entries.get(@entries.partition_point(entry => entry.row < row))
   if entry.row == row { entry } else { none }

@@ -22,7 +22,7 @@ pub data Tier {
 
 // Whether two runs number the same rows alike, as the margins of neighboring panels do.
 fn are_level(a: Run, b: Run) -> Bool {
-  if a.last().row < b.first().row or b.last().row < a.first().row { return false }
+  if not a.shares_rows(b) { return false }
   offsets = b.entries.filter_map(entry => {
     a.entries.first_where(other => other.number == entry.number).map(other => other.row - entry.row)
   })
@@ -30,20 +30,44 @@ fn are_level(a: Run, b: Run) -> Bool {
   offsets.has(0) or offsets.count(offset => offset.abs() == 1) >= 2
 }
 
-// Whether a run could be a margin at all. Most of its numbers follow one another, and a lone "1"
-// has to have a word after it, or it's a page number or an entry in an index.
+// Whether a run could be a margin at all. Most of its numbers follow one another. A lone "1" has to
+// start a line of words, or it's a page number, an entry in an index or a header such as "1 May".
 fn is_like_a_margin(run: Run, sheet: Sheet) -> Bool {
   if run.entries.size == 1 {
-    next = sheet.rows[run.first().row].cells.get(run.first().cell + 1) else return false
+    row = sheet.rows[run.first().row]
+    after = row.cells[run.first().cell + 1..]
+    next = after.first() else return false
     return next.text.char_list().any(c => unicode.is_letter(c))
+      and (row.is_set_off(run.first().cell + 1) or after.any(cell => cell.text.ends_with(".")))
   }
 
   2 * run.entries.size > run.last().number - run.first().number + 1
 }
 
+// Whether a run could be the leftmost margin. A long one may have a title page or the time beside
+// it, but a short one with text before it is more likely part of a header, such as "Day 1".
+fn can_lead(run: Run) -> Bool {
+  run.entries.size > 2 or run.entries.all(entry => entry.cell == 0)
+}
+
 // The tier whose leftmost run is `margin`, unless no run in it starts at line 1.
-fn tier_from(margin: Run, later: [Run], sheet: Sheet) -> Tier? {
-  rivals = later.filter(run => are_level(margin, run))
+fn tier_from(margin: Run, all: [Run], sheet: Sheet) -> Tier? {
+  if not can_lead(margin) { return none }
+
+  // Numbers that run on into the panel above or below are testimony.
+  stacked = all.filter(run => {
+    run.entries.size > 1
+      and run.first().number == 1
+      and not run.shares_rows(margin)
+      and (run.first().start - margin.first().start).abs() <= 1
+  })
+
+  rivals = all.filter(run => {
+    run.column() > margin.column()
+      and are_level(margin, run)
+      and not stacked.any(other => other.shares_rows(run))
+  })
+
   if margin.first().number != 1 and not rivals.any(run => run.first().number == 1) { return none }
   var top = margin.first().row, bottom = margin.last().row
   for run in rivals {
@@ -52,9 +76,8 @@ fn tier_from(margin: Run, later: [Run], sheet: Sheet) -> Tier? {
       top = min(top, run.first().row)
     }
 
-    ends_with_a_jump =
-      run.entries.last_items(2) is [before, last] and last.number > before.number + 1
-    if not ends_with_a_jump or labels.labels_in(sheet.rows[run.last().row].cells).is_empty() {
+    rows_below = run.entries.count(entry => entry.row > margin.last().row)
+    if rows_below > 1 or labels.labels_in(sheet.rows[run.last().row].cells).is_empty() {
       bottom = max(bottom, run.last().row)
     }
   }
@@ -66,12 +89,11 @@ fn tier_from(margin: Run, later: [Run], sheet: Sheet) -> Tier? {
 pub fn find_tiers(sheet: Sheet, all_runs: [Run]) -> List<Tier> {
   candidates = all_runs.filter(run => is_like_a_margin(run, sheet)).sorted_by(run => run.column())
   var tiers = List<Tier>()
-  for index, run in candidates {
+  for run in candidates {
     if tiers.any(tier => tier.top <= run.last().row and run.first().row <= tier.bottom) { continue }
-    if tier_from(run, candidates[index + 1..], sheet) is some(tier) { tiers.push(tier) }
+    if tier_from(run, candidates, sheet) is some(tier) { tiers.push(tier) }
   }
 
-  tiers.retain(tier => tier.top < tier.bottom or is_beside_a_label(tier.top, sheet))
   tiers.sort_by(tier => tier.top)
   for index in 0..tiers.size {
     previous_bottom = if index == 0 { -1 } else { tiers[index - 1].bottom }
@@ -83,15 +105,8 @@ pub fn find_tiers(sheet: Sheet, all_runs: [Run]) -> List<Tier> {
   tiers
 }
 
-// A panel of one line is told from a header such as "1 May 2026" by the page number just above it.
-fn is_beside_a_label(row: Int, sheet: Sheet) -> Bool {
-  above = sheet.rows[..row].last_where(other => not other.cells.is_empty()) else return false
-  below = sheet.rows[row + 1..].first_where(other => not other.cells.is_empty())
-  not labels.labels_in(above.cells).is_empty() and below?.cells.first()?.text != "1"
-}
-
 // The rows on one side of the tier that may hold its page numbers, nearest first.
-pub fn Tier.label_rows(self, side: LabelSide) -> List<Int> {
+pub fn Tier.rows_beside(self, side: LabelSide) -> List<Int> {
   match side {
     :above => List.filled_by(min(@room_above, label_reach), step => @top - 1 - step)
     :below => List.filled_by(min(@room_below, label_reach), step => @bottom + 1 + step)
@@ -100,7 +115,7 @@ pub fn Tier.label_rows(self, side: LabelSide) -> List<Int> {
 
 // The labels in the nearest row that has any.
 pub fn Tier.nearest_labels(self, sheet: Sheet, side: LabelSide) -> List<Label> {
-  for row in @label_rows(side) {
+  for row in @rows_beside(side) {
     found = labels.labels_in(sheet.rows[row].cells)
     if not found.is_empty() { return found }
   }

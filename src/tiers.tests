@@ -21,7 +21,7 @@ test "a list in the testimony is only a rival, and makes no tier of its own" {
 }
 
 test "a date in a header is no panel, but a page of one line is" {
-  expect tiers_in(["1 May 2026", "Page 8", "1 a", "2 b", "Page 9", "1 c"])
+  expect tiers_in(["1 May 2026", "Page 8", "1 a", "2 b", "Page 9", "1 Yes."])
     == ["2-3 0 []", "5-5 0 []"]
   expect tiers_in(["Page 8", "1 May 2026", "1 a", "2 b"]) == ["2-3 0 []"]
 }
@@ -33,4 +33,9 @@ test "the numbers in a word index make no tier" {
 test "a page number in the same column as a list stays outside the tier" {
   expect tiers_in(["     1", "1    2 nets", "2    3 pots"]) == ["1-2 0 [5]"]
   expect tiers_in(["1    1 net", "2    2 pots", "     7"]) == ["0-1 0 [5]"]
+}
+
+test "numbers that run on from one panel's testimony to the next don't join their tiers" {
+  expect tiers_in(["1  a", "2  haul 2", "3  b", "", "1  c", "2  d", "3  haul 3"])
+    == ["0-2 0 []", "4-6 0 []"]
 }

@@ -1,0 +1,118 @@
+type PageLabel = worded_left | worded_right | bare_centered
+
+// How a copy is printed.
+data Style {
+  runs_down: Bool,
+  has_labels_below: Bool,
+  label: PageLabel,
+  has_form_feeds: Bool,
+  has_frames: Bool,
+  is_double_spaced: Bool,
+  numbers_align_left: Bool,
+  has_sheet_number: Bool,
+}
+
+// Testimony that is as easy as possible to take for a margin or a page number.
+type Testimony = blank | prose | own_number | next_number | table_row | far_table_row | page_mention
+
+const width = 34
+
+fn spoken(testimony: Testimony, line: Int) -> Text {
+  match testimony {
+    :blank => ""
+    :prose => "We hauled the nets at dawn."
+    :own_number => "{line}"
+    :next_number => "{line + 1} tonnes of cod"
+    :table_row => "Haul   {line}   40 t"
+    :far_table_row => "Haul                      {line}"
+    :page_mention => "Page {line}"
+  }
+}
+
+fn small_page(number: Int, lines: [Text], style: Style) -> List<Text> {
+  label = match style.label {
+    :worded_left => "Page {number}"
+    :worded_right => "Page {number}".pad_start(width)
+    :bare_centered => "{number}".pad_start(width / 2)
+  }
+
+  var rows = List<Text>()
+  for index, text in lines {
+    margin = if style.numbers_align_left {
+      "{index + 1}".pad_end(2)
+    } else {
+      "{index + 1}".pad_start(2)
+    }
+
+    rows.push("{margin}  {text}")
+    if style.is_double_spaced { rows.push("") }
+  }
+
+  rows.insert(if style.has_labels_below { rows.size } else { 0 }, label)
+  rows
+}
+
+fn condensed(small_pages: [List<Text>], style: Style) -> Text {
+  var printed = ""
+  for index, four in small_pages.chunks(4).list() {
+    printed.add("1 May 2026, Day 1\n\n")
+    for (left, right) in if style.runs_down { [(0, 2), (1, 3)] } else { [(0, 1), (2, 3)] } {
+      if left >= four.size { continue }
+      for row, text in four[left] {
+        beside = if right < four.size { copy four[right][row] } else { "" }
+        printed.add("{text.pad_end(width)} {if style.has_frames { "|" } else { " " }} {beside}\n")
+      }
+
+      if style.has_frames { printed.add("{"-".repeat(2 * width)}\n") }
+    }
+
+    if style.has_sheet_number { printed.add("\n{index + 1} (Pages 1 to 4)\n") }
+    if style.has_form_feeds { printed.add("\u{c}") }
+  }
+
+  printed
+}
+
+type PageCount = Int where 3 <= it <= 9
+type LineCount = Int where 3 <= it <= 12
+type FirstPage = Int where 1 <= it <= 120
+
+test "pages come back as they were before they were condensed" (
+  style: Style,
+  page_count: PageCount,
+  line_count: LineCount,
+  first_page: FirstPage,
+  testimony: List<Testimony>,
+) {
+  var small_pages = List<List<Text>>(), expected = List<Text>()
+  for page in 0..page_count {
+    lines = List.filled_by(line_count, line => {
+      said = if testimony.is_empty() {
+        :prose
+      } else {
+        testimony[(page * line_count + line) % testimony.size]
+      }
+
+      spoken(said, line + 1)
+    })
+
+    small_pages.push(small_page(first_page + page, lines, style))
+    for index, text in lines { expected.push("{first_page + page}:{index + 1} {text}") }
+  }
+
+  transcript = read(condensed(small_pages, style))
+  expect transcript.lines.map(line => "{line.place.text()} {line.text}") == expected
+  expect transcript.warnings == []
+}
+
+test "sheets may be shuffled, and missing pages are reported" {
+  transcript = read("Page 9\n1 c\n2 d\n\u{c}Page 5\n1 a\n2 b\n")
+  expect transcript.lines.map(line => line.text) == ["a", "b", "c", "d"]
+  expect transcript.lines.map(line => line.gap_before) == [none, none, :pages, none]
+  expect transcript.warnings.map(warning => warning.message) == ["pages 6 to 8 are missing"]
+}
+
+test "a copy is refused if it has no pages, or a page twice" {
+  expect read("") fails :no_pages
+  expect read("Page 5\n1 c\n2 d\n\u{c}Page 5\n1 a\n2 b\n") fails :repeated_page(5, 1, 2)
+}
