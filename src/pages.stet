@@ -1,8 +1,9 @@
 // Reads the panels of a copy as pages of numbered lines, with the margin numbers taken off.
 import ./citation { Place }
 import ./grid { Cell, Row, Sheet }
+import ./gutter { PanelRow }
 import ./labels
-import ./panels { Panel, Side }
+import ./panels { Layout, Panel, Side }
 import ./runs { Run }
 import ./tiers { Tier }
 
@@ -22,23 +23,13 @@ pub data Page {
   file_line: Int,
   position: Text,  // on the sheet, as in "top left"
   lines: List<Line>,
+  is_cut_short: Bool = false,  // text after its last line was left out
 }
 
 // Something in the copy that was left out, and the line of the file where it is.
 pub data Warning { file_line: Int, message: Text }
 
 pub data Pages { pages: List<Page>, warnings: List<Warning> }
-
-// One row of a panel. `cells` is its testimony, and `indent` is as in a Line.
-data PanelRow { number: Int?, cells: List<Cell>, indent: Int }
-
-fn cut_row(sheet: Sheet, row: Int, panel: Panel, margin: Run) -> PanelRow {
-  all = sheet.rows[row].cells
-  entry = margin.on_row(row)
-  cells = all[entry.map(own => own.cell + 1) else 0..].filter(cell => panel.holds(cell))
-  indent = cells.first().map(cell => cell.start - panel.from_column) else 0
-  PanelRow { number: entry?.number, cells, indent }
-}
 
 // Keeps the spaces between cells, so that a table still reads as one.
 fn text_of(cells: [Cell]) -> Text {
@@ -59,56 +50,67 @@ fn Line.continue_with(edit self, row: PanelRow) {
   @text.add(text_of(row.cells))
 }
 
-// The last line may run on to unnumbered rows. They follow it at once, and start where the page's
-// other text does, as a footer is unlikely to.
-fn finish_last_line(edit lines: List<Line>, sheet: Sheet, tier: Tier, panel: Panel, margin: Run) {
-  for row in margin.last().row + 1..=tier.bottom + tier.room_below {
-    rest = cut_row(sheet, row, panel, margin)
-    is_testimony = not rest.cells.is_empty()
-      and labels.labels_in(rest.cells).is_empty()
-      and not sheet.rows[row].crosses(panel.to_column)
-      and lines.any(line => not line.text.is_empty() and line.indent == rest.indent)
-    if not is_testimony { return }
-    lines[lines.size - 1].continue_with(rest)
+fn has_text(row: PanelRow) -> Bool { row.is_torn or not row.cells.is_empty() }
+
+// Adds a numbered line. `above` is the unnumbered rows before it, which continue the previous line.
+// But if the margin skips a number, one of them may be the missing line, so they can't be cited.
+fn Page.add_line(
+  edit self,
+  number: Int,
+  row: PanelRow,
+  above: [PanelRow],
+  edit warnings: List<Warning>,
+) {
+  skipped = number - (@lines.last()?.place.line else 0) - 1
+  written = above.filter(has_text)
+  var problem: Text? = none
+  if skipped > 0 and (not written.is_empty() or above.size < skipped) {
+    problem = "page {@number} lacks the number of line {number - 1}, so that line is left out"
+  } else if row.is_torn or written.any(other => other.is_torn) {
+    problem = "text at {@number}:{number} runs into the next panel, so it's left out"
+  } else if edit @lines.last() is some(previous) {
+    for other in written { previous.continue_with(other) }
   }
+
+  if problem is some(message) { warnings.push(Warning { file_line: row.file_line, message }) }
+  @lines.push(Line {
+    place: Place { page: @number, line: number },
+    text: if row.is_torn { "" } else { text_of(row.cells) },
+    indent: row.indent,
+    gap_before: if problem is none { none } else { :lines },
+  })
 }
 
-// A row with no number continues the line above it. But where the margin skips a number, such a
-// row may be the missing line, so it can't be cited and is left out.
-fn read_lines(
-  page: Int,
-  sheet: Sheet,
-  tier: Tier,
-  panel: Panel,
-  margin: Run,
-  edit warnings: List<Warning>,
-) -> List<Line> {
-  var lines = List<Line>()
-  for index, entry in margin.entries {
-    var gap_before: Gap? = none
-    previous = if index > 0 { margin.entries[index - 1] } else { none }
-    skipped = entry.number - (previous?.number else 0) - 1
-    first_row = previous.map(above => above.row + 1) else entry.row
-    between = List
-      .filled_by(entry.row - first_row, step => cut_row(sheet, first_row + step, panel, margin))
-      .filter(row => not row.cells.is_empty())
-    if skipped == 0 {
-      for row in between { lines[lines.size - 1].continue_with(row) }
-    } else if not between.is_empty() or entry.row - first_row < skipped {
-      gap_before = :lines
-      warnings.push(Warning {
-        file_line: sheet.rows[entry.row].file_line,
-        message: "page {page} lacks the number of line {entry.number - 1}, so that line is left out",
-      })
-    }
+// The last line may run on to unnumbered rows. They follow it at once, and start where the page's
+// other text does, as a footer is unlikely to.
+fn Page.is_continued_by(self, row: PanelRow) -> Bool {
+  last = @lines.last() else return false
+  has_text(row)
+    and not row.is_torn
+    and row.neighbors_number != last.place.line + 1
+    and labels.labels_in(row.cells).is_empty()
+    and @lines.any(line => not line.text.is_empty() and line.indent == row.indent)
+}
 
-    own = cut_row(sheet, entry.row, panel, margin)
-    place = Place { page, line: entry.number }
-    lines.push(Line { place, text: text_of(own.cells), indent: own.indent, gap_before })
+fn Page.add_rows(edit self, rows: [PanelRow], edit warnings: List<Warning>) {
+  var next = 0
+  for index, row in rows {
+    number = row.number else continue
+    @add_line(number, row, rows[next..index], edit warnings)
+    next = index + 1
   }
 
-  finish_last_line(edit lines, sheet, tier, panel, margin)
-  lines
+  while rows.get(next) is some(row) and @is_continued_by(row) {
+    @lines[@lines.size - 1].continue_with(row)
+    next += 1
+  }
+
+  unread = rows[next..].first_where(row => row.is_in_tier and has_text(row)) else return
+  @is_cut_short = true
+  warnings.push(Warning {
+    file_line: unread.file_line,
+    message: "the end of page {@number} has no line numbers, so it's left out",
+  })
 }
 
 fn position_of(tier_index: Int, tier_count: Int, side: Side) -> Text {
@@ -120,13 +122,51 @@ fn Pages.warn(edit self, row: Row, message: Str) {
   @warnings.push(Warning { file_line: row.file_line, message })
 }
 
-fn Pages.add_panel(edit self, sheet: Sheet, tier: Tier, panel: Panel, position: Str) {
-  top = sheet.rows[tier.top]
+fn Pages.add_panel(edit self, sheet: Sheet, top: Row, panel: Panel, position: Str) {
   name = "the {position} panel of sheet {sheet.number}"
-  margin = panel.margin else return @warn(top, "{name} has no line numbers, so it's left out")
+  if panel.rows.all(row => row.number is none) {
+    return @warn(top, "{name} has no line numbers, so it's left out")
+  }
+
   number = panel.page else return @warn(top, "{name} has no page number, so it's left out")
-  lines = read_lines(number, sheet, tier, panel, margin, edit @warnings)
-  @pages.push(Page { number, sheet: sheet.number, file_line: top.file_line, position, lines })
+  var page = Page { number, sheet: sheet.number, file_line: top.file_line, position, lines: [] }
+  page.add_rows(panel.rows, edit @warnings)
+  @pages.push(page)
+}
+
+fn Pages.add_sheet(edit self, sheet: Sheet, own_runs: [Run], own_tiers: [Tier], layout: Layout) {
+  if own_tiers.is_empty() {
+    return @warn(sheet.rows[0], "sheet {sheet.number} has no numbered lines, so it's left out")
+  }
+
+  for index, tier in own_tiers {
+    for panel in panels.panels_in(tier, sheet, layout) {
+      @add_panel(sheet, sheet.rows[tier.top], panel, position_of(index, own_tiers.size, panel.side))
+    }
+
+    column = tier.margin.column()
+    beside = sheet.rows[tier.top..tier.bottom + 1].first_where(row => {
+      row.cells.any(
+        cell => cell.start < column
+          and cell.has_letter_or_digit()
+          and not gutter.is_clock_time(cell)
+      )
+    })
+
+    if beside is some(row) {
+      @warn(row, "the text to the left of the line numbers is left out")
+    }
+  }
+
+  for run in own_runs {
+    is_read = own_tiers.any(tier => tier.top <= run.last().row and run.first().row <= tier.bottom)
+    if run.entries.size > 2 and not is_read {
+      @warn(
+        sheet.rows[run.first().row],
+        "these numbered lines aren't in a panel, so they're left out",
+      )
+    }
+  }
 }
 
 // Returns the pages in the order that they're printed in: by sheet, by tier, and left to right.
@@ -138,21 +178,13 @@ pub fn read_pages(text: Str) -> Pages {
     }
   }
 
-  tiers_by_sheet = sheets.map(sheet => tiers.find_tiers(sheet, runs.find_runs(sheet)))
-  side = panels.label_side(sheets, tiers_by_sheet)
-  usual_pitch = panels.usual_pitch(sheets, tiers_by_sheet, side)
+  runs_by_sheet = sheets.map(runs.find_runs)
+  tiers_by_sheet =
+    List.filled_by(sheets.size, index => tiers.find_tiers(sheets[index], runs_by_sheet[index]))
+  layout = panels.layout_of(sheets, tiers_by_sheet)
   var found = Pages { pages: [], warnings: [] }
   for index, sheet in sheets {
-    own_tiers = tiers_by_sheet[index]
-    if own_tiers.is_empty() {
-      found.warn(sheet.rows[0], "sheet {sheet.number} has no numbered lines, so it's left out")
-    }
-
-    for tier_index, tier in own_tiers {
-      for panel in panels.panels_in(tier, sheet, side, usual_pitch) {
-        found.add_panel(sheet, tier, panel, position_of(tier_index, own_tiers.size, panel.side))
-      }
-    }
+    found.add_sheet(sheet, runs_by_sheet[index], tiers_by_sheet[index], layout)
   }
 
   found

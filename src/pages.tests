@@ -70,3 +70,71 @@ test "what can't be cited is reported" {
       "4: sheet 2 has no numbered lines, so it's left out",
     ]
 }
+
+test "times in the margins come off, and spoken times stay" {
+  expect unpacked([
+    "         Page 1                        Page 2",
+    "09:31  1  We left at          09:33  1  Yes.",
+    "       2  about        10:30         2  10:45",
+    "09:32  3  or so.                     3  No.",
+  ])
+    == [
+      "1:1 We left at",
+      "1:2 about        10:30",
+      "1:3 or so.",
+      "2:1 Yes.",
+      "2:2 10:45",
+      "2:3 No.",
+    ]
+}
+
+fn with_second_row(row: Str) -> List<Text> {
+  unpacked([heading, "1  a                    1  d", row, "3  c                    3  f"])
+}
+
+test "a long line may push its neighbor's number along" {
+  expect with_second_row("2  this line is far too long  2  e")
+    == ["1:1 a", "1:2 this line is far too long", "1:3 c", "2:1 d", "2:2 e", "2:3 f"]
+}
+
+test "a row is left out if a spoken number could be the pushed one" {
+  for row in ["2  this line is far too long2  2 nets", "2  this line is far too long: 2  2  e"] {
+    expect with_second_row(row) == [
+      "1:1 a",
+      "!1:2 ",
+      "1:3 c",
+      "2:1 d",
+      "!2:3 f",
+      "3: text at 1:2 runs into the next panel, so it's left out",
+      "4: page 2 lacks the number of line 2, so that line is left out",
+    ]
+  }
+}
+
+test "a last line whose number is lost isn't joined to the line before" {
+  expect unpacked([
+    heading,
+    "1  a                    1  d",
+    "2  b                    2  e",
+    "3  c                       f",
+  ])
+    == [
+      "1:1 a",
+      "1:2 b",
+      "1:3 c",
+      "2:1 d",
+      "2:2 e",
+      "4: the end of page 2 has no line numbers, so it's left out",
+    ]
+}
+
+test "text outside every panel is reported" {
+  expect unpacked([
+    heading,
+    "TITLE PAGE              1  a",
+    "                        2  b",
+    "                        3  c",
+  ]).last() == "2: the text to the left of the line numbers is left out"
+  expect unpacked(["Page 1", "1  a", "2  b", "3  c", "Page 2", "2  d", "3  e", "4  f"]).last()
+    == "6: these numbered lines aren't in a panel, so they're left out"
+}

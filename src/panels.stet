@@ -1,5 +1,6 @@
 // Cuts each tier at its gutter, and gives each panel its page number.
-import ./grid { Cell, Sheet }
+import ./grid { Sheet }
+import ./gutter { PanelRow }
 import ./labels { Label }
 import ./runs { Run }
 import ./tiers { LabelSide, Tier }
@@ -11,20 +12,28 @@ const min_pitch = 20
 const pitch_tolerance = 6
 
 pub type Side = left | right
+pub data Panel { side: Side, page: Int?, rows: List<PanelRow> }
 
-pub data Panel {
-  side: Side,
-  page: Int?,
-  margin: Run?,      // none if the panel has a page number but no numbered lines
-  from_column: Int,  // the panel has the cells that start from this column
-  to_column: Int,    // up to this one
+// What is the same on every sheet of a copy.
+pub data Layout {
+  label_side: LabelSide,
+  usual_pitch: Int,  // columns from the left margin to the right one
+  time_lead: Int?,
 }
 
-pub fn Panel.holds(self, cell: Cell) -> Bool { @from_column <= cell.start < @to_column }
+pub fn layout_of(sheets: [Sheet], tiers_by_sheet: [List<Tier>]) -> Layout {
+  side = label_side(sheets, tiers_by_sheet)
+  var time_lead: Int? = none
+  for index, sheet in sheets {
+    for tier in tiers_by_sheet[index] { time_lead = time_lead else gutter.time_lead(tier, sheet) }
+  }
+
+  Layout { label_side: side, usual_pitch: usual_pitch(sheets, tiers_by_sheet, side), time_lead }
+}
 
 // A transcript numbers all its pages on the same side. Between two tiers, only that says which of
 // them a number belongs to, so the whole copy votes: the wrong side has no numbers at its end.
-pub fn label_side(sheets: [Sheet], tiers_by_sheet: [List<Tier>]) -> LabelSide {
+fn label_side(sheets: [Sheet], tiers_by_sheet: [List<Tier>]) -> LabelSide {
   var lead = 0
   for index, sheet in sheets {
     above = tiers_by_sheet[index].map(tier => tier.nearest_labels(sheet, :above))
@@ -94,7 +103,7 @@ fn right_margin(tier: Tier, sheet: Sheet, side: LabelSide, usual_pitch: Int) -> 
 }
 
 // The pitch that a tier is assumed to have if its own page numbers don't give one.
-pub fn usual_pitch(sheets: [Sheet], tiers_by_sheet: [List<Tier>], side: LabelSide) -> Int {
+fn usual_pitch(sheets: [Sheet], tiers_by_sheet: [List<Tier>], side: LabelSide) -> Int {
   var pitches = List<Int>()
   for index, sheet in sheets {
     for tier in tiers_by_sheet[index] {
@@ -108,10 +117,11 @@ pub fn usual_pitch(sheets: [Sheet], tiers_by_sheet: [List<Tier>], side: LabelSid
   pitches.sorted().get(pitches.size / 2) else min_pitch
 }
 
-// The page number nearest to the panel. Two in a row mean that the panel is really two.
-fn page_of(panel: Panel, tier: Tier, sheet: Sheet, side: LabelSide) -> Int? {
-  for row in label_rows(tier, sheet, side) {
-    found = row.filter(label => panel.from_column < label.end <= panel.to_column)
+// The nearest page number that ends between two columns. Two in a row mean that the panel is really
+// two, so neither is its number.
+fn page_between(from_column: Int, to_column: Int, label_rows: [List<Label>]) -> Int? {
+  for row in label_rows {
+    found = row.filter(label => from_column < label.end <= to_column)
     if not found.is_empty() {
       return if found.size == 1 { found[0].page } else { none }
     }
@@ -121,25 +131,26 @@ fn page_of(panel: Panel, tier: Tier, sheet: Sheet, side: LabelSide) -> Int? {
 }
 
 // Returns the tier's one or two panels, from left to right.
-pub fn panels_in(tier: Tier, sheet: Sheet, side: LabelSide, usual: Int) -> List<Panel> {
-  pitch = labeled_pitch(tier, sheet, side)
-  margin = right_margin(tier, sheet, side, usual)
+pub fn panels_in(tier: Tier, sheet: Sheet, layout: Layout) -> List<Panel> {
   left = tier.margin.column()
-  gutter = margin.map(run => run.column()) else pitch.map(columns => left + columns)
+  margin = right_margin(tier, sheet, layout.label_side, layout.usual_pitch)
+
+  // A page with no line numbers has no margin to show where it starts.
+  right = margin.map(run => run.column())
+    else labeled_pitch(tier, sheet, layout.label_side).map(pitch => left + pitch)
+  halves = gutter.divide(sheet, tier, margin, right, layout.time_lead)
+  own_labels = label_rows(tier, sheet, layout.label_side)
   edge = Int.max_value()
   var found: List<Panel> = [
-    Panel {
-      side: :left,
-      page: none,
-      margin: tier.margin,
-      from_column: left,
-      to_column: gutter else edge,
-    },
+    Panel { side: :left, page: page_between(left, right else edge, own_labels), rows: halves.left },
   ]
-
-  if gutter is some(from_column) {
-    found.push(Panel { side: :right, page: none, margin, from_column, to_column: edge })
+  if right is some(column) {
+    found.push(Panel {
+      side: :right,
+      page: page_between(column, edge, own_labels),
+      rows: halves.right,
+    })
   }
 
-  found.map(panel => Panel { ..panel, page: page_of(panel, tier, sheet, side) })
+  found
 }

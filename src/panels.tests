@@ -1,22 +1,23 @@
 import ./grid
 
-// Each panel in a copy, as its page number and the column that it starts at.
+// Each panel in a copy, as its page number and the column that its margin is in.
 fn panels_of(rows: [Str]) -> Text {
   sheets = grid.read_sheets(rows.join("\n"))
   by_sheet = sheets.map(sheet => tiers.find_tiers(sheet, runs.find_runs(sheet)))
-  side = label_side(sheets, by_sheet)
-  usual = usual_pitch(sheets, by_sheet, side)
+  layout = layout_of(sheets, by_sheet)
   var found = List<Text>()
   for index, sheet in sheets {
     for tier in by_sheet[index] {
-      for panel in panels_in(tier, sheet, side, usual) {
-        found.push("{panel.page.map(page => "{page}") else "?"}@{panel.from_column}")
+      for panel in panels_in(tier, sheet, layout) {
+        found.push("{panel.page.map(page => "{page}") else "?"}@{margin_column(panel)}")
       }
     }
   }
 
   found.join(" ")
 }
+
+fn margin_column(panel: Panel) -> Int { panel.rows[0].cells[0].start - panel.rows[0].indent }
 
 const lines = "1  Yes.                 1  No.\n2  Yes.                 2  No."
 

@@ -40,11 +40,13 @@ pub fn read(text: Str) -> Transcript {
   var ordered = found.pages.sorted_by(page => page.number), warnings = copy found.warnings
   for index in 1..ordered.size {
     (previous, previous_sheet) = (ordered[index - 1].number, ordered[index - 1].sheet)
+    follows_a_gap = ordered[index - 1].is_cut_short
     edit page = ordered[index]
     if page.number == previous {
       fail Unreadable.repeated_page(previous, previous_sheet, page.sheet)
     }
 
+    if follows_a_gap { page.lines[0].gap_before = :lines }
     if page.number - 1 > previous {
       page.lines[0].gap_before = :pages
       warnings.push(Warning {

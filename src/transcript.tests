@@ -116,3 +116,11 @@ test "a copy is refused if it has no pages, or a page twice" {
   expect read("") fails :no_pages
   expect read("Page 5\n1 c\n2 d\n\u{c}Page 5\n1 a\n2 b\n") fails :repeated_page(5, 1, 2)
 }
+
+test "a page that's cut short leaves a gap before the next" {
+  transcript = read(
+    "Page 1                Page 3\n1  a                  1  d\n2  b                  2  e\n   c                  3  f\nPage 2\n1  g\n2  h"
+  )
+  expect transcript.lines.filter(line => line.gap_before is not none).map(line => line.text)
+    == ["g"]
+}

@@ -1,0 +1,122 @@
+// Divides each row of a tier between its panels, and takes the margins off.
+import ./grid { Cell, Row, Sheet }
+import ./runs { Entry, Run }
+import ./tiers { Tier }
+
+// One panel's share of a row.
+pub data PanelRow {
+  file_line: Int,
+  number: Int?,
+  neighbors_number: Int?,
+  cells: List<Cell>,  // the testimony
+  indent: Int,        // columns from the margin to the testimony
+  is_torn: Bool,      // text runs across the gutter, and there's no telling whose it is
+  is_in_tier: Bool,   // false for the rows just below the last line number
+}
+
+pub data Halves { left: List<PanelRow>, right: List<PanelRow> }
+
+// Whether this is a time of day, such as 9:31 or 09:31:07.
+pub fn is_clock_time(cell: Cell) -> Bool {
+  parts = cell.text.split(':').list()
+  2 <= parts.size <= 3 and parts.all(part => part.size <= 2 and part.parse_digits(10) is not none)
+}
+
+// Some transcripts print the time before each margin. This is how many columns before, as seen on
+// the left, where it can't be a time that was spoken in the neighboring panel.
+pub fn time_lead(tier: Tier, sheet: Sheet) -> Int? {
+  entry = try tier.margin.entries.first_where(entry => {
+    entry.cell == 1 and is_clock_time(sheet.rows[entry.row].cells[0])
+  })
+
+  tier.margin.column() - sheet.rows[entry.row].cells[0].start
+}
+
+// A line that's too long for the left panel pushes the right margin's number along. The number has
+// to be the one that's missing there, and nothing else in the row may look like it.
+fn pushed_entry(sheet: Sheet, row: Int, left: Run, right: Run) -> Entry? {
+  number = (try left.on_row(row)).number
+  if right.entries.any(
+    entry => (entry.row < row) != (entry.number < number) or entry.number == number
+  ) {
+    return none
+  }
+
+  cells = sheet.rows[row].cells
+  suspects = cells.filter(cell => cell.end > right.column() and cell.text.ends_with("{number}"))
+  [suspect] = suspects else return none
+  if suspect.number() != number { return none }
+  Entry { number, row, cell: try cells.find(suspect), start: suspect.start, end: suspect.end }
+}
+
+// Whether text from the left runs into the columns that the right margin's numbers are in.
+fn overruns(row: Row, column: Int) -> Bool {
+  row.crosses(column)
+    or (row.cells.find_where(cell => cell.start >= column) is some(at)
+      and not row.is_set_off(at)
+      and row.cells[at].start <= column + 1)
+}
+
+fn panel_row(
+  row: Row,
+  entry: Entry?,
+  neighbor: Entry?,
+  cells: [Cell],
+  margin_column: Int,
+) -> PanelRow {
+  PanelRow {
+    file_line: row.file_line,
+    number: entry?.number,
+    neighbors_number: neighbor?.number,
+    cells: copy cells,
+    indent: cells.first().map(cell => cell.start - margin_column) else 0,
+    is_torn: false,
+    is_in_tier: true,
+  }
+}
+
+// `column` is where the right panel starts, if there is one, and `lead` is from `time_lead`.
+pub fn divide(sheet: Sheet, tier: Tier, right: Run?, column: Int?, lead: Int?) -> Halves {
+  left_column = tier.margin.column()
+  right_column = column else Int.max_value()
+  rows_below = sheet.rows[tier.bottom + 1..].first_items(tier.room_below)
+  end = tier.bottom + 1 + (rows_below.find_where(row => row.cells.is_empty()) else rows_below.size)
+  var halves = Halves { left: [], right: [] }
+  for at in tier.top..end {
+    row = sheet.rows[at]
+    left_entry = tier.margin.on_row(at)
+    var right_entry = if right is some(margin) { margin.on_row(at) } else { none }
+    is_overrun = right_entry is none and overruns(row, right_column)
+    if is_overrun and right is some(margin) {
+      right_entry = pushed_entry(sheet, at, tier.margin, margin)
+    }
+
+    left_start = left_entry?.end else left_column
+    left_end = right_entry?.start else right_column
+    right_start = right_entry?.end else right_column
+    var left_cells = row.cells.filter(cell => left_start <= cell.start < left_end)
+    if lead is some(columns)
+        and left_cells.last() is some(last)
+        and is_clock_time(last)
+        and (right_column - columns - last.start).abs() <= 1 {
+      _ = left_cells.pop()
+    }
+
+    right_cells = row.cells.filter(cell => cell.start >= right_start)
+    is_torn = is_overrun and right_entry is none
+    is_in_tier = at <= tier.bottom
+    halves.left.push(PanelRow {
+      ..panel_row(row, left_entry, right_entry, left_cells, left_column),
+      is_torn,
+      is_in_tier,
+    })
+
+    halves.right.push(PanelRow {
+      ..panel_row(row, right_entry, left_entry, right_cells, right_column),
+      is_torn,
+      is_in_tier,
+    })
+  }
+
+  halves
+}
