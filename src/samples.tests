@@ -1,0 +1,16 @@
+// Helpers for tests that start from a transcript's lines, and not from a printed copy.
+import ./citation { Place }
+import ./pages { Line }
+
+// Five lines to a page, from page 1. A line that starts with "!" has missing lines before it.
+pub fn lines_of(texts: [Str]) -> List<Line> {
+  List.filled_by(texts.size, index => {
+    text = texts[index].trim_prefix("!")
+    Line {
+      place: Place { page: index / 5 + 1, line: index % 5 + 1 },
+      text: text.trim(),
+      indent: text.size - text.trim_start().size,
+      gap_before: if texts[index].starts_with("!") { :lines } else { none },
+    }
+  })
+}

@@ -1,0 +1,217 @@
+// Follows the speakers through a transcript's lines, from one page to the next.
+import ./citation { Citation }
+import ./pages { Line }
+import ./tags { Tag }
+
+// A note in parentheses, such as "(Pause.)", is no longer than this many lines.
+const max_note_lines = 4
+
+// Words that a letter often follows, so that the "A." of "Zone A." may start a line.
+const lettered_things: List<Text> = [
+  "mr.", "mrs.", "ms.", "dr.", "annex", "appendix", "area", "exhibit", "figure", "map", "point",
+  "schedule", "section", "sector", "tab", "table", "zone",
+]
+
+// A remark is anything said by someone with a name in the transcript, apart from the witness.
+pub type Role = question | answer | remark | note | heading | unattributed
+
+// What one speaker says before another does.
+pub data Turn {
+  role: Role,
+  speaker: Text,  // empty for a note or a heading
+  text: Text,     // without the tag
+  tag_size: Int,  // how many bytes of the first line are the tag
+  first_line: Int,
+  last_line: Int,
+  follows_a_gap: Bool = false,
+}
+
+pub fn Turn.citation(self, lines: [Line]) -> Citation {
+  Citation { first: lines[@first_line].place, last: lines[@last_line].place }
+}
+
+pub fn Turn.is_speech(self) -> Bool { @role is not :note | :heading }
+
+fn ends_with_dash(text: Str) -> Bool {
+  text.ends_with("--") or text.ends_with(" -") or text.ends_with("—") or text.ends_with("–")
+}
+
+pub fn Turn.is_cut_off(self) -> Bool {
+  ends_with_dash(@text) or @text.ends_with("...") or @text.ends_with("…")
+}
+
+pub fn Turn.resumes(self) -> Bool {
+  ["-", "—", "–", "...", "…"].any(mark => @text.starts_with(mark))
+}
+
+fn Turn.is_mid_sentence(self) -> Bool {
+  if ["Mr.", "Mrs.", "Ms.", "Dr."].any(title => @text.ends_with(title)) { return @is_speech() }
+  last = @text.char_list().last() else return false
+  @is_speech()
+    and not @is_cut_off()
+    and last is not '.' | '?' | '!' | ')' | ']' | '"' | '”' | '\'' | '’'
+}
+
+type Follower {
+  turns: List<Turn> = [],
+  examiner: Text? = none,
+  witness: Text? = none,
+  tag_indent: Int? = none,   // of the latest line that had a tag
+  wrap_indent: Int? = none,  // of the latest that continued a speech
+  note_end: Int = -1,        // the last line of the latest note
+  is_after_gap: Bool = false,
+}
+
+// Where a line starts, in a transcript that indents tags and the lines after them differently.
+type Indent = as_tag | as_wrap | unclear
+
+fn Follower.indent_of(self, line: Line) -> Indent {
+  (some(tag), some(wrap)) = (@tag_indent, @wrap_indent) else return :unclear
+  if (tag - wrap).abs() < 2 { return :unclear }
+  (from_tag, from_wrap) = ((line.indent - tag).abs(), (line.indent - wrap).abs())
+  if from_tag < from_wrap { :as_tag } else if from_wrap <= 1 { :as_wrap } else { :unclear }
+}
+
+fn Follower.current(self) -> read Turn? {
+  if @is_after_gap { none } else { @turns.last() }
+}
+
+// Whether what looks like a tag is one, and not just where a sentence happened to wrap.
+fn Follower.accepts(self, tag: Tag, line: Line) -> Bool {
+  indent = @indent_of(line)
+  is_mid_sentence = @current()?.is_mid_sentence() else false
+  if tag.speaker is :named(_, is_certain) {
+    return is_certain or not (is_mid_sentence or indent == :as_wrap)
+  }
+
+  after = line.text[tag.size..]
+  if line.text.starts_with("A ") and not after.starts_with("  ") {
+    // This is far more often the article, unless an answer is due.
+    is_due = @current()?.role is some(:question | :remark) and not is_mid_sentence
+    return is_due
+      and indent != :as_wrap
+      and not after.trim().bytes.first_items(1).any(b => b is 'a'..='z')
+  }
+
+  turn = @current() else return true
+  is_one_letter = tag.size <= 2
+  if not is_one_letter or not is_mid_sentence { return true }
+  if indent != :unclear { return indent == :as_tag }
+  is_same_role = turn.role == if tag.speaker == :witness { :answer } else { :question }
+  last_word = turn.text.words().last() else ""
+  not is_same_role and not lettered_things.has(last_word.lower_ascii())
+}
+
+fn Follower.begin(edit self, role: Role, speaker: Str, at: Int, line: Line, tag_size: Int = 0) {
+  @turns.push(Turn {
+    role,
+    speaker,
+    text: line.text[tag_size..].trim(),
+    tag_size,
+    first_line: at,
+    last_line: at,
+    follows_a_gap: @is_after_gap,
+  })
+
+  @is_after_gap = false
+}
+
+fn surname(name: Str) -> Str { name.words().last() else "" }
+
+fn Follower.begin_speech(edit self, tag: Tag, at: Int, line: Line) {
+  @tag_indent = line.indent
+  match tag.speaker {
+    :questioner => {
+      // As in "Q. (BY MR OKAFOR) Where were you?"
+      if line.text[tag.size..].trim().strip_prefix("(") is some(aside) {
+        @examiner = tags.examiner_in(aside.cut(')').0.words().list()) else @examiner
+      }
+
+      @begin(:question, copy @examiner else "counsel", at, line, tag.size)
+    }
+    :witness => @begin(:answer, copy @witness else "the witness", at, line, tag.size)
+    :named(name, _) => {
+      if @witness is some(witness) and surname(witness) == surname(name) and @examiner != name {
+        @begin(:answer, copy witness, at, line, tag.size)
+      } else {
+        @begin(:remark, name, at, line, tag.size)
+      }
+    }
+  }
+}
+
+// The last line of the note that starts at this line, if one does.
+fn end_of_note(lines: [Line], at: Int) -> Int? {
+  closer = if lines[at].text.starts_with("(") {
+    u8(')')
+  } else if lines[at].text.starts_with("[") {
+    u8(']')
+  } else {
+    return none
+  }
+
+  offset =
+    try lines[at..].first_items(max_note_lines).find_where(line => line.text.bytes.has(closer))
+  text = lines[at + offset].text.trim_suffix(".")
+  if text.bytes.find(closer) == text.size - 1 { at + offset } else { none }
+}
+
+fn Follower.continue_turn(edit self, at: Int, line: Line) {
+  edit turn = @turns[@turns.size - 1]
+  turn.text.add(if turn.text.is_empty() { copy line.text } else { " {line.text}" })
+  turn.last_line = at
+}
+
+// After a note, speech with no tag is by whoever spoke last.
+fn Follower.resume_speech(edit self, at: Int, line: Line) {
+  earlier = @turns.last_where(turn => turn.role != :note or turn.follows_a_gap)
+  if not @is_after_gap and earlier is some(turn) and turn.is_speech() {
+    @begin(turn.role, copy turn.speaker, at, line)
+  } else {
+    @begin(:unattributed, "an unknown speaker", at, line)
+  }
+}
+
+fn Follower.read_line(edit self, lines: [Line], at: Int) {
+  line = lines[at]
+  if line.gap_before is some(gap) {
+    @is_after_gap = true
+    if gap == :pages {
+      @examiner = none
+      @witness = none
+    }
+  }
+
+  if line.text.is_empty() { return }
+  if at <= @note_end and not @is_after_gap { return @continue_turn(at, line) }
+
+  role = @current()?.role
+  can_break_in = role == :unattributed or not (@current()?.is_mid_sentence() else false)
+  next_text = lines.get(at + 1)?.text else ""
+  if can_break_in and tags.heading_of(line.text, next_text) is some(heading) {
+    match heading {
+      :examination(examiner) => @examiner = examiner
+      :witness(name) => @witness = name
+    }
+
+    @begin(:heading, "", at, line)
+  } else if tags.tag_of(line.text) is some(tag)
+      and (role == :unattributed and tag.size > 1 or @accepts(tag, line)) {
+    @begin_speech(tag, at, line)
+  } else if can_break_in and end_of_note(lines, at) is some(end) {
+    @note_end = end
+    @begin(:note, "", at, line)
+  } else if role is none or role == :note {
+    @resume_speech(at, line)
+  } else {
+    if role is some(:question | :answer | :remark) { @wrap_indent = line.indent }
+    @continue_turn(at, line)
+  }
+}
+
+// Every line that has any text belongs to exactly one of the turns.
+pub fn follow(lines: [Line]) -> List<Turn> {
+  var follower = Follower {}
+  for at in 0..lines.size { follower.read_line(lines, at) }
+  follower.turns
+}

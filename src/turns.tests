@@ -1,0 +1,84 @@
+import ./samples
+
+fn turns_in(texts: [Str]) -> List<Text> {
+  lines = samples.lines_of(texts)
+  follow(lines)
+    .map(turn => "{turn.citation(lines).text()} {turn.role.name} {turn.speaker}".trim().text())
+}
+
+fn roles_in(texts: [Str]) -> List<Role> { follow(samples.lines_of(texts)).map(turn => turn.role) }
+
+test "speakers are followed from page to page" {
+  expect turns_in([
+    "INGRID BERG, sworn",
+    "BY MR. OKAFOR:",
+    "Q. Where were you?",
+    "MS LINDQVIST: Objection.",
+    "A. We were",
+    "",
+    "at sea.",
+    "MS BERG: Sorry.",
+    "Q. (BY MS LINDQVIST) Why?",
+  ])
+    == [
+      "1:1 heading",
+      "1:2 heading",
+      "1:3 question MR OKAFOR",
+      "1:4 remark MS LINDQVIST",
+      "1:5-2:2 answer INGRID BERG",
+      "2:3 answer INGRID BERG",
+      "2:4 question MS LINDQVIST",
+    ]
+}
+
+test "a speaker goes on after a note" {
+  expect turns_in(["A. Here.", "(The witness points", "at the chart.)", "And here."])
+    == ["1:1 answer the witness", "1:2-3 note", "1:4 answer the witness"]
+  expect roles_in(["A. We were", "(I think)", "at sea.", "(a) It was dark."]) == [:answer]
+}
+
+test "a sentence that wraps doesn't change the speaker" {
+  expect roles_in(["Q. Were you in Zone", "A. Or not?", "A. We were in", "A. Yes."])
+    == [:question, :answer]
+  expect roles_in(["Q. Look at", "   the one marked", "   A. Is it yours?"]) == [:question]
+  expect roles_in(["A. I told", "Mr Dahl: stop. It said", "NO FISHING: keep out."]) == [:answer]
+  expect roles_in(["Q. Do you know Mr.", "A. Dahl?"]) == [:question]
+  expect roles_in(["Q. Think back.", "A boat came by?"]) == [:question]
+}
+
+test "tags need no full stop, and nor do speeches" {
+  expect roles_in(["Q Where?", "A At sea", "Q   When", "A   in May"])
+    == [:question, :answer, :question, :answer]
+  expect roles_in(["Q. Where", "A. At sea", "MR DAHL: Sorry"]) == [:question, :answer, :remark]
+}
+
+test "nobody is credited with what follows a gap" {
+  expect roles_in(["A. We were", "!at sea?", "A. Yes."]) == [:answer, :unattributed, :answer]
+  expect roles_in(["A. Yes.", "!(Pause.)", "No."]) == [:answer, :note, :unattributed]
+}
+
+type Sample = question | answer | remark | wrap | note | open_note | heading | blank | gap
+
+test "every line with text is in exactly one turn, and no word is lost" (kinds: List<Sample>) {
+  lines = samples.lines_of(kinds.map(kind => match kind {
+    :question => "Q. Where?"
+    :answer => "A. In Zone"
+    :remark => "THE PRESIDENT:"
+    :wrap => "   at sea."
+    :note => "(Pause.)"
+    :open_note => "(Off the"
+    :heading => "BY MR DAHL:"
+    :blank => ""
+    :gap => "!"
+  }))
+
+  turns = follow(lines)
+  for at, line in lines {
+    if not line.text.is_empty() {
+      expect turns.count(turn => turn.first_line <= at <= turn.last_line) == 1
+    }
+  }
+
+  spoken = turns.map(turn => "{lines[turn.first_line].text[..turn.tag_size]} {turn.text}").join(" ")
+  expect spoken.words().list() == lines.map(line => line.text).join(" ").words().list()
+}
