@@ -8,6 +8,7 @@ import ./transcript { Transcript }
 // Unpacks a hearing transcript that's printed four pages to a sheet, and checks quotations from it.
 type Command =
   | unpack(transcript: cli.FileOrDash)  // print the pages in order, by page and line
+  | turns(transcript: cli.FileOrDash)   // print who says what, and in reply to which question
 
 Command is cli.Cli
 
@@ -49,12 +50,15 @@ fn read_transcript(file: cli.FileOrDash) -> Transcript {
   hearing
 }
 
+fn show(file: cli.FileOrDash, view: fn(Transcript) -> Text) -> Outcome {
+  hearing = read_transcript(file)
+  Outcome { printed: view(hearing), needs_attention: not hearing.warnings.is_empty() }
+}
+
 fn run(command: Command) -> Outcome {
   match command {
-    :unpack(file) => {
-      hearing = read_transcript(file)
-      Outcome { printed: report.pages(hearing), needs_attention: not hearing.warnings.is_empty() }
-    }
+    :unpack(file) => show(file, report.pages)
+    :turns(file) => show(file, report.speakers)
   }
 }
 

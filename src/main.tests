@@ -26,6 +26,17 @@ test "unpack prints the pages in order" with scenarios {
   })
 }
 
+test "turns follows the speakers across the panels" with scenarios {
+  with_tool(() => {
+    result = run_command("turns hearing")
+    expect result.exit_code == 0
+    expect result.stdout.lines()[5]
+      == "41:8-42:3  answer by INGRID BERG (after 41:6-7): On the Skarv Bank, about 2 miles outside the line. We did not fish in Zone A. We never have."
+    expect result.stdout.lines()[13]
+      == "44:3-4     answer by INGRID BERG (after 43:1-2): -- the last net, so we stopped at once."
+  })
+}
+
 test "what's left out is reported, and the rest is still printed" with scenarios {
   with_tool(() => {
     expect run_command("unpack -", input: "Page 1\n1  a\n2  b\nPage 3\n1  c\n2\n")
@@ -61,7 +72,7 @@ test "a damaged copy doesn't hang or crash the program" (position: u16, new_byte
   if new_byte is some(byte) { input[index] = byte } else { input.truncate(index) }
   _ = tasks.isolated(limits: tasks.Limits { cpu: :total(1s), memory: 1 << 28 }, () => {
     damaged = transcript.read(input.utf8_lossy()) catch _ { return 0 }
-    report.pages(damaged).size
+    report.pages(damaged).size + report.speakers(damaged).size
   })
 }
 

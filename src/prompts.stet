@@ -1,0 +1,117 @@
+// Works out which question prompted each turn, through objections, rulings and other interruptions.
+import ./turns { Turn }
+
+// A longer remark is about something more than the course of the hearing.
+const max_procedural_words = 12
+
+const procedural_statements: List<Text> = [
+  "answer", "continue", "go on", "go ahead", "proceed", "repeat", "slow down", "slowly", "speak up",
+  "objection", "overruled", "sustained", "noted",
+]
+
+// These are narrower, since "Did you proceed to port?" is a real question.
+const procedural_questions: List<Text> = [
+  "answer that",
+  "answer the question",
+  "repeat that",
+  "repeat the question",
+  "repeat your answer",
+  "speak up",
+  "speak more slowly",
+  "objection",
+]
+
+const staff_offices: List<Text> = [
+  "INTERPRETER", "REPORTER", "CLERK", "REGISTRAR", "SECRETARY", "VIDEOGRAPHER",
+]
+
+const bench_titles: List<Text> = [
+  "THE", "JUDGE", "JUSTICE", "PRESIDENT", "CHAIRMAN", "CHAIR", "ARBITRATOR", "LORD", "LADY",
+  "PROFESSOR", "SIR", "DAME",
+]
+
+fn asks(turn: Turn) -> Bool { turn.text.has('?') }
+fn is_staff(turn: Turn) -> Bool { turn.speaker.words().any(word => staff_offices.has(word)) }
+fn is_bench(turn: Turn) -> Bool { turn.speaker.words().any(word => bench_titles.has(word)) }
+
+fn is_objection(turn: Turn) -> Bool {
+  text = turn.text.lower_ascii()
+  text.starts_with("object") or text.contains("i object")
+}
+
+// Whether a remark only keeps the hearing going, as "The witness may answer" does.
+fn is_procedural(turn: Turn) -> Bool {
+  if is_staff(turn) or is_objection(turn) { return true }
+  words = turn.text.words().map(word => word.trim_chars(ascii_set(".,;?!")).lower_ascii())
+  spaced = " {words.join(" ")} "
+  phrases = if asks(turn) { procedural_questions } else { procedural_statements }
+  words.size <= max_procedural_words and phrases.any(phrase => spaced.contains(" {phrase} "))
+}
+
+// The state of an examination, between two turns.
+type Exchange {
+  question: Int? = none,
+  is_open: Bool = false,    // the question has had no answer, or the answer was cut off
+  remarks: List<Int> = [],  // since the last question or answer
+}
+
+// A remark may have put a new question to the witness. While one is open, only the bench or the
+// examiner can replace it, since opposing counsel's questions are addressed to the bench.
+fn Exchange.question_among_remarks(self, turns: [Turn]) -> Int? {
+  var request: Int? = none
+  for position, index in reverse @remarks {
+    remark = turns[index]
+    if is_procedural(remark) { continue }
+    reply = @remarks.get(position + 1).map(next => turns[next])
+    if reply is some(other) and other.speaker != remark.speaker and not is_procedural(other) {
+      continue
+    }
+
+    is_examiner = @question is some(open) and turns[open].speaker == remark.speaker
+    if asks(remark) and (not @is_open or is_bench(remark) or is_examiner) { return index }
+    if not @is_open { request = request else index }
+  }
+
+  request
+}
+
+// A remark replies to a question that was just asked, or else breaks in on the open one.
+fn Exchange.prompt_of_remark(self, remark: Turn, turns: [Turn]) -> Int? {
+  if @remarks.last() is some(last) and asks(turns[last]) and turns[last].speaker != remark.speaker {
+    return last
+  }
+
+  if @is_open { @question } else { none }
+}
+
+// For each turn, the earlier turn that prompted it, if there's one. The later parts of a question
+// that was interrupted point to its first part.
+pub fn find_prompts(turns: [Turn]) -> List<Int?> {
+  var prompts = List<Int?>(), exchange = Exchange {}
+  for index, turn in turns {
+    if turn.follows_a_gap or turn.role == :heading { exchange = Exchange {} }
+    var prompt: Int? = none
+    match turn.role {
+      :question => {
+        is_a_later_part = turn.tag_size == 0 or turn.resumes()
+        if is_a_later_part { prompt = exchange.question }
+        exchange = Exchange { question: prompt else index, is_open: true }
+      }
+      :answer => {
+        is_a_later_part = turn.tag_size == 0 or turn.resumes()
+        new_question = if is_a_later_part { none } else { exchange.question_among_remarks(turns) }
+        prompt = new_question else exchange.question
+        exchange = Exchange { question: prompt, is_open: prompt is not none and turn.is_cut_off() }
+      }
+      :remark => {
+        prompt = exchange.prompt_of_remark(turn, turns)
+        exchange.remarks.push(index)
+      }
+      :note | :heading | :unattributed => {}
+    }
+
+    prompts.push(prompt)
+  }
+
+  prompts
+}

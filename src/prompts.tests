@@ -1,0 +1,69 @@
+import ./samples
+
+// What was said in the turn that prompted the last one.
+fn last_prompt(texts: [Str]) -> Text? {
+  all = turns.follow(samples.lines_of(texts))
+  find_prompts(all)[all.size - 1].map(index => copy all[index].text)
+}
+
+test "an answer belongs to its question, whatever interrupts" {
+  expect last_prompt(["Q. When?", "A. May.", "Q. Where?", "A. At sea."]) == "Where?"
+  expect last_prompt([
+    "Q. Where?",
+    each(
+      "MS DAHL: Objection.",
+      "MS DAHL: Is this relevant?",
+      "THE PRESIDENT: Can you answer that?",
+      "THE PRESIDENT: One moment.",
+      "THE INTERPRETER: Which boat?",
+      "(Short break.)",
+    ),
+    "A. At sea.",
+  ]) == "Where?"
+  expect last_prompt([
+    "Q. Where?",
+    "THE CHAIR: Ms Dahl, any comment?",
+    "MS DAHL: None.",
+    "A. At sea.",
+  ]) == "Where?"
+}
+
+test "an answer that's cut off keeps its question" {
+  expect last_prompt(["Q. Where?", "A. We were --", "THE CHAIR: Who was?", "A. -- at sea."])
+    == "Where?"
+  expect last_prompt(["Q. Where?", "A. We were --", "THE CHAIR: Louder.", "A. At sea."]) == "Where?"
+}
+
+test "a question that's cut off starts at its first part" {
+  expect last_prompt(["Q. Did you --", "MS DAHL: Objection.", "Q. -- see it?", "A. No."])
+    == "Did you --"
+  expect last_prompt(["Q. Did you --", "MS DAHL: Objection.", "Q. Was it there?", "A. No."])
+    == "Was it there?"
+}
+
+test "the bench can ask its own question" {
+  expect last_prompt(["Q. Where?", "THE CHAIR: First, when?", "A. In May."]) == "First, when?"
+  expect last_prompt(["Q. Where?", "A. At sea.", "THE CHAIR: Did you proceed?", "A. No."])
+    == "Did you proceed?"
+  expect last_prompt(["Q. Where?", "A. At sea.", "THE CHAIR: Tell us more.", "A. Far out."])
+    == "Tell us more."
+  expect last_prompt([
+    "Q. Where?",
+    "A. At sea.",
+    "THE CHAIR: How far?",
+    "MS DAHL: I object.",
+    "THE CHAIR: Overruled.",
+    "A. Far.",
+  ]) == "How far?"
+}
+
+test "a remark belongs to the question that it answers or interrupts" {
+  expect last_prompt(["Q. Where?", "MS DAHL: Objection."]) == "Where?"
+  expect last_prompt(["THE CHAIR: Any more?", "MS DAHL: No."]) == "Any more?"
+  expect last_prompt(["Q. Where?", "A. At sea.", "MS DAHL: May we break?"]) == none
+}
+
+test "no question is carried past a gap, or to the next witness" {
+  expect last_prompt(["Q. Where?", "!A. In May."]) == none
+  expect last_prompt(["Q. Where?", "OLE DAHL, sworn", "A. I do."]) == none
+}
