@@ -1,0 +1,22 @@
+fn keys(text: Str) -> Text {
+  tokens_of(text.char_list()).map(token => copy token.key).join(" ")
+}
+
+test "case, punctuation and typography don't count" {
+  expect keys("“We’re ﬁshing,” he said -- TROMSØ [sic]!") == "we're fishing he said tromsø"
+  expect keys("[t]he by-catch") == keys("The bycatch")
+  expect keys("cafe\u{301}") == keys("CAFÉ")
+}
+
+test "numbers keep what gives them their value" {
+  expect keys("1.5, 1,500 at 10:30; 12–14 or -2 (.5) 3/4.")
+    == "1.5 1,500 at 10:30 12-14 or -2 .5 3/4"
+  expect keys("$5 or 5% of 1½") == "$ 5 or 5 % of 1½"
+}
+
+test "an ellipsis is noticed, however it's typed" {
+  tokens = tokens_of("we {each("…", "...", ". . .", "[...]", "* * *")} left".char_list())
+  expect tokens.map(token => token.follows_ellipsis) == [false, true]
+  expect tokens_of("we -- left. *So* **we** did.".char_list())
+    .all(token => not token.follows_ellipsis)
+}
