@@ -1,0 +1,81 @@
+import ./citation { Place }
+import ./hearing { Hearing }
+import ./samples
+
+const testimony: List<Text> = [
+  "Q. What did you see?",
+  "A. Boat lights. We did not",
+  "fish in the zone, and we",
+  "were --",
+  "MS DAHL: Objection.",
+  "A. -- non-licensed. We did",
+  "!fish.",
+]
+
+fn cited(quotation: Str, wanted: Wanted = Wanted {}) -> List<Text> {
+  spoken = Hearing(samples.lines_of(testimony.map(line => line[..]))).words
+  find_passages(spoken, fragments_of(quotation), wanted)
+    .map(passage => passage.citation(spoken).text())
+}
+
+test "a quotation is found wherever its words stand" {
+  expect cited("did not fish") == ["1:2-3"]
+  expect cited("We did") == ["1:2", "2:1"]
+  expect cited("... in the zone ...") == ["1:3"]
+  expect cited("Q. What did you see? A. Boat lights.") == ["1:1-2"]
+}
+
+test "words that are changed, moved or left out unmarked aren't found" {
+  expect cited(
+    each(
+      "did fish in",
+      "the zone ... did not",
+      "zone ... zone",
+      "we were non-licensed",
+      "licensed",
+      "...",
+      "",
+    )
+  ) == []
+}
+
+test "a marked omission may pass an interruption" {
+  expect cited("we were ... non-licensed") == ["1:3-2:1"]
+}
+
+test "a change of speaker has to be shown" {
+  expect cited(each("you see boat lights", "you see a boat", "you see ... boat lights")) == []
+  expect cited("What did ... A. Boat lights") == ["1:1-2"]
+  expect cited("you see ... boat lights", Wanted { may_change_speaker: true }) == ["1:1-2"]
+}
+
+test "text that the copy lacks is an omission too" { expect cited("We did fish") == [] }
+
+test "a citation picks out a longer passage than the shortest" {
+  expect cited("we ... non-licensed") == ["1:3-2:1"]
+  longer = Citation { first: Place { page: 1, line: 2 }, last: Place { page: 2, line: 1 } }
+  expect cited("we ... non-licensed", Wanted { cited: longer }) == ["1:2-2:1"]
+}
+
+type Fish = cod | ling | hake
+
+test "finds a quotation just when a plain search does" (
+  said: List<Fish>,
+  quoted: List<(Fish, Bool)>,
+) {
+  text = quoted
+    .map(((fish, is_omission)) => "{if is_omission { "... " } else { "" }}{fish.name}")
+    .join(" ")
+  spoken = Hearing(samples.lines_of(said.map(fish => fish.name))).words
+
+  // The places where each word in turn could be.
+  var places = List<Int>()
+  for index, (fish, is_omission) in quoted {
+    places = List.filled_by(said.size, at => at).filter(at => {
+      said[at] == fish
+        and (index == 0 or places.any(before => before == at - 1 or (is_omission and before < at)))
+    })
+  }
+
+  expect find_passages(spoken, fragments_of(text)).is_empty() == places.is_empty()
+}
