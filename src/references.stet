@@ -1,0 +1,172 @@
+// Reads the citations that a drafter has written, and writes corrected ones in the same style.
+import ./citation { Citation, Place }
+
+pub type Cited = lines(Citation) | pages(first: Int, last: Int)
+
+pub table Style | page: Str | line: Str | lines: Str {
+  numeric       | ""        | ""        | ""
+  worded        | "page"    | "line"    | "lines"
+  abbreviated   | "p."      | "l."      | "ll."
+}
+
+// A citation in a draft, which is `written` at the byte offset `start`.
+pub data Reference { cited: Cited, style: Style, start: Int, written: Text }
+
+pub fn Reference.end(self) -> Int { @start + @written.size }
+
+// Whether it might as well be a time of day, as 10:30 or 10:30-11:15 might.
+pub fn Reference.looks_like_a_time(self) -> Bool {
+  @written.replace("–", "-").replace(" to ", "-").split('-').all(part => {
+    part.trim().cut(':') is (hour, some(minute))
+      and minute.size == 2
+      and hour.parse_digits(10) is some(0..=24)
+  })
+}
+
+// The text that should stand in its place, for it to cite these lines.
+pub fn Reference.rewritten(self, right: Citation) -> Text {
+  dash = if @written.contains("–") { "–" } else { "-" }
+  if @style == :numeric { return right.text().replace("-", dash) }
+  (first, last, style) = (right.first, right.last, @style)
+  text = if first == last {
+    "{style.page} {first.page}, {style.line} {first.line}"
+  } else if first.page == last.page {
+    "{style.page} {first.page}, {style.lines} {first.line}{dash}{last.line}"
+  } else {
+    "{style.page} {first.page}, {style.line} {first.line} to {style.page} {last.page}, {style.line} {last.line}"
+  }
+
+  if @written.starts_with("P") { "P{text[1..]}" } else { text }
+}
+
+const spaces = ascii_set(" \t\r\n")
+const digits = ascii_set_where(c => c is '0'..='9')
+const page_words: List<Text> = ["pages", "page", "pp.", "p."]
+const line_words: List<Text> = ["lines", "line", "ll.", "l."]
+const dashes: List<Text> = ["--", "-", "–", "—"]
+const range_words: List<Text> = dashes + ["to", "through"]
+const transcript_words: List<Text> = ["tr. at", "tr.", "transcript at"]
+const commas: List<Text> = [","]
+const ands: List<Text> = ["and"]
+
+// Each of these readers takes an offset, and returns what it read and the offset after it.
+fn number_at(text: [u8], at: Int) -> (Int, Int)? {
+  end = text.skip(at, digits)
+  (try text[at..end].parse_digits(10), end)
+}
+
+fn word_at(text: [u8], at: Int, choices: [Text]) -> Int? {
+  start = text.skip(at, spaces)
+  word =
+    try choices.first_where(word => text[start..].first_items(word.size).equals_no_case_ascii(word))
+  start + word.size
+}
+
+fn number_after(text: [u8], at: Int, choices: [Text]) -> (Int, Int)? {
+  number_at(text, text.skip(try word_at(text, at, choices), spaces))
+}
+
+fn numeric_place(text: [u8], at: Int) -> (Place, Int)? {
+  (page, colon) = try number_at(text, at)
+  if text.get(colon) != ':' { return none }
+  (line, end) = try number_at(text, colon + 1)
+  (Place { page, line }, end)
+}
+
+fn worded_place(text: [u8], at: Int) -> (Place, Int)? {
+  (page, after_page) = try number_after(text, at, page_words)
+  (line, end) =
+    try number_after(text, word_at(text, after_page, commas) else after_page, line_words)
+  (Place { page, line }, end)
+}
+
+// The citation that starts with `first`, which ends at `at`. A range may follow.
+fn lines_from(first: Place, text: [u8], at: Int, style: Style) -> (Cited, Int) {
+  if word_at(text, at, range_words) is some(after_dash) {
+    rest = text.skip(after_dash, spaces)
+
+    // On a line of its own, a dash starts the next item of a list.
+    is_on_one_line = not text[at..after_dash].has('\n')
+    if is_on_one_line
+        and (numeric_place(text, rest) else worded_place(text, rest)) is some((last, end)) {
+      return (:lines(Citation { first, last }), end)
+    }
+
+    is_range = is_on_one_line and (style != :numeric or word_at(text, at, dashes) is not none)
+    if is_range
+        and (number_at(text, rest) else number_after(text, rest, line_words)) is some((line, end)) {
+      return (:lines(Citation { first, last: Place { page: first.page, line } }), end)
+    }
+  }
+
+  if style != :numeric
+      and number_after(text, at, ands) is some((line, end))
+      and line - 1 == first.line {
+    return (:lines(Citation { first, last: Place { page: first.page, line } }), end)
+  }
+
+  (:lines(Citation { first, last: first }), at)
+}
+
+// "12" or "12-13", as pages with no lines.
+fn pages_at(text: [u8], at: Int) -> (Cited, Int)? {
+  (first, after_first) = try number_at(text, at)
+  if text.get(after_first) == ':' and number_at(text, after_first + 1) is not none { return none }
+  line = text[..after_first + text[after_first..].find_or_end('\n')]
+  (last, end) = number_after(line, after_first, range_words) else (first, after_first)
+  (:pages(first, last), end)
+}
+
+fn reference_at(draft: Str, at: Int) -> Reference? {
+  text = draft.bytes
+  style: Style = if text[at..].first_items(4).equals_no_case_ascii("page") {
+    :worded
+  } else {
+    :abbreviated
+  }
+
+  if numeric_place(text, at) is some((first, after)) {
+    (cited, end) = lines_from(first, text, after, :numeric)
+    return Reference { cited, style: :numeric, start: at, written: draft[at..end] }
+  }
+
+  if worded_place(text, at) is some((first, after)) {
+    (cited, end) = lines_from(first, text, after, style)
+    return Reference { cited, style, start: at, written: draft[at..end] }
+  }
+
+  if word_at(text, at, page_words) is some(after_word) {
+    (cited, end) = try pages_at(text, text.skip(after_word, spaces))
+    return Reference { cited, style, start: at, written: draft[at..end] }
+  }
+
+  start = text.skip(try word_at(text, at, transcript_words), spaces)
+  (cited, end) = try pages_at(text, start)
+  Reference { cited, style: :numeric, start, written: draft[start..end] }
+}
+
+// "10:30 am" and "10:30:15" are certainly times.
+fn is_part_of_a_time(reference: Reference, draft: Str) -> Bool {
+  after = draft[reference.end()..]
+  next_word = (after.first_bytes(8).words().first() else "").trim_end_chars(ascii_set(".,;:)"))
+  reference.looks_like_a_time()
+    and (next_word.lower_ascii() is "am" | "pm" | "a.m" | "p.m" | "hours" | "hrs" | "utc" | "gmt"
+      or (after.starts_with(":") and number_at(after.bytes, 1) is not none))
+}
+
+// The citations from the offset `from` to the end of the text, in order.
+pub fn find_references(draft: Str, from: Int) -> List<Reference> {
+  var found = List<Reference>(), at = from
+  while at < draft.size {
+    is_word_start = (draft[at].is_digit() or draft[at].is_letter())
+      and not (at > 0 and (draft[at - 1].is_digit() or draft[at - 1].is_letter()))
+    if is_word_start and reference_at(draft, at) is some(reference) {
+      at = reference.end()
+      if not is_part_of_a_time(reference, draft) { found.push(reference) }
+    } else {
+      at += 1
+    }
+  }
+
+  found
+}

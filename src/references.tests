@@ -1,0 +1,50 @@
+fn read(text: Str) -> List<Text> {
+  find_references(text, 0).map(reference => match reference.cited {
+    :lines(lines) => lines.text()
+    :pages(first, last) => "pages {first}-{last}"
+  })
+}
+
+test "citations come in several styles" {
+  expect read(
+    each("(Tr. 12:3-5)", "p. 12:3–5", "page 12, lines 3 to 5", "p.12 ll. 3-5", "12:3-12:5")
+  ) == ["12:3-5"]
+  expect read(each("12:24-13:2", "12:24 to 13:2", "Page 12, line 24 to page 13, line 2"))
+    == ["12:24-13:2"]
+  expect read("page 12, lines 3 and 4") == ["12:3-4"]
+  expect read("page 12, Tr. at 13-14, pp. 15–16") == ["pages 12-12", "pages 13-14", "pages 15-16"]
+}
+
+test "what follows a citation isn't part of it" {
+  expect read(each("12:3 to 5 delegates", "12:3\n- 5 nets")) == ["12:3"]
+}
+
+test "other numbers aren't citations" {
+  expect read(
+    each("at 10:30 a.m.", "10:30:15", "ship. 12", "Day 2: 5 nets", "99999999999999999999:1")
+  ) == []
+}
+
+fn rewritten(text: Str, last: Place) -> Text {
+  find_references(text, 0)[0].rewritten(Citation { first: Place { page: 7, line: 2 }, last })
+}
+
+test "a correction keeps the drafter's style" {
+  expect rewritten("1:1–2", Place { page: 7, line: 4 }) == "7:2–4"
+  expect rewritten("Page 1", Place { page: 7, line: 2 }) == "Page 7, line 2"
+  expect rewritten("p. 1, l. 1", Place { page: 7, line: 4 }) == "p. 7, ll. 2-4"
+  expect rewritten("page 1", Place { page: 8, line: 1 }) == "page 7, line 2 to page 8, line 1"
+}
+
+test "a correction reads back as the citation that it was made from" (
+  pages: (u8, u8),
+  lines: (u8, u8),
+) {
+  right = Citation {
+    first: Place { page: pages.0, line: lines.0 },
+    last: Place { page: pages.1, line: lines.1 },
+  }
+
+  written = find_references(each("1:1", "1:1–2", "page 1", "P. 1"), 0)[0].rewritten(right)
+  expect find_references(written, 0).map(reference => reference.cited) == [:lines(right)]
+}
