@@ -1,0 +1,53 @@
+// Each quotation with its citation, and then the lines that have warnings.
+fn pairs(draft: Str) -> Text {
+  found = read(draft)
+  quoted =
+    found.quotations.map(quotation => "{quotation.text}={quotation.reference?.written else "none"}")
+  (quoted + found.warnings.map(warning => "!{warning.file_line}")).join(" ")
+}
+
+test "quotations have straight or curly marks, and may hold others" {
+  expect pairs(`A 5" mesh, “he said “no” twice”, "he said "go" once" and "we were --".`)
+    == `he said “no” twice=none he said "go" once=none we were --=none`
+}
+
+test "a mark without its pair is refused" {
+  expect read("one\n\"cod and \"ling\" too") fails UnpairedMark { file_line: 2 }
+  expect read("one\ncod\" too") fails UnpairedMark { file_line: 2 }
+}
+
+test "a citation may come before its quotation or after it" {
+  expect pairs(
+    each(
+      `She said "a" (Tr. 1:2) and "b" [3:4].`,
+      `She said "a" at 1:2 and "b" at 3:4.`,
+      `At 1:2 she said "a". At 3:4 Ms. Berg said "b".`,
+      `At 1:2 she said "a", at 3:4 "b".`,
+      `"a". (Day 2, 1:2.) At 3:4: "b"`,
+      `"a", she said (1:2), and "b", he said at 3:4.`,
+      "1:2 \"a\"\n3:4 \"b\"",
+      "(1:2) \"a\"\n(3:4) \"b\"",
+      "1:2\n\"a\"\n3:4\n\"b\"",
+      "\"a\"\n1:2\n\"b\"\n3:4",
+      "\"a\" Berg, 1:2\n\"b\" Berg, 3:4",
+      "\"a\"\n(Tr. 1:2) and \"b\"\n\n(Tr. 3:4)",
+    )
+  ) == "a=1:2 b=3:4"
+}
+
+test "a quotation doesn't take another's citation" {
+  expect pairs("\"a\"\n3:4 \"b\"") == "a=none b=3:4"
+  expect pairs(`"a" and "b" (3:4)`) == "a=none b=3:4"
+}
+
+test "a citation with no quotation is reported" {
+  expect pairs("She said \"a\".\nThe rest is at 3:4. He said \"b\".") == "a=none b=none !2"
+  expect pairs(`Unlike 5:6, "a" (1:2)`) == "a=1:2 !1"
+}
+
+test "a time of day isn't taken for a citation" {
+  expect pairs(`At 10:15 he called "at 9:20" (12:15).`) == "at 9:20=12:15 !1"
+  expect pairs(`He called "a" at 10:15.`) == "a=none !1"
+  expect pairs(each(`"a" 10:15`, `10:15 "a"`, `"a" (Tr. at 10:15)`, `"a" (Day 2, 10:15)`))
+    == "a=10:15"
+}
