@@ -62,6 +62,12 @@ pub spec fn keeps_speakers_apart(spoken: [Word], fragments: [Fragment], starts: 
   }
 }
 
+// The passage's first word is on the citation's first line, and its last word on the last.
+pub spec fn fills(spoken: [Word], passage: Passage, cited: Citation) -> Bool {
+  spoken.get(passage.first_word)?.first == cited.first
+    and spoken.get(passage.last_word)?.last == cited.last
+}
+
 fn matches_at(spoken: [Word], fragment: Fragment, at: Size) -> Bool {
   claim result == stands_at(spoken, fragment, at)
 
@@ -110,6 +116,11 @@ fn passage_from(
   }
 
   claim if result is some(passage) { appears_in(spoken, fragments, passage) }
+  claim if result is some(passage) { passage.first_word == start }
+  claim if result is some(passage) and fragments.size > 1 {
+    choices[fragments.size - 1].has(passage.starts[fragments.size - 1])
+  }
+
   claim if result is some(passage) and not wanted.may_change_speaker {
     keeps_speakers_apart(spoken, fragments, passage.starts)
   }
@@ -142,6 +153,10 @@ pub fn find_passages(
     every passage in result { keeps_speakers_apart(spoken, fragments, passage.starts) }
   }
 
+  claim if wanted.cited is some(cited) {
+    every passage in result { fills(spoken, passage, cited) }
+  }
+
   if fragments.is_empty() { return [] }
   var choices = fragments.map(fragment => occurrences(spoken, fragment))
   if wanted.cited is some(cited) {
@@ -152,6 +167,10 @@ pub fn find_passages(
 
   var found = List<Passage>()
   for start in choices[0] {
+    invariant if wanted.cited is some(cited) {
+      every passage in found { fills(spoken, passage, cited) }
+    }
+
     passage = passage_from(spoken, fragments, choices, start, wanted) else continue
     if found.last()?.last_word == passage.last_word { _ = found.pop() }
     found.push(passage)

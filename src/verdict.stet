@@ -1,0 +1,104 @@
+// Decides whether a quotation is in the transcript, and whether it's cited to the right place.
+import ./citation { Citation, Place }
+import ./hearing { Hearing, Word }
+import ./references { Cited }
+import ./search { Fragment, Passage, Wanted }
+
+pub type Verdict =
+  | confirmed(Passage)        // the words are there, on just the lines that are cited
+  | corrected(Passage)        // the words are there, but the citation is wrong or isn't exact
+  | located(Passage)          // the words are there, and the draft has no citation
+  | ambiguous(List<Passage>)  // they're in several places, and the citation doesn't say which
+  | spliced(Passage)          // an omission joins the words of different speakers
+  | absent
+
+spec fn is_faithful(spoken: [Word], fragments: [Fragment], passage: Passage) -> Bool {
+  search.appears_in(spoken, fragments, passage)
+    and search.keeps_speakers_apart(spoken, fragments, passage.starts)
+}
+
+// The question that a word belongs with: its own turn, or the one that prompted that.
+fn exchange_of(record: Hearing, word: Int) -> Int {
+  turn = record.words[word].turn
+  record.prompts[turn] else turn
+}
+
+// Whether an omission takes the quotation from one question and its answer to another.
+pub fn skips_to_another_exchange(record: Hearing, fragments: [Fragment], passage: Passage) -> Bool {
+  for k in 1..fragments.size {
+    before = passage.starts[k - 1] + fragments[k - 1].size - 1
+    if exchange_of(record, before) != exchange_of(record, passage.starts[k]) { return true }
+  }
+
+  false
+}
+
+fn shares_a_line(found: Citation, cited: Cited?) -> Bool {
+  cited is some(:lines(lines)) and found.first <= lines.last and lines.first <= found.last
+}
+
+fn shares_a_page(found: Citation, cited: Cited?) -> Bool {
+  match cited else return false {
+    :lines(lines) => found.first.page <= lines.last.page and lines.first.page <= found.last.page
+    :pages(first, last) => found.first.page <= last and first <= found.last.page
+  }
+}
+
+// Keeps the passages that pass the test, unless none does.
+fn prefer(edit passages: List<Passage>, is_better: fn(Passage) -> Bool) {
+  better = passages.filter(is_better)
+  if not better.is_empty() { passages = better }
+}
+
+// A mistaken citation is usually close. But a passage of many pages is close to anything, so those
+// that keep to one exchange come first.
+fn likeliest(
+  record: Hearing,
+  fragments: [Fragment],
+  cited: Cited?,
+  all: [Passage],
+) -> List<Passage> {
+  claim every passage in result { all.has(passage) }
+  claim result.is_empty() == all.is_empty()
+
+  var passages = copy all
+  prefer(edit passages, passage => not skips_to_another_exchange(record, fragments, passage))
+  prefer(edit passages, passage => shares_a_line(passage.citation(record.words), cited))
+  prefer(edit passages, passage => shares_a_page(passage.citation(record.words), cited))
+  passages.dedup_by(passage => passage.citation(record.words))
+  passages
+}
+
+pub fn judge(record: Hearing, fragments: [Fragment], cited: Cited?) -> Verdict {
+  // Whatever is confirmed or given a citation has its words in order, with each omission marked.
+  claim if result is :confirmed(passage) | :corrected(passage) | :located(passage) {
+    is_faithful(record.words, fragments, passage)
+  }
+
+  claim if result is :ambiguous(passages) {
+    passages.size > 1
+      and every passage in passages { is_faithful(record.words, fragments, passage) }
+  }
+
+  claim if result is :confirmed(passage) {
+    cited is some(:lines(lines)) and search.fills(record.words, passage, lines)
+  }
+
+  spoken = record.words
+  if cited is some(:lines(lines)) {
+    if search.find_passages(spoken, fragments, Wanted { cited: lines }).first() is some(passage) {
+      return :confirmed(passage)
+    }
+  }
+
+  passages = search.find_passages(spoken, fragments)
+  if passages.is_empty() {
+    splices = search.find_passages(spoken, fragments, Wanted { may_change_speaker: true })
+    shortest = splices.min_by(passage => passage.last_word - passage.first_word) else return :absent
+    return :spliced(shortest)
+  }
+
+  likely = likeliest(record, fragments, cited, passages)
+  [passage] = likely else return :ambiguous(likely)
+  if cited is none { :located(passage) } else { :corrected(passage) }
+}

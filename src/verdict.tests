@@ -1,0 +1,56 @@
+import ./samples
+
+const testimony: List<Text> = [
+  "Q. Did you fish there?",
+  "A. No, never. We kept",
+  "outside the line.",
+  "Q. Did you land any cod?",
+  "A. No. We kept none.",
+  "Q. Any ling?",
+  "A. No, no. We kept outside",
+  "the zone.",
+]
+
+fn verdict_on(quotation: Str, citation: Str) -> Text {
+  record = Hearing(samples.lines_of(testimony.map(line => line[..])))
+  cited = references.find_references(citation, 0).first()?.cited
+  match judge(record, search.fragments_of(quotation), cited) {
+    :confirmed(passage) => "confirmed {passage.citation(record.words).text()}"
+    :corrected(passage) => "corrected {passage.citation(record.words).text()}"
+    :located(passage) => "located {passage.citation(record.words).text()}"
+    :ambiguous(passages) =>
+      passages.map(passage => passage.citation(record.words).text()).join(" or ")
+    :spliced(passage) => "spliced {passage.citation(record.words).text()}"
+    :absent => "absent"
+  }
+}
+
+test "only the exact lines are confirmed" {
+  expect verdict_on("kept outside the line", "1:2-3") == "confirmed 1:2-3"
+  expect verdict_on(
+    "kept outside the line",
+    each("1:2", "1:3", "1:1-3", "1:2-4", "1:3-2", "2:2-3", "99:1", "page 1"),
+  ) == "corrected 1:2-3"
+  expect verdict_on("kept outside the line", "") == "located 1:2-3"
+}
+
+test "a citation chooses among repeated words, or else none is chosen" {
+  expect verdict_on("We kept", "1:5") == "confirmed 1:5"
+  expect verdict_on("We kept", "1:4-5") == "corrected 1:5"
+  expect verdict_on("We kept", "2:5") == "corrected 2:2"
+  expect verdict_on("No", "page 2") == "corrected 2:2"
+  expect verdict_on("We kept", "1:1") == "1:2 or 1:5"
+  expect verdict_on("We kept", each("", "7:1")) == "1:2 or 1:5 or 2:2"
+}
+
+test "an omission stays in one answer if it can" {
+  expect verdict_on("No ... outside", "page 1") == "corrected 1:2-3"
+  expect verdict_on("never ... none", "1:2-5") == "confirmed 1:2-5"
+}
+
+test "a quotation that isn't faithful is never confirmed" {
+  expect verdict_on("We kept the line", "1:2-3") == "absent"
+  expect verdict_on("the line ... never", "1:2-3") == "absent"
+  expect verdict_on("We kept ... cod", "1:2-4") == "spliced 1:2-4"
+  expect verdict_on("...", "1:2") == "absent"
+}
