@@ -63,3 +63,9 @@ pub fn Hearing.new(lines: [Line]) -> Hearing {
     words: all_words,
   }
 }
+
+// The question that a word belongs with: the turn that prompted its own, or else its own.
+pub fn Hearing.exchange_of(self, word: Int) -> Int {
+  turn = @words[word].turn
+  @prompts[turn] else turn
+}

@@ -57,8 +57,8 @@ fn show(file: cli.FileOrDash, view: fn(Transcript) -> Text) -> Outcome {
 
 fn run(command: Command) -> Outcome {
   match command {
-    :unpack(file) => show(file, report.pages)
-    :turns(file) => show(file, report.speakers)
+    :unpack(file) => show(file, report.by_page)
+    :turns(file) => show(file, report.by_speaker)
   }
 }
 

@@ -72,7 +72,7 @@ test "a damaged copy doesn't hang or crash the program" (position: u16, new_byte
   if new_byte is some(byte) { input[index] = byte } else { input.truncate(index) }
   _ = tasks.isolated(limits: tasks.Limits { cpu: :total(1s), memory: 1 << 28 }, () => {
     damaged = transcript.read(input.utf8_lossy()) catch _ { return 0 }
-    report.pages(damaged).size + report.speakers(damaged).size
+    report.by_page(damaged).size + report.by_speaker(damaged).size
   })
 }
 

@@ -1,27 +1,36 @@
-// Writes what the commands print.
+// Prints a transcript, by its pages or by its speakers.
+import ./pages { Line }
 import ./prompts
 import ./transcript { Transcript }
 import ./turns { Turn }
 
-// Every page in reading order, with the place of each line in front of it.
-pub fn pages(transcript: Transcript) -> Text {
+// The lines that have text, each after `prefix` and its place.
+pub fn numbered_lines(lines: [Line], prefix: Str) -> Text {
+  spoken = lines.filter(line => not line.text.is_empty())
+  least_indent = spoken.map(line => line.indent).min() else return ""
+  width = "{spoken[spoken.size - 1].place.page}:".size + 2
   var printed = ""
-  for index, page in transcript.pages {
-    if index > 0 { printed.add("\n") }
-    printed.add("Page {page.number} (sheet {page.sheet}, {page.position})\n")
-    spoken = page.lines.filter(line => not line.text.is_empty())
-    least_indent = spoken.map(line => line.indent).min() else continue
-    width = "{page.number}:".size + 2
-    for line in spoken {
-      indent = " ".repeat(line.indent - least_indent)
-      printed.add("{line.place.text().pad_end(width)}  {indent}{line.text}\n")
-    }
+  for line in spoken {
+    indent = " ".repeat(line.indent - least_indent)
+    printed.add("{prefix}{line.place.text().pad_end(width)}  {indent}{line.text}\n")
   }
 
   printed
 }
 
-fn describe(turn: Turn) -> Text {
+// Every page in reading order.
+pub fn by_page(transcript: Transcript) -> Text {
+  var printed = ""
+  for index, page in transcript.pages {
+    if index > 0 { printed.add("\n") }
+    printed.add("Page {page.number} (sheet {page.sheet}, {page.position})\n")
+    printed.add(numbered_lines(page.lines, ""))
+  }
+
+  printed
+}
+
+pub fn describe(turn: Turn) -> Text {
   match turn.role {
     :question | :answer | :remark => "{turn.role.name} by {turn.speaker}"
     :note | :heading => turn.role.name
@@ -30,7 +39,7 @@ fn describe(turn: Turn) -> Text {
 }
 
 // Every turn on a line of its own: where it is, who speaks, what prompted it and what's said.
-pub fn speakers(transcript: Transcript) -> Text {
+pub fn by_speaker(transcript: Transcript) -> Text {
   all = turns.follow(transcript.lines)
   prompted_by = prompts.find_prompts(all)
   citations = all.map(turn => turn.citation(transcript.lines).text())

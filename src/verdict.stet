@@ -17,17 +17,11 @@ spec fn is_faithful(spoken: [Word], fragments: [Fragment], passage: Passage) -> 
     and search.keeps_speakers_apart(spoken, fragments, passage.starts)
 }
 
-// The question that a word belongs with: its own turn, or the one that prompted that.
-fn exchange_of(record: Hearing, word: Int) -> Int {
-  turn = record.words[word].turn
-  record.prompts[turn] else turn
-}
-
 // Whether an omission takes the quotation from one question and its answer to another.
 pub fn skips_to_another_exchange(record: Hearing, fragments: [Fragment], passage: Passage) -> Bool {
   for k in 1..fragments.size {
     before = passage.starts[k - 1] + fragments[k - 1].size - 1
-    if exchange_of(record, before) != exchange_of(record, passage.starts[k]) { return true }
+    if record.exchange_of(before) != record.exchange_of(passage.starts[k]) { return true }
   }
 
   false
