@@ -2,6 +2,10 @@
 import cli
 import io
 import system
+import ./check
+import ./draft { Draft }
+import ./hearing { Hearing }
+import ./pages { Warning }
 import ./report
 import ./transcript { Transcript }
 
@@ -9,6 +13,8 @@ import ./transcript { Transcript }
 type Command =
   | unpack(transcript: cli.FileOrDash)  // print the pages in order, by page and line
   | turns(transcript: cli.FileOrDash)   // print who says what, and in reply to which question
+  // check a draft's quotations and their citations
+  | check(transcript: cli.FileOrDash, draft: cli.FileOrDash)
 
 Command is cli.Cli
 
@@ -36,29 +42,60 @@ fn read_text(file: cli.FileOrDash) -> Text {
   bytes.into_text() else fail Failure.bad_input("{name_of(file)}: this isn't UTF-8 text")
 }
 
-fn warn(file: cli.FileOrDash, line: Int, message: Str) {
-  io.print_error("pageline: {name_of(file)}:{line}: warning: {message}")
+fn warn(file: cli.FileOrDash, warnings: [Warning]) {
+  for warning in warnings {
+    io.print_error("pageline: {name_of(file)}:{warning.file_line}: warning: {warning.message}")
+  }
 }
 
 fn read_transcript(file: cli.FileOrDash) -> Transcript {
   text = read_text(file)
-  hearing = transcript.read(text) catch e {
+  unpacked = transcript.read(text) catch e {
     fail Failure.bad_input("{name_of(file)}: {e.message()}")
   }
 
-  for warning in hearing.warnings { warn(file, warning.file_line, warning.message) }
-  hearing
+  warn(file, unpacked.warnings)
+  unpacked
 }
 
 fn show(file: cli.FileOrDash, view: fn(Transcript) -> Text) -> Outcome {
-  hearing = read_transcript(file)
-  Outcome { printed: view(hearing), needs_attention: not hearing.warnings.is_empty() }
+  unpacked = read_transcript(file)
+  Outcome { printed: view(unpacked), needs_attention: not unpacked.warnings.is_empty() }
+}
+
+fn read_draft(file: cli.FileOrDash, text: Str) -> Draft {
+  found = draft.read(text) catch e {
+    fail Failure.bad_input("{name_of(file)}:{e.file_line}: a quotation mark has no partner")
+  }
+
+  warn(file, found.warnings)
+  if found.quotations.is_empty() {
+    fail Failure.bad_input("{name_of(file)}: found nothing in double quotation marks")
+  }
+
+  found
+}
+
+fn check_draft(transcript_file: cli.FileOrDash, draft_file: cli.FileOrDash) -> Outcome {
+  if transcript_file.path() is none and draft_file.path() is none {
+    fail Failure.bad_input("the transcript and the draft can't both be standard input")
+  }
+
+  record = Hearing(read_transcript(transcript_file).lines)
+  text = read_text(draft_file)
+  findings =
+    read_draft(draft_file, text).quotations.map(quotation => check.examine(record, quotation))
+  Outcome {
+    printed: check.report_on(record, findings),
+    needs_attention: findings.any(finding => finding.needs_attention()),
+  }
 }
 
 fn run(command: Command) -> Outcome {
   match command {
     :unpack(file) => show(file, report.by_page)
     :turns(file) => show(file, report.by_speaker)
+    :check(transcript_file, draft_file) => check_draft(transcript_file, draft_file)
   }
 }
 

@@ -2,11 +2,11 @@
 import tasks
 import server/scenarios { CommandResult, run_command, start_command }
 
-const hearing: [u8] = embed "../examples/hearing.txt"
+const example: [u8] = embed "../examples/hearing.txt"
 
 fn with_tool(scene: fn()) {
   scenarios.run(main, autostart: false, () => {
-    scenarios.write_file("hearing", hearing)
+    scenarios.write_file("hearing", example)
     scene()
   })
 }
@@ -67,7 +67,7 @@ test "a transcript that can't be read is refused" with scenarios {
 
 // Changes one byte of a valid copy, or truncates the copy there.
 test "a damaged copy doesn't hang or crash the program" (position: u16, new_byte: u8?) {
-  var input = copy hearing
+  var input = copy example
   index = Int(position) % input.size
   if new_byte is some(byte) { input[index] = byte } else { input.truncate(index) }
   _ = tasks.isolated(limits: tasks.Limits { cpu: :total(1s), memory: 1 << 28 }, () => {
@@ -81,5 +81,56 @@ test "a reader that goes away ends the tool with 141" with scenarios {
     process = start_command("unpack hearing")
     process.close_output()
     expect process.wait_for_exit(1m) == 141
+  })
+}
+
+fn checked(draft_text: Str) -> CommandResult { run_command("check hearing -", input: draft_text) }
+
+test "check prints a passage with its question, and what came between" with scenarios {
+  with_tool(() => {
+    expect checked(`"It signalled twice" (43:7)`) == CommandResult {
+      stdout: """
+        1. CONFIRMED 43:7 (draft line 1, cited as 43:7)
+            "It signalled twice"
+            Question (MR OKAFOR):
+              43:1   Q. Did the patrol boat order
+              43:2      you to stop?
+            Then 43:3-4 MS LINDQVIST: Objection. That was asked yesterday.
+            Then 43:5-6 THE PRESIDENT: The witness may answer.
+            Passage (answer by INGRID BERG):
+              43:7   A. It signalled twice, and we
+
+        1 quotation: 1 confirmed
+
+        """,
+    }
+  })
+}
+
+// The exit code, and the first line of the report.
+fn verdict_on(draft_text: Str) -> Text {
+  result = checked(draft_text)
+  "{result.exit_code} {result.stdout.lines()[0].cut_text(" (draft").0}"
+}
+
+test "check exits with 1 if the draft has to change" with scenarios {
+  with_tool(() => {
+    expect verdict_on(`"about 2 miles"`) == "0 1. LOCATED 41:8-42:1"
+    expect verdict_on(`"about 2 miles" (41:8)`) == "1 1. CORRECTED 41:8-42:1"
+    expect verdict_on(`"tonnes"`) == "1 1. AMBIGUOUS: the words are in 2 places"
+    expect verdict_on(`"marker buoy ... No" (45:1-2)`)
+      == "1 1. SPLICED: an omission hides a change of speaker in 45:1-2"
+    expect verdict_on(`"herring quota"`) == "1 1. NOT FOUND"
+    expect verdict_on(`"..."`) == "1 1. NOT FOUND: the quotation has no words"
+    expect checked(`"I was ... thick fog"`).stdout.contains("Take care")
+  })
+}
+
+test "a draft that can't be checked is refused" with scenarios {
+  with_tool(() => {
+    expect checked("Dear Sir") == refusal("standard input: found nothing in double quotation marks")
+    expect checked("\n\"I was") == refusal("standard input:2: a quotation mark has no partner")
+    expect run_command("check - -")
+      == refusal("the transcript and the draft can't both be standard input")
   })
 }

@@ -63,6 +63,21 @@ fn likeliest(
   passages
 }
 
+// The passage that the drafter must have meant, if that hides a change of speaker. The faithful
+// passages may be mere coincidences, which take their words from different exchanges.
+fn hidden_splice(record: Hearing, fragments: [Fragment], faithful: [Passage]) -> Passage? {
+  if fragments.size < 2
+      or faithful.any(passage => not skips_to_another_exchange(record, fragments, passage)) {
+    return none
+  }
+
+  search.find_passages(record.words, fragments, Wanted { may_change_speaker: true })
+    .filter(
+      passage => faithful.is_empty() or not skips_to_another_exchange(record, fragments, passage)
+    )
+    .min_by(passage => passage.last_word - passage.first_word)
+}
+
 pub fn judge(record: Hearing, fragments: [Fragment], cited: Cited?) -> Verdict {
   // Whatever is confirmed or given a citation has its words in order, with each omission marked.
   claim if result is :confirmed(passage) | :corrected(passage) | :located(passage) {
@@ -86,11 +101,8 @@ pub fn judge(record: Hearing, fragments: [Fragment], cited: Cited?) -> Verdict {
   }
 
   passages = search.find_passages(spoken, fragments)
-  if passages.is_empty() {
-    splices = search.find_passages(spoken, fragments, Wanted { may_change_speaker: true })
-    shortest = splices.min_by(passage => passage.last_word - passage.first_word) else return :absent
-    return :spliced(shortest)
-  }
+  if hidden_splice(record, fragments, passages) is some(splice) { return :spliced(splice) }
+  if passages.is_empty() { return :absent }
 
   likely = likeliest(record, fragments, cited, passages)
   [passage] = likely else return :ambiguous(likely)

@@ -52,5 +52,7 @@ test "a quotation that isn't faithful is never confirmed" {
   expect verdict_on("We kept the line", "1:2-3") == "absent"
   expect verdict_on("the line ... never", "1:2-3") == "absent"
   expect verdict_on("We kept ... cod", "1:2-4") == "spliced 1:2-4"
+  expect verdict_on("Did you fish ... never", "1:1-2") == "spliced 1:1-2"
+  expect verdict_on("land any cod ... We kept", "1:4-5") == "spliced 1:4-5"
   expect verdict_on("...", "1:2") == "absent"
 }

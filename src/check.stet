@@ -1,0 +1,108 @@
+// Checks every quotation of a draft, and reports what was found.
+import printf
+import unicode
+import ./draft { Quotation }
+import ./excerpt { Span }
+import ./hearing { Hearing }
+import ./report
+import ./search { Fragment, Passage }
+import ./verdict { Verdict }
+
+// Of the places where an ambiguous quotation could be, this many are listed.
+const max_listed_places = 10
+
+pub data Finding { quotation: Quotation, fragments: List<Fragment>, verdict: Verdict }
+
+pub fn examine(record: Hearing, quotation: Quotation) -> Finding {
+  fragments = search.fragments_of(quotation.text)
+  Finding {
+    quotation,
+    verdict: verdict.judge(record, fragments, quotation.reference?.cited),
+    fragments,
+  }
+}
+
+pub fn Finding.needs_attention(self) -> Bool { @verdict is not :confirmed(_) | :located(_) }
+
+fn label_of(found: Verdict) -> Str {
+  match found {
+    :confirmed(_) => "confirmed"
+    :corrected(_) => "corrected"
+    :located(_) => "located"
+    :ambiguous(_) => "ambiguous"
+    :spliced(_) => "spliced"
+    :absent => "not found"
+  }
+}
+
+fn on_one_line(text: Str) -> Text { printf.replace_control_chars(unicode.words(text).join(" ")) }
+
+fn Finding.excerpt(self, record: Hearing, passage: Passage) -> Text {
+  spans = List.filled_by(@fragments.size, k => {
+    Span { first: passage.starts[k], last: passage.starts[k] + @fragments[k].size - 1 }
+  })
+
+  caution = if verdict.skips_to_another_exchange(record, @fragments, passage) {
+    "    Take care: an omission joins words that don't belong with the same question.\n"
+  } else {
+    ""
+  }
+
+  caution + excerpt.with_question(record, spans)
+}
+
+fn list_places(record: Hearing, passages: [Passage]) -> Text {
+  var printed = ""
+  for passage in passages.first_items(max_listed_places) {
+    word = record.words[passage.first_word]
+    question = record.prompts[word.turn].map(
+      index => ", after {excerpt.summary(record, record.turns[index])}"
+    )
+    printed.add(
+      "    {passage.citation(record.words).text()} {report.describe(record.turns[word.turn])}{question else ""}\n"
+    )
+  }
+
+  if passages.size > max_listed_places {
+    printed.add("    and {passages.size - max_listed_places} more\n")
+  }
+
+  printed
+}
+
+// The rest of a finding's first line, and the details that go under the quotation.
+fn Finding.explain(self, record: Hearing) -> (Text, Text) {
+  match @verdict {
+    :confirmed(passage) | :corrected(passage) | :located(passage) => {
+      (" {passage.citation(record.words).text()}", @excerpt(record, passage))
+    }
+    :ambiguous(passages) =>
+      (": the words are in {passages.size} places", list_places(record, passages))
+    :spliced(passage) => {
+      (
+        ": an omission hides a change of speaker in {passage.citation(record.words).text()}",
+        @excerpt(record, passage),
+      )
+    }
+    :absent => (if @fragments.is_empty() { ": the quotation has no words" } else { "" }, "")
+  }
+}
+
+fn Finding.text(self, record: Hearing) -> Text {
+  (result, details) = @explain(record)
+  cited = @quotation.reference.map(reference => "cited as {on_one_line(reference.written)}")
+    else "no citation"
+  "{label_of(@verdict).upper_ascii()}{result} (draft line {@quotation.file_line}, {cited})\n"
+    + "    \"{on_one_line(@quotation.text)}\"\n{details}"
+}
+
+pub fn report_on(record: Hearing, findings: [Finding]) -> Text {
+  var printed = "", counts = Map<Text, Int>()
+  for index, finding in findings {
+    printed.add("{index + 1}. {finding.text(record)}\n")
+    counts.increment(label_of(finding.verdict))
+  }
+
+  totals = counts.map((label, count) => "{count} {label}").join(", ")
+  printed + "{findings.size.with_noun("quotation", "quotations")}: {totals}\n"
+}
