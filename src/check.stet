@@ -1,9 +1,11 @@
 // Checks every quotation of a draft, and reports what was found.
 import printf
 import unicode
+import ./citation { Citation }
 import ./draft { Quotation }
 import ./excerpt { Span }
 import ./hearing { Hearing }
+import ./nearest
 import ./report
 import ./search { Fragment, Passage }
 import ./verdict { Verdict }
@@ -11,27 +13,44 @@ import ./verdict { Verdict }
 // Of the places where an ambiguous quotation could be, this many are listed.
 const max_listed_places = 10
 
-pub data Finding { quotation: Quotation, fragments: List<Fragment>, verdict: Verdict }
+pub data Finding {
+  quotation: Quotation,
+  fragments: List<Fragment>,
+  verdict: Verdict,
+  closest: Span?,  // if the words aren't there, the passage that's most like them
+}
+
+fn citation_of(record: Hearing, span: Span) -> Citation {
+  Citation { first: record.words[span.first].first, last: record.words[span.last].last }
+}
 
 pub fn examine(record: Hearing, quotation: Quotation) -> Finding {
   fragments = search.fragments_of(quotation.text)
-  Finding {
-    quotation,
-    verdict: verdict.judge(record, fragments, quotation.reference?.cited),
-    fragments,
+  cited = quotation.reference?.cited
+  found = verdict.judge(record, fragments, cited)
+  closest = if found is :absent {
+    nearest.closest(
+      record.words,
+      fragments,
+      span => verdict.shares_a_page(citation_of(record, span), cited),
+    )
+  } else {
+    none
   }
+
+  Finding { quotation, fragments, verdict: found, closest }
 }
 
 pub fn Finding.needs_attention(self) -> Bool { @verdict is not :confirmed(_) | :located(_) }
 
-fn label_of(found: Verdict) -> Str {
-  match found {
+fn Finding.label(self) -> Str {
+  match @verdict {
     :confirmed(_) => "confirmed"
     :corrected(_) => "corrected"
     :located(_) => "located"
     :ambiguous(_) => "ambiguous"
     :spliced(_) => "spliced"
-    :absent => "not found"
+    :absent => if @closest is none { "not found" } else { "misquoted" }
   }
 }
 
@@ -84,7 +103,16 @@ fn Finding.explain(self, record: Hearing) -> (Text, Text) {
         @excerpt(record, passage),
       )
     }
-    :absent => (if @fragments.is_empty() { ": the quotation has no words" } else { "" }, "")
+    :absent => {
+      span = @closest
+        else return (if @fragments.is_empty() { ": the quotation has no words" } else { "" }, "")
+      slips =
+        nearest.differences(record.words, @fragments, span).map(slip => "    The draft {slip}.\n")
+      (
+        ": the closest passage is {citation_of(record, span).text()}",
+        slips.join("") + excerpt.with_question(record, [span]),
+      )
+    }
   }
 }
 
@@ -92,7 +120,7 @@ fn Finding.text(self, record: Hearing) -> Text {
   (result, details) = @explain(record)
   cited = @quotation.reference.map(reference => "cited as {on_one_line(reference.written)}")
     else "no citation"
-  "{label_of(@verdict).upper_ascii()}{result} (draft line {@quotation.file_line}, {cited})\n"
+  "{@label().upper_ascii()}{result} (draft line {@quotation.file_line}, {cited})\n"
     + "    \"{on_one_line(@quotation.text)}\"\n{details}"
 }
 
@@ -100,7 +128,7 @@ pub fn report_on(record: Hearing, findings: [Finding]) -> Text {
   var printed = "", counts = Map<Text, Int>()
   for index, finding in findings {
     printed.add("{index + 1}. {finding.text(record)}\n")
-    counts.increment(label_of(finding.verdict))
+    counts.increment(finding.label())
   }
 
   totals = counts.map((label, count) => "{count} {label}").join(", ")

@@ -120,6 +120,8 @@ test "check exits with 1 if the draft has to change" with scenarios {
     expect verdict_on(`"tonnes"`) == "1 1. AMBIGUOUS: the words are in 2 places"
     expect verdict_on(`"marker buoy ... No" (45:1-2)`)
       == "1 1. SPLICED: an omission hides a change of speaker in 45:1-2"
+    expect verdict_on(`"We did fish in Zone A" (42:2-3)`)
+      == "1 1. MISQUOTED: the closest passage is 42:2-3"
     expect verdict_on(`"herring quota"`) == "1 1. NOT FOUND"
     expect verdict_on(`"..."`) == "1 1. NOT FOUND: the quotation has no words"
     expect checked(`"I was ... thick fog"`).stdout.contains("Take care")

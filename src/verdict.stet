@@ -31,7 +31,7 @@ fn shares_a_line(found: Citation, cited: Cited?) -> Bool {
   cited is some(:lines(lines)) and found.first <= lines.last and lines.first <= found.last
 }
 
-fn shares_a_page(found: Citation, cited: Cited?) -> Bool {
+pub fn shares_a_page(found: Citation, cited: Cited?) -> Bool {
   match cited else return false {
     :lines(lines) => found.first.page <= lines.last.page and lines.first.page <= found.last.page
     :pages(first, last) => found.first.page <= last and first <= found.last.page
