@@ -134,3 +134,17 @@ pub fn report_on(record: Hearing, findings: [Finding]) -> Text {
   totals = counts.map((label, count) => "{count} {label}").join(", ")
   printed + "{findings.size.with_noun("quotation", "quotations")}: {totals}\n"
 }
+
+// The draft with each mistaken citation replaced. `findings` are its own, in order.
+pub fn corrected_draft(text: Str, record: Hearing, findings: [Finding]) -> Text {
+  var corrected = "", copied_to = 0
+  for finding in findings {
+    :corrected(passage) = finding.verdict else continue
+    reference = finding.quotation.reference else panic("only a citation can be corrected")
+    corrected.add(text[copied_to..reference.start])
+    corrected.add(reference.rewritten(passage.citation(record.words)))
+    copied_to = reference.end()
+  }
+
+  corrected + text[copied_to..]
+}

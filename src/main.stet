@@ -14,9 +14,14 @@ type Command =
   | unpack(transcript: cli.FileOrDash)  // print the pages in order, by page and line
   | turns(transcript: cli.FileOrDash)   // print who says what, and in reply to which question
   // check a draft's quotations and their citations
-  | check(transcript: cli.FileOrDash, draft: cli.FileOrDash)
+  | check(transcript: cli.FileOrDash, draft: cli.FileOrDash, CheckOptions)
+
+data CheckOptions {
+  corrected: cli.File?,  // also save the draft as FILE, with its citations corrected
+}
 
 Command is cli.Cli
+CheckOptions is cli.Cli { corrected as "--corrected FILE" }
 
 // The ways that a run can fail. Each one holds the message for the user.
 type Failure = bad_input(Text) | lost_output(Text)
@@ -76,7 +81,25 @@ fn read_draft(file: cli.FileOrDash, text: Str) -> Draft {
   found
 }
 
-fn check_draft(transcript_file: cli.FileOrDash, draft_file: cli.FileOrDash) -> Outcome {
+fn save_draft(out: cli.File, text: Str, inputs: [cli.FileOrDash]) {
+  {
+    for input in inputs {
+      if input.path() is some(path) and io.is_same_file(path, out.path()) {
+        fail Failure.bad_input("--corrected would overwrite {input.text()}")
+      }
+    }
+
+    io.save(out.path(), text)
+  } catch io.Error(e) {
+    fail Failure.lost_output("{e.unquoted()}")
+  }
+}
+
+fn check_draft(
+  transcript_file: cli.FileOrDash,
+  draft_file: cli.FileOrDash,
+  options: CheckOptions,
+) -> Outcome {
   if transcript_file.path() is none and draft_file.path() is none {
     fail Failure.bad_input("the transcript and the draft can't both be standard input")
   }
@@ -85,6 +108,10 @@ fn check_draft(transcript_file: cli.FileOrDash, draft_file: cli.FileOrDash) -> O
   text = read_text(draft_file)
   findings =
     read_draft(draft_file, text).quotations.map(quotation => check.examine(record, quotation))
+  if options.corrected is some(out) {
+    save_draft(out, check.corrected_draft(text, record, findings), [transcript_file, draft_file])
+  }
+
   Outcome {
     printed: check.report_on(record, findings),
     needs_attention: findings.any(finding => finding.needs_attention()),
@@ -95,7 +122,8 @@ fn run(command: Command) -> Outcome {
   match command {
     :unpack(file) => show(file, report.by_page)
     :turns(file) => show(file, report.by_speaker)
-    :check(transcript_file, draft_file) => check_draft(transcript_file, draft_file)
+    :check(transcript_file, draft_file, options) =>
+      check_draft(transcript_file, draft_file, options)
   }
 }
 

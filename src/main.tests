@@ -1,12 +1,14 @@
 // These tests run the real main on a simulated machine.
 import tasks
-import server/scenarios { CommandResult, run_command, start_command }
+import server/scenarios {
+  CommandResult, check_all_or_nothing, read_file, run_command, start_command, write_file,
+}
 
 const example: [u8] = embed "../examples/hearing.txt"
 
 fn with_tool(scene: fn()) {
   scenarios.run(main, autostart: false, () => {
-    scenarios.write_file("hearing", example)
+    write_file("hearing", example)
     scene()
   })
 }
@@ -54,7 +56,7 @@ fn refusal(message: Str) -> CommandResult {
 
 test "a transcript that can't be read is refused" with scenarios {
   with_tool(() => {
-    scenarios.write_file("latin1", [u8(0xf8)])
+    write_file("latin1", [u8(0xf8)])
     expect run_command("unpack x") == refusal("x: no such file or folder")
     expect run_command("unpack latin1") == refusal("latin1: this isn't UTF-8 text")
     expect run_command("unpack -", input: "%PDF-1.7")
@@ -134,5 +136,37 @@ test "a draft that can't be checked is refused" with scenarios {
     expect checked("\n\"I was") == refusal("standard input:2: a quotation mark has no partner")
     expect run_command("check - -")
       == refusal("the transcript and the draft can't both be standard input")
+  })
+}
+
+const sample_draft =
+  "“I was” (Tr. 41:4–5);\r\n\"herring\" (1:1), \"about 2 miles\" (page 41), \"thick fog\" (45:2)."
+
+test "--corrected changes mistaken citations and nothing else" with scenarios {
+  with_tool(() => {
+    write_file("draft", sample_draft)
+    expect run_command("check hearing draft --corrected out").exit_code == 1
+    expect read_file("out")
+      == "“I was” (Tr. 41:5);\r\n\"herring\" (1:1), \"about 2 miles\" (page 41, line 8 to page 42, line 1), \"thick fog\" (45:2)."
+    expect read_file("draft") == sample_draft
+    expect run_command("check hearing out").stdout.ends_with("3 confirmed, 1 not found\n")
+  })
+}
+
+test "--corrected doesn't overwrite an input, and reports a failure to save" with scenarios {
+  with_tool(() => {
+    write_file("draft", sample_draft)
+    input = each("draft", "hearing")
+    expect run_command("check hearing draft --corrected ./{input}")
+      == refusal("--corrected would overwrite {input}")
+    expect run_command("check hearing draft --corrected nowhere/out").exit_code == 3
+  })
+}
+
+test "whatever fails, the corrected draft is saved whole or not at all" with scenarios {
+  with_tool(() => {
+    write_file("draft", `"I was" (41:5)`)
+    write_file("out", "an earlier draft")
+    check_all_or_nothing("check hearing draft --corrected out")
   })
 }
