@@ -1,0 +1,78 @@
+#!/usr/bin/env python3
+# Condenses a hearing of 2,000 pages, and checks that the built program, $PROGRAM, unpacks every
+# line of it and corrects a draft's 300 citations.
+import os
+import random
+import subprocess
+import textwrap
+
+PAGES, LINES, WIDTH = 2000, 25, 58
+WORDS = "the we net cod zone boat at dawn hauled miles tonnes log patrol 1 2 3 7 12 14 25 40".split()
+rng = random.Random(1)
+
+
+def speech(tag, end):
+    words = " ".join(rng.choices(WORDS, k=rng.randint(3, 60)))
+    return textwrap.wrap(f"{tag} Well, {words}{end}", WIDTH - 6, subsequent_indent="   ")
+
+
+lines = []
+while len(lines) < PAGES * LINES:
+    lines += speech("Q.", "?")
+    if rng.random() < 0.1:
+        lines.append("MS DAHL: Objection.")
+    lines += speech("A.", ".")
+del lines[PAGES * LINES:]
+
+
+def place(index):
+    return f"{index // LINES + 1}:{index % LINES + 1}"
+
+
+def panel(page):
+    numbered = [f"{line + 1:2}  {lines[page * LINES + line]}" for line in range(LINES)]
+    return numbered + [str(page + 1).center(WIDTH)]
+
+
+def sheet(first):
+    rows = ["Fisheries Arbitration, Day 1", ""]
+    for left in (first, first + 1):
+        rows += [a.ljust(WIDTH) + b for a, b in zip(panel(left), panel(left + 2))] + [""]
+    return "\n".join(rows + [f"{first // 4 + 1} (Pages {first + 1} to {first + 4})", ""])
+
+
+def run(*arguments, exit_code):
+    result = subprocess.run([os.environ["PROGRAM"], *arguments], capture_output=True, text=True)
+    assert (result.returncode, result.stderr) == (exit_code, ""), (result.returncode, result.stderr)
+    return result.stdout
+
+
+def save(name, text):
+    with open(name, "w") as file:
+        file.write(text)
+
+
+expected = [[place(index)] + line.split() for index, line in enumerate(lines)]
+for separator in ("", "\f"):
+    save("hearing", separator.join(sheet(first) for first in range(0, PAGES, 4)))
+    unpacked = run("unpack", "hearing", exit_code=0).splitlines()
+    assert [line.split() for line in unpacked if line[:1].isdigit()] == expected
+
+turn_count = sum(not line.startswith(" ") for line in lines)
+assert len(run("turns", "hearing", exit_code=0).splitlines()) == turn_count
+
+# Each quotation is a whole line that ends a page and the line after it. Some are misquoted.
+starts = [
+    index
+    for index in range(LINES - 1, len(lines) - 1, LINES)
+    if lines[index].startswith(" ") and lines[index + 1].startswith(" ")
+][:350]
+quoted = [f"{lines[index]} {lines[index + 1]}".split() for index in starts]
+misquoted = "".join(f'"{" ".join(words[:4] + ["never"] + words[4:])}"\n' for words in quoted[300:])
+faithful = [(" ".join(words), index) for words, index in zip(quoted[:300], starts)]
+save("draft", "".join(f'"{text}" (Tr. 1:1)\n' for text, _ in faithful) + misquoted)
+report = run("check", "hearing", "draft", "--corrected", "out", exit_code=1)
+assert report.endswith("350 quotations: 300 corrected, 50 misquoted\n"), report[-200:]
+right = "".join(f'"{text}" (Tr. {place(index)}-{place(index + 1)})\n' for text, index in faithful)
+with open("out") as file:
+    assert file.read() == right + misquoted
