@@ -75,13 +75,25 @@ fn Exchange.question_among_remarks(self, turns: [Turn]) -> Int? {
   request
 }
 
-// A remark replies to a question that was just asked, or else breaks in on the open one.
-fn Exchange.prompt_of_remark(self, remark: Turn, turns: [Turn]) -> Int? {
-  if @remarks.last() is some(last) and asks(turns[last]) and turns[last].speaker != remark.speaker {
-    return last
+// A remark replies to a question in an earlier one, or else breaks in on the open question. That's
+// how a witness is followed who is tagged by name.
+fn Exchange.prompt_of_remark(self, remark: Turn, turns: [Turn], prompts: [Int?]) -> Int? {
+  if remark.is_a_later_part()
+      and @remarks.last_where(index => turns[index].speaker == remark.speaker) is some(own) {
+    return prompts[own]
+  }
+
+  latest = @remarks.last_where(index => not is_procedural(turns[index]))
+  if latest is some(index) and asks(turns[index]) and turns[index].speaker != remark.speaker {
+    return index
   }
 
   if @is_open { @question } else { none }
+}
+
+// "BY MR OKAFOR:" only says that the examiner is speaking again, after an interruption.
+fn starts_afresh(turn: Turn) -> Bool {
+  turn.follows_a_gap or (turn.role == :heading and not turn.text.lower_ascii().starts_with("by "))
 }
 
 // For each turn, the earlier turn that prompted it, if there's one. The later parts of a question
@@ -89,22 +101,28 @@ fn Exchange.prompt_of_remark(self, remark: Turn, turns: [Turn]) -> Int? {
 pub fn find_prompts(turns: [Turn]) -> List<Int?> {
   var prompts = List<Int?>(), exchange = Exchange {}
   for index, turn in turns {
-    if turn.follows_a_gap or turn.role == :heading { exchange = Exchange {} }
+    if starts_afresh(turn) { exchange = Exchange {} }
     var prompt: Int? = none
     match turn.role {
       :question => {
-        is_a_later_part = turn.tag_size == 0 or turn.resumes()
-        if is_a_later_part { prompt = exchange.question }
+        if turn.is_a_later_part() or (exchange.is_open and is_procedural(turn)) {
+          prompt = exchange.question
+        }
+
         exchange = Exchange { question: prompt else index, is_open: true }
       }
       :answer => {
-        is_a_later_part = turn.tag_size == 0 or turn.resumes()
-        new_question = if is_a_later_part { none } else { exchange.question_among_remarks(turns) }
+        new_question = if turn.is_a_later_part() {
+          none
+        } else {
+          exchange.question_among_remarks(turns)
+        }
+
         prompt = new_question else exchange.question
         exchange = Exchange { question: prompt, is_open: prompt is not none and turn.is_cut_off() }
       }
       :remark => {
-        prompt = exchange.prompt_of_remark(turn, turns)
+        prompt = exchange.prompt_of_remark(turn, turns, prompts)
         exchange.remarks.push(index)
       }
       :note | :heading | :unattributed => {}

@@ -67,3 +67,24 @@ test "no question is carried past a gap, or to the next witness" {
   expect last_prompt(["Q. Where?", "!A. In May."]) == none
   expect last_prompt(["Q. Where?", "OLE DAHL, sworn", "A. I do."]) == none
 }
+
+test "urging the witness to answer isn't a new question" {
+  expect last_prompt([
+    "Q. Where?",
+    "MS DAHL: Objection.",
+    "BY MR LEE:",
+    "Q. You can answer.",
+    "A. At sea.",
+  ]) == "Where?"
+}
+
+test "a witness who is tagged by name is followed too" {
+  asked = [
+    "MR LEE: Where?",
+    "MS DAHL: Objection.",
+    "THE CHAIR: Can you answer that?",
+    "DR BERG: We were --",
+  ]
+  expect last_prompt(asked) == "Where?"
+  expect last_prompt(asked + ["THE CHAIR: Who was?", "DR BERG: -- at sea."]) == "Where?"
+}

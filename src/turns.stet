@@ -40,8 +40,9 @@ pub fn Turn.is_cut_off(self) -> Bool {
   ends_with_dash(@text) or @text.ends_with("...") or @text.ends_with("…")
 }
 
-pub fn Turn.resumes(self) -> Bool {
-  ["-", "—", "–", "...", "…"].any(mark => @text.starts_with(mark))
+// Whether the speaker takes up what an interruption or a note broke off.
+pub fn Turn.is_a_later_part(self) -> Bool {
+  @tag_size == 0 or ["-", "—", "–", "...", "…"].any(mark => @text.starts_with(mark))
 }
 
 fn Turn.is_mid_sentence(self) -> Bool {
