@@ -17,8 +17,8 @@ pub data PanelRow {
 pub data Halves { left: List<PanelRow>, right: List<PanelRow> }
 
 // Whether this is a time of day, such as 9:31 or 09:31:07.
-pub fn is_clock_time(cell: Cell) -> Bool {
-  parts = cell.text.split(':').list()
+pub fn is_clock_time(text: Str) -> Bool {
+  parts = text.split(':').list()
   2 <= parts.size <= 3 and parts.all(part => part.size <= 2 and part.parse_digits(10) is not none)
 }
 
@@ -26,7 +26,7 @@ pub fn is_clock_time(cell: Cell) -> Bool {
 // the left, where it can't be a time that was spoken in the neighboring panel.
 pub fn time_lead(tier: Tier, sheet: Sheet) -> Int? {
   entry = try tier.margin.entries.first_where(entry => {
-    entry.cell == 1 and is_clock_time(sheet.rows[entry.row].cells[0])
+    entry.cell == 1 and is_clock_time(sheet.rows[entry.row].cells[0].text)
   })
 
   tier.margin.column() - sheet.rows[entry.row].cells[0].start
@@ -97,7 +97,7 @@ pub fn divide(sheet: Sheet, tier: Tier, right: Run?, column: Int?, lead: Int?) -
     var left_cells = row.cells.filter(cell => left_start <= cell.start < left_end)
     if lead is some(columns)
         and left_cells.last() is some(last)
-        and is_clock_time(last)
+        and is_clock_time(last.text)
         and (right_column - columns - last.start).abs() <= 1 {
       _ = left_cells.pop()
     }

@@ -14,7 +14,7 @@ pub fn labels_in(cells: [Cell]) -> List<Label> {
   var worded = List<Label>(), bare = List<Label>(), has_other_text = false
   for index, cell in cells {
     if bare_text(cell).parse_digits(10) is some(page) {
-      if index > 0 and bare_text(cells[index - 1]) == "page" {
+      if index > 0 and bare_text(cells[index - 1]) is "page" | "pg" | "p" {
         worded.push(Label { page, start: cells[index - 1].start, end: cell.end, is_worded: true })
       } else {
         bare.push(Label { page, start: cell.start, end: cell.end, is_worded: false })

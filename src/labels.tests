@@ -5,6 +5,7 @@ fn pages_in(line: Str) -> List<Int> { labels_in(row(line).cells).map(label => la
 
 test "page numbers come in several styles" {
   expect pages_in("Page 5     PAGE 7") == [5, 7]
+  expect pages_in("p. 5       Pg. 7") == [5, 7]
   expect pages_in("[Page 5]   Page 7 of 90") == [5, 7]
   expect pages_in("Day 3, Ms Berg   Page 5") == [5]
   expect pages_in("- 5 -      0007") == [5, 7]

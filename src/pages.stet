@@ -149,7 +149,7 @@ fn Pages.add_sheet(edit self, sheet: Sheet, own_runs: [Run], own_tiers: [Tier], 
       row.cells.any(
         cell => cell.start < column
           and cell.has_letter_or_digit()
-          and not gutter.is_clock_time(cell)
+          and not gutter.is_clock_time(cell.text)
       )
     })
 
@@ -165,6 +165,31 @@ fn Pages.add_sheet(edit self, sheet: Sheet, own_runs: [Run], own_tiers: [Tier], 
         sheet.rows[run.first().row],
         "these numbered lines aren't in a panel, so they're left out",
       )
+    }
+  }
+}
+
+// The line without its last word, if that's a time to the second and stands apart from the rest.
+fn without_time(text: Str) -> Str? {
+  (before, last) = if text.cut_last(' ') is (start, some(end)) {
+    (start, end)
+  } else {
+    (""[..], text)
+  }
+
+  is_time = gutter.is_clock_time(last) and last.count(":") == 2
+  if is_time and (before.is_empty() or before.ends_with(" ")) { before.trim_end() } else { none }
+}
+
+// A transcript of a recording ends its lines with the time. It does so on nearly all of them, as no
+// table in the testimony would.
+fn Pages.remove_trailing_times(edit self) {
+  written = @pages.sum(page => page.lines.count(line => not line.text.is_empty()))
+  timed = @pages.sum(page => page.lines.count(line => without_time(line.text) is not none))
+  if 4 * timed < 3 * written { return }
+  for edit page in @pages {
+    for edit line in page.lines {
+      if without_time(line.text)?.size is some(size) { line.text.truncate(size) }
     }
   }
 }
@@ -187,5 +212,6 @@ pub fn read_pages(text: Str) -> Pages {
     found.add_sheet(sheet, runs_by_sheet[index], tiers_by_sheet[index], layout)
   }
 
+  found.remove_trailing_times()
   found
 }

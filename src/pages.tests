@@ -138,3 +138,15 @@ test "text outside every panel is reported" {
   expect unpacked(["Page 1", "1  a", "2  b", "3  c", "Page 2", "2  d", "3  e", "4  f"]).last()
     == "6: these numbered lines aren't in a panel, so they're left out"
 }
+
+test "times at the ends of lines come off only if nearly every line has one" {
+  timed = ["Page 1", "1  We left at 10:30:00   09:31:02", "2                        09:31:05"]
+  expect unpacked(timed) == ["1:1 We left at 10:30:00", "1:2 "]
+  expect unpacked(["Page 1", "1  My log says", "2  Haul   09:31:05"])
+    == ["1:1 My log says", "1:2 Haul   09:31:05"]
+}
+
+test "a page may have just one line" {
+  expect unpacked([heading, "1 Q. Sure?              1 (Adjourned.)", "2 A. Yes."]).last()
+    == "2:1 (Adjourned.)"
+}

@@ -38,7 +38,7 @@ fn is_like_a_margin(run: Run, sheet: Sheet) -> Bool {
     after = row.cells[run.first().cell + 1..]
     next = after.first() else return false
     return next.text.char_list().any(c => unicode.is_letter(c))
-      and (row.is_set_off(run.first().cell + 1) or after.any(cell => cell.text.ends_with(".")))
+      and (row.is_set_off(run.first().cell + 1) or after.any(cell => cell.text.has('.')))
   }
 
   2 * run.entries.size > run.last().number - run.first().number + 1
