@@ -13,6 +13,8 @@ pub data Sheet { number: Int, rows: List<Row> }
 // The cell's value, if it's nothing but digits.
 pub fn Cell.number(self) -> Int? { @text.parse_digits(10) }
 
+pub fn Cell.has_letter(self) -> Bool { @text.char_list().any(unicode.is_letter) }
+
 pub fn Cell.has_letter_or_digit(self) -> Bool {
   @text.char_list().any(c => c.is_digit() or unicode.is_letter(c))
 }

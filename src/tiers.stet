@@ -1,9 +1,8 @@
 // Groups a sheet's runs into tiers. A tier is a band of rows that holds panels side by side, so a
 // full sheet has two.
-import unicode
 import ./grid { Sheet }
 import ./labels { Label }
-import ./runs { Run }
+import ./runs { Entry, Run }
 
 // How many rows a page number may be from its panel.
 const label_reach = 8
@@ -37,7 +36,7 @@ fn is_like_a_margin(run: Run, sheet: Sheet) -> Bool {
     row = sheet.rows[run.first().row]
     after = row.cells[run.first().cell + 1..]
     next = after.first() else return false
-    return next.text.char_list().any(c => unicode.is_letter(c))
+    return next.has_letter()
       and (row.is_set_off(run.first().cell + 1) or after.any(cell => cell.text.has('.')))
   }
 
@@ -48,6 +47,28 @@ fn is_like_a_margin(run: Run, sheet: Sheet) -> Bool {
 // it, but a short one with text before it is more likely part of a header, such as "Day 1".
 fn can_lead(run: Run) -> Bool {
   run.entries.size > 2 or run.entries.all(entry => entry.cell == 0)
+}
+
+// Spoken numbers can line up by chance, with each other or with a number in a header. So a rival
+// only makes its tier taller if nearly all its numbers stand apart and follow one another.
+fn is_clean(run: Run, sheet: Sheet) -> Bool {
+  crowded = run.entries.count(entry => not sheet.rows[entry.row].is_set_off(entry.cell))
+  skipped = run.last().number - run.first().number + 1 - run.entries.size
+  4 * (crowded + skipped) < run.entries.size
+}
+
+// Whether a number starts a line of words, as a page number that has joined a run doesn't.
+fn is_a_line(entry: Entry, sheet: Sheet) -> Bool {
+  row = sheet.rows[entry.row]
+  row.is_set_off(entry.cell) and row.cells[entry.cell + 1..].any(cell => cell.has_letter())
+}
+
+// Whether a run ends on a line that the margin has too, having fallen behind by an unnumbered row.
+fn catches_up(run: Run, margin: Run) -> Bool {
+  [before, last] = run.entries.last_items(2) else return false
+  last.number == before.number + 1
+    and last.number <= margin.last().number
+    and last.row - before.row <= 2
 }
 
 // The tier whose leftmost run is `margin`, unless no run in it starts at line 1.
@@ -71,13 +92,16 @@ fn tier_from(margin: Run, all: [Run], sheet: Sheet) -> Tier? {
   if margin.first().number != 1 and not rivals.any(run => run.first().number == 1) { return none }
   var top = margin.first().row, bottom = margin.last().row
   for run in rivals {
-    // A page number may have joined a list in the testimony that's in the same column.
-    if labels.labels_in(sheet.rows[run.first().row].cells).is_empty() {
+    if not is_clean(run, sheet) { continue }
+
+    // A panel starts higher than its neighbor only by the lines that the neighbor lacks.
+    head_start = 2 * (margin.first().number - run.first().number) + 1
+    if is_a_line(run.first(), sheet) and margin.first().row - run.first().row <= head_start {
       top = min(top, run.first().row)
     }
 
     rows_below = run.entries.count(entry => entry.row > margin.last().row)
-    if rows_below > 1 or labels.labels_in(sheet.rows[run.last().row].cells).is_empty() {
+    if rows_below > 1 or is_a_line(run.last(), sheet) or catches_up(run, margin) {
       bottom = max(bottom, run.last().row)
     }
   }

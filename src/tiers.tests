@@ -39,3 +39,28 @@ test "numbers that run on from one panel's testimony to the next don't join thei
   expect tiers_in(["1  a", "2  haul 2", "3  b", "", "1  c", "2  d", "3  haul 3"])
     == ["0-2 0 []", "4-6 0 []"]
 }
+
+test "a header's number doesn't stretch a tier by lining up with spoken ones" {
+  expect tiers_in(["Day 2, part 1", "", "Page 5", "1  a", "2  we caught 2", "3  b"])
+    == ["3-5 0 [12]"]
+}
+
+test "a panel that an unnumbered row has pushed down keeps its last line" {
+  expect tiers_in(["1  a     1  c", "2  b     2  d", "3           e", "         3"])
+    == ["0-3 0 [9]"]
+  expect tiers_in(["1  a     1  c", "2  b     2  d", "3        ", "         3  see page 5"])
+    == ["0-3 0 [9]"]
+}
+
+test "spoken numbers in the panel above don't stretch a tier" {
+  expect tiers_in([
+    "1  a    1  b",
+    "2  a    2  b",
+    "        3  b",
+    "        4    2 nets",
+    "Page 1",
+    "1  c    1  d",
+    "2  e    2  f",
+    "3  g    3    3 pots",
+  ]) == ["0-3 0 [8]", "5-7 0 [8, 13]"]
+}
