@@ -21,3 +21,41 @@
    that prompted it, whatever interrupted.
 6. Testimony that can't be read is reported, and never silently dropped.
 7. Correcting a draft changes nothing in it but mistaken citations.
+
+## Other rules that a user would notice
+
+The copy:
+
+- A page that's printed twice makes the whole copy unusable, so volumes that each start at page 1 go
+  in separate files. Missing pages are a warning.
+- A panel with no printed page number is left out, even if its number could be worked out. So is a
+  line whose number is lost. A quotation needs an ellipsis to pass over either.
+- A row with no number continues the line above it, unless the margin skips a number there.
+- Page numbers are all above their panels or all below them. A sheet has one or two panels across.
+- A time before the margin isn't testimony. Nor is a time to the second at the end of a line, if
+  three quarters of the copy's lines have one.
+
+Speakers:
+
+- A speaker's tag starts a line: `Q.`, `A.`, `THE WITNESS:` or a name and a colon. Headings such as
+  `INGRID BERG, sworn` and `BY MR OKAFOR:` give the witness and the examiner their names.
+- Objections, rulings and the interpreter don't replace an open question, but a question from the
+  bench or the examiner does. A turn that starts with a dash takes up the one that was broken off.
+- After a gap in the copy, no question is carried over, and the speaker is unknown until a tag.
+
+Quotations:
+
+- Apostrophes and the signs in numbers count: "we're" isn't "were", and "1.5" isn't "15". A
+  hyphenated word is one word, and its hyphens are ignored. `[sic]` is ignored.
+- Tags, interruptions and notes such as "(Pause.)" are words, so leaving one out needs an ellipsis.
+- An omission may be of any length. One that reaches another question's answer is confirmed with a
+  caution.
+- If the words are in several places, those within one question and its answer come first, then those
+  that share a line with the citation, and then those that share a page. A tie is ambiguous.
+- A quotation counts as misquoted, and not as missing, if it has three words or more and at most half
+  of them are wrong. Its citation is never corrected.
+- Something like `10:15` is a time and not a citation, unless it follows "Tr.", opens a bracket,
+  starts a line or follows its quotation directly. That's a warning, as is a citation with no
+  quotation. Warnings don't change the exit code of `check`.
+- A draft with an unpaired quotation mark, or with no quotations, is refused.
+- `--corrected` won't overwrite the draft or the transcript.

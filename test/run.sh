@@ -22,6 +22,17 @@ examples=$(dirname "$0")/../examples
 expect_exit 0 "$PROGRAM" unpack "$examples/hearing.txt"
 expect_text out '42:1      2 miles outside the line.'
 
+expect_exit 0 "$PROGRAM" turns "$examples/hearing.txt"
+expect_text out 'answer by INGRID BERG (after 44:5-6): About 40 minutes.'
+
+expect_exit 1 "$PROGRAM" check "$examples/hearing.txt" "$examples/draft.txt" --corrected corrected
+expect_text out '6 quotations: 1 confirmed, 2 corrected, 1 located, 2 misquoted'
+expect_exit 1 "$PROGRAM" check "$examples/hearing.txt" corrected
+expect_text out '6 quotations: 3 confirmed, 1 located, 2 misquoted'
+
+echo '"thick fog"' | expect_exit 0 "$PROGRAM" check "$examples/hearing.txt" -
+expect_text out 'LOCATED 45:2'
+
 expect_exit 2 "$PROGRAM" unpack missing
 expect_text err 'no such file or folder'
 
