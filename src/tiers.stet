@@ -7,6 +7,9 @@ import ./runs { Entry, Run }
 // How many rows a page number may be from its panel.
 const label_reach = 8
 
+// How many columns from its margin an unnumbered row of testimony may start.
+const max_text_indent = 12
+
 // Where page numbers are printed.
 pub type LabelSide = above | below
 
@@ -64,11 +67,16 @@ fn is_a_line(entry: Entry, sheet: Sheet) -> Bool {
 }
 
 // Whether a run ends on a line that the margin has too, having fallen behind by an unnumbered row.
-fn catches_up(run: Run, margin: Run) -> Bool {
+fn catches_up(run: Run, margin: Run, sheet: Sheet) -> Bool {
   [before, last] = run.entries.last_items(2) else return false
+  has_no_blank_row = sheet.rows[before.row + 1..last.row].all(row => {
+    row.cells.any(cell => last.end < cell.start <= last.end + max_text_indent)
+  })
+
   last.number == before.number + 1
     and last.number <= margin.last().number
-    and last.row - before.row <= 2
+    and sheet.rows[last.row].is_set_off(last.cell)
+    and has_no_blank_row
 }
 
 // The tier whose leftmost run is `margin`, unless no run in it starts at line 1.
@@ -101,7 +109,7 @@ fn tier_from(margin: Run, all: [Run], sheet: Sheet) -> Tier? {
     }
 
     rows_below = run.entries.count(entry => entry.row > margin.last().row)
-    if rows_below > 1 or is_a_line(run.last(), sheet) or catches_up(run, margin) {
+    if rows_below > 1 or is_a_line(run.last(), sheet) or catches_up(run, margin, sheet) {
       bottom = max(bottom, run.last().row)
     }
   }

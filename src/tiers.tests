@@ -64,3 +64,7 @@ test "spoken numbers in the panel above don't stretch a tier" {
     "3  g    3    3 pots",
   ]) == ["0-3 0 [8]", "5-7 0 [8, 13]"]
 }
+
+test "a page number isn't the last line of a list that stops short" {
+  expect tiers_in(["1    1", "2    2", "3", each("Page 3", "     3")]) == ["0-2 0 [5]"]
+}
