@@ -79,8 +79,12 @@ fn panel_row(
 pub fn divide(sheet: Sheet, tier: Tier, right: Run?, column: Int?, lead: Int?) -> Halves {
   left_column = tier.margin.column()
   right_column = column else Int.max_value()
-  rows_below = sheet.rows[tier.bottom + 1..].first_items(tier.room_below)
-  end = tier.bottom + 1 + (rows_below.find_where(row => row.cells.is_empty()) else rows_below.size)
+  room_end = tier.bottom + 1 + tier.room_below
+
+  // Reading goes on to the first blank row after both margins have ended.
+  var end = min(max(tier.bottom, right?.last().row else tier.bottom) + 1, room_end)
+  while end < room_end and not sheet.rows[end].cells.is_empty() { end += 1 }
+
   var halves = Halves { left: [], right: [] }
   for at in tier.top..end {
     row = sheet.rows[at]

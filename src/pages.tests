@@ -150,3 +150,15 @@ test "a page may have just one line" {
   expect unpacked([heading, "1 Q. Sure?              1 (Adjourned.)", "2 A. Yes."]).last()
     == "2:1 (Adjourned.)"
 }
+
+test "a crowded right panel is read to its end, past its shorter neighbor" {
+  expect unpacked([
+    heading,
+    "1  a line that is full. 1  c",
+    "2  a line that is full. 2  d",
+    "",
+    "                        3  e",
+    "",
+    "                        4  f",
+  ]).last() == "2:4 f"
+}
