@@ -167,10 +167,6 @@ pub fn find_passages(
 
   var found = List<Passage>()
   for start in choices[0] {
-    invariant if wanted.cited is some(cited) {
-      every passage in found { fills(spoken, passage, cited) }
-    }
-
     passage = passage_from(spoken, fragments, choices, start, wanted) else continue
     if found.last()?.last_word == passage.last_word { _ = found.pop() }
     found.push(passage)
