@@ -170,3 +170,56 @@ test "whatever fails, the corrected draft is saved whole or not at all" with sce
     check_all_or_nothing("check hearing draft --corrected out")
   })
 }
+
+const four_pages = """
+  Skarv Bank Fisheries Arbitration
+
+   1  INGRID BERG, affirmed                1  A. It was working well.
+   2  Cross-examination by MR OKAFOR       2  Q. Who repaired the plotter?
+   3  Q. Were you the master?              3  A. The agent did, and I have
+   4  A. I was.                            4     the invoice.
+                   Page 1                                  Page 3
+
+   1  Q. Did you see the buoy?             1  Q. You knew that you were
+   2  A. There was thick fog               2     inside the zone?
+   3     until noon.                       3  A. That is not true.
+   4  Q. Was the radar working?            4  MR OKAFOR: No more questions.
+                   Page 2                                  Page 4
+
+  """
+
+// The first line of each finding, the warnings, and the draft as it's saved.
+data Correction { verdicts: List<Text>, warnings: List<Text> = [], saved: Text }
+
+fn correction_of(draft_text: Str) -> Correction {
+  write_file("hearing", four_pages)
+  result = run_command("check hearing - --corrected out", input: draft_text)
+  Correction {
+    verdicts: result.stdout.lines()
+      .filter(line => line.contains("(draft line"))
+      .map(line => copy line),
+    warnings: result.stderr.lines().map(line => copy line.trim_prefix("pageline: standard input:")),
+    saved: read_file("out") else panic("the draft wasn't saved"),
+  }
+}
+
+test "a date isn't taken for the page" with scenarios {
+  with_tool(() => {
+    right = """
+      She said "That is not true" (Tr. 9 June 2026, 4:3).
+      She said "thick fog until noon" (Tr. 9 June 2026, p. 2, lines 2-3).
+      She said "That is not true" (Tr. 4:3, 9 June 2026).
+      """
+    expect correction_of(right) == Correction {
+      verdicts: [
+        "1. CONFIRMED 4:3 (draft line 1, cited as 4:3)",
+        "2. CONFIRMED 2:2-3 (draft line 2, cited as p. 2, lines 2-3)",
+        "3. CONFIRMED 4:3 (draft line 3, cited as 4:3)",
+      ],
+      saved: right,
+    }
+
+    expect correction_of(`"That is not true" (Tr. 9 June 2026, 4:1)`).saved
+      == `"That is not true" (Tr. 9 June 2026, 4:3)`
+  })
+}
