@@ -1,0 +1,100 @@
+// A corrected draft is never worse than the one that was written. These tests put drafts together
+// from parts, so they know what should be saved without reading the draft as the program does.
+import ./check
+import ./draft
+import ./hearing { Hearing }
+import ./samples
+
+const testimony: List<Str> = [
+  "Q. Did you see the buoy?",
+  "A. There was thick fog",
+  "until noon.",
+  "Q. Who repaired it?",
+  "A. The agent did, and I have",
+  "the invoice.",
+  "Q. You were inside?",
+  "A. That is not true.",
+]
+
+table Said | words: Str             | numeric: Str | worded: Str {
+  fog      | "thick fog until noon" | "1:2-3"      | "page 1, lines 2-3"
+  invoice  | "I have the invoice"   | "1:5-2:1"    | "page 1, line 5 to page 2, line 1"
+  denial   | "That is not true"     | "2:3"        | "page 2, line 3"
+}
+
+// How the drafter has cited the transcript.
+type Attempt = right | wrong | right_in_words | wrong_in_words
+
+// A quotation, and the text that goes with it, in which "@" stands for the drafter's citation.
+data Sentence { said: Said, attempt: Attempt, is_cited_first: Bool, ends_paragraph: Bool }
+
+fn Sentence.written(self) -> Str {
+  match @attempt {
+    :right => @said.numeric
+    :wrong => "7:1-2"
+    :right_in_words => @said.worded
+    :wrong_in_words => "page 7, line 1"
+  }
+}
+
+fn Sentence.mended(self) -> Str {
+  if @attempt is :right | :wrong { @said.numeric } else { @said.worded }
+}
+
+fn Sentence.text(self, source: Str) -> Text {
+  end = if @ends_paragraph { "\n\n" } else { " " }
+  if @is_cited_first {
+    "Then {source} she said \"{@said.words}\".{end}"
+  } else {
+    "She said \"{@said.words}\" {source}.{end}"
+  }
+}
+
+// Expects each "@" to be the citation that's checked and mended, and all else to stay as it is.
+// Returns the warnings.
+fn expect_only_citations_change(sentences: [(Sentence, Text)]) -> List<Text> {
+  var written = "", mended = "", cited = List<Text?>()
+  for (sentence, source) in sentences {
+    written.add(sentence.text(source.replace("@", sentence.written())))
+    mended.add(sentence.text(source.replace("@", sentence.mended())))
+    cited.push(if source.has('@') { copy sentence.written() } else { none })
+  }
+
+  record = Hearing(samples.lines_of(testimony))
+  found = draft.read(written)
+  findings = found.quotations.map(quotation => check.examine(record, quotation))
+  expect check.corrected_draft(written, record, findings) == mended
+  expect found.quotations.map(quotation => copy quotation.reference?.written) == cited
+  found.warnings.map(warning => copy warning.message)
+}
+
+fn pick(choices: [Str], choice: u8) -> Str { choices[Int(choice) % choices.size] }
+
+const days: List<Str> = [
+  "9 ",
+  "2 ",
+  "30\n",
+  "9\u{a0}",
+  "1st ",
+  "9th of ",
+  "9-10 ",
+  "9 and 10 ",
+  "9-",
+]
+
+const months: List<Str> = ["June", "May", "MARCH", "january", "Sept.", "Dec", "may", "Jun."]
+
+const dated: List<Str> = [
+  "(Tr. DATE, @)", "(Tr. @, DATE)", "[Tr. @ (DATE)]", "(Tr. @ - DATE)", "(Tr. DATE at @)",
+  "(Tr. DATE)", "(Tr. at DATE; @)",
+]
+
+test "a date stays as it is, wherever it stands in a citation" (
+  drawn: List<(Sentence, u8, u8, u8)>,
+) {
+  sentences = drawn.map(((sentence, form, day, month)) => {
+    (sentence, pick(dated, form).replace("DATE", "{pick(days, day)}{pick(months, month)} 2026"))
+  })
+
+  expect expect_only_citations_change(sentences) == []
+}
