@@ -54,6 +54,8 @@ Quotations:
   that share a line with the citation, and then those that share a page. A tie is ambiguous.
 - A quotation counts as misquoted, and not as missing, if it has three words or more and at most half
   of them are wrong. Its citation is never corrected.
+- A month's name may be shortened, as in `9 Sept.` In lower case, "may" and "march" are months only
+  before a year.
 - Something like `10:15` is a time and not a citation, unless it follows "Tr.", opens a bracket,
   starts a line or follows its quotation directly. That's a warning, as is a citation with no
   quotation. Warnings don't change the exit code of `check`.

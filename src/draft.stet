@@ -1,5 +1,6 @@
 // Finds the quotations in a draft, and the citation that goes with each.
 import unicode
+import ./dates
 import ./pages { Warning }
 import ./references { Reference }
 
@@ -87,7 +88,7 @@ fn bare_words(text: Str) -> List<Str> {
 fn has_a_break(text: Str) -> Bool {
   lines = text.split('\n').list()
   if lines.size > 2 and lines[1..lines.size - 1].any(line => line.is_blank()) { return true }
-  text.words().any(word => {
+  dates.without_dates(text).words().any(word => {
     word.bytes.last() is some('.' | '?' | '!')
       and not abbreviations.has(word.trim_chars(punctuation).lower_ascii())
   })
@@ -113,7 +114,7 @@ fn is_set_out_as_citation(before: Str) -> Bool {
 fn points_back(previous: Quotation, before: Str, after: Str?) -> Bool {
   is_on_same_line = not before.has('\n')
   is_bracketed = is_in_brackets(before)
-  follows_at_once = bare_words(before).all(word => {
+  follows_at_once = bare_words(dates.without_dates(before)).all(word => {
     word != "At" and (lead_in_words.has(word.lower_ascii()) or word.parse_digits(10) is not none)
   })
 

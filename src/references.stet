@@ -1,5 +1,6 @@
 // Reads the citations that a drafter has written, and writes corrected ones in the same style.
 import ./citation { Citation, Place }
+import ./dates
 
 pub type Cited = lines(Citation) | pages(first: Int, last: Int)
 
@@ -66,6 +67,8 @@ fn number_after(text: [u8], at: Int, choices: [Text]) -> (Int, Int)? {
   number_at(text, text.skip(try word_at(text, at, choices), spaces))
 }
 
+fn is_date(text: Str, at: Int) -> Bool { dates.after_date(text, text.skip(at, spaces)) is not none }
+
 fn numeric_place(text: [u8], at: Int) -> (Place, Int)? {
   (page, colon) = try number_at(text, at)
   if text.get(colon) != ':' { return none }
@@ -81,8 +84,8 @@ fn worded_place(text: [u8], at: Int) -> (Place, Int)? {
 }
 
 // The citation that starts with `first`, which ends at `at`. A range may follow.
-fn lines_from(first: Place, text: [u8], at: Int, style: Style) -> (Cited, Int) {
-  if word_at(text, at, range_words) is some(after_dash) {
+fn lines_from(first: Place, text: Str, at: Int, style: Style) -> (Cited, Int) {
+  if word_at(text, at, range_words) is some(after_dash) and not is_date(text, after_dash) {
     rest = text.skip(after_dash, spaces)
 
     // On a line of its own, a dash starts the next item of a list.
@@ -100,6 +103,8 @@ fn lines_from(first: Place, text: [u8], at: Int, style: Style) -> (Cited, Int) {
   }
 
   if style != :numeric
+      and word_at(text, at, ands) is some(after_and)
+      and not is_date(text, after_and)
       and number_after(text, at, ands) is some((line, end))
       and line - 1 == first.line {
     return (:lines(Citation { first, last: Place { page: first.page, line } }), end)
@@ -109,11 +114,12 @@ fn lines_from(first: Place, text: [u8], at: Int, style: Style) -> (Cited, Int) {
 }
 
 // "12" or "12-13", as pages with no lines.
-fn pages_at(text: [u8], at: Int) -> (Cited, Int)? {
+fn pages_at(text: Str, at: Int) -> (Cited, Int)? {
   (first, after_first) = try number_at(text, at)
   if text.get(after_first) == ':' and number_at(text, after_first + 1) is not none { return none }
-  line = text[..after_first + text[after_first..].find_or_end('\n')]
+  line = text.bytes[..after_first + text[after_first..].find_or_end('\n')]
   (last, end) = number_after(line, after_first, range_words) else (first, after_first)
+  if is_date(text, at) or is_date(text, text[..end].trim_end_chars(digits).size) { return none }
   (:pages(first, last), end)
 }
 
@@ -126,22 +132,22 @@ fn reference_at(draft: Str, at: Int) -> Reference? {
   }
 
   if numeric_place(text, at) is some((first, after)) {
-    (cited, end) = lines_from(first, text, after, :numeric)
+    (cited, end) = lines_from(first, draft, after, :numeric)
     return Reference { cited, style: :numeric, start: at, written: draft[at..end] }
   }
 
   if worded_place(text, at) is some((first, after)) {
-    (cited, end) = lines_from(first, text, after, style)
+    (cited, end) = lines_from(first, draft, after, style)
     return Reference { cited, style, start: at, written: draft[at..end] }
   }
 
   if word_at(text, at, page_words) is some(after_word) {
-    (cited, end) = try pages_at(text, text.skip(after_word, spaces))
+    (cited, end) = try pages_at(draft, text.skip(after_word, spaces))
     return Reference { cited, style, start: at, written: draft[at..end] }
   }
 
   start = text.skip(try word_at(text, at, transcript_words), spaces)
-  (cited, end) = try pages_at(text, start)
+  (cited, end) = try pages_at(draft, start)
   Reference { cited, style: :numeric, start, written: draft[start..end] }
 }
 

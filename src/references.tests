@@ -25,6 +25,11 @@ test "other numbers aren't citations" {
   ) == []
 }
 
+test "a number before a month is never a page" {
+  expect read(each("Tr. 9 June", "p. 9 - 10 May 2026", "Tr. at 9th Sept.")) == []
+  expect read(each("Tr. 9, 10 June", "Tr. 9 - June 10", "page 9 may show")) == ["pages 9-9"]
+}
+
 fn rewritten(text: Str, last: Place) -> Text {
   find_references(text, 0)[0].rewritten(Citation { first: Place { page: 7, line: 2 }, last })
 }
