@@ -223,3 +223,42 @@ test "a date isn't taken for the page" with scenarios {
       == `"That is not true" (Tr. 9 June 2026, 4:3)`
   })
 }
+
+test "a volume, or another document's page, isn't taken for the transcript's page" with scenarios {
+  with_tool(() => {
+    right = """
+      She said "I have the invoice" (Tr. 2 at 3:3-4).
+      She said "I have the invoice" (Exhibit C-12, p. 7; Tr. 3:3-4).
+      She said "thick fog until noon" (Berg Statement, p. 6).
+      """
+    expect correction_of(right) == Correction {
+      verdicts: [
+        "1. CONFIRMED 3:3-4 (draft line 1, cited as 3:3-4)",
+        "2. CONFIRMED 3:3-4 (draft line 2, cited as 3:3-4)",
+        "3. LOCATED 2:2-3 (draft line 3, no citation)",
+      ],
+      warnings: [
+        "2: warning: Exhibit C-12, p. 7 is taken for another document's page, so it isn't checked",
+        "3: warning: Berg Statement, p. 6 is taken for another document's page, so it isn't checked",
+      ],
+      saved: right,
+    }
+
+    wrong = """
+      She said "That is not true" (Tr. 9 June 2026, 4:1).
+      She said "I have the invoice" (Exhibit C-12, p. 7; Tr. 3:4).
+      She said "thick fog until noon" (Tr. 2).
+      She said "That is not true" (p. 4).
+      She said "I have the invoice" (Transcript, Day 2, p. 3).
+      """
+    saved = correction_of(wrong).saved
+    expect saved == """
+      She said "That is not true" (Tr. 9 June 2026, 4:3).
+      She said "I have the invoice" (Exhibit C-12, p. 7; Tr. 3:3-4).
+      She said "thick fog until noon" (Tr. 2:2-3).
+      She said "That is not true" (p. 4, l. 3).
+      She said "I have the invoice" (Transcript, Day 2, p. 3, ll. 3-4).
+      """
+    expect correction_of(saved).verdicts.count(line => line.contains("CONFIRMED")) == 5
+  })
+}
