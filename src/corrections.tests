@@ -98,3 +98,38 @@ test "a date stays as it is, wherever it stands in a citation" (
 
   expect expect_only_citations_change(sentences) == []
 }
+
+const documents: List<Str> = [
+  "Berg Statement, p. 6",
+  "Ex. C-12, p. 1",
+  "Memorial (vol. 2), pp. 1-2",
+  "Logbook [page 2]",
+  "Årsmelding at page 7",
+  "Holiday Report, p. 2",
+]
+
+const with_documents: List<Str> = [
+  "(OTHER)",
+  "[OTHER]",
+  "(OTHER; Tr. @)",
+  "(Tr. @; OTHER)",
+  "(OTHER, Tr. @)",
+  "(OTHER) (Tr. @)",
+  "(Tr. 2 at @; OTHER)",
+  "(OTHER; Tr. 2, @)",
+  "(OTHER;\nDay 2, @)",
+]
+
+test "another document's page stays as it is, and is shown whole in a warning" (
+  drawn: List<(Sentence, u8, u8)>,
+) {
+  sentences = drawn.map(((sentence, form, document)) => {
+    (sentence, pick(with_documents, form).replace("OTHER", pick(documents, document)))
+  })
+
+  warnings = expect_only_citations_change(sentences)
+  expect warnings.size == drawn.size
+  for index, (_, _, document) in drawn {
+    expect warnings[index].contains(pick(documents, document))
+  }
+}
