@@ -1,6 +1,8 @@
 // Finds the quotations in a draft, and the citation that goes with each.
 import unicode
+import ./brackets
 import ./dates
+import ./mentions { Mention, Stretch }
 import ./pages { Warning }
 import ./references { Reference }
 
@@ -110,63 +112,115 @@ fn is_set_out_as_citation(before: Str) -> Bool {
 }
 
 // Whether a citation is for the quotation before it. `before` is the text since that quotation, and
-// `after` is the text up to the next one, if that might take the citation.
-fn points_back(previous: Quotation, before: Str, after: Str?) -> Bool {
+// `after` is the text up to the next one, if that might take the citation. The quotation `is_cited`
+// if it has already taken one that came before it.
+fn points_back(is_cited: Bool, before: Str, after: Str?) -> Bool {
   is_on_same_line = not before.has('\n')
   is_bracketed = is_in_brackets(before)
   follows_at_once = bare_words(dates.without_dates(before)).all(word => {
     word != "At" and (lead_in_words.has(word.lower_ascii()) or word.parse_digits(10) is not none)
   })
 
-  if previous.reference is not none { return follows_at_once and is_bracketed and is_on_same_line }
+  if is_cited { return follows_at_once and is_bracketed and is_on_same_line }
   leads_its_line = after is some(text) and not text.has('\n')
   if follows_at_once and (is_on_same_line or is_bracketed or not leads_its_line) { return true }
   not has_a_break(before)
     and (is_bracketed or after is none or (is_on_same_line and not leads_its_line))
 }
 
-// Gives out the citations that stand before the quotation at `next`, and returns those left over.
-fn share_out(draft: Str, edit quotations: List<Quotation>, next: Int) -> List<Reference> {
-  from = quotations.get(next - 1)?.end else 0
-  to = quotations.get(next)?.start else draft.size
-  var citations = List<Reference>(), left_over = List<Reference>()
-  for reference in references.find_references(draft[..to], from) {
-    is_citation =
-      not reference.looks_like_a_time() or is_set_out_as_citation(draft[from..reference.start])
-    if is_citation { citations.push(reference) } else { left_over.push(reference) }
+// Gives out the mentions in the stretch before the quotation at `next`, and returns those left
+// over. One that isn't a citation is given out too, or its quotation would take a citation further
+// off.
+fn share_out(stretch: Stretch, edit given: List<Mention?>, next: Int) -> List<Mention> {
+  Stretch { text, from, to, .. } = stretch
+  var found = List<Reference>(), left_over = List<Mention>()
+  for reference in references.find_references(text[..to], from) {
+    if not reference.looks_like_a_time() or is_set_out_as_citation(text[from..reference.start]) {
+      found.push(reference)
+    } else {
+      left_over.push(mentions.just(reference))
+    }
   }
 
-  points_forward = next < quotations.size
-    and citations.last() is some(last)
-    and not has_a_break(draft[last.end()..to])
-  if citations.first() is some(first) and edit quotations.get(next - 1) is some(previous) {
-    after = if points_forward and citations.size == 1 { draft[first.end()..to] } else { none }
-    if points_back(previous, draft[from..first.start], after) {
-      if replace(edit previous.reference, citations.remove(0)) is some(displaced) {
+  sorted_out = stretch.mentions(found)
+  var candidates = copy sorted_out.candidates
+  points_forward =
+    next < given.size and candidates.last() is some(last) and not has_a_break(text[last.end..to])
+  if candidates.first() is some(first) and edit given.get(next - 1) is some(previous) {
+    after = if points_forward and candidates.size == 1 { text[first.end..to] } else { none }
+    if points_back(previous is not none, text[from..first.start], after) {
+      mention = candidates.remove(0)
+      if mention.reading is :other_document and previous is not none {
+        left_over.push(mention)
+      } else if replace(edit previous, mention) is some(displaced) {
         left_over.push(displaced)
       }
     }
   }
 
-  if points_forward { quotations[next].reference = citations.pop() }
-  left_over + citations
+  if points_forward { given[next] = candidates.pop() }
+  left_over + sorted_out.outranked + candidates
+}
+
+// The draft with nothing but marks in its quotations, whose brackets and numbers aren't citations.
+fn blanked_out(draft: Str, quotations: [Quotation]) -> Text {
+  var text = ""
+  for quotation in quotations {
+    text.add(draft[text.size..quotation.start])
+    text.add("\"".repeat(quotation.end - quotation.start))
+  }
+
+  text + draft[text.size..]
+}
+
+fn on_one_line(text: Str) -> Text { text.words().list().join(" ") }
+
+// Where the mention's warning points to, and what it says.
+fn why_unchecked(draft: Str, mention: Mention) -> (Int, Text) {
+  match mention.reading {
+    :citation(reference) => {
+      written = on_one_line(reference.written)
+      message = if reference.looks_like_a_time() {
+        "{written} isn't checked. If it's a citation and not a time, write (Tr. {written}) after its quotation"
+      } else {
+        "{written} goes with no quotation in double quotation marks, so it isn't checked"
+      }
+
+      (reference.start, message)
+    }
+    :other_document => {
+      (start, end) = mention.whole()
+      (
+        end - draft[start..end].trim_start().size,
+        "{on_one_line(draft[start..end])} is taken for another document's page, so it isn't checked",
+      )
+    }
+  }
 }
 
 pub fn read(draft: Str) -> Draft {
-  var quotations = find_quotations(draft), left_over = List<Reference>()
-  for next in 0..=quotations.size { left_over.append(share_out(draft, edit quotations, next)) }
+  var quotations = find_quotations(draft), unchecked = List<Mention>()
+  var given = List<Mention?>.filled(quotations.size, none)
+  text = blanked_out(draft, quotations)
+  clauses = brackets.find_clauses(text)
+  for next in 0..=quotations.size {
+    from = quotations.get(next - 1)?.end else 0
+    to = quotations.get(next)?.start else draft.size
+    unchecked.append(share_out(Stretch { text, clauses, from, to }, edit given, next))
+  }
 
+  for index in 0..given.size {
+    mention = given[index] else continue
+    quotations[index].reference = mention.reference()
+    if mention.reference() is none { unchecked.push(mention) }
+  }
+
+  var reasons = unchecked.map(mention => why_unchecked(draft, mention)).sorted()
+  reasons.dedup()
   var warnings = List<Warning>(), file_line = 1, counted_to = 0
-  for reference in left_over.sorted_by(reference => reference.start) {
-    file_line += draft[counted_to..reference.start].count("\n")
-    counted_to = reference.start
-    written = reference.written.words().list().join(" ")
-    message = if reference.looks_like_a_time() {
-      "{written} isn't checked. If it's a citation and not a time, write (Tr. {written}) after its quotation"
-    } else {
-      "{written} goes with no quotation in double quotation marks, so it isn't checked"
-    }
-
+  for (start, message) in reasons {
+    file_line += draft[counted_to..start].count("\n")
+    counted_to = start
     warnings.push(Warning { file_line, message })
   }
 

@@ -51,3 +51,26 @@ test "a time of day isn't taken for a citation" {
   expect pairs(each(`"a" 10:15`, `10:15 "a"`, `"a" (Tr. at 10:15)`, `"a" (Day 2, 10:15)`))
     == "a=10:15"
 }
+
+test "in brackets, a page and line come before a page alone" {
+  expect pairs(each(`"a" (Tr. 2 at 3:4) and "b"`, `"a". (Tr. 2, 3:4.) "b"`)) == "a=3:4 b=none"
+  expect pairs(each(`"a" (p. 2; Tr. 3:4) and "b"`, `"a" (Tr. 3:4; p. 2) and "b"`))
+    == "a=3:4 b=none !1"
+  expect pairs(`"a" (Tr. 2) (3:4) "b"`) == "a=2 b=3:4"
+}
+
+test "the words before a page in brackets say whose it is" {
+  expect pairs(
+    each(`"a" (p. 4)`, `"a" (Berg, Day 2, p. 4)`, `"a" (Annex 1; p. 4)`, `"a" Berg, p. 4`)
+  ) == "a=p. 4"
+  expect pairs(
+    each(`"a" (see p. 4)`, `"a" (Log (p. 4))`, `(Log, "a", p. 4)`, `"a" (Log, p. 4, 10:15)`)
+  ) == "a=none !1"
+  expect pairs(`(Log, "a day", p. 4)`) == "a day=none !1"
+  expect pairs(`"a" (Log, p. 7; Tr. 4)`) == "a=4 !1"
+}
+
+test "another document's page neither displaces a citation nor lets a distant one in" {
+  expect pairs(`At 1:2 she said "a" (Log, p. 7).`) == "a=1:2 !1"
+  expect pairs(`"a" (Log, p. 7), unlike her answer at 1:2.`) == "a=none !1 !1"
+}
