@@ -262,3 +262,24 @@ test "a volume, or another document's page, isn't taken for the transcript's pag
     expect correction_of(saved).verdicts.count(line => line.contains("CONFIRMED")) == 5
   })
 }
+
+test "a citation that isn't understood is saved as written, and shown whole" with scenarios {
+  with_tool(() => {
+    cited = each(
+      "Tr. 4/3",
+      "Tr. 4.3",
+      "Tr. 2:4:3",
+      "Tr. 3, lines 3-4",
+      "page 4 at line 3",
+      "p. 3 (lines 3-4)",
+      "Tr. 2:2 to 3",
+    )
+    text =
+      each("She said \"That is not true\" ({cited}).", "At {cited} she said \"That is not true\".")
+    expect correction_of(text) == Correction {
+      verdicts: ["1. LOCATED 4:3 (draft line 1, no citation)"],
+      warnings: ["1: warning: {cited} isn't understood as a citation, so it isn't checked"],
+      saved: text,
+    }
+  })
+}
