@@ -133,3 +133,55 @@ test "another document's page stays as it is, and is shown whole in a warning" (
     expect warnings[index].contains(pick(documents, document))
   }
 }
+
+const openings: List<Str> = [
+  "Tr. 2", "Tr. at 1-2", "p. 2", "Page 1", "Tr. 2:3-4", "Tr. 1:12-13", "page 2, lines 1-2",
+]
+
+const links: List<Str> = [
+  "/",
+  ".",
+  ":",
+  ": ",
+  ",",
+  ", ",
+  " ",
+  " & ",
+  " and ",
+  " / ",
+  " # ",
+  "‑",
+  " at ",
+  ", lines ",
+  " at line ",
+  ", ll. ",
+  ",\nline ",
+  "\u{a0}at\u{a0}",
+  " at ln ",
+  ", para. ",
+  " ¶ ",
+]
+
+const endings: List<Str> = ["", "", "-9", " to 9", "a", " ff", " et seq", " (lines 8-9)"]
+
+test "a citation that goes on in an unknown form stays as it is, and is shown whole in a warning" (
+  drawn: List<(Sentence, Bool, u8, u8, u8)>,
+) {
+  var sentences = List<(Sentence, Text)>(), shown = List<Text>()
+  for (sentence, is_bracketed, opening, link, ending) in drawn {
+    cited = "{pick(openings, opening)}{pick(links, link)}7{pick(endings, ending)}"
+    if is_known(pick(openings, opening), pick(links, link)) { continue }
+    sentences.push((sentence, if is_bracketed { "({cited})" } else { "at {cited}" }))
+    shown.push(cited.replace("\n", " "))
+  }
+
+  warnings = expect_only_citations_change(sentences)
+  expect warnings.size == shown.size
+  for index, cited in shown { expect warnings[index].contains(cited) }
+}
+
+// Whether a number after these makes a citation that README.md lists, as in "2:7" or "p. 2, ll. 7".
+fn is_known(opening: Str, link: Str) -> Bool {
+  (opening is "Tr. 2" | "p. 2" | "Page 1" and link == ":")
+    or (opening is "p. 2" | "Page 1" and link is ", lines " | ", ll. " | ",\nline ")
+}
