@@ -56,8 +56,10 @@ Quotations:
   of them are wrong. Its citation is never corrected.
 - A month's name may be shortened, as in `9 Sept.` In lower case, "may" and "march" are months only
   before a year.
-- A quotation that's followed by another document's page takes no citation from further on, unless
-  that's in the same brackets or the very next pair. `Tr. 2` in `(Tr. 2 at 4:3)` gets no warning.
+- A quotation that has another document's page, or a citation that isn't understood, takes no
+  citation from further on, unless that's in the same brackets or the very next pair. After one that
+  isn't understood, "see also", "cf.", "but" and "compare" rule those out too.
+- `Tr. 2` in `(Tr. 2 at 4:3)` gets no warning.
 - Something like `10:15` is a time and not a citation, unless it follows "Tr.", opens a bracket,
   starts a line or follows its quotation directly. That's a warning, as is a citation with no
   quotation. Warnings don't change the exit code of `check`.

@@ -44,8 +44,32 @@ test "a true quotation is confirmed where it is, and any correction is confirmed
 }
 
 const pieces: List<Text> = [
-  "\"", "“", "”", " ", "\n", "cod", "ling", "hake", "A.", "...", "(", ")", "1:2", "-", "3", "page ",
-  "at", "ø",
+  "\"",
+  "“",
+  "”",
+  " ",
+  "\n",
+  "cod",
+  "ling",
+  "hake",
+  "A.",
+  "...",
+  "(",
+  ")",
+  "1:2",
+  "-",
+  "3",
+  "page ",
+  "at",
+  "ø",
+  "Tr. ",
+  "; ",
+  ", ",
+  "/",
+  " line ",
+  " June",
+  "–",
+  "\u{a0}",
 ]
 
 test "any draft is either refused or reported on" (said: List<Said>, parts: List<u8>) {

@@ -182,6 +182,6 @@ test "a citation that goes on in an unknown form stays as it is, and is shown wh
 
 // Whether a number after these makes a citation that README.md lists, as in "2:7" or "p. 2, ll. 7".
 fn is_known(opening: Str, link: Str) -> Bool {
-  (opening is "Tr. 2" | "p. 2" | "Page 1" and link == ":")
+  (opening != "Tr. at 1-2" and link == ":")
     or (opening is "p. 2" | "Page 1" and link is ", lines " | ", ll. " | ",\nline ")
 }

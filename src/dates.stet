@@ -1,6 +1,9 @@
 // Recognizes the dates in a draft, so that their numbers aren't taken for pages or lines.
+import ./prose { after_spaces }
 
 const digits = ascii_set_where(c => c is '0'..='9')
+const separators = ascii_set("/.-")
+const figure_bytes = ascii_set("0123456789/.-")
 const letters = ascii_set_where(c => c is 'a'..='z' | 'A'..='Z')
 
 const months: List<Str> = [
@@ -16,17 +19,6 @@ const year_links: List<Str> = [",", "-", "/"]
 // Each of these readers takes an offset, and returns the offset after what it read.
 fn after_any(text: Str, at: Int, choices: [Str]) -> Int? {
   at + (try choices.first_where(choice => text[at..].starts_with(choice))).size
-}
-
-// Word processors put a no-break space in a date, and a wrapped draft may have a line break there.
-fn after_spaces(text: Str, at: Int) -> Int {
-  var end = at
-  for c in text[at..].chars {
-    if not c.is_space() or (c == '\n' and text[at..end].has('\n')) { break }
-    end += c.utf8_size()
-  }
-
-  end
 }
 
 fn after_link(text: Str, at: Int, links: [Str]) -> Int {
@@ -81,6 +73,14 @@ fn after_month_and_day(text: Str, at: Int) -> Int? {
 // Where the date that starts at this offset ends.
 pub fn after_date(text: Str, at: Int) -> Int? {
   after_day_and_month(text, at) else after_month_and_day(text, at)
+}
+
+// The same, for one that may be all in figures, as "9/6/2026" and "2026-06-09" are.
+pub fn after_any_date(text: Str, at: Int) -> Int? {
+  figures = text[at..text.skip(at, figure_bytes)].trim_end_chars(separators)
+  is_in_figures =
+    figures.split_in(separators).map(part => part.size) is [1 | 2, 1 | 2, 4] | [4, 1 | 2, 1 | 2]
+  if is_in_figures { at + figures.size } else { after_date(text, at) }
 }
 
 pub fn without_dates(text: Str) -> Text {

@@ -175,6 +175,12 @@ fn blanked_out(draft: Str, quotations: [Quotation]) -> Text {
 
 fn on_one_line(text: Str) -> Text { text.words().list().join(" ") }
 
+fn shown_whole(draft: Str, mention: Mention, reason: Str) -> (Int, Text) {
+  (start, end) = mention.whole()
+  written = draft[start..end].trim_start()
+  (end - written.size, "{on_one_line(written)} {reason}, so it isn't checked")
+}
+
 // Where the mention's warning points to, and what it says.
 fn why_unchecked(draft: Str, mention: Mention) -> (Int, Text) {
   match mention.reading {
@@ -188,13 +194,8 @@ fn why_unchecked(draft: Str, mention: Mention) -> (Int, Text) {
 
       (reference.start, message)
     }
-    :other_document => {
-      (start, end) = mention.whole()
-      (
-        end - draft[start..end].trim_start().size,
-        "{on_one_line(draft[start..end])} is taken for another document's page, so it isn't checked",
-      )
-    }
+    :other_document => shown_whole(draft, mention, "is taken for another document's page")
+    :not_understood => shown_whole(draft, mention, "isn't understood as a citation")
   }
 }
 

@@ -74,3 +74,71 @@ test "another document's page neither displaces a citation nor lets a distant on
   expect pairs(`At 1:2 she said "a" (Log, p. 7).`) == "a=1:2 !1"
   expect pairs(`"a" (Log, p. 7), unlike her answer at 1:2.`) == "a=none !1 !1"
 }
+
+test "no part of a citation is used if it goes on in an unknown form" {
+  cited = each(
+    "Tr. 2:14:13",
+    "Tr. 2 at 4:3:1",
+    "Tr. 2, p. 4",
+    "Tr. 4/3, 5:1",
+    "Tr. 2:2, 3",
+    "Tr. 2:2 to 3 onwards",
+    "Tr. 4:l",
+    "Tr. 2:2-Tr. 2:3",
+    "Tr. 4:3—9 June 2026",
+    "page 2 to page 3",
+    "page 2 and page 3",
+    "page 4, last line",
+    "Tr. 4; line 3",
+    "ll. 3-4 of Tr. 3",
+  )
+  found = read(each("\"a\" ({cited})", "\"a\" at {cited}.", "At {cited} she said \"a\""))
+  expect found.quotations[0].reference is none
+  expect found.warnings.map(warning => copy warning.message)
+    == ["{cited} isn't understood as a citation, so it isn't checked"]
+}
+
+test "in brackets, a page isn't used if some other number may be its line" {
+  expect pairs(
+    each(
+      `"a" (Tr. 3, rows 3-4)`,
+      `"a" (Tr. 2, 9 June 2026, p. 4)`,
+      `"a" (Tr. 3), lines 3-4`,
+      `"a" (Tr. Day 2, 4/3)`,
+      `"a" (Tr. 4:)`,
+      `"a" (p. 6 of her statement)`,
+    )
+  ) == "a=none !1"
+  rest = each(", Day 2", ", June 9, 2026", ", 9/6/2026", " at 10:30 am", " of the transcript")
+  expect pairs("\"a\" (p. 4{rest})") == "a=p. 4"
+}
+
+test "the sentence that goes on after a citation isn't part of it" {
+  rest = each(
+    " to 5 delegates",
+    ". 3 boats left",
+    ", lines were cut",
+    " on 9 June",
+    " (2026)",
+    ", 2nd day",
+    ", 2026-06-09",
+    " at 10:30 am",
+    "\n2. Next",
+    "\n- 5 of them",
+    " | 7 |",
+  )
+  expect pairs("\"a\" at Tr. 4:3{rest}") == "a=4:3"
+  expect pairs(each(`"a" at page 1, and at page 2 "b"`, "\"a\" page 1\npage 2 \"b\""))
+    == "a=page 1 b=page 2"
+}
+
+test "a citation that isn't understood gives way only to one that's given with it" {
+  expect pairs(each(`"a" (Tr. 4/3; Tr. 1:2)`, `"a" (Tr. 1:2; Tr. 4/3)`)) == "a=1:2 !1"
+  expect pairs(
+    each(
+      `"a" (Tr. 4/3; see also Tr. 1:2)`,
+      `"a" (Tr. 4/3), unlike her answer at 1:2.`,
+      `Unlike 1:2, "a" (Tr. 4/3)`,
+    )
+  ) == "a=none !1 !1"
+}

@@ -1,9 +1,10 @@
 // Decides which of a draft's references cite this transcript. Only those may be corrected.
 import unicode
 import ./brackets { Clause }
+import ./extent
 import ./references { Reference }
 
-pub type Reading = citation(Reference) | other_document
+pub type Reading = citation(Reference) | other_document | not_understood
 
 // Something in a draft that points to a page. It fills the bytes from `start` to `end`.
 pub data Mention { reading: Reading, start: Int, end: Int, clause: Clause? }
@@ -47,20 +48,63 @@ fn Stretch.whole_clause(self, clause: Clause, reading: Reading) -> Mention {
   Mention { reading, start: max(clause.start, @from), end: min(clause.end, @to), clause }
 }
 
-fn Stretch.mention_of(self, reference: Reference) -> Mention {
+// Whether a page in this clause is another document's, as in "Log, p. 6" or "p. 6 of the log".
+fn Stretch.is_other_document(self, page: Reference, clause: Clause) -> Bool {
+  (before, after) = (@text[clause.start..page.start], @text[page.end()..clause.end])
+  names_another_document(before)
+    or (words_in(before).is_empty() and after.starts_with(" of ") and names_another_document(after))
+}
+
+// `from` is where the last mention ended. `has_lines_in` says whether a pair of brackets holds a
+// citation by page and line.
+fn Stretch.mention_of(
+  self,
+  reference: Reference,
+  from: Int,
+  has_lines_in: fn(Int) -> Bool,
+) -> Mention {
   clause = brackets.clause_at(@clauses, reference.start)
-  if reference.cited is :pages(_, _)
-      and clause is some(own)
-      and names_another_document(@text[own.start..reference.start]) {
-    return @whole_clause(own, :other_document)
+  lead = reference.lead(@text)
+  end = extent.end_of(@text[..@to], reference, clause is not none)
+  var lines_before: Int? = none
+  if reference.cited is :pages(_, _) {
+    if clause is some(own) {
+      if @is_other_document(reference, own) { return @whole_clause(own, :other_document) }
+      if not has_lines_in(own.pair) and extent.has_a_loose_number(@text[reference.end()..own.end]) {
+        return @whole_clause(own, :not_understood)
+      }
+    }
+
+    lines_before = extent.lines_before(@text, from, lead)
   }
 
-  Mention { ..just(reference), clause }
+  if end == reference.end() and lines_before is none {
+    return Mention { ..just(reference), clause }
+  }
+
+  Mention { reading: :not_understood, start: lines_before else lead, end, clause }
+}
+
+// The clauses that cite the transcript in a form that has no reference, as "Tr. Day 2, 4/3" does.
+fn Stretch.unread_clauses(self, found: [Reference]) -> List<Mention> {
+  first = @clauses.partition_point(clause => clause.start < @from)
+  last = @clauses.partition_point(clause => clause.end <= @to)
+  @clauses[first..max(first, last)]
+    .filter(clause => {
+      text = @text[clause.start..clause.end]
+      words_in(text).first() is some("tr" | "transcript")
+        and not found.any(reference => clause.start <= reference.start < clause.end)
+        and extent.has_a_loose_number(text)
+    })
+    .map(clause => @whole_clause(clause, :not_understood))
 }
 
 // Whether two mentions are given together, as sources for the same words.
 fn Stretch.stand_together(self, first: Mention, second: Mention) -> Bool {
   (some(a), some(b)) = (first.clause, second.clause) else return false
+  is_further_reading =
+    words_in(@text[b.start..b.end]).any(word => word is "also" | "cf" | "but" | "compare")
+  if first.reading is :not_understood and is_further_reading { return false }
   is_next_pair = a.end < b.pair and @text[a.end + 1..b.pair] is "" | " "
   a.pair == b.pair or (is_next_pair and (first.reference() is none or second.reference() is none))
 }
@@ -97,21 +141,27 @@ fn Mentions.add_group(edit self, group: [Mention]) {
   @candidates.append(kept)
 }
 
+// After another document's page, as in "Logbook, p. 7, 10:15", what looks like a time is one.
+fn Stretch.is_part_of(self, mention: Mention, reference: Reference) -> Bool {
+  reference.start < mention.end
+    and (mention.reading is :not_understood
+      or (reference.looks_like_a_time()
+        and names_another_document(@text[mention.start..reference.start])))
+}
+
 // `found` are the references in the stretch, in order.
 pub fn Stretch.mentions(self, found: [Reference]) -> Mentions {
+  with_lines = found
+    .filter(reference => reference.cited is :lines(_))
+    .filter(reference => extent.end_of(@text[..@to], reference, true) == reference.end())
+    .filter_map(reference => brackets.clause_at(@clauses, reference.start)?.pair)
   var all = List<Mention>()
   for reference in found {
-    // After another document's page, as in "Logbook, p. 7, 10:15", what looks like a time is one.
-    if all.last() is some(last)
-        and reference.start < last.end
-        and reference.looks_like_a_time()
-        and names_another_document(@text[last.start..reference.start]) {
-      continue
-    }
-
-    all.push(@mention_of(reference))
+    if all.last() is some(last) and @is_part_of(last, reference) { continue }
+    all.push(@mention_of(reference, all.last()?.end else @from, pair => with_lines.has(pair)))
   }
 
+  all = (all + @unread_clauses(found)).sorted_by(mention => mention.start)
   var sorted_out = Mentions {}, first = 0
   for next in 1..=all.size {
     if next < all.size and @stand_together(all[next - 1], all[next]) { continue }

@@ -47,6 +47,7 @@ const line_words: List<Text> = ["lines", "line", "ll.", "l."]
 const dashes: List<Text> = ["--", "-", "–", "—"]
 const range_words: List<Text> = dashes + ["to", "through"]
 const transcript_words: List<Text> = ["tr. at", "tr.", "transcript at"]
+const lead_words: List<Text> = transcript_words + page_words
 const commas: List<Text> = [","]
 const ands: List<Text> = ["and"]
 
@@ -151,13 +152,31 @@ fn reference_at(draft: Str, at: Int) -> Reference? {
   Reference { cited, style: :numeric, start, written: draft[start..end] }
 }
 
-// "10:30 am" and "10:30:15" are certainly times.
-fn is_part_of_a_time(reference: Reference, draft: Str) -> Bool {
-  after = draft[reference.end()..]
+// The reference that starts at this offset, or just after a "Tr." or "p." that does.
+pub fn reference_from(draft: Str, at: Int) -> Reference? {
+  if reference_at(draft, at) is some(reference) { return reference }
+  reference_at(draft, draft.skip(try word_at(draft, at, lead_words), spaces))
+}
+
+// Where it starts, with any "Tr." or "p." before it.
+pub fn Reference.lead(self, draft: Str) -> Int {
+  before = draft[..@start].trim_end().bytes
+  word = lead_words.first_where(word => {
+    before.last_items(word.size).equals_no_case_ascii(word)
+      and before.get(before.size - word.size - 1) is not some('a'..='z' | 'A'..='Z')
+  }) else return @start
+
+  before.size - word.size
+}
+
+// "10:30 am" is certainly a time, and so is "10:30:15" unless it follows "Tr."
+pub fn Reference.is_certainly_a_time(self, draft: Str) -> Bool {
+  after = draft[@end()..]
   next_word = (after.first_bytes(8).words().first() else "").trim_end_chars(ascii_set(".,;:)"))
-  reference.looks_like_a_time()
+  has_seconds = after.starts_with(":") and number_at(after.bytes, 1) is some((_, 3))
+  @looks_like_a_time()
     and (next_word.lower_ascii() is "am" | "pm" | "a.m" | "p.m" | "hours" | "hrs" | "utc" | "gmt"
-      or (after.starts_with(":") and number_at(after.bytes, 1) is not none))
+      or (has_seconds and @lead(draft) == @start))
 }
 
 // The citations from the offset `from` to the end of the text, in order.
@@ -168,7 +187,7 @@ pub fn find_references(draft: Str, from: Int) -> List<Reference> {
       and not (at > 0 and (draft[at - 1].is_digit() or draft[at - 1].is_letter()))
     if is_word_start and reference_at(draft, at) is some(reference) {
       at = reference.end()
-      if not is_part_of_a_time(reference, draft) { found.push(reference) }
+      if not reference.is_certainly_a_time(draft) { found.push(reference) }
     } else {
       at += 1
     }
