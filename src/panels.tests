@@ -70,3 +70,22 @@ test "a page with no line numbers isn't part of its neighbor" {
     "2  Yes.                 this copy.",
   ]) == "5@0 7@24"
 }
+
+const one_panel = "1  Yes.\n2  No."
+
+test "a panel with no page number doesn't take its neighbor's" {
+  expect panels_of([one_panel, "Page 9", "", one_panel]) == "9@0 ?@0"
+  expect panels_of([one_panel, "", "Page 9", one_panel]) == "?@0 9@0"
+  top = "Page 5                  Page 6"
+  expect panels_of([lines, top, one_panel]) == "5@0 6@24 ?@0"
+  expect panels_of([lines, top, one_panel, "                        Page 8"]) == "5@0 6@24 ?@0"
+}
+
+test "a panel with no page number doesn't take the sheet's" {
+  top = "Page 5                  Page 6"
+  sheet_number = each("Page 2", "           Page 2", "2", "- 347 -")
+  expect panels_of([lines, top, "", one_panel, "", "", sheet_number]) == "5@0 6@24 ?@0"
+  expect panels_of([lines, top, "", lines, "Page 7", "                        Page 2"])
+    == "5@0 6@24 7@0 ?@24"
+  expect panels_of([lines, "", lines, "", sheet_number]) == "?@0 ?@24 ?@0 ?@24"
+}
