@@ -105,6 +105,65 @@ test "pages come back as they were before they were condensed" (
   expect transcript.warnings == []
 }
 
+// How a copy shows the number of each sheet.
+type SheetNumber = not_at_all | worded_left | worded_middle | bare_middle | worded_right
+
+fn sheet_number(look: SheetNumber, number: Int) -> Text {
+  match look {
+    :not_at_all => ""
+    :worded_left => "Page {number}"
+    :worded_middle => "Page {number}".pad_start(width + 2)
+    :bare_middle => "{number}".pad_start(width)
+    :worded_right => "Page {number}".pad_start(2 * width + 3)
+  }
+}
+
+// A copy whose every line says which page it's on.
+data Printing {
+  style: Style,
+  sheet_number: SheetNumber,
+  page_count: PageCount,
+  line_count: LineCount,
+  first_page: FirstPage,
+}
+
+fn Printing.small_pages(self) -> List<List<Text>> {
+  List.filled_by(@page_count, index => {
+    page = @first_page + index
+    small_page(page, List.filled(@line_count, "This is on p{page}."), @style)
+  })
+}
+
+fn Printing.read(self, small_pages: [List<Text>]) -> Transcript {
+  var printed = ""
+  for index, four in small_pages.chunks(4).list() {
+    sheet = condensed(four, Style { ..@style, has_form_feeds: false, has_sheet_number: false })
+    printed.add("{sheet}\n{sheet_number(@sheet_number, index + 1)}\n")
+    if @style.has_form_feeds { printed.add("\u{c}") }
+  }
+
+  read(printed)
+}
+
+fn expect_under_their_own_numbers(transcript: Transcript) {
+  for line in transcript.lines { expect line.text == "This is on p{line.place.page}." }
+}
+
+test "a panel that lacks its number is left out, and every other keeps its own" (
+  printing: Printing,
+  lacking: u8,
+) {
+  var small_pages = printing.small_pages()
+  index = Int(lacking) % small_pages.size
+  edit rows = small_pages[index]
+  rows[if printing.style.has_labels_below { rows.size - 1 } else { 0 }] = ""
+
+  transcript = printing.read(small_pages)
+  expect_under_their_own_numbers(transcript)
+  expect transcript.pages.size == small_pages.size - 1
+  expect transcript.warnings.count(warning => warning.message.contains("has no page number")) == 1
+}
+
 test "sheets may be shuffled, and missing pages are reported" {
   transcript = read("Page 9\n1 c\n2 d\n\u{c}Page 5\n1 a\n2 b\n")
   expect transcript.lines.map(line => line.text) == ["a", "b", "c", "d"]
