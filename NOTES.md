@@ -32,6 +32,11 @@ The copy:
   line whose number is lost. A quotation needs an ellipsis to pass over either.
 - A row with no number continues the line above it, unless the margin skips a number there.
 - Page numbers are all above their panels or all below them. A sheet has one or two panels across.
+- A number is a panel's own if it's paired with its neighbor's, is printed where and as the other
+  pages' are, or carries on their sequence. Any other is the sheet's. If most panels have no number
+  and no two neighbors both have one, all the numbers are taken for the sheets'.
+- If the first or last panel has no number, and the others' are each midway between two panels with
+  nothing to say whose they are, the copy is refused.
 - A time before the margin isn't testimony. Nor is a time to the second at the end of a line, if
   three quarters of the copy's lines have one.
 

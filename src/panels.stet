@@ -2,6 +2,7 @@
 import ./grid { Sheet }
 import ./gutter { PanelRow }
 import ./labels { Label }
+import ./numbering { Evidence, Sighting }
 import ./runs { Run }
 import ./tiers { LabelSide, Tier }
 
@@ -14,54 +15,72 @@ const pitch_tolerance = 6
 pub type Side = left | right
 pub data Panel { side: Side, page: Int?, rows: List<PanelRow> }
 
-// What is the same on every sheet of a copy.
+// What only the whole copy can settle.
 pub data Layout {
   label_side: LabelSide,
-  usual_pitch: Int,  // columns from the left margin to the right one
-  time_lead: Int?,
+  usual_pitch: Int,                          // columns from the left margin to the right one
+  page_numbers: Map<(Int, Int, Side), Int>,  // by the sheet's number, the tier's top and the side
+  time_lead: Int? = none,
 }
 
+fn Layout.first_numbered(self) -> (Int, Int, Side)? { copy @page_numbers.keys().first() }
+
+// Each page number is midway between two panels, and the first panel or the last has none.
+pub data UnclearSide {}
+
+// A transcript numbers all its pages on the same side. Between two tiers, only that says which of
+// them a number belongs to, so the whole copy is tried both ways.
 pub fn layout_of(sheets: [Sheet], tiers_by_sheet: [List<Tier>]) -> Layout {
-  side = label_side(sheets, tiers_by_sheet)
+  (above, for_above) = layout_with(:above, sheets, tiers_by_sheet)
+  (below, for_below) = layout_with(:below, sheets, tiers_by_sheet)
+  if for_above == for_below and above.first_numbered() != below.first_numbered() {
+    fail UnclearSide {}
+  }
+
   var time_lead: Int? = none
   for index, sheet in sheets {
     for tier in tiers_by_sheet[index] { time_lead = time_lead else gutter.time_lead(tier, sheet) }
   }
 
-  Layout { label_side: side, usual_pitch: usual_pitch(sheets, tiers_by_sheet, side), time_lead }
+  Layout { ..if for_above >= for_below { above } else { below }, time_lead }
 }
 
-// A transcript numbers all its pages on the same side. Between two tiers, only that says which of
-// them a number belongs to, so the whole copy votes: the wrong side has no numbers at its end.
-fn label_side(sheets: [Sheet], tiers_by_sheet: [List<Tier>]) -> LabelSide {
-  var lead = 0
+fn layout_with(
+  side: LabelSide,
+  sheets: [Sheet],
+  tiers_by_sheet: [List<Tier>],
+) -> (Layout, Evidence) {
+  pitch = usual_pitch(sheets, tiers_by_sheet, side)
+  var layout = Layout { label_side: side, usual_pitch: pitch else min_pitch, page_numbers: Map() }
+  var places = List<(Int, Int, Side)>(), beside = List<Sighting?>()
   for index, sheet in sheets {
-    above = tiers_by_sheet[index].map(tier => tier.nearest_labels(sheet, :above))
-    below = tiers_by_sheet[index].map(tier => tier.nearest_labels(sheet, :below))
-    paired = (above + below).filter(row => row.size == 2).flat_map(row => copy row)
-    for row in above { lead += row.sum(label => votes(label, paired)) }
-    for row in below { lead -= row.sum(label => votes(label, paired)) }
+    for tier in tiers_by_sheet[index] {
+      (margin, column) = right_panel(tier, sheet, layout)
+      (left, right) = numbers_beside(tier, sheet, side, column)
+      places.push((sheet.number, tier.top, :left))
+      beside.push(left)
+      if column is not none {
+        places.push((sheet.number, tier.top, :right))
+        beside.push(right.map(number => Sighting { ..number, has_lines: margin is not none }))
+      }
+    }
   }
 
-  if lead >= 0 { :above } else { :below }
+  found = numbering.number_panels(beside, pitch)
+  for index, page in found.pages {
+    if page is some(number) { layout.page_numbers[places[index]] = number }
+  }
+
+  (layout, found.evidence)
 }
 
-// A number counts for little unless it's printed like those that come in pairs, since it may be the
-// sheet's own.
-fn votes(label: Label, paired: [Label]) -> Int {
-  is_like_a_pair = paired.any(other => {
-    other.is_worded == label.is_worded and (other.end - label.end).abs() <= pitch_tolerance
-  })
-
-  if is_like_a_pair { 10 } else if label.is_worded { 2 } else { 1 }
-}
-
-// The labels in the tier's nearest row that has any, and in the next. One panel's number may be a
-// row further off than its neighbor's, but any beyond that is the sheet's.
-fn label_rows(tier: Tier, sheet: Sheet, side: LabelSide) -> List<List<Label>> {
-  rows = tier.rows_beside(side).map(row => labels.labels_in(sheet.rows[row].cells))
-  nearest = rows.find_where(row => not row.is_empty()) else return []
-  copy rows[nearest..].first_items(2)
+// The tier's nearest row that has labels, and the next. One panel's number may be a row further off
+// than its neighbor's, but any beyond that is the sheet's.
+fn label_rows(tier: Tier, sheet: Sheet, side: LabelSide) -> List<(Int, List<Label>)> {
+  rows = tier.rows_beside(side)
+  nearest =
+    rows.find_where(row => not labels.labels_in(sheet.rows[row].cells).is_empty()) else return []
+  rows[nearest..].first_items(2).map(row => (row, labels.labels_in(sheet.rows[row].cells)))
 }
 
 // Panels are laid out alike, so their margins are as far apart as their page numbers are.
@@ -92,7 +111,7 @@ fn right_margin(tier: Tier, sheet: Sheet, side: LabelSide, usual_pitch: Int) -> 
     }
   }
 
-  own_labels = label_rows(tier, sheet, side).flat_map(row => copy row)
+  own_labels = label_rows(tier, sheet, side).flat_map(((_, found)) => copy found)
   tier.rivals.first_where(run => {
     pitch = run.column() - tier.margin.column()
     parts_labels = own_labels.any(label => label.end <= run.column())
@@ -103,7 +122,7 @@ fn right_margin(tier: Tier, sheet: Sheet, side: LabelSide, usual_pitch: Int) -> 
 }
 
 // The pitch that a tier is assumed to have if its own page numbers don't give one.
-fn usual_pitch(sheets: [Sheet], tiers_by_sheet: [List<Tier>], side: LabelSide) -> Int {
+fn usual_pitch(sheets: [Sheet], tiers_by_sheet: [List<Tier>], side: LabelSide) -> Int? {
   var pitches = List<Int>()
   for index, sheet in sheets {
     for tier in tiers_by_sheet[index] {
@@ -114,42 +133,66 @@ fn usual_pitch(sheets: [Sheet], tiers_by_sheet: [List<Tier>], side: LabelSide) -
     }
   }
 
-  pitches.sorted().get(pitches.size / 2) else min_pitch
+  pitches.sorted().get(pitches.size / 2)
 }
 
-// The nearest page number that ends between two columns. Two in a row mean that the panel is really
-// two, so neither is its number.
-fn page_between(from_column: Int, to_column: Int, label_rows: [List<Label>]) -> Int? {
-  for row in label_rows {
-    found = row.filter(label => from_column < label.end <= to_column)
-    if not found.is_empty() {
-      return if found.size == 1 { found[0].page } else { none }
+// The right panel's margin, and the column where it starts. A page with no line numbers has no
+// margin to show that.
+fn right_panel(tier: Tier, sheet: Sheet, layout: Layout) -> (Run?, Int?) {
+  margin = right_margin(tier, sheet, layout.label_side, layout.usual_pitch)
+  column = margin.map(run => run.column())
+    else labeled_pitch(tier, sheet, layout.label_side).map(pitch => tier.margin.column() + pitch)
+  (margin, column)
+}
+
+// The nearest number that ends between two columns. Two in a row mean that the panel is really two,
+// so neither is its number.
+fn number_between(from: Int, to: Int, tier: Tier, rows: [(Int, List<Label>)]) -> Sighting? {
+  for (row, in_row) in rows {
+    found = in_row.filter(label => from < label.end <= to)
+    if found.is_empty() { continue }
+    [label] = found else return none
+    return Sighting {
+      page: label.page,
+      is_worded: label.is_worded,
+      column: label.end - from,
+      gap: max(tier.top - row, row - tier.bottom),
+      depth: (row - tier.top).abs(),
     }
   }
 
   none
 }
 
+// The numbers that are nearest to the left panel and the right one, which starts at `column`.
+fn numbers_beside(
+  tier: Tier,
+  sheet: Sheet,
+  side: LabelSide,
+  column: Int?,
+) -> (Sighting?, Sighting?) {
+  rows = label_rows(tier, sheet, side)
+  edge = Int.max_value()
+  left = number_between(tier.margin.column(), column else edge, tier, rows)
+  right = number_between(column else edge, edge, tier, rows)
+  (some(a), some(b)) = (left, right) else return (left, right)
+
+  // Pages run across the sheet or down it, so neighbors are one or two apart.
+  is_paired = a.gap == b.gap or b.page - a.page is 1 | 2
+  (Sighting { ..a, is_paired }, Sighting { ..b, is_paired })
+}
+
 // Returns the tier's one or two panels, from left to right.
 pub fn panels_in(tier: Tier, sheet: Sheet, layout: Layout) -> List<Panel> {
-  left = tier.margin.column()
-  margin = right_margin(tier, sheet, layout.label_side, layout.usual_pitch)
+  (margin, column) = right_panel(tier, sheet, layout)
+  halves = gutter.divide(sheet, tier, margin, column, layout.time_lead)
+  var found: List<Panel> = [Panel { side: :left, page: none, rows: halves.left }]
+  if column is not none {
+    found.push(Panel { side: :right, page: none, rows: halves.right })
+  }
 
-  // A page with no line numbers has no margin to show where it starts.
-  right = margin.map(run => run.column())
-    else labeled_pitch(tier, sheet, layout.label_side).map(pitch => left + pitch)
-  halves = gutter.divide(sheet, tier, margin, right, layout.time_lead)
-  own_labels = label_rows(tier, sheet, layout.label_side)
-  edge = Int.max_value()
-  var found: List<Panel> = [
-    Panel { side: :left, page: page_between(left, right else edge, own_labels), rows: halves.left },
-  ]
-  if right is some(column) {
-    found.push(Panel {
-      side: :right,
-      page: page_between(column, edge, own_labels),
-      rows: halves.right,
-    })
+  for edit panel in found {
+    panel.page = layout.page_numbers.get((sheet.number, tier.top, panel.side))
   }
 
   found

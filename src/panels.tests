@@ -89,3 +89,10 @@ test "a panel with no page number doesn't take the sheet's" {
     == "5@0 6@24 7@0 ?@24"
   expect panels_of([lines, "", lines, "", sheet_number]) == "?@0 ?@24 ?@0 ?@24"
 }
+
+test "a number that's out of place is a page's if it carries on the others" {
+  expect panels_of(["Page 5", one_panel, "         6", "", one_panel, "Page 7", one_panel])
+    == "5@0 6@0 7@0"
+  expect panels_of(["Page 5", "", one_panel, "Page 6", one_panel, "Page 7", one_panel])
+    == "5@0 6@0 7@0"
+}

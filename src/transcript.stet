@@ -14,11 +14,17 @@ spec fn comes_before(a: Place, b: Place) -> Bool {
   a.page < b.page or (a.page == b.page and a.line < b.line)
 }
 
-pub type Unreadable = no_pages | repeated_page(page: Int, first_sheet: Int, second_sheet: Int)
+pub type Unreadable =
+  | no_pages
+  | unclear_side
+  | repeated_page(page: Int, first_sheet: Int, second_sheet: Int)
 
 pub fn Unreadable.message(self) -> Text {
   match self {
     :no_pages => "found no panel that has a page number and numbered lines"
+    :unclear_side => {
+      "a panel has no page number, and there's no telling whether the others are above their panels or below them"
+    }
     :repeated_page(page, first, second) => {
       "page {page} is printed twice, on sheets {first} and {second}, so a citation could mean either"
     }
@@ -35,7 +41,7 @@ fn missing_pages(after: Int, before: Int) -> Text {
 
 // The printed page numbers decide the order, whether the panels run down the sheet or across it.
 pub fn read(text: Str) -> Transcript {
-  found = pages.read_pages(text)
+  found = pages.read_pages(text) catch _ { fail Unreadable.unclear_side }
   if found.pages.is_empty() { fail Unreadable.no_pages }
   var ordered = found.pages.sorted_by(page => page.number), warnings = copy found.warnings
   for index in 1..ordered.size {

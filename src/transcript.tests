@@ -183,3 +183,7 @@ test "a page that's cut short leaves a gap before the next" {
   expect transcript.lines.filter(line => line.gap_before is not none).map(line => line.text)
     == ["g"]
 }
+
+test "a copy is refused if its numbers could as well belong to the panels on their other side" {
+  expect read("1  a\n2  b\nPage 9\n1  c\n2  d\nPage 10\n1  e\n2  f") fails :unclear_side
+}
