@@ -283,3 +283,47 @@ test "a citation that isn't understood is saved as written, and shown whole" wit
     }
   })
 }
+
+const short_last_page = """
+  Skarv Bank Fisheries Arbitration
+
+   1  INGRID BERG, affirmed
+   2  Cross-examination by MR OKAFOR
+   3  Q. Were you the master?
+   4  A. I was.
+   5  Q. Did you see the buoy?
+   6  A. There was thick fog
+   7     until noon.
+   8  Q. Was the radar working?
+   9  A. It was working well.
+  10  Q. Who repaired the plotter?
+  11  A. The agent did, and I have
+  12     the invoice.
+                   Page 9
+
+   1  Q. Were you inside the zone?
+   2  A. That is not true.
+   3  MR OKAFOR: No more questions.
+  \n\n\n\n\n\n\n
+                  Page 10
+
+  """
+
+test "a last page that ends early has the number at its foot" with scenarios {
+  with_tool(() => {
+    write_file("hearing", short_last_page + each("", "\u{c}"))
+    result = run_command("unpack hearing")
+    expect result.exit_code == 0 and result.stderr == ""
+    expect result.stdout.starts_with("Page 9 (sheet 1, top left)\n9:1   INGRID BERG, affirmed\n")
+    expect result.stdout.ends_with("""
+      9:12     the invoice.
+
+      Page 10 (sheet 1, bottom left)
+      10:1   Q. Were you inside the zone?
+      10:2   A. That is not true.
+      10:3   MR OKAFOR: No more questions.
+
+      """)
+    expect verdict_on(`"That is not true" (Tr. 10:2)`) == "0 1. CONFIRMED 10:2"
+  })
+}

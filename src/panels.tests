@@ -96,3 +96,20 @@ test "a number that's out of place is a page's if it carries on the others" {
   expect panels_of(["Page 5", "", one_panel, "Page 6", one_panel, "Page 7", one_panel])
     == "5@0 6@0 7@0"
 }
+
+test "a short page that's alone on the last sheet has the number at its foot" {
+  tier = List
+    .filled_by(12, line => "{line + 1}".pad_start(2) + "  Yes.")
+    .map(row => row.pad_end(24) + row)
+    .join("\n")
+  expect panels_of([
+    tier,
+    "     Page 21                 Page 23\n",
+    tier,
+    "     Page 22                 Page 24\n",
+    each("", "\u{c}") + "Skarv Bank Fisheries Arbitration\n",
+    " 1  MR OKAFOR: No more questions.\n 2  (The witness withdrew.)",
+    "\n".repeat(9),
+    "     Page 25",
+  ]) == "21@0 23@24 22@0 24@24 25@1"
+}
