@@ -127,10 +127,10 @@ data Printing {
   first_page: FirstPage,
 }
 
-fn Printing.small_pages(self) -> List<List<Text>> {
+fn Printing.small_pages(self, line_count: Int) -> List<List<Text>> {
   List.filled_by(@page_count, index => {
     page = @first_page + index
-    small_page(page, List.filled(@line_count, "This is on p{page}."), @style)
+    small_page(page, List.filled(line_count, "This is on p{page}."), @style)
   })
 }
 
@@ -153,7 +153,7 @@ test "a panel that lacks its number is left out, and every other keeps its own" 
   printing: Printing,
   lacking: u8,
 ) {
-  var small_pages = printing.small_pages()
+  var small_pages = printing.small_pages(printing.line_count)
   index = Int(lacking) % small_pages.size
   edit rows = small_pages[index]
   rows[if printing.style.has_labels_below { rows.size - 1 } else { 0 }] = ""
@@ -162,6 +162,31 @@ test "a panel that lacks its number is left out, and every other keeps its own" 
   expect_under_their_own_numbers(transcript)
   expect transcript.pages.size == small_pages.size - 1
   expect transcript.warnings.count(warning => warning.message.contains("has no page number")) == 1
+}
+
+type ExtraLines = Int where 0 <= it <= 13
+
+test "however early the last page ends, it has the number at its foot, or none if there's none" (
+  drawn: Printing,
+  extra_lines: ExtraLines,
+  kept: u8,
+  is_numbered: Bool,
+) {
+  printing = Printing { ..drawn, style: Style { ..drawn.style, has_labels_below: true } }
+  line_count = printing.line_count + extra_lines
+  last_line_count = 1 + Int(kept) % line_count
+  var small_pages = printing.small_pages(line_count)
+  edit rows = small_pages[printing.page_count - 1]
+  spacing = if printing.style.is_double_spaced { 2 } else { 1 }
+  for row in spacing * last_line_count..rows.size - (if is_numbered { 1 } else { 0 }) {
+    rows[row] = ""
+  }
+
+  transcript = printing.read(small_pages)
+  expect_under_their_own_numbers(transcript)
+  expect transcript.lines.size
+    == (printing.page_count - 1) * line_count + (if is_numbered { last_line_count } else { 0 })
+  expect transcript.warnings.size == (if is_numbered { 0 } else { 1 })
 }
 
 test "sheets may be shuffled, and missing pages are reported" {

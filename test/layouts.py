@@ -34,6 +34,8 @@ class Copy:
             lengths[-1] = rng.randint(2, lengths[-1])
         numbered = enumerate(lengths, rng.choice([1, 5, 21, 98]))
         pages = [(page, self.rows_of(page, length)) for page, length in numbered]
+        self.least_height = rng.choice([0, lengths[0]])  # a short page's number may be at the foot
+        self.form_feed = rng.choice(["\f", "\f", ""])
         self.text = "".join(self.sheet(pages[at : at + 4]) for at in range(0, len(pages), 4))
 
     def words(self):
@@ -60,11 +62,11 @@ class Copy:
         printed = "Hearing, Day 1\n\n"
         for tier in self.tiers:
             pair = [four[at] for at in tier if at < len(four)]
-            height = max((len(rows) for _, rows in pair), default=0)
+            height = max([self.least_height] + [len(rows) for _, rows in pair])
             for row in zip(*(self.panel(page, rows, height) for page, rows in pair)):
                 printed += "".join(part.ljust(self.width) for part in row).rstrip() + "\n"
             printed += "\n"
-        return printed + "Sheet 2\n\f"
+        return printed + "Sheet 2\n" + self.form_feed
 
 
 for seed in range(int(sys.argv[1]) if len(sys.argv) > 1 else 1000):
