@@ -90,13 +90,20 @@ fn labeled_pitch(tier: Tier, sheet: Sheet, side: LabelSide) -> Int? {
   min(right.start - left.start, right.end - left.end)
 }
 
+// Whether there's nothing under or after a run but its own line, as on a page of one line.
+fn stands_alone(run: Run, tier: Tier, sheet: Sheet) -> Bool {
+  sheet.rows[tier.top..tier.bottom + 1].count(row => row.cells.any(cell => cell.end > run.column()))
+    == 1
+}
+
 // Whether a run has blank paper to its left all the way down the tier, apart from the odd long
 // line.
 fn has_gutter(run: Run, tier: Tier, sheet: Sheet) -> Bool {
   column = run.column()
   crossings = sheet.rows[tier.top..tier.bottom + 1].count(row => row.crosses(column))
   crowded = run.entries.count(entry => not sheet.rows[entry.row].is_set_off(entry.cell))
-  run.entries.size > 1 and 4 * (crossings + crowded) <= run.entries.size
+  4 * (crossings + crowded) <= run.entries.size
+    and (run.entries.size > 1 or stands_alone(run, tier, sheet))
 }
 
 // A table in the testimony can look just like a margin, so the page numbers decide where they can.

@@ -113,3 +113,9 @@ test "a short page that's alone on the last sheet has the number at its foot" {
     "     Page 25",
   ]) == "21@0 23@24 22@0 24@24 25@1"
 }
+
+test "a page of one line with no page number isn't part of its neighbor" {
+  expect panels_of(["1  Yes.                 1  No.", "2  Yes.", "Page 5"]) == "5@0 ?@24"
+  expect panels_of(["1  Haul                 1  net", "2  and then we hauled the next.", "Page 5"])
+    == "5@0"
+}

@@ -4,8 +4,9 @@ import ./grid { Sheet }
 import ./labels { Label }
 import ./runs { Entry, Run }
 
-// How many rows a page number may be from its panel.
-const label_reach = 8
+// How many rows a page number may be above its panel. One below it may be any distance away, since
+// a page can end early.
+const max_rows_above = 8
 
 // How many columns from its margin an unnumbered row of testimony may start.
 const max_text_indent = 12
@@ -140,8 +141,8 @@ pub fn find_tiers(sheet: Sheet, all_runs: [Run]) -> List<Tier> {
 // The rows on one side of the tier that may hold its page numbers, nearest first.
 pub fn Tier.rows_beside(self, side: LabelSide) -> List<Int> {
   match side {
-    :above => List.filled_by(min(@room_above, label_reach), step => @top - 1 - step)
-    :below => List.filled_by(min(@room_below, label_reach), step => @bottom + 1 + step)
+    :above => List.filled_by(min(@room_above, max_rows_above), step => @top - 1 - step)
+    :below => List.filled_by(@room_below, step => @bottom + 1 + step)
   }
 }
 
