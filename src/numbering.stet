@@ -7,6 +7,9 @@ const column_tolerance = 3
 // A number that's further from its panel than this many rows is weak evidence.
 const near_rows = 8
 
+// How far apart the numbers of two pages on one sheet can be.
+const sheet_span = 3
+
 // The number that's nearest to a panel, on one side of it.
 pub data Sighting {
   page: Int,
@@ -50,31 +53,40 @@ fn Sighting.is_in_place(self, usual: Sighting) -> Bool {
 
 fn Sighting.votes(self, usual: Sighting) -> Int {
   if not @has_lines { return 0 }
-  if usual.gap > near_rows { 1 } else if @is_paired { 10 } else if @is_worded { 3 } else { 2 }
+  if usual.gap > near_rows { 1 } else if @is_paired { 10 } else if usual.is_worded { 3 } else { 2 }
 }
 
-// A copy's numbers, as they're taken in the order that they're printed in.
+// Whether a number breaks into a sequence, as a sheet's does between the pages of two sheets.
+fn interrupts(page: Int, beside: [Sighting?], index: Int) -> Bool {
+  (some(some(before)), some(some(after))) =
+    (beside.get(index - 1), beside.get(index + 1)) else return false
+  0 < after.page - before.page <= sheet_span and (page - before.page).abs() > sheet_span
+}
+
+// A copy's page numbers, as they're taken in the order that they're printed in.
 data Sequence {
   usual: Sighting,
   pitch: Int?,
   in_place: Set<Int>,
-  so_far: Set<Int> = Set(),
-  highest: Int? = none,
+  own: List<Int> = [],
+  taken: Set<Int> = Set(),
 }
 
 // A number that's out of place is still a page's if it carries on the others.
 fn Sequence.is_continued_by(self, number: Sighting) -> Bool {
-  if @in_place.has(number.page) or @so_far.has(number.page) { return false }
+  if @in_place.has(number.page) or @taken.has(number.page) { return false }
+  latest = @own.last_items(sheet_span)
   is_next_panels =
     @pitch is some(pitch) and number.column - @usual.column >= pitch - 2 * column_tolerance
-  if @so_far.has(number.page - 1) { return not is_next_panels }
+  if latest.has(number.page - 1) { return not is_next_panels }
   if not number.looks_like(@usual) { return false }
 
-  // Blank rows may have been squeezed out of the copy, so its foot can be higher than usual.
-  is_inside_page = number.gap < @usual.gap or number.depth < @usual.depth
-  match @highest {
-    some(highest) => is_inside_page and number.page > highest
-    none => is_inside_page or @in_place.any(page => page - 1 == number.page)
+  // Blank rows may have been squeezed out of the copy, or one added, so the foot isn't exact.
+  is_nearer = number.gap < @usual.gap
+  match latest.max() {
+    some(highest) => (is_nearer or number.depth <= @usual.depth + 1) and number.page > highest
+    none =>
+      is_nearer or number.depth < @usual.depth or @in_place.any(page => page - 1 == number.page)
   }
 }
 
@@ -91,19 +103,23 @@ pub fn number_panels(beside: [Sighting?], pitch: Int?) -> Numbering {
   }
 
   in_place = Set.of(seen.filter(number => number.is_in_place(usual)).map(number => number.page))
-  var sequence = Sequence { usual, pitch, in_place }, votes = 0
+  var sequence = Sequence { usual, pitch, in_place }
+  var evidence = Evidence { in_place: in_place.size, nearness: -usual.gap }
   for index, sighting in beside {
     number = sighting else continue
     if not (number.is_in_place(usual) or sequence.is_continued_by(number)) { continue }
+    if number.is_paired or not interrupts(number.page, beside, index) {
+      evidence.votes += number.votes(usual)
+    }
+
+    if sequence.own.last() is some(last) and (number.page - last).abs() <= sheet_span {
+      evidence.in_sequence += 1
+    }
+
     pages[index] = number.page
-    votes += number.votes(usual)
-    sequence.so_far.add(number.page)
-    sequence.highest = max(number.page, sequence.highest else number.page)
+    sequence.own.push(number.page)
+    sequence.taken.add(number.page)
   }
 
-  in_sequence = sequence.so_far.count(page => sequence.so_far.has(page - 1))
-  Numbering {
-    pages,
-    evidence: Evidence { votes, in_sequence, in_place: in_place.size, nearness: -usual.gap },
-  }
+  Numbering { pages, evidence }
 }

@@ -162,3 +162,14 @@ test "a crowded right panel is read to its end, past its shorter neighbor" {
     "                        4  f",
   ]).last() == "2:4 f"
 }
+
+test "the sheet's number isn't the last line of a short page above it" {
+  expect unpacked([
+    "1  a                    1  d",
+    "2  b",
+    "3  c",
+    "Page 5                  Page 6",
+    "",
+    each("                   Page 2", "              Page 1 of 4", "                        3"),
+  ]) == ["5:1 a", "5:2 b", "5:3 c", "6:1 d"]
+}

@@ -119,3 +119,21 @@ test "a page of one line with no page number isn't part of its neighbor" {
   expect panels_of(["1  Haul                 1  net", "2  and then we hauled the next.", "Page 5"])
     == "5@0"
 }
+
+test "the sheets' numbers aren't pages' because they come between them" {
+  sheet = [one_panel, "Page 13\n", one_panel, "Page 14\n"].join("\n")
+  next = [one_panel, "Page 15\n", one_panel, "\n"].join("\n")
+  last = [one_panel, "Page 17\n"].join("\n")
+  expect panels_of(["Page 6\n", sheet, "Page 7\n", next, "Page 8\n", last])
+    == "13@0 14@0 15@0 ?@0 17@0"
+}
+
+test "the sheet's number doesn't carry on from a page that's long past" {
+  pages = [1, 2, 7, 8, 9].map(page => "{one_panel}\nPage {page}\n").join("\n")
+  expect panels_of([pages, one_panel, "\n\nPage 3"]) == "1@0 2@0 7@0 8@0 9@0 ?@0"
+}
+
+test "a short page's foot may be a row out, or squeezed up, though pages are missing before it" {
+  full = "1  a\n2  b\n3  c\n4  d\n5  e\nPage 5\n"
+  expect panels_of([full, one_panel, each("", "\n\n\n"), "Page 9"]) == "5@0 9@0"
+}

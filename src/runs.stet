@@ -1,6 +1,7 @@
 // Finds the columns of rising numbers on a sheet. Every margin is such a run, but so is a list that
 // a witness reads out, and it's for the layout module to tell them apart.
 import ./grid { Row, Sheet }
+import ./labels
 
 // Longer numbers are years, amounts or padded page numbers.
 const max_line_digits = 3
@@ -88,6 +89,16 @@ fn Run.has_odd_end(self, rows: [Row]) -> Bool {
   rows[@last().row - 1].cells.is_empty()
 }
 
+// Whether the run's last number is a page's or the sheet's, which a page that ends early has left
+// room above.
+fn Run.ends_in_a_footer(self, rows: [Row]) -> Bool {
+  [previous, last] = @entries.last_items(2) else return false
+  last.row - previous.row > 2
+    and rows[last.row - 1].cells.is_empty()
+    and labels.labels_in(rows[last.row].cells) is [label]
+    and (label.end == last.end or rows[last.row].cells.get(last.cell - 1)?.text == "of")
+}
+
 fn Run.drop_last(edit self) {
   require @entries.size > 1
 
@@ -149,7 +160,8 @@ pub fn find_runs(sheet: Sheet) -> List<Run> {
   }
 
   for edit run in runs {
-    if run.has_odd_end(sheet.rows) and endings.get(run.last().number) == 1 { run.drop_last() }
+    is_odd = run.has_odd_end(sheet.rows) and endings.get(run.last().number) == 1
+    if is_odd or run.ends_in_a_footer(sheet.rows) { run.drop_last() }
   }
 
   runs.filter(run => run.entries.size > 1 or run.first().number == 1)
