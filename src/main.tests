@@ -327,3 +327,16 @@ test "a last page that ends early has the number at its foot" with scenarios {
     expect verdict_on(`"That is not true" (Tr. 10:2)`) == "0 1. CONFIRMED 10:2"
   })
 }
+
+test "one of a list of citations isn't corrected into another of them" with scenarios {
+  with_tool(() => {
+    text = each(
+      `She said "I was" and "That is not true" (Tr. 1:4, 4:3).`,
+      `She said "thick fog until noon" (Tr. 2:2, 2:3).`,
+    )
+    expect correction_of(text).saved == text
+    expect checked(text).stdout.contains("it's one of several")
+    expect correction_of(`"That is not true" (Tr. 4:1; see also 2:2)`).saved
+      == `"That is not true" (Tr. 4:3; see also 2:2)`
+  })
+}
