@@ -185,3 +185,21 @@ fn is_known(opening: Str, link: Str) -> Bool {
   (opening != "Tr. at 1-2" and link == ":")
     or (opening is "p. 2" | "Page 1" and link is ", lines " | ", ll. " | ",\nline ")
 }
+
+const lists: List<Str> = [
+  "(Tr. A, B)", "(Tr. A; Tr. B)", "[A and B]", "(A, 8:1, B)", "at A, B", "at A and B",
+]
+
+test "a list that has the right citation anywhere in it stays as it is" (
+  drawn: List<(Sentence, u8, Said, Bool)>,
+) {
+  var written = ""
+  for (sentence, list, other, is_first) in drawn {
+    (a, b) = if is_first { (sentence.said, other) } else { (other, sentence.said) }
+    written.add(sentence.text(pick(lists, list).replace("A", a.numeric).replace("B", b.numeric)))
+  }
+
+  record = Hearing(samples.lines_of(testimony))
+  findings = draft.read(written).quotations.map(quotation => check.examine(record, quotation))
+  expect check.corrected_draft(written, record, findings) == written
+}
