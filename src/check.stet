@@ -27,7 +27,7 @@ fn citation_of(record: Hearing, span: Span) -> Citation {
 pub fn examine(record: Hearing, quotation: Quotation) -> Finding {
   fragments = search.fragments_of(quotation.text)
   cited = quotation.reference?.cited
-  found = verdict.judge(record, fragments, cited)
+  found = verdict.judge(record, fragments, cited, quotation.listed_with)
   closest = if found is :absent {
     nearest.closest(
       record.words,
@@ -67,7 +67,13 @@ fn Finding.excerpt(self, record: Hearing, passage: Passage) -> Text {
     ""
   }
 
-  caution + excerpt.with_question(record, spans)
+  aside = if @verdict is :located(_) and @quotation.reference is not none {
+    "    The citation is left as written: it's one of several, and another points to these words.\n"
+  } else {
+    ""
+  }
+
+  aside + caution + excerpt.with_question(record, spans)
 }
 
 fn list_places(record: Hearing, passages: [Passage]) -> Text {

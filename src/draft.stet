@@ -4,7 +4,7 @@ import ./brackets
 import ./dates
 import ./mentions { Mention, Stretch }
 import ./pages { Warning }
-import ./references { Reference }
+import ./references { Cited, Reference }
 
 // `start` and `end` are the byte offsets of the quotation with its marks.
 pub data Quotation {
@@ -13,6 +13,7 @@ pub data Quotation {
   end: Int,
   file_line: Int,
   reference: Reference? = none,
+  listed_with: List<Cited> = [],  // the other citations that are given along with that one
 }
 
 pub data Draft { quotations: List<Quotation>, warnings: List<Warning> }
@@ -213,6 +214,7 @@ pub fn read(draft: Str) -> Draft {
   for index in 0..given.size {
     mention = given[index] else continue
     quotations[index].reference = mention.reference()
+    quotations[index].listed_with = mention.listed_with
     if mention.reference() is none { unchecked.push(mention) }
   }
 

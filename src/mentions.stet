@@ -2,12 +2,18 @@
 import unicode
 import ./brackets { Clause }
 import ./extent
-import ./references { Reference }
+import ./references { Cited, Reference }
 
 pub type Reading = citation(Reference) | other_document | not_understood
 
 // Something in a draft that points to a page. It fills the bytes from `start` to `end`.
-pub data Mention { reading: Reading, start: Int, end: Int, clause: Clause? }
+pub data Mention {
+  reading: Reading,
+  start: Int,
+  end: Int,
+  clause: Clause?,
+  listed_with: List<Cited> = [],
+}
 
 // The part of a draft between two quotations. `text` is the whole draft with its quotations blanked
 // out, and `clauses` are all that it has in brackets.
@@ -101,7 +107,11 @@ fn Stretch.unread_clauses(self, found: [Reference]) -> List<Mention> {
 
 // Whether two mentions are given together, as sources for the same words.
 fn Stretch.stand_together(self, first: Mention, second: Mention) -> Bool {
-  (some(a), some(b)) = (first.clause, second.clause) else return false
+  (some(a), some(b)) = (first.clause, second.clause) else {
+    is_list = @text.slice(first.end, second.start)?.trim() is some("," | "and")
+    return is_list and first.rank() == second.rank()
+  }
+
   is_further_reading =
     words_in(@text[b.start..b.end]).any(word => word is "also" | "cf" | "but" | "compare")
   if first.reading is :not_understood and is_further_reading { return false }
@@ -136,8 +146,12 @@ fn Mentions.add_group(edit self, group: [Mention]) {
     }
   }
 
+  // Only the first or the last can be next to a quotation.
+  last = kept.size - 1
   kept[0].start = group[0].start
-  kept[kept.size - 1].end = group[group.size - 1].end
+  kept[0].listed_with = kept[1..].filter_map(mention => mention.reference()?.cited)
+  kept[last].end = group[group.size - 1].end
+  kept[last].listed_with = kept[..last].filter_map(mention => mention.reference()?.cited)
   @candidates.append(kept)
 }
 

@@ -7,7 +7,7 @@ import ./search { Fragment, Passage, Wanted }
 pub type Verdict =
   | confirmed(Passage)        // the words are there, on just the lines that are cited
   | corrected(Passage)        // the words are there, but the citation is wrong or isn't exact
-  | located(Passage)          // the words are there, and the draft has no citation
+  | located(Passage)          // the words are there, and the draft has no citation of them alone
   | ambiguous(List<Passage>)  // they're in several places, and the citation doesn't say which
   | spliced(Passage)          // an omission joins the words of different speakers
   | absent
@@ -78,7 +78,18 @@ fn hidden_splice(record: Hearing, fragments: [Fragment], faithful: [Passage]) ->
     .min_by(passage => passage.last_word - passage.first_word)
 }
 
-pub fn judge(record: Hearing, fragments: [Fragment], cited: Cited?) -> Verdict {
+fn takes_in_part(cited: Cited, found: Citation) -> Bool {
+  if cited is :lines(_) { shares_a_line(found, cited) } else { shares_a_page(found, cited) }
+}
+
+// `listed_with` are the other citations in a list. If one of them points to the words, there's no
+// telling that `cited` was meant for them, so it isn't corrected.
+pub fn judge(
+  record: Hearing,
+  fragments: [Fragment],
+  cited: Cited?,
+  listed_with: [Cited] = [],
+) -> Verdict {
   // Whatever is confirmed or given a citation has its words in order, with each omission marked.
   claim if result is :confirmed(passage) | :corrected(passage) | :located(passage) {
     is_faithful(record.words, fragments, passage)
@@ -106,5 +117,6 @@ pub fn judge(record: Hearing, fragments: [Fragment], cited: Cited?) -> Verdict {
 
   likely = likeliest(record, fragments, cited, passages)
   [passage] = likely else return :ambiguous(likely)
-  if cited is none { :located(passage) } else { :corrected(passage) }
+  is_cited_by_another = listed_with.any(other => takes_in_part(other, passage.citation(spoken)))
+  if cited is none or is_cited_by_another { :located(passage) } else { :corrected(passage) }
 }
