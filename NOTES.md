@@ -2,17 +2,15 @@
 
 ## Open questions
 
-- **What form does the copy take?** SPEC.md doesn't say. The program reads UTF-8 text that keeps the
-  sheet's layout, as `pdftotext -layout` writes it. It doesn't read PDFs or pictures.
-- **May an omission join two speakers' words?** SPEC.md only asks that omissions be marked. Such a
-  quotation is not confirmed here, unless it names the new speaker, as in `"… there? … A. Never."`
-- **Are a drafter's bracketed words part of the quotation?** Here they are, so `"I did [not] fish"`
-  is never confirmed against "I did fish", and nor is a harmless `[the trawler]` for "it".
+- **Is `(Berg Statement, p. 6, lines 2-3)` another document's?** The rule for other documents only
+  covers a page with no line, in brackets. So this one, and `Berg Statement, p. 6` with no brackets,
+  are taken for the transcript's and may be corrected. They look just like `(Berg, p. 2, lines 2-3)`
+  and `she said on page 6`, which do cite it.
 
 ## Rules that must always hold
 
 1. A citation gives the page and line numbers that are printed on the small page. They are never
-   counted or guessed, and no citation can mean two lines.
+   counted or guessed, or taken from the sheet or a neighbor, and no citation can mean two lines.
 2. A number spoken in testimony is never taken for a line number, and a margin number never ends up
    in the testimony.
 3. A quotation is confirmed only if its words appear in order, with every omission marked.
@@ -20,7 +18,8 @@
 5. One speaker's words are never passed off as another's, and an answer is shown with the question
    that prompted it, whatever interrupted.
 6. Testimony that can't be read is reported, and never silently dropped.
-7. Correcting a draft changes nothing in it but mistaken citations.
+7. Correcting a draft changes only mistaken or inexact citations of this transcript, and replaces
+   each one whole.
 
 ## Other rules that a user would notice
 
@@ -52,6 +51,10 @@ Quotations:
 
 - Apostrophes and the signs in numbers count: "we're" isn't "were", and "1.5" isn't "15". A
   hyphenated word is one word, and its hyphens are ignored. `[sic]` is ignored.
+- A drafter's bracketed words are compared like any others, so `"I did [not] fish"` isn't confirmed
+  against "I did fish".
+- An omission may not hide a change of speaker. The quotation has to name the new one, as in
+  `"… there? … A. Never."`
 - Tags, interruptions and notes such as "(Pause.)" are words, so leaving one out needs an ellipsis.
 - An omission may be of any length. One that reaches another question's answer is confirmed with a
   caution.
