@@ -1,5 +1,6 @@
 // Divides each row of a tier between its panels, and takes the margins off.
 import ./grid { Cell, Row, Sheet }
+import ./labels
 import ./runs { Entry, Run }
 import ./tiers { Tier }
 
@@ -75,6 +76,29 @@ fn panel_row(
   }
 }
 
+// Whether a row has text that isn't a page number, and doesn't start where any line of its panel
+// does.
+fn is_out_of_line(row: PanelRow, panel: [PanelRow]) -> Bool {
+  not row.cells.is_empty()
+    and labels.labels_in(row.cells).all(label => not label.is_worded)
+    and row.cells.any(cell => cell.has_letter())
+    and not panel.any(
+      line => line.number is not none and not line.cells.is_empty() and line.indent == row.indent
+    )
+}
+
+// A footer may run across both panels, and part of it may happen to line up with one's text.
+fn Halves.drop_footer(edit self) {
+  for at in 0..@left.size {
+    (left, right) = (@left[at], @right[at])
+    if left.is_in_tier or right.number is not none { continue }
+    if is_out_of_line(left, @left) or is_out_of_line(right, @right) {
+      @left.truncate(at)
+      return @right.truncate(at)
+    }
+  }
+}
+
 // `column` is where the right panel starts, if there is one, and `lead` is from `time_lead`.
 pub fn divide(sheet: Sheet, tier: Tier, right: Run?, column: Int?, lead: Int?) -> Halves {
   left_column = tier.margin.column()
@@ -122,5 +146,6 @@ pub fn divide(sheet: Sheet, tier: Tier, right: Run?, column: Int?, lead: Int?) -
     })
   }
 
+  halves.drop_footer()
   halves
 }

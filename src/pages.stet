@@ -3,6 +3,7 @@ import ./citation { Place }
 import ./grid { Cell, Row, Sheet }
 import ./gutter { PanelRow }
 import ./labels
+import ./margins
 import ./panels { Layout, Panel, Side }
 import ./runs { Run }
 import ./tiers { Tier }
@@ -203,7 +204,7 @@ pub fn read_pages(text: Str) -> Pages {
     }
   }
 
-  runs_by_sheet = sheets.map(runs.find_runs)
+  runs_by_sheet = margins.runs_of(sheets)
   tiers_by_sheet =
     List.filled_by(sheets.size, index => tiers.find_tiers(sheets[index], runs_by_sheet[index]))
   layout = panels.layout_of(sheets, tiers_by_sheet)

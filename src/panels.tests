@@ -1,9 +1,11 @@
 import ./grid
+import ./margins
 
 // Each panel in a copy, as its page number and the column that its margin is in.
 fn panels_of(rows: [Str]) -> Text {
   sheets = grid.read_sheets(rows.join("\n"))
-  by_sheet = sheets.map(sheet => tiers.find_tiers(sheet, runs.find_runs(sheet)))
+  runs_by_sheet = margins.runs_of(sheets)
+  by_sheet = List.filled_by(sheets.size, at => tiers.find_tiers(sheets[at], runs_by_sheet[at]))
   layout = layout_of(sheets, by_sheet)
   var found = List<Text>()
   for index, sheet in sheets {

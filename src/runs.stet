@@ -1,7 +1,6 @@
 // Finds the columns of rising numbers on a sheet. Every margin is such a run, but so is a list that
 // a witness reads out, and it's for the layout module to tell them apart.
 import ./grid { Row, Sheet }
-import ./labels
 
 // Longer numbers are years, amounts or padded page numbers.
 const max_line_digits = 3
@@ -74,32 +73,7 @@ fn Run.is_corrected_by(self, entry: Entry) -> Bool {
   lines_up(previous, entry) and not lines_up(previous, @last())
 }
 
-// Whether the run's last number looks like something else that's printed under the margin, such as
-// the date in a footer: it skips more lines than there is room for, or a blank row sets it apart.
-fn Run.has_odd_end(self, rows: [Row]) -> Bool {
-  size = @entries.size
-  if size < 3 { return false }
-  previous = @entries[size - 2]
-  spacing = @last().row - previous.row
-  if @last().number - previous.number > spacing { return true }
-  for i in 1..size - 1 {
-    if @entries[i].row - @entries[i - 1].row >= spacing { return false }
-  }
-
-  rows[@last().row - 1].cells.is_empty()
-}
-
-// Whether the run's last number is a page's or the sheet's, which a page that ends early has left
-// room above.
-fn Run.ends_in_a_footer(self, rows: [Row]) -> Bool {
-  [previous, last] = @entries.last_items(2) else return false
-  last.row - previous.row > 2
-    and rows[last.row - 1].cells.is_empty()
-    and labels.labels_in(rows[last.row].cells) is [label]
-    and (label.end == last.end or rows[last.row].cells.get(last.cell - 1)?.text == "of")
-}
-
-fn Run.drop_last(edit self) {
+pub fn Run.drop_last(edit self) {
   require @entries.size > 1
 
   @entries.truncate(@entries.size - 1)
@@ -116,8 +90,8 @@ fn entries_in(rows: [Row], row: Int) -> List<Entry> {
   entries
 }
 
-// The runs that an entry might continue: first those that it lines up with, and the longest of
-// those. `latest` has the run that last had a number in each column.
+// The runs that an entry might continue: first those that it lines up with, then the longest,
+// and then the nearest. `latest` has the run that last had a number in each column.
 fn runs_near(entry: Entry, runs: [Run], latest: Map<Int, Int>) -> List<Int> {
   var near = List<Int>()
   for column in entry.start - max_nudge..=entry.start + max_nudge {
@@ -126,7 +100,10 @@ fn runs_near(entry: Entry, runs: [Run], latest: Map<Int, Int>) -> List<Int> {
     }
   }
 
-  near.sorted_by(index => (not lines_up(runs[index].last(), entry), -runs[index].entries.size))
+  near.sorted_by(index => {
+    run = runs[index]
+    (not lines_up(run.last(), entry), -run.entries.size, -run.last().row)
+  })
 }
 
 pub fn find_runs(sheet: Sheet) -> List<Run> {
@@ -151,17 +128,6 @@ pub fn find_runs(sheet: Sheet) -> List<Run> {
 
       latest[entry.start] = home else runs.size - 1
     }
-  }
-
-  // An odd last number is a real line if another run on the sheet ends with it too.
-  var endings = Map<Int, Int>()
-  for run in runs {
-    if run.entries.size > 1 { endings.increment(run.last().number) }
-  }
-
-  for edit run in runs {
-    is_odd = run.has_odd_end(sheet.rows) and endings.get(run.last().number) == 1
-    if is_odd or run.ends_in_a_footer(sheet.rows) { run.drop_last() }
   }
 
   runs.filter(run => run.entries.size > 1 or run.first().number == 1)

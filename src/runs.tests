@@ -30,9 +30,7 @@ test "a number may stray if it stays clear of the text" {
   expect runs_in(["   1     a", " 2       b", "     3   c", "   4     d"]) == ["1@0 2@1 3@2 4@3"]
 }
 
-test "the date in a footer isn't a line" {
-  expect runs_in(["1 a", "2 b", "3 c", "", "4 May 2026"]) == ["1@0 2@1 3@2"]
-  expect runs_in(["1 a", "2 b", "3 c", "9 May 2026"]) == ["1@0 2@1 3@2"]
-  expect runs_in(["1 a    1", "2 b    2", "3 c    3", "", "4 d    4"])
-    .all(run => run.ends_with("4@4"))
+test "a sheet's number and a page's don't take a margin's lines for their own" {
+  expect runs_in(["   1", "    2", "     1  a", "     2  b", "     3  c"])
+    == ["1@0 2@1", "1@2 2@3 3@4"]
 }

@@ -9,7 +9,7 @@ import ./runs { Entry, Run }
 const max_rows_above = 8
 
 // How many columns from its margin an unnumbered row of testimony may start.
-const max_text_indent = 12
+pub const max_text_indent = 12
 
 // Where page numbers are printed.
 pub type LabelSide = above | below
@@ -70,14 +70,17 @@ fn is_a_line(entry: Entry, sheet: Sheet) -> Bool {
 // Whether a run ends on a line that the margin has too, having fallen behind by an unnumbered row.
 fn catches_up(run: Run, margin: Run, sheet: Sheet) -> Bool {
   [before, last] = run.entries.last_items(2) else return false
-  has_no_blank_row = sheet.rows[before.row + 1..last.row].all(row => {
-    row.cells.any(cell => last.end < cell.start <= last.end + max_text_indent)
+  blank_rows = sheet.rows[before.row + 1..last.row].count(row => {
+    not row.cells.any(cell => last.end < cell.start <= last.end + max_text_indent)
   })
+
+  // A copy may be double-spaced.
+  spacing = run.entries[1].row - run.first().row
 
   last.number == before.number + 1
     and last.number <= margin.last().number
     and sheet.rows[last.row].is_set_off(last.cell)
-    and has_no_blank_row
+    and (blank_rows == 0 or (run.entries.size > 2 and blank_rows < spacing))
 }
 
 // The tier whose leftmost run is `margin`, unless no run in it starts at line 1.

@@ -1,9 +1,10 @@
 import ./grid
+import ./margins
 
 // Each tier, as its rows and the columns of its margin and its rivals.
 fn tiers_in(rows: [Str]) -> List<Text> {
   sheet = grid.read_sheets(rows.join("\n"))[0]
-  find_tiers(sheet, runs.find_runs(sheet)).map(tier => {
+  find_tiers(sheet, margins.runs_of([sheet])[0]).map(tier => {
     "{tier.top}-{tier.bottom} {tier.margin.column()} {tier.rivals.map(run => run.column())}"
   })
 }
@@ -50,6 +51,14 @@ test "a panel that an unnumbered row has pushed down keeps its last line" {
     == ["0-3 0 [9]"]
   expect tiers_in(["1  a     1  c", "2  b     2  d", "3        ", "         3  see page 5"])
     == ["0-3 0 [9]"]
+}
+
+test "so does one that's double-spaced" {
+  rows = [
+    "1  a     1  c", "", "2  b     2  d", "", "3  e     3  f", "            g", "4  h",
+    "         4",
+  ]
+  expect tiers_in(rows) == ["0-7 0 [9]"]
 }
 
 test "spoken numbers in the panel above don't stretch a tier" {
