@@ -7,7 +7,9 @@ const tab_width = 8
 // A piece of text with no space in it. It fills the columns from `start` up to `end`.
 pub data Cell { text: Text, start: Int, end: Int }
 
-pub data Row { file_line: Int, cells: List<Cell> }
+// It `is_title` once it's known to be a header or a footer.
+pub data Row { file_line: Int, cells: List<Cell>, is_title: Bool = false }
+
 pub data Sheet { number: Int, rows: List<Row> }
 
 // The cell's value, if it's nothing but digits.

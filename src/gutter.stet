@@ -105,9 +105,11 @@ pub fn divide(sheet: Sheet, tier: Tier, right: Run?, column: Int?, lead: Int?) -
   right_column = column else Int.max_value()
   room_end = tier.bottom + 1 + tier.room_below
 
-  // Reading goes on to the first blank row after both margins have ended.
+  // Reading goes on to the first blank row or title after both margins have ended.
   var end = min(max(tier.bottom, right?.last().row else tier.bottom) + 1, room_end)
-  while end < room_end and not sheet.rows[end].cells.is_empty() { end += 1 }
+  while end < room_end and not (sheet.rows[end].cells.is_empty() or sheet.rows[end].is_title) {
+    end += 1
+  }
 
   var halves = Halves { left: [], right: [] }
   for at in tier.top..end {

@@ -7,7 +7,7 @@ import ./runs { Entry, Run }
 import ./tiers
 
 // Whether a run counts lines: at least half of its steps are steps of one.
-fn counts_lines(run: Run) -> Bool {
+pub fn counts_lines(run: Run) -> Bool {
   steps = run.entries.size - 1
   var even_steps = 0
   for i in 0..steps {

@@ -7,6 +7,7 @@ import ./margins
 import ./panels { Layout, Panel, Side }
 import ./runs { Run }
 import ./tiers { Tier }
+import ./titles
 
 // Text that the copy lacks, or that couldn't be read. Nothing is known about who spoke in it.
 pub type Gap = lines | pages
@@ -204,7 +205,8 @@ pub fn read_pages(text: Str) -> Pages {
     }
   }
 
-  runs_by_sheet = margins.runs_of(sheets)
+  var runs_by_sheet = margins.runs_of(sheets)
+  titles.set_aside(edit sheets, edit runs_by_sheet)
   tiers_by_sheet =
     List.filled_by(sheets.size, index => tiers.find_tiers(sheets[index], runs_by_sheet[index]))
   layout = panels.layout_of(sheets, tiers_by_sheet)

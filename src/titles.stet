@@ -1,0 +1,71 @@
+// Finds the headers and footers that a copy repeats from sheet to sheet. One may be printed just
+// as a line of testimony is, and then only its coming back gives it away.
+import unicode
+import ./grid { Row, Sheet }
+import ./labels
+import ./margins
+import ./runs { Run }
+
+// A title is printed at least this often, and at least once for this many pages.
+const min_repeats = 3
+const max_pages_per_title = 8
+
+// A row's words, whatever its numbers are, if it could be a title. That has a capital letter or a
+// web address, and no page number.
+fn wording_of(row: Row) -> Text? {
+  is_like_a_name =
+    row.cells.any(cell => cell.text != unicode.lower(cell.text) or cell.text.starts_with("www."))
+  if not is_like_a_name or not labels.labels_in(row.cells).is_empty() { return none }
+
+  row.cells
+    .map(cell => if cell.text.bytes.any(b => b.is_digit()) { "#" } else { copy cell.text })
+    .join(" ")
+}
+
+// A margin's last row is its edge, where a title could have joined it.
+type Standing = outside | edge | inside
+
+fn standings(sheet: Sheet, on_sheet: [Run]) -> List<Standing> {
+  var found = List.filled(sheet.rows.size, Standing.outside)
+  for run in on_sheet {
+    if run.first().number > 1 or (run.entries.size > 1 and not margins.counts_lines(run)) {
+      continue
+    }
+
+    (top, bottom) = (run.first().row, run.last().row)
+    found[top..bottom].fill(:inside)
+    if found[bottom] == :outside { found[bottom] = :edge }
+  }
+
+  found
+}
+
+// Marks the rows that are running titles, and takes their numbers out of the runs.
+pub fn set_aside(edit sheets: List<Sheet>, edit runs_by_sheet: List<List<Run>>) {
+  var repeats = Map<Text, Int>(), suspects = List<(Int, Int, Text)>(), page_count = 0
+  for index, sheet in sheets {
+    page_count += runs_by_sheet[index].count(
+      run => run.first().number == 1 and run.entries.size > 2
+    )
+    for row, standing in standings(sheet, runs_by_sheet[index]) {
+      if standing == :inside { continue }
+      wording = wording_of(sheet.rows[row]) else continue
+      if standing == :outside { repeats.increment(wording) }
+      suspects.push((index, row, wording))
+    }
+  }
+
+  for (index, row, wording) in suspects {
+    count = repeats.get(wording) else continue
+    sheets[index].rows[row].is_title = count >= max(min_repeats, page_count / max_pages_per_title)
+  }
+
+  for index, sheet in sheets {
+    edit on_sheet = runs_by_sheet[index]
+    for edit run in on_sheet {
+      if run.entries.size > 1 and sheet.rows[run.last().row].is_title { run.drop_last() }
+    }
+
+    on_sheet.retain(run => not sheet.rows[run.first().row].is_title)
+  }
+}
