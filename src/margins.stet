@@ -7,7 +7,7 @@ import ./runs { Entry, Run }
 import ./tiers
 
 // Whether a run counts lines: at least half of its steps are steps of one.
-pub fn counts_lines(run: Run) -> Bool {
+fn counts_lines(run: Run) -> Bool {
   steps = run.entries.size - 1
   var even_steps = 0
   for i in 0..steps {
@@ -92,6 +92,15 @@ fn Setting.text_after(self, entry: Entry) -> read Cell? {
   @rows[entry.row].cells.get(entry.cell + 1)
 }
 
+// Whether a cell starts where the text of one of these lines does. After a blank line's number, the
+// next cell is far off in the other panel.
+fn Setting.starts_text(self, cell: Cell, lines: [Entry]) -> Bool {
+  lines.any(
+    entry => @text_after(entry)?.start == cell.start
+      and cell.start <= entry.end + tiers.max_text_indent
+  )
+}
+
 fn Setting.is_beside_a_margin(self, entry: Entry) -> Bool {
   @leftmost[entry.row] is some(column) and column < entry.start - 1
 }
@@ -109,7 +118,7 @@ fn Setting.filling(self, row: Int, earlier: [Entry]) -> Filling {
   margin = earlier[earlier.size - 1]
   cells = @rows[row].cells.filter(cell => cell.end > margin.start)
   first = cells.first() else return :nothing
-  if earlier.any(entry => @text_after(entry)?.start == first.start) { return :testimony }
+  if @starts_text(first, earlier) { return :testimony }
   if not labels.labels_in(cells).is_empty() { return :page_number }
   if first.start <= margin.end + tiers.max_text_indent { :testimony } else { :nothing }
 }
@@ -140,13 +149,11 @@ fn Setting.is_set_apart(self, last: Entry, earlier: [Entry]) -> Bool {
 fn Setting.is_like_the_others(self, last: Entry, earlier: [Entry]) -> Bool {
   row = @rows[last.row]
   if not earlier.any(entry => entry.end == last.end or entry.start == last.start) { return false }
-  if row.cells.size > 1 and labels.labels_in(row.cells).any(label => not label.is_worded) {
-    return false
-  }
+  is_a_label = row.cells.size > 1 and labels.labels_in(row.cells).any(label => not label.is_worded)
 
   // A page on the right doesn't run past its neighbor for the sake of a blank line.
-  if @text_after(last) is none { return not @is_beside_a_margin(earlier[0]) }
-  @is_cramped or row.is_set_off(last.cell + 1)
+  text = @text_after(last) else return not (is_a_label or @is_beside_a_margin(earlier[0]))
+  (@is_cramped or row.is_set_off(last.cell + 1)) and (not is_a_label or @starts_text(text, earlier))
 }
 
 // Whether a run's last number is something else that's printed under it.

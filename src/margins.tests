@@ -16,7 +16,7 @@ test "the date in a footer isn't a line" {
 }
 
 test "a page may be longer than the others" {
-  last = each("4  d", "4", "4     d", "4  17 tonnes")
+  last = each("4  d", "4", "4     d", "4  17 tonnes", "4  17 18")
   expect runs_in(["1  a", "2  b", "3  c", "1  a", "2  b", "3  c", "1  a", "2  b", "3  c", last])[2]
     == "1@6 2@7 3@8 4@9"
 }

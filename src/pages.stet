@@ -3,6 +3,7 @@ import ./citation { Place }
 import ./grid { Cell, Row, Sheet }
 import ./gutter { PanelRow }
 import ./labels
+import ./leftovers { Leftover, Margins }
 import ./margins
 import ./panels { Layout, Panel, Side }
 import ./runs { Run }
@@ -23,6 +24,7 @@ pub data Page {
   number: Int,
   sheet: Int,
   file_line: Int,
+  column: Int,     // of its margin
   position: Text,  // on the sheet, as in "top left"
   lines: List<Line>,
   is_cut_short: Bool = false,  // text after its last line was left out
@@ -94,10 +96,12 @@ fn Page.is_continued_by(self, row: PanelRow) -> Bool {
     and @lines.any(line => not line.text.is_empty() and line.indent == row.indent)
 }
 
-fn Page.add_rows(edit self, rows: [PanelRow], edit warnings: List<Warning>) {
-  var next = 0
+// Returns the rows before the first line and after the last, unless it has warned about those.
+fn Page.add_rows(edit self, rows: [PanelRow], edit warnings: List<Warning>) -> List<PanelRow> {
+  var next = 0, unused = List<PanelRow>()
   for index, row in rows {
     number = row.number else continue
+    if @lines.is_empty() and number == 1 { unused.extend(rows[..index]) }
     @add_line(number, row, rows[next..index], edit warnings)
     next = index + 1
   }
@@ -107,12 +111,15 @@ fn Page.add_rows(edit self, rows: [PanelRow], edit warnings: List<Warning>) {
     next += 1
   }
 
-  unread = rows[next..].first_where(row => row.is_in_tier and has_text(row)) else return
+  unread = rows[next..].first_where(row => row.is_in_tier and has_text(row))
+    else return unused + rows[next..]
   @is_cut_short = true
   warnings.push(Warning {
     file_line: unread.file_line,
     message: "the end of page {@number} has no line numbers, so it's left out",
   })
+
+  unused
 }
 
 fn position_of(tier_index: Int, tier_count: Int, side: Side) -> Text {
@@ -124,40 +131,77 @@ fn Pages.warn(edit self, row: Row, message: Str) {
   @warnings.push(Warning { file_line: row.file_line, message })
 }
 
-fn Pages.add_panel(edit self, sheet: Sheet, top: Row, panel: Panel, position: Str) {
+// Returns the rows that it has neither read nor warned about.
+fn Pages.add_panel(
+  edit self,
+  sheet: Sheet,
+  top: Row,
+  panel: Panel,
+  position: Str,
+) -> List<PanelRow> {
   name = "the {position} panel of sheet {sheet.number}"
   if panel.rows.all(row => row.number is none) {
-    return @warn(top, "{name} has no line numbers, so it's left out")
+    @warn(top, "{name} has no line numbers, so it's left out")
+    return []
   }
 
-  number = panel.page else return @warn(top, "{name} has no page number, so it's left out")
-  var page = Page { number, sheet: sheet.number, file_line: top.file_line, position, lines: [] }
-  page.add_rows(panel.rows, edit @warnings)
+  number = panel.page else {
+    @warn(top, "{name} has no page number, so it's left out")
+    return []
+  }
+
+  var page = Page {
+    number,
+    sheet: sheet.number,
+    file_line: top.file_line,
+    column: panel.column,
+    position,
+    lines: [],
+  }
+
+  unused = page.add_rows(panel.rows, edit @warnings)
   @pages.push(page)
+  unused
 }
 
-fn Pages.add_sheet(edit self, sheet: Sheet, own_runs: [Run], own_tiers: [Tier], layout: Layout) {
+fn Pages.warn_of_text_beside(edit self, sheet: Sheet, tier: Tier) {
+  column = tier.margin.column()
+  beside = sheet.rows[tier.top..tier.bottom + 1].first_where(row => {
+    row.cells.any(
+      cell => cell.start < column
+        and cell.has_letter_or_digit()
+        and not gutter.is_clock_time(cell.text)
+    )
+  }) else return
+
+  @warn(beside, "the text to the left of the line numbers is left out")
+}
+
+// Returns what's left of the sheet when its panels have been read, apart from the running titles.
+fn Pages.add_sheet(
+  edit self,
+  sheet: Sheet,
+  own_runs: [Run],
+  own_tiers: [Tier],
+  layout: Layout,
+) -> List<Leftover> {
   if own_tiers.is_empty() {
-    return @warn(sheet.rows[0], "sheet {sheet.number} has no numbered lines, so it's left out")
+    @warn(sheet.rows[0], "sheet {sheet.number} has no numbered lines, so it's left out")
+    return []
   }
 
+  var is_dealt_with = sheet.rows.map(row => row.is_title), left = List<Leftover>()
   for index, tier in own_tiers {
     for panel in panels.panels_in(tier, sheet, layout) {
-      @add_panel(sheet, sheet.rows[tier.top], panel, position_of(index, own_tiers.size, panel.side))
+      position = position_of(index, own_tiers.size, panel.side)
+      for row in @add_panel(sheet, sheet.rows[tier.top], panel, position) {
+        left.push(Leftover { file_line: row.file_line, cells: row.cells })
+      }
+
+      is_dealt_with[tier.top..tier.top + panel.rows.size].fill(true)
     }
 
-    column = tier.margin.column()
-    beside = sheet.rows[tier.top..tier.bottom + 1].first_where(row => {
-      row.cells.any(
-        cell => cell.start < column
-          and cell.has_letter_or_digit()
-          and not gutter.is_clock_time(cell.text)
-      )
-    })
-
-    if beside is some(row) {
-      @warn(row, "the text to the left of the line numbers is left out")
-    }
+    @warn_of_text_beside(sheet, tier)
   }
 
   for run in own_runs {
@@ -167,7 +211,39 @@ fn Pages.add_sheet(edit self, sheet: Sheet, own_runs: [Run], own_tiers: [Tier], 
         sheet.rows[run.first().row],
         "these numbered lines aren't in a panel, so they're left out",
       )
+      is_dealt_with[run.first().row..run.last().row + 1].fill(true)
     }
+  }
+
+  for index, row in sheet.rows {
+    if not is_dealt_with[index] {
+      left.push(Leftover { file_line: row.file_line, cells: row.cells })
+    }
+  }
+
+  left.sorted_by(leftover => leftover.file_line)
+}
+
+// Warns once for each stretch of rows. The page above may have ended with them, so it has a gap.
+fn Pages.report_leftovers(edit self, sheet: Sheet, left: [Leftover], known: Margins) {
+  var last_reported: Int? = none
+  for leftover in left {
+    column = leftover.testimony(known) else continue
+    above = @pages.find_last_where(
+      page => page.file_line <= leftover.file_line and page.column <= column + 1
+    )
+    if above is some(index) and @pages[index].sheet == sheet.number {
+      @pages[index].is_cut_short = true
+    }
+
+    if last_reported is not some(line) or leftover.file_line - line > 2 {
+      @warnings.push(Warning {
+        file_line: leftover.file_line,
+        message: "this text isn't on a numbered line of any page, so it's left out",
+      })
+    }
+
+    last_reported = leftover.file_line
   }
 }
 
@@ -196,23 +272,36 @@ fn Pages.remove_trailing_times(edit self) {
   }
 }
 
+// A line may start just as a footer does, but then the margin goes on below it or has it too.
+fn clear_footers(edit rows: List<Row>) {
+  for at in 0..rows.size {
+    if not labels.is_sheet_footer(rows[at]) { continue }
+    (number, rest) = (rows[at].cells[0], rows[at].cells[1..])
+    next = rows[at + 1..].first_items(2).filter_map(row => copy row.cells.first()).first()
+    goes_on = next is some(cell)
+      and cell.number().map(n => n - 1) == number.number()
+      and (cell.end - number.end).abs() <= 1
+    has_neighbor = rest.find_last_where(cell => cell.text == number.text) is some(index)
+      and rows[at].is_set_off(index + 1)
+    if not (goes_on or has_neighbor) { rows[at].cells.clear() }
+  }
+}
+
 // Returns the pages in the order that they're printed in: by sheet, by tier, and left to right.
 pub fn read_pages(text: Str) -> Pages {
   var sheets = grid.read_sheets(text)
-  for edit sheet in sheets {
-    for edit row in sheet.rows {
-      if labels.is_sheet_footer(row) { row.cells.clear() }
-    }
-  }
+  for edit sheet in sheets { clear_footers(edit sheet.rows) }
 
   var runs_by_sheet = margins.runs_of(sheets)
   titles.set_aside(edit sheets, edit runs_by_sheet)
   tiers_by_sheet =
     List.filled_by(sheets.size, index => tiers.find_tiers(sheets[index], runs_by_sheet[index]))
   layout = panels.layout_of(sheets, tiers_by_sheet)
+  known = leftovers.margins_of(sheets, tiers_by_sheet, layout.usual_pitch)
   var found = Pages { pages: [], warnings: [] }
   for index, sheet in sheets {
-    found.add_sheet(sheet, runs_by_sheet[index], tiers_by_sheet[index], layout)
+    left = found.add_sheet(sheet, runs_by_sheet[index], tiers_by_sheet[index], layout)
+    found.report_leftovers(sheet, left, known)
   }
 
   found.remove_trailing_times()

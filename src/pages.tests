@@ -173,3 +173,35 @@ test "the sheet's number isn't the last line of a short page above it" {
     each("                   Page 2", "              Page 1 of 4", "                        3"),
   ]) == ["5:1 a", "5:2 b", "5:3 c", "6:1 d"]
 }
+
+const two_lines: List<Str> = ["Page 1", " 1   Q. How much", " 2   did you land?"]
+
+test "a page's only line may start with a figure" {
+  expect unpacked(two_lines + ["Page 2", " 1   17 tonnes in all."]).last()
+    == "2:1 17 tonnes in all."
+}
+
+test "what could be testimony is reported, wherever it's left over" {
+  rest = each(
+    ["Page 2", " 1   17"].join("\n"),
+    "\n 4   Ingrid Berg",
+    "\n     A. Nothing",
+    "        and when",
+    "\nPage 2\nI certify this copy.",
+  )
+  found = unpacked(two_lines + [" 3   Any cod?", rest])
+  expect found.size == 4
+  expect found[3].ends_with(": this text isn't on a numbered line of any page, so it's left out")
+}
+
+test "a header or a footer isn't reported" {
+  title =
+    each("Norway v. Iceland", "Acme Reporting, Inc.", "9 June 2026", "www.acme.test", "page 3 of 9")
+  expect unpacked([title, ""] + two_lines + ["", title]).size == 2
+}
+
+test "a line isn't a footer because it starts like one" {
+  expect unpacked(["Page 1", "1 a", "2 (Pages 5 to 8) were read.", "3 c"])[1]
+    == "1:2 (Pages 5 to 8) were read."
+  expect unpacked([heading, "1 a                     1 c", "2 (Page 5) was read.    2 d"]).size == 4
+}

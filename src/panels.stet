@@ -13,7 +13,7 @@ const min_pitch = 20
 const pitch_tolerance = 6
 
 pub type Side = left | right
-pub data Panel { side: Side, page: Int?, rows: List<PanelRow> }
+pub data Panel { side: Side, column: Int, page: Int?, rows: List<PanelRow> }
 
 // What only the whole copy can settle.
 pub data Layout {
@@ -193,9 +193,11 @@ fn numbers_beside(
 pub fn panels_in(tier: Tier, sheet: Sheet, layout: Layout) -> List<Panel> {
   (margin, column) = right_panel(tier, sheet, layout)
   halves = gutter.divide(sheet, tier, margin, column, layout.time_lead)
-  var found: List<Panel> = [Panel { side: :left, page: none, rows: halves.left }]
-  if column is not none {
-    found.push(Panel { side: :right, page: none, rows: halves.right })
+  var found: List<Panel> = [
+    Panel { side: :left, column: tier.margin.column(), page: none, rows: halves.left },
+  ]
+  if column is some(right_column) {
+    found.push(Panel { side: :right, column: right_column, page: none, rows: halves.right })
   }
 
   for edit panel in found {

@@ -35,6 +35,14 @@ pub fn Run.on_row(self, row: Int) -> Entry? {
   if entry.row == row { entry } else { none }
 }
 
+// Whether some number has just one space after it.
+pub fn Run.is_cramped(self, sheet: Sheet) -> Bool {
+  @entries.any(entry => {
+    (row, text) = (sheet.rows[entry.row], entry.cell + 1)
+    text < row.cells.size and not row.is_set_off(text)
+  })
+}
+
 // Numbers line up by their first digits or by their last, give or take a column. Testimony is at
 // least a space away from the margin, so it can't come that close.
 fn lines_up(a: Entry, b: Entry) -> Bool {

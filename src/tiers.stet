@@ -39,8 +39,12 @@ fn is_like_a_margin(run: Run, sheet: Sheet) -> Bool {
   if run.entries.size == 1 {
     row = sheet.rows[run.first().row]
     after = row.cells[run.first().cell + 1..]
-    next = after.first() else return false
-    return next.has_letter()
+    var phrase_size = min(after.size, 1)
+    while phrase_size < after.size and not row.is_set_off(run.first().cell + 1 + phrase_size) {
+      phrase_size += 1
+    }
+
+    return after[..phrase_size].any(cell => cell.has_letter())
       and (row.is_set_off(run.first().cell + 1) or after.any(cell => cell.text.has('.')))
   }
 

@@ -3,7 +3,6 @@
 import unicode
 import ./grid { Row, Sheet }
 import ./labels
-import ./margins
 import ./runs { Run }
 
 // A title is printed at least this often, and at least once for this many pages.
@@ -22,19 +21,19 @@ fn wording_of(row: Row) -> Text? {
     .join(" ")
 }
 
-// A margin's last row is its edge, where a title could have joined it.
-type Standing = outside | edge | inside
+// Where a row is, compared with the margins. A title may have joined one as its last number, or
+// may come between two spoken numbers that look like one.
+type Standing = outside | doubtful | numbered
 
 fn standings(sheet: Sheet, on_sheet: [Run]) -> List<Standing> {
   var found = List.filled(sheet.rows.size, Standing.outside)
   for run in on_sheet {
-    if run.first().number > 1 or (run.entries.size > 1 and not margins.counts_lines(run)) {
-      continue
+    if run.first().number > 1 or run.last().number >= 2 * run.entries.size { continue }
+    for edit standing in found[run.first().row..run.last().row + 1] {
+      if standing == :outside { standing = :doubtful }
     }
 
-    (top, bottom) = (run.first().row, run.last().row)
-    found[top..bottom].fill(:inside)
-    if found[bottom] == :outside { found[bottom] = :edge }
+    for entry in run.entries[..run.entries.size - 1] { found[entry.row] = :numbered }
   }
 
   found
@@ -48,7 +47,7 @@ pub fn set_aside(edit sheets: List<Sheet>, edit runs_by_sheet: List<List<Run>>) 
       run => run.first().number == 1 and run.entries.size > 2
     )
     for row, standing in standings(sheet, runs_by_sheet[index]) {
-      if standing == :inside { continue }
+      if standing == :numbered { continue }
       wording = wording_of(sheet.rows[row]) else continue
       if standing == :outside { repeats.increment(wording) }
       suspects.push((index, row, wording))

@@ -212,3 +212,65 @@ test "a page that's cut short leaves a gap before the next" {
 test "a copy is refused if its numbers could as well belong to the panels on their other side" {
   expect read("1  a\n2  b\nPage 9\n1  c\n2  d\nPage 10\n1  e\n2  f") fails :unclear_side
 }
+
+test "testimony that's left over is a gap after the page above it" {
+  transcript = read("Page 1\n1  a\n2  b\n\n     not that\nPage 2\n1  c\n2  d")
+  expect transcript.lines.map(line => line.gap_before) == [none, none, :lines, none]
+}
+
+// Each line has a word of its own in place of the "#".
+const speech: List<Str> = [
+  "Q. Was it #?",
+  "A. It was #.",
+  "17 tonnes of # in all.",
+  "and # then",
+  "MS DAHL: The #",
+  "(# rose.)",
+]
+
+// What can become of a line in a bad copy.
+type Mishap = lost_number | blank_row_before | overflow | indented_overflow
+
+type Mishaps = List<(Mishap, u8, u8)> where it.size <= 4
+
+test "whatever goes wrong in a copy, each word is either read or warned about" (
+  printing: Printing,
+  said: u8,
+  last_line_count: u8,
+  mishaps: Mishaps,
+) {
+  style = Style { ..printing.style, is_double_spaced: false }
+  var words = List<Text>(), small_pages = List<List<Text>>()
+  for page in 0..printing.page_count {
+    var count = printing.line_count, rows = List<Text>()
+    if page == printing.page_count - 1 { count = 1 + Int(last_line_count) % count }
+    for line in 1..=count {
+      here = mishaps
+        .filter(
+          ((_, p, l)) => printing.page_count - 1 - Int(p) % printing.page_count == page
+            and count - Int(l) % count == line
+        )
+        .map(((mishap, _, _)) => mishap)
+      word = "w{page}x{line}w"
+      margin = if here.has(:lost_number) { "  " } else { "{line}".pad_start(2) }
+      if here.has(:blank_row_before) { rows.push("") }
+      rows.push("{margin}  {speech[(Int(said) + page + line) % speech.size].replace("#", word)}")
+      words.push(word)
+      if here.has(:overflow) or here.has(:indented_overflow) {
+        rows.push("{" ".repeat(if here.has(:overflow) { 4 } else { 7 })}and {word}2 too")
+        words.push("{word}2")
+      }
+    }
+
+    rows.grow_to(printing.line_count + 8, "")
+    label = small_page(printing.first_page + page, [], style)[0]
+    rows.insert(if style.has_labels_below { rows.size } else { 0 }, label)
+    small_pages.push(rows)
+  }
+
+  transcript = Printing { ..printing, style }.read(small_pages) catch _ { return }
+  if transcript.warnings.is_empty() {
+    read_text = transcript.lines.map(line => copy line.text).join(" ")
+    expect words.filter(word => not read_text.contains(word)) == []
+  }
+}
