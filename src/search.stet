@@ -81,24 +81,148 @@ fn matches_at(spoken: [Word], fragment: Fragment, at: Size) -> Bool {
   true
 }
 
-fn occurrences(spoken: [Word], fragment: Fragment) -> List<Int> {
-  claim every at in result { stands_at(spoken, fragment, at) }
-  claim every at in 0..spoken.size {
-    if stands_at(spoken, fragment, at) { result.has(at) }
+spec fn is_rising(starts: [Int]) -> Bool {
+  every i in 0..starts.size {
+    every j in i + 1..starts.size { starts[i] < starts[j] }
   }
-
-  var found = List<Int>()
-  for at in 0..spoken.size {
-    if matches_at(spoken, fragment, at) { found.push(at) }
-  }
-
-  found
 }
 
 // Which passages are wanted.
 pub data Wanted {
   cited: Citation? = none,  // only those that start and end on these lines
   may_change_speaker: Bool = false,
+}
+
+pub spec fn is_wanted(
+  spoken: [Word],
+  fragments: [Fragment],
+  passage: Passage,
+  wanted: Wanted,
+) -> Bool {
+  appears_in(spoken, fragments, passage)
+    and (wanted.may_change_speaker or keeps_speakers_apart(spoken, fragments, passage.starts))
+    and (wanted.cited is not some(cited) or fills(spoken, passage, cited))
+}
+
+// After an omission that begins at the word `end`, the quotation may go on from the word `at`.
+spec fn may_resume(spoken: [Word], end: Int, at: Int, wanted: Wanted) -> Bool {
+  0 < end <= at < spoken.size
+    and (wanted.may_change_speaker
+      or spoken[at].is_tag
+      or spoken[at].speaker == spoken[end - 1].speaker)
+}
+
+// The first of `starts` from which it may.
+fn resumption(spoken: [Word], end: Int, starts: [Int], wanted: Wanted) -> Int? {
+  proved require 0 < end <= spoken.size and is_rising(starts)
+  proved require every at in starts { at < spoken.size }
+
+  claim if result is some(at) { starts.has(at) and may_resume(spoken, end, at, wanted) }
+  claim if result is none {
+    every at in starts { not may_resume(spoken, end, at, wanted) }
+  }
+
+  speaker = spoken[end - 1].speaker
+  starts[starts.partition_point(at => at < end)..].first_where(at => {
+    wanted.may_change_speaker or spoken[at].is_tag or spoken[at].speaker == speaker
+  })
+}
+
+// The fragment at index `k` could start at `at`, as far as its own words and lines go.
+spec fn suits(spoken: [Word], fragments: [Fragment], k: Int, at: Int, wanted: Wanted) -> Bool {
+  0 <= k < fragments.size
+    and stands_at(spoken, fragments[k], at)
+    and (wanted.cited is not some(cited)
+      or ((k > 0 or spoken.get(at)?.first == cited.first)
+        and (k < fragments.size - 1 or spoken.get(at + fragments[k].size - 1)?.last == cited.last)))
+}
+
+// Where the fragment at index `k` can start, if the next one has to be at one of `next`.
+fn starts_of(
+  spoken: [Word],
+  fragments: [Fragment],
+  k: Int,
+  next: [Int],
+  wanted: Wanted,
+) -> List<Int> {
+  proved require 0 <= k < fragments.size and is_rising(next)
+  proved require every at in next { at < spoken.size }
+
+  claim is_rising(result)
+  claim every at in result { suits(spoken, fragments, k, at, wanted) }
+  claim every at in result {
+    k == fragments.size - 1
+      or any later in next { may_resume(spoken, at + fragments[k].size, later, wanted) }
+  }
+
+  claim every at in 0..spoken.size {
+    if suits(spoken, fragments, k, at, wanted)
+        and (k == fragments.size - 1
+          or any later in next { may_resume(spoken, at + fragments[k].size, later, wanted) }) {
+      result.has(at)
+    }
+  }
+
+  (size, is_last) = (fragments[k].size, k == fragments.size - 1)
+  var starts = List<Int>()
+  for at in 0..spoken.size {
+    if not matches_at(spoken, fragments[k], at) { continue }
+    if wanted.cited is some(cited) {
+      if k == 0 and spoken[at].first != cited.first { continue }
+      if is_last and spoken[at + size - 1].last != cited.last { continue }
+    }
+
+    if is_last or resumption(spoken, at + size, next, wanted) is not none { starts.push(at) }
+  }
+
+  starts
+}
+
+// From each of the choices for a fragment, from index `from` on, the rest of the quotation can
+// follow.
+spec fn lead_on(
+  spoken: [Word],
+  fragments: [Fragment],
+  choices: [List<Int>],
+  from: Int,
+  wanted: Wanted,
+) -> Bool {
+  choices.size == fragments.size
+    and from >= 0
+    and (every k in from..fragments.size {
+      is_rising(choices[k]) and every at in choices[k] { suits(spoken, fragments, k, at, wanted) }
+    })
+    and (every k in from..fragments.size - 1 {
+      every at in choices[k] {
+        any later in choices[k + 1] { may_resume(spoken, at + fragments[k].size, later, wanted) }
+      }
+    })
+}
+
+// Where each fragment can start. It works back from the last, since the nearest match of a fragment
+// may end with a speaker who never says the next.
+fn choices_for(spoken: [Word], fragments: [Fragment], wanted: Wanted) -> List<List<Int>> {
+  proved require fragments.size > 0
+
+  claim lead_on(spoken, fragments, result, 0, wanted)
+  claim every passage: Passage {
+    if is_wanted(spoken, fragments, passage, wanted) { result[0].has(passage.first_word) }
+  }
+
+  var choices = List.filled(fragments.size, List<Int>())
+  for k in reverse 0..fragments.size {
+    invariant lead_on(spoken, fragments, choices, k, wanted)
+    invariant every passage: Passage {
+      if k < fragments.size and is_wanted(spoken, fragments, passage, wanted) {
+        choices[k].has(passage.starts[k])
+      }
+    }
+
+    next: [Int] = if k + 1 < fragments.size { choices[k + 1] } else { [] }
+    choices[k] = starts_of(spoken, fragments, k, next, wanted)
+  }
+
+  choices
 }
 
 // The passage that starts at `start`, and leaves out as little as it can each time.
@@ -108,32 +232,15 @@ fn passage_from(
   choices: [List<Int>],
   start: Int,
   wanted: Wanted,
-) -> Passage? {
-  proved require fragments.size > 0 and choices.size == fragments.size
-  proved require stands_at(spoken, fragments[0], start)
-  proved require every k in 0..fragments.size {
-    every at in choices[k] { stands_at(spoken, fragments[k], at) }
-  }
+) -> Passage {
+  proved require fragments.size > 0 and lead_on(spoken, fragments, choices, 0, wanted)
+  proved require choices[0].has(start)
 
-  claim if result is some(passage) { appears_in(spoken, fragments, passage) }
-  claim if result is some(passage) { passage.first_word == start }
-  claim if result is some(passage) and fragments.size > 1 {
-    choices[fragments.size - 1].has(passage.starts[fragments.size - 1])
-  }
-
-  claim if result is some(passage) and not wanted.may_change_speaker {
-    keeps_speakers_apart(spoken, fragments, passage.starts)
-  }
+  claim is_wanted(spoken, fragments, result, wanted)
 
   var starts: List<Int> = [start], end = start + fragments[0].size
   for k in 1..fragments.size {
-    speaker = spoken[end - 1].speaker
-    later = choices[k][choices[k].partition_point(at => at < end)..]
-    next = try later.first_where(at => {
-      at >= end
-        and (wanted.may_change_speaker or spoken[at].is_tag or spoken[at].speaker == speaker)
-    })
-
+    next = resumption(spoken, end, choices[k], wanted) else panic("every choice leads on")
     starts.push(next)
     end = next + fragments[k].size
   }
@@ -157,17 +264,16 @@ pub fn find_passages(
     every passage in result { fills(spoken, passage, cited) }
   }
 
-  if fragments.is_empty() { return [] }
-  var choices = fragments.map(fragment => occurrences(spoken, fragment))
-  if wanted.cited is some(cited) {
-    last = fragments.size - 1
-    choices[0].retain(at => spoken[at].first == cited.first)
-    choices[last].retain(at => spoken[at + fragments[last].size - 1].last == cited.last)
+  // It comes back empty only if there's no such passage at all.
+  claim if result.is_empty() {
+    every passage: Passage { not is_wanted(spoken, fragments, passage, wanted) }
   }
 
+  if fragments.is_empty() { return [] }
+  choices = choices_for(spoken, fragments, wanted)
   var found = List<Passage>()
   for start in choices[0] {
-    passage = passage_from(spoken, fragments, choices, start, wanted) else continue
+    passage = passage_from(spoken, fragments, choices, start, wanted)
     if found.last()?.last_word == passage.last_word { _ = found.pop() }
     found.push(passage)
   }

@@ -104,6 +104,23 @@ pub fn judge(
     cited is some(:lines(lines)) and search.fills(record.words, passage, lines)
   }
 
+  // A true quotation that's rightly cited is always confirmed, so a right citation is never
+  // changed.
+  claim if cited is some(:lines(lines)) and result is not :confirmed(_) {
+    every passage: Passage {
+      not (is_faithful(record.words, fragments, passage)
+        and search.fills(record.words, passage, lines))
+    }
+  }
+
+  // However it's cited, a true quotation is never called misquoted or missing.
+  claim if result is :absent {
+    every passage: Passage { not is_faithful(record.words, fragments, passage) }
+  }
+
+  // Only a citation that the draft has can be corrected.
+  claim if result is :corrected(_) { cited is not none }
+
   spoken = record.words
   if cited is some(:lines(lines)) {
     if search.find_passages(spoken, fragments, Wanted { cited: lines }).first() is some(passage) {

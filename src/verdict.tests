@@ -56,3 +56,15 @@ test "a quotation that isn't faithful is never confirmed" {
   expect verdict_on("land any cod ... We kept", "1:4-5") == "spliced 1:4-5"
   expect verdict_on("...", "1:2") == "absent"
 }
+
+// The first "The" is the chair's, who never says "my log".
+test "a true quotation is confirmed, though an earlier match of its middle leads nowhere" {
+  record = Hearing(samples.lines_of([
+    "Q. Did you fish?",
+    "THE CHAIR: One moment.",
+    "THE WITNESS: It is in my log.",
+  ]))
+  cited = references.find_references("1:1-3", 0).first()?.cited
+  expect judge(record, search.fragments_of("Did you fish ... The ... my log"), cited)
+    is :confirmed(_)
+}
