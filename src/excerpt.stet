@@ -51,12 +51,48 @@ fn lead_in(record: Hearing, question: Int, quoted: Int) -> Text {
   printed
 }
 
+// The turn to print as the question above a passage. That may start in an interruption, so its
+// first answer has the say.
+fn question_above(record: Hearing, first_turn: Int, last_turn: Int) -> Int? {
+  require 0 <= first_turn <= last_turn < record.turns.size == record.prompts.size
+
+  // The first answer's own question is printed above the passage, unless it's inside it.
+  claim every answer in first_turn..last_turn + 1 {
+    if record.turns[answer].role == :answer
+        and (every earlier in first_turn..answer { record.turns[earlier].role != :answer })
+        and record.prompts[answer] is some(question) {
+      result == question or question > first_turn
+    }
+  }
+
+  // Nothing is printed as the question unless it prompted part of the passage.
+  claim if result is some(question) {
+    any turn in first_turn..last_turn + 1 { record.prompts[turn] == question }
+  }
+
+  prompts = record.prompts[first_turn..last_turn + 1]
+  answer = record.turns[first_turn..last_turn + 1].find_where(turn => turn.role == :answer)
+  if answer is some(offset) and prompts[offset] is some(question) and question <= first_turn {
+    return question
+  }
+
+  prompts[0] else if prompts.has(first_turn) { first_turn } else { none }
+}
+
 fn question_for(record: Hearing, first_turn: Int, last_turn: Int) -> Text {
-  turn = record.turns[first_turn]
-  if record.prompts[first_turn] is some(question) { return lead_in(record, question, first_turn) }
-  is_answered_in_passage = record.prompts[first_turn..last_turn + 1].has(first_turn)
-  if is_answered_in_passage { return lead_in(record, first_turn, first_turn) }
-  if turn.role == :question { "" } else { "    No question leads to it in this copy.\n" }
+  claim if question_above(record, first_turn, last_turn) is some(question) {
+    result == lead_in(record, question, first_turn)
+  }
+
+  if question_above(record, first_turn, last_turn) is some(question) {
+    return lead_in(record, question, first_turn)
+  }
+
+  if record.turns[first_turn].role == :question {
+    ""
+  } else {
+    "    No question leads to it in this copy.\n"
+  }
 }
 
 // Prints spans that belong with one question.

@@ -45,3 +45,11 @@ test "a short omission is printed, and a long one is counted" {
   expect excerpt_of(long, ["first", "last"])[1..]
     == ["1:1 Q. First", "[9 lines omitted]", "3:1 last."]
 }
+
+test "an answer has its question, though the passage starts in an interruption" {
+  interruption = each("(Mr Lee rose.)", "BY MR LEE:", "THE INTERPRETER: Louder, Mr Lee.")
+  record = Hearing(samples.lines_of(["Q. Cod?", "A. Yes.", interruption, "A. And ling."]))
+  first = record.words.find_where(word => word.key == "lee") else panic("it's in the sample")
+  printed = with_question(record, [Span { first, last: record.words.size - 1 }])
+  expect printed.lines()[..2] == ["    Question (counsel):", "      1:1   Q. Cod?"]
+}

@@ -58,8 +58,12 @@ type Exchange {
 // A remark may have put a new question to the witness. While one is open, only the bench or the
 // examiner can replace it, since opposing counsel's questions are addressed to the bench.
 fn Exchange.question_among_remarks(self, turns: [Turn]) -> Int? {
+  claim if result is some(index) { @remarks.has(index) and not is_procedural(turns[index]) }
+
   var request: Int? = none
   for position, index in reverse @remarks {
+    invariant if request is some(asked) { @remarks.has(asked) and not is_procedural(turns[asked]) }
+
     remark = turns[index]
     if is_procedural(remark) { continue }
     reply = @remarks.get(position + 1).map(next => turns[next])
@@ -96,11 +100,92 @@ fn starts_afresh(turn: Turn) -> Bool {
   turn.follows_a_gap or (turn.role == :heading and not turn.text.lower_ascii().starts_with("by "))
 }
 
+// No gap in the copy, new witness or new examination comes after `from`, up to and including `to`.
+spec fn is_unbroken(turns: [Turn], from: Int, to: Int) -> Bool {
+  0 <= from <= to < turns.size and every i in from + 1..to + 1 { not starts_afresh(turns[i]) }
+}
+
+// A prompt is something that was said earlier, and never across a gap or to another witness.
+spec fn are_within_reach(turns: [Turn], prompts: [Int?]) -> Bool {
+  every i in 0..prompts.size {
+    if prompts[i] is some(prompt) {
+      prompt < i and is_unbroken(turns, prompt, i) and turns[prompt].role is :question | :remark
+    }
+  }
+}
+
+// Whatever interrupts, an answer has the latest question, or the first part of that, or a remark
+// that was made since.
+spec fn follow_the_questions(turns: [Turn], prompts: [Int?]) -> Bool {
+  every i in 0..prompts.size {
+    every asked in 0..i {
+      if is_unbroken(turns, asked, i)
+          and turns[asked].role == :question
+          and turns[i].role == :answer {
+        prompts[i] is some(prompt) and (prompt >= asked or prompts[asked] == prompt)
+      }
+    }
+  }
+}
+
 // For each turn, the earlier turn that prompted it, if there's one. The later parts of a question
 // that was interrupted point to its first part.
 pub fn find_prompts(turns: [Turn]) -> List<Int?> {
+  claim result.size == turns.size
+  claim are_within_reach(turns, result)
+  claim follow_the_questions(turns, result)
+
+  // An objection, a ruling or the interpreter is never taken for an answer's question.
+  claim every i in 0..turns.size {
+    if turns[i].role == :answer and result[i] is some(prompt) and turns[prompt].role == :remark {
+      not is_procedural(turns[prompt])
+    }
+  }
+
+  // A question is a new one, unless it takes up one that was broken off or only urges an answer.
+  claim every i in 0..turns.size {
+    if turns[i].role == :question and result[i] is not none {
+      turns[i].is_a_later_part() or is_procedural(turns[i])
+    }
+  }
+
   var prompts = List<Int?>(), exchange = Exchange {}
   for index, turn in turns {
+    invariant prompts.size == index
+    invariant are_within_reach(turns, prompts)
+    invariant every remark in exchange.remarks {
+      is_unbroken(turns, remark, index - 1)
+        and turns[remark].role == :remark
+        and every later in remark..index { turns[later].role != :question }
+    }
+
+    invariant if exchange.question is some(open) {
+      is_unbroken(turns, open, index - 1)
+        and (turns[open].role == :question
+          or (turns[open].role == :remark and not is_procedural(turns[open])))
+    }
+
+    invariant every asked in 0..index {
+      if is_unbroken(turns, asked, index - 1) and turns[asked].role == :question {
+        exchange.question is some(open) and (open >= asked or prompts[asked] == open)
+      }
+    }
+
+    invariant follow_the_questions(turns, prompts)
+    invariant every i in 0..index {
+      if turns[i].role == :answer
+          and prompts[i] is some(earlier)
+          and turns[earlier].role == :remark {
+        not is_procedural(turns[earlier])
+      }
+    }
+
+    invariant every i in 0..index {
+      if turns[i].role == :question and prompts[i] is not none {
+        turns[i].is_a_later_part() or is_procedural(turns[i])
+      }
+    }
+
     if starts_afresh(turn) { exchange = Exchange {} }
     var prompt: Int? = none
     match turn.role {
