@@ -3,6 +3,7 @@ import printf
 import unicode
 import ./citation { Citation }
 import ./draft { Quotation }
+import ./edits { Edit }
 import ./excerpt { Span }
 import ./hearing { Hearing }
 import ./nearest
@@ -141,16 +142,44 @@ pub fn report_on(record: Hearing, findings: [Finding]) -> Text {
   printed + "{findings.size.with_noun("quotation", "quotations")}: {totals}\n"
 }
 
-// The draft with each mistaken citation replaced. `findings` are its own, in order.
-pub fn corrected_draft(text: Str, record: Hearing, findings: [Finding]) -> Text {
-  var corrected = "", copied_to = 0
-  for finding in findings {
-    :corrected(passage) = finding.verdict else continue
-    reference = finding.quotation.reference else panic("only a citation can be corrected")
-    corrected.add(text[copied_to..reference.start])
-    corrected.add(reference.rewritten(passage.citation(record.words)))
-    copied_to = reference.end()
+// What a corrected citation is replaced by: the lines of its own passage, in the drafter's style.
+fn Finding.correction(self, record: Hearing) -> Edit? {
+  claim (result is none) == (@verdict is not :corrected(_))
+  claim if result is some(change) {
+    @verdict is :corrected(passage)
+      and @quotation.reference is some(reference)
+      and change.start == reference.start
+      and change.was == reference.written
+      and change.becomes == reference.rewritten(passage.citation(record.words))
   }
 
-  corrected + text[copied_to..]
+  :corrected(passage) = @verdict else return none
+  reference = @quotation.reference else panic("only a citation can be corrected")
+  Edit {
+    start: reference.start,
+    was: reference.written,
+    becomes: reference.rewritten(passage.citation(record.words)),
+  }
+}
+
+fn corrections(record: Hearing, findings: [Finding]) -> List<Edit> {
+  claim every change in result {
+    any finding in findings { finding.correction(record) == change }
+  }
+
+  claim every finding in findings {
+    if finding.correction(record) is some(change) { result.has(change) }
+  }
+
+  findings.filter_map(finding => finding.correction(record))
+}
+
+// The draft with each mistaken citation replaced. `findings` are its own, in order.
+pub fn corrected_draft(text: Str, record: Hearing, findings: [Finding]) -> Text {
+  claim edits.is_edited(text, corrections(record, findings), result)
+
+  // A draft with nothing to correct is saved byte for byte.
+  claim if every finding in findings { finding.verdict is not :corrected(_) } { result == text }
+
+  edits.apply(text, corrections(record, findings))
 }

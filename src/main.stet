@@ -9,6 +9,11 @@ import ./pages { Warning }
 import ./report
 import ./transcript { Transcript }
 
+// What's saved is just what `corrected_draft` returned.
+claim before io.save(_, saved, _) {
+  any check.corrected_draft(_, _, _) returned corrected { saved == corrected }
+}
+
 // Unpacks a hearing transcript that's printed four pages to a sheet, and checks quotations from it.
 type Command =
   | unpack(transcript: cli.FileOrDash)  // print the pages in order, by page and line
