@@ -26,6 +26,10 @@ fn citation_of(record: Hearing, span: Span) -> Citation {
 }
 
 pub fn examine(record: Hearing, quotation: Quotation) -> Finding {
+  claim result.quotation == quotation and result.fragments == search.fragments_of(quotation.text)
+  claim result.verdict
+    == verdict.judge(record, result.fragments, quotation.reference?.cited, quotation.listed_with)
+
   fragments = search.fragments_of(quotation.text)
   cited = quotation.reference?.cited
   found = verdict.judge(record, fragments, cited, quotation.listed_with)
@@ -45,6 +49,10 @@ pub fn examine(record: Hearing, quotation: Quotation) -> Finding {
 pub fn Finding.needs_attention(self) -> Bool { @verdict is not :confirmed(_) | :located(_) }
 
 fn Finding.label(self) -> Str {
+  claim (result == "confirmed") == (@verdict is :confirmed(_))
+  claim (result == "corrected") == (@verdict is :corrected(_))
+  claim (result == "located") == (@verdict is :located(_))
+
   match @verdict {
     :confirmed(_) => "confirmed"
     :corrected(_) => "corrected"
@@ -98,6 +106,15 @@ fn list_places(record: Hearing, passages: [Passage]) -> Text {
 
 // The rest of a finding's first line, and the details that go under the quotation.
 fn Finding.explain(self, record: Hearing) -> (Text, Text) {
+  // The citation that's printed is of just the lines on which the words start and end.
+  claim if @verdict is :confirmed(passage) | :corrected(passage) | :located(passage) {
+    any cited: Citation {
+      search.fills(record.words, passage, cited)
+        and result.0.size > 0
+        and citation.spells(result.0.bytes[1..], cited)
+    }
+  }
+
   match @verdict {
     :confirmed(passage) | :corrected(passage) | :located(passage) => {
       (" {passage.citation(record.words).text()}", @excerpt(record, passage))
@@ -124,10 +141,16 @@ fn Finding.explain(self, record: Hearing) -> (Text, Text) {
 }
 
 fn Finding.text(self, record: Hearing) -> Text {
-  (result, details) = @explain(record)
+  claim appears_at(
+    result,
+    @label().upper_ascii().bytes + @explain(record).0.bytes + " (draft line ".bytes,
+    0,
+  )
+
+  (outcome, details) = @explain(record)
   cited = @quotation.reference.map(reference => "cited as {on_one_line(reference.written)}")
     else "no citation"
-  "{@label().upper_ascii()}{result} (draft line {@quotation.file_line}, {cited})\n"
+  "{@label().upper_ascii()}{outcome} (draft line {@quotation.file_line}, {cited})\n"
     + "    \"{on_one_line(@quotation.text)}\"\n{details}"
 }
 

@@ -25,6 +25,8 @@ pub fn fragments_of(quotation: Str) -> List<Fragment> {
 pub data Passage { starts: List<Int>, first_word: Int, last_word: Int }
 
 pub fn Passage.citation(self, spoken: [Word]) -> Citation {
+  claim fills(spoken, self, result)
+
   Citation { first: spoken[@first_word].first, last: spoken[@last_word].last }
 }
 

@@ -12,7 +12,7 @@ pub type Verdict =
   | spliced(Passage)          // an omission joins the words of different speakers
   | absent
 
-spec fn is_faithful(spoken: [Word], fragments: [Fragment], passage: Passage) -> Bool {
+pub spec fn is_faithful(spoken: [Word], fragments: [Fragment], passage: Passage) -> Bool {
   search.appears_in(spoken, fragments, passage)
     and search.keeps_speakers_apart(spoken, fragments, passage.starts)
 }
@@ -136,4 +136,23 @@ pub fn judge(
   [passage] = likely else return :ambiguous(likely)
   is_cited_by_another = listed_with.any(other => takes_in_part(other, passage.citation(spoken)))
   if cited is none or is_cited_by_another { :located(passage) } else { :corrected(passage) }
+}
+
+// The citation that's given to a quotation is right: if the draft takes it, it's confirmed.
+pub proof fn what_is_given_is_confirmed(
+  record: Hearing,
+  fragments: [Fragment],
+  cited: Cited?,
+  listed_with: [Cited],
+) {
+  claim if judge(record, fragments, cited, listed_with) returns first
+      and first is :corrected(passage) | :located(passage)
+      and judge(
+        record,
+        fragments,
+        :lines(passage.citation(record.words)),
+        listed_with,
+      ) returns second {
+    second is :confirmed(_)
+  }
 }
