@@ -35,10 +35,20 @@ pub data Warning { file_line: Int, message: Text }
 
 pub data Pages { pages: List<Page>, warnings: List<Warning> }
 
+// How much is printed, in bytes that aren't spaces.
+spec fn ink(text: [u8]) -> Int { text.count(byte => byte != ' ') }
+spec fn ink_of_cells(cells: [Cell]) -> Int { cells.sum(cell => ink(cell.text)) }
+spec fn ink_of_rows(rows: [PanelRow]) -> Int { rows.sum(row => ink_of_cells(row.cells)) }
+spec fn ink_of_lines(lines: [Line]) -> Int { lines.sum(line => ink(line.text)) }
+
 // Keeps the spaces between cells, so that a table still reads as one.
 fn text_of(cells: [Cell]) -> Text {
+  claim ink(result) == ink_of_cells(cells)
+
   var text = ""
   for index, cell in cells {
+    invariant ink(text) == ink_of_cells(cells[..index])
+
     if index > 0 {
       text.add(" ".repeat(max(cell.start - cells[index - 1].end, 1)))
     }
@@ -50,8 +60,20 @@ fn text_of(cells: [Cell]) -> Text {
 }
 
 fn Line.continue_with(edit self, row: PanelRow) {
+  claim ink(@text) == ink(old @text) + ink_of_cells(row.cells) and @place == old @place
+
   if @text.is_empty() { @indent = row.indent } else { @text.add(" ") }
   @text.add(text_of(row.cells))
+}
+
+fn Line.continue_with_all(edit self, rows: [PanelRow]) {
+  claim ink(@text) == ink(old @text) + ink_of_rows(rows) and @place == old @place
+
+  for index, row in rows {
+    invariant ink(@text) == ink(old @text) + ink_of_rows(rows[..index]) and @place == old @place
+
+    @continue_with(row)
+  }
 }
 
 fn has_text(row: PanelRow) -> Bool { row.is_torn or not row.cells.is_empty() }
@@ -65,15 +87,26 @@ fn Page.add_line(
   above: [PanelRow],
   edit warnings: List<Warning>,
 ) {
+  claim @number == old @number and warnings.size >= (old warnings).size
+  claim @lines.map(line => line.place)
+    == (old @lines).map(line => line.place) + [Place { page: @number, line: number }]
+  claim if warnings.size == (old warnings).size {
+    ink_of_lines(@lines)
+      == ink_of_lines(old @lines)
+        + ink_of_cells(row.cells)
+        + if (old @lines).is_empty() and number <= 1 { 0 } else { ink_of_rows(above) }
+  }
+
   skipped = number - (@lines.last()?.place.line else 0) - 1
   written = above.filter(has_text)
+  prove ink_of_rows(written) == ink_of_rows(above)
   var problem: Text? = none
   if skipped > 0 and (not written.is_empty() or above.size < skipped) {
     problem = "page {@number} lacks the number of line {number - 1}, so that line is left out"
   } else if row.is_torn or written.any(other => other.is_torn) {
     problem = "text at {@number}:{number} runs into the next panel, so it's left out"
   } else if edit @lines.last() is some(previous) {
-    for other in written { previous.continue_with(other) }
+    previous.continue_with_all(written)
   }
 
   if problem is some(message) { warnings.push(Warning { file_line: row.file_line, message }) }
@@ -96,17 +129,46 @@ fn Page.is_continued_by(self, row: PanelRow) -> Bool {
     and @lines.any(line => not line.text.is_empty() and line.indent == row.indent)
 }
 
+spec fn places_of(page: Int, rows: [PanelRow]) -> [Place] {
+  rows.filter_map(row => row.number).map(line => Place { page, line })
+}
+
 // Returns the rows before the first line and after the last, unless it has warned about those.
 fn Page.add_rows(edit self, rows: [PanelRow], edit warnings: List<Warning>) -> List<PanelRow> {
+  require @lines.is_empty()
+
+  // The lines have just the numbers that were found in the margin, and their own page's.
+  claim @number == old @number
+  claim @lines.map(line => line.place) == places_of(@number, rows)
+
+  // Unless there's a warning, all that's printed in the rows is in the lines or is handed back.
+  claim if warnings.size == (old warnings).size {
+    ink_of_lines(@lines) + ink_of_rows(result) == ink_of_rows(rows)
+  }
+
   var next = 0, unused = List<PanelRow>()
   for index, row in rows {
+    invariant 0 <= next <= index and @number == old @number and warnings.size >= (old warnings).size
+    invariant if @lines.is_empty() { next == 0 }
+    invariant every at in next..index { rows[at].number is none }
+    invariant @lines.map(line => line.place) == places_of(@number, rows[..index])
+    invariant if warnings.size == (old warnings).size {
+      ink_of_lines(@lines) + ink_of_rows(unused) == ink_of_rows(rows[..next])
+    }
+
     number = row.number else continue
-    if @lines.is_empty() and number == 1 { unused.extend(rows[..index]) }
+    if @lines.is_empty() and number <= 1 { unused.extend(rows[..index]) }
     @add_line(number, row, rows[next..index], edit warnings)
     next = index + 1
   }
 
   while rows.get(next) is some(row) and @is_continued_by(row) {
+    invariant 0 <= next <= rows.size and @number == old @number
+    invariant @lines.map(line => line.place) == places_of(@number, rows)
+    invariant if warnings.size == (old warnings).size {
+      ink_of_lines(@lines) + ink_of_rows(unused) == ink_of_rows(rows[..next])
+    }
+
     @lines[@lines.size - 1].continue_with(row)
     next += 1
   }
