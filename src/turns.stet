@@ -173,7 +173,32 @@ fn Follower.resume_speech(edit self, at: Int, line: Line) {
   }
 }
 
+// Of the first `count` lines, each that has any text belongs to exactly one turn, and no turn runs
+// across a gap in the copy.
+spec fn divide_up(all: [Turn], lines: [Line], count: Int) -> Bool {
+  0 <= count <= lines.size
+    and (every turn in all {
+      0 <= turn.first_line <= turn.last_line < count
+        and every at in turn.first_line + 1..turn.last_line + 1 { lines[at].gap_before is none }
+    })
+    and (every k in 1..all.size { all[k - 1].last_line < all[k].first_line })
+    and every at in 0..count {
+      lines[at].text.size == 0 or any turn in all { turn.first_line <= at <= turn.last_line }
+    }
+}
+
+spec fn Follower.has_read(self, lines: [Line], count: Int) -> Bool {
+  divide_up(@turns, lines, count)
+    and (@is_after_gap
+      or @turns.last() is not some(turn)
+      or every at in turn.last_line + 1..count { lines[at].gap_before is none })
+}
+
 fn Follower.read_line(edit self, lines: [Line], at: Int) {
+  proved require 0 <= at < lines.size and @has_read(lines, at)
+
+  claim @has_read(lines, at + 1)
+
   line = lines[at]
   if line.gap_before is some(gap) {
     @is_after_gap = true
@@ -210,8 +235,9 @@ fn Follower.read_line(edit self, lines: [Line], at: Int) {
   }
 }
 
-// Every line that has any text belongs to exactly one of the turns.
 pub fn follow(lines: [Line]) -> List<Turn> {
+  claim divide_up(result, lines, lines.size)
+
   var follower = Follower {}
   for at in 0..lines.size { follower.read_line(lines, at) }
   follower.turns
