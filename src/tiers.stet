@@ -100,7 +100,8 @@ fn tier_from(margin: Run, all: [Run], sheet: Sheet) -> Tier? {
   })
 
   rivals = all.filter(run => {
-    run.column() > margin.column()
+    run.shares_rows(margin)
+      and run.column() > margin.column()
       and are_level(margin, run)
       and not stacked.any(other => other.shares_rows(run))
   })
