@@ -30,6 +30,13 @@ The copy:
 - A panel with no printed page number is left out, even if its number could be worked out. So is a
   line whose number is lost. A quotation needs an ellipsis to pass over either.
 - A row with no number continues the line above it, unless the margin skips a number there.
+- Text outside the panels could be testimony if it has a line's number in a margin's column, has a
+  speaker's tag, starts with a word in lower case or ends with a sentence's punctuation. It's left
+  out with a warning, and counts as a gap after the page above it.
+- A row that comes back at least three times, and at least once in eight pages, is a header or a
+  footer, unless it's all in lower case. Its numbers may differ.
+- A page has more lines than the others only if its neighbor does too, or the extra ones are set out
+  just as the rest are.
 - Page numbers are all above their panels or all below them. A sheet has one or two panels across.
 - A number is a panel's own if it's paired with its neighbor's, is printed where and as the other
   pages' are, or carries on their sequence. Any other is the sheet's. If most panels have no number
