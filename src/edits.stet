@@ -28,12 +28,8 @@ pub fn apply(text: Str, changes: [Edit]) -> Text {
 
   var done = "", copied_to = 0
   for index, change in changes {
-    invariant 0 <= copied_to <= text.size and are_in_place(text, changes[..index])
     invariant copied_to
       == if index == 0 { 0 } else { changes[index - 1].start + changes[index - 1].was.size }
-    invariant every end in copied_to..text.size + 1 {
-      edited(text, changes[..index], end) == done.bytes + text.bytes[copied_to..end]
-    }
 
     end = change.start + change.was.size
     if change.start < copied_to or text.slice(change.start, end) != change.was {

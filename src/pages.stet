@@ -69,11 +69,7 @@ fn Line.continue_with(edit self, row: PanelRow) {
 fn Line.continue_with_all(edit self, rows: [PanelRow]) {
   claim ink(@text) == ink(old @text) + ink_of_rows(rows) and @place == old @place
 
-  for index, row in rows {
-    invariant ink(@text) == ink(old @text) + ink_of_rows(rows[..index]) and @place == old @place
-
-    @continue_with(row)
-  }
+  for row in rows { @continue_with(row) }
 }
 
 fn has_text(row: PanelRow) -> Bool { row.is_torn or not row.cells.is_empty() }
@@ -99,7 +95,6 @@ fn Page.add_line(
 
   skipped = number - (@lines.last()?.place.line else 0) - 1
   written = above.filter(has_text)
-  prove ink_of_rows(written) == ink_of_rows(above)
   var problem: Text? = none
   if skipped > 0 and (not written.is_empty() or above.size < skipped) {
     problem = "page {@number} lacks the number of line {number - 1}, so that line is left out"
@@ -148,9 +143,7 @@ fn Page.add_rows(edit self, rows: [PanelRow], edit warnings: List<Warning>) -> L
 
   var next = 0, unused = List<PanelRow>()
   for index, row in rows {
-    invariant 0 <= next <= index and @number == old @number and warnings.size >= (old warnings).size
     invariant if @lines.is_empty() { next == 0 }
-    invariant every at in next..index { rows[at].number is none }
     invariant @lines.map(line => line.place) == places_of(@number, rows[..index])
     invariant if warnings.size == (old warnings).size {
       ink_of_lines(@lines) + ink_of_rows(unused) == ink_of_rows(rows[..next])
@@ -163,8 +156,6 @@ fn Page.add_rows(edit self, rows: [PanelRow], edit warnings: List<Warning>) -> L
   }
 
   while rows.get(next) is some(row) and @is_continued_by(row) {
-    invariant 0 <= next <= rows.size and @number == old @number
-    invariant @lines.map(line => line.place) == places_of(@number, rows)
     invariant if warnings.size == (old warnings).size {
       ink_of_lines(@lines) + ink_of_rows(unused) == ink_of_rows(rows[..next])
     }

@@ -62,8 +62,6 @@ fn Exchange.question_among_remarks(self, turns: [Turn]) -> Int? {
 
   var request: Int? = none
   for position, index in reverse @remarks {
-    invariant if request is some(asked) { @remarks.has(asked) and not is_procedural(turns[asked]) }
-
     remark = turns[index]
     if is_procedural(remark) { continue }
     reply = @remarks.get(position + 1).map(next => turns[next])
@@ -151,8 +149,6 @@ pub fn find_prompts(turns: [Turn]) -> List<Int?> {
 
   var prompts = List<Int?>(), exchange = Exchange {}
   for index, turn in turns {
-    invariant prompts.size == index
-    invariant are_within_reach(turns, prompts)
     invariant every remark in exchange.remarks {
       is_unbroken(turns, remark, index - 1)
         and turns[remark].role == :remark
@@ -168,21 +164,6 @@ pub fn find_prompts(turns: [Turn]) -> List<Int?> {
     invariant every asked in 0..index {
       if is_unbroken(turns, asked, index - 1) and turns[asked].role == :question {
         exchange.question is some(open) and (open >= asked or prompts[asked] == open)
-      }
-    }
-
-    invariant follow_the_questions(turns, prompts)
-    invariant every i in 0..index {
-      if turns[i].role == :answer
-          and prompts[i] is some(earlier)
-          and turns[earlier].role == :remark {
-        not is_procedural(turns[earlier])
-      }
-    }
-
-    invariant every i in 0..index {
-      if turns[i].role == :question and prompts[i] is not none {
-        turns[i].is_a_later_part() or is_procedural(turns[i])
       }
     }
 

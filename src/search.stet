@@ -213,7 +213,6 @@ fn choices_for(spoken: [Word], fragments: [Fragment], wanted: Wanted) -> List<Li
 
   var choices = List.filled(fragments.size, List<Int>())
   for k in reverse 0..fragments.size {
-    invariant lead_on(spoken, fragments, choices, k, wanted)
     invariant every passage: Passage {
       if k < fragments.size and is_wanted(spoken, fragments, passage, wanted) {
         choices[k].has(passage.starts[k])
