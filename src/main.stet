@@ -86,17 +86,18 @@ fn read_draft(file: cli.FileOrDash, text: Str) -> Draft {
   found
 }
 
-fn save_draft(out: cli.File, text: Str, inputs: [cli.FileOrDash]) {
-  {
-    for input in inputs {
-      if input.path() is some(path) and io.is_same_file(path, out.path()) {
-        fail Failure.bad_input("--corrected would overwrite {input.text()}")
-      }
-    }
+// Standard input may be redirected from a file, which can only be told before it's read.
+fn would_overwrite(out: cli.File, input: cli.FileOrDash) -> Bool {
+  if input.path() is some(path) { return io.is_same_file(path, out.path()) }
+  system.Stdin.stat_file() is :ok(redirected)
+    and io.stat(out.path()) is some(existing)
+    and existing.is_same_file(redirected)
+}
 
-    io.save(out.path(), text)
-  } catch io.Error(e) {
-    fail Failure.lost_output("{e.unquoted()}")
+fn refuse_to_overwrite(out: cli.File, input: cli.FileOrDash) {
+  is_input = would_overwrite(out, input) catch e { fail Failure.lost_output("{e.unquoted()}") }
+  if is_input {
+    fail Failure.bad_input("--corrected would overwrite {name_of(input)}")
   }
 }
 
@@ -109,12 +110,18 @@ fn check_draft(
     fail Failure.bad_input("the transcript and the draft can't both be standard input")
   }
 
+  if options.corrected is some(out) {
+    for input in [transcript_file, draft_file] { refuse_to_overwrite(out, input) }
+  }
+
   record = Hearing(read_transcript(transcript_file).lines)
   text = read_text(draft_file)
   findings =
     read_draft(draft_file, text).quotations.map(quotation => check.examine(record, quotation))
   if options.corrected is some(out) {
-    save_draft(out, check.corrected_draft(text, record, findings), [transcript_file, draft_file])
+    io.save(out.path(), check.corrected_draft(text, record, findings)) catch e {
+      fail Failure.lost_output("{e.unquoted()}")
+    }
   }
 
   Outcome {
