@@ -340,3 +340,16 @@ test "one of a list of citations isn't corrected into another of them" with scen
       == `"That is not true" (Tr. 4:3; see also 2:2)`
   })
 }
+
+test "a citation that serves two quotations isn't narrowed to one of them" with scenarios {
+  with_tool(() => {
+    text = each(
+      `There was "thick fog", she said, "until noon" (Tr. 2:2-3).`,
+      `At Tr. 2:2-3 she said that "thick fog" lasted "until noon".`,
+    )
+    expect correction_of(text).saved == text
+    expect checked(text).stdout.contains("another quotation in the sentence")
+    expect correction_of(`She said "I was" and then "until noon" (Tr. 2:4).`).saved
+      == `She said "I was" and then "until noon" (Tr. 2:3).`
+  })
+}
