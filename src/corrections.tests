@@ -199,7 +199,27 @@ test "a list that has the right citation anywhere in it stays as it is" (
     written.add(sentence.text(pick(lists, list).replace("A", a.numeric).replace("B", b.numeric)))
   }
 
-  record = Hearing(samples.lines_of(testimony))
+  expect saved(written) == written
+}
+
+fn saved(written: Str, record: Hearing = Hearing(samples.lines_of(testimony))) -> Text {
   findings = draft.read(written).quotations.map(quotation => check.examine(record, quotation))
-  expect check.corrected_draft(written, record, findings) == written
+  check.corrected_draft(written, record, findings)
+}
+
+const joints: List<Str> = [", she said, ", " and ", " ", ", and Ms. Berg\nwent on: ", "; "]
+
+type Joined = List<(Said, u8)> where 1 <= it.size <= 3
+
+test "a citation that takes in all the quotations of its sentence stays as it is" (
+  first: Said,
+  others: Joined,
+  is_cited_first: Bool,
+) {
+  var quoted = "\"{first.words}\"", all = [first] + others.map(((said, _)) => said)
+  for (said, joint) in others { quoted.add("{pick(joints, joint)}\"{said.words}\"") }
+  all.sort_by(said => Int(said))
+  cited = "{["1:2", "1:5", "2:3"][Int(all[0])]}-{["1:3", "2:1", "2:3"][Int(all[all.size - 1])]}"
+  written = if is_cited_first { "At Tr. {cited}: {quoted}." } else { "{quoted} (Tr. {cited})." }
+  expect saved(written) == written
 }
