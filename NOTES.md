@@ -76,6 +76,8 @@ Quotations:
   isn't understood, "see also", "cf.", "but" and "compare" rule those out too.
 - In a list such as `(Tr. 2:2, 2:3)`, the citation nearest the quotation is checked. It isn't
   corrected if another in the list shares a line with the words, and the verdict is then LOCATED.
+- Nor is a citation corrected if it points to another quotation in its sentence that has none, as in
+  `"thick fog", she said, "until noon" (Tr. 2:2-3)`.
 - `Tr. 2` in `(Tr. 2 at 4:3)` gets no warning.
 - Something like `10:15` is a time and not a citation, unless it follows "Tr.", opens a bracket,
   starts a line or follows its quotation directly. That's a warning, as is a citation with no

@@ -9,7 +9,7 @@ import ./hearing { Hearing }
 import ./nearest
 import ./report
 import ./search { Fragment, Passage }
-import ./verdict { Verdict }
+import ./verdict { Company, Verdict }
 
 // Of the places where an ambiguous quotation could be, this many are listed.
 const max_listed_places = 10
@@ -25,14 +25,18 @@ fn citation_of(record: Hearing, span: Span) -> Citation {
   Citation { first: record.words[span.first].first, last: record.words[span.last].last }
 }
 
+fn company_of(quotation: Quotation) -> Company {
+  Company { citations: quotation.listed_with, quotations: quotation.quoted_with }
+}
+
 pub fn examine(record: Hearing, quotation: Quotation) -> Finding {
   claim result.quotation == quotation and result.fragments == search.fragments_of(quotation.text)
   claim result.verdict
-    == verdict.judge(record, result.fragments, quotation.reference?.cited, quotation.listed_with)
+    == verdict.judge(record, result.fragments, quotation.reference?.cited, company_of(quotation))
 
   fragments = search.fragments_of(quotation.text)
   cited = quotation.reference?.cited
-  found = verdict.judge(record, fragments, cited, quotation.listed_with)
+  found = verdict.judge(record, fragments, cited, company_of(quotation))
   closest = if found is :absent {
     nearest.closest(
       record.words,
@@ -76,8 +80,11 @@ fn Finding.excerpt(self, record: Hearing, passage: Passage) -> Text {
     ""
   }
 
-  aside = if @verdict is :located(_) and @quotation.reference is not none {
-    "    The citation is left as written: it's one of several, and another points to these words.\n"
+  aside = if @verdict is :located(_) and @quotation.reference is some(reference) {
+    found = passage.citation(record.words)
+    doubt = verdict.doubt_about(record, reference.cited, found, company_of(@quotation))
+      else panic("a citation is only left uncorrected for a reason")
+    "    The citation is left as written: {doubt.reason}.\n"
   } else {
     ""
   }

@@ -14,6 +14,7 @@ pub data Quotation {
   file_line: Int,
   reference: Reference? = none,
   listed_with: List<Cited> = [],  // the other citations that are given along with that one
+  quoted_with: List<Text> = [],   // the quotations beside it that have no citation of their own
 }
 
 pub data Draft { quotations: List<Quotation>, warnings: List<Warning> }
@@ -174,6 +175,22 @@ fn blanked_out(draft: Str, quotations: [Quotation]) -> Text {
   text + draft[text.size..]
 }
 
+// The uncited quotations that come just before or after the one at `index`, in its sentence.
+fn uncited_beside(text: Str, quotations: [Quotation], index: Int) -> List<Text> {
+  var found = List<Text>()
+  for step in [-1, 1] {
+    var at = index + step
+    while quotations.get(at) is some(other) and other.reference is none {
+      (earlier, later) = (quotations[min(at, at - step)], quotations[max(at, at - step)])
+      if has_a_break(text[earlier.end..later.start]) { break }
+      found.push(other.text)
+      at += step
+    }
+  }
+
+  found
+}
+
 fn on_one_line(text: Str) -> Text { text.words().list().join(" ") }
 
 fn shown_whole(draft: Str, mention: Mention, reason: Str) -> (Int, Text) {
@@ -216,6 +233,11 @@ pub fn read(draft: Str) -> Draft {
     quotations[index].reference = mention.reference()
     quotations[index].listed_with = mention.listed_with
     if mention.reference() is none { unchecked.push(mention) }
+  }
+
+  for index in 0..quotations.size {
+    if quotations[index].reference is none { continue }
+    quotations[index].quoted_with = uncited_beside(text, quotations, index)
   }
 
   var reasons = unchecked.map(mention => why_unchecked(draft, mention)).sorted()

@@ -82,13 +82,38 @@ fn takes_in_part(cited: Cited, found: Citation) -> Bool {
   if cited is :lines(_) { shares_a_line(found, cited) } else { shares_a_page(found, cited) }
 }
 
-// `listed_with` are the other citations in a list. If one of them points to the words, there's no
-// telling that `cited` was meant for them, so it isn't corrected.
+// What else the draft has along with a quotation and its citation.
+pub data Company {
+  citations: List<Cited> = [],  // the others in the same list
+  quotations: List<Text> = [],  // those in the same sentence that have no citation
+}
+
+// Why a citation may be right, though it doesn't name just the lines of its quotation.
+pub table Doubt  | reason: Str {
+  one_of_a_list  | "it's one of several, and another points to these words"
+  serves_another | "it also points to another quotation in the sentence"
+}
+
+fn points_to(cited: Cited, quotation: Str, spoken: [Word]) -> Bool {
+  search.find_passages(spoken, search.fragments_of(quotation))
+    .any(passage => takes_in_part(cited, passage.citation(spoken)))
+}
+
+// A citation isn't corrected to `found` if there's any doubt.
+pub fn doubt_about(record: Hearing, cited: Cited, found: Citation, company: Company) -> Doubt? {
+  if company.citations.any(other => takes_in_part(other, found)) { return :one_of_a_list }
+  if company.quotations.any(other => points_to(cited, other, record.words)) {
+    return :serves_another
+  }
+
+  none
+}
+
 pub fn judge(
   record: Hearing,
   fragments: [Fragment],
   cited: Cited?,
-  listed_with: [Cited] = [],
+  company: Company = Company {},
 ) -> Verdict {
   // Whatever is confirmed or given a citation has its words in order, with each omission marked.
   claim if result is :confirmed(passage) | :corrected(passage) | :located(passage) {
@@ -134,8 +159,9 @@ pub fn judge(
 
   likely = likeliest(record, fragments, cited, passages)
   [passage] = likely else return :ambiguous(likely)
-  is_cited_by_another = listed_with.any(other => takes_in_part(other, passage.citation(spoken)))
-  if cited is none or is_cited_by_another { :located(passage) } else { :corrected(passage) }
+  is_mistaken =
+    cited is some(given) and doubt_about(record, given, passage.citation(spoken), company) is none
+  if is_mistaken { :corrected(passage) } else { :located(passage) }
 }
 
 // The citation that's given to a quotation is right: if the draft takes it, it's confirmed.
@@ -143,16 +169,11 @@ pub proof fn what_is_given_is_confirmed(
   record: Hearing,
   fragments: [Fragment],
   cited: Cited?,
-  listed_with: [Cited],
+  company: Company,
 ) {
-  claim if judge(record, fragments, cited, listed_with) returns first
+  claim if judge(record, fragments, cited, company) returns first
       and first is :corrected(passage) | :located(passage)
-      and judge(
-        record,
-        fragments,
-        :lines(passage.citation(record.words)),
-        listed_with,
-      ) returns second {
+      and judge(record, fragments, :lines(passage.citation(record.words)), company) returns second {
     second is :confirmed(_)
   }
 }
