@@ -353,3 +353,12 @@ test "a citation that serves two quotations isn't narrowed to one of them" with 
       == `She said "I was" and then "until noon" (Tr. 2:3).`
   })
 }
+
+test "a citation of a page that the copy lacks isn't moved to a page that it has" with scenarios {
+  with_tool(() => {
+    write_file("hearing", "Page 1\n1  Q. When?\n2  A. I do not recall.\nPage 3\n1  Q. Why?\n2")
+    write_file("draft", `"I do not recall" (Tr. 2:7)`)
+    expect run_command("check hearing draft --corrected out").stdout.contains("this copy lacks")
+    expect read_file("out") == read_file("draft")
+  })
+}
