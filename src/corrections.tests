@@ -223,3 +223,29 @@ test "a citation that takes in all the quotations of its sentence stays as it is
   written = if is_cited_first { "At Tr. {cited}: {quoted}." } else { "{quoted} (Tr. {cited})." }
   expect saved(written) == written
 }
+
+type InnerLine = Int where 1 <= it <= 18
+
+test "a right citation stays as it is, whichever lines the copy has lost" (
+  cited: InnerLine,
+  lost: (InnerLine, InnerLine),
+  is_torn: Bool,
+) {
+  whole = samples.lines_of(List.filled_by(20, at => {
+    if at == 0 or at == cited { "A. I forget."[..] } else { "Q. Why?" }
+  }))
+
+  (first, last) = (min(lost.0, lost.1), max(lost.0, lost.1))
+
+  // A line that runs into the next panel keeps its number, and loses its text.
+  var lines = copy whole
+  if is_torn {
+    for edit line in lines[first..last + 1] { (line.text, line.gap_before) = ("", :lines) }
+  } else {
+    lines.remove_range(first, last + 1)
+    lines[first].gap_before = :lines
+  }
+
+  written = "\"I forget\" (Tr. {whole[cited].place.text()})"
+  expect saved(written, Hearing(lines)) == written
+}
