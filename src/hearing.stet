@@ -1,5 +1,5 @@
 // A transcript as one sequence of words, each of which knows where it is and who said it.
-import ./citation { Place }
+import ./citation { Citation, Place }
 import ./pages { Line }
 import ./prompts
 import ./turns { Turn }
@@ -62,6 +62,20 @@ pub fn Hearing.new(lines: [Line]) -> Hearing {
     turns: all_turns,
     words: all_words,
   }
+}
+
+// Whether a known gap in the copy falls among these lines. A line whose own text was left out is
+// part of the gap before it.
+pub fn Hearing.lacks_part_of(self, cited: Citation) -> Bool {
+  for index, line in @lines {
+    if line.gap_before is none { continue }
+    before = @lines.get(index - 1)?.place else Place { page: line.place.page, line: 0 }
+    starts_in_time =
+      cited.first < line.place or (cited.first == line.place and line.text.is_empty())
+    if starts_in_time and before < cited.last { return true }
+  }
+
+  false
 }
 
 // The question that a word belongs with: the turn that prompted its own, or else its own.

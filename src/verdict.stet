@@ -89,9 +89,10 @@ pub data Company {
 }
 
 // Why a citation may be right, though it doesn't name just the lines of its quotation.
-pub table Doubt  | reason: Str {
-  one_of_a_list  | "it's one of several, and another points to these words"
-  serves_another | "it also points to another quotation in the sentence"
+pub table Doubt   | reason: Str {
+  one_of_a_list   | "it's one of several, and another points to these words"
+  serves_another  | "it also points to another quotation in the sentence"
+  not_in_the_copy | "it points to text that this copy lacks"
 }
 
 fn points_to(cited: Cited, quotation: Str, spoken: [Word]) -> Bool {
@@ -99,11 +100,25 @@ fn points_to(cited: Cited, quotation: Str, spoken: [Word]) -> Bool {
     .any(passage => takes_in_part(cited, passage.citation(spoken)))
 }
 
+fn lines_meant(cited: Cited) -> Citation {
+  match cited {
+    :lines(lines) => lines
+    :pages(first, last) => Citation {
+      first: Place { page: first, line: 1 },
+      last: Place { page: last, line: Int.max_value() },
+    }
+  }
+}
+
 // A citation isn't corrected to `found` if there's any doubt.
 pub fn doubt_about(record: Hearing, cited: Cited, found: Citation, company: Company) -> Doubt? {
   if company.citations.any(other => takes_in_part(other, found)) { return :one_of_a_list }
   if company.quotations.any(other => points_to(cited, other, record.words)) {
     return :serves_another
+  }
+
+  if not takes_in_part(cited, found) and record.lacks_part_of(lines_meant(cited)) {
+    return :not_in_the_copy
   }
 
   none
