@@ -362,3 +362,20 @@ test "a citation of a page that the copy lacks isn't moved to a page that it has
     expect read_file("out") == read_file("draft")
   })
 }
+
+test "a ratio, an article or another document's place isn't rewritten" with scenarios {
+  with_tool(() => {
+    text = each(
+      `She saw "thick fog" on the 1:50000 chart.`,
+      `She saw "thick fog" and a 3:1 majority agreed.`,
+      `She saw "thick fog", which engages Article 3:1.`,
+      `She saw "thick fog" (Berg Statement, p. 6, lines 2-3).`,
+      `She saw "thick fog", as in Berg Statement, p. 6.`,
+      `She saw "thick fog" and noted it on page 4 of the logbook.`,
+    )
+    correction = correction_of(text)
+    expect correction.saved == text
+    expect correction.verdicts == ["1. LOCATED 2:2 (draft line 1, no citation)"]
+    expect correction.warnings.size == 1
+  })
+}
