@@ -249,3 +249,40 @@ test "a right citation stays as it is, whichever lines the copy has lost" (
   written = "\"I forget\" (Tr. {whole[cited].place.text()})"
   expect saved(written, Hearing(lines)) == written
 }
+
+const sources: List<Str> = [
+  "Berg Statement",
+  "Exhibit C-12",
+  "Ex. R-4",
+  "Annex B",
+  "the Counter-Memorial",
+  "the Expert Report",
+]
+
+const source_places: List<Str> = [
+  "SOURCE, p. 6",
+  "SOURCE, p. 6, lines 2-3",
+  "SOURCE at page 6, line 2",
+  "SOURCE (p. 6)",
+  "SOURCE,\n6:2-3",
+  "page 6 of SOURCE",
+  "page 6, lines 2-3 of SOURCE",
+  "page 6 of the Convention",
+  "her statement at page 6",
+  "Article 6:2",
+  "Art. 6:2",
+  "a 3:1 majority",
+  "a ratio of 3:1",
+  "the\n1:50000 chart",
+]
+
+test "what only looks like a citation of the transcript stays as it is" (
+  drawn: List<(Sentence, Bool, u8, u8)>,
+) {
+  sentences = drawn.map(((sentence, is_bracketed, place, source)) => {
+    other = pick(source_places, place).replace("SOURCE", pick(sources, source))
+    (sentence, if is_bracketed { "({other})" } else { "as with {other}" })
+  })
+
+  expect expect_only_citations_change(sentences).size == drawn.size
+}
