@@ -2,10 +2,9 @@
 
 ## Open questions
 
-- **Is `(Berg Statement, p. 6, lines 2-3)` another document's?** The rule for other documents only
-  covers a page with no line, in brackets. So this one, and `Berg Statement, p. 6` with no brackets,
-  are taken for the transcript's and may be corrected. They look just like `(Berg, p. 2, lines 2-3)`
-  and `she said on page 6`, which do cite it.
+- **Is `(Cod Stocks, p. 6, lines 2-3)` another document's?** With no word such as "Statement" or
+  "Report", it looks just like `(Berg, p. 2, lines 2-3)`, which does cite the transcript. So it may be
+  corrected, and so may `Cod Stocks, p. 6` with no brackets.
 
 ## Rules that must always hold
 

@@ -82,6 +82,7 @@ fn find_quotations(draft: Str) -> List<Quotation> {
 const punctuation = ascii_set(" \t\r\n.,;:()[]*_|-")
 const source_words: List<Text> = ["tr", "transcript", "p", "pp", "page", "pages"]
 const lead_in_words: List<Text> = source_words + ["at", "see", "day", "hearing", "vol"]
+const citing_words: List<Text> = ["and", "also", "in", "evidence", "testimony"]
 const abbreviations: List<Text> = ["tr", "p", "pp", "vol", "mr", "mrs", "ms", "dr", "capt", "prof"]
 
 fn bare_words(text: Str) -> List<Str> {
@@ -113,6 +114,17 @@ fn is_set_out_as_citation(before: Str) -> Bool {
     or (is_in_brackets(before) and words.last_items(2).any(word => word is "day" | "see"))
 }
 
+// Whether a lone "3:1" is a noun of its sentence, as a ratio or a chart's scale is.
+fn is_a_ratio(reference: Reference, before: Str, after: Str) -> Bool {
+  (rest, word) = unicode.split_suffix_where(before.trim_end(), unicode.is_letter)
+  reference.written.bytes.all(b => b.is_digit() or b == ':')
+    and reference.written.has(':')
+    and word.bytes.first() is some('a'..='z')
+    and not (lead_in_words.has(word) or citing_words.has(word))
+    and before[rest.size..].count("\n") < 2
+    and not after.trim_start_chars(ascii_set(" :")).starts_with("\"")
+}
+
 // Whether a citation is for the quotation before it. `before` is the text since that quotation, and
 // `after` is the text up to the next one, if that might take the citation. The quotation `is_cited`
 // if it has already taken one that came before it.
@@ -137,11 +149,14 @@ fn share_out(stretch: Stretch, edit given: List<Mention?>, next: Int) -> List<Me
   Stretch { text, from, to, .. } = stretch
   var found = List<Reference>(), left_over = List<Mention>()
   for reference in references.find_references(text[..to], from) {
-    if not reference.looks_like_a_time() or is_set_out_as_citation(text[from..reference.start]) {
-      found.push(reference)
+    before = text[from..reference.start]
+    is_something_else = if reference.looks_like_a_time() {
+      not is_set_out_as_citation(before)
     } else {
-      left_over.push(mentions.just(reference))
+      is_a_ratio(reference, before, text[reference.end()..])
     }
+
+    if is_something_else { left_over.push(mentions.just(reference)) } else { found.push(reference) }
   }
 
   sorted_out = stretch.mentions(found)

@@ -1,6 +1,6 @@
 // Decides which of a draft's references cite this transcript. Only those may be corrected.
-import unicode
 import ./brackets { Clause }
+import ./documents { words_in }
 import ./extent
 import ./references { Cited, Reference }
 
@@ -37,28 +37,24 @@ pub fn Mention.whole(self) -> (Int, Int) {
   (min(@clause?.start else @start, @start), max(@clause?.end else @end, @end))
 }
 
-fn words_in(text: Str) -> List<Text> {
-  unicode
-    .split_where(text, c => not unicode.is_letter(c))
-    .filter(word => not word.is_empty())
-    .map(word => word.lower_ascii())
-}
-
-// Whether the words before a page, in its clause, name something other than the transcript.
-fn names_another_document(before: Str) -> Bool {
-  words = words_in(before)
-  not words.is_empty() and not words.any(word => word is "tr" | "transcript" | "day")
-}
-
 fn Stretch.whole_clause(self, clause: Clause, reading: Reading) -> Mention {
   Mention { reading, start: max(clause.start, @from), end: min(clause.end, @to), clause }
 }
 
-// Whether a page in this clause is another document's, as in "Log, p. 6" or "p. 6 of the log".
-fn Stretch.is_other_document(self, page: Reference, clause: Clause) -> Bool {
-  (before, after) = (@text[clause.start..page.start], @text[page.end()..clause.end])
-  names_another_document(before)
-    or (words_in(before).is_empty() and after.starts_with(" of ") and names_another_document(after))
+// The reference with the name of its document, as in "Log, p. 6" or "p. 6 of the log".
+fn Stretch.in_other_document(self, reference: Reference, from: Int, clause: Clause?) -> Mention? {
+  (lead, end) = (reference.lead(@text), reference.end())
+  if words_in(@text[lead..reference.start]).first() is some("tr" | "transcript") { return none }
+  start = min(from, lead)
+  named_before = documents.named_at_end(@text[start..lead], reference.cited is :pages(_, _))
+  named_after = documents.named_at_start(@text[end..@to])
+  if named_before is none and named_after is none { return none }
+  Mention {
+    reading: :other_document,
+    start: named_before.map(offset => start + offset) else lead,
+    end: end + (named_after else 0),
+    clause,
+  }
 }
 
 // `from` is where the last mention ended. `has_lines_in` says whether a pair of brackets holds a
@@ -75,7 +71,10 @@ fn Stretch.mention_of(
   var lines_before: Int? = none
   if reference.cited is :pages(_, _) {
     if clause is some(own) {
-      if @is_other_document(reference, own) { return @whole_clause(own, :other_document) }
+      if documents.names_another(@text[own.start..reference.start]) {
+        return @whole_clause(own, :other_document)
+      }
+
       if not has_lines_in(own.pair) and extent.has_a_loose_number(@text[reference.end()..own.end]) {
         return @whole_clause(own, :not_understood)
       }
@@ -85,7 +84,7 @@ fn Stretch.mention_of(
   }
 
   if end == reference.end() and lines_before is none {
-    return Mention { ..just(reference), clause }
+    return @in_other_document(reference, from, clause) else Mention { ..just(reference), clause }
   }
 
   Mention { reading: :not_understood, start: lines_before else lead, end, clause }
@@ -160,7 +159,7 @@ fn Stretch.is_part_of(self, mention: Mention, reference: Reference) -> Bool {
   reference.start < mention.end
     and (mention.reading is :not_understood
       or (reference.looks_like_a_time()
-        and names_another_document(@text[mention.start..reference.start])))
+        and documents.names_another(@text[mention.start..reference.start])))
 }
 
 // `found` are the references in the stretch, in order.

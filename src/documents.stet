@@ -1,0 +1,70 @@
+// Recognizes where a draft names some document other than the transcript.
+import unicode
+import ./tags
+
+// How many words after "of" may go to name a document.
+const max_name_words = 4
+
+const kinds: List<Str> = [
+  "affidavit", "annex", "appendix", "article", "award", "brief", "bundle", "counter-memorial",
+  "declaration", "deposition", "exhibit", "judgment", "letter", "log", "logbook", "memorial",
+  "regulation", "rejoinder", "reply", "report", "rule", "section", "statement", "submission",
+  "submissions", "tab",
+]
+
+const short_kinds: List<Str> = ["art.", "dep.", "ex.", "exh."]
+
+pub fn words_in(text: Str) -> List<Text> {
+  unicode
+    .split_where(text, c => not unicode.is_letter(c))
+    .filter(word => not word.is_empty())
+    .map(word => word.lower_ascii())
+}
+
+// Whether there are words here, and none of them says that the transcript is meant.
+pub fn names_another(text: Str) -> Bool {
+  words = words_in(text)
+  not words.is_empty() and not words.any(word => word is "tr" | "transcript" | "day")
+}
+
+// As "C-12", "4" and "B" do.
+fn designates(word: Str) -> Bool {
+  word.bytes.all(b => b is 'A'..='Z' | '0'..='9' | '-')
+    and (word.size == 1 or word.bytes.any(b => b.is_digit()))
+}
+
+// Where the kind of document is, if the text ends with one as "Exhibit C-12, " and "Report at " do.
+// One in lower case may be any noun, as in "she made that statement at 4:3".
+pub fn named_at_end(text: Str, may_be_lower_case: Bool) -> Int? {
+  var rest = text
+  loop {
+    trimmed = unicode.split_suffix_where(rest, c => c.is_space() or c is ',' | '(' | '[').0
+    if rest[trimmed.size..].count("\n") > 1 { return none }
+    (before, word) =
+      unicode.split_suffix_where(trimmed, c => not c.is_space() and c is not '(' | '[')
+    name = word.lower_ascii()
+    if kinds.has(name) or short_kinds.has(name) {
+      return if may_be_lower_case or tags.starts_with_capital(word) { before.size } else { none }
+    }
+
+    if not (word == "at" or designates(word)) { return none }
+    rest = before
+  }
+}
+
+// Where the name ends, if the text starts as " of her statement" does.
+pub fn named_at_start(text: Str) -> Int? {
+  after = try text.trim_start().strip_prefix("of")
+  phrase = unicode.split_prefix_where(after, c => unicode.is_letter(c) or c is ' ' | '\n' | '-').0
+  name = phrase.words().list().first_items(max_name_words).join(" ")
+  if not (after.get(0) is some(' ' | '\n') and names_another(name)) { return none }
+  text.size - after.size + phrase.trim_end().size
+}
+
+test "a document is named just before its place, or after it" {
+  expect named_at_end(each("an Exhibit C-12, ", "an Ex. 4 at ", "an Annex B ("), false) == 3
+  expect named_at_end(each("Report. At ", "Log, p. 7, ", "Log; ", "Log\n\n", "log at "), false)
+    == none
+  expect named_at_start(" of her log, and") == 11
+  expect named_at_start(each(" of the transcript", " of Day 2", " often", " of 9")) == none
+}
