@@ -379,3 +379,20 @@ test "a ratio, an article or another document's place isn't rewritten" with scen
     expect correction.warnings.size == 1
   })
 }
+
+test "a citation that's given for something else isn't the quotation's" with scenarios {
+  with_tool(() => {
+    text = each(
+      "She said \"I was\".[1] Then \"That is not true\".[2]\n\n[1] Tr. 1:4.\n[2] Tr. 4:3.\n",
+      "1. She saw \"thick fog\".\n\n2. Page 4 has the route.",
+      `She saw "thick fog." Tr. 4:3 has her denial.`,
+      `She saw "thick fog" (but see Tr. 3:1).`,
+      `She was the master (Tr. 1:4) and saw "thick fog".`,
+      `She said "I was" and 'thick fog' (Tr. 2:2).`,
+    )
+    correction = correction_of(text)
+    expect correction.saved == text
+    expect correction.verdicts.all(verdict => verdict.ends_with("no citation)"))
+    expect not correction.warnings.is_empty()
+  })
+}
