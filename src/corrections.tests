@@ -286,3 +286,33 @@ test "what only looks like a citation of the transcript stays as it is" (
 
   expect expect_only_citations_change(sentences).size == drawn.size
 }
+
+// The "@" is a citation of the transcript, but not of the quotation "#".
+const strays: List<Str> = [
+  "She said #.[1]\n\n[1] Tr. @.",
+  "She said #1\n1 See Tr. @.",
+  "She said #.\n\n(2) Tr. @ has more.",
+  "She said #. Tr. @ has more.",
+  "She said #. See Tr. @ for the rest.",
+  "She said # (but see Tr. @).",
+  "She said # (see also Tr. @).",
+  "She said #, unlike her answer at @.",
+  "She said # and ‘no’ (Tr. @).",
+  "She said # and «no» (Tr. @).",
+  "She was the master (Tr. @) and said #.",
+  "She was the master (Tr. @); she said #.",
+  "She denied it at @, but said #.",
+]
+
+test "a citation of something else stays as it is, among those that are mended" (
+  drawn: List<(Sentence, u8)>,
+) {
+  var written = "", mended = ""
+  for (sentence, stray) in drawn {
+    other = pick(strays, stray).replace("#", "\"{sentence.said.words}\"").replace("@", "7:1-2")
+    written.add("{other}\n\n{sentence.text("(Tr. {sentence.written()})")}")
+    mended.add("{other}\n\n{sentence.text("(Tr. {sentence.mended()})")}")
+  }
+
+  expect saved(written) == mended
+}
