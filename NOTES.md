@@ -73,6 +73,9 @@ Quotations:
 - A quotation that has another document's page, or a citation that isn't understood, takes no
   citation from further on, unless that's in the same brackets or the very next pair. After one that
   isn't understood, "see also", "cf.", "but" and "compare" rule those out too.
+- A citation isn't a quotation's if "but", "see also", "unlike" or the like comes between them, or
+  words in single quotation marks. Nor is one in a footnote, a numbered paragraph or a sentence that
+  comes after, or one in brackets that ends the clause before, as in `… (Tr. 1:4) and said "…"`.
 - In a list such as `(Tr. 2:2, 2:3)`, the citation nearest the quotation is checked. It isn't
   corrected if another in the list shares a line with the words, and the verdict is then LOCATED.
 - Nor is a citation corrected if it points to another quotation in its sentence that has none, as in

@@ -2,6 +2,7 @@
 import unicode
 import ./brackets
 import ./dates
+import ./documents
 import ./mentions { Mention, Stretch }
 import ./pages { Warning }
 import ./references { Cited, Reference }
@@ -83,6 +84,11 @@ const punctuation = ascii_set(" \t\r\n.,;:()[]*_|-")
 const source_words: List<Text> = ["tr", "transcript", "p", "pp", "page", "pages"]
 const lead_in_words: List<Text> = source_words + ["at", "see", "day", "hearing", "vol"]
 const citing_words: List<Text> = ["and", "also", "in", "evidence", "testimony"]
+
+const contrast_words: List<Text> = [
+  "but", "cf", "compare", "contra", "contrary", "contrast", "unlike", "whereas",
+]
+
 const abbreviations: List<Text> = ["tr", "p", "pp", "vol", "mr", "mrs", "ms", "dr", "capt", "prof"]
 
 fn bare_words(text: Str) -> List<Str> {
@@ -125,10 +131,45 @@ fn is_a_ratio(reference: Reference, before: Str, after: Str) -> Bool {
     and not after.trim_start_chars(ascii_set(" :")).starts_with("\"")
 }
 
+// Whether the text between a quotation and a citation turns to other testimony, by a contrast or by
+// quoting that in marks of another kind.
+fn turns_elsewhere(between: Str) -> Bool {
+  words = documents.words_in(between)
+  words.any(word => contrast_words.has(word))
+    or words.join(" ").contains("see also")
+    or ["«", "‘", " '"].any(mark => between.contains(mark))
+}
+
+// Whether the text ends in a footnote or a paragraph that starts with its number. The "2" of "Day
+// 2" may start a line too.
+fn ends_in_a_numbered_item(text: Str) -> Bool {
+  (earlier, some(line)) = text.cut_last('\n') else return false
+  bare_words(dates.without_dates(line)).first() is some(first)
+    and first.parse_digits(10) is not none
+    and not is_in_brackets(earlier)
+    and not bare_words(earlier).last_items(1).any(word => lead_in_words.has(word.lower_ascii()))
+}
+
+// Whether a citation is part of the sentence after the quotation's, and not a sentence by itself.
+fn is_in_next_sentence(quoted: Str, before: Str, after: Str) -> Bool {
+  (quoted.bytes.last() is some('.' | '?' | '!') or has_a_break(before))
+    and not is_in_brackets(before)
+    and after.trim_start_chars(ascii_set(" ")).get(0) is some('a'..='z')
+}
+
+// Whether a citation is for the quotation after it. `between` is the text up to that.
+fn points_forward(between: Str) -> Bool {
+  rest = between.trim_start_chars(ascii_set(")], \r\n"))
+  ends_a_clause =
+    between.get(0) is some(')' | ']') and (rest.starts_with(";") or rest.words().first() == "and")
+  not (has_a_break(between) or turns_elsewhere(between) or ends_a_clause)
+}
+
 // Whether a citation is for the quotation before it. `before` is the text since that quotation, and
 // `after` is the text up to the next one, if that might take the citation. The quotation `is_cited`
 // if it has already taken one that came before it.
 fn points_back(is_cited: Bool, before: Str, after: Str?) -> Bool {
+  if turns_elsewhere(before) or ends_in_a_numbered_item(before) { return false }
   is_on_same_line = not before.has('\n')
   is_bracketed = is_in_brackets(before)
   follows_at_once = bare_words(dates.without_dates(before)).all(word => {
@@ -145,7 +186,12 @@ fn points_back(is_cited: Bool, before: Str, after: Str?) -> Bool {
 // Gives out the mentions in the stretch before the quotation at `next`, and returns those left
 // over. One that isn't a citation is given out too, or its quotation would take a citation further
 // off.
-fn share_out(stretch: Stretch, edit given: List<Mention?>, next: Int) -> List<Mention> {
+fn share_out(
+  stretch: Stretch,
+  quotations: [Quotation],
+  edit given: List<Mention?>,
+  next: Int,
+) -> List<Mention> {
   Stretch { text, from, to, .. } = stretch
   var found = List<Reference>(), left_over = List<Mention>()
   for reference in references.find_references(text[..to], from) {
@@ -161,11 +207,13 @@ fn share_out(stretch: Stretch, edit given: List<Mention?>, next: Int) -> List<Me
 
   sorted_out = stretch.mentions(found)
   var candidates = copy sorted_out.candidates
-  points_forward =
-    next < given.size and candidates.last() is some(last) and not has_a_break(text[last.end..to])
+  is_for_next =
+    next < given.size and candidates.last() is some(last) and points_forward(text[last.end..to])
   if candidates.first() is some(first) and edit given.get(next - 1) is some(previous) {
-    after = if points_forward and candidates.size == 1 { text[first.end..to] } else { none }
-    if points_back(previous is not none, text[from..first.start], after) {
+    (before, rest) = (text[from..first.start], text[first.end..to])
+    after = if is_for_next and candidates.size == 1 { rest } else { none }
+    if points_back(previous is not none, before, after)
+        and not is_in_next_sentence(quotations[next - 1].text, before, rest) {
       mention = candidates.remove(0)
       if mention.reading is :other_document and previous is not none {
         left_over.push(mention)
@@ -175,7 +223,7 @@ fn share_out(stretch: Stretch, edit given: List<Mention?>, next: Int) -> List<Me
     }
   }
 
-  if points_forward { given[next] = candidates.pop() }
+  if is_for_next { given[next] = candidates.pop() }
   left_over + sorted_out.outranked + candidates
 }
 
@@ -240,7 +288,7 @@ pub fn read(draft: Str) -> Draft {
   for next in 0..=quotations.size {
     from = quotations.get(next - 1)?.end else 0
     to = quotations.get(next)?.start else draft.size
-    unchecked.append(share_out(Stretch { text, clauses, from, to }, edit given, next))
+    unchecked.append(share_out(Stretch { text, clauses, from, to }, quotations, edit given, next))
   }
 
   for index in 0..given.size {
