@@ -396,3 +396,9 @@ test "a citation that's given for something else isn't the quotation's" with sce
     expect not correction.warnings.is_empty()
   })
 }
+
+test "a citation with no-break spaces is checked" with scenarios {
+  with_tool(() => {
+    expect correction_of("\"thick fog\" (p.\u{a0}4, l.\u{a0}3)").saved == `"thick fog" (p. 2, l. 2)`
+  })
+}
