@@ -142,3 +142,17 @@ test "a citation that isn't understood gives way only to one that's given with i
     )
   ) == "a=none !1 !1"
 }
+
+test "a citation means the same, whichever of its spaces don't break" (spaces: List<(u8, Bool)>) {
+  written = each("(Tr. at 10:15 - 10:17)", "(p. 4, ll. 3 to 5)", "at page 4", "(Tr. 4)", "at 4:3")
+  var parts = written.split(' ').map(part => "{part} ")
+  for (at, is_narrow) in spaces {
+    edit part = parts[Int(at) % parts.size]
+    part = part.replace(" ", if is_narrow { "\u{202f}" } else { "\u{a0}" })
+  }
+
+  found = read("\"a\" {parts.join("")}")
+  expect found.warnings == []
+  expect found.quotations[0].reference?.cited
+    == read("\"a\" {written}").quotations[0].reference?.cited
+}
