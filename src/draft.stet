@@ -92,14 +92,14 @@ const contrast_words: List<Text> = [
 const abbreviations: List<Text> = ["tr", "p", "pp", "vol", "mr", "mrs", "ms", "dr", "capt", "prof"]
 
 fn bare_words(text: Str) -> List<Str> {
-  text.split_in(punctuation).filter(word => word is not "" | "–" | "—")
+  text.split_in(punctuation).flat_map(unicode.words).filter(word => word is not "–" | "—")
 }
 
 // Whether a sentence or a paragraph ends in this text.
 fn has_a_break(text: Str) -> Bool {
   lines = text.split('\n').list()
   if lines.size > 2 and lines[1..lines.size - 1].any(line => line.is_blank()) { return true }
-  dates.without_dates(text).words().any(word => {
+  unicode.words(dates.without_dates(text)).any(word => {
     word.bytes.last() is some('.' | '?' | '!')
       and not abbreviations.has(word.trim_chars(punctuation).lower_ascii())
   })

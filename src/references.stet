@@ -1,4 +1,5 @@
 // Reads the citations that a drafter has written, and writes corrected ones in the same style.
+import unicode
 import ./citation { Citation, Place }
 import ./dates
 
@@ -40,7 +41,6 @@ pub fn Reference.rewritten(self, right: Citation) -> Text {
   if @written.starts_with("P") { "P{text[1..]}" } else { text }
 }
 
-const spaces = ascii_set(" \t\r\n")
 const digits = ascii_set_where(c => c is '0'..='9')
 const page_words: List<Text> = ["pages", "page", "pp.", "p."]
 const line_words: List<Text> = ["lines", "line", "ll.", "l."]
@@ -51,6 +51,13 @@ const lead_words: List<Text> = transcript_words + page_words
 const commas: List<Text> = [","]
 const ands: List<Text> = ["and"]
 
+// Word processors put in no-break spaces.
+fn skip_spaces(text: [u8], at: Int) -> Int {
+  var end = at
+  while text.decode_char(end) is some((c, size)) and c.is_space() { end += size }
+  end
+}
+
 // Each of these readers takes an offset, and returns what it read and the offset after it.
 fn number_at(text: [u8], at: Int) -> (Int, Int)? {
   end = text.skip(at, digits)
@@ -58,17 +65,17 @@ fn number_at(text: [u8], at: Int) -> (Int, Int)? {
 }
 
 fn word_at(text: [u8], at: Int, choices: [Text]) -> Int? {
-  start = text.skip(at, spaces)
+  start = skip_spaces(text, at)
   word =
     try choices.first_where(word => text[start..].first_items(word.size).equals_no_case_ascii(word))
   start + word.size
 }
 
 fn number_after(text: [u8], at: Int, choices: [Text]) -> (Int, Int)? {
-  number_at(text, text.skip(try word_at(text, at, choices), spaces))
+  number_at(text, skip_spaces(text, try word_at(text, at, choices)))
 }
 
-fn is_date(text: Str, at: Int) -> Bool { dates.after_date(text, text.skip(at, spaces)) is not none }
+fn is_date(text: Str, at: Int) -> Bool { dates.after_date(text, skip_spaces(text, at)) is not none }
 
 fn numeric_place(text: [u8], at: Int) -> (Place, Int)? {
   (page, colon) = try number_at(text, at)
@@ -87,7 +94,7 @@ fn worded_place(text: [u8], at: Int) -> (Place, Int)? {
 // The citation that starts with `first`, which ends at `at`. A range may follow.
 fn lines_from(first: Place, text: Str, at: Int, style: Style) -> (Cited, Int) {
   if word_at(text, at, range_words) is some(after_dash) and not is_date(text, after_dash) {
-    rest = text.skip(after_dash, spaces)
+    rest = skip_spaces(text, after_dash)
 
     // On a line of its own, a dash starts the next item of a list.
     is_on_one_line = not text[at..after_dash].has('\n')
@@ -143,11 +150,11 @@ fn reference_at(draft: Str, at: Int) -> Reference? {
   }
 
   if word_at(text, at, page_words) is some(after_word) {
-    (cited, end) = try pages_at(draft, text.skip(after_word, spaces))
+    (cited, end) = try pages_at(draft, skip_spaces(text, after_word))
     return Reference { cited, style, start: at, written: draft[at..end] }
   }
 
-  start = text.skip(try word_at(text, at, transcript_words), spaces)
+  start = skip_spaces(text, try word_at(text, at, transcript_words))
   (cited, end) = try pages_at(draft, start)
   Reference { cited, style: :numeric, start, written: draft[start..end] }
 }
@@ -155,12 +162,12 @@ fn reference_at(draft: Str, at: Int) -> Reference? {
 // The reference that starts at this offset, or just after a "Tr." or "p." that does.
 pub fn reference_from(draft: Str, at: Int) -> Reference? {
   if reference_at(draft, at) is some(reference) { return reference }
-  reference_at(draft, draft.skip(try word_at(draft, at, lead_words), spaces))
+  reference_at(draft, skip_spaces(draft, try word_at(draft, at, lead_words)))
 }
 
 // Where it starts, with any "Tr." or "p." before it.
 pub fn Reference.lead(self, draft: Str) -> Int {
-  before = draft[..@start].trim_end().bytes
+  before = unicode.split_suffix_where(draft[..@start], c => c.is_space()).0.bytes
   word = lead_words.first_where(word => {
     before.last_items(word.size).equals_no_case_ascii(word)
       and before.get(before.size - word.size - 1) is not some('a'..='z' | 'A'..='Z')
