@@ -402,3 +402,10 @@ test "a citation with no-break spaces is checked" with scenarios {
     expect correction_of("\"thick fog\" (p.\u{a0}4, l.\u{a0}3)").saved == `"thick fog" (p. 2, l. 2)`
   })
 }
+
+test "a count after a citation isn't swallowed as the end of a range" with scenarios {
+  with_tool(() => {
+    text = `She saw "thick fog" at Tr. 2:2 - 10 boats were lost in it.`
+    expect correction_of(text).saved == text
+  })
+}
