@@ -316,3 +316,9 @@ test "a citation of something else stays as it is, among those that are mended" 
 
   expect saved(written) == mended
 }
+
+test "a count is kept, whatever citation and link come before it" (said: Said) {
+  cited = each("Tr. 7:1", "Tr. 7", "page 7", "p. 7, l. 1", "page 7, line 1")
+  rest = "{each(" - ", " – ", " -- ", " to ", " and ", ", ")}{each(2, 10)} boats."
+  expect saved("She said \"{said.words}\" at {cited}{rest}").ends_with(rest)
+}
