@@ -81,6 +81,7 @@ Quotations:
 - Nor is a citation corrected if it points to another quotation in its sentence that has none, as in
   `"thick fog", she said, "until noon" (Tr. 2:2-3)`.
 - Nor is one that points into a gap in the copy, since the words may have been said there too.
+- `4:3 - 10 boats` and `line 3 to 5 boats` aren't understood, since each may be a range or a count.
 - `Tr. 2` in `(Tr. 2 at 4:3)` gets no warning.
 - Something like `10:15` is a time and not a citation, unless it follows "Tr.", opens a bracket,
   starts a line or follows its quotation directly. That's a warning, as is a citation with no

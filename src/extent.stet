@@ -1,4 +1,5 @@
 // Finds how far a citation really goes, where that's further than the part that can be read.
+import unicode
 import ./dates
 import ./prose { after_spaces, is_number, is_word, token_at }
 import ./references { Reference }
@@ -8,7 +9,7 @@ const max_links = 4
 
 const line_words: List<Str> = ["line", "lines", "l", "ll", "ln", "lns"]
 const part_words: List<Str> = ["para", "paras", "paragraph", "paragraphs", "col", "n", "fn"]
-const range_links: List<Str> = ["-", "–", "—", "‑", "to", "through", "thru", "until"]
+const range_links: List<Str> = ["-", "--", "–", "—", "‑", "to", "through", "thru", "until"]
 const link_words: List<Str> = ["and", "or", "at", "of", "on", "from", "et", "first", "last"]
 const last_words: List<Str> = ["f", "ff", "seq", "onward", "onwards", "end", "am", "pm"]
 const closers: List<Str> = [")", "]", ";"]
@@ -119,8 +120,22 @@ fn Trail.linked_part(self) -> Int? {
   none
 }
 
+// Whether the end of a range may as well be a count, as in "4:3 - 10 boats" or "line 3 to 5 boats".
+fn may_end_in_a_count(text: Str, reference: Reference) -> Bool {
+  words = unicode.words(reference.written)
+  [link, last] = words.last_items(2) else return false
+  is_link_word(link)
+    and not words.any(word => word.lower_ascii() is "lines" | "ll." | "pages" | "pp.")
+    and is_a_count(text, reference.end() - last.size)
+}
+
 // Where the citation that starts with this reference ends.
 pub fn end_of(text: Str, reference: Reference, is_bracketed: Bool) -> Int {
+  if may_end_in_a_count(text, reference) {
+    noun = after_spaces(text, reference.end())
+    return noun + token_at(text, noun).size
+  }
+
   var trail = Trail { text, reference, is_bracketed, end: reference.end() }
   while (trail.attached_part() else trail.linked_part()) is some(end) { trail.end = end }
   so_far = text[reference.start..trail.end]
