@@ -49,6 +49,11 @@ test "a change of speaker has to be shown" {
   expect cited("you see ... boat lights", Wanted { may_change_speaker: true }) == ["1:1-2"]
 }
 
+test "the tag A. doesn't pass for a spoken A" {
+  expect cited(each("A boat lights", "[A] boat", "A ... lights", "did you see A.")) == []
+  expect cited(each("A. Boat lights", "A Boat lights", "A: boat lights")) == ["1:2"]
+}
+
 test "text that the copy lacks is an omission too" { expect cited("We did fish") == [] }
 
 test "a citation picks out a longer passage than the shortest" {
