@@ -84,3 +84,15 @@ test "finds a quotation just when a plain search does" (
 
   expect find_passages(spoken, fragments_of(text)).is_empty() == places.is_empty()
 }
+
+test "a quotation in plain prose is only found where each of its words was spoken" (
+  said: List<(Fish, u8)>,
+  quoted: List<(Fish, Bool)>,
+) {
+  lines = said.map(((fish, tag)) => "{["Q. ", "A. ", "THE WITNESS: "][Int(tag) % 3]}{fish.name}.")
+  spoken = Hearing(samples.lines_of(lines.map(line => line[..]))).words
+  for size in 1..=min(quoted.size, 3) {
+    text = quoted[..size].map(((fish, is_a)) => if is_a { "A" } else { fish.name }).join(" ")
+    if text.contains("A") { expect find_passages(spoken, fragments_of(text)) == [] }
+  }
+}
