@@ -62,6 +62,8 @@ Quotations:
 - An omission may not hide a change of speaker. The quotation has to name the new one, as in
   `"… there? … A. Never."`
 - Tags, interruptions and notes such as "(Pause.)" are words, so leaving one out needs an ellipsis.
+- A quoted "A" is only the answer's tag if more words follow it, after a full stop, a colon or a dash,
+  or with a capital.
 - An omission may be of any length. One that reaches another question's answer is confirmed with a
   caution.
 - If the words are in several places, those within one question and its answer come first, then those

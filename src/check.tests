@@ -30,8 +30,15 @@ test "a true quotation is confirmed where it is, and any correction is confirmed
   if taken.is_empty() { return }
   quoted = taken.map(word => copy word.shown).join(" ")
   right = Citation { first: taken[0].first, last: taken[taken.size - 1].last }
-  expect findings_in("\"{quoted}\" ({right.text()})", record)[0].verdict is :confirmed(_)
+  rightly_cited = findings_in("\"{quoted}\" ({right.text()})", record)[0].verdict
 
+  // A last "A" reads as a spoken one, as in "Zone A".
+  if taken[taken.size - 1].key == "a" {
+    expect rightly_cited is :absent
+    return
+  }
+
+  expect rightly_cited is :confirmed(_)
   text = "\"{quoted}\" ({wrong.0}:{wrong.1})"
   findings = findings_in(text, record)
   corrected = corrected_draft(text, record, findings)

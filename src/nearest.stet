@@ -96,7 +96,7 @@ pub fn differences(spoken: [Word], fragments: [Fragment], span: Span) -> List<Te
             found.push("runs over text that this copy lacks, before {said[at].first.text()}")
           }
 
-          if said[at].is_tag and not quoted.words[own].is_capitalized {
+          if said[at].is_tag and not quoted.words[own].may_be_tag {
             found.push("takes the speaker's tag at {said[at].first.text()} for a spoken word")
           }
 

@@ -2,20 +2,37 @@
 import ./citation { Citation }
 import ./hearing { Word }
 import ./tags
-import ./words
+import ./words { Token }
 
-pub data QuotedWord { key: Text, shown: Text, is_capitalized: Bool }
+pub data QuotedWord { key: Text, shown: Text, may_be_tag: Bool }
 
 // A stretch of a quotation that has no omission marked in it.
 pub type Fragment = List<QuotedWord> where it.size > 0
 
+// A tag keeps its capital. So does the "A" of "A few" or "Zone A", so that letter also has to be
+// set off from the words that it leads.
+fn may_be_tag(chars: [Char], token: Token, next: Token?) -> Bool {
+  if not tags.starts_with_capital(token.shown) { return false }
+  if token.key != "a" { return true }
+  following = next else return false
+  between = chars[token.last + 1..following.start]
+  if between.first() is some('.' | ':') { return true }
+  not following.follows_ellipsis
+    and (not following.is_lower_case() or between.any(c => c is '-' | '–' | '—'))
+}
+
 // Splits a quotation at its ellipses.
 pub fn fragments_of(quotation: Str) -> List<Fragment> {
   var parts = List<List<QuotedWord>>()
-  for token in words.tokens_of(quotation.char_list()) {
+  chars = quotation.char_list()
+  tokens = words.tokens_of(chars)
+  for index, token in tokens {
     if parts.is_empty() or token.follows_ellipsis { parts.push([]) }
-    is_capitalized = tags.starts_with_capital(token.shown)
-    parts[parts.size - 1].push(QuotedWord { key: token.key, shown: token.shown, is_capitalized })
+    parts[parts.size - 1].push(QuotedWord {
+      key: token.key,
+      shown: token.shown,
+      may_be_tag: may_be_tag(chars, token, tokens.get(index + 1)),
+    })
   }
 
   parts.map(part => Fragment.of(part) else panic("a part is only begun for a word"))
@@ -35,7 +52,7 @@ pub fn Passage.citation(self, spoken: [Word]) -> Citation {
 pub spec fn stands_at(spoken: [Word], fragment: [QuotedWord], at: Int) -> Bool {
   0 <= at and at + fragment.size <= spoken.size and every i in 0..fragment.size {
     spoken[at + i].key == fragment[i].key
-      and (fragment[i].is_capitalized or not spoken[at + i].is_tag)
+      and (fragment[i].may_be_tag or not spoken[at + i].is_tag)
       and (i == 0 or not spoken[at + i].follows_a_gap)
   }
 }
@@ -76,7 +93,7 @@ fn matches_at(spoken: [Word], fragment: Fragment, at: Size) -> Bool {
   if at + fragment.size > spoken.size { return false }
   for i, quoted in fragment {
     word = spoken[at + i]
-    if word.key != quoted.key or (word.is_tag and not quoted.is_capitalized) { return false }
+    if word.key != quoted.key or (word.is_tag and not quoted.may_be_tag) { return false }
     if i > 0 and word.follows_a_gap { return false }
   }
 

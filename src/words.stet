@@ -10,6 +10,8 @@ pub data Token {
   follows_ellipsis: Bool,
 }
 
+pub fn Token.is_lower_case(self) -> Bool { @shown.char_list().first_items(1).any(unicode.is_lower) }
+
 fn is_word_char(c: Char) -> Bool {
   unicode.is_letter(c)
     or unicode.category(c) is :decimal_number | :letter_number | :other_number | :nonspacing_mark
