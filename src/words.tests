@@ -14,6 +14,11 @@ test "numbers keep what gives them their value" {
   expect keys("$5 or 5% of 1½") == "$ 5 or 5 % of 1½"
 }
 
+test "a number's sign counts" {
+  expect keys("–2 degrees") != keys("2 degrees")
+  expect keys("<5 knots") != keys(">5 knots")
+}
+
 test "an ellipsis is noticed, however it's typed" {
   tokens = tokens_of("we {each("…", "...", ". . .", "[...]", "* * *")} left".char_list())
   expect tokens.map(token => token.follows_ellipsis) == [false, true]
