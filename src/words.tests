@@ -25,3 +25,12 @@ test "an ellipsis is noticed, however it's typed" {
   expect tokens_of("we -- left. *So* **we** did.".char_list())
     .all(token => not token.follows_ellipsis)
 }
+
+const signs: List<Str> = ["", "-", "+", "±", "<", ">", "≤", "≥", "~", "≈", "$"]
+
+test "numbers are the same only if their signs are, however the minus is typed" {
+  (a, b, minus) = (each(signs), each(signs), each("-", "–", "−"))
+  around = each("at # degrees", "at (#) degrees", "at “#” degrees", "at\n# degrees")
+  (first, second) = ("{a.replace("-", minus)}5", "{b}5")
+  expect (keys(around.replace("#", first)) == keys("at {second} degrees")) == (a == b)
+}
