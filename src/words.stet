@@ -18,9 +18,17 @@ fn is_word_char(c: Char) -> Bool {
       | :spacing_mark
 }
 
-// A symbol that's read aloud is a word by itself.
-fn is_spoken_symbol(c: Char) -> Bool {
-  c is '%' | '‰' | '°' | '&' | '+' | '=' | '§' or unicode.category(c) == :currency_symbol
+// A symbol that's read aloud is a word by itself. Markdown starts each line of a quotation with ">
+// ".
+fn is_spoken_symbol(chars: [Char], at: Int) -> Bool {
+  c = chars[at]
+  if c is '<' | '>' | '~' {
+    next = if chars.get(at + 1) == ' ' and chars.get(at - 1) != '\n' { at + 2 } else { at + 1 }
+    return chars.get(next) is some('0'..='9')
+  }
+
+  c is '%' | '‰' | '°' | '&' | '+' | '=' | '§' | '±' | '≤' | '≥' | '≈'
+    or unicode.category(c) == :currency_symbol
 }
 
 fn is_hyphen(c: Char) -> Bool { c is '-' | '\u{2010}' | '\u{2011}' | '\u{ad}' }
@@ -40,7 +48,8 @@ fn part_of_key(chars: [Char], at: Int) -> Text? {
     is_dash = is_hyphen(c) or c is '–' | '−'
     if before.is_digit() and is_dash { return "-" }
     if before.is_digit() and c is '.' | ',' | ':' | '/' | '·' { return "{c}" }
-    if (before.is_space() or before == '(') and c is '-' | '−' | '.' {
+    starts_a_word = before.is_space() or before is '(' | '[' | '"' | '“' | '‘' | '\''
+    if starts_a_word and (is_dash or c == '.') {
       return if c == '.' { "." } else { "-" }
     }
   }
@@ -72,7 +81,7 @@ pub fn tokens_of(chars: [Char]) -> List<Token> {
 
     if at == start {
       at += 1
-      if not is_spoken_symbol(chars[start]) { continue }
+      if not is_spoken_symbol(chars, start) { continue }
       key.push_char(chars[start])
       shown.push_char(chars[start])
     }

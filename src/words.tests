@@ -17,6 +17,7 @@ test "numbers keep what gives them their value" {
 test "a number's sign counts" {
   expect keys("–2 degrees") != keys("2 degrees")
   expect keys("<5 knots") != keys(">5 knots")
+  expect keys("about\n> 5 knots") == keys("about 5 knots")
 }
 
 test "an ellipsis is noticed, however it's typed" {
