@@ -54,6 +54,14 @@ test "the tag A. doesn't pass for a spoken A" {
   expect cited(each("A. Boat lights", "A Boat lights", "A: boat lights")) == ["1:2"]
 }
 
+test "a true quotation is found, though it has a hanging hyphen, a [sic] or a tag in lower case" {
+  lines = ["Mr van der Meer: In the pre-", "and post-season we had by-catch."]
+  spoken = Hearing(samples.lines_of(lines)).words
+  quotation =
+    each("the pre- and post-season", "had by-\ncatch", "had[sic] by-catch", "Mr van der Meer: In")
+  expect find_passages(spoken, fragments_of(quotation)).size == 1
+}
+
 test "text that the copy lacks is an omission too" { expect cited("We did fish") == [] }
 
 test "a citation picks out a longer passage than the shortest" {
