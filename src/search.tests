@@ -104,3 +104,35 @@ test "a quotation in plain prose is only found where each of its words was spoke
     if text.contains("A") { expect find_passages(spoken, fragments_of(text)) == [] }
   }
 }
+
+const phrases: List<Str> = [
+  "we", "by-|catch", "pre-_and_post-|season", "two-_or_three-|day", "cod,",
+]
+
+// A line may end at a "_", which is otherwise a space, or at a "|", which is otherwise nothing.
+fn wrapped(text: Str, ends: [Bool]) -> Text {
+  var done = "", count = 0
+  for c in text.chars {
+    if c is not '_' | '|' {
+      done.push_char(c)
+      continue
+    }
+
+    done.add(if ends.get(count) == true { "\n" } else if c == '_' { " " } else { "" })
+    count += 1
+  }
+
+  done
+}
+
+test "a quotation is found wherever its lines and the transcript's end" (
+  said: List<u8>,
+  transcript_ends: List<Bool>,
+  draft_ends: List<Bool>,
+) {
+  text = "So_{said.map(choice => phrases[Int(choice) % phrases.size]).join("_")}"
+  printed = wrapped("THE WITNESS (through the interpreter): {text}", transcript_ends)
+  spoken = Hearing(samples.lines_of(printed.lines())).words
+  quoted = wrapped("{each("", "THE WITNESS (through the interpreter): ")}{text}", draft_ends)
+  expect find_passages(spoken, fragments_of(quoted)).size == 1
+}
