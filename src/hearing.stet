@@ -21,9 +21,11 @@ pub data Hearing { lines: List<Line>, turns: List<Turn>, prompts: List<Int?>, wo
 
 fn add_words(edit all: List<Word>, index: Int, turn: Turn, lines: [Line]) {
   var chars = List<Char>(), places = List<Place>()
-  for line in lines[turn.first_line..turn.last_line + 1] {
+  own = lines[turn.first_line..turn.last_line + 1]
+  runs_on = words.run_ons(own.map(line => line.text[..]))
+  for at, line in own {
     chars.append(line.text.char_list())
-    if not line.text.is_empty() and not words.is_hyphenated(line.text) { chars.push(' ') }
+    if not line.text.is_empty() and not runs_on[at] { chars.push(' ') }
     places.grow_to(chars.size, line.place)
   }
 
@@ -36,7 +38,7 @@ fn add_words(edit all: List<Word>, index: Int, turn: Turn, lines: [Line]) {
       last: places[token.last],
       turn: index,
       speaker: turn.speaker,
-      is_tag: token.start < tag_chars,
+      is_tag: token.start < tag_chars and not token.is_lower_case(),
       follows_a_gap: false,
     })
   }

@@ -21,10 +21,22 @@ fn may_be_tag(chars: [Char], token: Token, next: Token?) -> Bool {
     and (not following.is_lower_case() or between.any(c => c is '-' | '–' | '—'))
 }
 
+// The quotation with each word that's hyphenated over two lines put together.
+fn rejoined(quotation: Str) -> Text {
+  lines = quotation.lines().map(line => line.trim())
+  var text = ""
+  for index, runs_on in words.run_ons(lines) {
+    text.add(lines[index])
+    if not runs_on { text.push('\n') }
+  }
+
+  text
+}
+
 // Splits a quotation at its ellipses.
 pub fn fragments_of(quotation: Str) -> List<Fragment> {
   var parts = List<List<QuotedWord>>()
-  chars = quotation.char_list()
+  chars = rejoined(quotation).char_list()
   tokens = words.tokens_of(chars)
   for index, token in tokens {
     if parts.is_empty() or token.follows_ellipsis { parts.push([]) }

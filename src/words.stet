@@ -33,9 +33,27 @@ fn is_spoken_symbol(chars: [Char], at: Int) -> Bool {
 
 fn is_hyphen(c: Char) -> Bool { c is '-' | '\u{2010}' | '\u{2011}' | '\u{ad}' }
 
-// Whether a line ends in the middle of a word or a compound.
-pub fn is_hyphenated(line: Str) -> Bool {
-  line.char_list().last_items(2) is [before, last] and is_word_char(before) and is_hyphen(last)
+// Whether a line ends in the middle of a word or a compound. The "pre-" of "pre- and post-season"
+// is whole. `following` are the words of the lines after it.
+fn is_hyphenated(line: Str, following: [Str]) -> Bool {
+  is_hanging = following.first_items(2) is ["and" | "or" | "to", compound]
+    and compound.char_list().any(is_hyphen)
+  line.char_list().last_items(2) is [before, last]
+    and is_word_char(before)
+    and is_hyphen(last)
+    and not is_hanging
+}
+
+// For each line, whether its last word goes on in the next one that has any text.
+pub fn run_ons(lines: [Str]) -> List<Bool> {
+  var found = List.filled(lines.size, false), following = List<Str>()
+  for index, line in reverse lines {
+    found[index] = is_hyphenated(line, following)
+    following = line.words().list() + following
+    following.truncate(2)
+  }
+
+  found
 }
 
 // What the character at this index adds to a word's key, or none if it's between words. A hyphen
@@ -55,6 +73,7 @@ fn part_of_key(chars: [Char], at: Int) -> Text? {
   }
 
   if not (is_word_char(before) and is_word_char(after)) { return none }
+  if chars[at..].first_items(5) is ['[', 's', 'i', 'c', ']'] { return none }
   if c is '\'' | '’' { "'" } else if is_hyphen(c) or c is '[' | ']' { "" } else { none }
 }
 
