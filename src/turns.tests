@@ -82,3 +82,18 @@ test "every line with text is in exactly one turn, and no word is lost" (kinds: 
   spoken = turns.map(turn => "{lines[turn.first_line].text[..turn.tag_size]} {turn.text}").join(" ")
   expect spoken.words().list() == lines.map(line => line.text).join(" ").words().list()
 }
+
+const first_witness: List<Str> = ["INGRID BERG, sworn", "BY MR OKAFOR:", "Q. Cod?", "A. Yes."]
+
+// Who is credited with a question and its answer that come after these lines.
+fn speakers_after(texts: [Str]) -> List<Text> {
+  follow(samples.lines_of(first_witness + texts + ["Q. Ling?", "A. No."]))
+    .last_items(2)
+    .map(turn => copy turn.speaker)
+}
+
+test "the next witness or examiner doesn't speak under the last one's name" {
+  expect speakers_after(["Ole Dahl, sworn"])[1] == "OLE DAHL"
+  expect speakers_after(["(The witness withdrew.)"])[1] == "the witness"
+  expect speakers_after(["Re-direct examination by MS LINDQVIST"])[0] == "MS LINDQVIST"
+}
