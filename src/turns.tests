@@ -97,3 +97,46 @@ test "the next witness or examiner doesn't speak under the last one's name" {
   expect speakers_after(["(The witness withdrew.)"])[1] == "the witness"
   expect speakers_after(["Re-direct examination by MS LINDQVIST"])[0] == "MS LINDQVIST"
 }
+
+test "however a witness is sworn, the answers are theirs" {
+  name = each("OLE DAHL", "DR OLE DAHL", "Ole Dahl")
+  oath = each(
+    ", sworn",
+    " (affirmed)",
+    "\n(sworn)",
+    ",\nhaving been duly sworn, testified:",
+    ", Witness, sworn",
+    ", a witness for the Claimant,\nhaving been first duly sworn,\ntestified as follows:",
+    ", RESPONDENT'S WITNESS, SWORN",
+  )
+  heading = "{each("", "(The witness withdrew.)\n")}{name}{oath}"
+  expect speakers_after(heading.lines())[1] == name.upper_ascii()
+}
+
+test "however a witness comes or goes unnamed, the last one's name goes too" {
+  note = each("(Witness excused.)", "(The witness stood down.)", "(Mr Dahl was sworn.)")
+  expect speakers_after([note])[1] == "the witness"
+  expect speakers_after([each("(Interpreter sworn.)", "(The witness pointed.)")])[1]
+    == "INGRID BERG"
+}
+
+test "however an examination is headed, the questions are its examiner's" {
+  kind =
+    each("Re-direct examination", "Examination in chief", "RE-CROSS EXAMINATION", "Re-examination")
+  by = each(" by MS LEE", " by Ms Lee.", " by\nMS LEE", " by MS\nLEE", " (continued)\nBY MS LEE:")
+  expect speakers_after("{kind}{by}".lines())[0] == "MS LEE"
+  expect speakers_after([each("Q. BY MS LEE: So?", "Q. (By Ms Lee) So?"), "A. So."])[0] == "MS LEE"
+  expect speakers_after(["{kind} {each("by Counsel for", "on behalf of")} the Claimant"])[0]
+    == "counsel"
+}
+
+test "speech that reads a little like a heading changes no name" {
+  said = each(
+    "Ole Dahl, the mate, had sworn at me.",
+    "Captain Dahl, called the Bear, was there.",
+    "Examination by Norwegian Customs\ntook a day.",
+    "Questioned by Mr Dahl.",
+    "Ole Dahl.",
+  )
+  expect speakers_after(said.lines()) == ["MR OKAFOR", "INGRID BERG"]
+}
