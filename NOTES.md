@@ -49,6 +49,8 @@ Speakers:
 
 - A speaker's tag starts a line: `Q.`, `A.`, `THE WITNESS:` or a name and a colon. Headings such as
   `INGRID BERG, sworn` and `BY MR OKAFOR:` give the witness and the examiner their names.
+- After a note such as `(The witness withdrew.)`, the witness has no name until the next heading. So
+  it is after `(Witness sworn.)`, unless the one who was named hasn't yet been asked anything.
 - Objections, rulings and the interpreter don't replace an open question, but a question from the
   bench or the examiner does. A turn that starts with a dash takes up the one that was broken off.
 - After a gap in the copy, no question is carried over, and the speaker is unknown until a tag.

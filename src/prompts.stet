@@ -95,7 +95,9 @@ fn Exchange.prompt_of_remark(self, remark: Turn, turns: [Turn], prompts: [Int?])
 
 // "BY MR OKAFOR:" only says that the examiner is speaking again, after an interruption.
 fn starts_afresh(turn: Turn) -> Bool {
-  turn.follows_a_gap or (turn.role == :heading and not turn.text.lower_ascii().starts_with("by "))
+  turn.follows_a_gap
+    or turn.dismisses_witness
+    or (turn.role == :heading and not turn.text.lower_ascii().starts_with("by "))
 }
 
 // No gap in the copy, new witness or new examination comes after `from`, up to and including `to`.

@@ -65,7 +65,8 @@ test "a remark belongs to the question that it answers or interrupts" {
 
 test "no question is carried past a gap, or to the next witness" {
   expect last_prompt(["Q. Where?", "!A. In May."]) == none
-  expect last_prompt(["Q. Where?", "OLE DAHL, sworn", "A. I do."]) == none
+  expect last_prompt(["Q. Where?", each("OLE DAHL, sworn", "(Witness excused.)"), "A. I do."])
+    == none
 }
 
 test "urging the witness to answer isn't a new question" {

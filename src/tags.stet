@@ -23,11 +23,14 @@ const examination_words: List<Text> = [
 ]
 
 const examination_kinds: List<Text> = [
-  "direct", "cross", "redirect", "recross", "further", "tribunal",
+  "direct", "cross", "redirect", "re-direct", "recross", "re-cross", "further", "tribunal",
 ]
 
-const swearing_words: List<Text> = ["sworn", "affirmed", "called", "recalled", "continued"]
-const oath_openings: List<Text> = ["having", "being", "duly", "previously"]
+const calling_words: List<Text> = ["called", "recalled", "continued"]
+const oath_openings: List<Text> = ["having", "being", "was", "duly", "previously"]
+const leaving_words: List<Text> = ["withdrew", "withdraws", "excused", "released"]
+
+const small_words: List<Text> = ["for", "of", "on", "behalf", "the"]
 
 pub type Speaker =
   | questioner
@@ -103,31 +106,81 @@ pub fn examiner_in(words: [Str]) -> Text? {
   if is_capital_name(name) or is_titled_name(name) { name_from(name) } else { none }
 }
 
-fn examination_heading(line: Str) -> Heading? {
-  words = name_words(line)
+fn starts_in_lower_case(text: Str) -> Bool { text.char_list().first_items(1).any(unicode.is_lower) }
+
+// As in "by Counsel for the Claimant" and "on behalf of Norway".
+fn names_a_party(words: [Str]) -> Bool {
+  words.size > 1
+    and plain(words[0]) is "by" | "on"
+    and words[1..].all(word => starts_with_capital(word) or small_words.has(word))
+}
+
+fn examination_heading(line: Str, next_line: Str) -> Heading? {
+  var words = name_words(line)
   if not starts_with_capital(try words.first()) { return none }
-  if not is_in_capitals(line) and (line.ends_with(".") or line.ends_with("?")) { return none }
+  is_like_a_sentence = not is_in_capitals(line) and (line.ends_with(".") or line.ends_with("?"))
   if plain(words[0]) == "by" and (words[0] == "BY" or line.ends_with(":")) {
-    return :examination(try examiner_in(words))
+    return if is_like_a_sentence { none } else { :examination(try examiner_in(words)) }
   }
 
   at = try words.find_where(word => not examination_kinds.has(plain(word)))
   if not examination_words.has(plain(words[at])) { return none }
-  rest = words[at + 1..]
-  if rest.is_empty() { :examination(none) } else { :examination(try examiner_in(rest)) }
+  last = plain(words[words.size - 1])
+  if last == "by" or titles.has(last) { words.append(name_words(next_line)) }
+  is_in_chief = words[at + 1..].first_items(2).map(plain) == ["in", "chief"]
+  rest = words[at + if is_in_chief { 3 } else { 1 }..]
+  if is_like_a_sentence and (rest.is_empty() or not plain(words[at]).contains("examination")) {
+    return none
+  }
+
+  if examiner_in(rest) is some(name) { return :examination(name) }
+  is_whole = rest.is_empty() or (names_a_party(rest) and not starts_in_lower_case(next_line))
+  if is_whole { :examination(none) } else { none }
 }
 
-// A name in capitals, and then "(sworn)" or the like, which may be on the next line after a comma.
-fn witness_heading(line: Str, next_line: Str) -> Heading? {
-  (name, some(rest)) = line.cut_in(ascii_set(",(")) else return none
+fn is_an_oath(word: Str) -> Bool { word is "sworn" | "affirmed" }
+
+// A name, and then "(sworn)" or the like, which may run on to the lines that follow.
+fn witness_heading(line: Str, following: [Str]) -> Heading? {
+  (name, rest) = line.cut_in(ascii_set(",("))
   words = name.words().list()
-  oath = (if rest.is_blank() { next_line } else { rest }).words().map(plain)
+  is_a_name = is_capital_name(words)
+    or (words.size <= max_name_words and words.all(starts_with_capital) and not name.ends_with("."))
+  if words.size < 2 or not is_a_name or tag_of(line) is not none { return none }
+  if rest is none and not (following.first() else "").starts_with("(") { return none }
+
+  var oath = (rest else "").words().map(plain), latest = line
+  for text in following {
+    if latest.bytes.last() is some('.' | ':' | '?' | ')') or tag_of(text) is not none { break }
+    oath.append(text.words().map(plain))
+    latest = text
+  }
+
   opening = try oath.first()
-  is_sworn = swearing_words.has(opening) or (oath_openings.has(opening) and oath.has("sworn"))
-  if words.size < 2 or not is_capital_name(words) or not is_sworn { return none }
-  if tag_of(line) is none { :witness(name_from(words)) } else { none }
+  is_formal = oath.first_items(2).has("witness")
+    or (oath_openings.has(opening)
+      and (is_capital_name(words) or oath.any(word => word is "duly" | "previously")))
+  is_sworn = is_an_oath(opening) or (is_formal and oath.any(is_an_oath))
+  if is_sworn or (is_capital_name(words) and calling_words.has(opening)) {
+    :witness(name_from(words))
+  } else {
+    none
+  }
 }
 
-pub fn heading_of(line: Str, next_line: Str) -> Heading? {
-  examination_heading(line) else witness_heading(line, next_line)
+// `following` are the next few lines.
+pub fn heading_of(line: Str, following: [Str]) -> Heading? {
+  examination_heading(line, following.first() else "") else witness_heading(line, following)
+}
+
+// What a note such as "(The witness withdrew.)" says of the witness.
+pub type Movement = leaves | is_sworn
+
+pub fn movement_in(note: Str) -> Movement? {
+  words = note.words().map(plain)
+  if words.any(word => word is "interpreter" | "interpreters") { return none }
+  is_leaving = words.any(word => leaving_words.has(word))
+    or (words.has("down") and words.any(word => word is "stood" | "stands" | "stepped" | "steps"))
+  if words.has("witness") and is_leaving { return :leaves }
+  if words.any(is_an_oath) { :is_sworn } else { none }
 }

@@ -16,13 +16,13 @@ test "other colons make no tag" {
 }
 
 test "headings name the examiner and the witness" {
-  expect heading_of("BY MR. OKAFOR:", "") == :examination("MR OKAFOR")
-  expect heading_of("Cross-examination by Ms Lindqvist (continued)", "")
+  expect heading_of("BY MR. OKAFOR:", []) == :examination("MR OKAFOR")
+  expect heading_of("Cross-examination by Ms Lindqvist (continued)", [])
     == :examination("MS LINDQVIST")
-  expect heading_of("Questions from THE TRIBUNAL", "") == :examination("THE TRIBUNAL")
-  expect heading_of("DIRECT EXAMINATION", "") == :examination(none)
-  expect heading_of("MS INGRID BERG (sworn)", "") == :witness("MS INGRID BERG")
-  expect heading_of("OLE DAHL,", "having been duly sworn, said:") == :witness("OLE DAHL")
+  expect heading_of("Questions from THE TRIBUNAL", []) == :examination("THE TRIBUNAL")
+  expect heading_of("DIRECT EXAMINATION", []) == :examination(none)
+  expect heading_of("MS INGRID BERG (sworn)", []) == :witness("MS INGRID BERG")
+  expect heading_of("OLE DAHL,", ["having been duly sworn, said:"]) == :witness("OLE DAHL")
 }
 
 test "testimony isn't a heading" {
@@ -35,6 +35,6 @@ test "testimony isn't a heading" {
       "A. NO, I called him.",
       "Q. VMS, you called it?",
     ),
-    "",
+    [],
   ) == none
 }

@@ -6,6 +6,9 @@ import ./tags { Tag }
 // A note in parentheses, such as "(Pause.)", is no longer than this many lines.
 const max_note_lines = 4
 
+// A heading may take this many lines after its first to say what it is.
+const max_heading_run_on = 3
+
 // Words that a letter often follows, so that the "A." of "Zone A." may start a line.
 const lettered_things: List<Text> = [
   "mr.", "mrs.", "ms.", "dr.", "annex", "appendix", "area", "exhibit", "figure", "map", "point",
@@ -24,6 +27,7 @@ pub data Turn {
   first_line: Int,
   last_line: Int,
   follows_a_gap: Bool = false,
+  dismisses_witness: Bool = false,  // it's a note after which someone else may answer
 }
 
 pub fn Turn.citation(self, lines: [Line]) -> Citation {
@@ -57,9 +61,10 @@ type Follower {
   turns: List<Turn> = [],
   examiner: Text? = none,
   witness: Text? = none,
-  tag_indent: Int? = none,   // of the latest line that had a tag
-  wrap_indent: Int? = none,  // of the latest that continued a speech
-  note_end: Int = -1,        // the last line of the latest note
+  is_examined: Bool = false,  // the witness has been asked a question
+  tag_indent: Int? = none,    // of the latest line that had a tag
+  wrap_indent: Int? = none,   // of the latest that continued a speech
+  note_end: Int = -1,         // the last line of the latest note
   is_after_gap: Bool = false,
 }
 
@@ -119,15 +124,31 @@ fn Follower.begin(edit self, role: Role, speaker: Str, at: Int, line: Line, tag_
 
 fn surname(name: Str) -> Str { name.words().last() else "" }
 
+// As in "(BY MR OKAFOR) Where were you?" and "BY MR OKAFOR: Where were you?"
+fn examiner_named_in(question: Str) -> Text? {
+  if not (question.starts_with("(") or question.starts_with("BY ")) { return none }
+  (aside, some(_)) = question.trim_prefix("(").cut_in(ascii_set("):")) else return none
+  tags.examiner_in(aside.words().list())
+}
+
+// A witness who is named in a heading may be sworn just after it.
+fn Follower.begin_note(edit self, lines: [Line], at: Int, end: Int) {
+  movement = tags.movement_in(lines[at..end + 1].map(line => line.text[..]).join(" "))
+  @note_end = end
+  @begin(:note, "", at, lines[at])
+  if movement == :leaves or (movement == :is_sworn and @is_examined) {
+    @witness = none
+    @is_examined = false
+    @turns[@turns.size - 1].dismisses_witness = true
+  }
+}
+
 fn Follower.begin_speech(edit self, tag: Tag, at: Int, line: Line) {
   @tag_indent = line.indent
   match tag.speaker {
     :questioner => {
-      // As in "Q. (BY MR OKAFOR) Where were you?"
-      if line.text[tag.size..].trim().strip_prefix("(") is some(aside) {
-        @examiner = tags.examiner_in(aside.cut(')').0.words().list()) else @examiner
-      }
-
+      @examiner = examiner_named_in(line.text[tag.size..].trim()) else @examiner
+      @is_examined = true
       @begin(:question, copy @examiner else "counsel", at, line, tag.size)
     }
     :witness => @begin(:answer, copy @witness else "the witness", at, line, tag.size)
@@ -165,7 +186,8 @@ fn Follower.continue_turn(edit self, at: Int, line: Line) {
 
 // After a note, speech with no tag is by whoever spoke last.
 fn Follower.resume_speech(edit self, at: Int, line: Line) {
-  earlier = @turns.last_where(turn => turn.role != :note or turn.follows_a_gap)
+  earlier =
+    @turns.last_where(turn => turn.role != :note or turn.follows_a_gap or turn.dismisses_witness)
   if not @is_after_gap and earlier is some(turn) and turn.is_speech() {
     @begin(turn.role, copy turn.speaker, at, line)
   } else {
@@ -213,11 +235,14 @@ fn Follower.read_line(edit self, lines: [Line], at: Int) {
 
   role = @current()?.role
   can_break_in = role == :unattributed or not (@current()?.is_mid_sentence() else false)
-  next_text = lines.get(at + 1)?.text else ""
-  if can_break_in and tags.heading_of(line.text, next_text) is some(heading) {
+  following = lines[at + 1..].first_items(max_heading_run_on).map(next => next.text[..])
+  if can_break_in and tags.heading_of(line.text, following) is some(heading) {
     match heading {
       :examination(examiner) => @examiner = examiner
-      :witness(name) => @witness = name
+      :witness(name) => {
+        @witness = name
+        @is_examined = false
+      }
     }
 
     @begin(:heading, "", at, line)
@@ -225,8 +250,7 @@ fn Follower.read_line(edit self, lines: [Line], at: Int) {
       and (role == :unattributed and tag.size > 1 or @accepts(tag, line)) {
     @begin_speech(tag, at, line)
   } else if can_break_in and end_of_note(lines, at) is some(end) {
-    @note_end = end
-    @begin(:note, "", at, line)
+    @begin_note(lines, at, end)
   } else if role is none or role == :note {
     @resume_speech(at, line)
   } else {

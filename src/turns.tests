@@ -116,7 +116,7 @@ test "however a witness is sworn, the answers are theirs" {
 test "however a witness comes or goes unnamed, the last one's name goes too" {
   note = each("(Witness excused.)", "(The witness stood down.)", "(Mr Dahl was sworn.)")
   expect speakers_after([note])[1] == "the witness"
-  expect speakers_after([each("(Interpreter sworn.)", "(The witness pointed.)")])[1]
+  expect speakers_after([each("(Interpreter sworn.)", "(The witness stood up.)")])[1]
     == "INGRID BERG"
 }
 
@@ -133,6 +133,7 @@ test "however an examination is headed, the questions are its examiner's" {
 test "speech that reads a little like a heading changes no name" {
   said = each(
     "Ole Dahl, the mate, had sworn at me.",
+    "Ole Dahl, having sworn at me, left.",
     "Captain Dahl, called the Bear, was there.",
     "Examination by Norwegian Customs\ntook a day.",
     "Questioned by Mr Dahl.",
