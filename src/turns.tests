@@ -141,3 +141,9 @@ test "speech that reads a little like a heading changes no name" {
   )
   expect speakers_after(said.lines()) == ["MR OKAFOR", "INGRID BERG"]
 }
+
+test "a namesake's words aren't the witness's" {
+  tag = each("MR BERG", "JUDGE BERG", "OLE BERG")
+  line = "{tag}: Objection."
+  expect follow(samples.lines_of(first_witness + [line[..]]))[4].speaker == tag
+}

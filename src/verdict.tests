@@ -68,3 +68,14 @@ test "a true quotation is confirmed, though an earlier match of its middle leads
   expect judge(record, search.fragments_of("Did you fish ... The ... my log"), cited)
     is :confirmed(_)
 }
+
+test "an omission can't join two witnesses whom the copy doesn't name" {
+  record = Hearing(samples.lines_of([
+    "Q. Cod?",
+    "A. We fished there.",
+    "(The witness withdrew.)",
+    "Q. Ling?",
+    "A. Every day.",
+  ]))
+  expect judge(record, search.fragments_of("We fished there ... every day"), none) is :spliced(_)
+}
