@@ -79,3 +79,31 @@ test "an omission can't join two witnesses whom the copy doesn't name" {
   ]))
   expect judge(record, search.fragments_of("We fished there ... every day"), none) is :spliced(_)
 }
+
+// Each event has some people speak. No two of them are the same person.
+table Event       | lines: Str {
+  named_witness   | "MS INGRID BERG, sworn\nA. #."
+  untitled_one    | "OLE BERG, sworn\nA. #."
+  unnamed_witness | "(The witness withdrew.)\nA. #."
+  unnamed_counsel | "CROSS-EXAMINATION\nQ. #?"
+  namesake        | "MR BERG: #."
+  bench           | "JUDGE BERG: #."
+  after_a_gap     | "!#."
+}
+
+test "an omission never joins the words of two people" (drawn: List<Event>) {
+  var text = "", events = List<Event>()
+  for event in drawn.first_items(8) {
+    is_nameless = event is :unnamed_witness | :unnamed_counsel | :after_a_gap
+    if events.has(event) and not is_nameless { continue }
+    text.add("{event.lines.replace("#", "w{events.size}")}\n")
+    events.push(event)
+  }
+
+  record = Hearing(samples.lines_of(text.lines()))
+  for later in 0..events.size {
+    for earlier in 0..later {
+      expect judge(record, search.fragments_of("w{earlier} ... w{later}"), none) is :spliced(_)
+    }
+  }
+}
