@@ -51,6 +51,9 @@ Speakers:
   `INGRID BERG, sworn` and `BY MR OKAFOR:` give the witness and the examiner their names.
 - After a note such as `(The witness withdrew.)`, the witness has no name until the next heading. So
   it is after `(Witness sworn.)`, unless the one who was named hasn't yet been asked anything.
+- A tag takes the witness's name only if the heading has every word of it. After `INGRID BERG, sworn`,
+  `MS BERG:` is an answer, but under that name, and an ellipsis can't join it to her others.
+- People with no name are told apart by where they start, as in "the witness from 12:3".
 - Objections, rulings and the interpreter don't replace an open question, but a question from the
   bench or the examiner does. A turn that starts with a dash takes up the one that was broken off.
 - After a gap in the copy, no question is carried over, and the speaker is unknown until a tag.

@@ -97,6 +97,21 @@ pub fn tag_of(line: Str) -> Tag? {
   }
 }
 
+pub type Likeness = same | perhaps | someone_else
+
+// Whether a tag's name is the one in a heading. "MS BERG" may be INGRID BERG, but so may "MR BERG",
+// for all that the names show.
+pub fn likeness(tagged: Str, headed: Str) -> Likeness {
+  (own, full) = (tagged.words().list(), headed.words().list())
+  if own.last() != full.last() { return :someone_else }
+  if own.all(word => full.has(word)) { return :same }
+  is_only_titled = titles.has(plain(own[0]))
+    and not offices.has(plain(own[0]))
+    and not titles.has(plain(full[0]))
+    and own[1..].all(word => full.has(word))
+  if is_only_titled { :perhaps } else { :someone_else }
+}
+
 pub type Heading = examination(examiner: Text?) | witness(name: Text)
 
 // The name in "BY MR OKAFOR", if these words start that way.

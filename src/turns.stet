@@ -61,6 +61,7 @@ type Follower {
   turns: List<Turn> = [],
   examiner: Text? = none,
   witness: Text? = none,
+  unnamed: List<Text> = [],   // the kinds of people who have spoken with no name
   is_examined: Bool = false,  // the witness has been asked a question
   tag_indent: Int? = none,    // of the latest line that had a tag
   wrap_indent: Int? = none,   // of the latest that continued a speech
@@ -122,7 +123,14 @@ fn Follower.begin(edit self, role: Role, speaker: Str, at: Int, line: Line, tag_
   @is_after_gap = false
 }
 
-fn surname(name: Str) -> Str { name.words().last() else "" }
+// Each person whom the copy doesn't name is told from earlier ones by where they first speak.
+fn Follower.name_for(edit self, kind: Str, line: Line) -> Text {
+  claim @turns == old @turns and @is_after_gap == old @is_after_gap
+
+  if @unnamed.has(kind) { return "{kind} from {line.place.text()}" }
+  @unnamed.push(kind)
+  kind
+}
 
 // As in "(BY MR OKAFOR) Where were you?" and "BY MR OKAFOR: Where were you?"
 fn examiner_named_in(question: Str) -> Text? {
@@ -131,14 +139,22 @@ fn examiner_named_in(question: Str) -> Text? {
   tags.examiner_in(aside.words().list())
 }
 
+// Whoever examined the last witness may not be the one to examine the next.
+fn Follower.change_witness(edit self, take name: Text?) {
+  claim @turns == old @turns and @is_after_gap == old @is_after_gap
+
+  if @is_examined and @witness != name { @examiner = none }
+  @witness = name
+  @is_examined = false
+}
+
 // A witness who is named in a heading may be sworn just after it.
 fn Follower.begin_note(edit self, lines: [Line], at: Int, end: Int) {
   movement = tags.movement_in(lines[at..end + 1].map(line => line.text[..]).join(" "))
   @note_end = end
   @begin(:note, "", at, lines[at])
   if movement == :leaves or (movement == :is_sworn and @is_examined) {
-    @witness = none
-    @is_examined = false
+    @change_witness(none)
     @turns[@turns.size - 1].dismisses_witness = true
   }
 }
@@ -149,14 +165,21 @@ fn Follower.begin_speech(edit self, tag: Tag, at: Int, line: Line) {
     :questioner => {
       @examiner = examiner_named_in(line.text[tag.size..].trim()) else @examiner
       @is_examined = true
-      @begin(:question, copy @examiner else "counsel", at, line, tag.size)
+      examiner = copy @examiner else @name_for("counsel", line)
+      @examiner = examiner
+      @begin(:question, examiner, at, line, tag.size)
     }
-    :witness => @begin(:answer, copy @witness else "the witness", at, line, tag.size)
+    :witness => {
+      witness = copy @witness else @name_for("the witness", line)
+      @witness = witness
+      @begin(:answer, witness, at, line, tag.size)
+    }
     :named(name, _) => {
-      if @witness is some(witness) and surname(witness) == surname(name) and @examiner != name {
-        @begin(:answer, copy witness, at, line, tag.size)
-      } else {
-        @begin(:remark, name, at, line, tag.size)
+      witness = copy @witness else ""
+      match if @examiner == name { :someone_else } else { tags.likeness(name, witness) } {
+        :same => @begin(:answer, witness, at, line, tag.size)
+        :perhaps => @begin(:answer, name, at, line, tag.size)
+        :someone_else => @begin(:remark, name, at, line, tag.size)
       }
     }
   }
@@ -191,7 +214,8 @@ fn Follower.resume_speech(edit self, at: Int, line: Line) {
   if not @is_after_gap and earlier is some(turn) and turn.is_speech() {
     @begin(turn.role, copy turn.speaker, at, line)
   } else {
-    @begin(:unattributed, "an unknown speaker", at, line)
+    speaker = @name_for("an unknown speaker", line)
+    @begin(:unattributed, speaker, at, line)
   }
 }
 
@@ -239,10 +263,7 @@ fn Follower.read_line(edit self, lines: [Line], at: Int) {
   if can_break_in and tags.heading_of(line.text, following) is some(heading) {
     match heading {
       :examination(examiner) => @examiner = examiner
-      :witness(name) => {
-        @witness = name
-        @is_examined = false
-      }
+      :witness(name) => @change_witness(name)
     }
 
     @begin(:heading, "", at, line)

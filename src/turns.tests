@@ -26,7 +26,7 @@ test "speakers are followed from page to page" {
       "1:3 question MR OKAFOR",
       "1:4 remark MS LINDQVIST",
       "1:5-2:2 answer INGRID BERG",
-      "2:3 answer INGRID BERG",
+      "2:3 answer MS BERG",
       "2:4 question MS LINDQVIST",
     ]
 }
@@ -93,7 +93,8 @@ fn speakers_after(texts: [Str]) -> List<Text> {
 }
 
 test "the next witness or examiner doesn't speak under the last one's name" {
-  expect speakers_after(["Ole Dahl, sworn"])[1] == "OLE DAHL"
+  expect speakers_after(["Ole Dahl, sworn"]) == ["counsel", "OLE DAHL"]
+  expect speakers_after(["INGRID BERG (continued)"]) == ["MR OKAFOR", "INGRID BERG"]
   expect speakers_after(["(The witness withdrew.)"])[1] == "the witness"
   expect speakers_after(["Re-direct examination by MS LINDQVIST"])[0] == "MS LINDQVIST"
 }
