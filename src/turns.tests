@@ -148,3 +148,12 @@ test "a namesake's words aren't the witness's" {
   line = "{tag}: Objection."
   expect follow(samples.lines_of(first_witness + [line[..]]))[4].speaker == tag
 }
+
+test "a tag may have an aside, and testimony that's read out has no tags" {
+  expect roles_in(["Q. Who?", "THE WITNESS (through the", "interpreter): Me."])
+    == [:question, :answer]
+  expect roles_in(["Q. Who?", "THE WITNESS [Interpreted]: Me."]) == [:question, :answer]
+  expect roles_in(["Q. Look at it.", "A Norwegian boat, yes?"]) == [:question]
+  expect roles_in(["Q. Dahl said this:", "\"Q. Did you fish?", "A. Daily.\"", "True?", "A. No."])
+    == [:question, :answer]
+}
