@@ -157,3 +157,26 @@ test "a tag may have an aside, and testimony that's read out has no tags" {
   expect roles_in(["Q. Dahl said this:", "\"Q. Did you fish?", "A. Daily.\"", "True?", "A. No."])
     == [:question, :answer]
 }
+
+const speeches: List<(Str, Role)> = [
+  ("Q. Where?", :question),
+  ("Q.Where?", :question),
+  ("Q.: Where?", :question),
+  ("Q. See this.\nA Danish boat?", :question),
+  ("Q. He said: \"Q. Why?\nA. Fog.\nQ. Thick?\nA. Yes.\"\nTrue?", :question),
+  ("Q. I quote.\n“QUESTION: Why?\n“ANSWER: Fog.”\nTrue?", :question),
+  ("A. Here.", :answer),
+  ("A.Here.", :answer),
+  ("A. At six.\nA.M., that is.", :answer),
+  ("A. He shouted \"stop\".", :answer),
+  ("THE WITNESS [Interpreted]: Here.", :answer),
+  ("THE WITNESS (through the\ninterpreter): Here.", :answer),
+  ("THE WITNESS\n(in English): Here.", :answer),
+  ("MR LEE [Interpreted from\nFrench]: Sorry.\nA Danish boat.", :remark),
+]
+
+test "each speech is one turn, however it's tagged and whatever it quotes" (drawn: List<u8>) {
+  chosen = drawn.map(choice => speeches[Int(choice) % speeches.size])
+  expect roles_in(chosen.map(((text, _)) => text).join("\n").lines())
+    == chosen.map(((_, role)) => role)
+}
