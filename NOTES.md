@@ -51,6 +51,8 @@ Speakers:
   `INGRID BERG, sworn` and `BY MR OKAFOR:` give the witness and the examiner their names.
 - After a note such as `(The witness withdrew.)`, the witness has no name until the next heading. So
   it is after `(Witness sworn.)`, unless the one who was named hasn't yet been asked anything.
+- "A" with one space after it is only a tag if the question's was "Q" with no full stop.
+- Testimony that's read out, from `"Q.` to its closing mark within 50 lines, is the reader's speech.
 - A tag takes the witness's name only if the heading has every word of it. After `INGRID BERG, sworn`,
   `MS BERG:` is an answer, but under that name, and an ellipsis can't join it to her others.
 - People with no name are told apart by where they start, as in "the witness from 12:3".

@@ -3,6 +3,8 @@ import unicode
 
 const max_name_words = 6
 const punctuation = ascii_set(".,:;()[]")
+const opening_brackets = ascii_set("([")
+const closing_brackets = ascii_set(")]")
 
 const titles: List<Text> = [
   "mr", "mrs", "ms", "miss", "mx", "m", "mme", "dr", "prof", "professor", "sir", "dame", "lord",
@@ -74,27 +76,50 @@ fn name_from(words: [Str]) -> Text {
   unicode.upper(words.map(word => word.trim_chars(punctuation)).join(" "))
 }
 
-// The words before any remark in parentheses, such as "(through the interpreter)".
-fn name_words(text: Str) -> List<Str> { text.cut('(').0.words().list() }
+// The words before any aside in brackets, such as "(through the interpreter)".
+fn name_words(text: Str) -> List<Str> { text.cut_in(opening_brackets).0.words().list() }
 
-pub fn tag_of(line: Str) -> Tag? {
-  first = try line.words().first()
-  if first is "Q." | "Q:" | "Q" | "QUESTION:" {
-    return Tag { speaker: :questioner, size: first.size }
+// "Q." and "A." may lack their space, but "A.M." is no tag.
+fn letter_tag(word: Str) -> Tag? {
+  is_joined = word.bytes.first_items(4) is [_, '.', 'A'..='Z', 'a'..='z']
+  tag = if is_joined { word[..2] } else { word }
+  match tag {
+    "Q." | "Q:" | "Q.:" | "Q" | "QUESTION:" => Tag { speaker: :questioner, size: tag.size }
+    "A." | "A:" | "A.:" | "A" | "ANSWER:" => Tag { speaker: :witness, size: tag.size }
+    else => none
+  }
+}
+
+// The part of a line that's a name and a colon, if it has that form. An aside before the colon may
+// run on to the next line, and then only the name counts.
+fn up_to_colon(line: Str, next_line: Str) -> (Str, Int)? {
+  if line.cut(':') is (before, some(after)) {
+    return if after.is_empty() or after.starts_with(" ") { (before, before.size + 1) } else { none }
   }
 
-  if first is "A." | "A:" | "A" | "ANSWER:" { return Tag { speaker: :witness, size: first.size } }
+  (aside_end, some(_)) = next_line.cut(':') else return none
+  (name, aside) = line.cut_in(opening_brackets)
+  is_open = if aside is some(text) {
+    text.find_in(closing_brackets) is none
+  } else {
+    aside_end.find_in(opening_brackets) == 0
+  }
 
-  (before, some(after)) = line.cut(':') else return none
-  if not (after.is_empty() or after.starts_with(" ")) { return none }
+  is_closed = aside_end.find_in(closing_brackets) == aside_end.size - 1
+  if is_open and is_closed { (name, name.size) } else { none }
+}
+
+pub fn tag_of(line: Str, next_line: Str = "") -> Tag? {
+  if letter_tag(try line.words().first()) is some(tag) { return tag }
+  (before, size) = try up_to_colon(line, next_line)
   words = name_words(before)
-  if not (is_capital_name(words) or is_titled_name(words)) { return none }
+  if not (starts_with_capital(before) and (is_capital_name(words) or is_titled_name(words))) {
+    return none
+  }
+
   name = name_from(words)
   is_certain = is_capital_name(words) and is_titled_name(words)
-  Tag {
-    speaker: if name == "THE WITNESS" { :witness } else { :named(name, is_certain) },
-    size: before.size + 1,
-  }
+  Tag { speaker: if name == "THE WITNESS" { :witness } else { :named(name, is_certain) }, size }
 }
 
 pub type Likeness = same | perhaps | someone_else

@@ -6,6 +6,11 @@ import ./tags { Tag }
 // A note in parentheses, such as "(Pause.)", is no longer than this many lines.
 const max_note_lines = 4
 
+// Testimony that's read out is no longer than this many lines.
+const max_reading_lines = 50
+
+const reading_openings: List<Text> = ["\"Q.", "\"Q:", "\"QUESTION:", "\"Question:"]
+
 // A heading may take this many lines after its first to say what it is.
 const max_heading_run_on = 3
 
@@ -61,11 +66,12 @@ type Follower {
   turns: List<Turn> = [],
   examiner: Text? = none,
   witness: Text? = none,
-  unnamed: List<Text> = [],   // the kinds of people who have spoken with no name
-  is_examined: Bool = false,  // the witness has been asked a question
-  tag_indent: Int? = none,    // of the latest line that had a tag
-  wrap_indent: Int? = none,   // of the latest that continued a speech
-  note_end: Int = -1,         // the last line of the latest note
+  unnamed: List<Text> = [],     // the kinds of people who have spoken with no name
+  is_examined: Bool = false,    // the witness has been asked a question
+  tag_indent: Int? = none,      // of the latest line that had a tag
+  wrap_indent: Int? = none,     // of the latest that continued a speech
+  held_until: Int = -1,         // the last line of the latest note, or of what was read out
+  has_bare_tags: Bool = false,  // the latest question's tag was just "Q"
   is_after_gap: Bool = false,
 }
 
@@ -96,6 +102,7 @@ fn Follower.accepts(self, tag: Tag, line: Line) -> Bool {
     // This is far more often the article, unless an answer is due.
     is_due = @current()?.role is some(:question | :remark) and not is_mid_sentence
     return is_due
+      and @has_bare_tags
       and indent != :as_wrap
       and not after.trim().bytes.first_items(1).any(b => b is 'a'..='z')
   }
@@ -151,7 +158,7 @@ fn Follower.change_witness(edit self, take name: Text?) {
 // A witness who is named in a heading may be sworn just after it.
 fn Follower.begin_note(edit self, lines: [Line], at: Int, end: Int) {
   movement = tags.movement_in(lines[at..end + 1].map(line => line.text[..]).join(" "))
-  @note_end = end
+  @held_until = end
   @begin(:note, "", at, lines[at])
   if movement == :leaves or (movement == :is_sworn and @is_examined) {
     @change_witness(none)
@@ -165,6 +172,7 @@ fn Follower.begin_speech(edit self, tag: Tag, at: Int, line: Line) {
     :questioner => {
       @examiner = examiner_named_in(line.text[tag.size..].trim()) else @examiner
       @is_examined = true
+      @has_bare_tags = tag.size == 1
       examiner = copy @examiner else @name_for("counsel", line)
       @examiner = examiner
       @begin(:question, examiner, at, line, tag.size)
@@ -199,6 +207,26 @@ fn end_of_note(lines: [Line], at: Int) -> Int? {
     try lines[at..].first_items(max_note_lines).find_where(line => line.text.bytes.has(closer))
   text = lines[at + offset].text.trim_suffix(".")
   if text.bytes.find(closer) == text.size - 1 { at + offset } else { none }
+}
+
+// The last line of the testimony that a speaker starts to read out in this line. Each of its lines
+// may open the quotation again, and the next mark after that has to close it.
+fn end_of_reading(lines: [Line], at: Int) -> Int? {
+  first = lines[at].text.replace("“", "\"")
+  if not reading_openings.any(opening => first.contains(opening)) { return none }
+  for offset, line in lines[at..].first_items(max_reading_lines) {
+    text = line.text.replace("“", "\"").replace("”", "\"")
+    start = if offset == 0 {
+      try reading_openings.filter_map(opening => text.find_bytes(opening)).min()
+    } else {
+      0
+    }
+
+    (quoted, some(_)) = text[start..].trim_prefix("\"").cut('"') else continue
+    return if quoted.ends_with(" ") { none } else { at + offset }
+  }
+
+  none
 }
 
 fn Follower.continue_turn(edit self, at: Int, line: Line) {
@@ -255,7 +283,7 @@ fn Follower.read_line(edit self, lines: [Line], at: Int) {
   }
 
   if line.text.is_empty() { return }
-  if at <= @note_end and not @is_after_gap { return @continue_turn(at, line) }
+  if at <= @held_until and not @is_after_gap { return @continue_turn(at, line) }
 
   role = @current()?.role
   can_break_in = role == :unattributed or not (@current()?.is_mid_sentence() else false)
@@ -267,7 +295,7 @@ fn Follower.read_line(edit self, lines: [Line], at: Int) {
     }
 
     @begin(:heading, "", at, line)
-  } else if tags.tag_of(line.text) is some(tag)
+  } else if tags.tag_of(line.text, following.first() else "") is some(tag)
       and (role == :unattributed and tag.size > 1 or @accepts(tag, line)) {
     @begin_speech(tag, at, line)
   } else if can_break_in and end_of_note(lines, at) is some(end) {
@@ -278,6 +306,8 @@ fn Follower.read_line(edit self, lines: [Line], at: Int) {
     if role is some(:question | :answer | :remark) { @wrap_indent = line.indent }
     @continue_turn(at, line)
   }
+
+  if end_of_reading(lines, at) is some(end) { @held_until = end }
 }
 
 pub fn follow(lines: [Line]) -> List<Turn> {
