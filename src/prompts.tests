@@ -89,3 +89,14 @@ test "a witness who is tagged by name is followed too" {
   expect last_prompt(asked) == "Where?"
   expect last_prompt(asked + ["THE CHAIR: Who was?", "DR BERG: -- at sea."]) == "Where?"
 }
+
+test "a question from the bench isn't procedural because it has a procedural word" {
+  asked = each(
+    "Did you raise any objection?",
+    "Did you answer that call?",
+    "Explain why you did not slow down.",
+    "Objection overruled. Is the log yours?",
+  )
+  expect last_prompt(["Q. Were you the master?", "A. I was.", "THE CHAIR: {asked}", "A. No."])
+    == asked
+}
