@@ -100,3 +100,10 @@ test "a question from the bench isn't procedural because it has a procedural wor
   expect last_prompt(["Q. Were you the master?", "A. I was.", "THE CHAIR: {asked}", "A. No."])
     == asked
 }
+
+test "whatever procedural phrase a question about the facts has, its answer is shown with it" {
+  phrase = each(procedural_statements + procedural_questions)
+  form = each("Did he say #?", "Who said #?", "Tell us when he said #.", "Ms Dahl, #. Is it yours?")
+  asked = "{each("", "Objection noted. ")}{form.replace("#", phrase)}"
+  expect last_prompt(["Q. Cod?", "A. Yes.", "THE CHAIR: {asked}", "A. No."]) == asked
+}
