@@ -1,4 +1,5 @@
 // Works out which question prompted each turn, through objections, rulings and other interruptions.
+import ./tags
 import ./turns { Turn }
 
 // A longer remark is about something more than the course of the hearing.
@@ -21,6 +22,11 @@ const procedural_questions: List<Text> = [
   "objection",
 ]
 
+// These ask for evidence, whatever else is said.
+const probing_words: List<Text> = [
+  "did", "didn't", "had", "who", "why", "when", "where", "how", "explain", "describe",
+]
+
 const staff_offices: List<Text> = [
   "INTERPRETER", "REPORTER", "CLERK", "REGISTRAR", "SECRETARY", "VIDEOGRAPHER",
 ]
@@ -34,18 +40,36 @@ fn asks(turn: Turn) -> Bool { turn.text.has('?') }
 fn is_staff(turn: Turn) -> Bool { turn.speaker.words().any(word => staff_offices.has(word)) }
 fn is_bench(turn: Turn) -> Bool { turn.speaker.words().any(word => bench_titles.has(word)) }
 
+// The words in lower case, with a space on each side of each.
+fn spaced(text: Str) -> Text {
+  " {text.words().map(word => word.trim_chars(ascii_set(".,:;?!")).lower_ascii()).join(" ")} "
+}
+
+// The bench may go on from its ruling to a question of its own.
 fn is_objection(turn: Turn) -> Bool {
-  text = turn.text.lower_ascii()
-  text.starts_with("object") or text.contains("i object")
+  text = spaced(turn.text)
+  not is_bench(turn)
+    and (text.starts_with(" object ")
+      or text.starts_with(" objection")
+      or text.contains(" i object "))
+}
+
+// The last sentence that asks something, or else all that's said.
+fn gist_of(turn: Turn) -> Text {
+  (asked, some(_)) = turn.text.cut_last('?') else return turn.text
+  sentences = asked.split('.').list()
+  start = sentences[..sentences.size - 1].find_last_where(text => not tags.ends_with_title(text))
+  sentences[(start else -1) + 1..].join(".")
 }
 
 // Whether a remark only keeps the hearing going, as "The witness may answer" does.
 fn is_procedural(turn: Turn) -> Bool {
   if is_staff(turn) or is_objection(turn) { return true }
-  words = turn.text.words().map(word => word.trim_chars(ascii_set(".,;?!")).lower_ascii())
-  spaced = " {words.join(" ")} "
+  gist = spaced(gist_of(turn))
   phrases = if asks(turn) { procedural_questions } else { procedural_statements }
-  words.size <= max_procedural_words and phrases.any(phrase => spaced.contains(" {phrase} "))
+  turn.text.words().count() <= max_procedural_words
+    and phrases.any(phrase => gist.contains(" {phrase} "))
+    and not probing_words.any(word => gist.contains(" {word} "))
 }
 
 // The state of an examination, between two turns.

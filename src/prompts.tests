@@ -14,6 +14,8 @@ test "an answer belongs to its question, whatever interrupts" {
       "MS DAHL: Objection.",
       "MS DAHL: Is this relevant?",
       "THE PRESIDENT: Can you answer that?",
+      "THE PRESIDENT: Can you answer that, Ms. Berg?",
+      "THE PRESIDENT: Could you repeat that? I did not hear.",
       "THE PRESIDENT: One moment.",
       "THE INTERPRETER: Which boat?",
       "(Short break.)",

@@ -49,6 +49,8 @@ pub fn starts_with_capital(word: Str) -> Bool {
   word.char_list().first() is some(c) and unicode.is_upper(c)
 }
 
+pub fn ends_with_title(text: Str) -> Bool { titles.has(plain(text.words().last() else "")) }
+
 fn is_in_capitals(text: Str) -> Bool {
   chars = text.char_list()
   chars.any(unicode.is_upper) and not chars.any(unicode.is_lower)
@@ -165,8 +167,8 @@ fn examination_heading(line: Str, next_line: Str) -> Heading? {
 
   at = try words.find_where(word => not examination_kinds.has(plain(word)))
   if not examination_words.has(plain(words[at])) { return none }
-  last = plain(words[words.size - 1])
-  if last == "by" or titles.has(last) { words.append(name_words(next_line)) }
+  last = words[words.size - 1]
+  if plain(last) == "by" or ends_with_title(last) { words.append(name_words(next_line)) }
   is_in_chief = words[at + 1..].first_items(2).map(plain) == ["in", "chief"]
   rest = words[at + if is_in_chief { 3 } else { 1 }..]
   if is_like_a_sentence and (rest.is_empty() or not plain(words[at]).contains("examination")) {
