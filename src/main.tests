@@ -409,3 +409,12 @@ test "a count after a citation isn't swallowed as the end of a range" with scena
     expect correction_of(text).saved == text
   })
 }
+
+test "a copy that's cut short has a gap where it stops" with scenarios {
+  with_tool(() => {
+    cut = example.find_bytes(" 4  Q. What did you land") else panic("it's in the example")
+    write_file("hearing", example[..cut])
+    expect run_command("unpack hearing").stderr.contains("the copy stops before the end of page 42")
+    expect verdict_on(`"We never have. Q. Did the patrol boat"`).contains("MISQUOTED")
+  })
+}
