@@ -274,3 +274,16 @@ test "whatever goes wrong in a copy, each word is either read or warned about" (
     expect words.filter(word => not read_text.contains(word)) == []
   }
 }
+
+test "wherever a copy is cut off, each page but the last is whole or warned about" (
+  printing: Printing,
+  position: u16,
+) {
+  whole = condensed(printing.small_pages(printing.line_count), printing.style)
+  transcript = read(whole[..whole.size - Int(position) % (whole.size / 3)]) catch _ { return }
+  if not transcript.warnings.is_empty() { return }
+  for page in transcript.pages[..transcript.pages.size - 1] {
+    expect page.lines.map(line => copy line.text)
+      == List.filled(printing.line_count, "This is on p{page.number}.")
+  }
+}
