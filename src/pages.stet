@@ -300,6 +300,27 @@ fn Pages.report_leftovers(edit self, sheet: Sheet, left: [Leftover], known: Marg
   }
 }
 
+// Only the last page may end early. So if the file stops in this tier, any other page in it that's
+// short has lost its end. The file's last row may be the start of one more line.
+fn Pages.report_early_end(edit self, sheet: Sheet, tier: Tier) {
+  last_row = sheet.rows.size - 1
+  below = sheet.rows[min(tier.bottom + 1, last_row)..last_row]
+  if below.any(row => not row.cells.is_empty()) { return }
+
+  lengths = @pages.map(page => page.lines[page.lines.size - 1].place.line)
+  earlier = @pages.count(page => page.file_line < sheet.rows[tier.top].file_line)
+  usual = lengths[..earlier].sorted().get((earlier - 1) / 2) else return
+  highest = @pages.map(page => page.number).max()
+  for index in earlier..@pages.size {
+    if lengths[index] >= usual or @pages[index].number == highest { continue }
+    @pages[index].is_cut_short = true
+    @warnings.push(Warning {
+      file_line: sheet.rows[tier.bottom].file_line,
+      message: "the copy stops before the end of page {@pages[index].number}",
+    })
+  }
+}
+
 // The line without its last word, if that's a time to the second and stands apart from the rest.
 fn without_time(text: Str) -> Str? {
   (before, last) = if text.cut_last(' ') is (start, some(end)) {
@@ -355,6 +376,12 @@ pub fn read_pages(text: Str) -> Pages {
   for index, sheet in sheets {
     left = found.add_sheet(sheet, runs_by_sheet[index], tiers_by_sheet[index], layout)
     found.report_leftovers(sheet, left, known)
+  }
+
+  if layout.label_side == :above
+      and sheets.last() is some(sheet)
+      and tiers_by_sheet[sheets.size - 1].last() is some(tier) {
+    found.report_early_end(sheet, tier)
   }
 
   found.remove_trailing_times()

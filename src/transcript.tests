@@ -283,7 +283,13 @@ test "wherever a copy is cut off, each page but the last is whole or warned abou
   transcript = read(whole[..whole.size - Int(position) % (whole.size / 3)]) catch _ { return }
   if not transcript.warnings.is_empty() { return }
   for page in transcript.pages[..transcript.pages.size - 1] {
-    expect page.lines.map(line => copy line.text)
-      == List.filled(printing.line_count, "This is on p{page.number}.")
+    expect page.lines.size == printing.line_count
+    for line in page.lines {
+      text = "This is on p{page.number}."
+
+      // A cut in a page's last line looks just like a file with no final newline.
+      is_last = line.place.line == printing.line_count
+      expect line.text == text or (is_last and text.starts_with(line.text))
+    }
   }
 }
