@@ -205,3 +205,13 @@ test "a line isn't a footer because it starts like one" {
     == "1:2 (Pages 5 to 8) were read."
   expect unpacked([heading, "1 a                     1 c", "2 (Page 5) was read.    2 d"]).size == 4
 }
+
+test "a right margin's number isn't testimony because it's printed too far left" {
+  expect unpacked([
+    heading,
+    "1  a                1   d",
+    "2  b                    2  e",
+    "3  c                    3  f",
+    "4  g                    4  h",
+  ]) == ["1:1 a", "1:2 b", "1:3 c", "1:4 g", "2:1 d", "2:2 e", "2:3 f", "2:4 h"]
+}
