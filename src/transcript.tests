@@ -293,3 +293,21 @@ test "wherever a copy is cut off, each page but the last is whole or warned abou
     }
   }
 }
+
+type Shift = Int where -2 <= it <= 2
+
+test "however the right margin wanders, no line has words that aren't its own" (
+  line_count: LineCount,
+  shifts: List<Shift>,
+) {
+  var printed = "{"Page 1".pad_end(width)}Page 2\n"
+  for line in 1..=line_count + 5 {
+    number = "{line}".pad_start(2)
+    shift = shifts.get(line - 1) else 0
+    printed.add("{"{number}   This is on p1.".pad_end(width + shift)}{number}   This is on p2.\n")
+  }
+
+  for line in read(printed).lines {
+    expect line.text.is_empty() or line.text == "This is on p{line.place.page}."
+  }
+}
