@@ -36,6 +36,7 @@ The copy:
   out with a warning, and counts as a gap after the page above it.
 - A row that comes back at least three times, and at least once in eight pages, is a header or a
   footer, unless it's all in lower case. Its numbers may differ.
+- The right margin's number may be up to six columns too far left, if it's the same as its neighbor's.
 - A page has more lines than the others only if its neighbor does too, or the extra ones are set out
   just as the rest are.
 - Page numbers are all above their panels or all below them. A sheet has one or two panels across.

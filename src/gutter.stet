@@ -4,6 +4,9 @@ import ./labels
 import ./runs { Entry, Run }
 import ./tiers { Tier }
 
+// How many columns the right margin's number may stray into the gutter.
+const max_stray = 6
+
 // One panel's share of a row.
 pub data PanelRow {
   file_line: Int,
@@ -33,16 +36,26 @@ pub fn time_lead(tier: Tier, sheet: Sheet) -> Int? {
   tier.margin.column() - sheet.rows[entry.row].cells[0].start
 }
 
+fn is_missing_from(margin: Run, number: Int, row: Int) -> Bool {
+  margin.entries.all(
+    entry => (entry.row < row) == (entry.number < number) and entry.number != number
+  )
+}
+
+// The neighbor's number again, standing by itself just short of the right margin's column.
+fn strayed_entry(row: Row, left: Entry, column: Int) -> Entry? {
+  at = try row.cells.find_last_where(cell => cell.start < column)
+  cell = row.cells[at]
+  is_strayed =
+    cell.number() == left.number and row.is_set_off(at) and cell.start >= column - max_stray
+  if is_strayed { Entry { ..left, cell: at, start: cell.start, end: cell.end } } else { none }
+}
+
 // A line that's too long for the left panel pushes the right margin's number along. The number has
 // to be the one that's missing there, and nothing else in the row may look like it.
 fn pushed_entry(sheet: Sheet, row: Int, left: Run, right: Run) -> Entry? {
   number = (try left.on_row(row)).number
-  if right.entries.any(
-    entry => (entry.row < row) != (entry.number < number) or entry.number == number
-  ) {
-    return none
-  }
-
+  if not is_missing_from(right, number, row) { return none }
   cells = sheet.rows[row].cells
   suspects = cells.filter(cell => cell.end > right.column() and cell.text.ends_with("{number}"))
   [suspect] = suspects else return none
@@ -121,6 +134,17 @@ pub fn divide(sheet: Sheet, tier: Tier, right: Run?, column: Int?, lead: Int?) -
       right_entry = pushed_entry(sheet, at, tier.margin, margin)
     }
 
+    var is_torn = is_overrun and right_entry is none
+    if right_entry is none
+        and left_entry is some(neighbor)
+        and strayed_entry(row, neighbor, right_column) is some(entry) {
+      // If the right page may be over, the number could as well be a spoken one.
+      goes_on = entry.cell + 1 < row.cells.size or (right is some(run) and run.last().row > at)
+      is_torn =
+        not goes_on or (right is some(margin) and not is_missing_from(margin, entry.number, at))
+      if not is_torn { right_entry = entry }
+    }
+
     left_start = left_entry?.end else left_column
     left_end = right_entry?.start else right_column
     right_start = right_entry?.end else right_column
@@ -133,7 +157,6 @@ pub fn divide(sheet: Sheet, tier: Tier, right: Run?, column: Int?, lead: Int?) -
     }
 
     right_cells = row.cells.filter(cell => cell.start >= right_start)
-    is_torn = is_overrun and right_entry is none
     is_in_tier = at <= tier.bottom
     halves.left.push(PanelRow {
       ..panel_row(row, left_entry, right_entry, left_cells, left_column),

@@ -215,3 +215,12 @@ test "a right margin's number isn't testimony because it's printed too far left"
     "4  g                    4  h",
   ]) == ["1:1 a", "1:2 b", "1:3 c", "1:4 g", "2:1 d", "2:2 e", "2:3 f", "2:4 h"]
 }
+
+test "a number in the gutter is warned about if the right page may be over" {
+  expect unpacked([
+    heading,
+    "1  a                    1  d",
+    "2  b                    2  e",
+    "3  c                3",
+  ]).has("4: text at 1:3 runs into the next panel, so it's left out")
+}
