@@ -41,8 +41,9 @@ def sheet(first):
     return "\n".join(rows + [f"{first // 4 + 1} (Pages {first + 1} to {first + 4})", ""])
 
 
-def run(*arguments, exit_code):
-    result = subprocess.run([os.environ["PROGRAM"], *arguments], capture_output=True, text=True)
+def run(*arguments, exit_code, timeout=None):
+    command = [os.environ["PROGRAM"], *arguments]
+    result = subprocess.run(command, capture_output=True, text=True, timeout=timeout)
     assert (result.returncode, result.stderr) == (exit_code, ""), (result.returncode, result.stderr)
     return result.stdout
 
@@ -76,3 +77,8 @@ assert report.endswith("350 quotations: 300 corrected, 50 misquoted\n"), report[
 right = "".join(f'"{text}" (Tr. {place(index)}-{place(index + 1)})\n' for text, index in faithful)
 with open("out") as file:
     assert file.read() == right + misquoted
+
+# With just one tag that it knows, the whole hearing is one speech. That takes well under a second.
+lines[1:] = [line.replace("Q.", "Qn").replace("A.", "An").replace(":", "") for line in lines[1:]]
+save("hearing", "\f".join(sheet(first) for first in range(0, PAGES, 4)))
+assert len(run("turns", "hearing", exit_code=0, timeout=8).splitlines()) == 1
