@@ -56,7 +56,7 @@ pub fn Turn.is_a_later_part(self) -> Bool {
 
 fn Turn.is_mid_sentence(self) -> Bool {
   if ["Mr.", "Mrs.", "Ms.", "Dr."].any(title => @text.ends_with(title)) { return @is_speech() }
-  last = @text.char_list().last() else return false
+  last = @text.last_bytes(4).char_list().last() else return false
   @is_speech()
     and not @is_cut_off()
     and last is not '.' | '?' | '!' | ')' | ']' | '"' | '”' | '\'' | '’'
@@ -112,7 +112,7 @@ fn Follower.accepts(self, tag: Tag, line: Line) -> Bool {
   if not is_one_letter or not is_mid_sentence { return true }
   if indent != :unclear { return indent == :as_tag }
   is_same_role = turn.role == if tag.speaker == :witness { :answer } else { :question }
-  last_word = turn.text.words().last() else ""
+  last_word = turn.text.cut_last(' ').1 else turn.text
   not is_same_role and not lettered_things.has(last_word.lower_ascii())
 }
 
