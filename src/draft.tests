@@ -23,6 +23,7 @@ test "a citation may come before its quotation or after it" {
       `She said "a" at 1:2 and "b" at 3:4.`,
       `At 1:2 she said "a". At 3:4 Ms. Berg said "b".`,
       `At 1:2 she said "a", at 3:4 "b".`,
+      `Compare 1:2 ("a") with 3:4 ("b").`,
       `"a". (Day 2, 1:2.) At 3:4: "b"`,
       `"a", she said (1:2), and "b", he said at 3:4.`,
       "1:2 \"a\"\n3:4 \"b\"",

@@ -135,6 +135,8 @@ test "speech that reads a little like a heading changes no name" {
   said = each(
     "Ole Dahl, the mate, had sworn at me.",
     "Ole Dahl, having sworn at me, left.",
+    "Mr President, the witness was sworn.",
+    "Ms Berg, sworn testimony says otherwise.",
     "Captain Dahl, called the Bear, was there.",
     "Examination by Norwegian Customs\ntook a day.",
     "Questioned by Mr Dahl.",
