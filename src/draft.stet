@@ -128,7 +128,7 @@ fn is_a_ratio(reference: Reference, before: Str, after: Str) -> Bool {
     and word.bytes.first() is some('a'..='z')
     and not (lead_in_words.has(word) or citing_words.has(word))
     and before[rest.size..].count("\n") < 2
-    and not after.trim_start_chars(ascii_set(" :")).starts_with("\"")
+    and not after.trim_start_chars(ascii_set(" :(")).starts_with("\"")
 }
 
 // Whether the text between a quotation and a citation turns to other testimony, by a contrast or by

@@ -182,6 +182,12 @@ fn examination_heading(line: Str, next_line: Str) -> Heading? {
 
 fn is_an_oath(word: Str) -> Bool { word is "sworn" | "affirmed" }
 
+fn ends_a_phrase_with_an_oath(lines: [Str]) -> Bool {
+  lines.any(line => {
+    line.split_in(punctuation).any(phrase => is_an_oath(plain(phrase.words().last() else "")))
+  })
+}
+
 // A name, and then "(sworn)" or the like, which may run on to the lines that follow.
 fn witness_heading(line: Str, following: [Str]) -> Heading? {
   (name, rest) = line.cut_in(ascii_set(",("))
@@ -199,10 +205,11 @@ fn witness_heading(line: Str, following: [Str]) -> Heading? {
   }
 
   opening = try oath.first()
-  is_formal = oath.first_items(2).has("witness")
+  is_formal = (opening != "the" and oath.first_items(2).has("witness"))
     or (oath_openings.has(opening)
       and (is_capital_name(words) or oath.any(word => word is "duly" | "previously")))
-  is_sworn = is_an_oath(opening) or (is_formal and oath.any(is_an_oath))
+  is_sworn = (is_an_oath(opening) or (is_formal and oath.any(is_an_oath)))
+    and (is_capital_name(words) or ends_a_phrase_with_an_oath([line] + following))
   if is_sworn or (is_capital_name(words) and calling_words.has(opening)) {
     :witness(name_from(words))
   } else {
