@@ -2,9 +2,20 @@
 
 ## Open questions
 
+- **How sure must it be before it corrects?** Today a citation is corrected whenever the quoted words
+  are in one other place in the copy. That rewrites these, though each may have been right:
+  - `The "Havbris" was never in the zone (Tr. 4:3)`, where the citation is for the paraphrase
+  - `(Tr. Day 1, 57:3)`, or a page outside the copy, when the words were also said in this one
+  - a slight misquotation that's rightly cited, if someone else said those very words elsewhere
+
+  The alternative is to correct only citations that share a page with the words, and just report
+  the others. Then a mistyped page would have to be mended by hand.
 - **Is `(Cod Stocks, p. 6, lines 2-3)` another document's?** With no word such as "Statement" or
   "Report", it looks just like `(Berg, p. 2, lines 2-3)`, which does cite the transcript. So it may be
   corrected, and so may `Cod Stocks, p. 6` with no brackets.
+- **Should a few words like `Ingrid Berg`, outside the numbered lines, get a warning?** They're passed
+  over as a title, even if they're the end of an answer, against rule 6. A warning would also fall on
+  every header of a copy that's too short to show that its headers repeat.
 
 ## Rules that must always hold
 
