@@ -311,3 +311,10 @@ test "however the right margin wanders, no line has words that aren't its own" (
     expect line.text.is_empty() or line.text == "This is on p{line.place.page}."
   }
 }
+
+test "a page isn't cited by the part of its number that's left when a copy is cut" {
+  transcript = read("1  a\n2  b\nPage 8\n1  c\n2  d\nPage 9\n1  e\n2  f\nPage 1")
+  expect transcript.pages.map(page => page.number) == [8, 9]
+  expect transcript.warnings.map(warning => warning.message)
+    == ["the copy stops in the number of its last page, so that page is left out"]
+}
