@@ -40,7 +40,8 @@ The copy:
 - A panel with no printed page number is left out, even if its number could be worked out. So is a
   line whose number is lost. A quotation needs an ellipsis to pass over either.
 - If the file stops partway down a page that isn't the last, that's a warning and a gap. It isn't
-  noticed in the page's last line, or with no earlier page to compare.
+  noticed in the page's last line, or with no earlier page to compare. If it stops in the middle of
+  a page's number, that page is left out with a warning.
 - A row with no number continues the line above it, unless the margin skips a number there.
 - Text outside the panels could be testimony if it has a line's number in a margin's column, has a
   speaker's tag, starts with a word in lower case or ends with a sentence's punctuation. It's left

@@ -321,6 +321,19 @@ fn Pages.report_early_end(edit self, sheet: Sheet, tier: Tier) {
   }
 }
 
+// A file may stop in the middle of the number under its last page, which then seems far too low.
+fn Pages.drop_half_numbered(edit self, text: Str) {
+  [before, last] = @pages.last_items(2) else return
+  lacks_a_digit = last.number < before.number and last.number <= before.number / 10 + 1
+  if not (lacks_a_digit and text.ends_with("{last.number}")) { return }
+  @warnings.push(Warning {
+    file_line: last.file_line,
+    message: "the copy stops in the number of its last page, so that page is left out",
+  })
+
+  _ = @pages.pop()
+}
+
 // The line without its last word, if that's a time to the second and stands apart from the rest.
 fn without_time(text: Str) -> Str? {
   (before, last) = if text.cut_last(' ') is (start, some(end)) {
@@ -384,6 +397,7 @@ pub fn read_pages(text: Str) -> Pages {
     found.report_early_end(sheet, tier)
   }
 
+  if layout.label_side == :below { found.drop_half_numbered(text) }
   found.remove_trailing_times()
   found
 }
