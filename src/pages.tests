@@ -224,3 +224,10 @@ test "a number in the gutter is warned about if the right page may be over" {
     "3  c                3",
   ]).has("4: text at 1:3 runs into the next panel, so it's left out")
 }
+
+test "half of the right margin's number isn't testimony" {
+  rows = List.filled_by(9, at => " {at + 1}  a                    {at + 1}  b")
+  found = unpacked([heading[..]] + rows.map(row => row[..]) + ["10  a                   1"[..]])
+  expect found.has("!1:10 ")
+  expect found.has("11: text at 1:10 runs into the next panel, so it's left out")
+}
