@@ -42,12 +42,16 @@ fn is_missing_from(margin: Run, number: Int, row: Int) -> Bool {
   )
 }
 
-// The neighbor's number again, standing by itself just short of the right margin's column.
+// The neighbor's number again, standing by itself just short of the right margin's column. A file
+// may stop after its first digit.
 fn strayed_entry(row: Row, left: Entry, column: Int) -> Entry? {
   at = try row.cells.find_last_where(cell => cell.start < column)
   cell = row.cells[at]
-  is_strayed =
-    cell.number() == left.number and row.is_set_off(at) and cell.start >= column - max_stray
+  is_cut_off =
+    at == row.cells.size - 1 and cell.end == column and "{left.number}".starts_with(cell.text)
+  is_strayed = (cell.number() == left.number or is_cut_off)
+    and row.is_set_off(at)
+    and cell.start >= column - max_stray
   if is_strayed { Entry { ..left, cell: at, start: cell.start, end: cell.end } } else { none }
 }
 
