@@ -418,3 +418,67 @@ test "a copy that's cut short has a gap where it stops" with scenarios {
     expect verdict_on(`"We never have. Q. Did the patrol boat"`).contains("MISQUOTED")
   })
 }
+
+const two_witnesses = """
+  Skarv Bank Fisheries Arbitration
+
+   1  INGRID BERG, sworn                     1  OLE DAHL, sworn
+   2  Cross-examination by MR OKAFOR         2  Examination by MS LINDQVIST
+   3  Q. Were you the master?                3  Q. Did you pass it?
+   4  A. I was.                              4  A. I never saw the buoy.
+                   Page 1                                    Page 3
+
+   1  Q. Did you see the buoy?               1  Q. Where was the Havbris?
+   2  A. I never saw any buoy.               2  A. She was outside the zone,
+   3  Q. Why not?                            3     and she stayed there.
+   4  A. There was thick fog.                4  THE PRESIDENT: We adjourn.
+                   Page 2                                    Page 4
+
+  """
+
+test "a citation isn't moved from a slight misquotation to someone else's words" with scenarios {
+  with_tool(() => {
+    write_file("hearing", two_witnesses)
+    text = """
+      Captain Berg said "I never saw the buoy" (Tr. 2:2).
+
+      Captain Berg said "I never saw the buoy" (Tr. 2).
+
+      Mr Dahl said "I never saw the buoy" (Tr. 1:4).
+
+      """
+    expect run_command("check hearing - --corrected out", input: text) == CommandResult {
+      exit_code: 1,
+      stdout: """
+        1. DOUBTFUL 3:4 (draft line 1, cited as 2:2)
+            "I never saw the buoy"
+            The citation is left as written: the cited place has nearly these words.
+            Question (MS LINDQVIST):
+              3:3   Q. Did you pass it?
+            Passage (answer by OLE DAHL):
+              3:4   A. I never saw the buoy.
+
+        2. DOUBTFUL 3:4 (draft line 3, cited as 2)
+            "I never saw the buoy"
+            The citation is left as written: the cited place has nearly these words.
+            Question (MS LINDQVIST):
+              3:3   Q. Did you pass it?
+            Passage (answer by OLE DAHL):
+              3:4   A. I never saw the buoy.
+
+        3. CORRECTED 3:4 (draft line 5, cited as 1:4)
+            "I never saw the buoy"
+            Question (MS LINDQVIST):
+              3:3   Q. Did you pass it?
+            Passage (answer by OLE DAHL):
+              3:4   A. I never saw the buoy.
+
+        3 quotations: 2 doubtful, 1 corrected
+
+        """,
+    }
+
+    expect read_file("out") == text.replace("1:4", "3:4")
+    expect verdict_on(`"I never saw the buoy" (Tr. 2:2)`) == "1 1. DOUBTFUL 3:4"
+  })
+}
