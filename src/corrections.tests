@@ -322,3 +322,69 @@ test "a count is kept, whatever citation and link come before it" (said: Said) {
   rest = "{each(" - ", " – ", " -- ", " to ", " and ", ", ")}{each(2, 10)} boats."
   expect saved("She said \"{said.words}\" at {cited}{rest}").ends_with(rest)
 }
+
+// The verdict on a draft's first quotation, any reason to leave its citation, and the saved draft.
+fn outcome_of(written: Str, record: Hearing) -> (Text, Text, Text) {
+  findings = draft.read(written).quotations.map(quotation => check.examine(record, quotation))
+  printed = check.report_on(record, findings)
+  reason = printed.cut_text("left as written: ").1 else ""
+  (printed.split(' ').list()[1], reason.cut('.').0, saved(written, record))
+}
+
+type Slip = changed | added | dropped
+type WordIndex = Int where 0 <= it < 8
+type Slips = List<(Slip, WordIndex)> where 1 <= it.size <= 3
+
+// Berg's answer is at 1:4-5, and Dahl's is at 2:4-5.
+fn two_answers(hers: [Text], his: [Text]) -> Hearing {
+  var lines = List<Text>()
+  for (name, words) in [("INGRID BERG", hers), ("OLE DAHL", his)] {
+    lines.append(["{name}, sworn", "BY MR LEE:", "Q. Why?"])
+    lines.append(["A. {words[..3].join(" ")}", "{words[3..].join(" ")}."])
+  }
+
+  Hearing(samples.lines_of(lines.map(line => line[..])))
+}
+
+test "however a witness is slightly misquoted, her citation isn't moved to another's words" (
+  slips: Slips,
+) {
+  quoted = List.filled_by(8, at => "w{at}")
+  var said = quoted.map(word => copy word)
+  for (slip, at) in slips {
+    said[at] = match slip {
+      :changed => "other"
+      :added => ""
+      :dropped => if at == 0 { "other" } else { "other {quoted[at]}" }
+    }
+  }
+
+  record = two_answers(said, quoted)
+  sentence = each("She said # (@).", "At @ she said #.", "# was all that she had to say (@).")
+    .replace("#", "\"{quoted.join(" ")}\"")
+  written = sentence.replace("@", each("Tr. 1:4-5", "Tr. 1:1-2:3", "Tr. 1", "page 1, lines 3-5"))
+  expect outcome_of(written, record)
+    == ("DOUBTFUL", "the cited place has nearly these words", written)
+}
+
+test "a citation is still corrected if it has some of the words, or nothing like them" {
+  quoted = List.filled_by(8, at => "w{at}")
+  record = two_answers(quoted[..7] + ["other"], quoted)
+  sentence = "She said \"{quoted.join(" ")}\" (Tr. @)."
+
+  // Her first line has too few of the words by itself.
+  cited = each("1:3", "1:4", "1:5-4", "9:1", "9", "2", "1-2", "2:5", "1:4-2:4")
+  expect outcome_of(sentence.replace("@", cited), record)
+    == ("CORRECTED", "", sentence.replace("@", "2:4-5"))
+}
+
+test "a line that an ellipsis passes over has none of the quoted words" {
+  record = Hearing(samples.lines_of([
+    "A. We never saw,",
+    "or we never met any buoy,",
+    "or passed the red buoy.",
+  ]))
+  written = `"We never saw ... buoy" (Tr. 1:2)`
+  expect outcome_of(`"We never saw ... red buoy" (Tr. 1:2)`, record).0 == "DOUBTFUL"
+  expect outcome_of(written, record).0 == "CORRECTED"
+}
