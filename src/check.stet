@@ -56,11 +56,13 @@ fn Finding.label(self) -> Str {
   claim (result == "confirmed") == (@verdict is :confirmed(_))
   claim (result == "corrected") == (@verdict is :corrected(_))
   claim (result == "located") == (@verdict is :located(_))
+  claim (result == "doubtful") == (@verdict is :doubtful(_))
 
   match @verdict {
     :confirmed(_) => "confirmed"
     :corrected(_) => "corrected"
     :located(_) => "located"
+    :doubtful(_) => "doubtful"
     :ambiguous(_) => "ambiguous"
     :spliced(_) => "spliced"
     :absent => if @closest is none { "not found" } else { "misquoted" }
@@ -80,9 +82,9 @@ fn Finding.excerpt(self, record: Hearing, passage: Passage) -> Text {
     ""
   }
 
-  aside = if @verdict is :located(_) and @quotation.reference is some(reference) {
-    found = passage.citation(record.words)
-    doubt = verdict.doubt_about(record, reference.cited, found, company_of(@quotation))
+  aside = if @verdict is :located(_) | :doubtful(_) and @quotation.reference is some(reference) {
+    company = company_of(@quotation)
+    doubt = verdict.doubt_about(record, @fragments, passage, reference.cited, company)
       else panic("a citation is only left uncorrected for a reason")
     "    The citation is left as written: {doubt.reason}.\n"
   } else {
@@ -114,7 +116,10 @@ fn list_places(record: Hearing, passages: [Passage]) -> Text {
 // The rest of a finding's first line, and the details that go under the quotation.
 fn Finding.explain(self, record: Hearing) -> (Text, Text) {
   // The citation that's printed is of just the lines on which the words start and end.
-  claim if @verdict is :confirmed(passage) | :corrected(passage) | :located(passage) {
+  claim if @verdict is :confirmed(passage)
+      | :corrected(passage)
+      | :located(passage)
+      | :doubtful(passage) {
     any cited: Citation {
       search.fills(record.words, passage, cited)
         and result.0.size > 0
@@ -123,7 +128,7 @@ fn Finding.explain(self, record: Hearing) -> (Text, Text) {
   }
 
   match @verdict {
-    :confirmed(passage) | :corrected(passage) | :located(passage) => {
+    :confirmed(passage) | :corrected(passage) | :located(passage) | :doubtful(passage) => {
       (" {passage.citation(record.words).text()}", @excerpt(record, passage))
     }
     :ambiguous(passages) =>

@@ -1,6 +1,7 @@
 // Decides whether a quotation is in the transcript, and whether it's cited to the right place.
 import ./citation { Citation, Place }
 import ./hearing { Hearing, Word }
+import ./nearest
 import ./references { Cited }
 import ./search { Fragment, Passage, Wanted }
 
@@ -8,6 +9,7 @@ pub type Verdict =
   | confirmed(Passage)        // the words are there, on just the lines that are cited
   | corrected(Passage)        // the words are there, but the citation is wrong or isn't exact
   | located(Passage)          // the words are there, and the draft has no citation of them alone
+  | doubtful(Passage)         // the words are there, but the citation may be meant for others
   | ambiguous(List<Passage>)  // they're in several places, and the citation doesn't say which
   | spliced(Passage)          // an omission joins the words of different speakers
   | absent
@@ -93,6 +95,7 @@ pub table Doubt   | reason: Str {
   one_of_a_list   | "it's one of several, and another points to these words"
   serves_another  | "it also points to another quotation in the sentence"
   not_in_the_copy | "it points to text that this copy lacks"
+  nearly_there    | "the cited place has nearly these words"
 }
 
 fn points_to(cited: Cited, quotation: Str, spoken: [Word]) -> Bool {
@@ -110,15 +113,48 @@ fn lines_meant(cited: Cited) -> Citation {
   }
 }
 
-// A citation isn't corrected to `found` if there's any doubt.
-pub fn doubt_about(record: Hearing, cited: Cited, found: Citation, company: Company) -> Doubt? {
-  if company.citations.any(other => takes_in_part(other, found)) { return :one_of_a_list }
-  if company.quotations.any(other => points_to(cited, other, record.words)) {
-    return :serves_another
+// The words that are on these lines, wholly or in part.
+fn words_on(spoken: [Word], lines: Citation) -> [Word] {
+  rest = spoken[spoken.partition_point(word => word.last < lines.first)..]
+  rest[..rest.partition_point(word => word.first <= lines.last)]
+}
+
+// What an ellipsis passes over isn't quoted.
+fn has_a_quoted_word(
+  lines: Citation,
+  spoken: [Word],
+  fragments: [Fragment],
+  passage: Passage,
+) -> Bool {
+  for k, start in passage.starts {
+    if not words_on(spoken[start..start + fragments[k].size], lines).is_empty() { return true }
   }
 
-  if not takes_in_part(cited, found) and record.lacks_part_of(lines_meant(cited)) {
-    return :not_in_the_copy
+  false
+}
+
+// Whether the quotation would be called misquoted, if these were the only words.
+fn is_misquoted_from(spoken: [Word], fragments: [Fragment]) -> Bool {
+  search.find_passages(spoken, fragments, Wanted { may_change_speaker: true }).is_empty()
+    and nearest.closest(spoken, fragments, _ => false) is not none
+}
+
+// A citation isn't corrected to the lines of `passage` if there's any doubt.
+pub fn doubt_about(
+  record: Hearing,
+  fragments: [Fragment],
+  passage: Passage,
+  cited: Cited,
+  company: Company,
+) -> Doubt? {
+  spoken = record.words
+  (found, meant) = (passage.citation(spoken), lines_meant(cited))
+  if company.citations.any(other => takes_in_part(other, found)) { return :one_of_a_list }
+  if company.quotations.any(other => points_to(cited, other, spoken)) { return :serves_another }
+  if not takes_in_part(cited, found) and record.lacks_part_of(meant) { return :not_in_the_copy }
+  if not has_a_quoted_word(meant, spoken, fragments, passage)
+      and is_misquoted_from(words_on(spoken, meant), fragments) {
+    return :nearly_there
   }
 
   none
@@ -131,7 +167,10 @@ pub fn judge(
   company: Company = Company {},
 ) -> Verdict {
   // Whatever is confirmed or given a citation has its words in order, with each omission marked.
-  claim if result is :confirmed(passage) | :corrected(passage) | :located(passage) {
+  claim if result is :confirmed(passage)
+      | :corrected(passage)
+      | :located(passage)
+      | :doubtful(passage) {
     is_faithful(record.words, fragments, passage)
   }
 
@@ -174,9 +213,11 @@ pub fn judge(
 
   likely = likeliest(record, fragments, cited, passages)
   [passage] = likely else return :ambiguous(likely)
-  is_mistaken =
-    cited is some(given) and doubt_about(record, given, passage.citation(spoken), company) is none
-  if is_mistaken { :corrected(passage) } else { :located(passage) }
+  given = cited else return :located(passage)
+  match doubt_about(record, fragments, passage, given, company) else return :corrected(passage) {
+    :one_of_a_list | :serves_another | :not_in_the_copy => :located(passage)
+    :nearly_there => :doubtful(passage)
+  }
 }
 
 // The citation that's given to a quotation is right: if the draft takes it, it's confirmed.
@@ -187,7 +228,7 @@ pub proof fn what_is_given_is_confirmed(
   company: Company,
 ) {
   claim if judge(record, fragments, cited, company) returns first
-      and first is :corrected(passage) | :located(passage)
+      and first is :corrected(passage) | :located(passage) | :doubtful(passage)
       and judge(record, fragments, :lines(passage.citation(record.words)), company) returns second {
     second is :confirmed(_)
   }

@@ -18,6 +18,7 @@ fn verdict_on(quotation: Str, citation: Str) -> Text {
     :confirmed(passage) => "confirmed {passage.citation(record.words).text()}"
     :corrected(passage) => "corrected {passage.citation(record.words).text()}"
     :located(passage) => "located {passage.citation(record.words).text()}"
+    :doubtful(passage) => "doubtful {passage.citation(record.words).text()}"
     :ambiguous(passages) =>
       passages.map(passage => passage.citation(record.words).text()).join(" or ")
     :spliced(passage) => "spliced {passage.citation(record.words).text()}"
@@ -29,8 +30,9 @@ test "only the exact lines are confirmed" {
   expect verdict_on("kept outside the line", "1:2-3") == "confirmed 1:2-3"
   expect verdict_on(
     "kept outside the line",
-    each("1:2", "1:3", "1:1-3", "1:2-4", "1:3-2", "2:2-3", "99:1", "page 1"),
+    each("1:2", "1:3", "1:1-3", "1:2-4", "1:3-2", "2:1", "99:1", "page 1"),
   ) == "corrected 1:2-3"
+  expect verdict_on("kept outside the line", "2:2-3") == "doubtful 1:2-3"
   expect verdict_on("kept outside the line", "") == "located 1:2-3"
 }
 
