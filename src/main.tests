@@ -482,3 +482,60 @@ test "a citation isn't moved from a slight misquotation to someone else's words"
     expect verdict_on(`"I never saw the buoy" (Tr. 2:2)`) == "1 1. DOUBTFUL 3:4"
   })
 }
+
+test "a paraphrase keeps its citation" with scenarios {
+  with_tool(() => {
+    write_file("hearing", two_witnesses)
+    text = """
+      The vessel was "outside the zone" and never entered it (Tr. 4:2-3).
+
+      The "thick fog" hid the buoy from her (Tr. 2:2).
+
+      "There was thick fog", she said (Tr. 2:2).
+
+      There was "thick fog" for all of that morning (Tr. 2:4).
+
+      """
+    expect run_command("check hearing - --corrected out", input: text) == CommandResult {
+      exit_code: 1,
+      stdout: """
+        1. LOCATED 4:2 (draft line 1, cited as 4:2-3)
+            "outside the zone"
+            The citation is left as written: it may be for the rest of the sentence.
+            Question (MS LINDQVIST):
+              4:1   Q. Where was the Havbris?
+            Passage (answer by OLE DAHL):
+              4:2   A. She was outside the zone,
+
+        2. DOUBTFUL 2:4 (draft line 3, cited as 2:2)
+            "thick fog"
+            The citation is left as written: it may be for the rest of the sentence.
+            Question (MR OKAFOR):
+              2:3   Q. Why not?
+            Passage (answer by INGRID BERG):
+              2:4   A. There was thick fog.
+
+        3. CORRECTED 2:4 (draft line 5, cited as 2:2)
+            "There was thick fog"
+            Question (MR OKAFOR):
+              2:3   Q. Why not?
+            Passage (answer by INGRID BERG):
+              2:4   A. There was thick fog.
+
+        4. CONFIRMED 2:4 (draft line 7, cited as 2:4)
+            "thick fog"
+            Question (MR OKAFOR):
+              2:3   Q. Why not?
+            Passage (answer by INGRID BERG):
+              2:4   A. There was thick fog.
+
+        4 quotations: 1 located, 1 doubtful, 1 corrected, 1 confirmed
+
+        """,
+    }
+
+    expect read_file("out") == text.replace("she said (Tr. 2:2)", "she said (Tr. 2:4)")
+    expect verdict_on(text.lines()[0]) == "0 1. LOCATED 4:2"
+    expect verdict_on(text.lines()[2]) == "1 1. DOUBTFUL 2:4"
+  })
+}
