@@ -388,3 +388,57 @@ test "a line that an ellipsis passes over has none of the quoted words" {
   expect outcome_of(`"We never saw ... red buoy" (Tr. 1:2)`, record).0 == "DOUBTFUL"
   expect outcome_of(written, record).0 == "CORRECTED"
 }
+
+// What may stand between a quotation and its citation, and how many words of prose that is.
+table Filler  | text: Str                      | prose_words: Int {
+  word        | " hid"                         | 1
+  after_comma | ", then"                       | 1
+  wrapped     | "\nfrom"                       | 1
+  accented    | "\u{a0}étale"                  | 1
+  compound    | " by-catch"                    | 1
+  contraction | " didn’t"                      | 1
+  emphasized  | " *never*"                     | 1
+  dashed      | " her—alone"                   | 2
+  proper_name | " Berg’s"                      | 0
+  ordinal     | " 14th"                        | 0
+  aside       | " (as she (twice) put it; so)" | 0
+  insertion   | " [our own emphasis]"          | 0
+}
+
+type Fillers = List<Filler> where it.size <= 6
+
+test "a citation after three words of prose stays as it is, and any other is mended" (
+  fillers: Fillers,
+) {
+  (cited, verdict) = each(
+    ("1:1-3", "LOCATED"),
+    ("1", "LOCATED"),
+    ("1:2", "DOUBTFUL"),
+    ("1:3-4", "DOUBTFUL"),
+    ("2:3", "DOUBTFUL"),
+    ("7", "DOUBTFUL"),
+  )
+  source = each("(Tr. @)", "(see her own answer, Tr. @)")
+  between = fillers.map(filler => filler.text).join("")
+  sentence = "The \"thick fog until noon\"{between} {source}."
+  (written, mended) = (sentence.replace("@", cited), sentence.replace("@", "1:2-3"))
+  record = Hearing(samples.lines_of(testimony))
+  expect outcome_of(written, record)
+    == if fillers.sum(filler => filler.prose_words) >= 3 {
+      (copy verdict, "it may be for the rest of the sentence", copy written)
+    } else {
+      ("CORRECTED", "", copy mended)
+    }
+
+  expect outcome_of(mended, record).0 == "CONFIRMED"
+}
+
+test "a citation before its quotation is mended, however much stands between them" {
+  expect saved(`At Tr. 2:3 she told us all about the "thick fog" that hid it.`)
+    == `At Tr. 1:2 she told us all about the "thick fog" that hid it.`
+}
+
+test "the older reasons to leave a citation come before the rest of the sentence" {
+  record = Hearing(samples.lines_of(testimony))
+  expect outcome_of(`The "thick fog" hid the buoy (Tr. 2:3, 1:2).`, record).0 == "LOCATED"
+}
