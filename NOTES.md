@@ -2,20 +2,7 @@
 
 ## Open questions
 
-- **How sure must it be before it corrects?** Today a citation is corrected whenever the quoted words
-  are in one other place in the copy. That rewrites these, though each may have been right:
-  - `The "Havbris" was never in the zone (Tr. 4:3)`, where the citation is for the paraphrase
-  - `(Tr. Day 1, 57:3)`, or a page outside the copy, when the words were also said in this one
-  - a slight misquotation that's rightly cited, if someone else said those very words elsewhere
-
-  The alternative is to correct only citations that share a page with the words, and just report
-  the others. Then a mistyped page would have to be mended by hand.
-- **Is `(Cod Stocks, p. 6, lines 2-3)` another document's?** With no word such as "Statement" or
-  "Report", it looks just like `(Berg, p. 2, lines 2-3)`, which does cite the transcript. So it may be
-  corrected, and so may `Cod Stocks, p. 6` with no brackets.
-- **Should a few words like `Ingrid Berg`, outside the numbered lines, get a warning?** They're passed
-  over as a title, even if they're the end of an answer, against rule 6. A warning would also fall on
-  every header of a copy that's too short to show that its headers repeat.
+None.
 
 ## Rules that must always hold
 
@@ -27,9 +14,11 @@
 4. A citation is confirmed only if it names exactly the lines on which the quotation starts and ends.
 5. One speaker's words are never passed off as another's, and an answer is shown with the question
    that prompted it, whatever interrupted.
-6. Testimony that can't be read is reported, and never silently dropped.
+6. Testimony that can't be read is reported, and never silently dropped. The owner accepts one
+   exception: a few unnumbered words that read like a title.
 7. Correcting a draft changes only mistaken or inexact citations of this transcript, and replaces
-   each one whole.
+   each one whole. Only a CORRECTED citation is changed in the saved draft.
+8. What holds of a located passage and its printed citation holds of a doubtful one too.
 
 ## Other rules that a user would notice
 
@@ -107,6 +96,9 @@ Quotations:
 - Nor is a citation corrected if it points to another quotation in its sentence that has none, as in
   `"thick fog", she said, "until noon" (Tr. 2:2-3)`.
 - Nor is one that points into a gap in the copy, since the words may have been said there too.
+- A citation takes in a quoted word if it has any line of it. What an ellipsis passes over isn't quoted.
+- The words between a quotation and its citation are counted up to where "cited as" starts, so the
+  "at" of `she said at 4:3` is one. A hyphenated word is one, and a dash parts two.
 - `4:3 - 10 boats` and `line 3 to 5 boats` aren't understood, since each may be a range or a count.
 - `Tr. 2` in `(Tr. 2 at 4:3)` gets no warning.
 - Something like `10:15` is a time and not a citation, unless it follows "Tr.", opens a bracket,

@@ -26,7 +26,11 @@ fn citation_of(record: Hearing, span: Span) -> Citation {
 }
 
 fn company_of(quotation: Quotation) -> Company {
-  Company { citations: quotation.listed_with, quotations: quotation.quoted_with }
+  Company {
+    citations: quotation.listed_with,
+    quotations: quotation.quoted_with,
+    has_prose_between: quotation.has_prose_before_citation,
+  }
 }
 
 pub fn examine(record: Hearing, quotation: Quotation) -> Finding {

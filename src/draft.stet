@@ -1,11 +1,14 @@
 // Finds the quotations in a draft, and the citation that goes with each.
 import unicode
-import ./brackets
+import ./brackets { Clause }
 import ./dates
 import ./documents
 import ./mentions { Mention, Stretch }
 import ./pages { Warning }
 import ./references { Cited, Reference }
+
+// With this many words in lower case after a quotation, its sentence says something of its own.
+const min_prose_words = 3
 
 // `start` and `end` are the byte offsets of the quotation with its marks.
 pub data Quotation {
@@ -16,6 +19,7 @@ pub data Quotation {
   reference: Reference? = none,
   listed_with: List<Cited> = [],  // the other citations that are given along with that one
   quoted_with: List<Text> = [],   // the quotations beside it that have no citation of their own
+  has_prose_before_citation: Bool = false,
 }
 
 pub data Draft { quotations: List<Quotation>, warnings: List<Warning> }
@@ -254,6 +258,20 @@ fn uncited_beside(text: Str, quotations: [Quotation], index: Int) -> List<Text> 
   found
 }
 
+// How many words start in lower case, outside brackets, from one offset of the text to another.
+fn count_prose_words(text: Str, clauses: [Clause], from: Int, to: Int) -> Int {
+  var prose = ""
+  for (at, c) in unicode.char_indices(text[from..to]) {
+    is_left_out = c is '–' | '—' or brackets.clause_at(clauses, from + at) is not none
+    prose.push_char(if is_left_out { ' ' } else { c })
+  }
+
+  unicode.words(prose.replace("--", " ")).count(word => {
+    word.char_list().first_where(c => c.is_digit() or unicode.is_letter(c)) is some(first)
+      and unicode.is_lower(first)
+  })
+}
+
 fn on_one_line(text: Str) -> Text { text.words().list().join(" ") }
 
 fn shown_whole(draft: Str, mention: Mention, reason: Str) -> (Int, Text) {
@@ -299,8 +317,11 @@ pub fn read(draft: Str) -> Draft {
   }
 
   for index in 0..quotations.size {
-    if quotations[index].reference is none { continue }
+    (end, some(cited_at)) =
+      (quotations[index].end, quotations[index].reference?.start) else continue
     quotations[index].quoted_with = uncited_beside(text, quotations, index)
+    quotations[index].has_prose_before_citation =
+      end <= cited_at and count_prose_words(text, clauses, end, cited_at) >= min_prose_words
   }
 
   var reasons = unchecked.map(mention => why_unchecked(draft, mention)).sorted()

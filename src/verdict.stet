@@ -86,8 +86,9 @@ fn takes_in_part(cited: Cited, found: Citation) -> Bool {
 
 // What else the draft has along with a quotation and its citation.
 pub data Company {
-  citations: List<Cited> = [],  // the others in the same list
-  quotations: List<Text> = [],  // those in the same sentence that have no citation
+  citations: List<Cited> = [],      // the others in the same list
+  quotations: List<Text> = [],      // those in the same sentence that have no citation
+  has_prose_between: Bool = false,  // the sentence goes on between the quotation and its citation
 }
 
 // Why a citation may be right, though it doesn't name just the lines of its quotation.
@@ -96,6 +97,7 @@ pub table Doubt   | reason: Str {
   serves_another  | "it also points to another quotation in the sentence"
   not_in_the_copy | "it points to text that this copy lacks"
   nearly_there    | "the cited place has nearly these words"
+  serves_the_rest | "it may be for the rest of the sentence"
 }
 
 fn points_to(cited: Cited, quotation: Str, spoken: [Word]) -> Bool {
@@ -111,6 +113,11 @@ fn lines_meant(cited: Cited) -> Citation {
       last: Place { page: last, line: Int.max_value() },
     }
   }
+}
+
+fn takes_in_all(cited: Cited, found: Citation) -> Bool {
+  meant = lines_meant(cited)
+  meant.first <= found.first and found.last <= meant.last
 }
 
 // The words that are on these lines, wholly or in part.
@@ -157,7 +164,7 @@ pub fn doubt_about(
     return :nearly_there
   }
 
-  none
+  if company.has_prose_between { :serves_the_rest } else { none }
 }
 
 pub fn judge(
@@ -197,8 +204,8 @@ pub fn judge(
     every passage: Passage { not is_faithful(record.words, fragments, passage) }
   }
 
-  // Only a citation that the draft has can be corrected.
-  claim if result is :corrected(_) { cited is not none }
+  // Only a citation that the draft has can be corrected, and not one that may be a paraphrase's.
+  claim if result is :corrected(_) { cited is not none and not company.has_prose_between }
 
   spoken = record.words
   if cited is some(:lines(lines)) {
@@ -216,7 +223,8 @@ pub fn judge(
   given = cited else return :located(passage)
   match doubt_about(record, fragments, passage, given, company) else return :corrected(passage) {
     :one_of_a_list | :serves_another | :not_in_the_copy => :located(passage)
-    :nearly_there => :doubtful(passage)
+    :serves_the_rest if takes_in_all(given, passage.citation(spoken)) => :located(passage)
+    :serves_the_rest | :nearly_there => :doubtful(passage)
   }
 }
 
