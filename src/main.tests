@@ -539,3 +539,46 @@ test "a paraphrase keeps its citation" with scenarios {
     expect verdict_on(text.lines()[2]) == "1 1. DOUBTFUL 2:4"
   })
 }
+
+test "a witness who is called, or whose evidence is headed, answers under that name"
+    with scenarios {
+  with_tool(() => {
+    text = """
+      Skarv Bank Fisheries Arbitration
+
+       1  INGRID BERG, sworn                           1  TESTIMONY OF ANNA LUND
+       2  Cross-examination by MR OKAFOR               2  Cross-examination by MR OKAFOR
+       3  Q. Were you the master?                      3  Q. Were you the cook?
+       4  A. I was.                                    4  A. I was.
+                          Page 1                                          Page 3
+
+       1  OLE DAHL, RESPONDENT'S WITNESS, CALLED       1  Evidence of PER HOLM
+       2  Cross-examination by MR OKAFOR               2  Cross-examination by MR OKAFOR
+       3  Q. Were you the mate?                        3  Q. Were you the pilot?
+       4  A. I was.                                    4  A. I was.
+                          Page 2                                          Page 4
+
+      """
+    expect run_command("turns -", input: text) == CommandResult {
+      stdout: """
+        1:1  heading: INGRID BERG, sworn
+        1:2  heading: Cross-examination by MR OKAFOR
+        1:3  question by MR OKAFOR: Were you the master?
+        1:4  answer by INGRID BERG (after 1:3): I was.
+        2:1  heading: OLE DAHL, RESPONDENT'S WITNESS, CALLED
+        2:2  heading: Cross-examination by MR OKAFOR
+        2:3  question by MR OKAFOR: Were you the mate?
+        2:4  answer by OLE DAHL (after 2:3): I was.
+        3:1  heading: TESTIMONY OF ANNA LUND
+        3:2  heading: Cross-examination by MR OKAFOR
+        3:3  question by MR OKAFOR: Were you the cook?
+        3:4  answer by ANNA LUND (after 3:3): I was.
+        4:1  heading: Evidence of PER HOLM
+        4:2  heading: Cross-examination by MR OKAFOR
+        4:3  question by MR OKAFOR: Were you the pilot?
+        4:4  answer by PER HOLM (after 4:3): I was.
+
+        """,
+    }
+  })
+}
