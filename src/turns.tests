@@ -1,3 +1,4 @@
+import unicode
 import ./samples
 
 fn turns_in(texts: [Str]) -> List<Text> {
@@ -112,6 +113,47 @@ test "however a witness is sworn, the answers are theirs" {
   )
   heading = "{each("", "(The witness withdrew.)\n")}{name}{oath}"
   expect speakers_after(heading.lines())[1] == name.upper_ascii()
+}
+
+test "however a witness is called or their evidence is headed, the answers are theirs" {
+  name = each("OLE DAHL", "DR OLE DAHL", "SØREN McKAY")
+  form = each(
+    "#, RESPONDENT'S WITNESS, CALLED",
+    "#, CLAIMANT’S EXPERT WITNESS, RECALLED",
+    "#, the Respondent's witness, called.",
+    "#, RESPONDENT'S WITNESS,\nCALLED",
+    "#, RESPONDENT'S\nWITNESS, CALLED (BY VIDEO)",
+    "TESTIMONY OF #",
+    "TESTIMONY OF #:",
+    "TESTIMONY OF # (continued)",
+    "TESTIMONY OF #\ncalled by the Respondent",
+    "Testimony of #, sworn",
+    "Evidence of #",
+    "EVIDENCE OF #\n(affirmed)",
+  )
+  heading = "{form.replace("#", name)}{each("", "\nDirect examination by MS LEE")}"
+  expect speakers_after(heading.lines())[1] == unicode.upper(name)
+  expect speakers_after([each("Evidence of Ole Dahl", "Testimony of Ole Dahl")])[1] == "OLE DAHL"
+}
+
+test "speech about evidence, or about a witness who called, changes no name" {
+  said = each(
+    "Evidence of fishing was found.",
+    "Evidence of IUU\nFishing was found.",
+    "Evidence of OLE DAHL was heard.",
+    "Evidence of OLE DAHL\nwas heard.",
+    "Evidence of Ole Dahl.",
+    "Evidence of Ole Dahl, the mate, shows it.",
+    "Evidence of Ole Dahl (the mate) shows it.",
+    "I read the\nTESTIMONY OF OLE DAHL\nYesterday.",
+    "TESTIMONY OF OLE DAHL?",
+    "EVIDENCE OF ILLEGAL FISHING WAS FOUND.",
+    "EVIDENCE OF THE CLAIMANT",
+    "Ole Dahl, our witness, called\nthe coastguard.",
+    "OLE DAHL, OUR WITNESS, CALLED THE COASTGUARD.",
+    "MR PRESIDENT, THE WITNESS CALLED.",
+  )
+  expect speakers_after(said.lines()) == ["MR OKAFOR", "INGRID BERG"]
 }
 
 test "however a witness comes or goes unnamed, the last one's name goes too" {
