@@ -33,6 +33,7 @@ const oath_openings: List<Text> = ["having", "being", "was", "duly", "previously
 const leaving_words: List<Text> = ["withdrew", "withdraws", "excused", "released"]
 
 const small_words: List<Text> = ["for", "of", "on", "behalf", "the"]
+const sentence_words: List<Text> = small_words + ["a", "and", "at", "in", "is", "to", "was", "were"]
 
 pub type Speaker =
   | questioner
@@ -150,6 +151,17 @@ pub fn examiner_in(words: [Str]) -> Text? {
 
 fn starts_in_lower_case(text: Str) -> Bool { text.char_list().first_items(1).any(unicode.is_lower) }
 
+fn is_like_a_sentence(line: Str) -> Bool {
+  not is_in_capitals(line) and (line.ends_with(".") or line.ends_with("?"))
+}
+
+// Whether no clause follows the name in a line. An aside in brackets may.
+fn ends_at_its_name(line: Str) -> Bool {
+  (text, aside) = line.trim_end_chars(ascii_set(".:")).cut_in(opening_brackets)
+  text.trim().trim_suffix(":").find_in(ascii_set(",:;?!")) is none
+    and (aside is not some(rest) or rest.find_in(closing_brackets) == rest.size - 1)
+}
+
 // As in "by Counsel for the Claimant" and "on behalf of Norway".
 fn names_a_party(words: [Str]) -> Bool {
   words.size > 1
@@ -160,9 +172,8 @@ fn names_a_party(words: [Str]) -> Bool {
 fn examination_heading(line: Str, next_line: Str) -> Heading? {
   var words = name_words(line)
   if not starts_with_capital(try words.first()) { return none }
-  is_like_a_sentence = not is_in_capitals(line) and (line.ends_with(".") or line.ends_with("?"))
   if plain(words[0]) == "by" and (words[0] == "BY" or line.ends_with(":")) {
-    return if is_like_a_sentence { none } else { :examination(try examiner_in(words)) }
+    return if is_like_a_sentence(line) { none } else { :examination(try examiner_in(words)) }
   }
 
   at = try words.find_where(word => not examination_kinds.has(plain(word)))
@@ -171,7 +182,8 @@ fn examination_heading(line: Str, next_line: Str) -> Heading? {
   if plain(last) == "by" or ends_with_title(last) { words.append(name_words(next_line)) }
   is_in_chief = words[at + 1..].first_items(2).map(plain) == ["in", "chief"]
   rest = words[at + if is_in_chief { 3 } else { 1 }..]
-  if is_like_a_sentence and (rest.is_empty() or not plain(words[at]).contains("examination")) {
+  if is_like_a_sentence(line)
+      and (rest.is_empty() or not plain(words[at]).contains("examination")) {
     return none
   }
 
@@ -188,6 +200,13 @@ fn ends_a_phrase_with_an_oath(lines: [Str]) -> Bool {
   })
 }
 
+// As in "RESPONDENT'S WITNESS, CALLED", where nothing goes on from the last word.
+fn calls_a_witness(text: Str) -> Bool {
+  (role, some(rest)) = text.cut(',') else return false
+  plain(role.words().last() else "") == "witness"
+    and calling_words.has(plain(rest.trim().cut_in(ascii_set(",(\n")).0.trim()))
+}
+
 // A name, and then "(sworn)" or the like, which may run on to the lines that follow.
 fn witness_heading(line: Str, following: [Str]) -> Heading? {
   (name, rest) = line.cut_in(ascii_set(",("))
@@ -197,20 +216,45 @@ fn witness_heading(line: Str, following: [Str]) -> Heading? {
   if words.size < 2 or not is_a_name or tag_of(line) is not none { return none }
   if rest is none and not (following.first() else "").starts_with("(") { return none }
 
-  var oath = (rest else "").words().map(plain), latest = line
+  var after_name = copy rest else "", latest = line
   for text in following {
     if latest.bytes.last() is some('.' | ':' | '?' | ')') or tag_of(text) is not none { break }
-    oath.append(text.words().map(plain))
+    after_name.add("\n{text}")
     latest = text
   }
 
+  oath = after_name.words().map(plain)
   opening = try oath.first()
   is_formal = (opening != "the" and oath.first_items(2).has("witness"))
     or (oath_openings.has(opening)
       and (is_capital_name(words) or oath.any(word => word is "duly" | "previously")))
   is_sworn = (is_an_oath(opening) or (is_formal and oath.any(is_an_oath)))
     and (is_capital_name(words) or ends_a_phrase_with_an_oath([line] + following))
-  if is_sworn or (is_capital_name(words) and calling_words.has(opening)) {
+  is_called = is_capital_name(words) and (calling_words.has(opening) or calls_a_witness(after_name))
+  if is_sworn or is_called { :witness(name_from(words)) } else { none }
+}
+
+// In a copy that's all in capitals, only the small words tell a sentence from a name.
+fn is_just_a_name(words: [Str]) -> Bool {
+  is_titled_name(words)
+    or (words.size <= max_name_words
+      and words.all(word => starts_with_capital(word) and not sentence_words.has(plain(word))))
+}
+
+// As in "TESTIMONY OF OLE DAHL".
+fn evidence_heading(line: Str, following: [Str]) -> Heading? {
+  (opening, some(after)) = line.cut(' ') else return none
+  if not (starts_with_capital(opening) and opening.lower_ascii() is "testimony" | "evidence") {
+    return none
+  }
+
+  (link, some(named)) = after.trim().cut(' ') else return none
+  if link.lower_ascii() != "of" { return none }
+  if witness_heading(named, following) is some(heading) { return heading }
+  words = name_words(named)
+  goes_on = not is_in_capitals(opening) and starts_in_lower_case(following.first() else "")
+  is_whole = ends_at_its_name(line) and not (is_like_a_sentence(line) or goes_on)
+  if is_whole and words.size >= 2 and is_just_a_name(words) {
     :witness(name_from(words))
   } else {
     none
@@ -219,7 +263,9 @@ fn witness_heading(line: Str, following: [Str]) -> Heading? {
 
 // `following` are the next few lines.
 pub fn heading_of(line: Str, following: [Str]) -> Heading? {
-  examination_heading(line, following.first() else "") else witness_heading(line, following)
+  examination_heading(line, following.first() else "")
+    else evidence_heading(line, following)
+    else witness_heading(line, following)
 }
 
 // What a note such as "(The witness withdrew.)" says of the witness.
