@@ -582,3 +582,45 @@ test "a witness who is called, or whose evidence is headed, answers under that n
     }
   })
 }
+
+test "a first examination starts a new witness, and no other does" with scenarios {
+  with_tool(() => {
+    text = """
+      Skarv Bank Fisheries Arbitration
+
+       1  INGRID BERG, sworn                           1  (Mr Dahl takes the stand.)
+       2  Cross-examination by MR OKAFOR               2  Direct examination by MS LINDQVIST
+       3  Q. Were you the master?                      3  Q. Were you the mate?
+       4  A. I was.                                    4  A. I was.
+                          Page 1                                          Page 3
+
+       1  (Short break.)                               1  (Short break.)
+       2  Re-examination by MS LINDQVIST               2  Examination by MS LINDQVIST (continued)
+       3  Q. Since when?                               3  Q. Since when?
+       4  A. Since May.                                4  A. Since June.
+                          Page 2                                          Page 4
+
+      """
+    expect run_command("turns -", input: text) == CommandResult {
+      stdout: """
+        1:1  heading: INGRID BERG, sworn
+        1:2  heading: Cross-examination by MR OKAFOR
+        1:3  question by MR OKAFOR: Were you the master?
+        1:4  answer by INGRID BERG (after 1:3): I was.
+        2:1  note: (Short break.)
+        2:2  heading: Re-examination by MS LINDQVIST
+        2:3  question by MS LINDQVIST: Since when?
+        2:4  answer by INGRID BERG (after 2:3): Since May.
+        3:1  note: (Mr Dahl takes the stand.)
+        3:2  heading: Direct examination by MS LINDQVIST
+        3:3  question by MS LINDQVIST: Were you the mate?
+        3:4  answer by the witness (after 3:3): I was.
+        4:1  note: (Short break.)
+        4:2  heading: Examination by MS LINDQVIST (continued)
+        4:3  question by MS LINDQVIST: Since when?
+        4:4  answer by the witness (after 4:3): Since June.
+
+        """,
+    }
+  })
+}
