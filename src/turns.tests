@@ -173,6 +173,121 @@ test "however an examination is headed, the questions are its examiner's" {
     == "counsel"
 }
 
+const first_examinations: List<Str> = [
+  "Examination by MS LEE",
+  "EXAMINATION BY MS LEE:",
+  "Direct examination by Ms Lee.",
+  "Direct Examination by MAITRE DUPONT (by video)",
+  "Examination in chief by MS LEE",
+  "Examination-in-chief by MS LEE",
+  "Examined by MS LEE",
+]
+
+const later_examinations: List<Str> = [
+  "Cross-examination by MS LEE",
+  "CROSS EXAMINATION BY MS LEE",
+  "Re-direct examination by MS LEE",
+  "Further direct examination by MS LEE",
+  "Questions from THE TRIBUNAL",
+  "BY MS LEE:",
+  "Examination by MS LEE (continued)",
+  "DIRECT EXAMINATION BY MS LEE (RESUMED)",
+  "DIRECT EXAMINATION BY MS LEE, CONTINUED",
+  "Examination in chief resumed by MS LEE",
+  "Continued examination by MS LEE",
+  "Examination by MS LEE (Cont'd.)",
+  "Examination by MS LEE\n(continued)",
+  "Examination by MS LEE\n\nBY MS LEE (resumed):",
+]
+
+// What the copy has where one witness follows another.
+table Handover | text: Str                | is_named: Bool {
+  sworn        | "#, sworn\n"             | true
+  evidence     | "Evidence of #\n"        | true
+  in_a_note    | "(# takes the stand.)\n" | false
+  unknown      | "# TAKES THE STAND\n"    | false
+  unmarked     | ""                       | false
+}
+
+data Appearance { handover: Handover, first: u8, later: List<u8>, is_asked_by_name: Bool }
+type Appearances = List<Appearance> where it.size <= 5
+
+test "however witnesses follow each other, each has one name, and no two share it" (
+  appearances: Appearances,
+) {
+  var text = "", said_by = List<Int>()
+  for index, appearance in appearances {
+    text.add(appearance.handover.text.replace("#", "OLE DAHL{"I".repeat(index)}"))
+    headings = [first_examinations[Int(appearance.first) % first_examinations.size]]
+      + appearance.later.first_items(3)
+        .map(at => later_examinations[Int(at) % later_examinations.size])
+    for heading in headings {
+      text.add(
+        "{heading}\n{if appearance.is_asked_by_name { "MS LEE:" } else { "Q." }} Cod?\nA. Yes.\n"
+      )
+      said_by.push(index)
+    }
+  }
+
+  answers = follow(samples.lines_of(text.lines())).filter(turn => turn.role == :answer)
+  expect answers.size == said_by.size
+  for at, index in said_by {
+    if appearances[index].handover.is_named {
+      expect answers[at].speaker == "OLE DAHL{"I".repeat(index)}"
+    } else {
+      expect answers[at].speaker.starts_with("the witness")
+    }
+
+    for earlier in 0..at {
+      expect (answers[earlier].speaker == answers[at].speaker) == (said_by[earlier] == index)
+    }
+  }
+}
+
+test "a first examination's heading may take several lines, or name nobody" {
+  heading = each("DIRECT EXAMINATION", "EXAMINATION\nBY MS LEE:", "Examination by\nMS LEE")
+  expect speakers_after(heading.lines())[1] == "the witness"
+  expect speakers_after("{heading}\n(Hearing resumed.)".lines())[1] == "the witness"
+  expect speakers_after("{heading}{each(" (resumed)", "\n(continued)")}".lines())[1]
+    == "INGRID BERG"
+}
+
+test "a witness who is only greeted or sworn keeps their name for the first examination" {
+  asked = each("THE PRESIDENT: Can you hear us?", "THE CLERK: Do you swear?", "MS LEE: Welcome.")
+  expect speakers_after(["OLE DAHL, called", asked, "THE WITNESS: Yes.", "Examination by MS LEE"])
+    == ["MS LEE", "OLE DAHL"]
+}
+
+test "a witness whom only the tribunal examines has been asked a question" {
+  expect speakers_after([
+    "OLE DAHL, sworn",
+    "Questions from THE TRIBUNAL",
+    "THE PRESIDENT: Cod?",
+    "MR DAHL: Yes.",
+    "Examination by MS LEE",
+  ]) == ["MS LEE", "the witness"]
+}
+
+test "after an unfinished sentence, a heading has to fill its line and name the examiner" {
+  heading = each(first_examinations + later_examinations)
+  expect speakers_after("A. We were\n{heading}".lines()) == speakers_after(heading.lines())
+  expect ["MS LEE", "MAITRE DUPONT", "THE TRIBUNAL"].has(speakers_after(heading.lines())[0])
+  said = each(
+    "Examination",
+    "Examination by Norwegian Customs",
+    "Examination by\nMr Dahl.",
+    "Examination by Mr\nDahl.",
+    "Examination by Mr Dahl (the vet) and left.",
+    "examination by Mr Dahl.",
+    "Questioned by Mr Dahl.",
+    "QUESTIONED BY MR DAHL.",
+    "EXAMINED BY A DOCTOR",
+    "BY THE COAST GUARD.",
+    "BY MR DAHL",
+  )
+  expect roles_in("A. We were\n{said}".lines()) == [:answer]
+}
+
 test "speech that reads a little like a heading changes no name" {
   said = each(
     "Ole Dahl, the mate, had sworn at me.",
@@ -182,6 +297,8 @@ test "speech that reads a little like a heading changes no name" {
     "Captain Dahl, called the Bear, was there.",
     "Examination by Norwegian Customs\ntook a day.",
     "Questioned by Mr Dahl.",
+    "Examination resumed.",
+    "Questions continued\nfor an hour.",
     "Ole Dahl.",
   )
   expect speakers_after(said.lines()) == ["MR OKAFOR", "INGRID BERG"]
