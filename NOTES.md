@@ -2,7 +2,10 @@
 
 ## Open questions
 
-None.
+- **Has a witness "been asked a question" if the bench only asked "Can you hear us?"** Here they
+  haven't, until an examiner is named or counsel asks something. Otherwise the usual words of welcome,
+  between `OLE DAHL, sworn` and `Direct examination`, would cost him his name. But if only the bench
+  questions a witness, under no heading, and the next one's heading isn't known, they share a name.
 
 ## Rules that must always hold
 
@@ -55,6 +58,12 @@ Speakers:
   `INGRID BERG, sworn` and `BY MR OKAFOR:` give the witness and the examiner their names.
 - After a note such as `(The witness withdrew.)`, the witness has no name until the next heading. So
   it is after `(Witness sworn.)`, unless the one who was named hasn't yet been asked anything.
+- A question that's tagged with a name counts toward starting a new witness once it's answered.
+- "Examined by" heads a first examination, but "Questions from" and a bare `BY MR OKAFOR:` don't.
+- "Continued" may be shortened, as in `(Cont'd)`. It or "resumed" may be in the heading, alone just
+  below it, or in a `BY MR OKAFOR:` there.
+- After an unfinished sentence, `BY MR OKAFOR:` is a heading only with its colon. `QUESTIONED BY …` and
+  `EXAMINED BY …` are speech if they end in a full stop or name no person, as with `A DOCTOR`.
 - "A" with one space after it is only a tag if the question's was "Q" with no full stop.
 - Testimony that's read out, from `"Q.` to its closing mark within 50 lines, is the reader's speech.
 - A tag takes the witness's name only if the heading has every word of it. After `INGRID BERG, sworn`,

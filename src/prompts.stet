@@ -36,9 +36,9 @@ const bench_titles: List<Text> = [
   "PROFESSOR", "SIR", "DAME",
 ]
 
-fn asks(turn: Turn) -> Bool { turn.text.has('?') }
+pub fn asks(turn: Turn) -> Bool { turn.text.has('?') }
 fn is_staff(turn: Turn) -> Bool { turn.speaker.words().any(word => staff_offices.has(word)) }
-fn is_bench(turn: Turn) -> Bool { turn.speaker.words().any(word => bench_titles.has(word)) }
+pub fn is_bench(turn: Turn) -> Bool { turn.speaker.words().any(word => bench_titles.has(word)) }
 
 // The words in lower case, with a space on each side of each.
 fn spaced(text: Str) -> Text {

@@ -28,6 +28,9 @@ const examination_kinds: List<Text> = [
   "direct", "cross", "redirect", "re-direct", "recross", "re-cross", "further", "tribunal",
 ]
 
+const first_examination_words: List<Text> = ["examination", "examination-in-chief", "examined"]
+const resumption_marks: List<Text> = ["continued", "resumed", "cont'd", "cont’d", "(cont"]
+
 const calling_words: List<Text> = ["called", "recalled", "continued"]
 const oath_openings: List<Text> = ["having", "being", "was", "duly", "previously"]
 const leaving_words: List<Text> = ["withdrew", "withdraws", "excused", "released"]
@@ -140,7 +143,10 @@ pub fn likeness(tagged: Str, headed: Str) -> Likeness {
   if is_only_titled { :perhaps } else { :someone_else }
 }
 
-pub type Heading = examination(examiner: Text?) | witness(name: Text)
+pub type Heading =
+  | first_examination(examiner: Text?)  // plain, direct or in chief, and not taken up again
+  | examination(examiner: Text?)        // any other
+  | witness(name: Text)
 
 // The name in "BY MR OKAFOR", if these words start that way.
 pub fn examiner_in(words: [Str]) -> Text? {
@@ -158,7 +164,8 @@ fn is_like_a_sentence(line: Str) -> Bool {
 // Whether no clause follows the name in a line. An aside in brackets may.
 fn ends_at_its_name(line: Str) -> Bool {
   (text, aside) = line.trim_end_chars(ascii_set(".:")).cut_in(opening_brackets)
-  text.trim().trim_suffix(":").find_in(ascii_set(",:;?!")) is none
+  text.trim().trim_suffix(":").find_in(ascii_set(":;?!")) is none
+    and not text.ends_with(",")
     and (aside is not some(rest) or rest.find_in(closing_brackets) == rest.size - 1)
 }
 
@@ -169,17 +176,51 @@ fn names_a_party(words: [Str]) -> Bool {
     and words[1..].all(word => starts_with_capital(word) or small_words.has(word))
 }
 
-fn examination_heading(line: Str, next_line: Str) -> Heading? {
+fn has_resumption_mark(text: Str) -> Bool {
+  lower = text.lower_ascii()
+  resumption_marks.any(mark => lower.contains(mark))
+}
+
+// The words of an examination's heading, without any aside or any mark such as "- continued".
+fn heading_words(line: Str) -> List<Str> {
   var words = name_words(line)
-  if not starts_with_capital(try words.first()) { return none }
-  if plain(words[0]) == "by" and (words[0] == "BY" or line.ends_with(":")) {
+  if has_resumption_mark(line) {
+    words.retain(word => not has_resumption_mark(word) and word is not "-" | "--" | "–" | "—")
+  }
+
+  words
+}
+
+// Whether a heading is marked as resumed, in its own lines or in a "(continued)" or a "BY MR OKAFOR
+// (continued):" just below them.
+fn is_resumed(lines: [Str], own_count: Int) -> Bool {
+  for at, line in lines {
+    is_part = at < own_count
+      or line.words().all(has_resumption_mark)
+      or examiner_in(heading_words(line)) is not none
+    if not is_part { break }
+    if has_resumption_mark(line) { return true }
+  }
+
+  false
+}
+
+fn examination_heading(line: Str, following: [Str]) -> Heading? {
+  if not starts_with_capital(line) { return none }
+  next_line = following.first() else ""
+  var words = heading_words(line)
+  if plain(try words.first()) == "by" and (words[0] == "BY" or line.ends_with(":")) {
     return if is_like_a_sentence(line) { none } else { :examination(try examiner_in(words)) }
   }
 
   at = try words.find_where(word => not examination_kinds.has(plain(word)))
   if not examination_words.has(plain(words[at])) { return none }
+
+  // As in "Questions continued", and then "for an hour."
+  if words.size < name_words(line).size and starts_in_lower_case(next_line) { return none }
   last = words[words.size - 1]
-  if plain(last) == "by" or ends_with_title(last) { words.append(name_words(next_line)) }
+  runs_on = plain(last) == "by" or ends_with_title(last)
+  if runs_on { words.append(heading_words(next_line)) }
   is_in_chief = words[at + 1..].first_items(2).map(plain) == ["in", "chief"]
   rest = words[at + if is_in_chief { 3 } else { 1 }..]
   if is_like_a_sentence(line)
@@ -187,9 +228,29 @@ fn examination_heading(line: Str, next_line: Str) -> Heading? {
     return none
   }
 
-  if examiner_in(rest) is some(name) { return :examination(name) }
+  examiner = examiner_in(rest)
   is_whole = rest.is_empty() or (names_a_party(rest) and not starts_in_lower_case(next_line))
-  if is_whole { :examination(none) } else { none }
+  if examiner is none and not is_whole { return none }
+  is_first = first_examination_words.has(plain(words[at]))
+    and words[..at].all(kind => plain(kind) == "direct")
+    and not is_resumed([line] + following, if runs_on { 2 } else { 1 })
+  if is_first { :first_examination(examiner) } else { :examination(examiner) }
+}
+
+// Whether a line is an examination's heading, with the examiner's name and nothing more. Speech
+// seldom wraps to such a line, unless it's in capitals, as "QUESTIONED BY THE POLICE" is.
+pub fn is_wholly_an_examination(line: Str) -> Bool {
+  heading = examination_heading(line, []) else return false
+  (:first_examination(some(name)) | :examination(some(name))) = heading else return false
+  words = heading_words(line)
+  is_unlike_speech = line.lower_ascii().contains("examination")
+    or if plain(words[0]) == "by" {
+      line.has(':')
+    } else {
+      is_just_a_name(name.words().list()) and not line.ends_with(".")
+    }
+
+  is_unlike_speech and ends_at_its_name(line) and not titles.has(name.lower_ascii())
 }
 
 fn is_an_oath(word: Str) -> Bool { word is "sworn" | "affirmed" }
@@ -253,7 +314,8 @@ fn evidence_heading(line: Str, following: [Str]) -> Heading? {
   if witness_heading(named, following) is some(heading) { return heading }
   words = name_words(named)
   goes_on = not is_in_capitals(opening) and starts_in_lower_case(following.first() else "")
-  is_whole = ends_at_its_name(line) and not (is_like_a_sentence(line) or goes_on)
+  is_whole = ends_at_its_name(line)
+    and not (words.any(word => word.has(',')) or is_like_a_sentence(line) or goes_on)
   if is_whole and words.size >= 2 and is_just_a_name(words) {
     :witness(name_from(words))
   } else {
@@ -263,7 +325,7 @@ fn evidence_heading(line: Str, following: [Str]) -> Heading? {
 
 // `following` are the next few lines.
 pub fn heading_of(line: Str, following: [Str]) -> Heading? {
-  examination_heading(line, following.first() else "")
+  examination_heading(line, following)
     else evidence_heading(line, following)
     else witness_heading(line, following)
 }

@@ -20,7 +20,7 @@ test "headings name the examiner and the witness" {
   expect heading_of("Cross-examination by Ms Lindqvist (continued)", [])
     == :examination("MS LINDQVIST")
   expect heading_of("Questions from THE TRIBUNAL", []) == :examination("THE TRIBUNAL")
-  expect heading_of("DIRECT EXAMINATION", []) == :examination(none)
+  expect heading_of("DIRECT EXAMINATION", []) == :first_examination(none)
   expect heading_of("MS INGRID BERG (sworn)", []) == :witness("MS INGRID BERG")
   expect heading_of("OLE DAHL,", ["having been duly sworn, said:"]) == :witness("OLE DAHL")
 }

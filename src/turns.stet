@@ -1,7 +1,8 @@
 // Follows the speakers through a transcript's lines, from one page to the next.
 import ./citation { Citation }
 import ./pages { Line }
-import ./tags { Tag }
+import ./prompts
+import ./tags { Heading, Tag }
 
 // A note in parentheses, such as "(Pause.)", is no longer than this many lines.
 const max_note_lines = 4
@@ -68,6 +69,7 @@ type Follower {
   witness: Text? = none,
   unnamed: List<Text> = [],     // the kinds of people who have spoken with no name
   is_examined: Bool = false,    // the witness has been asked a question
+  has_replied: Bool = false,    // or has answered one that's tagged with a name
   tag_indent: Int? = none,      // of the latest line that had a tag
   wrap_indent: Int? = none,     // of the latest that continued a speech
   held_until: Int = -1,         // the last line of the latest note, or of what was read out
@@ -116,6 +118,19 @@ fn Follower.accepts(self, tag: Tag, line: Line) -> Bool {
   not is_same_role and not lettered_things.has(last_word.lower_ascii())
 }
 
+fn Follower.heading_in(self, line: Line, following: [Str], can_break_in: Bool) -> Heading? {
+  // What looks like an unfinished sentence may be a heading that isn't known.
+  if not (can_break_in or tags.is_wholly_an_examination(line.text)) { return none }
+  heading = try tags.heading_of(line.text, following)
+
+  // Under "Examination by", the line "MS LEE (continued)" doesn't name a witness.
+  is_examiner = heading is :witness(name)
+    and @current()?.role == :heading
+    and @examiner is some(examiner)
+    and examiner.ends_with(name)
+  if is_examiner { none } else { heading }
+}
+
 fn Follower.begin(edit self, role: Role, speaker: Str, at: Int, line: Line, tag_size: Int = 0) {
   @turns.push(Turn {
     role,
@@ -146,13 +161,30 @@ fn examiner_named_in(question: Str) -> Text? {
   tags.examiner_in(aside.words().list())
 }
 
+fn Follower.has_been_asked(self) -> Bool { @is_examined or @has_replied }
+
 // Whoever examined the last witness may not be the one to examine the next.
 fn Follower.change_witness(edit self, take name: Text?) {
   claim @turns == old @turns and @is_after_gap == old @is_after_gap
 
-  if @is_examined and @witness != name { @examiner = none }
+  if @has_been_asked() and @witness != name { @examiner = none }
   @witness = name
   @is_examined = false
+  @has_replied = false
+}
+
+// Each witness has one first examination, so another one is the next witness's.
+fn Follower.apply_heading(edit self, heading: Heading) {
+  claim @turns == old @turns and @is_after_gap == old @is_after_gap
+
+  match heading {
+    :first_examination(examiner) => {
+      if @has_been_asked() { @change_witness(none) }
+      @examiner = examiner
+    }
+    :examination(examiner) => @examiner = examiner
+    :witness(name) => @change_witness(name)
+  }
 }
 
 // A witness who is named in a heading may be sworn just after it.
@@ -164,6 +196,19 @@ fn Follower.begin_note(edit self, lines: [Line], at: Int, end: Int) {
     @change_witness(none)
     @turns[@turns.size - 1].dismisses_witness = true
   }
+}
+
+// The bench has questions for any witness before they're examined, such as "Can you hear us?"
+fn Follower.follows_a_named_question(self) -> Bool {
+  @current() is some(turn)
+    and turn.role == :remark
+    and prompts.asks(turn)
+    and (@examiner is not none or not prompts.is_bench(turn))
+}
+
+fn Follower.begin_answer(edit self, speaker: Str, at: Int, line: Line, tag: Tag) {
+  @has_replied = @has_replied or @follows_a_named_question()
+  @begin(:answer, speaker, at, line, tag.size)
 }
 
 fn Follower.begin_speech(edit self, tag: Tag, at: Int, line: Line) {
@@ -180,13 +225,13 @@ fn Follower.begin_speech(edit self, tag: Tag, at: Int, line: Line) {
     :witness => {
       witness = copy @witness else @name_for("the witness", line)
       @witness = witness
-      @begin(:answer, witness, at, line, tag.size)
+      @begin_answer(witness, at, line, tag)
     }
     :named(name, _) => {
       witness = copy @witness else ""
       match if @examiner == name { :someone_else } else { tags.likeness(name, witness) } {
-        :same => @begin(:answer, witness, at, line, tag.size)
-        :perhaps => @begin(:answer, name, at, line, tag.size)
+        :same => @begin_answer(witness, at, line, tag)
+        :perhaps => @begin_answer(name, at, line, tag)
         :someone_else => @begin(:remark, name, at, line, tag.size)
       }
     }
@@ -288,12 +333,8 @@ fn Follower.read_line(edit self, lines: [Line], at: Int) {
   role = @current()?.role
   can_break_in = role == :unattributed or not (@current()?.is_mid_sentence() else false)
   following = lines[at + 1..].first_items(max_heading_run_on).map(next => next.text[..])
-  if can_break_in and tags.heading_of(line.text, following) is some(heading) {
-    match heading {
-      :examination(examiner) => @examiner = examiner
-      :witness(name) => @change_witness(name)
-    }
-
+  if @heading_in(line, following, can_break_in) is some(heading) {
+    @apply_heading(heading)
     @begin(:heading, "", at, line)
   } else if tags.tag_of(line.text, following.first() else "") is some(tag)
       and (role == :unattributed and tag.size > 1 or @accepts(tag, line)) {
