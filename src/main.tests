@@ -624,3 +624,44 @@ test "a first examination starts a new witness, and no other does" with scenario
     }
   })
 }
+
+test "counsel who breaks in isn't read as more of the answer" with scenarios {
+  with_tool(() => {
+    text = """
+      Skarv Bank Fisheries Arbitration
+
+       1  INGRID BERG, sworn                           1  Q. What did the notice say?
+       2  Cross-examination by MR OKAFOR               2  A. It had just the words
+       3  Q. Were you the master?                      3  CLOSED AREA: keep out.
+       4  A. I was.                                    4  MR OKAFOR: Thank you.
+                          Page 1                                          Page 3
+
+       1  Q. Where were you?                           1  (Pause.)
+       2  A. We were inside                            2  MAITRE DUPONT: I have no questions.
+       3  MAITRE DUPONT: That is not relevant.         3  THE PRESIDENT: We adjourn.
+       4  THE PRESIDENT: Go on.                        4  (The hearing adjourned.)
+                          Page 2                                          Page 4
+
+      """
+    expect run_command("turns -", input: text) == CommandResult {
+      stdout: """
+        1:1    heading: INGRID BERG, sworn
+        1:2    heading: Cross-examination by MR OKAFOR
+        1:3    question by MR OKAFOR: Were you the master?
+        1:4    answer by INGRID BERG (after 1:3): I was.
+        2:1    question by MR OKAFOR: Where were you?
+        2:2    answer by INGRID BERG (after 2:1): We were inside
+        2:3    remark by MAITRE DUPONT: That is not relevant.
+        2:4    remark by THE PRESIDENT: Go on.
+        3:1    question by MR OKAFOR: What did the notice say?
+        3:2-3  answer by INGRID BERG (after 3:1): It had just the words CLOSED AREA: keep out.
+        3:4    remark by MR OKAFOR: Thank you.
+        4:1    note: (Pause.)
+        4:2    remark by MAITRE DUPONT: I have no questions.
+        4:3    remark by THE PRESIDENT: We adjourn.
+        4:4    note: (The hearing adjourned.)
+
+        """,
+    }
+  })
+}
