@@ -341,3 +341,34 @@ test "each speech is one turn, however it's tagged and whatever it quotes" (draw
   expect roles_in(chosen.map(((text, _)) => text).join("\n").lines())
     == chosen.map(((_, role)) => role)
 }
+
+const untitled: List<Str> = ["MAITRE DUPONT", "MAÎTRE LÉVY", "ADVOKAT McKAY", "OKAFOR"]
+
+data Objection { name: u8, breaks_in: Bool, has_aside: Bool }
+
+test "a name that's a tag anywhere is one everywhere, and any other stays in the answer" (
+  objections: List<Objection>,
+) {
+  var text = "", expected = List<Text>()
+  for objection in objections {
+    name = untitled[Int(objection.name) % untitled.size]
+    text.add("Q. Where?\nA. We were inside{if objection.breaks_in { "" } else { "." }}\n")
+    text.add("{name}{if objection.has_aside { " (interpreted)" } else { "" }}: Not relevant.\n")
+    expected.append(["counsel", "the witness"])
+    if objections.any(
+      other => untitled[Int(other.name) % untitled.size] == name and not other.breaks_in
+    ) {
+      expected.push(unicode.upper(name))
+    }
+  }
+
+  expect follow(samples.lines_of(text.lines())).map(turn => copy turn.speaker) == expected
+}
+
+test "a known name is a tag however it's indented, but only in capitals and if it isn't read out" {
+  expect roles_in(["Q. Where", "   was it?", "A. Here.", "   DUPONT: No.", "DUPONT: Sorry."])
+    == [:question, :answer, :remark, :remark]
+  expect roles_in(["MR DAHL: No.", "A. I told", "Mr Dahl: stop."]) == [:remark, :answer]
+  expect roles_in(["DUPONT: No.", "Q. I quote: \"Q. Why?", "DUPONT: No.\"", "True?"])
+    == [:remark, :question]
+}
