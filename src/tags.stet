@@ -45,7 +45,7 @@ pub type Speaker =
   | named(name: Text, is_certain: Bool)
 
 // A speaker's tag, which is the first `size` bytes of its line.
-pub data Tag { speaker: Speaker, size: Int }
+pub data Tag { speaker: Speaker, size: Int, has_capital_name: Bool = false }
 
 fn plain(word: Str) -> Text { word.trim_chars(punctuation).lower_ascii() }
 
@@ -124,8 +124,10 @@ pub fn tag_of(line: Str, next_line: Str = "") -> Tag? {
   }
 
   name = name_from(words)
-  is_certain = is_capital_name(words) and is_titled_name(words)
-  Tag { speaker: if name == "THE WITNESS" { :witness } else { :named(name, is_certain) }, size }
+  has_capital_name = is_capital_name(words)
+  is_certain = has_capital_name and is_titled_name(words)
+  speaker: Speaker = if name == "THE WITNESS" { :witness } else { :named(name, is_certain) }
+  Tag { speaker, size, has_capital_name }
 }
 
 pub type Likeness = same | perhaps | someone_else

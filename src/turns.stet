@@ -75,6 +75,8 @@ type Follower {
   held_until: Int = -1,         // the last line of the latest note, or of what was read out
   has_bare_tags: Bool = false,  // the latest question's tag was just "Q"
   is_after_gap: Bool = false,
+  tagged: Set<Text> = Set(),   // the names in capitals that have been taken for tags
+  refused: Set<Text> = Set(),  // and those that have been taken for speech
 }
 
 // Where a line starts, in a transcript that indents tags and the lines after them differently.
@@ -95,8 +97,9 @@ fn Follower.current(self) -> read Turn? {
 fn Follower.accepts(self, tag: Tag, line: Line) -> Bool {
   indent = @indent_of(line)
   is_mid_sentence = @current()?.is_mid_sentence() else false
-  if tag.speaker is :named(_, is_certain) {
-    return is_certain or not (is_mid_sentence or indent == :as_wrap)
+  if tag.speaker is :named(name, is_certain) {
+    is_known = tag.has_capital_name and @tagged.has(name)
+    return is_certain or is_known or not (is_mid_sentence or indent == :as_wrap)
   }
 
   after = line.text[tag.size..]
@@ -116,6 +119,18 @@ fn Follower.accepts(self, tag: Tag, line: Line) -> Bool {
   is_same_role = turn.role == if tag.speaker == :witness { :answer } else { :question }
   last_word = turn.text.cut_last(' ').1 else turn.text
   not is_same_role and not lettered_things.has(last_word.lower_ascii())
+}
+
+fn Follower.take_tag(edit self, line: Line, next_line: Str) -> Tag? {
+  claim @turns == old @turns and @is_after_gap == old @is_after_gap
+
+  tag = try tags.tag_of(line.text, next_line)
+  is_accepted = (@current()?.role == :unattributed and tag.size > 1) or @accepts(tag, line)
+  if tag.has_capital_name and tag.speaker is :named(name, _) {
+    if is_accepted { @tagged.add(name) } else { @refused.add(name) }
+  }
+
+  if is_accepted { tag } else { none }
 }
 
 fn Follower.heading_in(self, line: Line, following: [Str], can_break_in: Bool) -> Heading? {
@@ -336,8 +351,7 @@ fn Follower.read_line(edit self, lines: [Line], at: Int) {
   if @heading_in(line, following, can_break_in) is some(heading) {
     @apply_heading(heading)
     @begin(:heading, "", at, line)
-  } else if tags.tag_of(line.text, following.first() else "") is some(tag)
-      and (role == :unattributed and tag.size > 1 or @accepts(tag, line)) {
+  } else if @take_tag(line, following.first() else "") is some(tag) {
     @begin_speech(tag, at, line)
   } else if can_break_in and end_of_note(lines, at) is some(end) {
     @begin_note(lines, at, end)
@@ -351,10 +365,15 @@ fn Follower.read_line(edit self, lines: [Line], at: Int) {
   if end_of_reading(lines, at) is some(end) { @held_until = end }
 }
 
+// A name may only turn out to be a tag further on, and then the lines are read again.
 pub fn follow(lines: [Line]) -> List<Turn> {
   claim divide_up(result, lines, lines.size)
 
-  var follower = Follower {}
-  for at in 0..lines.size { follower.read_line(lines, at) }
-  follower.turns
+  var tagged = Set<Text>()
+  loop {
+    var follower = Follower { tagged }
+    for at in 0..lines.size { follower.read_line(lines, at) }
+    if not follower.refused.has_any(follower.tagged) { return follower.turns }
+    tagged = follower.tagged
+  }
 }
