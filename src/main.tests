@@ -665,3 +665,54 @@ test "counsel who breaks in isn't read as more of the answer" with scenarios {
     }
   })
 }
+
+test "after missing pages, nobody keeps a name" with scenarios {
+  with_tool(() => {
+    write_file(
+      "hearing",
+      """
+        Skarv Bank Fisheries Arbitration
+
+         1  INGRID BERG, sworn                     1  Q. Until when?
+         2  Cross-examination by MR OKAFOR         2  A. Until noon.
+         3  Q. Were you the master?                3  Q. And then?
+         4  A. I was.                              4  A. It cleared.
+                         Page 1                                    Page 3
+
+         1  Q. Did you see the buoy?               1  Q. Did you stop?
+         2  A. No.                                 2  A. We did.
+         3  Q. Why not?                            3  Q. At once?
+         4  A. There was thick fog.                4  A. At once.
+                         Page 2                                    Page 4
+
+        \u{c}Skarv Bank Fisheries Arbitration
+
+         1  Q. Were you the cook?
+         2  A. I was the cook.
+         3  Q. Since when?
+         4  A. Since May.
+                         Page 9
+
+         1  Q. Did you go on deck?
+         2  A. No.
+         3  Q. Never?
+         4  A. Never.
+                        Page 10
+
+        """,
+    )
+    result = checked(`"I was the cook" (Tr. 9:2)`)
+    expect result.exit_code == 0
+    expect result.stdout == """
+      1. CONFIRMED 9:2 (draft line 1, cited as 9:2)
+          "I was the cook"
+          Question (counsel):
+            9:1   Q. Were you the cook?
+          Passage (answer by the witness):
+            9:2   A. I was the cook.
+
+      1 quotation: 1 confirmed
+
+      """
+  })
+}

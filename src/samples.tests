@@ -2,15 +2,20 @@
 import ./citation { Place }
 import ./pages { Line }
 
-// Five lines to a page, from page 1. A line that starts with "!" has missing lines before it.
+// Five lines to a page, from page 1. A line that starts with "!" has missing lines before it, and
+// one that starts with "!!" has missing pages.
 pub fn lines_of(texts: [Str]) -> List<Line> {
   List.filled_by(texts.size, index => {
-    text = texts[index].trim_prefix("!")
+    text = texts[index].trim_start_chars(ascii_set("!"))
     Line {
       place: Place { page: index / 5 + 1, line: index % 5 + 1 },
       text: text.trim(),
       indent: text.size - text.trim_start().size,
-      gap_before: if texts[index].starts_with("!") { :lines } else { none },
+      gap_before: match texts[index].size - text.size {
+        0 => none
+        1 => :lines
+        else => :pages
+      },
     }
   })
 }

@@ -372,3 +372,35 @@ test "a known name is a tag however it's indented, but only in capitals and if i
   expect roles_in(["DUPONT: No.", "Q. I quote: \"Q. Why?", "DUPONT: No.\"", "True?"])
     == [:remark, :question]
 }
+
+// None of these names a speaker.
+table Nameless | text: Str {
+  question     | "Q. Cod?"
+  answer       | "A. We were"
+  by_office    | "THE WITNESS: Yes."
+  untagged     | "at sea."
+  note         | "(Pause.)"
+  long_note    | "(Off the\nrecord.)"
+  reading      | "Q. I quote: \"Q. Why?\nA. Fog.\""
+  blank        | ""
+}
+
+test "whoever speaks after missing pages isn't taken for anyone before them" (
+  parts: List<Nameless>,
+  cut: u8,
+) {
+  opening: [Str] = if each(true, false) { first_witness } else { [] }
+  rest = (parts + [:question, :answer]).map(part => part.text).join("\n")
+  var texts = (opening + rest.lines()).map(text => copy text)
+  gap = opening.size + Int(cut) % (texts.size - opening.size)
+  texts[gap] = "!!{texts[gap]}"
+  spoken = follow(samples.lines_of(texts.map(text => text[..]))).filter(turn => turn.is_speech())
+  earlier = spoken.filter(turn => turn.first_line < gap).map(turn => copy turn.speaker)
+  for turn in spoken {
+    if turn.first_line >= gap { expect not earlier.has(turn.speaker) }
+  }
+}
+
+test "a few missing lines take nobody's name" {
+  expect speakers_after(["!at sea."]) == ["MR OKAFOR", "INGRID BERG"]
+}
