@@ -1,6 +1,7 @@
 // A corrected draft is never worse than the one that was written. These tests put drafts together
 // from parts, so they know what should be saved without reading the draft as the program does.
 import ./check
+import ./citation { Place }
 import ./draft
 import ./hearing { Hearing }
 import ./samples
@@ -246,7 +247,13 @@ test "a right citation stays as it is, whichever lines the copy has lost" (
     lines[first].gap_before = :lines
   }
 
-  written = "\"I forget\" (Tr. {whole[cited].place.text()})"
+  Place { page, line } = whole[cited].place
+  forms = ["Tr. {page}:{line}", "Tr. {page}", "pp. {max(page - 1, 2)}-{page}", "Tr. {page}-9"]
+
+  // A page alone is inexact, so it only stays if the copy hasn't got the words there. Page 1 has.
+  is_lost = first <= cited <= last and page > 1
+  source = each(forms.first_items(if is_lost { forms.size } else { 1 }))
+  written = "\"I forget\" ({source})"
   expect saved(written, Hearing(lines)) == written
 }
 

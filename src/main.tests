@@ -716,3 +716,41 @@ test "after missing pages, nobody keeps a name" with scenarios {
       """
   })
 }
+
+test "a citation of just a page is left alone if the page lacks a line" with scenarios {
+  with_tool(() => {
+    write_file(
+      "hearing",
+      """
+        Skarv Bank Fisheries Arbitration
+
+         1  INGRID BERG, sworn                     1  Q. Until when?
+         2  Cross-examination by MR OKAFOR         2  A. Until noon.
+         3  Q. Were you the master?                3  Q. And then?
+         4  A. I was.                              4  A. It cleared.
+                         Page 1                                    Page 3
+
+         1  Q. Did you see the buoy?               1  Q. Did you stop?
+         2  A. No.                                 2  A. We did.
+            Q. Why not?                            3  Q. At once?
+         4  A. There was thick fog.                4  A. At once.
+                         Page 2                                    Page 4
+
+        """,
+    )
+    result = checked(`"We did" (Tr. 2)`)
+    expect result.exit_code == 0
+    expect result.stdout == """
+      1. LOCATED 4:2 (draft line 1, cited as 2)
+          "We did"
+          The citation is left as written: it points to text that this copy lacks.
+          Question (MR OKAFOR):
+            4:1   Q. Did you stop?
+          Passage (answer by INGRID BERG):
+            4:2   A. We did.
+
+      1 quotation: 1 located
+
+      """
+  })
+}

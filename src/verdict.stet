@@ -106,6 +106,17 @@ fn points_to(cited: Cited, quotation: Str, spoken: [Word]) -> Bool {
 }
 
 fn lines_meant(cited: Cited) -> Citation {
+  claim if cited is :lines(lines) { result == lines }
+
+  // A page alone means every line on it, and no other.
+  claim if cited is :pages(first, last) {
+    every place: Place {
+      if place.line >= 1 {
+        (result.first <= place <= result.last) == (first <= place.page <= last)
+      }
+    }
+  }
+
   match cited {
     :lines(lines) => lines
     :pages(first, last) => Citation {
