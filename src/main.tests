@@ -754,3 +754,41 @@ test "a citation of just a page is left alone if the page lacks a line" with sce
       """
   })
 }
+
+test "the reporter's question doesn't replace counsel's" with scenarios {
+  with_tool(() => {
+    write_file(
+      "hearing",
+      """
+        Skarv Bank Fisheries Arbitration
+
+         1  INGRID BERG, sworn                     1  Q. Until when?
+         2  Cross-examination by MR OKAFOR         2  A. Until noon.
+         3  Q. Were you the master?                3  Q. And then?
+         4  A. I was.                              4  A. It cleared.
+                         Page 1                                    Page 3
+
+         1  Q. Where were you on the 14th?         1  Q. Did you stop?
+         2  THE REPORTER: Was that the 14th?       2  A. We did.
+         3  A. On the Skarv Bank.                  3  Q. At once?
+         4  Q. Thank you.                          4  A. At once.
+                         Page 2                                    Page 4
+
+        """,
+    )
+    result = checked(`"On the Skarv Bank" (Tr. 2:3)`)
+    expect result.exit_code == 0
+    expect result.stdout == """
+      1. CONFIRMED 2:3 (draft line 1, cited as 2:3)
+          "On the Skarv Bank"
+          Question (MR OKAFOR):
+            2:1   Q. Where were you on the 14th?
+          Then 2:2 THE REPORTER: Was that the 14th?
+          Passage (answer by INGRID BERG):
+            2:3   A. On the Skarv Bank.
+
+      1 quotation: 1 confirmed
+
+      """
+  })
+}

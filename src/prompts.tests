@@ -109,3 +109,29 @@ test "whatever procedural phrase a question about the facts has, its answer is s
   asked = "{each("", "Objection noted. ")}{form.replace("#", phrase)}"
   expect last_prompt(["Q. Cod?", "A. Yes.", "THE CHAIR: {asked}", "A. No."]) == asked
 }
+
+// These are written out, and not taken from `staff_offices`, so that none can go from it unseen.
+const staff: List<Str> = [
+  "THE INTERPRETER",
+  "THE REPORTER",
+  "THE COURT REPORTER",
+  "The Court Reporter",
+  "THE CLERK",
+  "THE REGISTRAR",
+  "THE SECRETARY",
+  "THE TRIBUNAL SECRETARY",
+  "THE VIDEOGRAPHER",
+]
+
+test "whatever the hearing's staff say, the answer keeps its question" {
+  said = each("Was that the 14th?", "Where did you say?", "Please spell that.")
+  interruption = "{each(staff)}: {said}"
+  (question, answer) = each(
+    ("Q. Where?", "A. At sea."),
+    ("Q. Where?\nMS DAHL: Objection.", "A. At sea."),
+    ("Q. Where?\nA. We were --", "A. At sea."),
+    ("Q. Cod?\nA. Yes.\nTHE CHAIR: Where?", "A. At sea."),
+    ("MR LEE: Where?", "DR BERG: At sea."),
+  )
+  expect last_prompt("{question}\n{interruption}\n{answer}".lines()) == "Where?"
+}
