@@ -78,6 +78,22 @@ right = "".join(f'"{text}" (Tr. {place(index)}-{place(index + 1)})\n' for text, 
 with open("out") as file:
     assert file.read() == right + misquoted
 
+# The same words, where the citation may be for the rest of the sentence and takes in many pages.
+draft = "".join(f'"{text}" is all that she said (Tr. 1500-2000).\n' for text, _ in faithful[:100])
+save("draft", draft)
+report = run("check", "hearing", "draft", "--corrected", "out", exit_code=1)
+assert report.endswith("100 quotations: 100 doubtful\n"), report[-200:]
+with open("out") as file:
+    assert file.read() == draft
+
+# Only the last line shows that the name which breaks into many speeches is a tag.
+plain = list(lines)
+lines[:-2] = ["DUPONT: No." if index in starts else line for index, line in enumerate(lines[:-2])]
+lines[-2:] = ["MS DAHL: Objection.", "DUPONT: No."]
+save("hearing", "\f".join(sheet(first) for first in range(0, PAGES, 4)))
+assert run("turns", "hearing", exit_code=0, timeout=8).count("remark by DUPONT") == len(starts) + 1
+lines[:] = plain
+
 # With just one tag that it knows, the whole hearing is one speech. That takes well under a second.
 lines[1:] = [line.replace("Q.", "Qn").replace("A.", "An").replace(":", "") for line in lines[1:]]
 save("hearing", "\f".join(sheet(first) for first in range(0, PAGES, 4)))
