@@ -116,7 +116,7 @@ test "however a witness is sworn, the answers are theirs" {
 }
 
 test "however a witness is called or their evidence is headed, the answers are theirs" {
-  name = each("OLE DAHL", "DR OLE DAHL", "SØREN McKAY")
+  name = each("OLE DAHL", "DR OLE DAHL", "SØREN McKAY", "OLE A DAHL")
   form = each(
     "#, RESPONDENT'S WITNESS, CALLED",
     "#, CLAIMANT’S EXPERT WITNESS, RECALLED",
@@ -149,6 +149,7 @@ test "speech about evidence, or about a witness who called, changes no name" {
     "TESTIMONY OF OLE DAHL?",
     "EVIDENCE OF ILLEGAL FISHING WAS FOUND.",
     "EVIDENCE OF THE CLAIMANT",
+    "EVIDENCE OF A NET",
     "Ole Dahl, our witness, called\nthe coastguard.",
     "OLE DAHL, OUR WITNESS, CALLED THE COASTGUARD.",
     "MR PRESIDENT, THE WITNESS CALLED.",
@@ -189,6 +190,7 @@ const later_examinations: List<Str> = [
   "Re-direct examination by MS LEE",
   "Further direct examination by MS LEE",
   "Questions from THE TRIBUNAL",
+  "Questions from THE PRESIDENT",
   "BY MS LEE:",
   "Examination by MS LEE (continued)",
   "DIRECT EXAMINATION BY MS LEE (RESUMED)",
@@ -271,7 +273,7 @@ test "a witness whom only the tribunal examines has been asked a question" {
 test "after an unfinished sentence, a heading has to fill its line and name the examiner" {
   heading = each(first_examinations + later_examinations)
   expect speakers_after("A. We were\n{heading}".lines()) == speakers_after(heading.lines())
-  expect ["MS LEE", "MAITRE DUPONT", "THE TRIBUNAL"].has(speakers_after(heading.lines())[0])
+  expect heading.upper_ascii().contains(speakers_after(heading.lines())[0])
   said = each(
     "Examination",
     "Examination by Norwegian Customs",
