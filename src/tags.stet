@@ -36,7 +36,7 @@ const oath_openings: List<Text> = ["having", "being", "was", "duly", "previously
 const leaving_words: List<Text> = ["withdrew", "withdraws", "excused", "released"]
 
 const small_words: List<Text> = ["for", "of", "on", "behalf", "the"]
-const sentence_words: List<Text> = small_words + ["a", "and", "at", "in", "is", "to", "was", "were"]
+const sentence_words: List<Text> = small_words + ["and", "at", "in", "is", "to", "was", "were"]
 
 pub type Speaker =
   | questioner
@@ -221,7 +221,8 @@ fn examination_heading(line: Str, following: [Str]) -> Heading? {
   // As in "Questions continued", and then "for an hour."
   if words.size < name_words(line).size and starts_in_lower_case(next_line) { return none }
   last = words[words.size - 1]
-  runs_on = plain(last) == "by" or ends_with_title(last)
+  is_an_office = words.last_items(2).map(plain) is ["the", _]
+  runs_on = plain(last) == "by" or (ends_with_title(last) and not is_an_office)
   if runs_on { words.append(heading_words(next_line)) }
   is_in_chief = words[at + 1..].first_items(2).map(plain) == ["in", "chief"]
   rest = words[at + if is_in_chief { 3 } else { 1 }..]
@@ -301,6 +302,7 @@ fn witness_heading(line: Str, following: [Str]) -> Heading? {
 fn is_just_a_name(words: [Str]) -> Bool {
   is_titled_name(words)
     or (words.size <= max_name_words
+      and words.first() != "A"  // Further on, that's an initial.
       and words.all(word => starts_with_capital(word) and not sentence_words.has(plain(word))))
 }
 

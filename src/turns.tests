@@ -273,7 +273,10 @@ test "a witness whom only the tribunal examines has been asked a question" {
 test "after an unfinished sentence, a heading has to fill its line and name the examiner" {
   heading = each(first_examinations + later_examinations)
   expect speakers_after("A. We were\n{heading}".lines()) == speakers_after(heading.lines())
-  expect heading.upper_ascii().contains(speakers_after(heading.lines())[0])
+  expect speakers_after(heading.lines())[0]
+    == ["MS LEE", "MAITRE DUPONT", "THE TRIBUNAL", "THE PRESIDENT"].first_where(
+      name => heading.upper_ascii().contains(name)
+    )
   said = each(
     "Examination",
     "Examination by Norwegian Customs",
