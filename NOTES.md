@@ -73,7 +73,8 @@ Speakers:
   bench or the examiner does. A turn that starts with a dash takes up the one that was broken off.
 - A short remark with a phrase such as "answer that" or "objection" is procedural, unless it asks for
   evidence with a word such as "did", "why" or "explain". If it has a question, only that counts.
-- After a gap in the copy, no question is carried over, and the speaker is unknown until a tag.
+- After a gap in the copy, no question is carried over, and the speaker is unknown until a tag. After
+  missing pages, nobody keeps a name.
 
 Quotations:
 
