@@ -44,6 +44,12 @@ test "a true quotation is confirmed where it is, and any correction is confirmed
   corrected = corrected_draft(text, record, findings)
   if findings[0].verdict is :corrected(_) {
     expect findings_in(corrected, record)[0].verdict is :confirmed(_)
+  } else if findings[0].verdict is :doubtful(passage) {
+    found = passage.citation(record.words)
+    alone = record.lines.filter(line => line.place.text() == "{wrong.0}:{wrong.1}")
+    expect not (found.first <= alone[0].place <= found.last)
+    expect findings_in(text, Hearing(alone))[0].label() == "misquoted"
+    expect corrected == text
   } else {
     expect findings[0].verdict is :confirmed(_) | :ambiguous(_)
     expect corrected == text
