@@ -2,10 +2,11 @@
 
 ## Open questions
 
-- **Has a witness "been asked a question" if the bench only asked "Can you hear us?"** Here they
-  haven't, until an examiner is named or counsel asks something. Otherwise the usual words of welcome,
-  between `OLE DAHL, sworn` and `Direct examination`, would cost him his name. But if only the bench
-  questions a witness, under no heading, and the next one's heading isn't known, they share a name.
+- **Does `4:1` share the day in `Day 1, 3:2, 4:1`, outside brackets?** It names no day, since a
+  citation comes between. But a reader would take it for Day 1's, so here that day isn't corrected.
+- **Should the cited page settle a tie between two days' closest passages?** The earliest day wins, as
+  the ticket says. So where the pages run on from day to day, a misquotation that's cited to just
+  `6:2` can be shown against an equally close passage on page 2.
 
 ## Rules that must always hold
 
@@ -20,8 +21,14 @@
 6. Testimony that can't be read is reported, and never silently dropped. The owner accepts one
    exception: a few unnumbered words that read like a title.
 7. Correcting a draft changes only mistaken or inexact citations of this transcript, and replaces
-   each one whole. Only a CORRECTED citation is changed in the saved draft.
+   each one's pages and lines whole, or else its day's number. Only a CORRECTED citation is changed
+   in the saved draft.
 8. What holds of a located passage and its printed citation holds of a doubtful one too.
+9. A citation that names a day is confirmed only by that day's copy, and no quotation is put together
+   from two days.
+10. A correction changes the day that's named or the pages and lines, never both, and leaves the
+    citation exactly right.
+11. The order in which the days are given changes neither the report nor the saved draft.
 
 ## Other rules that a user would notice
 
@@ -58,6 +65,8 @@ Speakers:
   `INGRID BERG, sworn` and `BY MR OKAFOR:` give the witness and the examiner their names.
 - After a note such as `(The witness withdrew.)`, the witness has no name until the next heading. So
   it is after `(Witness sworn.)`, unless the one who was named hasn't yet been asked anything.
+- The bench's words of welcome, such as "Can you hear us?", aren't a question to the witness. Nothing
+  is, until an examiner is named or counsel asks something.
 - A question that's tagged with a name counts toward starting a new witness once it's answered.
 - "Examined by" heads a first examination, but "Questions from" and a bare `BY MR OKAFOR:` don't.
 - "Continued" may be shortened, as in `(Cont'd)`. It or "resumed" may be in the heading, alone just
@@ -115,4 +124,21 @@ Quotations:
   starts a line or follows its quotation directly. That's a warning, as is a citation with no
   quotation. Warnings don't change the exit code of `check`.
 - A draft with an unpaired quotation mark, or with no quotations, is refused.
-- `--corrected` won't overwrite the draft or the transcript.
+- `--corrected` won't overwrite the draft or any copy.
+
+Several days:
+
+- A day's name reaches past semicolons, inner brackets and quotations, to the end of the outermost
+  brackets. One inside a quotation doesn't count, and nor does `Monday 9` or `day 9 June`.
+- `Day 0` and `Day 100` name days that weren't given, so their citations are UNCHECKED.
+- A citation starts at its "Day" if only spaces, commas, slashes, "Tr." and an aside such as `(Berg)`
+  come between. So `Day 2, 10:15` is a citation wherever `10:15` would be, and anywhere in brackets.
+- `Day 2/4/3 to Day 2/5/2`, with a day at each end of the range, isn't understood.
+- A day is shared by any other citation that it names, even one that isn't understood, may be a time
+  or goes with no quotation. Another document's page doesn't share it.
+- A page with no line is never "just the cited pages and lines", so its day is never corrected.
+- Among other days' places, if none is on just the cited lines, the usual preferences choose. If those
+  days have the words only with a hidden change of speaker, the verdict is SPLICED.
+- Another citation in a list points to the words only if it names their day, or none.
+- If a citation names no day, the reasons to leave it as written are tried against every day's copy.
+- Of equally short splices, the earliest day's is shown.
