@@ -164,8 +164,12 @@ fn Finding.text(self, record: Hearing) -> Text {
   )
 
   (outcome, details) = @explain(record)
-  cited = @quotation.reference.map(reference => "cited as {on_one_line(reference.written)}")
-    else "no citation"
+  cited = if @quotation.reference is none {
+    "no citation"
+  } else {
+    "cited as {on_one_line(@quotation.cited_as)}"
+  }
+
   "{@label().upper_ascii()}{outcome} (draft line {@quotation.file_line}, {cited})\n"
     + "    \"{on_one_line(@quotation.text)}\"\n{details}"
 }

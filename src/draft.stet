@@ -2,6 +2,7 @@
 import unicode
 import ./brackets { Clause }
 import ./dates
+import ./day_names
 import ./documents
 import ./mentions { Mention, Stretch }
 import ./pages { Warning }
@@ -17,6 +18,7 @@ pub data Quotation {
   end: Int,
   file_line: Int,
   reference: Reference? = none,
+  cited_as: Text = "",            // that citation as it's written, from its day if it names one
   listed_with: List<Cited> = [],  // the other citations that are given along with that one
   quoted_with: List<Text> = [],   // the quotations beside it that have no citation of their own
   has_prose_before_citation: Bool = false,
@@ -124,6 +126,13 @@ fn is_set_out_as_citation(before: Str) -> Bool {
     or (is_in_brackets(before) and words.last_items(2).any(word => word is "day" | "see"))
 }
 
+// The same, for one that may start with its day.
+fn is_led_as_citation(stretch: Stretch, reference: Reference) -> Bool {
+  stretch.leading_day(reference, stretch.from) is some(start)
+    and (brackets.clause_at(stretch.clauses, start) is not none
+      or is_set_out_as_citation(stretch.text[stretch.from..start]))
+}
+
 // Whether a lone "3:1" is a noun of its sentence, as a ratio or a chart's scale is.
 fn is_a_ratio(reference: Reference, before: Str, after: Str) -> Bool {
   (rest, word) = unicode.split_suffix_where(before.trim_end(), unicode.is_letter)
@@ -198,10 +207,10 @@ fn share_out(
 ) -> List<Mention> {
   Stretch { text, from, to, .. } = stretch
   var found = List<Reference>(), left_over = List<Mention>()
-  for reference in references.find_references(text[..to], from) {
+  for reference in stretch.references() {
     before = text[from..reference.start]
     is_something_else = if reference.looks_like_a_time() {
-      not is_set_out_as_citation(before)
+      not (is_set_out_as_citation(before) or is_led_as_citation(stretch, reference))
     } else {
       is_a_ratio(reference, before, text[reference.end()..])
     }
@@ -298,15 +307,19 @@ fn why_unchecked(draft: Str, mention: Mention) -> (Int, Text) {
   }
 }
 
-pub fn read(draft: Str) -> Draft {
+// Unless it `reads_days`, no citation has a day.
+pub fn read(draft: Str, reads_days: Bool = false) -> Draft {
   var quotations = find_quotations(draft), unchecked = List<Mention>()
   var given = List<Mention?>.filled(quotations.size, none)
   text = blanked_out(draft, quotations)
   clauses = brackets.find_clauses(text)
+  days = if reads_days { day_names.find_names(text) } else { [] }
   for next in 0..=quotations.size {
     from = quotations.get(next - 1)?.end else 0
     to = quotations.get(next)?.start else draft.size
-    unchecked.append(share_out(Stretch { text, clauses, from, to }, quotations, edit given, next))
+    unchecked.append(
+      share_out(Stretch { text, clauses, days, from, to }, quotations, edit given, next)
+    )
   }
 
   for index in 0..given.size {
@@ -317,8 +330,9 @@ pub fn read(draft: Str) -> Draft {
   }
 
   for index in 0..quotations.size {
-    (end, some(cited_at)) =
-      (quotations[index].end, quotations[index].reference?.start) else continue
+    reference = quotations[index].reference else continue
+    (end, cited_at) = (quotations[index].end, reference.opening())
+    quotations[index].cited_as = draft[cited_at..reference.end()]
     quotations[index].quoted_with = uncited_beside(text, quotations, index)
     quotations[index].has_prose_before_citation =
       end <= cited_at and count_prose_words(text, clauses, end, cited_at) >= min_prose_words

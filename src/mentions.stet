@@ -1,5 +1,6 @@
 // Decides which of a draft's references cite this transcript. Only those may be corrected.
 import ./brackets { Clause }
+import ./day_names { DayName }
 import ./documents { words_in }
 import ./extent
 import ./references { Cited, Reference }
@@ -16,8 +17,25 @@ pub data Mention {
 }
 
 // The part of a draft between two quotations. `text` is the whole draft with its quotations blanked
-// out, and `clauses` are all that it has in brackets.
-pub data Stretch { text: Str, clauses: [Clause], from: Int, to: Int }
+// out, `clauses` are all that it has in brackets, and `days` are all the days that it names.
+pub data Stretch { text: Str, clauses: [Clause], days: [DayName], from: Int, to: Int }
+
+// Its references in order, each with its day.
+pub fn Stretch.references(self) -> List<Reference> {
+  var found = references.find_references(@text[..@to], @from)
+  for edit reference in found {
+    clause = brackets.clause_at(@clauses, reference.start)
+    reference.day = day_names.day_at(@text, @days, reference.start, clause)
+  }
+
+  found
+}
+
+// Where the reference's day starts, if that leads it and isn't before the offset `from`.
+pub fn Stretch.leading_day(self, reference: Reference, from: Int) -> Int? {
+  day = try reference.day
+  if from <= day.start and day.leads(@text, reference.start) { day.start } else { none }
+}
 
 pub fn just(reference: Reference) -> Mention {
   Mention {
@@ -83,11 +101,13 @@ fn Stretch.mention_of(
     lines_before = extent.lines_before(@text, from, lead)
   }
 
+  day_start = @leading_day(reference, from)
   if end == reference.end() and lines_before is none {
-    return @in_other_document(reference, from, clause) else Mention { ..just(reference), clause }
+    return @in_other_document(reference, from, clause)
+      else Mention { ..just(reference), start: day_start else reference.start, clause }
   }
 
-  Mention { reading: :not_understood, start: lines_before else lead, end, clause }
+  Mention { reading: :not_understood, start: day_start else lines_before else lead, end, clause }
 }
 
 // The clauses that cite the transcript in a form that has no reference, as "Tr. Day 2, 4/3" does.

@@ -2,6 +2,7 @@
 import unicode
 import ./citation { Citation, Place }
 import ./dates
+import ./day_names { DayName }
 
 pub type Cited = lines(Citation) | pages(first: Int, last: Int)
 
@@ -12,9 +13,12 @@ pub table Style | page: Str | line: Str | lines: Str {
 }
 
 // A citation in a draft, which is `written` at the byte offset `start`.
-pub data Reference { cited: Cited, style: Style, start: Int, written: Text }
+pub data Reference { cited: Cited, style: Style, start: Int, written: Text, day: DayName? = none }
 
 pub fn Reference.end(self) -> Int { @start + @written.size }
+
+// Where it starts, with its day if it names one.
+pub fn Reference.opening(self) -> Int { @day?.start else @start }
 
 // Whether it might as well be a time of day, as 10:30 or 10:30-11:15 might.
 pub fn Reference.looks_like_a_time(self) -> Bool {
