@@ -68,3 +68,29 @@ test "prose is counted up to the day" {
 test "days aren't read unless they're asked for" {
   expect draft.read(`"a" (Day 2, 4:3)`).quotations[0].cited_as == "4:3"
 }
+
+fn warnings_on(text: Str) -> List<Text> {
+  draft.read(text, reads_days: true).warnings.map(warning => copy warning.message)
+}
+
+test "a citation with slashes is read from its day, and only by those who ask for days" {
+  text = each(`"a" [@]`, `"a" (Tr. @).`, `"a" at @.`, `@: "a"`).replace("@", "Day2/4/3-5/2")
+  expect days_cited(text) == [(2, "Day2/4/3-5/2")] and warnings_on(text) == []
+  expect draft.read(text).quotations[0].reference is none
+  expect warnings_on("See Day 2/4/3.")[0].starts_with("Day 2/4/3 goes with no quotation")
+}
+
+test "a citation with a day is never read in part" {
+  cited = each(
+    "Day 2/4/3/1",
+    "Day 2/4/3-2/5/2",
+    "Day 2/4/3-5:2",
+    "Day 2/4/3, 5/1",
+    "Day 2/4/3 to 5",
+    "Day 2/4/3-Day 2/5/2",
+    "Day 2, 4:3 to Day 3, 1:2",
+  )
+  text = each(`"a" (@).`, `"a" at @.`).replace("@", cited)
+  expect days_cited(text) == [(none, "")]
+  expect warnings_on(text) == ["{cited} isn't understood as a citation, so it isn't checked"]
+}

@@ -293,14 +293,15 @@ fn shown_whole(draft: Str, mention: Mention, reason: Str) -> (Int, Text) {
 fn why_unchecked(draft: Str, mention: Mention) -> (Int, Text) {
   match mention.reading {
     :citation(reference) => {
-      written = on_one_line(reference.written)
+      start = if reference.style == :slashed { reference.opening() } else { reference.start }
+      written = on_one_line(draft[start..reference.end()])
       message = if reference.looks_like_a_time() {
         "{written} isn't checked. If it's a citation and not a time, write (Tr. {written}) after its quotation"
       } else {
         "{written} goes with no quotation in double quotation marks, so it isn't checked"
       }
 
-      (reference.start, message)
+      (start, message)
     }
     :other_document => shown_whole(draft, mention, "is taken for another document's page")
     :not_understood => shown_whole(draft, mention, "isn't understood as a citation")

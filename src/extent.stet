@@ -24,6 +24,10 @@ const not_plurals: List<Str> = [
 
 fn is_link_word(token: Str) -> Bool { link_words.has(token) or range_links.has(token) }
 
+pub fn is_range_link(between: Str) -> Bool {
+  not between.has('\n') and range_links.has(unicode.trim(between))
+}
+
 // Whether the number here counts something, as in "to 5 delegates".
 fn is_a_count(text: Str, at: Int) -> Bool {
   end = at + token_at(text, at).size

@@ -22,7 +22,7 @@ pub data Stretch { text: Str, clauses: [Clause], days: [DayName], from: Int, to:
 
 // Its references in order, each with its day.
 pub fn Stretch.references(self) -> List<Reference> {
-  var found = references.find_references(@text[..@to], @from)
+  var found = references.find_references(@text[..@to], @from, @days)
   for edit reference in found {
     clause = brackets.clause_at(@clauses, reference.start)
     reference.day = day_names.day_at(@text, @days, reference.start, clause)
@@ -182,6 +182,13 @@ fn Stretch.is_part_of(self, mention: Mention, reference: Reference) -> Bool {
         and documents.names_another(@text[mention.start..reference.start])))
 }
 
+// Whether the reference ends a range that the mention starts, as in "Day 2/4/3 to Day 2/5/2".
+fn Stretch.ends_range_of(self, mention: Mention, reference: Reference) -> Bool {
+  mention.reading is not :other_document
+    and @leading_day(reference, mention.end) is some(start)
+    and extent.is_range_link(@text[mention.end..start])
+}
+
 // `found` are the references in the stretch, in order.
 pub fn Stretch.mentions(self, found: [Reference]) -> Mentions {
   with_lines = found
@@ -191,7 +198,12 @@ pub fn Stretch.mentions(self, found: [Reference]) -> Mentions {
   var all = List<Mention>()
   for reference in found {
     if all.last() is some(last) and @is_part_of(last, reference) { continue }
-    all.push(@mention_of(reference, all.last()?.end else @from, pair => with_lines.has(pair)))
+    mention = @mention_of(reference, all.last()?.end else @from, pair => with_lines.has(pair))
+    if edit all.last() is some(last) and @ends_range_of(last, reference) {
+      (last.reading, last.end) = (:not_understood, mention.end)
+    } else {
+      all.push(mention)
+    }
   }
 
   all = (all + @unread_clauses(found)).sorted_by(mention => mention.start)

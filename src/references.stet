@@ -8,6 +8,7 @@ pub type Cited = lines(Citation) | pages(first: Int, last: Int)
 
 pub table Style | page: Str | line: Str | lines: Str {
   numeric       | ""        | ""        | ""
+  slashed       | ""        | ""        | ""
   worded        | "page"    | "line"    | "lines"
   abbreviated   | "p."      | "l."      | "ll."
 }
@@ -33,6 +34,7 @@ pub fn Reference.looks_like_a_time(self) -> Bool {
 pub fn Reference.rewritten(self, right: Citation) -> Text {
   dash = if @written.contains("–") { "–" } else { "-" }
   if @style == :numeric { return right.text().replace("-", dash) }
+  if @style == :slashed { return right.text().replace("-", dash).replace(":", "/") }
   (first, last, style) = (right.first, right.last, @style)
   text = if first == last {
     "{style.page} {first.page}, {style.line} {first.line}"
@@ -81,10 +83,10 @@ fn number_after(text: [u8], at: Int, choices: [Text]) -> (Int, Int)? {
 
 fn is_date(text: Str, at: Int) -> Bool { dates.after_date(text, skip_spaces(text, at)) is not none }
 
-fn numeric_place(text: [u8], at: Int) -> (Place, Int)? {
-  (page, colon) = try number_at(text, at)
-  if text.get(colon) != ':' { return none }
-  (line, end) = try number_at(text, colon + 1)
+fn numeric_place(text: [u8], at: Int, separator: u8 = ':') -> (Place, Int)? {
+  (page, after_page) = try number_at(text, at)
+  if text.get(after_page) != separator { return none }
+  (line, end) = try number_at(text, after_page + 1)
   (Place { page, line }, end)
 }
 
@@ -97,24 +99,27 @@ fn worded_place(text: [u8], at: Int) -> (Place, Int)? {
 
 // The citation that starts with `first`, which ends at `at`. A range may follow.
 fn lines_from(first: Place, text: Str, at: Int, style: Style) -> (Cited, Int) {
+  is_in_words = style is :worded | :abbreviated
+  separator: u8 = if style == :slashed { '/' } else { ':' }
   if word_at(text, at, range_words) is some(after_dash) and not is_date(text, after_dash) {
     rest = skip_spaces(text, after_dash)
 
     // On a line of its own, a dash starts the next item of a list.
     is_on_one_line = not text[at..after_dash].has('\n')
     if is_on_one_line
-        and (numeric_place(text, rest) else worded_place(text, rest)) is some((last, end)) {
+        and (numeric_place(text, rest, separator) else worded_place(text, rest))
+          is some((last, end)) {
       return (:lines(Citation { first, last }), end)
     }
 
-    is_range = is_on_one_line and (style != :numeric or word_at(text, at, dashes) is not none)
+    is_range = is_on_one_line and (is_in_words or word_at(text, at, dashes) is not none)
     if is_range
         and (number_at(text, rest) else number_after(text, rest, line_words)) is some((line, end)) {
       return (:lines(Citation { first, last: Place { page: first.page, line } }), end)
     }
   }
 
-  if style != :numeric
+  if is_in_words
       and word_at(text, at, ands) is some(after_and)
       and not is_date(text, after_and)
       and number_after(text, at, ands) is some((line, end))
@@ -163,6 +168,15 @@ fn reference_at(draft: Str, at: Int) -> Reference? {
   Reference { cited, style: :numeric, start, written: draft[start..end] }
 }
 
+// The "4/3" of "Day 2/4/3".
+fn slashed_reference_at(draft: Str, at: Int, days: [DayName]) -> Reference? {
+  if draft.get(at - 1) != '/' { return none }
+  if days.get(days.partition_point(day => day.end < at - 1))?.end != at - 1 { return none }
+  (first, after) = try numeric_place(draft, at, '/')
+  (cited, end) = lines_from(first, draft, after, :slashed)
+  Reference { cited, style: :slashed, start: at, written: draft[at..end] }
+}
+
 // The reference that starts at this offset, or just after a "Tr." or "p." that does.
 pub fn reference_from(draft: Str, at: Int) -> Reference? {
   if reference_at(draft, at) is some(reference) { return reference }
@@ -190,13 +204,16 @@ pub fn Reference.is_certainly_a_time(self, draft: Str) -> Bool {
       or (has_seconds and @lead(draft) == @start))
 }
 
-// The citations from the offset `from` to the end of the text, in order.
-pub fn find_references(draft: Str, from: Int) -> List<Reference> {
+// The citations from the offset `from` to the end of the text, in order. One that's written with
+// slashes has to follow one of `days`.
+pub fn find_references(draft: Str, from: Int, days: [DayName] = []) -> List<Reference> {
   var found = List<Reference>(), at = from
   while at < draft.size {
     is_word_start = (draft[at].is_digit() or draft[at].is_letter())
       and not (at > 0 and (draft[at - 1].is_digit() or draft[at - 1].is_letter()))
-    if is_word_start and reference_at(draft, at) is some(reference) {
+    if is_word_start
+        and (slashed_reference_at(draft, at, days) else reference_at(draft, at))
+          is some(reference) {
       at = reference.end()
       if not reference.is_certainly_a_time(draft) { found.push(reference) }
     } else {

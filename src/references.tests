@@ -41,6 +41,35 @@ test "a correction keeps the drafter's style" {
   expect rewritten("page 1", Place { page: 8, line: 1 }) == "page 7, line 2 to page 8, line 1"
 }
 
+fn slashed(text: Str) -> List<Reference> { find_references(text, 0, day_names.find_names(text)) }
+
+test "a page and line may follow their day after slashes" {
+  (text, lines) = each(
+    ("Day 2/4/3", "4:3"),
+    ("day2/4/3-5", "4:3-5"),
+    ("Day 2/4/3–5/2", "4:3-5:2"),
+    ("Day 2/4/3 to 5/2", "4:3-5:2"),
+    ("Day 2/4/3 and 4 nets", "4:3"),
+  )
+  expect slashed(text) is [Reference { cited: :lines(cited), .. }] and cited.text() == lines
+  expect read(text) == []
+}
+
+test "other slashes make no citation" {
+  expect slashed(each("2/4/3", "Day 2, 4/3", "Day 2/4", "Monday 2/4/3", "Day 9/6/2026")) == []
+}
+
+test "a correction with slashes keeps them, and reads back" (pages: (u8, u8), lines: (u8, u8)) {
+  right = Citation {
+    first: Place { page: pages.0, line: lines.0 },
+    last: Place { page: pages.1, line: lines.1 },
+  }
+
+  written = slashed(each("Day 2/1/1", "Day 2/1/1–2"))[0].rewritten(right)
+  expect not written.has(':')
+  expect slashed("Day 2/{written}").map(reference => reference.cited) == [:lines(right)]
+}
+
 test "a correction reads back as the citation that it was made from" (
   pages: (u8, u8),
   lines: (u8, u8),
