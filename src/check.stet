@@ -2,23 +2,28 @@
 import printf
 import unicode
 import ./citation { Citation }
+import ./days { Days, Site }
 import ./draft { Quotation }
 import ./edits { Edit }
 import ./excerpt { Span }
 import ./hearing { Hearing }
-import ./nearest
+import ./nearest { Likeness }
+import ./references { Cited }
 import ./report
-import ./search { Fragment, Passage }
-import ./verdict { Company, Verdict }
+import ./search { Fragment }
+import ./verdict { Company, Doubt, Verdict }
 
 // Of the places where an ambiguous quotation could be, this many are listed.
 const max_listed_places = 10
+
+// A passage of the day at `index` that's like a quotation.
+pub data Near { index: Int, likeness: Likeness }
 
 pub data Finding {
   quotation: Quotation,
   fragments: List<Fragment>,
   verdict: Verdict,
-  closest: Span?,  // if the words aren't there, the passage that's most like them
+  closest: Near?,  // if the words aren't there, the passage that's most like them
 }
 
 fn citation_of(record: Hearing, span: Span) -> Citation {
@@ -33,40 +38,46 @@ fn company_of(quotation: Quotation) -> Company {
   }
 }
 
-pub fn examine(record: Hearing, quotation: Quotation) -> Finding {
+// The earliest day wins a tie.
+fn closest_of(days: Days, fragments: [Fragment], cited: Cited?) -> Near? {
+  var found = List<Near>()
+  for index, day in days.all {
+    likeness = nearest.closest(
+      day.record.words,
+      fragments,
+      span => verdict.shares_a_page(citation_of(day.record, span), cited),
+    ) else continue
+    found.push(Near { index, likeness })
+  }
+
+  found.min_by(near => near.likeness.cost)
+}
+
+pub fn examine(days: Days, quotation: Quotation) -> Finding {
   claim result.quotation == quotation and result.fragments == search.fragments_of(quotation.text)
   claim result.verdict
-    == verdict.judge(record, result.fragments, quotation.reference?.cited, company_of(quotation))
+    == verdict.judge(days, result.fragments, quotation.reference?.cited, company_of(quotation))
 
   fragments = search.fragments_of(quotation.text)
   cited = quotation.reference?.cited
-  found = verdict.judge(record, fragments, cited, company_of(quotation))
-  closest = if found is :absent {
-    nearest.closest(
-      record.words,
-      fragments,
-      span => verdict.shares_a_page(citation_of(record, span), cited),
-    )
-  } else {
-    none
-  }
-
+  found = verdict.judge(days, fragments, cited, company_of(quotation))
+  closest = if found is :absent { closest_of(days, fragments, cited) } else { none }
   Finding { quotation, fragments, verdict: found, closest }
 }
 
-pub fn Finding.needs_attention(self) -> Bool { @verdict is not :confirmed(_) | :located(_) }
+pub fn Finding.needs_attention(self) -> Bool { @verdict is not :confirmed(_) | :located(_, _) }
 
 fn Finding.label(self) -> Str {
   claim (result == "confirmed") == (@verdict is :confirmed(_))
   claim (result == "corrected") == (@verdict is :corrected(_))
-  claim (result == "located") == (@verdict is :located(_))
-  claim (result == "doubtful") == (@verdict is :doubtful(_))
+  claim (result == "located") == (@verdict is :located(_, _))
+  claim (result == "doubtful") == (@verdict is :doubtful(_, _))
 
   match @verdict {
     :confirmed(_) => "confirmed"
     :corrected(_) => "corrected"
-    :located(_) => "located"
-    :doubtful(_) => "doubtful"
+    :located(_, _) => "located"
+    :doubtful(_, _) => "doubtful"
     :ambiguous(_) => "ambiguous"
     :spliced(_) => "spliced"
     :absent => if @closest is none { "not found" } else { "misquoted" }
@@ -75,7 +86,9 @@ fn Finding.label(self) -> Str {
 
 fn on_one_line(text: Str) -> Text { printf.replace_control_chars(unicode.words(text).join(" ")) }
 
-fn Finding.excerpt(self, record: Hearing, passage: Passage) -> Text {
+fn Finding.excerpt(self, days: Days, site: Site) -> Text {
+  record = days.day_of(site).record
+  passage = site.passage
   spans = List.filled_by(@fragments.size, k => {
     Span { first: passage.starts[k], last: passage.starts[k] + @fragments[k].size - 1 }
   })
@@ -86,84 +99,82 @@ fn Finding.excerpt(self, record: Hearing, passage: Passage) -> Text {
     ""
   }
 
-  aside = if @verdict is :located(_) | :doubtful(_) and @quotation.reference is some(reference) {
-    company = company_of(@quotation)
-    doubt = verdict.doubt_about(record, @fragments, passage, reference.cited, company)
-      else panic("a citation is only left uncorrected for a reason")
-    "    The citation is left as written: {doubt.reason}.\n"
-  } else {
-    ""
+  doubt: Doubt? = match @verdict {
+    :located(_, doubt) => doubt
+    :doubtful(_, doubt) => doubt
+    else => none
   }
 
+  aside = doubt.map(own => "    The citation is left as written: {own.reason}.\n") else ""
   aside + caution + excerpt.with_question(record, spans)
 }
 
-fn list_places(record: Hearing, passages: [Passage]) -> Text {
+fn list_places(days: Days, sites: [Site]) -> Text {
   var printed = ""
-  for passage in passages.first_items(max_listed_places) {
-    word = record.words[passage.first_word]
+  for site in sites.first_items(max_listed_places) {
+    record = days.day_of(site).record
+    word = record.words[site.passage.first_word]
     question = record.prompts[word.turn].map(
       index => ", after {excerpt.summary(record, record.turns[index])}"
     )
     printed.add(
-      "    {passage.citation(record.words).text()} {report.describe(record.turns[word.turn])}{question else ""}\n"
+      "    {days.place_of(site)} {report.describe(record.turns[word.turn])}{question else ""}\n"
     )
   }
 
-  if passages.size > max_listed_places {
-    printed.add("    and {passages.size - max_listed_places} more\n")
+  if sites.size > max_listed_places {
+    printed.add("    and {sites.size - max_listed_places} more\n")
   }
 
   printed
 }
 
 // The rest of a finding's first line, and the details that go under the quotation.
-fn Finding.explain(self, record: Hearing) -> (Text, Text) {
+fn Finding.explain(self, days: Days) -> (Text, Text) {
   // The citation that's printed is of just the lines on which the words start and end.
-  claim if @verdict is :confirmed(passage)
-      | :corrected(passage)
-      | :located(passage)
-      | :doubtful(passage) {
+  claim if @verdict is :confirmed(site)
+      | :corrected(site)
+      | :located(site, _)
+      | :doubtful(site, _) {
     any cited: Citation {
-      search.fills(record.words, passage, cited)
-        and result.0.size > 0
-        and citation.spells(result.0.bytes[1..], cited)
+      verdict.fills(days, site, cited)
+        and appears_at(result.0, days.day_of(site).label(), 1)
+        and citation.spells(result.0.bytes[1 + days.day_of(site).label().size..], cited)
     }
   }
 
   match @verdict {
-    :confirmed(passage) | :corrected(passage) | :located(passage) | :doubtful(passage) => {
-      (" {passage.citation(record.words).text()}", @excerpt(record, passage))
+    :confirmed(site) | :corrected(site) | :located(site, _) | :doubtful(site, _) => {
+      (" {days.place_of(site)}", @excerpt(days, site))
     }
-    :ambiguous(passages) =>
-      (": the words are in {passages.size} places", list_places(record, passages))
-    :spliced(passage) => {
-      (
-        ": an omission hides a change of speaker in {passage.citation(record.words).text()}",
-        @excerpt(record, passage),
-      )
+    :ambiguous(sites) => (": the words are in {sites.size} places", list_places(days, sites))
+    :spliced(site) => {
+      (": an omission hides a change of speaker in {days.place_of(site)}", @excerpt(days, site))
     }
     :absent => {
-      span = @closest
+      near = @closest
         else return (if @fragments.is_empty() { ": the quotation has no words" } else { "" }, "")
+      day = days.all[near.index]
+      record = day.record
+      span = near.likeness.span
       slips =
         nearest.differences(record.words, @fragments, span).map(slip => "    The draft {slip}.\n")
       (
-        ": the closest passage is {citation_of(record, span).text()}",
+        ": the closest passage is {day.label()}{citation_of(record, span).text()}",
         slips.join("") + excerpt.with_question(record, [span]),
       )
     }
   }
 }
 
-fn Finding.text(self, record: Hearing) -> Text {
+fn Finding.text(self, days: Days) -> Text {
   claim appears_at(
     result,
-    @label().upper_ascii().bytes + @explain(record).0.bytes + " (draft line ".bytes,
+    @label().upper_ascii().bytes + @explain(days).0.bytes + " (draft line ".bytes,
     0,
   )
 
-  (outcome, details) = @explain(record)
+  (outcome, details) = @explain(days)
   cited = if @quotation.reference is none {
     "no citation"
   } else {
@@ -174,10 +185,10 @@ fn Finding.text(self, record: Hearing) -> Text {
     + "    \"{on_one_line(@quotation.text)}\"\n{details}"
 }
 
-pub fn report_on(record: Hearing, findings: [Finding]) -> Text {
+pub fn report_on(days: Days, findings: [Finding]) -> Text {
   var printed = "", counts = Map<Text, Int>()
   for index, finding in findings {
-    printed.add("{index + 1}. {finding.text(record)}\n")
+    printed.add("{index + 1}. {finding.text(days)}\n")
     counts.increment(finding.label())
   }
 
@@ -186,43 +197,43 @@ pub fn report_on(record: Hearing, findings: [Finding]) -> Text {
 }
 
 // What a corrected citation is replaced by: the lines of its own passage, in the drafter's style.
-fn Finding.correction(self, record: Hearing) -> Edit? {
+fn Finding.correction(self, days: Days) -> Edit? {
   claim (result is none) == (@verdict is not :corrected(_))
   claim if result is some(change) {
-    @verdict is :corrected(passage)
+    @verdict is :corrected(site)
       and @quotation.reference is some(reference)
       and change.start == reference.start
       and change.was == reference.written
-      and change.becomes == reference.rewritten(passage.citation(record.words))
+      and change.becomes == reference.rewritten(days.citation_of(site))
   }
 
-  :corrected(passage) = @verdict else return none
+  :corrected(site) = @verdict else return none
   reference = @quotation.reference else panic("only a citation can be corrected")
   Edit {
     start: reference.start,
     was: reference.written,
-    becomes: reference.rewritten(passage.citation(record.words)),
+    becomes: reference.rewritten(days.citation_of(site)),
   }
 }
 
-fn corrections(record: Hearing, findings: [Finding]) -> List<Edit> {
+fn corrections(days: Days, findings: [Finding]) -> List<Edit> {
   claim every change in result {
-    any finding in findings { finding.correction(record) == change }
+    any finding in findings { finding.correction(days) == change }
   }
 
   claim every finding in findings {
-    if finding.correction(record) is some(change) { result.has(change) }
+    if finding.correction(days) is some(change) { result.has(change) }
   }
 
-  findings.filter_map(finding => finding.correction(record))
+  findings.filter_map(finding => finding.correction(days))
 }
 
 // The draft with each mistaken citation replaced. `findings` are its own, in order.
-pub fn corrected_draft(text: Str, record: Hearing, findings: [Finding]) -> Text {
-  claim edits.is_edited(text, corrections(record, findings), result)
+pub fn corrected_draft(text: Str, days: Days, findings: [Finding]) -> Text {
+  claim edits.is_edited(text, corrections(days, findings), result)
 
   // A draft with nothing to correct is saved byte for byte.
   claim if every finding in findings { finding.verdict is not :corrected(_) } { result == text }
 
-  edits.apply(text, corrections(record, findings))
+  edits.apply(text, corrections(days, findings))
 }

@@ -16,7 +16,7 @@ fn line_for(said: Said) -> Str {
 }
 
 fn findings_in(text: Str, record: Hearing) -> List<Finding> {
-  draft.read(text).quotations.map(quotation => examine(record, quotation))
+  draft.read(text).quotations.map(quotation => examine(Days.of_one(record), quotation))
 }
 
 test "a true quotation is confirmed where it is, and any correction is confirmed in turn" (
@@ -41,11 +41,11 @@ test "a true quotation is confirmed where it is, and any correction is confirmed
   expect rightly_cited is :confirmed(_)
   text = "\"{quoted}\" ({wrong.0}:{wrong.1})"
   findings = findings_in(text, record)
-  corrected = corrected_draft(text, record, findings)
+  corrected = corrected_draft(text, Days.of_one(record), findings)
   if findings[0].verdict is :corrected(_) {
     expect findings_in(corrected, record)[0].verdict is :confirmed(_)
-  } else if findings[0].verdict is :doubtful(passage) {
-    found = passage.citation(record.words)
+  } else if findings[0].verdict is :doubtful(site, _) {
+    found = site.passage.citation(record.words)
     alone = record.lines.filter(line => line.place.text() == "{wrong.0}:{wrong.1}")
     expect not (found.first <= alone[0].place <= found.last)
     expect findings_in(text, Hearing(alone))[0].label() == "misquoted"
@@ -89,8 +89,8 @@ test "any draft is either refused or reported on" (said: List<Said>, parts: List
   record = Hearing(samples.lines_of(said.map(line_for)))
   text = parts.map(part => copy pieces[Int(part) % pieces.size]).join("")
   findings = findings_in(text, record) catch _ { return }
-  expect report_on(record, findings).ends_with("\n")
-  expect findings_in(corrected_draft(text, record, findings), record)
+  expect report_on(Days.of_one(record), findings).ends_with("\n")
+  expect findings_in(corrected_draft(text, Days.of_one(record), findings), record)
       .map(finding => copy finding.quotation.text)
     == findings.map(finding => copy finding.quotation.text)
 }
@@ -101,7 +101,7 @@ test "any quotation is reported on" (said: List<Said>, parts: List<u8>) {
     .map(part => ["cod", "ling", "hake", "A.", "Q.", "...", "or", "sild"][Int(part) % 8])
     .join(" ")
   findings = findings_in("“{quoted}” (1:2)", record)
-  expect report_on(record, findings).starts_with("1. ")
+  expect report_on(Days.of_one(record), findings).starts_with("1. ")
 }
 
 // The tests above take a word's place from the program. This one writes a hearing in which every
@@ -176,9 +176,10 @@ test "an answer is printed and saved with its own lines, under its own question"
   record = Hearing(samples.lines_of(lines.map(line => line[..])))
   text = "She said \"{quoted}\"{cited}."
   findings = findings_in(text, record)
-  expect corrected_draft(text, record, findings) == "She said \"{quoted}\"{mended}."
+  expect corrected_draft(text, Days.of_one(record), findings) == "She said \"{quoted}\"{mended}."
 
-  printed = report_on(record, findings).lines().map(line => line.words().list().join(" "))
+  printed =
+    report_on(Days.of_one(record), findings).lines().map(line => line.words().list().join(" "))
   expect printed[0].starts_with("1. {label} {right} (")
   expect printed.filter(line => line.starts_with("Question")) == ["Question (counsel):"]
   shown = List.filled_by(exchange.question_lines, at => question + at)

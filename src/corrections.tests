@@ -2,6 +2,7 @@
 // from parts, so they know what should be saved without reading the draft as the program does.
 import ./check
 import ./citation { Place }
+import ./days { Days }
 import ./draft
 import ./hearing { Hearing }
 import ./samples
@@ -63,15 +64,15 @@ fn expect_only_citations_change(sentences: [(Sentence, Text)]) -> List<Text> {
 
   record = Hearing(samples.lines_of(testimony))
   found = draft.read(written)
-  findings = found.quotations.map(quotation => check.examine(record, quotation))
-  expect check.corrected_draft(written, record, findings) == mended
+  findings = found.quotations.map(quotation => check.examine(Days.of_one(record), quotation))
+  expect check.corrected_draft(written, Days.of_one(record), findings) == mended
   expect found.quotations.map(quotation => copy quotation.reference?.written) == cited
   found.warnings.map(warning => copy warning.message)
 }
 
 fn pick(choices: [Str], choice: u8) -> Str { choices[Int(choice) % choices.size] }
 
-const days: List<Str> = [
+const days_of_month: List<Str> = [
   "9 ",
   "2 ",
   "30\n",
@@ -94,7 +95,10 @@ test "a date stays as it is, wherever it stands in a citation" (
   drawn: List<(Sentence, u8, u8, u8)>,
 ) {
   sentences = drawn.map(((sentence, form, day, month)) => {
-    (sentence, pick(dated, form).replace("DATE", "{pick(days, day)}{pick(months, month)} 2026"))
+    (
+      sentence,
+      pick(dated, form).replace("DATE", "{pick(days_of_month, day)}{pick(months, month)} 2026"),
+    )
   })
 
   expect expect_only_citations_change(sentences) == []
@@ -204,8 +208,9 @@ test "a list that has the right citation anywhere in it stays as it is" (
 }
 
 fn saved(written: Str, record: Hearing = Hearing(samples.lines_of(testimony))) -> Text {
-  findings = draft.read(written).quotations.map(quotation => check.examine(record, quotation))
-  check.corrected_draft(written, record, findings)
+  findings =
+    draft.read(written).quotations.map(quotation => check.examine(Days.of_one(record), quotation))
+  check.corrected_draft(written, Days.of_one(record), findings)
 }
 
 const joints: List<Str> = [", she said, ", " and ", " ", ", and Ms. Berg\nwent on: ", "; "]
@@ -332,8 +337,9 @@ test "a count is kept, whatever citation and link come before it" (said: Said) {
 
 // The verdict on a draft's first quotation, any reason to leave its citation, and the saved draft.
 fn outcome_of(written: Str, record: Hearing) -> (Text, Text, Text) {
-  findings = draft.read(written).quotations.map(quotation => check.examine(record, quotation))
-  printed = check.report_on(record, findings)
+  findings =
+    draft.read(written).quotations.map(quotation => check.examine(Days.of_one(record), quotation))
+  printed = check.report_on(Days.of_one(record), findings)
   reason = printed.cut_text("left as written: ").1 else ""
   (printed.split(' ').list()[1], reason.cut('.').0, saved(written, record))
 }

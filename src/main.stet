@@ -3,6 +3,7 @@ import cli
 import io
 import system
 import ./check
+import ./days { Days }
 import ./draft { Draft }
 import ./hearing { Hearing }
 import ./pages { Warning }
@@ -114,18 +115,18 @@ fn check_draft(
     for input in [transcript_file, draft_file] { refuse_to_overwrite(out, input) }
   }
 
-  record = Hearing(read_transcript(transcript_file).lines)
+  days = Days.of_one(Hearing(read_transcript(transcript_file).lines))
   text = read_text(draft_file)
   findings =
-    read_draft(draft_file, text).quotations.map(quotation => check.examine(record, quotation))
+    read_draft(draft_file, text).quotations.map(quotation => check.examine(days, quotation))
   if options.corrected is some(out) {
-    io.save(out.path(), check.corrected_draft(text, record, findings)) catch e {
+    io.save(out.path(), check.corrected_draft(text, days, findings)) catch e {
       fail Failure.lost_output("{e.unquoted()}")
     }
   }
 
   Outcome {
-    printed: check.report_on(record, findings),
+    printed: check.report_on(days, findings),
     needs_attention: findings.any(finding => finding.needs_attention()),
   }
 }

@@ -33,9 +33,12 @@ fn flatten(fragments: [Fragment]) -> Quoted {
   quoted
 }
 
+// A passage that's like a quotation. The lower its `cost`, the closer it is.
+pub data Likeness { span: Span, cost: Int }
+
 // The closest passage, if slips account for at most half of the quotation's words. Of equally close
 // ones, it's one that `is_cited`, or else the first.
-pub fn closest(spoken: [Word], fragments: [Fragment], is_cited: fn(Span) -> Bool) -> Span? {
+pub fn closest(spoken: [Word], fragments: [Fragment], is_cited: fn(Span) -> Bool) -> Likeness? {
   quoted = flatten(fragments)
   size = quoted.words.size
   if size < 3 { return none }
@@ -67,7 +70,7 @@ pub fn closest(spoken: [Word], fragments: [Fragment], is_cited: fn(Span) -> Bool
     if whole.cost < found_cost or is_better_tie { (found, found_cost) = (span, whole.cost) }
   }
 
-  found
+  Likeness { span: try found, cost: found_cost }
 }
 
 fn describe(quoted: [Text], said: [Word]) -> Text {

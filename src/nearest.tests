@@ -14,8 +14,8 @@ const testimony: List<Text> = [
 fn slips(quotation: Str, cited_line: Int = 0) -> List<Text> {
   spoken = Hearing(samples.lines_of(testimony.map(line => line[..]))).words
   fragments = search.fragments_of(quotation)
-  span =
-    closest(spoken, fragments, span => spoken[span.first].first.line == cited_line) else return []
+  span = closest(spoken, fragments, span => spoken[span.first].first.line == cited_line)?.span
+    else return []
   [spoken[span.first].first.text()] + differences(spoken, fragments, span)
 }
 

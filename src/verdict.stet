@@ -1,22 +1,29 @@
 // Decides whether a quotation is in the transcript, and whether it's cited to the right place.
 import ./citation { Citation, Place }
+import ./days { Days, Site }
 import ./hearing { Hearing, Word }
 import ./nearest
 import ./references { Cited }
 import ./search { Fragment, Passage, Wanted }
 
 pub type Verdict =
-  | confirmed(Passage)        // the words are there, on just the lines that are cited
-  | corrected(Passage)        // the words are there, but the citation is wrong or isn't exact
-  | located(Passage)          // the words are there, and the draft has no citation of them alone
-  | doubtful(Passage)         // the words are there, but the citation may be meant for others
-  | ambiguous(List<Passage>)  // they're in several places, and the citation doesn't say which
-  | spliced(Passage)          // an omission joins the words of different speakers
+  | confirmed(Site)        // the words are there, on just the lines that are cited
+  | corrected(Site)        // the words are there, but the citation is wrong or isn't exact
+  | located(Site, Doubt?)  // the words are there, and the draft has no citation of them alone
+  | doubtful(Site, Doubt)  // the words are there, but the citation may be meant for others
+  | ambiguous(List<Site>)  // they're in several places, and the citation doesn't say which
+  | spliced(Site)          // an omission joins the words of different speakers
   | absent
 
-pub spec fn is_faithful(spoken: [Word], fragments: [Fragment], passage: Passage) -> Bool {
-  search.appears_in(spoken, fragments, passage)
-    and search.keeps_speakers_apart(spoken, fragments, passage.starts)
+// The whole quotation is in one day's copy, in order and with each omission marked.
+pub spec fn is_faithful(days: Days, fragments: [Fragment], site: Site) -> Bool {
+  days.all.get(site.index) is some(day)
+    and search.appears_in(day.record.words, fragments, site.passage)
+    and search.keeps_speakers_apart(day.record.words, fragments, site.passage.starts)
+}
+
+pub spec fn fills(days: Days, site: Site, lines: Citation) -> Bool {
+  days.all.get(site.index) is some(day) and search.fills(day.record.words, site.passage, lines)
 }
 
 // Whether an omission takes the quotation from one question and its answer to another.
@@ -40,44 +47,76 @@ pub fn shares_a_page(found: Citation, cited: Cited?) -> Bool {
   }
 }
 
-// Keeps the passages that pass the test, unless none does.
-fn prefer(edit passages: List<Passage>, is_better: fn(Passage) -> Bool) {
-  better = passages.filter(is_better)
-  if not better.is_empty() { passages = better }
+fn keeps_to_one_exchange(days: Days, fragments: [Fragment], site: Site) -> Bool {
+  not skips_to_another_exchange(days.day_of(site).record, fragments, site.passage)
+}
+
+// Each copy is searched by itself, in order of day.
+fn find_sites(days: Days, fragments: [Fragment], wanted: Wanted) -> List<Site> {
+  var found = List<Site>()
+  for index, day in days.all {
+    for passage in search.find_passages(day.record.words, fragments, wanted) {
+      found.push(Site { index, passage })
+    }
+  }
+
+  found
+}
+
+// A passage for each day that has the words on just the cited lines.
+fn exact_sites(days: Days, fragments: [Fragment], cited: Cited?) -> List<Site> {
+  some(:lines(lines)) = cited else return []
+  var found = find_sites(days, fragments, Wanted { cited: lines })
+  found.dedup_by(site => site.index)
+  found
+}
+
+// Keeps the sites that pass the test, unless none does.
+fn prefer(edit sites: List<Site>, is_better: fn(Site) -> Bool) {
+  better = sites.filter(is_better)
+  if not better.is_empty() { sites = better }
 }
 
 // A mistaken citation is usually close. But a passage of many pages is close to anything, so those
 // that keep to one exchange come first.
-fn likeliest(
-  record: Hearing,
-  fragments: [Fragment],
-  cited: Cited?,
-  all: [Passage],
-) -> List<Passage> {
-  claim every passage in result { all.has(passage) }
+fn likeliest(days: Days, fragments: [Fragment], cited: Cited?, all: [Site]) -> List<Site> {
+  claim every site in result { all.has(site) }
   claim result.is_empty() == all.is_empty()
 
-  var passages = copy all
-  prefer(edit passages, passage => not skips_to_another_exchange(record, fragments, passage))
-  prefer(edit passages, passage => shares_a_line(passage.citation(record.words), cited))
-  prefer(edit passages, passage => shares_a_page(passage.citation(record.words), cited))
-  passages.dedup_by(passage => passage.citation(record.words))
-  passages
+  var sites = copy all
+  prefer(edit sites, site => keeps_to_one_exchange(days, fragments, site))
+  prefer(edit sites, site => shares_a_line(days.citation_of(site), cited))
+  prefer(edit sites, site => shares_a_page(days.citation_of(site), cited))
+  sites.dedup_by(site => (site.index, days.citation_of(site)))
+  sites
 }
 
 // The passage that the drafter must have meant, if that hides a change of speaker. The faithful
 // passages may be mere coincidences, which take their words from different exchanges.
-fn hidden_splice(record: Hearing, fragments: [Fragment], faithful: [Passage]) -> Passage? {
-  if fragments.size < 2
-      or faithful.any(passage => not skips_to_another_exchange(record, fragments, passage)) {
+fn hidden_splice(days: Days, fragments: [Fragment], faithful: [Site]) -> Site? {
+  if fragments.size < 2 or faithful.any(site => keeps_to_one_exchange(days, fragments, site)) {
     return none
   }
 
-  search.find_passages(record.words, fragments, Wanted { may_change_speaker: true })
-    .filter(
-      passage => faithful.is_empty() or not skips_to_another_exchange(record, fragments, passage)
-    )
-    .min_by(passage => passage.last_word - passage.first_word)
+  find_sites(days, fragments, Wanted { may_change_speaker: true })
+    .filter(site => faithful.is_empty() or keeps_to_one_exchange(days, fragments, site))
+    .min_by(site => site.passage.last_word - site.passage.first_word)
+}
+
+// Where a quotation was most likely taken from. It's `exact` if that's on just the cited lines.
+type Choice = exact(Site) | inexact(Site) | tied(List<Site>) | spliced(Site) | absent
+
+fn choose(days: Days, fragments: [Fragment], cited: Cited?) -> Choice {
+  exact = exact_sites(days, fragments, cited)
+  if exact is [site] { return :exact(site) }
+  if not exact.is_empty() { return :tied(exact) }
+
+  sites = find_sites(days, fragments, Wanted {})
+  if hidden_splice(days, fragments, sites) is some(splice) { return :spliced(splice) }
+  if sites.is_empty() { return :absent }
+
+  likely = likeliest(days, fragments, cited, sites)
+  if likely is [site] { :inexact(site) } else { :tied(likely) }
 }
 
 fn takes_in_part(cited: Cited, found: Citation) -> Bool {
@@ -98,6 +137,7 @@ pub table Doubt   | reason: Str {
   not_in_the_copy | "it points to text that this copy lacks"
   nearly_there    | "the cited place has nearly these words"
   serves_the_rest | "it may be for the rest of the sentence"
+  names_no_day    | "it names no day"
 }
 
 fn points_to(cited: Cited, quotation: Str, spoken: [Word]) -> Bool {
@@ -157,21 +197,28 @@ fn is_misquoted_from(spoken: [Word], fragments: [Fragment]) -> Bool {
     and nearest.closest(spoken, fragments, _ => false) is not none
 }
 
-// A citation isn't corrected to the lines of `passage` if there's any doubt.
-pub fn doubt_about(
-  record: Hearing,
+// A citation isn't corrected to the lines of `site` if there's any doubt.
+fn doubt_about(
+  days: Days,
   fragments: [Fragment],
-  passage: Passage,
+  site: Site,
   cited: Cited,
   company: Company,
 ) -> Doubt? {
-  spoken = record.words
-  (found, meant) = (passage.citation(spoken), lines_meant(cited))
+  (found, meant) = (days.citation_of(site), lines_meant(cited))
   if company.citations.any(other => takes_in_part(other, found)) { return :one_of_a_list }
-  if company.quotations.any(other => points_to(cited, other, spoken)) { return :serves_another }
-  if not takes_in_part(cited, found) and record.lacks_part_of(meant) { return :not_in_the_copy }
-  if not has_a_quoted_word(meant, spoken, fragments, passage)
-      and is_misquoted_from(words_on(spoken, meant), fragments) {
+  if days.all.any(
+    day => company.quotations.any(other => points_to(cited, other, day.record.words))
+  ) {
+    return :serves_another
+  }
+
+  if not takes_in_part(cited, found) and days.all.any(day => day.record.lacks_part_of(meant)) {
+    return :not_in_the_copy
+  }
+
+  if not has_a_quoted_word(meant, days.day_of(site).record.words, fragments, site.passage)
+      and days.all.any(day => is_misquoted_from(words_on(day.record.words, meant), fragments)) {
     return :nearly_there
   }
 
@@ -179,76 +226,70 @@ pub fn doubt_about(
 }
 
 pub fn judge(
-  record: Hearing,
+  days: Days,
   fragments: [Fragment],
   cited: Cited?,
   company: Company = Company {},
 ) -> Verdict {
   // Whatever is confirmed or given a citation has its words in order, with each omission marked.
-  claim if result is :confirmed(passage)
-      | :corrected(passage)
-      | :located(passage)
-      | :doubtful(passage) {
-    is_faithful(record.words, fragments, passage)
+  claim if result is :confirmed(site) | :corrected(site) | :located(site, _) | :doubtful(site, _) {
+    is_faithful(days, fragments, site)
   }
 
-  claim if result is :ambiguous(passages) {
-    passages.size > 1
-      and every passage in passages { is_faithful(record.words, fragments, passage) }
+  claim if result is :ambiguous(sites) {
+    sites.size > 1 and every site in sites { is_faithful(days, fragments, site) }
   }
 
-  claim if result is :confirmed(passage) {
-    cited is some(:lines(lines)) and search.fills(record.words, passage, lines)
-  }
+  claim if result is :confirmed(site) { cited is some(:lines(lines)) and fills(days, site, lines) }
 
   // A true quotation that's rightly cited is always confirmed, so a right citation is never
   // changed.
-  claim if cited is some(:lines(lines)) and result is not :confirmed(_) {
-    every passage: Passage {
-      not (is_faithful(record.words, fragments, passage)
-        and search.fills(record.words, passage, lines))
+  claim if cited is some(:lines(lines)) and days.all.size == 1 and result is not :confirmed(_) {
+    every site: Site {
+      not (is_faithful(days, fragments, site) and fills(days, site, lines))
     }
   }
 
   // However it's cited, a true quotation is never called misquoted or missing.
   claim if result is :absent {
-    every passage: Passage { not is_faithful(record.words, fragments, passage) }
+    every site: Site { not is_faithful(days, fragments, site) }
   }
 
   // Only a citation that the draft has can be corrected, and not one that may be a paraphrase's.
   claim if result is :corrected(_) { cited is not none and not company.has_prose_between }
 
-  spoken = record.words
-  if cited is some(:lines(lines)) {
-    if search.find_passages(spoken, fragments, Wanted { cited: lines }).first() is some(passage) {
-      return :confirmed(passage)
+  (site, is_exact) = match choose(days, fragments, cited) {
+    :exact(site) => (site, true)
+    :inexact(site) => (site, false)
+    :tied(sites) => return :ambiguous(sites)
+    :spliced(site) => return :spliced(site)
+    :absent => return :absent
+  }
+
+  given = cited else return :located(site, none)
+  if not is_exact and doubt_about(days, fragments, site, given, company) is some(doubt) {
+    return match doubt {
+      :one_of_a_list | :serves_another | :not_in_the_copy => :located(site, doubt)
+      :serves_the_rest if takes_in_all(given, days.citation_of(site)) => :located(site, doubt)
+      else => :doubtful(site, doubt)
     }
   }
 
-  passages = search.find_passages(spoken, fragments)
-  if hidden_splice(record, fragments, passages) is some(splice) { return :spliced(splice) }
-  if passages.is_empty() { return :absent }
-
-  likely = likeliest(record, fragments, cited, passages)
-  [passage] = likely else return :ambiguous(likely)
-  given = cited else return :located(passage)
-  match doubt_about(record, fragments, passage, given, company) else return :corrected(passage) {
-    :one_of_a_list | :serves_another | :not_in_the_copy => :located(passage)
-    :serves_the_rest if takes_in_all(given, passage.citation(spoken)) => :located(passage)
-    :serves_the_rest | :nearly_there => :doubtful(passage)
-  }
+  if days.share_a_page { return :doubtful(site, :names_no_day) }
+  if is_exact { :confirmed(site) } else { :corrected(site) }
 }
 
 // The citation that's given to a quotation is right: if the draft takes it, it's confirmed.
 pub proof fn what_is_given_is_confirmed(
-  record: Hearing,
+  days: Days,
   fragments: [Fragment],
   cited: Cited?,
   company: Company,
 ) {
-  claim if judge(record, fragments, cited, company) returns first
-      and first is :corrected(passage) | :located(passage) | :doubtful(passage)
-      and judge(record, fragments, :lines(passage.citation(record.words)), company) returns second {
+  claim if days.all.size == 1
+      and judge(days, fragments, cited, company) returns first
+      and first is :corrected(site) | :located(site, _) | :doubtful(site, _)
+      and judge(days, fragments, :lines(days.citation_of(site)), company) returns second {
     second is :confirmed(_)
   }
 }

@@ -11,17 +11,18 @@ const testimony: List<Text> = [
   "the zone.",
 ]
 
+fn one_day(lines: [Str]) -> Days { Days.of_one(Hearing(samples.lines_of(lines))) }
+
 fn verdict_on(quotation: Str, citation: Str) -> Text {
-  record = Hearing(samples.lines_of(testimony.map(line => line[..])))
+  days = one_day(testimony.map(line => line[..]))
   cited = references.find_references(citation, 0).first()?.cited
-  match judge(record, search.fragments_of(quotation), cited) {
-    :confirmed(passage) => "confirmed {passage.citation(record.words).text()}"
-    :corrected(passage) => "corrected {passage.citation(record.words).text()}"
-    :located(passage) => "located {passage.citation(record.words).text()}"
-    :doubtful(passage) => "doubtful {passage.citation(record.words).text()}"
-    :ambiguous(passages) =>
-      passages.map(passage => passage.citation(record.words).text()).join(" or ")
-    :spliced(passage) => "spliced {passage.citation(record.words).text()}"
+  match judge(days, search.fragments_of(quotation), cited) {
+    :confirmed(site) => "confirmed {days.place_of(site)}"
+    :corrected(site) => "corrected {days.place_of(site)}"
+    :located(site, _) => "located {days.place_of(site)}"
+    :doubtful(site, _) => "doubtful {days.place_of(site)}"
+    :ambiguous(sites) => sites.map(site => days.place_of(site)).join(" or ")
+    :spliced(site) => "spliced {days.place_of(site)}"
     :absent => "absent"
   }
 }
@@ -61,25 +62,20 @@ test "a quotation that isn't faithful is never confirmed" {
 
 // The first "The" is the chair's, who never says "my log".
 test "a true quotation is confirmed, though an earlier match of its middle leads nowhere" {
-  record = Hearing(samples.lines_of([
-    "Q. Did you fish?",
-    "THE CHAIR: One moment.",
-    "THE WITNESS: It is in my log.",
-  ]))
+  days = one_day(["Q. Did you fish?", "THE CHAIR: One moment.", "THE WITNESS: It is in my log."])
   cited = references.find_references("1:1-3", 0).first()?.cited
-  expect judge(record, search.fragments_of("Did you fish ... The ... my log"), cited)
-    is :confirmed(_)
+  expect judge(days, search.fragments_of("Did you fish ... The ... my log"), cited) is :confirmed(_)
 }
 
 test "an omission can't join two witnesses whom the copy doesn't name" {
-  record = Hearing(samples.lines_of([
+  days = one_day([
     "Q. Cod?",
     "A. We fished there.",
     "(The witness withdrew.)",
     "Q. Ling?",
     "A. Every day.",
-  ]))
-  expect judge(record, search.fragments_of("We fished there ... every day"), none) is :spliced(_)
+  ])
+  expect judge(days, search.fragments_of("We fished there ... every day"), none) is :spliced(_)
 }
 
 // Each event has some people speak. No two of them are the same person.
@@ -102,10 +98,10 @@ test "an omission never joins the words of two people" (drawn: List<Event>) {
     events.push(event)
   }
 
-  record = Hearing(samples.lines_of(text.lines()))
+  days = one_day(text.lines())
   for later in 0..events.size {
     for earlier in 0..later {
-      expect judge(record, search.fragments_of("w{earlier} ... w{later}"), none) is :spliced(_)
+      expect judge(days, search.fragments_of("w{earlier} ... w{later}"), none) is :spliced(_)
     }
   }
 }

@@ -1,0 +1,125 @@
+// A draft is checked against several days, whose copies are given as lines.
+import ./check
+import ./draft
+import ./pages { Line }
+import ./samples
+
+const berg: List<Str> = [
+  "Q. Did you see the buoy?",
+  "A. I never saw any buoy.",
+  "Q. Who kept the log?",
+  "A. I do not recall.",
+  "Q. And then?",
+  "A. We stopped at once.",
+  "Q. Where?",
+  "!A. On the bank.",
+]
+
+const dahl: List<Str> = [
+  "Q. Did you see the buoy?",
+  "A. I never saw the buoy.",
+  "Q. What did you do?",
+  "A. We signalled twice.",
+  "Q. Who took the position?",
+  "A. I do not recall.",
+  "Q. And then?",
+  "A. We boarded her.",
+]
+
+fn day(number: Int, texts: [Str], first_page: Int = 1) -> Day {
+  lines = samples.lines_of(texts).map(line => Line {
+    ..line,
+    place: citation.Place { ..line.place, page: line.place.page + first_page - 1 },
+  })
+
+  Day { number, record: Hearing(lines) }
+}
+
+fn each_from_page_one() -> Days { Days([day(1, berg), day(2, dahl)]) }
+
+// The second day starts at page 3.
+fn running_on() -> Days { Days([day(1, berg), day(2, dahl, first_page: 3)]) }
+
+// The first finding's verdict and place, with any reason or listed places, and the saved draft.
+fn outcome_of(written: Str, days: Days = each_from_page_one()) -> (Text, Text) {
+  findings = draft.read(written, reads_days: true).quotations
+    .map(quotation => check.examine(days, quotation))
+  printed = check.report_on(days, findings).cut_text("\n\n").0.lines()
+  var parts: List<Str> = [printed[0].trim_prefix("1. ").cut_text(" (draft").0]
+  for line in printed[1..] {
+    if line.cut_text("left as written: ").1 is some(reason) { parts.push(reason) }
+    if line.starts_with("    Day ") {
+      parts.push(line.trim().cut_text(" answer").0.cut_text(" question").0)
+    }
+  }
+
+  (parts.join("; "), check.corrected_draft(written, days, findings))
+}
+
+// The same, for a draft that has to be saved as it's written.
+fn verdict_on(written: Str, days: Days = each_from_page_one()) -> Text {
+  (verdict, saved) = outcome_of(written, days)
+  expect saved == written
+  verdict
+}
+
+test "copies share a page only if both print its number" {
+  expect each_from_page_one().share_a_page and not running_on().share_a_page
+  expect Days([day(1, berg), day(2, dahl, 5), day(3, dahl, 2)]).share_a_page
+  expect not Days([day(1, berg, 3), day(2, dahl, 5), day(3, dahl)]).share_a_page
+}
+
+test "a quotation with no day is looked for in every day" {
+  expect verdict_on(`"We signalled twice"`) == "LOCATED Day 2, 1:4"
+  expect verdict_on(each(`"I do not recall"`, `"I do not recall" (9:1)`))
+    == "AMBIGUOUS: the words are in 2 places; Day 1, 1:4; Day 2, 2:1"
+  expect verdict_on(each(`"see the buoy" (1:1)`, `"see the buoy" (1:1-2)`))
+    == "AMBIGUOUS: the words are in 2 places; Day 1, 1:1; Day 2, 1:1"
+}
+
+test "no quotation is put together from two days" {
+  expect verdict_on(
+    each(`"bank ... signalled"`, `"bank Q."`),
+    each(each_from_page_one(), running_on()),
+  ) == "NOT FOUND"
+}
+
+test "where copies share a page, a citation with no day is doubtful" {
+  expect verdict_on(`"I do not recall" (Tr. @)`.replace("@", each("2:1", "2:1-2", "2:4")))
+    == "DOUBTFUL Day 2, 2:1; it names no day."
+  expect verdict_on(`"I do not recall" is all he said (Tr. 2:1)`)
+    == "DOUBTFUL Day 2, 2:1; it names no day."
+  expect verdict_on(`"We signalled twice" (Tr. 2:1, 1:4)`)
+    == "LOCATED Day 2, 1:4; it's one of several, and another points to these words."
+}
+
+test "where the pages run on, a citation with no day is confirmed or corrected" {
+  days = running_on()
+  expect verdict_on(`"I do not recall" (Tr. 4:1)`, days) == "CONFIRMED Day 2, 4:1"
+  expect outcome_of(`"We signalled twice" (Tr. 1:1)`, days)
+    == ("CORRECTED Day 2, 3:4", `"We signalled twice" (Tr. 3:4)`)
+}
+
+test "any day's copy can give a reason to leave a citation with no day" {
+  days = running_on()
+  expect verdict_on(`"I never saw the buoy" (Tr. 1:2)`, days)
+    == "DOUBTFUL Day 2, 3:2; the cited place has nearly these words."
+  expect verdict_on(`"We signalled twice" (Tr. 2:2-3)`, days)
+    == "LOCATED Day 2, 3:4; it points to text that this copy lacks."
+  expect verdict_on(`At Tr. 2:1, "We signalled twice" and "We stopped"`, days)
+    == "LOCATED Day 2, 3:4; it also points to another quotation in the sentence."
+}
+
+test "one day's splice outweighs another's coincidence, but not its answer" {
+  spliced = day(2, ["Q. Cod?", "A. Ling."])
+  expect verdict_on(`"cod ... ling"`, Days([day(1, ["Q. Cod?", "A. No.", "Q. Ling?"]), spliced]))
+    == "SPLICED: an omission hides a change of speaker in Day 2, 1:1-2"
+  expect verdict_on(`"cod ... ling"`, Days([day(1, ["A. Cod or ling."]), spliced]))
+    == "LOCATED Day 1, 1:1"
+}
+
+test "the closest passage is the closest of any day, and the earliest wins a tie" {
+  expect verdict_on(`"I never once saw the buoy"`) == "MISQUOTED: the closest passage is Day 2, 1:2"
+  expect verdict_on(`"I do not remember" (Tr. 2:1)`)
+    == "MISQUOTED: the closest passage is Day 1, 1:4"
+}
