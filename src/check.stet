@@ -8,7 +8,7 @@ import ./edits { Edit }
 import ./excerpt { Span }
 import ./hearing { Hearing }
 import ./nearest { Likeness }
-import ./references { Cited }
+import ./references { Target }
 import ./report
 import ./search { Fragment }
 import ./verdict { Company, Doubt, Verdict }
@@ -38,16 +38,21 @@ fn company_of(quotation: Quotation) -> Company {
   }
 }
 
-// The earliest day wins a tie.
-fn closest_of(days: Days, fragments: [Fragment], cited: Cited?) -> Near? {
+// The cited day's closest passage, or else the closest of any day. The earliest day wins a tie.
+fn closest_of(days: Days, fragments: [Fragment], target: Target?) -> Near? {
   var found = List<Near>()
-  for index, day in days.all {
-    likeness = nearest.closest(
-      day.record.words,
-      fragments,
-      span => verdict.shares_a_page(citation_of(day.record, span), cited),
-    ) else continue
-    found.push(Near { index, likeness })
+  for is_meant in [true, false] {
+    for index, day in days.all {
+      if day.is_meant_by(target?.day) != is_meant { continue }
+      likeness = nearest.closest(
+        day.record.words,
+        fragments,
+        span => verdict.shares_a_page(citation_of(day.record, span), target?.cited),
+      ) else continue
+      found.push(Near { index, likeness })
+    }
+
+    if not found.is_empty() { break }
   }
 
   found.min_by(near => near.likeness.cost)
@@ -56,12 +61,12 @@ fn closest_of(days: Days, fragments: [Fragment], cited: Cited?) -> Near? {
 pub fn examine(days: Days, quotation: Quotation) -> Finding {
   claim result.quotation == quotation and result.fragments == search.fragments_of(quotation.text)
   claim result.verdict
-    == verdict.judge(days, result.fragments, quotation.reference?.cited, company_of(quotation))
+    == verdict.judge(days, result.fragments, quotation.reference?.target(), company_of(quotation))
 
   fragments = search.fragments_of(quotation.text)
-  cited = quotation.reference?.cited
-  found = verdict.judge(days, fragments, cited, company_of(quotation))
-  closest = if found is :absent { closest_of(days, fragments, cited) } else { none }
+  target = quotation.reference?.target()
+  found = verdict.judge(days, fragments, target, company_of(quotation))
+  closest = if found is :absent { closest_of(days, fragments, target) } else { none }
   Finding { quotation, fragments, verdict: found, closest }
 }
 
@@ -81,6 +86,7 @@ fn Finding.label(self) -> Str {
     :ambiguous(_) => "ambiguous"
     :spliced(_) => "spliced"
     :absent => if @closest is none { "not found" } else { "misquoted" }
+    :unchecked(_) => "unchecked"
   }
 }
 
@@ -151,6 +157,7 @@ fn Finding.explain(self, days: Days) -> (Text, Text) {
     :spliced(site) => {
       (": an omission hides a change of speaker in {days.place_of(site)}", @excerpt(days, site))
     }
+    :unchecked(day) => (": there is no copy of Day {day}", "")
     :absent => {
       near = @closest
         else return (if @fragments.is_empty() { ": the quotation has no words" } else { "" }, "")

@@ -11,6 +11,9 @@ pub fn Day.label(self) -> Text {
   if @number is some(number) { "Day {number}, " } else { "" }
 }
 
+// Whether a citation that names this day, or none, may be of this copy.
+pub fn Day.is_meant_by(self, named: Int?) -> Bool { named is none or named == @number }
+
 pub type Days { pub readonly all: List<Day>, pub readonly share_a_page: Bool }
   // They're in order of day, and no number means two copies.
   claim are_in_order(@all)
@@ -50,6 +53,11 @@ pub fn Days.of_one(take record: Hearing) -> Days {
   claim result.all.size == 1
 
   Days([Day { number: none, record }])
+}
+
+// Whether any copy that may be the `named` day's passes the test.
+pub fn Days.any_meant_by(self, named: Int?, passes: fn(Hearing) -> Bool) -> Bool {
+  @all.any(day => day.is_meant_by(named) and passes(day.record))
 }
 
 // A passage of the day at `index`. It's all in that day's copy.

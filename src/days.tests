@@ -123,3 +123,41 @@ test "the closest passage is the closest of any day, and the earliest wins a tie
   expect verdict_on(`"I do not remember" (Tr. 2:1)`)
     == "MISQUOTED: the closest passage is Day 1, 1:4"
 }
+
+test "a citation that names a day is checked against that day's copy" {
+  expect verdict_on(`"see the buoy" (Day 2, 1:1)`) == "CONFIRMED Day 2, 1:1"
+  expect verdict_on(`"I do not recall" (Day 1/1/4)`) == "CONFIRMED Day 1, 1:4"
+  expect outcome_of(`"I do not recall" (day2/9/1–2)`)
+    == ("CORRECTED Day 2, 2:1", `"I do not recall" (day2/2/1)`)
+  expect outcome_of(`"I do not recall" (Tr. Day 1 (Berg), p. 7)`)
+    == ("CORRECTED Day 1, 1:4", `"I do not recall" (Tr. Day 1 (Berg), p. 1, l. 4)`)
+}
+
+test "a day that wasn't given isn't checked" {
+  number = each(0, 3, 100)
+  expect verdict_on("\"{each("We signalled twice", "herring", "...")}\" (Day {number}, 1:4)")
+    == "UNCHECKED: there is no copy of Day {number}"
+}
+
+test "another day's copy is no reason to leave a citation" {
+  // The first day lacks a line on page 2, and has nearly these words at 1:2.
+  expect outcome_of(`"We signalled twice" (Day 2, 2:2-3)`).0 == "CORRECTED Day 2, 1:4"
+  expect outcome_of(`At Day 2, 2:1, "We signalled twice" and "We stopped"`).0
+    == "CORRECTED Day 2, 1:4"
+  expect outcome_of(`"We signalled twice" (Day 2, 1:1; Day 1, 1:4)`).0 == "CORRECTED Day 2, 1:4"
+}
+
+test "a list is still a list if each citation has its day" {
+  text = each(`(Day 2, 1:1; Day 2, 1:4)`, `(Day 2, 1:1, 1:4)`, `at Day 2/1/1 and Day 2/1/4`)
+  expect verdict_on("\"We signalled twice\" {text}")
+    == "LOCATED Day 2, 1:4; it's one of several, and another points to these words."
+}
+
+test "a misquotation's closest passage is the cited day's, if that has one" {
+  expect verdict_on(`"I never once saw the buoy" (Day 1, 2:1)`)
+    == "MISQUOTED: the closest passage is Day 1, 1:2"
+  expect verdict_on(`"I do not remember" (Day 2, 1:4)`)
+    == "MISQUOTED: the closest passage is Day 2, 2:1"
+  expect verdict_on(`"We signalled thrice" (Day 1, 1:4)`)
+    == "MISQUOTED: the closest passage is Day 2, 1:4"
+}

@@ -6,7 +6,7 @@ import ./day_names
 import ./documents
 import ./mentions { Mention, Stretch }
 import ./pages { Warning }
-import ./references { Cited, Reference }
+import ./references { Reference, Target }
 
 // With this many words in lower case after a quotation, its sentence says something of its own.
 const min_prose_words = 3
@@ -18,9 +18,9 @@ pub data Quotation {
   end: Int,
   file_line: Int,
   reference: Reference? = none,
-  cited_as: Text = "",            // that citation as it's written, from its day if it names one
-  listed_with: List<Cited> = [],  // the other citations that are given along with that one
-  quoted_with: List<Text> = [],   // the quotations beside it that have no citation of their own
+  cited_as: Text = "",             // that citation as it's written, from its day if it names one
+  listed_with: List<Target> = [],  // the other citations that are given along with that one
+  quoted_with: List<Text> = [],    // the quotations beside it that have no citation of their own
   has_prose_before_citation: Bool = false,
 }
 

@@ -3,7 +3,7 @@ import ./brackets { Clause }
 import ./day_names { DayName }
 import ./documents { words_in }
 import ./extent
-import ./references { Cited, Reference }
+import ./references { Reference, Target }
 
 pub type Reading = citation(Reference) | other_document | not_understood
 
@@ -13,7 +13,7 @@ pub data Mention {
   start: Int,
   end: Int,
   clause: Clause?,
-  listed_with: List<Cited> = [],
+  listed_with: List<Target> = [],
 }
 
 // The part of a draft between two quotations. `text` is the whole draft with its quotations blanked
@@ -168,9 +168,9 @@ fn Mentions.add_group(edit self, group: [Mention]) {
   // Only the first or the last can be next to a quotation.
   last = kept.size - 1
   kept[0].start = group[0].start
-  kept[0].listed_with = kept[1..].filter_map(mention => mention.reference()?.cited)
+  kept[0].listed_with = kept[1..].filter_map(mention => mention.reference()?.target())
   kept[last].end = group[group.size - 1].end
-  kept[last].listed_with = kept[..last].filter_map(mention => mention.reference()?.cited)
+  kept[last].listed_with = kept[..last].filter_map(mention => mention.reference()?.target())
   @candidates.append(kept)
 }
 

@@ -6,6 +6,9 @@ import ./day_names { DayName }
 
 pub type Cited = lines(Citation) | pages(first: Int, last: Int)
 
+// What a citation points to. If it names no `day`, that may be in any day's copy.
+pub data Target { cited: Cited, day: Int? = none }
+
 pub table Style | page: Str | line: Str | lines: Str {
   numeric       | ""        | ""        | ""
   slashed       | ""        | ""        | ""
@@ -17,6 +20,8 @@ pub table Style | page: Str | line: Str | lines: Str {
 pub data Reference { cited: Cited, style: Style, start: Int, written: Text, day: DayName? = none }
 
 pub fn Reference.end(self) -> Int { @start + @written.size }
+
+pub fn Reference.target(self) -> Target { Target { cited: @cited, day: @day?.number } }
 
 // Where it starts, with its day if it names one.
 pub fn Reference.opening(self) -> Int { @day?.start else @start }

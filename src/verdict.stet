@@ -3,7 +3,7 @@ import ./citation { Citation, Place }
 import ./days { Days, Site }
 import ./hearing { Hearing, Word }
 import ./nearest
-import ./references { Cited }
+import ./references { Cited, Target }
 import ./search { Fragment, Passage, Wanted }
 
 pub type Verdict =
@@ -14,6 +14,7 @@ pub type Verdict =
   | ambiguous(List<Site>)  // they're in several places, and the citation doesn't say which
   | spliced(Site)          // an omission joins the words of different speakers
   | absent
+  | unchecked(day: Int)  // the citation names a day whose copy wasn't given
 
 // The whole quotation is in one day's copy, in order and with each omission marked.
 pub spec fn is_faithful(days: Days, fragments: [Fragment], site: Site) -> Bool {
@@ -51,10 +52,11 @@ fn keeps_to_one_exchange(days: Days, fragments: [Fragment], site: Site) -> Bool 
   not skips_to_another_exchange(days.day_of(site).record, fragments, site.passage)
 }
 
-// Each copy is searched by itself, in order of day.
-fn find_sites(days: Days, fragments: [Fragment], wanted: Wanted) -> List<Site> {
+// Each copy that may be the `named` day's is searched by itself, in order of day.
+fn find_sites(days: Days, named: Int?, fragments: [Fragment], wanted: Wanted) -> List<Site> {
   var found = List<Site>()
   for index, day in days.all {
+    if not day.is_meant_by(named) { continue }
     for passage in search.find_passages(day.record.words, fragments, wanted) {
       found.push(Site { index, passage })
     }
@@ -64,9 +66,9 @@ fn find_sites(days: Days, fragments: [Fragment], wanted: Wanted) -> List<Site> {
 }
 
 // A passage for each day that has the words on just the cited lines.
-fn exact_sites(days: Days, fragments: [Fragment], cited: Cited?) -> List<Site> {
+fn exact_sites(days: Days, named: Int?, fragments: [Fragment], cited: Cited?) -> List<Site> {
   some(:lines(lines)) = cited else return []
-  var found = find_sites(days, fragments, Wanted { cited: lines })
+  var found = find_sites(days, named, fragments, Wanted { cited: lines })
   found.dedup_by(site => site.index)
   found
 }
@@ -93,12 +95,12 @@ fn likeliest(days: Days, fragments: [Fragment], cited: Cited?, all: [Site]) -> L
 
 // The passage that the drafter must have meant, if that hides a change of speaker. The faithful
 // passages may be mere coincidences, which take their words from different exchanges.
-fn hidden_splice(days: Days, fragments: [Fragment], faithful: [Site]) -> Site? {
+fn hidden_splice(days: Days, named: Int?, fragments: [Fragment], faithful: [Site]) -> Site? {
   if fragments.size < 2 or faithful.any(site => keeps_to_one_exchange(days, fragments, site)) {
     return none
   }
 
-  find_sites(days, fragments, Wanted { may_change_speaker: true })
+  find_sites(days, named, fragments, Wanted { may_change_speaker: true })
     .filter(site => faithful.is_empty() or keeps_to_one_exchange(days, fragments, site))
     .min_by(site => site.passage.last_word - site.passage.first_word)
 }
@@ -106,13 +108,13 @@ fn hidden_splice(days: Days, fragments: [Fragment], faithful: [Site]) -> Site? {
 // Where a quotation was most likely taken from. It's `exact` if that's on just the cited lines.
 type Choice = exact(Site) | inexact(Site) | tied(List<Site>) | spliced(Site) | absent
 
-fn choose(days: Days, fragments: [Fragment], cited: Cited?) -> Choice {
-  exact = exact_sites(days, fragments, cited)
+fn choose(days: Days, named: Int?, fragments: [Fragment], cited: Cited?) -> Choice {
+  exact = exact_sites(days, named, fragments, cited)
   if exact is [site] { return :exact(site) }
   if not exact.is_empty() { return :tied(exact) }
 
-  sites = find_sites(days, fragments, Wanted {})
-  if hidden_splice(days, fragments, sites) is some(splice) { return :spliced(splice) }
+  sites = find_sites(days, named, fragments, Wanted {})
+  if hidden_splice(days, named, fragments, sites) is some(splice) { return :spliced(splice) }
   if sites.is_empty() { return :absent }
 
   likely = likeliest(days, fragments, cited, sites)
@@ -125,7 +127,7 @@ fn takes_in_part(cited: Cited, found: Citation) -> Bool {
 
 // What else the draft has along with a quotation and its citation.
 pub data Company {
-  citations: List<Cited> = [],      // the others in the same list
+  citations: List<Target> = [],     // the others in the same list
   quotations: List<Text> = [],      // those in the same sentence that have no citation
   has_prose_between: Bool = false,  // the sentence goes on between the quotation and its citation
 }
@@ -202,33 +204,50 @@ fn doubt_about(
   days: Days,
   fragments: [Fragment],
   site: Site,
-  cited: Cited,
+  target: Target,
   company: Company,
 ) -> Doubt? {
-  (found, meant) = (days.citation_of(site), lines_meant(cited))
-  if company.citations.any(other => takes_in_part(other, found)) { return :one_of_a_list }
-  if days.all.any(
-    day => company.quotations.any(other => points_to(cited, other, day.record.words))
+  own_day = days.day_of(site)
+  (found, cited, meant) = (days.citation_of(site), target.cited, lines_meant(target.cited))
+  if company.citations.any(
+    other => own_day.is_meant_by(other.day) and takes_in_part(other.cited, found)
+  ) {
+    return :one_of_a_list
+  }
+
+  if company.quotations.any(
+    other => days.any_meant_by(target.day, record => points_to(cited, other, record.words))
   ) {
     return :serves_another
   }
 
-  if not takes_in_part(cited, found) and days.all.any(day => day.record.lacks_part_of(meant)) {
+  if not takes_in_part(cited, found)
+      and days.any_meant_by(target.day, record => record.lacks_part_of(meant)) {
     return :not_in_the_copy
   }
 
-  if not has_a_quoted_word(meant, days.day_of(site).record.words, fragments, site.passage)
-      and days.all.any(day => is_misquoted_from(words_on(day.record.words, meant), fragments)) {
+  if not has_a_quoted_word(meant, own_day.record.words, fragments, site.passage)
+      and days.any_meant_by(
+        target.day,
+        record => is_misquoted_from(words_on(record.words, meant), fragments),
+      ) {
     return :nearly_there
   }
 
   if company.has_prose_between { :serves_the_rest } else { none }
 }
 
+// The passage is on just the lines that are cited, in a copy that may be the cited day's.
+pub spec fn is_right(days: Days, site: Site, target: Target) -> Bool {
+  target.cited is :lines(lines)
+    and fills(days, site, lines)
+    and (target.day is none or target.day == days.all.get(site.index)?.number)
+}
+
 pub fn judge(
   days: Days,
   fragments: [Fragment],
-  cited: Cited?,
+  target: Target?,
   company: Company = Company {},
 ) -> Verdict {
   // Whatever is confirmed or given a citation has its words in order, with each omission marked.
@@ -240,25 +259,36 @@ pub fn judge(
     sites.size > 1 and every site in sites { is_faithful(days, fragments, site) }
   }
 
-  claim if result is :confirmed(site) { cited is some(:lines(lines)) and fills(days, site, lines) }
+  // A citation that names a day is confirmed only by that day's copy.
+  claim if result is :confirmed(site) { target is some(given) and is_right(days, site, given) }
 
-  // A true quotation that's rightly cited is always confirmed, so a right citation is never
-  // changed.
-  claim if cited is some(:lines(lines)) and days.all.size == 1 and result is not :confirmed(_) {
+  // A true quotation that's rightly cited is always confirmed, if its citation can mean only one
+  // copy.
+  claim if target is some(given)
+      and (given.day is not none or days.all.size == 1)
+      and result is not :confirmed(_) {
     every site: Site {
-      not (is_faithful(days, fragments, site) and fills(days, site, lines))
+      not (is_faithful(days, fragments, site) and is_right(days, site, given))
     }
   }
 
   // However it's cited, a true quotation is never called misquoted or missing.
-  claim if result is :absent {
+  claim if result is :absent and target?.day is none {
     every site: Site { not is_faithful(days, fragments, site) }
   }
 
   // Only a citation that the draft has can be corrected, and not one that may be a paraphrase's.
-  claim if result is :corrected(_) { cited is not none and not company.has_prose_between }
+  claim if result is :corrected(_) { target is not none and not company.has_prose_between }
 
-  (site, is_exact) = match choose(days, fragments, cited) {
+  claim (result is :unchecked(_))
+    == (target?.day is some(number) and every day in days.all { day.number != number })
+
+  named = target?.day
+  if named is some(number) and not days.all.any(day => day.number == number) {
+    return :unchecked(number)
+  }
+
+  (site, is_exact) = match choose(days, named, fragments, target?.cited) {
     :exact(site) => (site, true)
     :inexact(site) => (site, false)
     :tied(sites) => return :ambiguous(sites)
@@ -266,16 +296,16 @@ pub fn judge(
     :absent => return :absent
   }
 
-  given = cited else return :located(site, none)
+  given = target else return :located(site, none)
   if not is_exact and doubt_about(days, fragments, site, given, company) is some(doubt) {
     return match doubt {
       :one_of_a_list | :serves_another | :not_in_the_copy => :located(site, doubt)
-      :serves_the_rest if takes_in_all(given, days.citation_of(site)) => :located(site, doubt)
+      :serves_the_rest if takes_in_all(given.cited, days.citation_of(site)) => :located(site, doubt)
       else => :doubtful(site, doubt)
     }
   }
 
-  if days.share_a_page { return :doubtful(site, :names_no_day) }
+  if named is none and days.share_a_page { return :doubtful(site, :names_no_day) }
   if is_exact { :confirmed(site) } else { :corrected(site) }
 }
 
@@ -283,13 +313,17 @@ pub fn judge(
 pub proof fn what_is_given_is_confirmed(
   days: Days,
   fragments: [Fragment],
-  cited: Cited?,
+  target: Target?,
   company: Company,
 ) {
-  claim if days.all.size == 1
-      and judge(days, fragments, cited, company) returns first
+  claim if judge(days, fragments, target, company) returns first
       and first is :corrected(site) | :located(site, _) | :doubtful(site, _)
-      and judge(days, fragments, :lines(days.citation_of(site)), company) returns second {
+      and judge(
+        days,
+        fragments,
+        Target { cited: :lines(days.citation_of(site)), day: days.day_of(site).number },
+        company,
+      ) returns second {
     second is :confirmed(_)
   }
 }

@@ -15,7 +15,7 @@ fn one_day(lines: [Str]) -> Days { Days.of_one(Hearing(samples.lines_of(lines)))
 
 fn verdict_on(quotation: Str, citation: Str) -> Text {
   days = one_day(testimony.map(line => line[..]))
-  cited = references.find_references(citation, 0).first()?.cited
+  cited = references.find_references(citation, 0).first()?.target()
   match judge(days, search.fragments_of(quotation), cited) {
     :confirmed(site) => "confirmed {days.place_of(site)}"
     :corrected(site) => "corrected {days.place_of(site)}"
@@ -24,6 +24,7 @@ fn verdict_on(quotation: Str, citation: Str) -> Text {
     :ambiguous(sites) => sites.map(site => days.place_of(site)).join(" or ")
     :spliced(site) => "spliced {days.place_of(site)}"
     :absent => "absent"
+    :unchecked(_) => "unchecked"
   }
 }
 
@@ -63,7 +64,7 @@ test "a quotation that isn't faithful is never confirmed" {
 // The first "The" is the chair's, who never says "my log".
 test "a true quotation is confirmed, though an earlier match of its middle leads nowhere" {
   days = one_day(["Q. Did you fish?", "THE CHAIR: One moment.", "THE WITNESS: It is in my log."])
-  cited = references.find_references("1:1-3", 0).first()?.cited
+  cited = references.find_references("1:1-3", 0).first()?.target()
   expect judge(days, search.fragments_of("Did you fish ... The ... my log"), cited) is :confirmed(_)
 }
 
