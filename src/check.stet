@@ -2,7 +2,7 @@
 import printf
 import unicode
 import ./citation { Citation }
-import ./days { Days, Site }
+import ./days { Among, Days, Site }
 import ./draft { Quotation }
 import ./edits { Edit }
 import ./excerpt { Span }
@@ -35,6 +35,7 @@ fn company_of(quotation: Quotation) -> Company {
     citations: quotation.listed_with,
     quotations: quotation.quoted_with,
     has_prose_between: quotation.has_prose_before_citation,
+    shares_its_day: quotation.shares_its_day,
   }
 }
 
@@ -43,7 +44,7 @@ fn closest_of(days: Days, fragments: [Fragment], target: Target?) -> Near? {
   var found = List<Near>()
   for is_meant in [true, false] {
     for index, day in days.all {
-      if day.is_meant_by(target?.day) != is_meant { continue }
+      if Among.meant_by(target?.day).has(day) != is_meant { continue }
       likeness = nearest.closest(
         day.record.words,
         fragments,
@@ -203,19 +204,32 @@ pub fn report_on(days: Days, findings: [Finding]) -> Text {
   printed + "{findings.size.with_noun("quotation", "quotations")}: {totals}\n"
 }
 
-// What a corrected citation is replaced by: the lines of its own passage, in the drafter's style.
+// What's changed in a corrected citation: just its day's number if that's wrong, and otherwise its
+// pages and lines, which become those of its own passage in the drafter's style.
 fn Finding.correction(self, days: Days) -> Edit? {
   claim (result is none) == (@verdict is not :corrected(_))
   claim if result is some(change) {
     @verdict is :corrected(site)
       and @quotation.reference is some(reference)
-      and change.start == reference.start
-      and change.was == reference.written
-      and change.becomes == reference.rewritten(days.citation_of(site))
+      and if reference.day is some(name) and days.day_of(site).number != name.number {
+        days.day_of(site).number is some(number)
+          and change.start == name.end - name.digits.size
+          and change.was == name.digits
+          and change.becomes.bytes == signed_decimal(number)
+      } else {
+        change.start == reference.start
+          and change.was == reference.written
+          and change.becomes == reference.rewritten(days.citation_of(site))
+      }
   }
 
   :corrected(site) = @verdict else return none
   reference = @quotation.reference else panic("only a citation can be corrected")
+  if reference.day is some(name) and days.day_of(site).number != name.number {
+    number = days.day_of(site).number else panic("a copy with no number is the only one")
+    return Edit { start: name.end - name.digits.size, was: name.digits, becomes: "{number}" }
+  }
+
   Edit {
     start: reference.start,
     was: reference.written,

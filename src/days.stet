@@ -11,8 +11,21 @@ pub fn Day.label(self) -> Text {
   if @number is some(number) { "Day {number}, " } else { "" }
 }
 
-// Whether a citation that names this day, or none, may be of this copy.
-pub fn Day.is_meant_by(self, named: Int?) -> Bool { named is none or named == @number }
+// Which of the copies to look in.
+pub type Among = every_day | just(Int) | all_but(Int)
+
+pub fn Among.has(self, day: Day) -> Bool {
+  match self {
+    :every_day => true
+    :just(number) => day.number == number
+    :all_but(number) => day.number != number
+  }
+}
+
+// The copies that a citation may be of, if it names this day or none.
+pub fn Among.meant_by(named: Int?) -> Among {
+  if named is some(number) { :just(number) } else { :every_day }
+}
 
 pub type Days { pub readonly all: List<Day>, pub readonly share_a_page: Bool }
   // They're in order of day, and no number means two copies.
@@ -55,9 +68,8 @@ pub fn Days.of_one(take record: Hearing) -> Days {
   Days([Day { number: none, record }])
 }
 
-// Whether any copy that may be the `named` day's passes the test.
-pub fn Days.any_meant_by(self, named: Int?, passes: fn(Hearing) -> Bool) -> Bool {
-  @all.any(day => day.is_meant_by(named) and passes(day.record))
+pub fn Days.any(self, among: Among, passes: fn(Hearing) -> Bool) -> Bool {
+  @all.any(day => among.has(day) and passes(day.record))
 }
 
 // A passage of the day at `index`. It's all in that day's copy.

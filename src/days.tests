@@ -161,3 +161,75 @@ test "a misquotation's closest passage is the cited day's, if that has one" {
   expect verdict_on(`"We signalled thrice" (Day 1, 1:4)`)
     == "MISQUOTED: the closest passage is Day 2, 1:4"
 }
+
+test "a citation isn't moved on its own day if another day has the words on its lines" {
+  days = Days([day(1, dahl), day(2, berg), day(3, dahl), day(4, berg)])
+  expect verdict_on(`"I do not recall" (Day 2, 2:1)`, days)
+    == "AMBIGUOUS: the words are in 3 places; Day 1, 2:1; Day 2, 1:4; Day 3, 2:1"
+}
+
+test "a wrong day is corrected, and nothing else changes" {
+  cited = each(
+    "(Tr. Day @, 1:4)",
+    "[DAY@/1/4]",
+    "at day @ Tr. 1:4-1:4",
+    "(Day @ (Dahl), 9 June 2026, Page 1, line 4)",
+    "(Day @, Tr. 2 at 1:4)",
+    "(Day @, 1:4; Day 1, 1:1)",
+    "(Day @, 1:4; Exhibit C-12, p. 7)",
+    "(Day @, 1:4; 9/6/2026)",
+  )
+  text = "He said \"We signalled twice\" {cited}."
+  expect outcome_of(text.replace("@", each("1", "01")))
+    == ("CORRECTED Day 2, 1:4", text.replace("@", "2"))
+  expect verdict_on(text.replace("@", "2")) == "CONFIRMED Day 2, 1:4"
+}
+
+test "a wrong day stays if the lines are wrong too, or another citation shares it" {
+  cited = each(
+    "(Day 1, 1:3-4)",
+    "(Day 1, p. 1)",
+    "(Day 1, 1:1, 1:4)",
+    "(Day 1, 1:4, 1:1)",
+    "(Day 1, 1:4; Tr. 1)",
+    "(Day 1, 1:4; Tr. 2/1)",
+    "(Day 1, 1:4, 2:15)",
+    "(Day 1/1/4; 2/1)",
+    `(Day 1, 1:4; she said "We stopped" at 2:1)`,
+    "at Day 1, 1:4 and 2:1",
+  )
+  expect verdict_on("\"We signalled twice\" {cited}")
+    == "DOUBTFUL Day 2, 1:4; the words are on another day."
+}
+
+test "of other days' places, those on the cited lines come first, and a tie is ambiguous" {
+  days = Days([day(1, ["A. No."]), day(2, berg), day(3, dahl)])
+  expect outcome_of(`"I do not recall" (Day 1, 2:1)`, days).0 == "CORRECTED Day 3, 2:1"
+  expect verdict_on(`"I do not recall" (Day 1, 2:2)`, days)
+    == "DOUBTFUL Day 3, 2:1; the words are on another day."
+  expect verdict_on(`"I do not recall" (Day 1, 9:1)`, days)
+    == "AMBIGUOUS: the words are in 2 places; Day 2, 1:4; Day 3, 2:1"
+  expect verdict_on(`"see the buoy" (Day 1, 1:1)`, days)
+    == "AMBIGUOUS: the words are in 2 places; Day 2, 1:1; Day 3, 1:1"
+}
+
+test "the reasons to leave a citation are tried on the cited day, before its day is corrected" {
+  expect verdict_on(`"I never saw the buoy" (Day 1, 1:2)`)
+    == "DOUBTFUL Day 2, 1:2; the cited place has nearly these words."
+  expect verdict_on(`"And then? A. We boarded" (Day 1, 2:2-3)`)
+    == "LOCATED Day 2, 2:2-3; it points to text that this copy lacks."
+  expect verdict_on(`At Day 1, 1:4, "We signalled twice" and "not recall"`)
+    == "LOCATED Day 2, 1:4; it also points to another quotation in the sentence."
+  expect verdict_on(`"We signalled twice" (Day 1, 1:4; Day 2, 1:4)`)
+    == "LOCATED Day 2, 1:4; it's one of several, and another points to these words."
+  expect verdict_on(`"We signalled twice" is all he said (Day 1, 1:4)`)
+    == "DOUBTFUL Day 2, 1:4; it may be for the rest of the sentence."
+}
+
+test "a splice on the cited day stands, and one on another day is reported" {
+  days = Days([day(1, ["Q. Cod?", "A. Ling."]), day(2, ["A. Cod or", "ling."]), day(3, ["A. No."])])
+  expect verdict_on(`"cod ... ling" (Day 1, 1:1-2)`, days)
+    == "SPLICED: an omission hides a change of speaker in Day 1, 1:1-2"
+  expect verdict_on(`"did you do ... signalled" (Day 1, 1:3-4)`)
+    == "SPLICED: an omission hides a change of speaker in Day 2, 1:3-4"
+}

@@ -2,8 +2,9 @@
 import unicode
 import ./brackets { Clause }
 import ./dates
-import ./day_names
+import ./day_names { DayName }
 import ./documents
+import ./extent
 import ./mentions { Mention, Stretch }
 import ./pages { Warning }
 import ./references { Reference, Target }
@@ -22,6 +23,7 @@ pub data Quotation {
   listed_with: List<Target> = [],  // the other citations that are given along with that one
   quoted_with: List<Text> = [],    // the quotations beside it that have no citation of their own
   has_prose_before_citation: Bool = false,
+  shares_its_day: Bool = false,  // its citation's "Day 2" is another citation's too
 }
 
 pub data Draft { quotations: List<Quotation>, warnings: List<Warning> }
@@ -281,6 +283,31 @@ fn count_prose_words(text: Str, clauses: [Clause], from: Int, to: Int) -> Int {
   })
 }
 
+// The offsets of the days that more than one citation relies on, whether or not those are checked.
+fn shared_days(text: Str, clauses: [Clause], days: [DayName], all: [Mention]) -> Set<Int> {
+  var used = Set<Int>(), shared = Set<Int>()
+  for mention in all {
+    day = mention.day else continue
+    if mention.reading is :other_document { continue }
+
+    // The 4:1 of "Day 1, 3:2, 4:1" names no day outside brackets, but a reader would give it one.
+    heads_a_list = mention.clause is none and mention.listed_with.any(other => other.day is none)
+    if heads_a_list or used.has(day.start) { shared.add(day.start) }
+    used.add(day.start)
+  }
+
+  // Nor is the 4/1 of "(Day 1/3/2; 4/1)" read as a citation.
+  for clause in clauses {
+    day = day_names.day_at(text, days, clause.end, clause) else continue
+    own = text[clause.start..clause.end]
+    if day.end < clause.start and own.has('/') and extent.has_a_loose_number(own) {
+      shared.add(day.start)
+    }
+  }
+
+  shared
+}
+
 fn on_one_line(text: Str) -> Text { text.words().list().join(" ") }
 
 fn shown_whole(draft: Str, mention: Mention, reason: Str) -> (Int, Text) {
@@ -323,10 +350,12 @@ pub fn read(draft: Str, reads_days: Bool = false) -> Draft {
     )
   }
 
+  shared = shared_days(text, clauses, days, given.filter_map(mention => mention) + unchecked)
   for index in 0..given.size {
     mention = given[index] else continue
     quotations[index].reference = mention.reference()
     quotations[index].listed_with = mention.listed_with
+    quotations[index].shares_its_day = mention.day is some(day) and shared.has(day.start)
     if mention.reference() is none { unchecked.push(mention) }
   }
 

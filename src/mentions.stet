@@ -13,6 +13,7 @@ pub data Mention {
   start: Int,
   end: Int,
   clause: Clause?,
+  day: DayName?,
   listed_with: List<Target> = [],
 }
 
@@ -43,6 +44,7 @@ pub fn just(reference: Reference) -> Mention {
     start: reference.start,
     end: reference.end(),
     clause: none,
+    day: reference.day,
   }
 }
 
@@ -56,7 +58,8 @@ pub fn Mention.whole(self) -> (Int, Int) {
 }
 
 fn Stretch.whole_clause(self, clause: Clause, reading: Reading) -> Mention {
-  Mention { reading, start: max(clause.start, @from), end: min(clause.end, @to), clause }
+  (start, end) = (max(clause.start, @from), min(clause.end, @to))
+  Mention { reading, start, end, clause, day: day_names.day_at(@text, @days, end, clause) }
 }
 
 // The reference with the name of its document, as in "Log, p. 6" or "p. 6 of the log".
@@ -72,6 +75,7 @@ fn Stretch.in_other_document(self, reference: Reference, from: Int, clause: Clau
     start: named_before.map(offset => start + offset) else lead,
     end: end + (named_after else 0),
     clause,
+    day: none,
   }
 }
 
@@ -107,7 +111,13 @@ fn Stretch.mention_of(
       else Mention { ..just(reference), start: day_start else reference.start, clause }
   }
 
-  Mention { reading: :not_understood, start: day_start else lines_before else lead, end, clause }
+  Mention {
+    reading: :not_understood,
+    start: day_start else lines_before else lead,
+    end,
+    clause,
+    day: reference.day,
+  }
 }
 
 // The clauses that cite the transcript in a form that has no reference, as "Tr. Day 2, 4/3" does.

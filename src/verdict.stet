@@ -1,6 +1,6 @@
 // Decides whether a quotation is in the transcript, and whether it's cited to the right place.
 import ./citation { Citation, Place }
-import ./days { Days, Site }
+import ./days { Among, Days, Site }
 import ./hearing { Hearing, Word }
 import ./nearest
 import ./references { Cited, Target }
@@ -52,11 +52,11 @@ fn keeps_to_one_exchange(days: Days, fragments: [Fragment], site: Site) -> Bool 
   not skips_to_another_exchange(days.day_of(site).record, fragments, site.passage)
 }
 
-// Each copy that may be the `named` day's is searched by itself, in order of day.
-fn find_sites(days: Days, named: Int?, fragments: [Fragment], wanted: Wanted) -> List<Site> {
+// Each copy is searched by itself, in order of day.
+fn find_sites(days: Days, among: Among, fragments: [Fragment], wanted: Wanted) -> List<Site> {
   var found = List<Site>()
   for index, day in days.all {
-    if not day.is_meant_by(named) { continue }
+    if not among.has(day) { continue }
     for passage in search.find_passages(day.record.words, fragments, wanted) {
       found.push(Site { index, passage })
     }
@@ -66,9 +66,9 @@ fn find_sites(days: Days, named: Int?, fragments: [Fragment], wanted: Wanted) ->
 }
 
 // A passage for each day that has the words on just the cited lines.
-fn exact_sites(days: Days, named: Int?, fragments: [Fragment], cited: Cited?) -> List<Site> {
+fn exact_sites(days: Days, among: Among, fragments: [Fragment], cited: Cited?) -> List<Site> {
   some(:lines(lines)) = cited else return []
-  var found = find_sites(days, named, fragments, Wanted { cited: lines })
+  var found = find_sites(days, among, fragments, Wanted { cited: lines })
   found.dedup_by(site => site.index)
   found
 }
@@ -95,12 +95,12 @@ fn likeliest(days: Days, fragments: [Fragment], cited: Cited?, all: [Site]) -> L
 
 // The passage that the drafter must have meant, if that hides a change of speaker. The faithful
 // passages may be mere coincidences, which take their words from different exchanges.
-fn hidden_splice(days: Days, named: Int?, fragments: [Fragment], faithful: [Site]) -> Site? {
+fn hidden_splice(days: Days, among: Among, fragments: [Fragment], faithful: [Site]) -> Site? {
   if fragments.size < 2 or faithful.any(site => keeps_to_one_exchange(days, fragments, site)) {
     return none
   }
 
-  find_sites(days, named, fragments, Wanted { may_change_speaker: true })
+  find_sites(days, among, fragments, Wanted { may_change_speaker: true })
     .filter(site => faithful.is_empty() or keeps_to_one_exchange(days, fragments, site))
     .min_by(site => site.passage.last_word - site.passage.first_word)
 }
@@ -108,13 +108,13 @@ fn hidden_splice(days: Days, named: Int?, fragments: [Fragment], faithful: [Site
 // Where a quotation was most likely taken from. It's `exact` if that's on just the cited lines.
 type Choice = exact(Site) | inexact(Site) | tied(List<Site>) | spliced(Site) | absent
 
-fn choose(days: Days, named: Int?, fragments: [Fragment], cited: Cited?) -> Choice {
-  exact = exact_sites(days, named, fragments, cited)
+fn choose(days: Days, among: Among, fragments: [Fragment], cited: Cited?) -> Choice {
+  exact = exact_sites(days, among, fragments, cited)
   if exact is [site] { return :exact(site) }
   if not exact.is_empty() { return :tied(exact) }
 
-  sites = find_sites(days, named, fragments, Wanted {})
-  if hidden_splice(days, named, fragments, sites) is some(splice) { return :spliced(splice) }
+  sites = find_sites(days, among, fragments, Wanted {})
+  if hidden_splice(days, among, fragments, sites) is some(splice) { return :spliced(splice) }
   if sites.is_empty() { return :absent }
 
   likely = likeliest(days, fragments, cited, sites)
@@ -130,6 +130,7 @@ pub data Company {
   citations: List<Target> = [],     // the others in the same list
   quotations: List<Text> = [],      // those in the same sentence that have no citation
   has_prose_between: Bool = false,  // the sentence goes on between the quotation and its citation
+  shares_its_day: Bool = false,     // the citation's "Day 2" is another citation's too
 }
 
 // Why a citation may be right, though it doesn't name just the lines of its quotation.
@@ -140,6 +141,7 @@ pub table Doubt   | reason: Str {
   nearly_there    | "the cited place has nearly these words"
   serves_the_rest | "it may be for the rest of the sentence"
   names_no_day    | "it names no day"
+  on_another_day  | "the words are on another day"
 }
 
 fn points_to(cited: Cited, quotation: Str, spoken: [Word]) -> Bool {
@@ -208,29 +210,28 @@ fn doubt_about(
   company: Company,
 ) -> Doubt? {
   own_day = days.day_of(site)
+  among = Among.meant_by(target.day)
   (found, cited, meant) = (days.citation_of(site), target.cited, lines_meant(target.cited))
   if company.citations.any(
-    other => own_day.is_meant_by(other.day) and takes_in_part(other.cited, found)
+    other => Among.meant_by(other.day).has(own_day) and takes_in_part(other.cited, found)
   ) {
     return :one_of_a_list
   }
 
   if company.quotations.any(
-    other => days.any_meant_by(target.day, record => points_to(cited, other, record.words))
+    other => days.any(among, record => points_to(cited, other, record.words))
   ) {
     return :serves_another
   }
 
-  if not takes_in_part(cited, found)
-      and days.any_meant_by(target.day, record => record.lacks_part_of(meant)) {
+  if not (among.has(own_day) and takes_in_part(cited, found))
+      and days.any(among, record => record.lacks_part_of(meant)) {
     return :not_in_the_copy
   }
 
-  if not has_a_quoted_word(meant, own_day.record.words, fragments, site.passage)
-      and days.any_meant_by(
-        target.day,
-        record => is_misquoted_from(words_on(record.words, meant), fragments),
-      ) {
+  if not (among.has(own_day)
+        and has_a_quoted_word(meant, own_day.record.words, fragments, site.passage))
+      and days.any(among, record => is_misquoted_from(words_on(record.words, meant), fragments)) {
     return :nearly_there
   }
 
@@ -273,12 +274,21 @@ pub fn judge(
   }
 
   // However it's cited, a true quotation is never called misquoted or missing.
-  claim if result is :absent and target?.day is none {
+  claim if result is :absent {
     every site: Site { not is_faithful(days, fragments, site) }
   }
 
   // Only a citation that the draft has can be corrected, and not one that may be a paraphrase's.
   claim if result is :corrected(_) { target is not none and not company.has_prose_between }
+
+  // A correction to another day needs no change to the pages and lines, and moves no other
+  // citation.
+  claim if result is :corrected(site)
+      and target is some(given)
+      and given.day is some(number)
+      and days.all.get(site.index)?.number != number {
+    given.cited is :lines(lines) and fills(days, site, lines) and not company.shares_its_day
+  }
 
   claim (result is :unchecked(_))
     == (target?.day is some(number) and every day in days.all { day.number != number })
@@ -288,7 +298,12 @@ pub fn judge(
     return :unchecked(number)
   }
 
-  (site, is_exact) = match choose(days, named, fragments, target?.cited) {
+  var choice = choose(days, Among.meant_by(named), fragments, target?.cited)
+  if choice is :absent and named is some(number) {
+    choice = choose(days, :all_but(number), fragments, target?.cited)
+  }
+
+  (site, is_exact) = match choice {
     :exact(site) => (site, true)
     :inexact(site) => (site, false)
     :tied(sites) => return :ambiguous(sites)
@@ -297,16 +312,29 @@ pub fn judge(
   }
 
   given = target else return :located(site, none)
-  if not is_exact and doubt_about(days, fragments, site, given, company) is some(doubt) {
+  is_on_its_day = Among.meant_by(named).has(days.day_of(site))
+  is_right_as_written = is_exact and is_on_its_day
+  if not is_right_as_written and doubt_about(days, fragments, site, given, company) is some(doubt) {
     return match doubt {
       :one_of_a_list | :serves_another | :not_in_the_copy => :located(site, doubt)
-      :serves_the_rest if takes_in_all(given.cited, days.citation_of(site)) => :located(site, doubt)
+      :serves_the_rest if is_on_its_day and takes_in_all(given.cited, days.citation_of(site)) =>
+        :located(site, doubt)
       else => :doubtful(site, doubt)
     }
   }
 
   if named is none and days.share_a_page { return :doubtful(site, :names_no_day) }
-  if is_exact { :confirmed(site) } else { :corrected(site) }
+  if is_right_as_written { return :confirmed(site) }
+  if not is_on_its_day {
+    is_only_the_day_wrong = is_exact and not company.shares_its_day
+    return if is_only_the_day_wrong { :corrected(site) } else { :doubtful(site, :on_another_day) }
+  }
+
+  // The lines may be right and the day wrong, and there's no telling.
+  number = named else return :corrected(site)
+  rivals = exact_sites(days, :all_but(number), fragments, given.cited)
+  if rivals.is_empty() { return :corrected(site) }
+  :ambiguous((rivals + [site]).sorted_by(each => each.index))
 }
 
 // The citation that's given to a quotation is right: if the draft takes it, it's confirmed.
