@@ -3,7 +3,7 @@ import cli
 import io
 import system
 import ./check
-import ./days { Days }
+import ./days { Day, Days }
 import ./draft { Draft }
 import ./hearing { Hearing }
 import ./pages { Warning }
@@ -21,6 +21,8 @@ type Command =
   | turns(transcript: cli.FileOrDash)   // print who says what, and in reply to which question
   // check a draft's quotations and their citations
   | check(transcript: cli.FileOrDash, draft: cli.FileOrDash, CheckOptions)
+  // the same for a hearing of several days, as in: draft.txt 1 mon.txt 2 tue.txt
+  | check_days(draft: cli.FileOrDash, day_and_copy: List<cli.FileOrDash>, CheckOptions)
 
 data CheckOptions {
   corrected: cli.File?,  // also save the draft as FILE, with its citations corrected
@@ -28,6 +30,8 @@ data CheckOptions {
 
 Command is cli.Cli
 CheckOptions is cli.Cli { corrected as "--corrected FILE" }
+
+type DayNumber = Int where 1 <= it <= 99
 
 // The ways that a run can fail. Each one holds the message for the user.
 type Failure = bad_input(Text) | lost_output(Text)
@@ -74,8 +78,8 @@ fn show(file: cli.FileOrDash, view: fn(Transcript) -> Text) -> Outcome {
   Outcome { printed: view(unpacked), needs_attention: not unpacked.warnings.is_empty() }
 }
 
-fn read_draft(file: cli.FileOrDash, text: Str) -> Draft {
-  found = draft.read(text) catch e {
+fn read_draft(file: cli.FileOrDash, text: Str, reads_days: Bool) -> Draft {
+  found = draft.read(text, reads_days) catch e {
     fail Failure.bad_input("{name_of(file)}:{e.file_line}: a quotation mark has no partner")
   }
 
@@ -116,9 +120,64 @@ fn check_draft(
   }
 
   days = Days.of_one(Hearing(read_transcript(transcript_file).lines))
+  check_against(days, draft_file, options, reads_days: false)
+}
+
+fn day_number(text: Str) -> DayNumber? { DayNumber.of(try text.parse_digits(10)) }
+
+// Pairs each copy with the number before it, in order of day.
+fn numbered_copies(operands: [cli.FileOrDash]) -> List<(DayNumber, cli.FileOrDash)> {
+  if operands.is_empty() {
+    fail Failure.bad_input("give at least one copy, after its day's number")
+  }
+
+  var copies = List<(DayNumber, cli.FileOrDash)>()
+  for pair in operands.chunks(2) {
+    number = day_number(pair[0].text())
+      else fail Failure.bad_input("{pair[0].text()} isn't a day's number, from 1 to 99")
+    file = pair.get(1) else fail Failure.bad_input("Day {number} has no copy")
+    if file.path() is none {
+      fail Failure.bad_input("only the draft can be standard input")
+    }
+
+    if copies.any(other => other.0 == number) {
+      fail Failure.bad_input("Day {number} is given twice")
+    }
+
+    copies.push((number, file))
+  }
+
+  copies.sorted_by(each => each.0)
+}
+
+fn check_days(
+  draft_file: cli.FileOrDash,
+  operands: [cli.FileOrDash],
+  options: CheckOptions,
+) -> Outcome {
+  copies = numbered_copies(operands)
+  if options.corrected is some(out) {
+    refuse_to_overwrite(out, draft_file)
+    for (_, file) in copies { refuse_to_overwrite(out, file) }
+  }
+
+  var all = List<Day>()
+  for (number, file) in copies {
+    all.push(Day { number, record: Hearing(read_transcript(file).lines) })
+  }
+
+  check_against(Days(all), draft_file, options, reads_days: true)
+}
+
+fn check_against(
+  days: Days,
+  draft_file: cli.FileOrDash,
+  options: CheckOptions,
+  reads_days: Bool,
+) -> Outcome {
   text = read_text(draft_file)
-  findings =
-    read_draft(draft_file, text).quotations.map(quotation => check.examine(days, quotation))
+  findings = read_draft(draft_file, text, reads_days).quotations
+    .map(quotation => check.examine(days, quotation))
   if options.corrected is some(out) {
     io.save(out.path(), check.corrected_draft(text, days, findings)) catch e {
       fail Failure.lost_output("{e.unquoted()}")
@@ -137,6 +196,7 @@ fn run(command: Command) -> Outcome {
     :turns(file) => show(file, report.by_speaker)
     :check(transcript_file, draft_file, options) =>
       check_draft(transcript_file, draft_file, options)
+    :check_days(draft_file, operands, options) => check_days(draft_file, operands, options)
   }
 }
 
