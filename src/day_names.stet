@@ -53,6 +53,23 @@ pub fn day_at(text: Str, names: [DayName], at: Int, clause: Clause?) -> DayName?
   if is_in_reach { name } else { none }
 }
 
+// The day of each number from one offset to another, for a citation that can't be read.
+pub fn days_of_numbers(
+  text: Str,
+  names: [DayName],
+  from: Int,
+  to: Int,
+  clause: Clause?,
+) -> List<DayName> {
+  var found = List<DayName>()
+  for at in from..to {
+    ends_a_number = text[at].is_digit() and text.get(at + 1) is not some('0'..='9')
+    if ends_a_number and day_at(text, names, at + 1, clause) is some(day) { found.push(day) }
+  }
+
+  found
+}
+
 // Whether it's the first part of the citation at this offset, as in "Day 2, 4:3" and "Day 2 (Berg),
 // 4:3".
 pub fn DayName.leads(self, text: Str, at: Int) -> Bool {

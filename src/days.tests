@@ -1,7 +1,11 @@
 // A draft is checked against several days, whose copies are given as lines.
+import ./brackets
 import ./check
+import ./day_names
 import ./draft
+import ./mentions { Stretch }
 import ./pages { Line }
+import ./references { Reference }
 import ./samples
 
 const berg: List<Str> = [
@@ -40,10 +44,13 @@ fn each_from_page_one() -> Days { Days([day(1, berg), day(2, dahl)]) }
 // The second day starts at page 3.
 fn running_on() -> Days { Days([day(1, berg), day(2, dahl, first_page: 3)]) }
 
+fn findings_in(written: Str, days: Days) -> List<check.Finding> {
+  draft.read(written, reads_days: true).quotations.map(quotation => check.examine(days, quotation))
+}
+
 // The first finding's verdict and place, with any reason or listed places, and the saved draft.
 fn outcome_of(written: Str, days: Days = each_from_page_one()) -> (Text, Text) {
-  findings = draft.read(written, reads_days: true).quotations
-    .map(quotation => check.examine(days, quotation))
+  findings = findings_in(written, days)
   printed = check.report_on(days, findings).cut_text("\n\n").0.lines()
   var parts: List<Str> = [printed[0].trim_prefix("1. ").cut_text(" (draft").0]
   for line in printed[1..] {
@@ -177,6 +184,8 @@ test "a wrong day is corrected, and nothing else changes" {
     "(Day @, Tr. 2 at 1:4)",
     "(Day @, 1:4; Day 1, 1:1)",
     "(Day @, 1:4; Exhibit C-12, p. 7)",
+    "(Day @, 1:4; Tr. Day 1, 2/1)",
+    "(Day @/1/4; Day 1/1/1)",
     "(Day @, 1:4; 9/6/2026)",
   )
   text = "He said \"We signalled twice\" {cited}."
@@ -193,12 +202,18 @@ test "a wrong day stays if the lines are wrong too, or another citation shares i
     "(Day 1, 1:4, 1:1)",
     "(Day 1, 1:4; Tr. 1)",
     "(Day 1, 1:4; Tr. 2/1)",
+    "(Day 1, 1:4; Tr. 2/1, Day 2)",
     "(Day 1, 1:4, 2:15)",
     "(Day 1/1/4; 2/1)",
     `(Day 1, 1:4; she said "We stopped" at 2:1)`,
     "at Day 1, 1:4 and 2:1",
   )
   expect verdict_on("\"We signalled twice\" {cited}")
+    == "DOUBTFUL Day 2, 1:4; the words are on another day."
+}
+
+test "a day at the end of a range is shared with what follows" {
+  expect verdict_on(`(Day 2, 1:1 to Day 1, 1:2; 1:4) "We signalled twice"`)
     == "DOUBTFUL Day 2, 1:4; the words are on another day."
 }
 
@@ -232,4 +247,179 @@ test "a splice on the cited day stands, and one on another day is reported" {
     == "SPLICED: an omission hides a change of speaker in Day 1, 1:1-2"
   expect verdict_on(`"did you do ... signalled" (Day 1, 1:3-4)`)
     == "SPLICED: an omission hides a change of speaker in Day 2, 1:3-4"
+}
+
+// The rest draw a hearing of up to three days, in which each line is an answer of one word.
+type Fish = cod | ling | hake | eel
+type Answers = List<Fish> where 1 <= it.size <= 8
+data DrawnDay { answers: Answers, starts_late: Bool }
+type DrawnDays = List<DrawnDay> where 1 <= it.size <= 3
+type PageNumber = Int where 1 <= it <= 3
+type LineNumber = Int where 1 <= it <= 5
+data Spot { day: Int, page: Int, line: Int }
+
+fn DrawnDay.first_page(self) -> Int {
+  if @starts_late { 3 } else { 1 }
+}
+
+fn days_of(drawn: [DrawnDay]) -> Days {
+  Days(List.filled_by(drawn.size, index => {
+    texts = drawn[index].answers.map(fish => "A. {fish.name}.")
+    day(index + 1, texts.map(text => text[..]), drawn[index].first_page())
+  }))
+}
+
+fn spots_of(drawn: [DrawnDay]) -> List<(Spot, Fish)> {
+  var all = List<(Spot, Fish)>()
+  for index, own in drawn {
+    for at, fish in own.answers {
+      all.push((Spot { day: index + 1, page: own.first_page() + at / 5, line: at % 5 + 1 }, fish))
+    }
+  }
+
+  all
+}
+
+fn Spot.text(self) -> Text { "Day {@day}, {@page}:{@line}" }
+
+fn ambiguous_among(spots: [Spot]) -> Text {
+  listed = spots.sorted_by(spot => spot.day).first_items(10).map(spot => spot.text())
+  "AMBIGUOUS: the words are in {spots.size} places; {listed.join("; ")}"
+}
+
+// The ticket's rules, for a quotation that's cited to one line. It returns the verdict, and the
+// place that a correction gives.
+fn model(drawn: [DrawnDay], fish: Fish, named: Int?, page: Int, line: Int) -> (Text, Spot?) {
+  if named is some(number) and number > drawn.size {
+    return ("UNCHECKED: there is no copy of Day {number}", none)
+  }
+
+  all = spots_of(drawn)
+  said = all.filter(each => each.1 == fish).map(each => each.0)
+  if said.is_empty() { return ("NOT FOUND", none) }
+  on_its_day = said.filter(spot => spot.day == named)
+  used = if on_its_day.is_empty() { said } else { on_its_day }
+  on_the_page = used.filter(spot => spot.page == page)
+  on_the_line = on_the_page.filter(spot => spot.line == line)
+  best = [on_the_line, on_the_page, used].first_where(spots => spots.size > 0) else panic("said")
+  [spot] = best else return (ambiguous_among(best), none)
+
+  is_exact = not on_the_line.is_empty()
+  if named is none {
+    if all.any(a => all.any(b => a.0.day != b.0.day and a.0.page == b.0.page)) {
+      return ("DOUBTFUL {spot.text()}; it names no day.", none)
+    }
+  } else if spot.day != named {
+    if is_exact { return ("CORRECTED {spot.text()}", spot) }
+    return ("DOUBTFUL {spot.text()}; the words are on another day.", none)
+  } else if not is_exact {
+    rivals = said.filter(other => other.page == page and other.line == line)
+    if not rivals.is_empty() { return (ambiguous_among(rivals + [spot]), none) }
+  }
+
+  if is_exact { ("CONFIRMED {spot.text()}", none) } else { ("CORRECTED {spot.text()}", spot) }
+}
+
+const forms: List<Str> = ["(Tr. Day D, P:L)", "[day D/P/L]", "at DayD, p. P, l. L"]
+
+fn cited_in(form: Str, spot: Spot) -> Text {
+  form
+    .replace("D,", "{spot.day},")
+    .replace("D/", "{spot.day}/")
+    .replace("P", "{spot.page}")
+    .replace("L", "{spot.line}")
+}
+
+test "verdicts and corrections agree with a plain model, and a correction is then confirmed" (
+  drawn: DrawnDays,
+  fish: Fish,
+  page: PageNumber,
+  line: LineNumber,
+  form_index: u8,
+) {
+  days = days_of(drawn)
+  for named in [none, some(1), some(2), some(3)] {
+    form = if named is none { "(Tr. P:L)" } else { forms[Int(form_index) % forms.size] }
+    cited = Spot { day: named else 0, page, line }
+    (verdict, right) = model(drawn, fish, named, page, line)
+    saved = "\"{fish.name}\" {cited_in(form, right else cited)}."
+    expect outcome_of("\"{fish.name}\" {cited_in(form, cited)}.", days) == (verdict, copy saved)
+    if right is some(spot) {
+      expect spot.day == cited.day or (spot.page, spot.line) == (page, line) or named is none
+      expect verdict_on(saved, days) == "CONFIRMED {spot.text()}"
+    }
+  }
+}
+
+const pieces: List<Str> = [
+  " \"cod\" ",
+  " \"ling\" ",
+  " \"hake\" (Day 1, 1:1",
+  " \"eel\" (Day 2/1/2",
+  "(",
+  ")",
+  ")",
+  "; ",
+  ", ",
+  "Day 1",
+  "day2",
+  "Day 3, ",
+  "/1/1",
+  "/1/2-3",
+  "/",
+  " 1:1",
+  " 1:2",
+  " 3:1",
+  " p. 1",
+  " Tr. ",
+  " (Berg)",
+  " to ",
+  "\n",
+  "ø",
+  ":",
+]
+
+type Parts = List<u8> where it.size <= 60
+
+// The references from this offset on, in a draft whose quotations are plain words.
+fn references_in(text: Str, from: Int) -> List<Reference> {
+  clauses = brackets.find_clauses(text)
+  days = day_names.find_names(text)
+  Stretch { text, clauses, days, from, to: text.size }.references()
+}
+
+test "however a draft is cited, a correction is exactly right and moves no other citation" (
+  drawn: DrawnDays,
+  parts: Parts,
+) {
+  days = days_of(drawn)
+  written = parts.map(part => pieces[Int(part) % pieces.size]).join("")
+  findings = findings_in(written, days)
+  expect check.report_on(days, findings).ends_with("\n")
+  saved = check.corrected_draft(written, days, findings)
+  var growth = 0
+  for was in references_in(written, 0) {
+    now = references_in(saved, was.start + growth)[0]
+    own = findings.first_where(finding => finding.quotation.reference?.start == was.start)
+    if own?.verdict is some(:corrected(site)) {
+      expect now.cited == :lines(days.citation_of(site))
+      expect now.day?.number == if was.day is none { none } else { days.day_of(site).number }
+      expect now.written == was.written or now.day?.number == was.day?.number
+      growth += now.written.size - was.written.size
+    } else {
+      // A page with no line may be another document's, which has no day to lose.
+      expect now.written.starts_with(was.written)
+      expect now.day?.number == was.day?.number or was.cited is :pages(_, _)
+    }
+  }
+}
+
+// As with `check`, these would then go with the next quotation, or read as a ratio or a range.
+test "a correction is right even where the saved draft would be read another way" {
+  (text, wrong, right) = each(
+    (`("We signalled" he said, Day 2, Tr. @; Tr. 8) "herring"`, "7", "1:4"),
+    (`"We signalled" (Day 2, answer to @)`, "1:1-2", "1:4"),
+    (`(Day 2, from 1:1 to @) "We signalled"`, "p. 7", "p. 1, l. 4"),
+  )
+  expect outcome_of(text.replace("@", wrong)).1 == text.replace("@", right)
 }

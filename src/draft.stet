@@ -283,26 +283,30 @@ fn count_prose_words(text: Str, clauses: [Clause], from: Int, to: Int) -> Int {
   })
 }
 
-// The offsets of the days that more than one citation relies on, whether or not those are checked.
-fn shared_days(text: Str, clauses: [Clause], days: [DayName], all: [Mention]) -> Set<Int> {
-  var used = Set<Int>(), shared = Set<Int>()
+// The days that more than one citation relies on, whether or not those are checked.
+fn shared_days(text: Str, clauses: [Clause], days: [DayName], all: [Mention]) -> Set<DayName> {
+  var used = Set<DayName>(), shared = Set<DayName>()
   for mention in all {
-    day = mention.day else continue
-    if mention.reading is :other_document { continue }
+    if mention.reading is :not_understood {
+      shared.extend(
+        day_names.days_of_numbers(text, days, mention.start, mention.end, mention.clause)
+      )
+    }
+
+    day = mention.reference()?.day else continue
 
     // The 4:1 of "Day 1, 3:2, 4:1" names no day outside brackets, but a reader would give it one.
     heads_a_list = mention.clause is none and mention.listed_with.any(other => other.day is none)
-    if heads_a_list or used.has(day.start) { shared.add(day.start) }
-    used.add(day.start)
+    if heads_a_list or used.has(day) { shared.add(day) }
+    used.add(day)
   }
 
-  // Nor is the 4/1 of "(Day 1/3/2; 4/1)" read as a citation.
+  // The 4/1 of "(Day 1/3/2; 4/1)" isn't read as a citation at all.
   for clause in clauses {
-    day = day_names.day_at(text, days, clause.end, clause) else continue
     own = text[clause.start..clause.end]
-    if day.end < clause.start and own.has('/') and extent.has_a_loose_number(own) {
-      shared.add(day.start)
-    }
+    if not (own.has('/') and extent.has_a_loose_number(own)) { continue }
+    relied_on = day_names.days_of_numbers(text, days, clause.start, clause.end, clause)
+    shared.extend(relied_on.filter(day => day.end < clause.start))
   }
 
   shared
@@ -355,7 +359,7 @@ pub fn read(draft: Str, reads_days: Bool = false) -> Draft {
     mention = given[index] else continue
     quotations[index].reference = mention.reference()
     quotations[index].listed_with = mention.listed_with
-    quotations[index].shares_its_day = mention.day is some(day) and shared.has(day.start)
+    quotations[index].shares_its_day = mention.reference()?.day is some(day) and shared.has(day)
     if mention.reference() is none { unchecked.push(mention) }
   }
 

@@ -1150,3 +1150,22 @@ test "check takes no notice of days" with scenarios {
     ]
   })
 }
+
+test "the order of the days changes neither the report nor the saved draft" with scenarios {
+  with_two_days(() => {
+    write_file(
+      "draft.txt",
+      """
+        "I do not recall". "I do not remember". "the buoy ... never". "Did you see" (Tr. 2:1).
+        "I do not recall" (Day 2, 3:3). "On the Skarv Bank" (Day 10, 1:4). "twice" (Day 2, 1:1).
+        """,
+    )
+    first = run_command("check-days draft.txt 1 mon.txt 2 tue.txt 10 tue.txt --corrected first")
+    expect first.stdout.ends_with("3 ambiguous, 1 misquoted, 1 spliced, 2 corrected\n")
+
+    var copies: List<Str> = ["1 mon.txt", "2 tue.txt", "10 tue.txt"]
+    order = [copies.remove(each(0..3)), copies.remove(each(0..2)), copies[0]].join(" ")
+    expect run_command("check-days draft.txt {order} --corrected out") == first
+    expect read_file("out") == read_file("first")
+  })
+}

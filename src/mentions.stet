@@ -13,7 +13,6 @@ pub data Mention {
   start: Int,
   end: Int,
   clause: Clause?,
-  day: DayName?,
   listed_with: List<Target> = [],
 }
 
@@ -44,7 +43,6 @@ pub fn just(reference: Reference) -> Mention {
     start: reference.start,
     end: reference.end(),
     clause: none,
-    day: reference.day,
   }
 }
 
@@ -58,8 +56,7 @@ pub fn Mention.whole(self) -> (Int, Int) {
 }
 
 fn Stretch.whole_clause(self, clause: Clause, reading: Reading) -> Mention {
-  (start, end) = (max(clause.start, @from), min(clause.end, @to))
-  Mention { reading, start, end, clause, day: day_names.day_at(@text, @days, end, clause) }
+  Mention { reading, start: max(clause.start, @from), end: min(clause.end, @to), clause }
 }
 
 // The reference with the name of its document, as in "Log, p. 6" or "p. 6 of the log".
@@ -75,7 +72,6 @@ fn Stretch.in_other_document(self, reference: Reference, from: Int, clause: Clau
     start: named_before.map(offset => start + offset) else lead,
     end: end + (named_after else 0),
     clause,
-    day: none,
   }
 }
 
@@ -111,13 +107,7 @@ fn Stretch.mention_of(
       else Mention { ..just(reference), start: day_start else reference.start, clause }
   }
 
-  Mention {
-    reading: :not_understood,
-    start: day_start else lines_before else lead,
-    end,
-    clause,
-    day: reference.day,
-  }
+  Mention { reading: :not_understood, start: day_start else lines_before else lead, end, clause }
 }
 
 // The clauses that cite the transcript in a form that has no reference, as "Tr. Day 2, 4/3" does.
