@@ -52,8 +52,28 @@ fn keeps_to_one_exchange(days: Days, fragments: [Fragment], site: Site) -> Bool 
   not skips_to_another_exchange(days.day_of(site).record, fragments, site.passage)
 }
 
+spec fn is_among(days: Days, among: Among, site: Site) -> Bool {
+  days.all.get(site.index) is some(day) and among.has(day)
+}
+
+spec fn is_wanted(
+  days: Days,
+  among: Among,
+  fragments: [Fragment],
+  site: Site,
+  wanted: Wanted,
+) -> Bool {
+  is_among(days, among, site)
+    and search.is_wanted(days.all[site.index].record.words, fragments, site.passage, wanted)
+}
+
 // Each copy is searched by itself, in order of day.
 fn find_sites(days: Days, among: Among, fragments: [Fragment], wanted: Wanted) -> List<Site> {
+  claim every site in result { is_wanted(days, among, fragments, site, wanted) }
+  claim if result.is_empty() {
+    every site: Site { not is_wanted(days, among, fragments, site, wanted) }
+  }
+
   var found = List<Site>()
   for index, day in days.all {
     if not among.has(day) { continue }
@@ -65,8 +85,28 @@ fn find_sites(days: Days, among: Among, fragments: [Fragment], wanted: Wanted) -
   found
 }
 
+spec fn is_exact_among(
+  days: Days,
+  among: Among,
+  fragments: [Fragment],
+  site: Site,
+  cited: Cited?,
+) -> Bool {
+  is_among(days, among, site)
+    and is_faithful(days, fragments, site)
+    and cited is some(:lines(lines))
+    and fills(days, site, lines)
+}
+
 // A passage for each day that has the words on just the cited lines.
 fn exact_sites(days: Days, among: Among, fragments: [Fragment], cited: Cited?) -> List<Site> {
+  claim every site in result { is_exact_among(days, among, fragments, site, cited) }
+  claim if result.is_empty() {
+    every site: Site { not is_exact_among(days, among, fragments, site, cited) }
+  }
+
+  claim every i in 1..result.size { result[i - 1].index != result[i].index }
+
   some(:lines(lines)) = cited else return []
   var found = find_sites(days, among, fragments, Wanted { cited: lines })
   found.dedup_by(site => site.index)
@@ -109,6 +149,28 @@ fn hidden_splice(days: Days, among: Among, fragments: [Fragment], faithful: [Sit
 type Choice = exact(Site) | inexact(Site) | tied(List<Site>) | spliced(Site) | absent
 
 fn choose(days: Days, among: Among, fragments: [Fragment], cited: Cited?) -> Choice {
+  claim if result is :exact(site) { is_exact_among(days, among, fragments, site, cited) }
+  claim if result is :inexact(site) {
+    is_among(days, among, site) and is_faithful(days, fragments, site)
+  }
+
+  claim if result is :tied(sites) {
+    sites.size > 1 and every site in sites { is_faithful(days, fragments, site) }
+  }
+
+  claim if result is :absent {
+    every site: Site {
+      not (is_among(days, among, site) and is_faithful(days, fragments, site))
+    }
+  }
+
+  // Words on just the cited lines are chosen, unless two days have them there.
+  claim every site: Site {
+    if is_exact_among(days, among, fragments, site, cited) {
+      result is :exact(_) or (result is :tied(_) and among is not :just(_) and days.all.size > 1)
+    }
+  }
+
   exact = exact_sites(days, among, fragments, cited)
   if exact is [site] { return :exact(site) }
   if not exact.is_empty() { return :tied(exact) }
@@ -280,6 +342,18 @@ pub fn judge(
 
   // Only a citation that the draft has can be corrected, and not one that may be a paraphrase's.
   claim if result is :corrected(_) { target is not none and not company.has_prose_between }
+
+  // Where any day has the words on just the cited lines, no correction takes the citation off them.
+  claim if result is :corrected(own) and target?.cited is some(:lines(lines)) {
+    every site: Site {
+      if is_faithful(days, fragments, site) and fills(days, site, lines) { fills(days, own, lines) }
+    }
+  }
+
+  // Where copies share a page, a citation that names no day is never confirmed or corrected.
+  claim if result is :confirmed(_) | :corrected(_) {
+    target?.day is not none or not days.share_a_page
+  }
 
   // A correction to another day needs no change to the pages and lines, and moves no other
   // citation.
