@@ -1,6 +1,6 @@
 #!/usr/bin/env python3
 # Condenses a hearing of 2,000 pages, and checks that the built program, $PROGRAM, unpacks every
-# line of it and corrects a draft's 300 citations.
+# line of it and corrects a draft's 300 citations, also when the hearing is cut into 99 days.
 import os
 import random
 import subprocess
@@ -85,6 +85,33 @@ report = run("check", "hearing", "draft", "--corrected", "out", exit_code=1)
 assert report.endswith("100 quotations: 100 doubtful\n"), report[-200:]
 with open("out") as file:
     assert file.read() == draft
+
+# The first 1,980 pages as 99 days, each from page 1. A citation has the wrong day or the wrong lines.
+DAYS, DAY_LINES = 99, 20 * LINES
+whole, copies = list(lines), []
+for day in range(DAYS):
+    lines[:] = whole[day * DAY_LINES:][:DAY_LINES]
+    save(f"day{day + 1}", "\f".join(sheet(first) for first in range(0, 20, 4)))
+    copies = [str(day + 1), f"day{day + 1}"] + copies
+lines[:] = whole
+
+draft = right = ""
+within_a_day = [(text, index) for text, index in faithful if (index + 1) % DAY_LINES > 0]
+for count, (text, index) in enumerate(within_a_day):
+    day, at = index // DAY_LINES + 1, index % DAY_LINES
+    cited = f"{place(at)}-{place(at + 1)}"
+    wrong = f"{DAYS + 1 - day if day != 50 else 1}, {cited}" if count % 2 else f"{day}, 21:1"
+    draft += f'"{text}" (Tr. Day {wrong})\n'
+    right += f'"{text}" (Tr. Day {day}, {cited})\n'
+
+# Words that run from one day into the next aren't a passage of either.
+slips = zip(misquoted.splitlines(keepends=True), starts[300:])
+slips = [line for line, index in slips if (index + 1) % DAY_LINES > 0]
+save("draft", draft + "".join(slips))
+report = run("check-days", "draft", *copies, "--corrected", "out", exit_code=1)
+assert report.endswith(f": {len(within_a_day)} corrected, {len(slips)} misquoted\n"), report[-200:]
+with open("out") as file:
+    assert file.read() == right + "".join(slips)
 
 # Only the last line shows that the name which breaks into many speeches is a tag.
 plain = list(lines)

@@ -33,11 +33,18 @@ expect_text out '6 quotations: 3 confirmed, 1 located, 2 misquoted'
 echo '"thick fog"' | expect_exit 0 "$PROGRAM" check "$examples/hearing.txt" -
 expect_text out 'LOCATED 45:2'
 
+expect_exit 1 "$PROGRAM" check-days "$examples/brief.txt" 1 "$examples/mon.txt" 2 "$examples/tue.txt" \
+  --corrected corrected
+expect_text out '4 quotations: 1 confirmed, 2 corrected, 1 doubtful'
+expect_exit 1 "$PROGRAM" check-days - 2 "$examples/tue.txt" 1 "$examples/mon.txt" < corrected
+expect_text out '4 quotations: 3 confirmed, 1 doubtful'
+
 # An input is no less an input for being redirected.
 cp "$examples/hearing.txt" "$examples/draft.txt" .
 expect_exit 2 "$PROGRAM" check - draft.txt --corrected hearing.txt < hearing.txt
 expect_text err 'would overwrite standard input'
 expect_exit 2 "$PROGRAM" check hearing.txt - --corrected draft.txt < draft.txt
+expect_exit 2 "$PROGRAM" check-days - 1 hearing.txt --corrected draft.txt < draft.txt
 cmp hearing.txt "$examples/hearing.txt"
 cmp draft.txt "$examples/draft.txt"
 expect_exit 1 "$PROGRAM" check hearing.txt - --corrected corrected < draft.txt
