@@ -20,7 +20,8 @@ test "in brackets, a citation has the last day before it there" {
 }
 
 test "outside brackets, only spaces, commas, slashes and Tr. come between" {
-  cited = "Day 2{each(" ", ", ", "/", ",\n", " TR. ", ", tr.", "/Tr. ")}{each("4:3", "page 4")}"
+  cited =
+    "Day 2{each(" ", ", ", "/", ",\n", " TR. ", ", tr.", "/Tr. ")}{each("4:3", "page 4", "p. 4:3")}"
   expect days_cited(each("\"a\" {cited}.", "At {cited} she said \"a\".")) == [(2, copy cited)]
 
   between = each(" at ", ": ", " (Berg), ", " Tr. at ", "\n\n", " - ", ", Berg, ")
@@ -54,6 +55,11 @@ test "a citation that starts with its day stays with its own quotation" {
   text = each(`"a" (Tr. @), while he said "b"`, `"a". (@) Then "b"`, `"a" @, while he said "b"`)
   if cited.has('(') and not text.has('(') { return }
   expect days_cited(text.replace("@", cited)) == [(1, copy cited), (none, "")]
+}
+
+test "a day with no space is no more in the way than one with" {
+  cited = each("Day 2", "Day2") + each(" at 3:2", ", 9 June 2026, 3:2", ": 3:2", ", vol 1, 3:2")
+  expect days_cited("\"a\". ({cited}) Then \"b\"") == [(2, copy cited), (none, "")]
 }
 
 test "a time is still a time, though a day is named" {

@@ -225,7 +225,7 @@ fn share_out(
   is_for_next =
     next < given.size and candidates.last() is some(last) and points_forward(text[last.end..to])
   if candidates.first() is some(first) and edit given.get(next - 1) is some(previous) {
-    (before, rest) = (text[from..first.start], text[first.end..to])
+    (before, rest) = (stretch.text_before(first), text[first.end..to])
     after = if is_for_next and candidates.size == 1 { rest } else { none }
     if points_back(previous is not none, before, after)
         and not is_in_next_sentence(quotations[next - 1].text, before, rest) {

@@ -25,7 +25,7 @@ pub fn Stretch.references(self) -> List<Reference> {
   var found = references.find_references(@text[..@to], @from, @days)
   for edit reference in found {
     clause = brackets.clause_at(@clauses, reference.start)
-    reference.day = day_names.day_at(@text, @days, reference.start, clause)
+    reference.day = day_names.day_at(@text, @days, reference.page_start(@text), clause)
   }
 
   found
@@ -34,7 +34,16 @@ pub fn Stretch.references(self) -> List<Reference> {
 // Where the reference's day starts, if that leads it and isn't before the offset `from`.
 pub fn Stretch.leading_day(self, reference: Reference, from: Int) -> Int? {
   day = try reference.day
-  if from <= day.start and day.leads(@text, reference.start) { day.start } else { none }
+  if from <= day.start and day.leads(@text, reference.page_start(@text)) { day.start } else { none }
+}
+
+// The text before a mention, in which its day reads the same with a space or without.
+pub fn Stretch.text_before(self, mention: Mention) -> Text {
+  if mention.reference()?.day is some(day) and @from <= day.start and day.end <= mention.start {
+    "{@text[@from..day.start]}Day {day.digits} {@text[day.end..mention.start]}"
+  } else {
+    @text[@from..mention.start]
+  }
 }
 
 pub fn just(reference: Reference) -> Mention {

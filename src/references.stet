@@ -199,6 +199,12 @@ pub fn Reference.lead(self, draft: Str) -> Int {
   before.size - word.size
 }
 
+// Where its page starts, which is at the "p." of "p. 4:3".
+pub fn Reference.page_start(self, draft: Str) -> Int {
+  lead = @lead(draft)
+  if word_at(draft, lead, page_words) is none { @start } else { lead }
+}
+
 // "10:30 am" is certainly a time, and so is "10:30:15" unless it follows "Tr."
 pub fn Reference.is_certainly_a_time(self, draft: Str) -> Bool {
   after = draft[@end()..]
