@@ -2,11 +2,12 @@
 
 ## Open questions
 
-- **Does `4:1` share the day in `Day 1, 3:2, 4:1`, outside brackets?** It names no day, since a
-  citation comes between. But a reader would take it for Day 1's, so here that day isn't corrected.
-- **Should the cited page settle a tie between two days' closest passages?** The earliest day wins, as
-  the ticket says. So where the pages run on from day to day, a misquotation that's cited to just
-  `6:2` can be shown against an equally close passage on page 2.
+- **Should a mistaken citation be corrected if an `Id.` relies on it?** In `"a" (Tr. 2:3) … "b" (Id.)`,
+  new lines for the first would move the `Id.` too, which rule 7 forbids. So here the first is DOUBTFUL,
+  unless the `Id.` is corrected as well. The other way is to write the old place into the `Id.`
+- **Is a quotation's opening mark "punctuation" after a corrected `Id.`?** Here `Id. "We stopped"` keeps
+  its closing full stop, since a sentence starts there. It doesn't if the quotation starts in lower case,
+  or the `Id.` starts its line.
 
 ## Rules that must always hold
 
@@ -22,13 +23,16 @@
    exception: a few unnumbered words that read like a title.
 7. Correcting a draft changes only mistaken or inexact citations of this transcript, and replaces
    each one's pages and lines whole, or else its day's number. Only a CORRECTED citation is changed
-   in the saved draft.
+   in the saved draft, and that includes what an `Id.` stands for.
 8. What holds of a located passage and its printed citation holds of a doubtful one too.
 9. A citation that names a day is confirmed only by that day's copy, and no quotation is put together
    from two days.
 10. A correction changes the day that's named or the pages and lines, never both, and leaves the
     citation exactly right.
 11. The order in which the days are given changes neither the report nor the saved draft.
+12. An `Id.` or `Ibid.` is confirmed only if the citation that it stands for, written out in full,
+    would be.
+13. Reading `Id.` and `Ibid.` changes nothing for a draft that has neither word.
 
 ## Other rules that a user would notice
 
@@ -136,9 +140,28 @@ Several days:
 - `Day 2/4/3 to Day 2/5/2`, with a day at each end of the range, isn't understood.
 - A day is shared by any other citation that it names, even one that isn't understood, may be a time
   or goes with no quotation. Another document's page doesn't share it.
+- Outside brackets, the `4:1` of `Day 1, 3:2, 4:1` names no day, but it shares Day 1.
 - A page with no line is never "just the cited pages and lines", so its day is never corrected.
 - Among other days' places, if none is on just the cited lines, the usual preferences choose. If those
   days have the words only with a hidden change of speaker, the verdict is SPLICED.
 - Another citation in a list points to the words only if it names their day, or none.
 - If a citation names no day, the reasons to leave it as written are tried against every day's copy.
-- Of equally short splices, the earliest day's is shown.
+- Of equally short splices, the earliest day's is shown. So is its closest passage in a tie, even if
+  the cited page is in a later day.
+
+`Id.` and `Ibid.`:
+
+- One stands for the citation before it as that's written, and not as it's corrected. Of a list, that's
+  the last. A time or a ratio is passed over.
+- One that follows another document's page is that document's too. One that follows a citation that
+  isn't understood isn't understood either, even if it has a place.
+- Its place follows a comma or "at" in lower case. With neither, it has to be in the same brackets, start
+  with "p" in lower case, or be a page and line on the same line of the draft.
+- A number with a word after it, as in `id., 20 men said`, is only a page after "at". Otherwise the `Id.`
+  isn't understood.
+- The full stop of one that's alone ends the sentence wherever a correction would keep it, so the `Id.`
+  then goes with no quotation after it. Punctuation on the next line doesn't count, except for "(".
+- In brackets, the `2:4` of `(Id. at 2:2, 2:4)` is a place of the same `Id.`
+- One isn't understood if a `Day N` just before it, or earlier in its brackets, isn't the day that it
+  would take.
+- One shares the `Day N` that it takes, so that day's number isn't corrected.
