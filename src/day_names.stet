@@ -7,7 +7,7 @@ import ./prose { after_spaces, token_at }
 // A "Day 2" that fills the bytes from `start` to `end`. It ends with `digits`.
 pub data DayName { number: Int, digits: Text, start: Int, end: Int }
 
-fn name_at(text: Str, start: Int) -> DayName? {
+pub fn name_at(text: Str, start: Int) -> DayName? {
   if not text.bytes[start..].first_items(3).equals_no_case_ascii("day") { return none }
   if text[..start].last_bytes(4).char_list().last_items(1).any(unicode.is_letter) { return none }
   at = after_spaces(text, start + 3)
@@ -30,7 +30,7 @@ pub fn find_names(text: Str) -> List<DayName> {
 }
 
 // Passes over spaces, commas, slashes and "Tr."
-fn after_links(text: Str, at: Int) -> Int {
+pub fn after_links(text: Str, at: Int) -> Int {
   var end = after_spaces(text, at)
   while [",", "/", "tr."].first_where(
     link => text.bytes[end..].first_items(link.size).equals_no_case_ascii(link)
