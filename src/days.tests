@@ -217,6 +217,16 @@ test "a day at the end of a range is shared with what follows" {
     == "DOUBTFUL Day 2, 1:4; the words are on another day."
 }
 
+test "an Id. has no day's number to correct, and keeps the day that it takes from being corrected" {
+  expect verdict_on(`See Day 1, 1:1. He said "We signalled twice" (Id. at 1:4).`)
+    == "DOUBTFUL Day 2, 1:4; the words are on another day."
+  after = each(`"We stopped" (Id. at 2:1)`, "See id. at 2.", "See id. at 2/1.")
+  expect verdict_on("\"We signalled twice\" (Day 1, 1:4). {after}")
+    == "DOUBTFUL Day 2, 1:4; the words are on another day."
+  expect outcome_of(`"We signalled twice" (Day 1, 1:4). "We stopped" (Ibid., Day 1, 2:1)`).0
+    == "CORRECTED Day 2, 1:4"
+}
+
 test "of other days' places, those on the cited lines come first, and a tie is ambiguous" {
   days = Days([day(1, ["A. No."]), day(2, berg), day(3, dahl)])
   expect outcome_of(`"I do not recall" (Day 1, 2:1)`, days).0 == "CORRECTED Day 3, 2:1"
@@ -385,7 +395,7 @@ type Parts = List<u8> where it.size <= 60
 fn references_in(text: Str, from: Int) -> List<Reference> {
   clauses = brackets.find_clauses(text)
   days = day_names.find_names(text)
-  Stretch { text, clauses, days, from, to: text.size }.references()
+  Stretch { text, clauses, days, forms: [], from, to: text.size }.references()
 }
 
 test "however a draft is cited, a correction is exactly right and moves no other citation" (

@@ -1,5 +1,6 @@
 // Finds the quotations in a draft, and the citation that goes with each.
 import unicode
+import ./antecedents { Antecedents }
 import ./brackets { Clause }
 import ./dates
 import ./day_names { DayName }
@@ -8,6 +9,7 @@ import ./extent
 import ./mentions { Mention, Stretch }
 import ./pages { Warning }
 import ./references { Reference, Target }
+import ./short_forms
 
 // With this many words in lower case after a quotation, its sentence says something of its own.
 const min_prose_words = 3
@@ -19,7 +21,7 @@ pub data Quotation {
   end: Int,
   file_line: Int,
   reference: Reference? = none,
-  cited_as: Text = "",             // that citation as it's written, from its day if it names one
+  cited_as: Text = "",             // that citation as it's written, from its "Id." or its day
   listed_with: List<Target> = [],  // the other citations that are given along with that one
   quoted_with: List<Text> = [],    // the quotations beside it that have no citation of their own
   has_prose_before_citation: Bool = false,
@@ -205,6 +207,7 @@ fn share_out(
   stretch: Stretch,
   quotations: [Quotation],
   edit given: List<Mention?>,
+  edit earlier: Antecedents,
   next: Int,
 ) -> List<Mention> {
   Stretch { text, from, to, .. } = stretch
@@ -220,7 +223,7 @@ fn share_out(
     if is_something_else { left_over.push(mentions.just(reference)) } else { found.push(reference) }
   }
 
-  sorted_out = stretch.mentions(found)
+  sorted_out = stretch.sort_out(earlier.read(stretch, stretch.mentions(found)))
   var candidates = copy sorted_out.candidates
   is_for_next =
     next < given.size and candidates.last() is some(last) and points_forward(text[last.end..to])
@@ -324,9 +327,15 @@ fn shown_whole(draft: Str, mention: Mention, reason: Str) -> (Int, Text) {
 fn why_unchecked(draft: Str, mention: Mention) -> (Int, Text) {
   match mention.reading {
     :citation(reference) => {
-      start = if reference.style == :slashed { reference.opening() } else { reference.start }
+      is_short = reference.short_form is not none
+      start = if is_short or reference.style == :slashed {
+        reference.opening()
+      } else {
+        reference.start
+      }
+
       written = on_one_line(draft[start..reference.end()])
-      message = if reference.looks_like_a_time() {
+      message = if reference.looks_like_a_time() and not is_short {
         "{written} isn't checked. If it's a citation and not a time, write (Tr. {written}) after its quotation"
       } else {
         "{written} goes with no quotation in double quotation marks, so it isn't checked"
@@ -343,18 +352,21 @@ fn why_unchecked(draft: Str, mention: Mention) -> (Int, Text) {
 pub fn read(draft: Str, reads_days: Bool = false) -> Draft {
   var quotations = find_quotations(draft), unchecked = List<Mention>()
   var given = List<Mention?>.filled(quotations.size, none)
-  text = blanked_out(draft, quotations)
-  clauses = brackets.find_clauses(text)
+  var earlier = Antecedents()
+  unquoted = blanked_out(draft, quotations)
+  clauses = brackets.find_clauses(unquoted)
+  forms = short_forms.find_forms(draft, unquoted, clauses)
+  text = short_forms.masked(unquoted, forms)
   days = if reads_days { day_names.find_names(text) } else { [] }
   for next in 0..=quotations.size {
     from = quotations.get(next - 1)?.end else 0
     to = quotations.get(next)?.start else draft.size
-    unchecked.append(
-      share_out(Stretch { text, clauses, days, from, to }, quotations, edit given, next)
-    )
+    stretch = Stretch { text, clauses, days, forms, from, to }
+    unchecked.append(share_out(stretch, quotations, edit given, edit earlier, next))
   }
 
   shared = shared_days(text, clauses, days, given.filter_map(mention => mention) + unchecked)
+    .union(earlier.shared_days)
   for index in 0..given.size {
     mention = given[index] else continue
     quotations[index].reference = mention.reference()

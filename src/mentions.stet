@@ -4,6 +4,7 @@ import ./day_names { DayName }
 import ./documents { words_in }
 import ./extent
 import ./references { Reference, Target }
+import ./short_forms { ShortForm }
 
 pub type Reading = citation(Reference) | other_document | not_understood
 
@@ -14,11 +15,20 @@ pub data Mention {
   end: Int,
   clause: Clause?,
   listed_with: List<Target> = [],
+  short_form: ShortForm? = none,
 }
 
 // The part of a draft between two quotations. `text` is the whole draft with its quotations blanked
-// out, `clauses` are all that it has in brackets, and `days` are all the days that it names.
-pub data Stretch { text: Str, clauses: [Clause], days: [DayName], from: Int, to: Int }
+// out, `clauses` are all that it has in brackets, `days` are all the days that it names, and
+// `forms` are all its short forms.
+pub data Stretch {
+  text: Str,
+  clauses: [Clause],
+  days: [DayName],
+  forms: [ShortForm],
+  from: Int,
+  to: Int,
+}
 
 // Its references in order, each with its day.
 pub fn Stretch.references(self) -> List<Reference> {
@@ -198,8 +208,8 @@ fn Stretch.ends_range_of(self, mention: Mention, reference: Reference) -> Bool {
     and extent.is_range_link(@text[mention.end..start])
 }
 
-// `found` are the references in the stretch, in order.
-pub fn Stretch.mentions(self, found: [Reference]) -> Mentions {
+// Its mentions in order, without its short forms. `found` are its references, in order.
+pub fn Stretch.mentions(self, found: [Reference]) -> List<Mention> {
   with_lines = found
     .filter(reference => reference.cited is :lines(_))
     .filter(reference => extent.end_of(@text[..@to], reference, true) == reference.end())
@@ -215,7 +225,10 @@ pub fn Stretch.mentions(self, found: [Reference]) -> Mentions {
     }
   }
 
-  all = (all + @unread_clauses(found)).sorted_by(mention => mention.start)
+  (all + @unread_clauses(found)).sorted_by(mention => mention.start)
+}
+
+pub fn Stretch.sort_out(self, all: [Mention]) -> Mentions {
   var sorted_out = Mentions {}, first = 0
   for next in 1..=all.size {
     if next < all.size and @stand_together(all[next - 1], all[next]) { continue }

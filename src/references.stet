@@ -3,6 +3,7 @@ import unicode
 import ./citation { Citation, Place }
 import ./dates
 import ./day_names { DayName }
+import ./short_forms { ShortForm }
 
 pub type Cited = lines(Citation) | pages(first: Int, last: Int)
 
@@ -17,14 +18,21 @@ pub table Style | page: Str | line: Str | lines: Str {
 }
 
 // A citation in a draft, which is `written` at the byte offset `start`.
-pub data Reference { cited: Cited, style: Style, start: Int, written: Text, day: DayName? = none }
+pub data Reference {
+  cited: Cited,
+  style: Style,
+  start: Int,
+  written: Text,
+  day: DayName? = none,
+  short_form: ShortForm? = none,  // its "Id.", and then its day is an earlier citation's
+}
 
 pub fn Reference.end(self) -> Int { @start + @written.size }
 
 pub fn Reference.target(self) -> Target { Target { cited: @cited, day: @day?.number } }
 
-// Where it starts, with its day if it names one.
-pub fn Reference.opening(self) -> Int { @day?.start else @start }
+// Where it starts, with its "Id." or its day if it has one.
+pub fn Reference.opening(self) -> Int { @short_form?.start else @day?.start else @start }
 
 // Whether it might as well be a time of day, as 10:30 or 10:30-11:15 might.
 pub fn Reference.looks_like_a_time(self) -> Bool {

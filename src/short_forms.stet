@@ -112,3 +112,24 @@ pub fn find_forms(draft: Str, text: Str, clauses: [Clause]) -> List<ShortForm> {
 
   found
 }
+
+// The text with "Tr." in place of each short form that may lead to a place, so that the place is
+// read just as it is after "Tr." Every other byte stays where it was.
+pub fn masked(text: Str, forms: [ShortForm]) -> Text {
+  var done = ""
+  for form in forms {
+    size = form.end - form.start
+    mask = match form.rest {
+      :place | :unclear => "Tr."
+
+      // With its comma, "Ibid., Day 2" doesn't read as the end of a sentence.
+      :own_day if not text[form.start..form.end].has(',') => "Tr."
+      else => continue
+    }
+
+    done.add(text[done.size..form.start])
+    done.add(mask.pad_end(size))
+  }
+
+  done + text[done.size..]
+}

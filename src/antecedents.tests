@@ -1,0 +1,113 @@
+import ./draft
+
+// What the last quotation's citation points to and how it's written, or else the last warning.
+fn last_cited(text: Str) -> Text {
+  found = draft.read(text, reads_days: true)
+  quotation = found.quotations[found.quotations.size - 1]
+  reference = quotation.reference else return found.warnings.last()?.message else "no citation"
+  place = match reference.cited {
+    :lines(lines) => lines.text()
+    :pages(first, last) => "pages {first}-{last}"
+  }
+
+  "{reference.day.map(day => "Day {day.number}, ") else ""}{place} as {quotation.cited_as}"
+}
+
+fn not_understood(written: Str) -> Text {
+  "{written} isn't understood as a citation, so it isn't checked"
+}
+
+// Places where "Tr. 4:3" is read as the citation of the last quotation.
+const settings: List<Str> = [
+  `"b" (@).`,
+  `"b" [see @].`,
+  `"b." @ She left.`,
+  `"b", @, and left.`,
+  `"b", she said, @; then left.`,
+  "\"b\"\n@",
+  "\n\n@: \"b\"",
+  "\n@ \"B\"",
+  `"b" (@, emphasis added)`,
+  `"b" (@; Exhibit C-12, p. 7)`,
+]
+
+test "a place is on the day of the citation before, and is never a time" {
+  (cited, place) = each(
+    ("Id. at 4:3", "4:3"),
+    ("id. at 4", "pages 4-4"),
+    ("Ibid., 4-5", "pages 4-5"),
+    ("Ibid., page 4, line 3", "4:3"),
+    ("ibid. p. 4:3", "4:3"),
+    ("Id., Tr. 4:3", "4:3"),
+    ("Id. at\n10:15-11:20", "10:15-11:20"),
+  )
+  text = each(settings).replace("@", cited)
+  expect last_cited("\"a\" (Day 2/1/1). {text}") == "Day 2, {place} as {cited}"
+  expect last_cited("\"a\" (Tr. 1:1). {text}") == "{place} as {cited}"
+}
+
+test "the citation before is the last, wherever it is and whatever it goes with" {
+  before = each(
+    "See Day 2, 1:1.\n\nMore.\n\n",
+    `"a" (Day 1, 1:1; Day 2, 1:2). `,
+    `"a" (Log, p. 7; Day 2, 1:2). `,
+    `"a" (Day 2, 1:1). See id. at 3. `,
+    `"a" (Day 1, 1:1). See ibid., Day 2, 3:1. `,
+    `"a" (Day 2, 1:1). See (id. at 3:1, 3:4; 5:1). `,
+    `"a" (Day 2, 1:1). On Day 1 at 10:15, by a 3:1 vote, `,
+    `"a" (Day 2, 1:1). "See Day 1, 1:1" was her note. `,
+  )
+  expect last_cited("{before}\"b\" (Id. at 4:3)") == "Day 2, 4:3 as Id. at 4:3"
+}
+
+test "one that names its own day needs nothing before it" {
+  before = each("", `"a" (Day 1, 1:1). `, `"a" (Log, p. 7). `)
+  cited = each("Ibid., Day 2, 4:3", "Id. at Day 2, 4:3", "Ibid. Day 2, 4:3")
+  text = before + each(`"b" (@).`, `"b." @.`).replace("@", cited)
+  expect last_cited(text) == "Day 2, 4:3 as Day 2, 4:3"
+  expect draft.read(text).quotations.last()?.cited_as == "4:3"
+}
+
+test "after nothing, or after what isn't understood, it isn't understood" {
+  before = each("", "At 10:15, ", `"a" (Tr. 1:1). See Tr. 4/3. `, "See id. at 4:1. ")
+  cited = each("Id. at 4:3", "Ibid., page 4")
+  expect last_cited(before + each(`"b" (@).`, `"b." @.`).replace("@", cited))
+    == not_understood(cited)
+}
+
+test "another document's page is never taken for the transcript's" {
+  (before, cited) = each(
+    ("(Exhibit C-12, p. 7)", "Id. at 4:3"),
+    ("(Tr. 1:1; Log, p. 7)", "Ibid., page 4"),
+    ("Article 3:1. See id. at 2", "Id. at 4"),
+    ("(Tr. 1:1)", "Ibid., page 4 of the log"),
+  )
+  expect last_cited("\"a\" {before}. " + each(`"b" (@).`, `"b." @.`).replace("@", cited))
+    == "{cited} is taken for another document's page, so it isn't checked"
+  expect last_cited(`"a" (Log, p. 7). (Id. at 4:1, 4:3) "b"`).contains("another document's page")
+}
+
+test "one with a place is never read in part" {
+  cited = each(
+    "Id. at 4/3",
+    "Id. at 4:3, 5",
+    "Id. at 4, lines 3-4",
+    "Id. at lines 3-4 of page 4",
+    "Id. at iv",
+    "Id. at 10:30:15",
+  )
+  expect last_cited(`"a" (Tr. 1:1). ` + each(`"b" (@).`, `"b." @.`).replace("@", cited))
+    == not_understood(cited)
+}
+
+test "a day that's named just before it has to be the one that it takes" {
+  text =
+    each(`"b" (Day @, id. at 4:3)`, `(on Day @ she said "b", id. at 4:3)`, `"b" Day @, id. at 4:3`)
+  expect last_cited(`"a" (Day 2, 1:1). ` + text.replace("@", "2")) == "Day 2, 4:3 as id. at 4:3"
+  expect last_cited(`"a" (Day 2, 1:1). ` + text.replace("@", "1")).ends_with(not_understood(""))
+}
+
+test "one with no quotation is warned about whole, and not as a time" {
+  expect last_cited(`See Tr. 1:1. See id. at 10:15. She said "b".`)
+    == "id. at 10:15 goes with no quotation in double quotation marks, so it isn't checked"
+}
