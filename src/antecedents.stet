@@ -1,31 +1,61 @@
 // Reads each "Id." of a draft as the citation that it stands for.
 import ./brackets
+import ./dates
 import ./day_names { DayName }
 import ./documents
+import ./extent
 import ./mentions { Mention, Reading, Stretch }
-import ./prose { token_at }
+import ./prose { after_spaces, is_word, token_at }
 import ./references { Reference }
 import ./short_forms { ShortForm }
 
-// Until it has been joined to its place and its antecedent, a short form isn't understood.
-fn mention_of(stretch: Stretch, form: ShortForm) -> Mention {
+const parting_words: List<Text> = ["and", "also", "but", "cf", "compare", "day", "see", "tr"]
+
+// Until it has been joined to its place and its antecedent, a short form isn't understood. One that
+// seems to be alone may go on, as "Id., line 3" does.
+fn mention_of(stretch: Stretch, take form: ShortForm) -> Mention {
   text = stretch.text[..stretch.to]
-  place = if form.rest is :place { references.reference_from(text, form.end) } else { none }
-  Mention {
-    reading: :not_understood,
-    start: form.start,
-    end: place?.end() else (form.end + token_at(text, form.end).size),
-    clause: brackets.clause_at(stretch.clauses, form.start),
-    short_form: form,
+  clause = brackets.clause_at(stretch.clauses, form.start)
+  var end = form.end
+  if form.rest is :alone(ends_sentence) {
+    if not (ends_sentence and is_word(token_at(text, after_spaces(text, end)))) {
+      end = extent.end_of_word(text, form.start, end, clause is not none)
+    }
+
+    if end > form.end {
+      form.rest = :unclear
+    } else if ends_sentence {
+      end = form.word_end() - 1  // The full stop is left to the sentence.
+    }
+  } else {
+    place = if form.rest is :place { references.reference_from(text, end) } else { none }
+    end = place?.end() else dates.after_any_date(text, end) else (end + token_at(text, end).size)
   }
+
+  Mention { reading: :not_understood, start: form.start, end, clause, short_form: form }
 }
 
-// Takes in a later mention that overlaps it. One of them has a short form, and the other may be its
-// place.
+// Whether a later mention may be the place of a short form that seems to have none, as in "(Id.
+// (Berg), 4:3)" and "Id. (at 4:3)".
+fn may_be_its_place(text: Str, mention: Mention, later: Mention) -> Bool {
+  if mention.short_form?.rest is not some(:alone(false) | :unclear) { return false }
+  if later.reference() is none or later.reference()?.day is not none { return false }
+  between = text[mention.end..later.start]
+  words = documents.words_in(dates.without_dates(between))
+  if mention.clause is not none {
+    return mention.clause == later.clause and not words.any(word => parting_words.has(word))
+  }
+
+  not (between.has(';') or between.has('\n')) and words.all(word => word is "at" | "vol")
+}
+
+// Takes in a later mention that's part of it. One of them has a short form, and the other may be
+// its place.
 fn take_in(edit mention: Mention, later: Mention, text: Str) {
   place = if mention.short_form is none { mention.reference() } else { later.reference() }
   mention.end = max(mention.end, later.end)
   mention.short_form = mention.short_form else later.short_form
+  if edit mention.short_form is some(form) and form.rest is :alone(_) { form.rest = :unclear }
   if mention.reading is :other_document or later.reading is :other_document {
     mention.reading = :other_document
   } else if place is some(reference) and mention.short_form?.rest is some(:place) {
@@ -42,13 +72,13 @@ fn with_short_forms(stretch: Stretch, full: [Mention]) -> List<Mention> {
   first = stretch.forms.partition_point(form => form.start < stretch.from)
   last = stretch.forms.partition_point(form => form.start < stretch.to)
   short = stretch.forms[first..last]
-    .filter(form => form.rest is :place | :unclear)
+    .filter(form => form.rest is not :own_day)
     .map(form => mention_of(stretch, form))
   var all = List<Mention>()
   for mention in (short + full).sorted_by(each => each.start) {
     if edit all.last() is some(earlier)
         and (earlier.short_form else mention.short_form) is not none
-        and mention.start < earlier.end {
+        and (mention.start < earlier.end or may_be_its_place(stretch.text, earlier, mention)) {
       take_in(edit earlier, mention, stretch.text[..stretch.to])
     } else {
       all.push(mention)
@@ -61,6 +91,17 @@ fn with_short_forms(stretch: Stretch, full: [Mention]) -> List<Mention> {
 // What a short form cites, given how its `own` text reads and how the citation before it does.
 fn standing_for(form: ShortForm, own: Reading, antecedent: Reading) -> Reading {
   :citation(earlier) = antecedent else return antecedent
+  if form.rest is :alone(_) {
+    return :citation(Reference {
+      cited: earlier.cited,
+      style: :numeric,
+      start: form.start,
+      written: form.written,
+      day: earlier.day,
+      short_form: form,
+    })
+  }
+
   :citation(place) = own else return own
   :citation(Reference { ..place, day: earlier.day, short_form: form })
 }

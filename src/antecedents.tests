@@ -111,3 +111,60 @@ test "one with no quotation is warned about whole, and not as a time" {
   expect last_cited(`See Tr. 1:1. See id. at 10:15. She said "b".`)
     == "id. at 10:15 goes with no quotation in double quotation marks, so it isn't checked"
 }
+
+test "alone, it has the pages, lines and day of the citation before" {
+  (before, place) = each(
+    ("(Tr. 1:1-2)", "1:1-2"),
+    ("(pp. 3-4)", "pages 3-4"),
+    ("(Day 2/4/3)", "Day 2, 4:3"),
+    ("(Day 2, 1:1, 4:3). See id. See ibid", "Day 2, 4:3"),
+    ("(Day 2, 1:1). See id. at 4:3", "Day 2, 4:3"),
+    ("(Day 2, 1:1; id. at 4)", "Day 2, pages 4-4"),
+  )
+  cited = each("Id.", "id.", "Ibid.", "ibid.")
+  expect last_cited("\"a\" {before}. Then " + each(settings).replace("@", cited))
+    == "{place} as {cited}"
+}
+
+test "alone, it's no more use than the citation before" {
+  text = each(`"b" (Id.).`, `"b." Id.`, `"b." *Id.* She left.`)
+  expect last_cited(each("", "Id. ", "See Tr. 4/3. ") + text) == not_understood("Id.")
+  expect last_cited("(Tr. 1:1) (Log, p. 7). {text}")
+    == "Id. is taken for another document's page, so it isn't checked"
+}
+
+test "one that goes on in an unknown form isn't taken to be alone" {
+  cited = each(
+    "Id., line 3",
+    "Id., ll. 3-4",
+    "Id. ¶ 4",
+    "Ibid., para. 4",
+    "Id.-4:3",
+    "Id. to Tr. 4:3",
+    "Id., 9 June 2026, 4:3",
+    "Id. at 9 June, at 4:3",
+    "Ibid., vol. 2, 4:3",
+  )
+  expect last_cited(`"a" (Tr. 1:1). ` + each(`"b" (@).`, `"b." @.`).replace("@", cited))
+    == not_understood(cited)
+  text = each(`"b" (Id. (Berg), 4:3)`, `"b" id. (at 4:3)`, `"b" (Day 1 (id.), 4:3)`)
+  expect last_cited("\"a\" (Day 1, 1:1). {text}").ends_with(not_understood(""))
+}
+
+test "what comes after one that's alone isn't part of it" {
+  rest = each(" Line 3 was cut.", " At 10:15 she left.", " 5 boats left.", "\n2. Next", "\n4:3")
+  expect last_cited("\"a\" (Tr. 1:1). \"b.\" Id.{rest}") == "1:1 as Id."
+  expect last_cited(`"a" (Tr. 1:1). "b" (@)`.replace("@", each("Id.; 4:3", "Id. and 4:3")))
+    == "1:1 as Id."
+}
+
+test "one that ends a sentence or a clause doesn't go with the quotation after it" {
+  text = each(
+    `She denied it. Id. She said "b".`,
+    `She denied it. *Id.* "Never," she said.`,
+    "She denied it. Id.\n- \"b\"",
+    `She denied it (Id.) and said "b".`,
+  )
+  expect last_cited("See Tr. 1:1. {text}")
+    == "Id. goes with no quotation in double quotation marks, so it isn't checked"
+}

@@ -455,3 +455,25 @@ test "the older reasons to leave a citation come before the rest of the sentence
   record = Hearing(samples.lines_of(testimony))
   expect outcome_of(`The "thick fog" hid the buoy (Tr. 2:3, 1:2).`, record).0 == "LOCATED"
 }
+
+test "a mistaken Id. gets its place, and keeps a full stop that ends the sentence" {
+  (written, mended) = each(
+    ("Id.", "Id. at 1:2-3."),
+    ("Ibid. She left.", "Ibid., 1:2-3. She left."),
+    ("id.\n\nand", "id. at 1:2-3.\n\nand"),
+    ("*Id.* 5 boats left.", "*Id. at 1:2-3.* 5 boats left."),
+    (`Id. "Herring," she said.`, `Id. at 1:2-3. "Herring," she said.`),
+    ("id. and left", "id. at 1:2-3 and left"),
+    ("ibid.; then", "ibid., 1:2-3; then"),
+    ("Id. (emphasis added).", "Id. at 1:2-3 (emphasis added)."),
+    ("(Id.)", "(Id. at 1:2-3)"),
+    ("[ibid. She left]", "[ibid., 1:2-3 She left]"),
+    ("Id. at 7.", "Id. at 1:2-3."),
+    ("*Id.* at 10:15–16.", "*Id.* at 1:2–3."),
+    ("(Ibid., page 7)", "(Ibid., page 1, lines 2-3)"),
+  )
+  sentence = `See Tr. 2:3. She said "thick fog until noon" @`
+  expect saved(sentence.replace("@", written)) == sentence.replace("@", mended)
+  expect outcome_of(sentence.replace("@", mended), Hearing(samples.lines_of(testimony))).0
+    == "CONFIRMED"
+}

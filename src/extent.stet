@@ -35,22 +35,24 @@ fn is_a_count(text: Str, at: Int) -> Bool {
   word.ends_with("s") and word == word.lower_ascii() and not not_plurals.has(word)
 }
 
-// A citation that has been followed as far as `end`.
-data Trail { text: Str, reference: Reference, is_bracketed: Bool, end: Int }
+// A citation that has been followed as far as `end`. It has no `reference` if it starts with just
+// "Id."
+data Trail { text: Str, reference: Reference?, is_bracketed: Bool, end: Int }
 
-fn Trail.lacks_a_line(self) -> Bool { @reference.cited is :pages(_, _) }
+fn Trail.lacks_a_line(self) -> Bool { @reference?.cited is some(:pages(_, _)) }
 
 // Whether another reference, after these links, is part of this one and not the next citation.
 fn Trail.takes_in_reference(self, links: [Text]) -> Bool {
   if links.size > 0 and links.all(link => range_links.has(link)) { return true }
-  is_volume = @lacks_a_line() and @reference.style == :numeric
+  is_volume = @lacks_a_line() and @reference?.style is some(:numeric)
   is_close = match links.join(" ")[..] {
     "" | "," | "at" | "and" => true
     ", at" => is_volume
     else => false
   }
 
-  is_close and (@end > @reference.end() or (@lacks_a_line() and not @is_bracketed))
+  has_gone_on = @reference is some(reference) and @end > reference.end()
+  is_close and (has_gone_on or (@lacks_a_line() and not @is_bracketed))
 }
 
 // Whether the number at this offset belongs to the sentence, and not to the citation.
@@ -140,9 +142,18 @@ pub fn end_of(text: Str, reference: Reference, is_bracketed: Bool) -> Int {
     return noun + token_at(text, noun).size
   }
 
-  var trail = Trail { text, reference, is_bracketed, end: reference.end() }
+  followed(Trail { text, reference, is_bracketed, end: reference.end() }, reference.start)
+}
+
+// The same, for an "Id." with no place, which fills the bytes from `start` to `end`.
+pub fn end_of_word(text: Str, start: Int, end: Int, is_bracketed: Bool) -> Int {
+  followed(Trail { text, reference: none, is_bracketed, end }, start)
+}
+
+fn followed(take trail: Trail, start: Int) -> Int {
+  text = trail.text
   while (trail.attached_part() else trail.linked_part()) is some(end) { trail.end = end }
-  so_far = text[reference.start..trail.end]
+  so_far = text[start..trail.end]
   is_open = so_far.count("(") + so_far.count("[") > so_far.count(")") + so_far.count("]")
   if is_open and text.get(trail.end) is some(')' | ']') { trail.end + 1 } else { trail.end }
 }

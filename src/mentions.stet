@@ -69,9 +69,10 @@ pub fn Mention.reference(self) -> Reference? {
   if @reading is :citation(reference) { reference } else { none }
 }
 
-// Where it starts and ends, with the rest of its clause.
+// Where it starts and ends, with the rest of its clause and the full stop of its "Id."
 pub fn Mention.whole(self) -> (Int, Int) {
-  (min(@clause?.start else @start, @start), max(@clause?.end else @end, @end))
+  end = max(@end, @short_form?.word_end() else @end)
+  (min(@clause?.start else @start, @start), max(@clause?.end else @end, end))
 }
 
 fn Stretch.whole_clause(self, clause: Clause, reading: Reading) -> Mention {

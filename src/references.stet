@@ -45,6 +45,7 @@ pub fn Reference.looks_like_a_time(self) -> Bool {
 
 // The text that should stand in its place, for it to cite these lines.
 pub fn Reference.rewritten(self, right: Citation) -> Text {
+  if @short_form is some(form) and form.rest is :alone(_) { return form.with_place(right.text()) }
   dash = if @written.contains("–") { "–" } else { "-" }
   if @style == :numeric { return right.text().replace("-", dash) }
   if @style == :slashed { return right.text().replace("-", dash).replace(":", "/") }

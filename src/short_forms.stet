@@ -1,6 +1,7 @@
 // Finds where a draft says "Id." or "Ibid.", and what goes with each.
 import unicode
 import ./brackets { Clause }
+import ./dates
 import ./day_names
 import ./prose { after_spaces, is_number, is_word, token_at }
 import ./references
@@ -14,6 +15,14 @@ pub type Rest =
 // The word is `written` at the byte offset `start`. The `rest` starts at `end`, after any comma or
 // "at".
 pub data ShortForm { start: Int, written: Text, end: Int, rest: Rest }
+
+pub fn ShortForm.word_end(self) -> Int { @start + @written.size }
+
+// What one that's alone becomes, to cite this place.
+pub fn ShortForm.with_place(self, place: Str) -> Text {
+  link = if @written is "Id." | "id." { " at" } else { "," }
+  "{@written}{link} {place}{if @rest is :alone(true) { "." } else { "" }}"
+}
 
 const spellings: List<Str> = ["Id.", "id.", "Ibid.", "ibid."]
 const emphasis = ascii_set("*_")
@@ -71,7 +80,8 @@ fn rest_at(text: Str, at: Int, follows_at: Bool) -> Rest? {
   if references.reference_from(text, at) is not none { return :place }
   if not is_number(token) { return none }
   may_count = is_word(token_at(text, after_spaces(text, at + token.size)))
-  if may_count and not follows_at { :unclear } else { :place }
+  is_a_date = dates.after_any_date(text, at) is not none
+  if is_a_date or (may_count and not follows_at) { :unclear } else { :place }
 }
 
 // Whether a place that starts at `at`, with no comma or "at", can't be the start of something else.
@@ -114,7 +124,8 @@ pub fn find_forms(draft: Str, text: Str, clauses: [Clause]) -> List<ShortForm> {
 }
 
 // The text with "Tr." in place of each short form that may lead to a place, so that the place is
-// read just as it is after "Tr." Every other byte stays where it was.
+// read just as it is after "Tr." One that's alone keeps its full stop only where a sentence ends.
+// Every other byte stays where it was.
 pub fn masked(text: Str, forms: [ShortForm]) -> Text {
   var done = ""
   for form in forms {
@@ -124,7 +135,9 @@ pub fn masked(text: Str, forms: [ShortForm]) -> Text {
 
       // With its comma, "Ibid., Day 2" doesn't read as the end of a sentence.
       :own_day if not text[form.start..form.end].has(',') => "Tr."
-      else => continue
+      :own_day => continue
+      :alone(true) => form.written
+      :alone(false) => form.written.trim_suffix(".")
     }
 
     done.add(text[done.size..form.start])
