@@ -108,7 +108,7 @@ fn standing_for(form: ShortForm, own: Reading, antecedent: Reading) -> Reading {
 
 // Whether the mention is one more place of the short form before it, as in "(Id. at 2:2, 2:4)".
 fn continues(text: Str, earlier: Mention, mention: Mention) -> Bool {
-  earlier.short_form?.rest is some(:place)
+  earlier.short_form is not none
     and mention.short_form is none
     and mention.reference() is some(reference)
     and reference.day is none
@@ -121,6 +121,8 @@ fn continues(text: Str, earlier: Mention, mention: Mention) -> Bool {
 pub type Antecedents {
   last: Mention? = none,
   pub readonly shared_days: Set<DayName> = Set(),  // those that a short form relies on
+  // Where a citation starts, and where the short form does that relies on its pages and lines.
+  pub readonly repeats: Map<Int, Int> = Map(),
 }
 
 pub fn Antecedents.new() -> Antecedents { Antecedents {} }
@@ -133,6 +135,10 @@ fn Antecedents.refer_back(
   mention: Mention,
 ) -> Reading {
   earlier = @last else return :not_understood
+  if earlier.reference() is some(cited) and form.rest is not :place {
+    @repeats[cited.start] = form.start
+  }
+
   day = earlier.reference()?.day
   own_day = mention.reference()?.day
     else day_names.day_at(stretch.text, stretch.days, form.start, mention.clause)

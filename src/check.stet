@@ -30,12 +30,13 @@ fn citation_of(record: Hearing, span: Span) -> Citation {
   Citation { first: record.words[span.first].first, last: record.words[span.last].last }
 }
 
-fn company_of(quotation: Quotation) -> Company {
+fn company_of(quotation: Quotation, is_freed: Bool) -> Company {
   Company {
     citations: quotation.listed_with,
     quotations: quotation.quoted_with,
     has_prose_between: quotation.has_prose_before_citation,
     shares_its_day: quotation.shares_its_day,
+    is_repeated: quotation.repeated_at is not none and not is_freed,
   }
 }
 
@@ -59,16 +60,38 @@ fn closest_of(days: Days, fragments: [Fragment], target: Target?) -> Near? {
   found.min_by(near => near.likeness.cost)
 }
 
-pub fn examine(days: Days, quotation: Quotation) -> Finding {
+// The citation `is_freed` if the "Id." that repeats it is corrected, and so gets a place of its
+// own.
+pub fn examine(days: Days, quotation: Quotation, is_freed: Bool = false) -> Finding {
   claim result.quotation == quotation and result.fragments == search.fragments_of(quotation.text)
-  claim result.verdict
-    == verdict.judge(days, result.fragments, quotation.reference?.target(), company_of(quotation))
+  claim result.verdict == verdict.judge(
+    days,
+    result.fragments,
+    quotation.reference?.target(),
+    company_of(quotation, is_freed),
+  )
 
   fragments = search.fragments_of(quotation.text)
   target = quotation.reference?.target()
-  found = verdict.judge(days, fragments, target, company_of(quotation))
+  found = verdict.judge(days, fragments, target, company_of(quotation, is_freed))
   closest = if found is :absent { closest_of(days, fragments, target) } else { none }
   Finding { quotation, fragments, verdict: found, closest }
+}
+
+// Whether a citation can be corrected depends on the "Id." after it, so the last comes first.
+pub fn examine_all(days: Days, quotations: [Quotation]) -> List<Finding> {
+  var findings = List<Finding>(), corrected = Set<Int>()
+  for quotation in reverse quotations {
+    is_freed = quotation.repeated_at is some(at) and corrected.has(at)
+    finding = examine(days, quotation, is_freed)
+    if finding.verdict is :corrected(_) and quotation.reference is some(reference) {
+      corrected.add(reference.start)
+    }
+
+    findings.push(finding)
+  }
+
+  findings.reversed()
 }
 
 pub fn Finding.needs_attention(self) -> Bool { @verdict is not :confirmed(_) | :located(_, _) }

@@ -45,7 +45,7 @@ fn each_from_page_one() -> Days { Days([day(1, berg), day(2, dahl)]) }
 fn running_on() -> Days { Days([day(1, berg), day(2, dahl, first_page: 3)]) }
 
 fn findings_in(written: Str, days: Days) -> List<check.Finding> {
-  draft.read(written, reads_days: true).quotations.map(quotation => check.examine(days, quotation))
+  check.examine_all(days, draft.read(written, reads_days: true).quotations)
 }
 
 // The first finding's verdict and place, with any reason or listed places, and the saved draft.
@@ -225,6 +225,28 @@ test "an Id. has no day's number to correct, and keeps the day that it takes fro
     == "DOUBTFUL Day 2, 1:4; the words are on another day."
   expect outcome_of(`"We signalled twice" (Day 1, 1:4). "We stopped" (Ibid., Day 1, 2:1)`).0
     == "CORRECTED Day 2, 1:4"
+}
+
+test "a citation isn't corrected from under an Id. that stays as it's written" {
+  after = each(
+    `"I do not recall" (Id.)`,
+    `"I do not remember" (Ibid.)`,
+    "He said more. Id.",
+    "See id., line 2.",
+    `"We boarded her" (Id.). "I do not recall" (Id.)`,
+  )
+  expect verdict_on("\"We signalled twice\" (Day 2, 2:1). {after}")
+    == "DOUBTFUL Day 2, 1:4; an Id. or Ibid. after it would change with it."
+}
+
+test "a citation is corrected if the Id. after it has a place, or is given one" {
+  (after, mended) = each(
+    (`"I do not recall" (Id. at 2:1)`, `"I do not recall" (Id. at 2:1)`),
+    ("See id. at 2. See id.", "See id. at 2. See id."),
+    (`"twice" (Id.) "herring", "her" (Id.)`, `"twice" (Id. at 1:4) "herring", "her" (Id. at 2:3)`),
+  )
+  expect outcome_of("\"We signalled twice\" (Day 2, 2:1). {after}")
+    == ("CORRECTED Day 2, 1:4", "\"We signalled twice\" (Day 2, 1:4). {mended}")
 }
 
 test "of other days' places, those on the cited lines come first, and a tie is ambiguous" {

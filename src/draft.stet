@@ -26,6 +26,7 @@ pub data Quotation {
   quoted_with: List<Text> = [],    // the quotations beside it that have no citation of their own
   has_prose_before_citation: Bool = false,
   shares_its_day: Bool = false,  // its citation's "Day 2" is another citation's too
+  repeated_at: Int? = none,      // where an "Id." relies on its citation's pages and lines
 }
 
 pub data Draft { quotations: List<Quotation>, warnings: List<Warning> }
@@ -379,6 +380,7 @@ pub fn read(draft: Str, reads_days: Bool = false) -> Draft {
     reference = quotations[index].reference else continue
     (end, cited_at) = (quotations[index].end, reference.opening())
     quotations[index].cited_as = draft[cited_at..reference.end()]
+    quotations[index].repeated_at = earlier.repeats.get(reference.start)
     quotations[index].quoted_with = uncited_beside(text, quotations, index)
     quotations[index].has_prose_before_citation =
       end <= cited_at and count_prose_words(text, clauses, end, cited_at) >= min_prose_words

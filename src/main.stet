@@ -176,8 +176,7 @@ fn check_against(
   reads_days: Bool,
 ) -> Outcome {
   text = read_text(draft_file)
-  findings = read_draft(draft_file, text, reads_days).quotations
-    .map(quotation => check.examine(days, quotation))
+  findings = check.examine_all(days, read_draft(draft_file, text, reads_days).quotations)
   if options.corrected is some(out) {
     io.save(out.path(), check.corrected_draft(text, days, findings)) catch e {
       fail Failure.lost_output("{e.unquoted()}")

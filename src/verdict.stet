@@ -193,6 +193,7 @@ pub data Company {
   quotations: List<Text> = [],      // those in the same sentence that have no citation
   has_prose_between: Bool = false,  // the sentence goes on between the quotation and its citation
   shares_its_day: Bool = false,     // the citation's "Day 2" is another citation's too
+  is_repeated: Bool = false,        // an "Id." would move with the citation's pages and lines
 }
 
 // Why a citation may be right, though it doesn't name just the lines of its quotation.
@@ -204,6 +205,7 @@ pub table Doubt   | reason: Str {
   serves_the_rest | "it may be for the rest of the sentence"
   names_no_day    | "it names no day"
   on_another_day  | "the words are on another day"
+  is_repeated     | "an Id. or Ibid. after it would change with it"
 }
 
 fn points_to(cited: Cited, quotation: Str, spoken: [Word]) -> Bool {
@@ -400,15 +402,19 @@ pub fn judge(
   if named is none and days.share_a_page { return :doubtful(site, :names_no_day) }
   if is_right_as_written { return :confirmed(site) }
   if not is_on_its_day {
-    is_only_the_day_wrong = is_exact and not company.shares_its_day
+    is_only_the_day_wrong = is_exact and not (company.shares_its_day or company.is_repeated)
     return if is_only_the_day_wrong { :corrected(site) } else { :doubtful(site, :on_another_day) }
   }
 
   // The lines may be right and the day wrong, and there's no telling.
-  number = named else return :corrected(site)
-  rivals = exact_sites(days, :all_but(number), fragments, given.cited)
-  if rivals.is_empty() { return :corrected(site) }
-  :ambiguous((rivals + [site]).sorted_by(each => each.index))
+  if named is some(number) {
+    rivals = exact_sites(days, :all_but(number), fragments, given.cited)
+    if not rivals.is_empty() {
+      return :ambiguous((rivals + [site]).sorted_by(each => each.index))
+    }
+  }
+
+  if company.is_repeated { :doubtful(site, :is_repeated) } else { :corrected(site) }
 }
 
 // The citation that's given to a quotation is right: if the draft takes it, it's confirmed.
