@@ -165,3 +165,5 @@ Several days:
 - One isn't understood if a `Day N` just before it, or earlier in its brackets, isn't the day that it
   would take.
 - One shares the `Day N` that it takes, so that day's number isn't corrected.
+- One isn't understood if something that isn't read seems to be the citation before it: a kind of
+  document in brackets, a paragraph's number, `Berg Statement at 6`, or a day with a place.

@@ -8,6 +8,7 @@ import ./mentions { Mention, Reading, Stretch }
 import ./prose { after_spaces, is_word, token_at }
 import ./references { Reference }
 import ./short_forms { ShortForm }
+import ./unread
 
 const parting_words: List<Text> = ["and", "also", "but", "cf", "compare", "day", "see", "tr"]
 
@@ -135,6 +136,10 @@ fn Antecedents.refer_back(
   mention: Mention,
 ) -> Reading {
   earlier = @last else return :not_understood
+  if unread.cites_something(stretch.text[..form.start], stretch.clauses, earlier.end) {
+    return :not_understood
+  }
+
   if earlier.reference() is some(cited) and form.rest is not :place {
     @repeats[cited.start] = form.start
   }

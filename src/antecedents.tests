@@ -168,3 +168,33 @@ test "one that ends a sentence or a clause doesn't go with the quotation after i
   expect last_cited("See Tr. 1:1. {text}")
     == "Id. goes with no quotation in double quotation marks, so it isn't checked"
 }
+
+test "it never refers back past a citation that isn't read" {
+  between = each(
+    "She signed it (Exhibit C-12).",
+    "She signed it (see Ex. 4, tab 2).",
+    "[Berg Statement]",
+    "Berg Statement, para. 12.",
+    "Berg Dep. at 6.",
+    "See ¶¶ 4-5.",
+    "See Day 2, 4/3.",
+    "She said so at Day 2, 4:15.",
+    "(Day 2, 9 June, 4:15)",
+    "See ibid., Day 2/4.",
+  )
+  cited = each("Id.", "Id. at 4:3")
+  text = "\"a\" (Tr. 1:1). {between} Then \"b\" ({cited})"
+  expect last_cited(text) == not_understood(cited)
+  expect draft.read(text).quotations[1].reference is none
+}
+
+test "it refers back past what only speaks of a document or a day" {
+  between = each(
+    "She was shown Exhibit C-12.",
+    "She signed the Report at 10:15 (in ink).",
+    "She kept the log at 6 knots (her log, 40 pages).",
+    "On Day 2, 9 June, she left (on Day 2, at 10:30 am).",
+    "That paragraph was new (2026).",
+  )
+  expect last_cited("\"a\" (Tr. 1:1, on Exhibit C-12). {between} Then \"b\" (Id.)") == "1:1 as Id."
+}

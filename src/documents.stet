@@ -52,6 +52,13 @@ pub fn named_at_end(text: Str, may_be_lower_case: Bool) -> Int? {
   }
 }
 
+// Whether the text has the name of a kind of document, with its capital.
+pub fn has_a_kind(text: Str) -> Bool {
+  unicode.words(text).any(word => {
+    named_at_end(word.trim_end_chars(ascii_set(")]:")), false) is not none
+  })
+}
+
 // Where the name ends, if the text starts as " of her statement" does.
 pub fn named_at_start(text: Str) -> Int? {
   after = try text.trim_start().strip_prefix("of")
