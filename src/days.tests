@@ -48,10 +48,9 @@ fn findings_in(written: Str, days: Days) -> List<check.Finding> {
   check.examine_all(days, draft.read(written, reads_days: true).quotations)
 }
 
-// The first finding's verdict and place, with any reason or listed places, and the saved draft.
-fn outcome_of(written: Str, days: Days = each_from_page_one()) -> (Text, Text) {
-  findings = findings_in(written, days)
-  printed = check.report_on(days, findings).cut_text("\n\n").0.lines()
+// Its verdict and place, with any reason or listed places.
+fn summary_of(finding: check.Finding, days: Days) -> Text {
+  printed = check.report_on(days, [finding]).cut_text("\n\n").0.lines()
   var parts: List<Str> = [printed[0].trim_prefix("1. ").cut_text(" (draft").0]
   for line in printed[1..] {
     if line.cut_text("left as written: ").1 is some(reason) { parts.push(reason) }
@@ -60,7 +59,13 @@ fn outcome_of(written: Str, days: Days = each_from_page_one()) -> (Text, Text) {
     }
   }
 
-  (parts.join("; "), check.corrected_draft(written, days, findings))
+  parts.join("; ")
+}
+
+// The first finding's summary, and the saved draft.
+fn outcome_of(written: Str, days: Days = each_from_page_one()) -> (Text, Text) {
+  findings = findings_in(written, days)
+  (summary_of(findings[0], days), check.corrected_draft(written, days, findings))
 }
 
 // The same, for a draft that has to be saved as it's written.
@@ -383,6 +388,113 @@ test "verdicts and corrections agree with a plain model, and a correction is the
   }
 }
 
+// The next tests draw a draft too. Each of its sentences has a citation, and most have a quotation.
+type Source = with_day | with_no_day | alone | with_place | exhibit
+type DayNumber = Int where 1 <= it <= 3
+
+data Sentence {
+  source: Source,
+  spot: (DayNumber, PageNumber, LineNumber),
+  fish: Fish,
+  style: u8,
+  pick: u8,
+}
+
+type Sentences = List<Sentence> where 1 <= it.size <= 6
+
+fn Sentence.is_short(self) -> Bool { @source is :alone | :with_place }
+fn Sentence.is_quoted(self) -> Bool { @style % 5 != 4 }
+fn Sentence.own_spot(self) -> Spot { Spot { day: @spot.0, page: @spot.1, line: @spot.2 } }
+
+// It cites this spot, as far as its `source` shows one.
+fn Sentence.text(self, source: Source, spot: Spot) -> Text {
+  (word, link) = [("Id.", " at"), ("id.", " at"), ("Ibid.", ","), ("ibid.", ",")][Int(@style) % 4]
+  cited = match source {
+    :with_day => "Tr. {spot.text()}"
+    :with_no_day => "Tr. {spot.page}:{spot.line}"
+    :alone => word
+    :with_place => "{word}{link} {spot.page}:{spot.line}"
+    :exhibit => "Exhibit C-12, p. {spot.page}"
+  }
+
+  said = if @is_quoted() { "She said \"{@fish.name}\"" } else { "She went on" }
+  if @style % 3 == 0 { "{said} ({cited}).\n\n" } else { "{said}. {cited.trim_suffix(".")}. " }
+}
+
+// The day, page and line that each sentence cites, if that's in the transcript.
+fn written_out(sentences: [Sentence]) -> List<(Int?, Int, Int)?> {
+  var all = List<(Int?, Int, Int)?>()
+  for sentence in sentences {
+    Spot { day, page, line } = sentence.own_spot()
+    before = all.last() else none
+    all.push(match sentence.source {
+      :with_day => some((some(day), page, line))
+      :with_no_day => some((none, page, line))
+      :alone => before
+      :with_place => before.map(cited => (cited.0, page, line))
+      :exhibit => none
+    })
+  }
+
+  all
+}
+
+// Most drawn quotations would be far from their citations, so some are made to be right.
+fn mostly_right(drawn: [DrawnDay], sentences: [Sentence]) -> List<Sentence> {
+  var all = copy sentences
+  for index, cited in written_out(sentences) {
+    (named, page, line) = cited else continue
+    said = spots_of(drawn).first_where(((spot, _)) => {
+      (spot.page, spot.line) == (page, line) and (spot.day == named or all[index].pick % 4 == 0)
+    })
+
+    if said is some((_, fish)) and all[index].pick % 3 != 0 { all[index].fish = fish }
+  }
+
+  all
+}
+
+test "an Id. is judged as its citation in full is, and no correction moves one" (
+  drawn: DrawnDays,
+  any_sentences: Sentences,
+) {
+  (days, sentences) = (days_of(drawn), mostly_right(drawn, any_sentences))
+  cited = written_out(sentences)
+  var verdicts = List<Text?>(), written = "", saved = "", is_repeated = false
+  for index, sentence in reverse sentences {
+    var source = sentence.source, spot = sentence.own_spot(), verdict: Text? = none
+    written = sentence.text(source, spot) + written
+    if sentence.is_quoted() and cited[index] is some((named, page, line)) {
+      (in_full, right) = model(drawn, sentence.fish, named, page, line)
+      verdict = in_full
+      is_day_shared = sentence.is_short() or sentences.get(index + 1)?.is_short() == true
+      if right is some(place) {
+        if named is some(number) and number != place.day and is_day_shared {
+          verdict = "DOUBTFUL {place.text()}; the words are on another day."
+        } else if is_repeated {
+          verdict = "DOUBTFUL {place.text()}; an Id. or Ibid. after it would change with it."
+        } else {
+          (source, spot) = (if source == :alone { :with_place } else { source }, place)
+        }
+      }
+    }
+
+    if sentence.is_quoted() { verdicts.insert(0, verdict) }
+    saved = sentence.text(source, spot) + saved
+    is_repeated = source == :alone
+  }
+
+  findings = findings_in(written, days)
+  expect findings.map(finding => finding.quotation.reference.map(_ => summary_of(finding, days)))
+    == verdicts
+  expect check.corrected_draft(written, days, findings) == saved
+  for index, again in findings_in(saved, days) {
+    if findings[index].verdict is :confirmed(site) | :corrected(site) {
+      expect again.verdict is :confirmed(own) and days.place_of(own) == days.place_of(site)
+    }
+  }
+}
+
 const pieces: List<Str> = [
   " \"cod\" ",
   " \"ling\" ",
@@ -443,6 +555,45 @@ test "however a draft is cited, a correction is exactly right and moves no other
       expect now.written.starts_with(was.written)
       expect now.day?.number == was.day?.number or was.cited is :pages(_, _)
     }
+  }
+}
+
+const short_pieces: List<Str> = [
+  " Id.",
+  " ibid.",
+  " \"cod\" (Id.",
+  " \"ling\" id.",
+  " \"hake\" Ibid.,",
+  " id. at",
+  " 2",
+  " She",
+  "*",
+  ".",
+  "\u{a0}",
+  " (Log, p. 7)",
+]
+
+test "however an Id. is set out, a correction changes no other citation" (
+  drawn: DrawnDays,
+  parts: Parts,
+) {
+  days = days_of(drawn)
+  choices = pieces + short_pieces + short_pieces
+  written = "See Day 1, 1:1." + parts.map(part => choices[Int(part) % choices.size]).join("")
+  findings = findings_in(written, days)
+  expect check.report_on(days, findings).ends_with("\n")
+  again = findings_in(check.corrected_draft(written, days, findings), days)
+  for index, finding in findings {
+    was = finding.quotation.reference else continue
+    now = again[index].quotation.reference else continue
+    if was.short_form is none or now.short_form?.written != was.short_form?.written { continue }
+    expect now.day?.number == was.day?.number
+    expect now.cited
+      == if finding.verdict is :corrected(site) {
+        :lines(days.citation_of(site))
+      } else {
+        was.cited
+      }
   }
 }
 

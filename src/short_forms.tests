@@ -62,3 +62,13 @@ test "a sentence ends unless punctuation or a word in lower case comes next" {
   expect rests("See id.{going_on}") == [:alone(false)]
   expect rests(each("(Id.)", "[Id. She said]", "Id. \"We\"", "\n Id.\n\"We\"")) == [:alone(false)]
 }
+
+const pieces: List<Str> = [
+  "Id", "id", "ibid", "ID.", "said.", " at ", "4:3", ", ", "(", ")", "\n", "ø", "-",
+]
+
+test "a draft with neither word is read as it's written" (parts: List<u8>) {
+  text = parts.map(part => pieces[Int(part) % pieces.size]).join("")
+  forms = find_forms(text, text, brackets.find_clauses(text))
+  expect forms == [] and masked(text, forms) == text
+}
