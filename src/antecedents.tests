@@ -198,3 +198,11 @@ test "it refers back past what only speaks of a document or a day" {
   )
   expect last_cited("\"a\" (Tr. 1:1, on Exhibit C-12). {between} Then \"b\" (Id.)") == "1:1 as Id."
 }
+
+test "a time after it is still a time, unless it's listed with its place" {
+  cited = each("Id.", "Id. at 4:3.", "Id. at 4.", "(Ibid., 4:3)")
+  expect last_cited("See Tr. 1:1. \"a.\" {cited} At 10:15 she said \"b\".")
+    .starts_with("10:15 isn't checked. If it's a citation and not a time")
+  expect last_cited(`See Day 2, 1:1. (Id. at 4:3@10:15) "b"`.replace("@", each(", ", " and ")))
+    == "Day 2, 10:15 as 10:15"
+}

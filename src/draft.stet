@@ -138,6 +138,21 @@ fn is_led_as_citation(stretch: Stretch, reference: Reference) -> Bool {
       or is_set_out_as_citation(stretch.text[stretch.from..start]))
 }
 
+// The text that may set a reference out as a citation. The "Tr." that masks an "Id." does that only
+// for its own places, and not for the time in "Id. at 4:3. At 10:15".
+fn text_leading_to(stretch: Stretch, reference: Reference) -> Str {
+  Stretch { text, forms, from, .. } = stretch
+  form = forms.get(forms.partition_point(form => form.end <= reference.start) - 1)
+  if form is some(last) and last.rest is not :alone(_) and from <= last.start {
+    since = text[last.end..reference.start]
+    if since.replace("and", "").bytes.any(b => b.is_letter() or b is '.' | ')' | ']') {
+      return since
+    }
+  }
+
+  text[from..reference.start]
+}
+
 // Whether a lone "3:1" is a noun of its sentence, as a ratio or a chart's scale is.
 fn is_a_ratio(reference: Reference, before: Str, after: Str) -> Bool {
   (rest, word) = unicode.split_suffix_where(before.trim_end(), unicode.is_letter)
@@ -216,7 +231,8 @@ fn share_out(
   for reference in stretch.references() {
     before = text[from..reference.start]
     is_something_else = if reference.looks_like_a_time() {
-      not (is_set_out_as_citation(before) or is_led_as_citation(stretch, reference))
+      not (is_set_out_as_citation(text_leading_to(stretch, reference))
+        or is_led_as_citation(stretch, reference))
     } else {
       is_a_ratio(reference, before, text[reference.end()..])
     }
