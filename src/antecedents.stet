@@ -91,6 +91,22 @@ fn with_short_forms(stretch: Stretch, full: [Mention]) -> List<Mention> {
 
 // What a short form cites, given how its `own` text reads and how the citation before it does.
 fn standing_for(form: ShortForm, own: Reading, antecedent: Reading) -> Reading {
+  // It cites the transcript only if the citation before it does, and then on the same day.
+  claim if result is :citation(read_as) {
+    antecedent is :citation(before)
+      and read_as.day == before.day
+      and read_as.short_form == form
+      and if form.rest is :alone(_) {
+        read_as.cited == before.cited
+      } else {
+        own is :citation(given) and read_as.cited == given.cited
+      }
+  }
+
+  claim if antecedent is :citation(_) and (form.rest is :alone(_) or own is :citation(_)) {
+    result is :citation(_)
+  }
+
   :citation(earlier) = antecedent else return antecedent
   if form.rest is :alone(_) {
     return :citation(Reference {

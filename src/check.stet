@@ -35,7 +35,7 @@ fn company_of(quotation: Quotation, is_freed: Bool) -> Company {
     citations: quotation.listed_with,
     quotations: quotation.quoted_with,
     has_prose_between: quotation.has_prose_before_citation,
-    shares_its_day: quotation.shares_its_day,
+    shares_its_day: quotation.shares_its_day or quotation.reference?.short_form is not none,
     is_repeated: quotation.repeated_at is not none and not is_freed,
   }
 }
@@ -71,6 +71,14 @@ pub fn examine(days: Days, quotation: Quotation, is_freed: Bool = false) -> Find
     company_of(quotation, is_freed),
   )
 
+  // An "Id." has no day's number to correct.
+  claim if result.verdict is :corrected(site)
+      and quotation.reference is some(reference)
+      and reference.short_form is not none
+      and reference.day is some(name) {
+    days.all.get(site.index)?.number == name.number
+  }
+
   fragments = search.fragments_of(quotation.text)
   target = quotation.reference?.target()
   found = verdict.judge(days, fragments, target, company_of(quotation, is_freed))
@@ -78,10 +86,36 @@ pub fn examine(days: Days, quotation: Quotation, is_freed: Bool = false) -> Find
   Finding { quotation, fragments, verdict: found, closest }
 }
 
+spec fn corrects(findings: [Finding], start: Int) -> Bool {
+  any finding in findings {
+    finding.verdict is :corrected(_) and finding.quotation.reference?.start == start
+  }
+}
+
 // Whether a citation can be corrected depends on the "Id." after it, so the last comes first.
 pub fn examine_all(days: Days, quotations: [Quotation]) -> List<Finding> {
+  claim result.size == quotations.size
+  claim every i in 0..result.size {
+    result[i] == examine(days, quotations[i], false)
+      or result[i] == examine(days, quotations[i], true)
+  }
+
+  // A citation that an "Id." repeats is corrected only if that "Id." is too.
+  claim every finding in result {
+    if finding.verdict is :corrected(_) and finding.quotation.repeated_at is some(at) {
+      corrects(result, at)
+    }
+  }
+
   var findings = List<Finding>(), corrected = Set<Int>()
   for quotation in reverse quotations {
+    invariant every start in corrected { corrects(findings, start) }
+    invariant every done in findings {
+      if done.verdict is :corrected(_) and done.quotation.repeated_at is some(at) {
+        corrected.has(at)
+      }
+    }
+
     is_freed = quotation.repeated_at is some(at) and corrected.has(at)
     finding = examine(days, quotation, is_freed)
     if finding.verdict is :corrected(_) and quotation.reference is some(reference) {

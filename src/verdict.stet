@@ -345,6 +345,9 @@ pub fn judge(
   // Only a citation that the draft has can be corrected, and not one that may be a paraphrase's.
   claim if result is :corrected(_) { target is not none and not company.has_prose_between }
 
+  // No correction moves an "Id."
+  claim if result is :corrected(_) { not company.is_repeated }
+
   // Where any day has the words on just the cited lines, no correction takes the citation off them.
   claim if result is :corrected(own) and target?.cited is some(:lines(lines)) {
     every site: Site {
@@ -433,5 +436,21 @@ pub proof fn what_is_given_is_confirmed(
         company,
       ) returns second {
     second is :confirmed(_)
+  }
+}
+
+// Only the day, pages and lines that a citation stands for decide whether it's confirmed. So an
+// "Id." is confirmed just where its citation in full is, whatever else the draft has around either.
+pub proof fn only_the_place_confirms(
+  days: Days,
+  fragments: [Fragment],
+  target: Target?,
+  one: Company,
+  other: Company,
+) {
+  claim if judge(days, fragments, target, one) returns first
+      and judge(days, fragments, target, other) returns second
+      and first is :confirmed(_) {
+    second == first
   }
 }
