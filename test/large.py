@@ -78,6 +78,18 @@ right = "".join(f'"{text}" (Tr. {place(index)}-{place(index + 1)})\n' for text, 
 with open("out") as file:
     assert file.read() == right + misquoted
 
+# The same words, each cited by an "Id." that stands for a wrong place, after a long run of others.
+opening = "See Tr. 1:1. " + "She went on. Id. She ended (ibid., 1:1). " * 10000
+save("draft", opening + "".join(f'She said "{text}" Id.\n' for text, _ in faithful))
+command = [os.environ["PROGRAM"], "check", "hearing", "draft", "--corrected", "out"]
+result = subprocess.run(command, capture_output=True, text=True)
+assert result.stdout.endswith("300 quotations: 300 corrected\n"), result.stdout[-200:]
+assert result.stderr.count("goes with no quotation") == 20001
+with open("out") as file:
+    assert file.read() == opening + "".join(
+        f'She said "{text}" Id. at {place(index)}-{place(index + 1)}.\n' for text, index in faithful
+    )
+
 # The same words, where the citation may be for the rest of the sentence and takes in many pages.
 draft = "".join(f'"{text}" is all that she said (Tr. 1500-2000).\n' for text, _ in faithful[:100])
 save("draft", draft)
