@@ -157,6 +157,8 @@ Several days:
   isn't understood isn't understood either, even if it has a place.
 - Its place follows a comma or "at" in lower case. With neither, it has to be in the same brackets, start
   with "p" in lower case, or be a page and line on the same line of the draft.
+- "At" starts a new sentence, unless it's in brackets or just a place follows, as in `Id. At 4:3.`
+- The marks of `*Id.*` and `_Id._` are passed over. `vessel-id.` is no `Id.`
 - A number with a word after it, as in `id., 20 men said`, is only a page after "at". Otherwise the `Id.`
   isn't understood.
 - The full stop of one that's alone ends the sentence wherever a correction would keep it, so the `Id.`
