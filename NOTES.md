@@ -2,12 +2,7 @@
 
 ## Open questions
 
-- **Should a mistaken citation be corrected if an `Id.` relies on it?** In `"a" (Tr. 2:3) … "b" (Id.)`,
-  new lines for the first would move the `Id.` too, which rule 7 forbids. So here the first is DOUBTFUL,
-  unless the `Id.` is corrected as well. The other way is to write the old place into the `Id.`
-- **Is a quotation's opening mark "punctuation" after a corrected `Id.`?** Here `Id. "We stopped"` keeps
-  its closing full stop, since a sentence starts there. It doesn't if the quotation starts in lower case,
-  or the `Id.` starts its line.
+None.
 
 ## Rules that must always hold
 
@@ -166,6 +161,8 @@ Several days:
 - In brackets, the `2:4` of `(Id. at 2:2, 2:4)` is a place of the same `Id.`
 - One isn't understood if a `Day N` just before it, or earlier in its brackets, isn't the day that it
   would take.
+- A corrected `Id.` keeps its closing full stop before a quotation, since a sentence starts there. It
+  doesn't if the quotation starts in lower case, or the `Id.` starts its line.
 - One shares the `Day N` that it takes, so that day's number isn't corrected.
 - One isn't understood if something that isn't read seems to be the citation before it: a kind of
   document in brackets, a paragraph's number, `Berg Statement at 6`, or a day with a place.
