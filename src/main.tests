@@ -191,8 +191,8 @@ const four_pages = """
 // The first line of each finding, the warnings, and the draft as it's saved.
 data Correction { verdicts: List<Text>, warnings: List<Text> = [], saved: Text }
 
-fn correction_of(draft_text: Str) -> Correction {
-  write_file("hearing", four_pages)
+fn correction_of(draft_text: Str, copy_text: Str = four_pages) -> Correction {
+  write_file("hearing", copy_text)
   result = run_command("check hearing - --corrected out", input: draft_text)
   Correction {
     verdicts: result.stdout.lines()
@@ -1513,5 +1513,51 @@ test "an Id. needs a citation before it, though not a quotation" with scenarios 
     expect result.stderr
       == "pageline: draft.txt:1: warning: Id. at 2:3 isn't understood as a citation, so it isn't checked\n"
         + "pageline: draft.txt:3: warning: 3:3 goes with no quotation in double quotation marks, so it isn't checked\n"
+  })
+}
+
+test "a quotation doesn't take the previous statement's citation" with scenarios {
+  with_tool(() => {
+    right = """
+      She did not recall who kept the log. (Tr. 3:2-3.) She spoke of "thick fog." Tr. 2:4.
+
+      She did not recall who kept the log. (Tr. 3:2-3.) "We stopped at once," she added (Tr. 4:1).
+
+      She denied seeing the buoy (Tr. 2:2), blaming "thick fog." Id. at 2:4.
+
+      She denied seeing the buoy (Tr. 2:2), blaming "thick fog" (Berg, Tr. 2:4).
+
+      She denied seeing the buoy (Tr. 2:2), blaming "thick fog"
+      (Tr. 2:4).
+
+      See Tr. 2:4 ("thick fog"); Tr. 4:1 ("We stopped at once").
+
+      At Tr. 2:4 she speaks of "thick fog"; at Tr. 4:1 she denies delay.
+      """
+    correction = correction_of(right, monday)
+    expect correction.saved == right
+    expect correction.verdicts == [
+      "1. CONFIRMED 2:4 (draft line 1, cited as 2:4)",
+      "2. CONFIRMED 4:1 (draft line 3, cited as 4:1)",
+      "3. CONFIRMED 2:4 (draft line 5, cited as Id. at 2:4)",
+      "4. CONFIRMED 2:4 (draft line 7, cited as 2:4)",
+      "5. CONFIRMED 2:4 (draft line 9, cited as 2:4)",
+      "6. CONFIRMED 2:4 (draft line 12, cited as 2:4)",
+      "7. CONFIRMED 4:1 (draft line 12, cited as 4:1)",
+      "8. CONFIRMED 2:4 (draft line 14, cited as 2:4)",
+    ]
+  })
+}
+
+test "a mistaken citation doesn't pass because the previous statement's is right" with scenarios {
+  with_tool(() => {
+    wrong = `She described the weather. (Tr. 2:4.) She blamed "thick fog." Tr. 3:3.`
+    expect correction_of(wrong, monday) == Correction {
+      verdicts: ["1. CORRECTED 2:4 (draft line 1, cited as 3:3)"],
+      warnings: [
+        "1: warning: 2:4 goes with no quotation in double quotation marks, so it isn't checked",
+      ],
+      saved: wrong.replace("3:3", "2:4"),
+    }
   })
 }
