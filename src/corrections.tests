@@ -477,3 +477,96 @@ test "a mistaken Id. gets its place, and keeps a full stop that ends the sentenc
   expect outcome_of(sentence.replace("@", mended), Hearing(samples.lines_of(testimony))).0
     == "CONFIRMED"
 }
+
+// In the rest, "$" is the citation of a statement that quotes nothing, and "#" is a quotation.
+const finished_statements: List<Str> = [
+  "She left (Tr. $). ",
+  "She left. Tr. $. ",
+  "She left. (Tr. $.) ",
+  "She left. [Tr. $.]\n",
+  "She left. (Tr. $) ",
+  "She left. *Tr. $.* ",
+  "She left (Tr. $).[1] ",
+  "She left. (See Tr. $ (Berg).) ",
+  "She left. (Tr. $, emphasis added.) ",
+  "She left (Tr. $). She hid. (Id.) ",
+]
+
+const unfinished_statements: List<Str> = ["She left (Tr. $), when ", "At Tr. $ "]
+
+const own_citations: List<Str> = [
+  "# (Tr. @).",
+  "#. Tr. @.",
+  "#. See Tr. @.",
+  "# at @.",
+  "#. Id. at @.",
+  "#\n(Tr. @).",
+  "#.\r\nTr. @.",
+  "# (Berg, Tr. @).",
+  "#. (Berg, Tr. @.)",
+  "#\n[I. Berg (recalled),\nTr. @].",
+  "# (Berg, Tr. @) before \"noon\" (Tr. 1:3).",
+  "#\n(Tr. @), then \"noon\" (Tr. 1:3).",
+  "#, Tr. @, and \"noon\", Tr. 1:3.",
+]
+
+// Each of these cites the quotation first, and then something else.
+const leading_citations: List<Str> = [
+  "At Tr. @ she said #; at Tr. $ she left.",
+  "At Tr. @ she said #, at Tr. $ she left.",
+  "At Tr. @ she said #. At Tr. $ she left.",
+  "At Tr. @ she said #. (She left it at Tr. $.)",
+  "At Tr. @ she said #.\n\nTr. $: her leaving.",
+  "See Tr. @ (#); Tr. $ (leaving).",
+  "See Tr. @ (#), Tr. $ (leaving).",
+  "- Tr. @ #\n- Tr. $ Her leaving.",
+  "At Tr. @ she said #, at Tr. 1:3 \"noon\".",
+  "At Tr. @ she said #, at Tr. $ and 1:3 \"noon\".",
+  "At Tr. @ she said # (and at Tr. 1:3 \"noon\").",
+  "(Tr. @) She said #\n(Tr. 1:3) She said \"noon\".",
+  "At Tr. @ (in cross-exam.) she said #.",
+]
+
+// The statement may happen to cite the quotation's own lines.
+data Paragraph { said: Said, is_mistaken: Bool, statement_cites: Said }
+
+fn expect_only_its_own_is_mended(paragraphs: [(Paragraph, Text)]) {
+  var written = "", mended = ""
+  for (paragraph, form) in paragraphs {
+    Paragraph { said, is_mistaken, statement_cites } = paragraph
+    text = "{form}\n\n".replace("#", "\"{said.words}\"").replace("$", statement_cites.numeric)
+    written.add(text.replace("@", if is_mistaken { "7:1-2" } else { said.numeric }))
+    mended.add(text.replace("@", said.numeric))
+  }
+
+  expect saved(written) == mended
+}
+
+test "a quotation's own citation is mended, and the statement before it keeps its own" (
+  drawn: List<(Paragraph, u8, u8)>,
+) {
+  expect_only_its_own_is_mended(drawn.map(((paragraph, statement, own)) => {
+    before = pick(finished_statements + unfinished_statements, statement)
+    (paragraph, "{before}Ms Berg said {pick(own_citations, own)}")
+  }))
+}
+
+test "a citation that ends its sentence is never a later quotation's" (
+  drawn: List<(Paragraph, u8, u8)>,
+) {
+  expect_only_its_own_is_mended(drawn.map(((paragraph, statement, next)) => {
+    after = pick(
+      ["She said #.", "She said #, and no more (Tr. 1:1-2:3).", "Then: #, she said (Tr. @)."],
+      next,
+    )
+    (paragraph, pick(finished_statements, statement) + after)
+  }))
+}
+
+test "a citation of the next statement doesn't displace one that leads a quotation" (
+  drawn: List<(Paragraph, u8)>,
+) {
+  expect_only_its_own_is_mended(
+    drawn.map(((paragraph, form)) => (paragraph, copy pick(leading_citations, form)))
+  )
+}
