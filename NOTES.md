@@ -2,7 +2,9 @@
 
 ## Open questions
 
-None.
+- **Does a semicolon inside the brackets count?** In `(Tr. 2:2), blaming "…" (emphasis added; Tr. 2:4)`,
+  the second citation is in brackets that open at the quotation, but it also follows a semicolon. Here
+  the semicolon wins, so the quotation keeps the first.
 
 ## Rules that must always hold
 
@@ -109,6 +111,15 @@ Quotations:
 - A citation isn't a quotation's if "but", "see also", "unlike" or the like comes between them, or
   words in single quotation marks. Nor is one in a footnote, a numbered paragraph or a sentence that
   comes after, or one in brackets that ends the clause before, as in `… (Tr. 1:4) and said "…"`.
+- A citation ends its sentence if a full stop follows it or ends its brackets. So it does if its brackets
+  follow a full stop on the same line, and the sentence after them doesn't start in lower case.
+- A citation is straight after a quotation if only punctuation and words such as "see", "at" and "Tr."
+  come between, with at most one new line. It isn't after a closing bracket or a bullet, or if it
+  starts a clause or a line of its own, as in `"…", at 4:3 she denies it`.
+- Brackets open at a quotation even after its full stop, unless three words in lower case then come
+  before the citation.
+- A citation that's followed by "and" or a semicolon doesn't lead the next quotation. One in brackets
+  does if no word comes between, or if it starts its line and has no comma after it.
 - In a list such as `(Tr. 2:2, 2:3)`, the citation nearest the quotation is checked. It isn't
   corrected if another in the list shares a line with the words, and the verdict is then LOCATED.
 - Nor is a citation corrected if it points to another quotation in its sentence that has none, as in

@@ -514,7 +514,9 @@ const own_citations: List<Str> = [
 const leading_citations: List<Str> = [
   "At Tr. @ she said #; at Tr. $ she left.",
   "At Tr. @ she said #, at Tr. $ she left.",
+  "At Tr. @ she said #, at Tr. $, however, she left.",
   "At Tr. @ she said #. At Tr. $ she left.",
+  "Tr. @: #\nTr. $: her leaving.",
   "At Tr. @ she said #. (She left it at Tr. $.)",
   "At Tr. @ she said #.\n\nTr. $: her leaving.",
   "See Tr. @ (#); Tr. $ (leaving).",

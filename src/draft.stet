@@ -92,6 +92,7 @@ fn find_quotations(draft: Str) -> List<Quotation> {
 }
 
 const punctuation = ascii_set(" \t\r\n.,;:()[]*_|-")
+const closers = ascii_set(")]*_")
 const source_words: List<Text> = ["tr", "transcript", "p", "pp", "page", "pages"]
 const lead_in_words: List<Text> = source_words + ["at", "see", "day", "hearing", "vol"]
 const citing_words: List<Text> = ["and", "also", "in", "evidence", "testimony"]
@@ -190,6 +191,37 @@ fn is_in_next_sentence(quoted: Str, before: Str, after: Str) -> Bool {
     and after.trim_start_chars(ascii_set(" ")).get(0) is some('a'..='z')
 }
 
+// Whether this text, which follows a closing bracket and runs up to a quotation, is more of the
+// same sentence.
+fn carries_on(after: Str) -> Bool {
+  rest = after.trim_start_chars(closers).trim_start()
+  rest == "(" or rest.get(0) is some('a'..='z' | ',' | ':' | ';')
+}
+
+// Whether a citation's brackets come between two sentences, as in "She left. (Id.) He stayed."
+fn is_between_sentences(stretch: Stretch, mention: Mention) -> Bool {
+  Stretch { text, from, to, .. } = stretch
+  clause = mention.clause else return false
+  (some(before), some(after)) =
+    (text.slice(from, clause.pair), text.slice(clause.end, to)) else return false
+
+  // A line's first word may be the number of an item.
+  [_, .., last_word] = unicode.words(before.cut_last('\n').1 else before) else return false
+  has_a_full_stop = mention.short_form?.rest is some(:alone(_))
+  has_a_break(last_word)
+    and not carries_on(after)
+    and (has_a_full_stop or not bare_words(after).is_empty())
+}
+
+// Whether a stretch's last citation ends its sentence, where no word of its own shows that. The
+// full stop may be inside brackets, or have a footnote's mark after it.
+fn ends_its_sentence(stretch: Stretch, mention: Mention) -> Bool {
+  after = stretch.text[mention.end..stretch.to]
+  after.trim_start_chars(closers).get(0) is some('.' | '?' | '!')
+    or after.replace(".]", ".)").split_text(".)").list()[1..].any(rest => not carries_on(rest))
+    or is_between_sentences(stretch, mention)
+}
+
 // Whether a citation is for the quotation after it. `between` is the text up to that.
 fn points_forward(between: Str) -> Bool {
   rest = between.trim_start_chars(ascii_set(")], \r\n"))
@@ -198,17 +230,67 @@ fn points_forward(between: Str) -> Bool {
   not (has_a_break(between) or turns_elsewhere(between) or ends_a_clause)
 }
 
-// Whether a citation is for the quotation before it. `before` is the text since that quotation, and
-// `after` is the text up to the next one, if that might take the citation. The quotation `is_cited`
-// if it has already taken one that came before it.
-fn points_back(is_cited: Bool, before: Str, after: Str?) -> Bool {
-  if turns_elsewhere(before) or ends_in_a_numbered_item(before) { return false }
-  is_on_same_line = not before.has('\n')
-  is_bracketed = is_in_brackets(before)
-  follows_at_once = bare_words(dates.without_dates(before)).all(word => {
+fn only_leads_in(before: Str) -> Bool {
+  bare_words(dates.without_dates(before)).all(word => {
     word != "At" and (lead_in_words.has(word.lower_ascii()) or word.parse_digits(10) is not none)
   })
+}
 
+// Whether a bracket that opened before this text is still open at its end.
+fn stays_open(text: Str) -> Bool {
+  var depth = 1
+  for byte in text.bytes {
+    if byte is '(' | '[' { depth += 1 }
+    if byte is ')' | ']' { depth -= 1 }
+    if depth == 0 { return false }
+  }
+
+  true
+}
+
+// Whether a citation comes straight after a quotation, or is in brackets that open there. `before`
+// is the text between the two, and `after` is what follows the citation.
+fn is_attached(quoted: Str, before: Str, after: Str) -> Bool {
+  (gap, inside) = before.cut_in(ascii_set("(["))
+  starts_an_item = gap.cut('\n').1 is some(line)
+    and (line.has('\n') or line.trim().get(0) is some('-' | '*' | '|'))
+  if quoted.ends_with(";") or before.has(';') or not stays_open(gap) or starts_an_item {
+    return false
+  }
+
+  // After a full stop, brackets may hold a sentence of their own.
+  if inside is some(text) and bare_words(gap).is_empty() and stays_open(text) {
+    is_prose = bare_words(text).count(word => word[0] is 'a'..='z') >= min_prose_words
+    return not (is_prose and has_a_break(gap))
+  }
+
+  // It may start a clause or a line of its own, as in `"…", at 4:3 she denies it`.
+  next = after.trim_start_chars(ascii_set(", "))
+  starts_a_clause = (quoted.ends_with(",") or before.starts_with(","))
+    and bare_words(before).has("at")
+    and next.get(0) is some('a'..='z' | 'A'..='Z')
+    and next.words().first() != "and"
+  starts_a_line = before.has('\n') and next.get(0) is some(':' | 'A'..='Z')
+  only_leads_in(before) and not (starts_a_clause or starts_a_line)
+}
+
+// Whether a citation that's attached to one quotation is set out to lead the next. `before` and
+// `after` are the text on each side of it, as far as those.
+fn leads_on(before: Str, after: Str) -> Bool {
+  rest = after.trim_start_chars(ascii_set(")], \r\n"))
+  if rest.starts_with(";") or rest.words().first() == "and" { return false }
+  some(beyond) = after.cut_in(ascii_set(")]")).1 else return true
+  if not is_in_brackets(before) or bare_words(beyond).is_empty() { return true }
+  before.has('\n') and not beyond.starts_with(",")
+}
+
+// Whether a citation is for the quotation before it, though it may not be attached. `before` is the
+// text since that quotation, and `after` is the text up to the next one, if that might take the
+// citation. The quotation `is_cited` if it has already taken one that came before it.
+fn points_back(is_cited: Bool, before: Str, after: Str?) -> Bool {
+  is_on_same_line = not before.has('\n')
+  is_bracketed = is_in_brackets(before)
+  follows_at_once = only_leads_in(before)
   if is_cited { return follows_at_once and is_bracketed and is_on_same_line }
   leads_its_line = after is some(text) and not text.has('\n')
   if follows_at_once and (is_on_same_line or is_bracketed or not leads_its_line) { return true }
@@ -242,13 +324,23 @@ fn share_out(
 
   sorted_out = stretch.sort_out(earlier.read(stretch, stretch.mentions(found)))
   var candidates = copy sorted_out.candidates
-  is_for_next =
-    next < given.size and candidates.last() is some(last) and points_forward(text[last.end..to])
+  is_for_next = next < given.size
+    and candidates.last() is some(last)
+    and points_forward(text[last.end..to])
+    and not ends_its_sentence(stretch, last)
   if candidates.first() is some(first) and edit given.get(next - 1) is some(previous) {
     (before, rest) = (stretch.text_before(first), text[first.end..to])
     after = if is_for_next and candidates.size == 1 { rest } else { none }
-    if points_back(previous is not none, before, after)
-        and not is_in_next_sentence(quotations[next - 1].text, before, rest) {
+    quoted = quotations[next - 1].text
+    is_one_list = first.listed_with.size == candidates.size - 1
+    leads_next = is_for_next
+      and is_one_list
+      and leads_on(before, text[candidates[candidates.size - 1].end..to])
+    is_its_own = (is_attached(quoted, before, rest) and not leads_next)
+      or points_back(previous is not none, before, after)
+    if is_its_own
+        and not (turns_elsewhere(before) or ends_in_a_numbered_item(before))
+        and not is_in_next_sentence(quoted, before, rest) {
       mention = candidates.remove(0)
       if mention.reading is :other_document and previous is not none {
         left_over.push(mention)
