@@ -1561,3 +1561,51 @@ test "a mistaken citation doesn't pass because the previous statement's is right
     }
   })
 }
+
+const with_inches = """
+  Skarv Bank Fisheries Arbitration
+
+   1  INGRID BERG, sworn                     1  Q. Who steered?
+   2  Cross-examination by MR OKAFOR         2  A. I did.
+   3  Q. What mesh did you use?              3  Q. For how long?
+   4  A. We used 5" mesh in Zone 3.          4  A. All morning.
+                   Page 1                                    Page 3
+
+   1  Q. Where were you?                     1  Q. Thank you.
+   2  A. We were at 62°15'30" north.         2  MS LEE: No questions.
+   3  Q. When?                               3  THE PRESIDENT: We adjourn.
+   4  A. At 06:15.                           4  (Adjourned.)
+                   Page 2                                    Page 4
+
+  """
+
+test "a mark for inches or seconds doesn't end a quotation" with scenarios {
+  with_tool(() => {
+    text = """
+      She said “We used 5" mesh in Zone 4” (Tr. 1:4).
+
+      She said "We were at 62°15'30" north" (Tr. 2:2).
+
+      She was “at 62°15’30” north” (Tr. 2:2).
+
+      She fished "in Zone 3" (Tr. 1:4) with 5" mesh.
+      """
+    expect correction_of(text, with_inches) == Correction {
+      verdicts: [
+        "1. MISQUOTED: the closest passage is 1:4 (draft line 1, cited as 1:4)",
+        "2. CONFIRMED 2:2 (draft line 3, cited as 2:2)",
+        "3. CONFIRMED 2:2 (draft line 5, cited as 2:2)",
+        "4. CONFIRMED 1:4 (draft line 7, cited as 1:4)",
+      ],
+      saved: text,
+    }
+  })
+}
+
+test "a false ending after a mark for inches isn't confirmed" with scenarios {
+  with_tool(() => {
+    write_file("hearing", with_inches)
+    expect verdict_on(`“We used 5" mesh in Zone 4” (Tr. 1:4)`)
+      == "1 1. MISQUOTED: the closest passage is 1:4"
+  })
+}
