@@ -157,3 +157,60 @@ test "a citation means the same, whichever of its spaces don't break" (spaces: L
   expect found.quotations[0].reference?.cited
     == read("\"a\" {written}").quotations[0].reference?.cited
 }
+
+const quoted_parts: List<Str> = [
+  "we used",
+  `5" mesh`,
+  "5” mesh",
+  `62°15'30"N`,
+  `a 4"x6" frame`,
+  `of 5"`,
+  "in Zone 3",
+  "at noon.",
+  "and then --",
+  "on\nthe bank",
+  "(at 06:15)",
+  "(a 3:1 mix)",
+  "the last ... ",
+]
+
+// What comes after a quotation. A mark for inches there follows a citation or a blank line.
+const unquoted_parts: List<Str> = [
+  " and ",
+  ". ",
+  "/",
+  "—",
+  " (",
+  ", *",
+  ` (Tr. 1:4) with 5" mesh, `,
+  ` at Tr. 1:4 with 5" mesh, `,
+  ` (Berg (recalled), 1:4, on 5" mesh) `,
+  ` [p. 4] with 5” mesh, `,
+  ` (12:15) with 5" mesh, `,
+  ` (Day 2/1/4) with 5" mesh, `,
+  ` (Id.) with 5" mesh, `,
+  "\r\n\r\nThe 5\" mesh, ",
+]
+
+type QuotedParts = List<u8> where 1 <= it.size <= 4
+
+test "a quotation is read whole, whatever numbers and marks are in it or after it" (
+  drawn: List<(QuotedParts, u8, u8, Bool)>,
+) {
+  var written = "", expected = List<Text>()
+  for (parts, opening, after, is_curly) in drawn {
+    words = parts.map(part => quoted_parts[Int(part) % quoted_parts.size])
+    quoted = ["", "[W]e ", "... so "][Int(opening) % 3] + words.join(" ")
+    written.add(if is_curly { "“{quoted}”" } else { "\"{quoted}\"" })
+    written.add(unquoted_parts[Int(after) % unquoted_parts.size])
+    expected.push(quoted)
+  }
+
+  expect read(written).quotations.map(quotation => copy quotation.text) == expected
+}
+
+test "a quotation inside another may end in a number, or have inches" {
+  inner = each("Zone 3", `5" mesh`)
+  quoted = each("he said “{inner}” twice", "he said \"{inner}\"")
+  expect pairs("“{quoted}” (1:2)") == "{quoted}=1:2"
+}
