@@ -133,6 +133,9 @@ Quotations:
 - Something like `10:15` is a time and not a citation, unless it follows "Tr.", opens a bracket,
   starts a line or follows its quotation directly. That's a warning, as is a citation with no
   quotation. Warnings don't change the exit code of `check`.
+- An `Id.` shows that a mark after a digit closed its quotation, as "Tr." does. A time or a ratio in
+  brackets doesn't, unless it would be read as a citation. In a quotation inside another, the mark means
+  inches only if enough marks follow to close both.
 - A draft with an unpaired quotation mark, or with no quotations, is refused.
 - `--corrected` won't overwrite the draft or any copy.
 

@@ -36,13 +36,71 @@ pub data UnpairedMark { file_line: Int }
 
 type Mark = opening | closing
 
-// A straight mark opens or closes according to what's around it.
-fn mark_at(draft: Str, at: Int, c: Char, is_inside: Bool) -> Mark? {
-  if c == '“' { return :opening }
-  if c is not '"' | '”' { return none }
+// The characters on each side of the mark `c`.
+fn neighbors(draft: Str, at: Int, c: Char) -> (Char, Char) {
   before = draft[..at].last_bytes(4).char_list().last() else ' '
   after = draft[at + c.utf8_size()..].first_bytes(4).char_list().first() else ' '
-  if before.is_digit() and not is_inside { return none }  // inches, as in 5" mesh
+  (before, after)
+}
+
+// Whether a mark seems to open a quotation, where it isn't known whether one is open already.
+fn seems_to_open(draft: Str, at: Int, c: Char) -> Bool {
+  if c != '"' { return c == '“' }
+  (before, after) = neighbors(draft, at, c)
+  if before.is_digit() or after.is_space() { return false }
+  is_set_off = before.is_space() or before is '(' | '[' | '-' | '–' | '—' | '/' | ':' | '*' | '_'
+  is_punctuated = after is '.' | ',' | ';' | ')' | ']' | '/' | '—'
+    and not draft[at + 1..].first_bytes(6).replace(" ", "").starts_with("...")
+  unicode.is_letter(after) or (is_set_off and not is_punctuated)
+}
+
+// Whether the text between two marks has a "Tr.", an "Id." or a citation in brackets.
+fn has_a_citation(text: Str) -> Bool {
+  // The brackets may have opened before the first mark, or may close after the second.
+  clauses = brackets.find_clauses("{text})")
+  days = day_names.find_names(text)
+  stretch = Stretch { text, clauses: [], days, forms: [], from: 0, to: text.size }
+  text.split_in(word_breaks).any(word => word.lower_ascii().starts_with("tr."))
+    or not short_forms.find_forms(text, text, []).is_empty()
+    or stretch.references().any(reference => {
+      (brackets.clause_at(clauses, reference.start) is not none
+          or not stays_open(text[reference.end()..]))
+        and not is_something_else(stretch, reference)
+    })
+}
+
+// Whether the paragraph closes `depth` quotations from this offset on, before it opens or cites
+// any.
+fn closes_later(draft: Str, from: Int, depth: Int) -> Bool {
+  var open = depth, at = from, since = from, is_line_blank = false
+  for c in draft[from..].chars {
+    if c == '\n' and is_line_blank { break }
+    is_line_blank = c == '\n' or (is_line_blank and c.is_space())
+    if c is '"' | '“' | '”' {
+      if seems_to_open(draft, at, c) or has_a_citation(draft[since..at]) { break }
+      (open, since) = (open - 1, at + c.utf8_size())
+      if open == 0 { return true }
+    }
+
+    at += c.utf8_size()
+  }
+
+  false
+}
+
+// A straight mark opens or closes according to what's around it. `depth` is how many quotations
+// are open.
+fn mark_at(draft: Str, at: Int, c: Char, depth: Int) -> Mark? {
+  if c == '“' { return :opening }
+  if c is not '"' | '”' { return none }
+  (before, after) = neighbors(draft, at, c)
+  is_inside = depth > 0
+
+  // Inches or seconds, as in 5" mesh.
+  if before.is_digit() and (not is_inside or closes_later(draft, at + c.utf8_size(), depth)) {
+    return none
+  }
+
   if c == '”' { return :closing }
   starts_a_word = before.is_space() or before is '(' | '[' | '\u{feff}'
   if is_inside {
@@ -64,7 +122,7 @@ fn find_quotations(draft: Str) -> List<Quotation> {
   var start = 0, text_start = 0, start_line = 0
   for (at, c) in unicode.char_indices(draft) {
     if c == '\n' { file_line += 1 }
-    match mark_at(draft, at, c, depth > 0) else continue {
+    match mark_at(draft, at, c, depth) else continue {
       :opening => {
         if depth == 0 {
           (start, text_start, start_line) = (at, at + c.utf8_size(), file_line)
@@ -92,6 +150,7 @@ fn find_quotations(draft: Str) -> List<Quotation> {
 }
 
 const punctuation = ascii_set(" \t\r\n.,;:()[]*_|-")
+const word_breaks = ascii_set_where(c => c is not 'a'..='z' | 'A'..='Z' | '.')
 const closers = ascii_set(")]*_")
 const source_words: List<Text> = ["tr", "transcript", "p", "pp", "page", "pages"]
 const lead_in_words: List<Text> = source_words + ["at", "see", "day", "hearing", "vol"]
@@ -163,6 +222,17 @@ fn is_a_ratio(reference: Reference, before: Str, after: Str) -> Bool {
     and not (lead_in_words.has(word) or citing_words.has(word))
     and before[rest.size..].count("\n") < 2
     and not after.trim_start_chars(ascii_set(" :(")).starts_with("\"")
+}
+
+// Whether a reference is really a time or a ratio.
+fn is_something_else(stretch: Stretch, reference: Reference) -> Bool {
+  Stretch { text, from, .. } = stretch
+  if not reference.looks_like_a_time() {
+    return is_a_ratio(reference, text[from..reference.start], text[reference.end()..])
+  }
+
+  not (is_set_out_as_citation(text_leading_to(stretch, reference))
+    or is_led_as_citation(stretch, reference))
 }
 
 // Whether the text between a quotation and a citation turns to other testimony, by a contrast or by
@@ -308,18 +378,14 @@ fn share_out(
   edit earlier: Antecedents,
   next: Int,
 ) -> List<Mention> {
-  Stretch { text, from, to, .. } = stretch
+  Stretch { text, to, .. } = stretch
   var found = List<Reference>(), left_over = List<Mention>()
   for reference in stretch.references() {
-    before = text[from..reference.start]
-    is_something_else = if reference.looks_like_a_time() {
-      not (is_set_out_as_citation(text_leading_to(stretch, reference))
-        or is_led_as_citation(stretch, reference))
+    if is_something_else(stretch, reference) {
+      left_over.push(mentions.just(reference))
     } else {
-      is_a_ratio(reference, before, text[reference.end()..])
+      found.push(reference)
     }
-
-    if is_something_else { left_over.push(mentions.just(reference)) } else { found.push(reference) }
   }
 
   sorted_out = stretch.sort_out(earlier.read(stretch, stretch.mentions(found)))
