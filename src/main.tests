@@ -1609,3 +1609,47 @@ test "a false ending after a mark for inches isn't confirmed" with scenarios {
       == "1 1. MISQUOTED: the closest passage is 1:4"
   })
 }
+
+const with_a_cover = """
+      SKARV BANK ARBITRATION                    APPEARANCES
+      Hearing of 9 June 2026                    Mr Okafor
+                                                Ms Lee
+
+                  Page 1                                    Page 2
+   1  INGRID BERG, sworn                     1  Q. Did you see the buoy?
+   2  Cross-examination by MR OKAFOR         2  A. I never saw any buoy.
+   3  Q. Where did you set your nets?        3  Q. Why not?
+   4  A. On the Skarv Bank.                  4  A. There was thick fog.
+                  Page 3                                    Page 4
+   1  Q. Who kept the log?                   1  Q. Who steered?
+   2  A. I do not recall.                    2  A. I had the wheel.
+   3  Q. When did you stop?                  3  Q. For how long?
+   4  A. We stopped at once.                 4  A. All morning.
+                  Page 5                                    Page 6
+   1  Q. Who gave the order?                 1  Q. Thank you.
+   2  A. The owner gave it.                  2  MS LEE: No questions.
+   3  Q. Did you obey?                       3  THE PRESIDENT: We adjourn.
+   4  A. I had no choice.                    4  (Adjourned.)
+                  Page 7                                    Page 8
+
+  """
+
+test "the pages after a cover have their own numbers" with scenarios {
+  with_tool(() => {
+    text = """
+      She fished "On the Skarv Bank" (Tr. 3:4).
+
+      She blamed "thick fog" (Tr. 2:4).
+
+      She "had no choice" (Tr. 7:4).
+      """
+    expect correction_of(text, with_a_cover) == Correction {
+      verdicts: [
+        "1. CONFIRMED 3:4 (draft line 1, cited as 3:4)",
+        "2. CORRECTED 4:4 (draft line 3, cited as 2:4)",
+        "3. CONFIRMED 7:4 (draft line 5, cited as 7:4)",
+      ],
+      saved: text.replace("2:4", "4:4"),
+    }
+  })
+}
