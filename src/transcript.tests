@@ -318,3 +318,46 @@ test "a page isn't cited by the part of its number that's left when a copy is cu
   expect transcript.warnings.map(warning => warning.message)
     == ["the copy stops in the number of its last page, so that page is left out"]
 }
+
+type FewPages = Int where 0 <= it <= 5
+
+// The pages that have no line numbers: some at each end, and perhaps one between.
+data Unlined { front: FewPages, back: FewPages, between: u8? }
+
+// Whether there's a blank row on each side of a page's number.
+data Spacing { above: Bool, below: Bool }
+
+test "whichever pages have no line numbers, every other has its own page number" (
+  printing: Printing,
+  unlined: Unlined,
+  spacing: Spacing,
+) {
+  Printing { style, page_count, line_count, first_page, .. } = printing
+  var small_pages = List<List<Text>>(), expected = List<Int>()
+  for index in -unlined.front..page_count + unlined.back {
+    page = first_page + unlined.front + index
+    var rows = small_page(page, List.filled(line_count, "This is on p{page}."), style)
+    label = rows.remove(if style.has_labels_below { rows.size - 1 } else { 0 })
+    is_between = unlined.between is some(at) and index == 1 + Int(at) % (page_count - 2)
+    if 0 <= index < page_count and not is_between {
+      expected.push(page)
+    } else {
+      name = "{Char(u8(65 + small_pages.size))}"
+      rows = List.filled_by(rows.size, row => if row < 2 { "    PART {name}" } else { "" })
+    }
+
+    var numbered: List<Text> = [label]
+    if spacing.above { numbered.insert(0, "") }
+    if spacing.below { numbered.push("") }
+    small_pages.push(if style.has_labels_below { rows + numbered } else { numbered + rows })
+  }
+
+  transcript = printing.read(small_pages)
+  expect_under_their_own_numbers(transcript)
+  expect transcript.pages.map(page => page.number) == expected
+}
+
+test "a copy is refused if it has a page at each end, or at neither, for its outermost numbers" {
+  (cover, index) = each(("", ""), ("COVER\nBerg\n", "INDEX\nDahl\n"))
+  expect read("{cover}Page 1\n1  a\n2  b\nPage 2\n1  c\n2  d\nPage 3\n{index}") fails :unclear_side
+}
