@@ -57,6 +57,11 @@ The copy:
   and no two neighbors both have one, all the numbers are taken for the sheets'.
 - If the first or last panel has no number, and the others' are each midway between two panels with
   nothing to say whose they are, the copy is refused.
+- A page with no line numbers can't be cited. It gets a warning only as any text outside the panels
+  does, or if it's beside a page that has them.
+- If there are page numbers both before the first numbered line and after the last, they're on the side
+  that leaves none without a page. Two rows of text count as a page, and one row may. Headers and footers
+  that come back between the panels don't. The spacing is weighed too, and a tie is refused.
 - A time before the margin isn't testimony. Nor is a time to the second at the end of a line, if
   three quarters of the copy's lines have one.
 

@@ -57,7 +57,7 @@ fn reads_like_speech(phrase: [Cell]) -> Bool {
     or (endings.any(ending => last.ends_with(ending)) and not abbreviations.has(last.lower_ascii()))
 }
 
-fn phrases_in(cells: [Cell]) -> List<List<Cell>> {
+pub fn phrases_in(cells: [Cell]) -> List<List<Cell>> {
   var phrases = List<List<Cell>>()
   for index, cell in cells {
     if index == 0 or cell.start - cells[index - 1].end >= phrase_gap { phrases.push([]) }

@@ -169,6 +169,20 @@ fn Setting.has_a_stray_end(self, run: Run) -> Bool {
     or (last.number > @usual_last_line and not @is_like_the_others(last, earlier))
 }
 
+// Whether a run is just the numbers of short pages, one under another. A blank page's margin is
+// bare numbers too, but they're at most double-spaced.
+fn counts_pages(run: Run, sheet: Sheet) -> Bool {
+  [first, _, ..] = run.entries else return false
+  is_spread_out = run.last().row - first.row > 2 * (run.entries.size - 1)
+
+  // It may start in a header, at the 1 of "Day 1".
+  run.entries[if first.cell > 0 { 1 } else { 0 }..].all(entry => {
+    labels.labels_in(sheet.rows[entry.row].cells).any(label => {
+      label.end == entry.end and (label.is_worded or is_spread_out)
+    })
+  })
+}
+
 // Each sheet's runs, without the numbers that only happen to be printed under them.
 pub fn runs_of(sheets: [Sheet]) -> List<List<Run>> {
   var runs_by_sheet = sheets.map(runs.find_runs)
@@ -182,6 +196,7 @@ pub fn runs_of(sheets: [Sheet]) -> List<List<Run>> {
     }
 
     on_sheet.retain(run => run.entries.size > 1 or run.first().number == 1)
+    on_sheet.retain(run => not counts_pages(run, sheet))
   }
 
   runs_by_sheet

@@ -2,13 +2,13 @@
 // of a copy are all laid out alike, and a sheet's number is somewhere else.
 
 // How many columns a page number may stray from its usual place.
-const column_tolerance = 3
+pub const column_tolerance = 3
 
 // A number that's further from its panel than this many rows is weak evidence.
 const near_rows = 8
 
 // How far apart the numbers of two pages on one sheet can be.
-const sheet_span = 3
+pub const sheet_span = 3
 
 // The number that's nearest to a panel, on one side of it.
 pub data Sighting {
@@ -26,8 +26,9 @@ pub data Evidence { votes: Int = 0, in_sequence: Int = 0, in_place: Int = 0, nea
 
 pub Evidence is Ordered
 
-// `pages` has each panel's own number.
-pub data Numbering { pages: List<Int?>, evidence: Evidence = Evidence {} }
+// `pages` has each panel's own number. `uneven` of those aren't as far from their panels as the
+// rest.
+pub data Numbering { pages: List<Int?>, evidence: Evidence = Evidence {}, uneven: Int = 0 }
 
 // A typical one of the commonest kind. The sheet's number is further out, so the nearer wins a tie.
 fn usual_of(seen: [Sighting]) -> Sighting? {
@@ -104,7 +105,7 @@ pub fn number_panels(beside: [Sighting?], pitch: Int?) -> Numbering {
 
   in_place = Set.of(seen.filter(number => number.is_in_place(usual)).map(number => number.page))
   var sequence = Sequence { usual, pitch, in_place }
-  var evidence = Evidence { in_place: in_place.size, nearness: -usual.gap }
+  var evidence = Evidence { in_place: in_place.size, nearness: -usual.gap }, uneven = 0
   for index, sighting in beside {
     number = sighting else continue
     if not (number.is_in_place(usual) or sequence.is_continued_by(number)) { continue }
@@ -116,10 +117,11 @@ pub fn number_panels(beside: [Sighting?], pitch: Int?) -> Numbering {
       evidence.in_sequence += 1
     }
 
+    if number.gap != usual.gap and number.depth != usual.depth { uneven += 1 }
     pages[index] = number.page
     sequence.own.push(number.page)
     sequence.taken.add(number.page)
   }
 
-  Numbering { pages, evidence }
+  Numbering { pages, evidence, uneven }
 }

@@ -1,4 +1,5 @@
 // Cuts each tier at its gutter, and gives each panel its page number.
+import ./ends
 import ./grid { Sheet }
 import ./gutter { PanelRow }
 import ./labels { Label }
@@ -25,31 +26,60 @@ pub data Layout {
 
 fn Layout.first_numbered(self) -> (Int, Int, Side)? { copy @page_numbers.keys().first() }
 
-// Each page number is midway between two panels, and the first panel or the last has none.
-pub data UnclearSide {}
+// Each page number is midway between two panels. Either the first panel or the last has none, or
+// there's one to spare, which could be for a page with no line numbers at either end.
+pub type UnclearSide = number_lacking | number_to_spare
+
+// How a copy reads if its page numbers are on one side.
+data Trial {
+  layout: Layout,
+  evidence: Evidence,
+  rows_by_sheet: List<List<Int>>,  // where the panels' numbers are
+  unnumbered: Int,  // how many panels with lines get none
+  uneven: Int,  // and how many numbers aren't as far from their panels as the rest
+}
+
+fn side_of(above: Trial, below: Trial, sheets: [Sheet], tiers_by_sheet: [List<Tier>]) -> LabelSide {
+  likelier = if above.evidence >= below.evidence { above } else { below }
+  gaps = (-above.evidence.nearness, -below.evidence.nearness)
+  outer = ends.compare(sheets, tiers_by_sheet, likelier.rows_by_sheet, gaps)
+  var lean = outer.lean
+
+  // With numbers beyond the lines at both ends, each side numbers the panels about equally well.
+  if outer.are_unlined {
+    lean += (below.evidence.nearness - above.evidence.nearness).sign()
+      + (above.uneven - below.uneven).sign()
+      + (above.unnumbered - below.unnumbered).sign()
+    if lean == 0 { fail UnclearSide.number_to_spare }
+  }
+
+  if lean != 0 {
+    return if lean > 0 { :below } else { :above }
+  }
+
+  if above.evidence == below.evidence
+      and above.layout.first_numbered() != below.layout.first_numbered() {
+    fail UnclearSide.number_lacking
+  }
+
+  likelier.layout.label_side
+}
 
 // A transcript numbers all its pages on the same side. Between two tiers, only that says which of
 // them a number belongs to, so the whole copy is tried both ways.
 pub fn layout_of(sheets: [Sheet], tiers_by_sheet: [List<Tier>]) -> Layout {
-  (above, for_above) = layout_with(:above, sheets, tiers_by_sheet)
-  (below, for_below) = layout_with(:below, sheets, tiers_by_sheet)
-  if for_above == for_below and above.first_numbered() != below.first_numbered() {
-    fail UnclearSide {}
-  }
-
+  above = trial_of(:above, sheets, tiers_by_sheet)
+  below = trial_of(:below, sheets, tiers_by_sheet)
+  side = side_of(above, below, sheets, tiers_by_sheet)
   var time_lead: Int? = none
   for index, sheet in sheets {
     for tier in tiers_by_sheet[index] { time_lead = time_lead else gutter.time_lead(tier, sheet) }
   }
 
-  Layout { ..if for_above >= for_below { above } else { below }, time_lead }
+  Layout { ..if side == :above { above.layout } else { below.layout }, time_lead }
 }
 
-fn layout_with(
-  side: LabelSide,
-  sheets: [Sheet],
-  tiers_by_sheet: [List<Tier>],
-) -> (Layout, Evidence) {
+fn trial_of(side: LabelSide, sheets: [Sheet], tiers_by_sheet: [List<Tier>]) -> Trial {
   pitch = usual_pitch(sheets, tiers_by_sheet, side)
   var layout = Layout { label_side: side, usual_pitch: pitch else min_pitch, page_numbers: Map() }
   var places = List<(Int, Int, Side)>(), beside = List<Sighting?>()
@@ -67,11 +97,20 @@ fn layout_with(
   }
 
   found = numbering.number_panels(beside, pitch)
+  var rows_by_sheet = List<List<Int>>.filled(sheets.size, []), unnumbered = 0
   for index, page in found.pages {
-    if page is some(number) { layout.page_numbers[places[index]] = number }
+    if page is some(number) and beside[index] is some(sighting) {
+      (sheet_number, top, _) = places[index]
+      layout.page_numbers[places[index]] = number
+      rows_by_sheet[sheet_number - 1].push(
+        if side == :above { top - sighting.depth } else { top + sighting.depth }
+      )
+    } else if beside[index]?.has_lines != false {
+      unnumbered += 1
+    }
   }
 
-  (layout, found.evidence)
+  Trial { layout, evidence: found.evidence, rows_by_sheet, unnumbered, uneven: found.uneven }
 }
 
 // The tier's nearest row that has labels, and the next. One panel's number may be a row further off
@@ -182,6 +221,14 @@ fn numbers_beside(
   edge = Int.max_value()
   left = number_between(tier.margin.column(), column else edge, tier, rows)
   right = number_between(column else edge, edge, tier, rows)
+
+  // If the page on the left has no line numbers, the tier's first margin is its neighbor's.
+  if right is none
+      and left is some(own)
+      and number_between(0, tier.margin.column(), tier, rows) is some(unlined) {
+    return (Sighting { ..own, is_paired: own.page - unlined.page is 1 | 2 }, none)
+  }
+
   (some(a), some(b)) = (left, right) else return (left, right)
 
   // Pages run across the sheet or down it, so neighbors are one or two apart.

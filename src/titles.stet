@@ -11,7 +11,7 @@ const max_pages_per_title = 8
 
 // A row's words, whatever its numbers are, if it could be a title. That has a capital letter or a
 // web address, and no page number.
-fn wording_of(row: Row) -> Text? {
+pub fn wording_of(row: Row) -> Text? {
   is_like_a_name =
     row.cells.any(cell => cell.text != unicode.lower(cell.text) or cell.text.starts_with("www."))
   if not is_like_a_name or not labels.labels_in(row.cells).is_empty() { return none }

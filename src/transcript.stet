@@ -17,6 +17,7 @@ spec fn comes_before(a: Place, b: Place) -> Bool {
 pub type Unreadable =
   | no_pages
   | unclear_side
+  | spare_number
   | repeated_page(page: Int, first_sheet: Int, second_sheet: Int)
 
 pub fn Unreadable.message(self) -> Text {
@@ -24,6 +25,9 @@ pub fn Unreadable.message(self) -> Text {
     :no_pages => "found no panel that has a page number and numbered lines"
     :unclear_side => {
       "a panel has no page number, and there's no telling whether the others are above their panels or below them"
+    }
+    :spare_number => {
+      "a page has no line numbers, and there's no telling whether the page numbers are above their panels or below them"
     }
     :repeated_page(page, first, second) => {
       "page {page} is printed twice, on sheets {first} and {second}, so a citation could mean either"
@@ -41,7 +45,10 @@ fn missing_pages(after: Int, before: Int) -> Text {
 
 // The printed page numbers decide the order, whether the panels run down the sheet or across it.
 pub fn read(text: Str) -> Transcript {
-  found = pages.read_pages(text) catch _ { fail Unreadable.unclear_side }
+  found = pages.read_pages(text) catch e {
+    fail if e == :number_lacking { Unreadable.unclear_side } else { Unreadable.spare_number }
+  }
+
   if found.pages.is_empty() { fail Unreadable.no_pages }
   var ordered = found.pages.sorted_by(page => page.number), warnings = copy found.warnings
   for index in 1..ordered.size {

@@ -359,5 +359,82 @@ test "whichever pages have no line numbers, every other has its own page number"
 
 test "a copy is refused if it has a page at each end, or at neither, for its outermost numbers" {
   (cover, index) = each(("", ""), ("COVER\nBerg\n", "INDEX\nDahl\n"))
-  expect read("{cover}Page 1\n1  a\n2  b\nPage 2\n1  c\n2  d\nPage 3\n{index}") fails :unclear_side
+  expect read("{cover}Page 1\n1  a\n2  b\nPage 2\n1  c\n2  d\nPage 3\n{index}") fails :spare_number
+}
+
+test "the numbers of short pages with no lines aren't a margin" {
+  label = each("          Page #", "               #")
+  front =
+    List.filled_by(3, at => "{label.replace("#", "{at + 1}")}\n  PART {at}\n  Berg\n").join("")
+  transcript = read("{front}{label.replace("#", "4")}\n1  This is on p4.\n2  This is on p4.\n")
+  expect transcript.pages.map(page => page.number) == [4] and transcript.warnings == []
+}
+
+test "a header's number and the numbers of pages with no lines aren't a margin" {
+  pages = [2, 3, 4].map(page => {
+    rows = if page < 4 { "    PART\n    Berg\n" } else { "1  a\n2  b" }
+    "{rows}\n                {page}\n"
+  })
+
+  expect read("1 May 2026, Day 1\n\n{pages.join("")}").lines.map(line => line.place.text())
+    == ["4:1", "4:2"]
+}
+
+test "the sheets' numbers aren't the pages' because the left pages have no lines" {
+  sheets = [1, 3].map(page => """
+          {page}                           {page + 1}
+      PART                    1  a
+      Berg                    2  b
+                              3  c
+
+                                         Page {page / 2 + 11}
+
+    """)
+  expect read(sheets.join("")).pages.map(page => page.number) == [2, 4]
+}
+
+test "a sheet's number that's printed like the pages' doesn't hide the last of theirs" {
+  copy_text = """
+      COVER                   APPEARANCES
+      Berg                    Dahl
+
+              Page 2                  Page 3
+
+    1  a                    1  c
+    2  b                    2  d
+
+              Page 4                  Page 5
+
+              Page 1
+
+    1  e
+    2  f
+
+              Page 6
+
+              Page 2
+    """
+  expect read(copy_text).pages.map(page => page.number) == [4, 5, 6]
+}
+
+test "a sheet's number doesn't pass for that of a page with no lines" {
+  copy_text = """
+    Page 1                  Page 3
+
+    1  a                    1  d
+    2  b                    2  e
+    3  c                    3  f
+    Page 2                  Page 4
+
+       EXHIBITS             1  g
+       Log                  2  h
+                            3  i
+    Page 5
+
+       INDEX
+       Berg
+
+    Page 2
+    """
+  expect read(copy_text).pages.map(page => page.number) == [1, 3, 4]
 }
