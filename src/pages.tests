@@ -231,3 +231,12 @@ test "half of the right margin's number isn't testimony" {
   expect found.has("!1:10 ")
   expect found.has("11: text at 1:10 runs into the next panel, so it's left out")
 }
+
+test "testimony to the left of a short page is reported, though it's lower down" {
+  expect unpacked([
+    heading,
+    "                        1  A. Yes.",
+    "   A. It was cod.",
+    "   and then ling",
+  ]) == ["2:1 A. Yes.", "3: this text isn't on a numbered line of any page, so it's left out"]
+}
