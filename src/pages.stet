@@ -251,7 +251,15 @@ fn Pages.add_sheet(
         left.push(Leftover { file_line: row.file_line, cells: row.cells })
       }
 
-      is_dealt_with[tier.top..tier.top + panel.rows.size].fill(true)
+      end = tier.top + panel.rows.size
+      is_dealt_with[tier.top..end].fill(true)
+      if panel.side == :left {
+        // The panel runs on below its last number, and what's to its left there isn't part of it.
+        for row in sheet.rows[min(tier.bottom + 1, end)..end] {
+          cells = row.cells.filter(cell => cell.start < panel.column)
+          left.push(Leftover { file_line: row.file_line, cells })
+        }
+      }
     }
 
     @warn_of_text_beside(sheet, tier)
