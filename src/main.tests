@@ -1653,3 +1653,24 @@ test "the pages after a cover have their own numbers" with scenarios {
     }
   })
 }
+
+test "a place after a kind of document is saved as written, whatever comes between" with scenarios {
+  with_tool(() => {
+    cited = each(
+      "Annex II, p. 6, line 2",
+      "Berg Statement, 3 May 2025, p. 6, lines 2-3",
+      "Statement of Ingrid Berg, p. 6, lines 2-3",
+      "Exhibit C-12 (Logbook), p. 6, line 2",
+      "Berg Deposition Transcript, 45:12-14",
+    )
+    text = "She blamed \"thick fog\" ({cited})."
+    expect correction_of(text, monday) == Correction {
+      verdicts: ["1. LOCATED 2:4 (draft line 1, no citation)"],
+      warnings: ["1: warning: {cited} is taken for another document's page, so it isn't checked"],
+      saved: text,
+    }
+
+    expect correction_of(`She blamed "thick fog" (Opening Statement, Tr. 2:4).`, monday).verdicts
+      == ["1. CONFIRMED 2:4 (draft line 1, cited as 2:4)"]
+  })
+}
