@@ -572,3 +572,55 @@ test "a citation of the next statement doesn't displace one that leads a quotati
     drawn.map(((paragraph, form)) => (paragraph, copy pick(leading_citations, form)))
   )
 }
+
+const document_kinds: List<Str> = [
+  "Annex",
+  "see the Berg Statement",
+  "Ex.",
+  "EXHIBIT",
+  "Counter-memorial",
+  "Berg Deposition Transcript",
+  "Deposition\ntranscript",
+  "Day 2, Report",
+]
+
+const particulars: List<Str> = [
+  " II", " of Ingrid Berg", ", 3 May 2025", " C-12 (Logbook)", ": vol. 2", "/b",
+]
+
+const places: List<Str> = [
+  ", p. 6, line 2", ", 45:12-14", " at 45:12", ", page 6", " (p. 6, ll. 2-3)",
+]
+
+type Particulars = List<u8> where it.size <= 3
+
+test "in brackets, a place is the last document's that was named, and only the transcript's is mended" (
+  drawn: List<(Sentence, u8, Particulars, u8, u8)>,
+) {
+  _ = expect_only_citations_change(drawn.map(((sentence, kind, details, place, form)) => {
+    name = pick(document_kinds, kind) + details.map(detail => pick(particulars, detail)).join("")
+    forms: List<Str> = [
+      "(NAMEPLACE)",
+      "(NAMEPLACE, 7:1)",
+      "(NAMEPLACE; @)",
+      "(Tr. @, NAMEPLACE)",
+      "(NAME, Tr. @)",
+      "(NAME, Transcript, @)",
+      "(NAME, Day 2, @)",
+    ]
+
+    (sentence, pick(forms, form).replace("NAME", name).replace("PLACE", pick(places, place)))
+  }))
+}
+
+test "a deposition's transcript is another document outside brackets too" {
+  cited = each(
+    "Berg Deposition Transcript, 45:12-14",
+    "Deposition Transcript at 45:12",
+    "Deposition Transcript at 45",
+    "page 45 of the Deposition Transcript",
+  )
+  written = "She blamed \"thick fog\". See {cited}."
+  expect saved(written) == written
+  expect draft.read(written).warnings[0].message.contains("another document's page")
+}
