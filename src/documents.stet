@@ -1,5 +1,6 @@
 // Recognizes where a draft names some document other than the transcript.
 import unicode
+import ./prose { is_word, token_at }
 import ./tags
 
 // How many words after "of" may go to name a document.
@@ -21,10 +22,56 @@ pub fn words_in(text: Str) -> List<Text> {
     .map(word => word.lower_ascii())
 }
 
+// Whether the word after this text is the second of "Deposition Transcript".
+fn names_a_deposition(before: Str, word: Str) -> Bool {
+  word.equals_no_case_ascii("transcript")
+    and unicode
+      .split_suffix_where(before, c => c.is_space()).0.bytes
+      .last_items("deposition".size)
+      .equals_no_case_ascii("deposition")
+}
+
+// Whether the word at this offset says that the hearing's transcript is meant.
+pub fn means_the_transcript(text: Str, at: Int) -> Bool {
+  word = token_at(text, at)
+  word.lower_ascii() is "tr" | "transcript" | "day" and not names_a_deposition(text[..at], word)
+}
+
+// What follows the last word that means the transcript.
+fn since_the_transcript(text: Str) -> Str {
+  var at = 0, start = 0
+  while at < text.size {
+    end = at + token_at(text, at).size
+    if means_the_transcript(text, at) { start = end }
+    at = end
+  }
+
+  text[start..]
+}
+
 // Whether there are words here, and none of them says that the transcript is meant.
 pub fn names_another(text: Str) -> Bool {
-  words = words_in(text)
-  not words.is_empty() and not words.any(word => word is "tr" | "transcript" | "day")
+  not words_in(text).is_empty() and since_the_transcript(text).size == text.size
+}
+
+fn starts_with_a_kind(text: Str) -> Bool {
+  (kinds + short_kinds).any(kind => {
+    text.bytes.first_items(kind.size).equals_no_case_ascii(kind)
+      and (kind.ends_with(".") or not is_word(token_at(text, kind.size)))
+  })
+}
+
+// Whether a kind of document is named here, with its capital, and the transcript isn't named since.
+pub fn names_a_kind_last(text: Str) -> Bool {
+  rest = since_the_transcript(text)
+  var at = 0
+  while at < rest.size {
+    word = token_at(rest, at)
+    if tags.starts_with_capital(word) and starts_with_a_kind(rest[at..]) { return true }
+    at += word.size
+  }
+
+  false
 }
 
 // As "C-12", "4" and "B" do.
@@ -47,7 +94,7 @@ pub fn named_at_end(text: Str, may_be_lower_case: Bool) -> Int? {
       return if may_be_lower_case or tags.starts_with_capital(word) { before.size } else { none }
     }
 
-    if not (word == "at" or designates(word)) { return none }
+    if not (word == "at" or designates(word) or names_a_deposition(before, word)) { return none }
     rest = before
   }
 }

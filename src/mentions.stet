@@ -82,9 +82,15 @@ fn Stretch.whole_clause(self, clause: Clause, reading: Reading) -> Mention {
 // The reference with the name of its document, as in "Log, p. 6" or "p. 6 of the log".
 fn Stretch.in_other_document(self, reference: Reference, from: Int, clause: Clause?) -> Mention? {
   (lead, end) = (reference.lead(@text), reference.end())
-  if words_in(@text[lead..reference.start]).first() is some("tr" | "transcript") { return none }
+  if documents.means_the_transcript(@text, lead) { return none }
   start = min(from, lead)
   named_before = documents.named_at_end(@text[start..lead], reference.cited is :pages(_, _))
+    else if clause is some(own) and documents.names_a_kind_last(@text[own.start..lead]) {
+      max(own.start - start, 0)
+    } else {
+      none
+    }
+
   named_after = documents.named_at_start(@text[end..@to])
   if named_before is none and named_after is none { return none }
   Mention {
