@@ -1674,3 +1674,19 @@ test "a place after a kind of document is saved as written, whatever comes betwe
       == ["1. CONFIRMED 2:4 (draft line 1, cited as 2:4)"]
   })
 }
+
+test "a time that starts the sentence after a citation is saved as written" with scenarios {
+  with_tool(() => {
+    text = `She blamed "thick fog." Tr. 2:4. At 10:15 she said "We stopped at once".`
+    expect correction_of(text, monday) == Correction {
+      verdicts: [
+        "1. CONFIRMED 2:4 (draft line 1, cited as 2:4)",
+        "2. LOCATED 4:1 (draft line 1, no citation)",
+      ],
+      warnings: [
+        "1: warning: 10:15 isn't checked. If it's a citation and not a time, write (Tr. 10:15) after its quotation",
+      ],
+      saved: text,
+    }
+  })
+}
