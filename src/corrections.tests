@@ -624,3 +624,33 @@ test "a deposition's transcript is another document outside brackets too" {
   expect saved(written) == written
   expect draft.read(written).warnings[0].message.contains("another document's page")
 }
+
+test "a time is saved as written, whatever cites or mentions the transcript before it" {
+  before = each(
+    "See Tr. 2:3. ",
+    "See Tr. 2. ",
+    "See p. 2. ",
+    "She left (Tr. 2:3). ",
+    "She left. (Tr. 2:3.) ",
+    "She left [Tr. 2] ",
+    "See Tr. 1:1. See id. at 2:3. ",
+    "She read the transcript. ",
+    "She turned the page! ",
+  )
+  time = each("At 10:15", "at 9:05", "By 10:15-10:30", "10:15 was when")
+  written = "{before}{time} she said \"thick fog\"."
+  expect saved(written) == written
+  expect draft.read(written).warnings.last()?.message.contains("not a time") == true
+}
+
+test "a time that starts a clause after a citation is saved as written" {
+  written = "She left at Tr. 2:3{each(",", ";")} at 10:15 she said \"thick fog\"."
+  expect saved(written) == written
+}
+
+test "what looks like a time is still mended if the words before it are its own" {
+  cited =
+    each("Tr. at @", "Tr. 2 at @", "Tr. vol. 2, @", "Tr. (Berg) @", "Transcript, @", "Tr. No. 2, @")
+  text = "See Tr. 2:3. She said \"thick fog\" ({cited})."
+  expect saved(text.replace("@", "10:15")) == text.replace("@", "1:2")
+}
