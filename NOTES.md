@@ -138,6 +138,8 @@ Quotations:
 - Something like `10:15` is a time and not a citation, unless it follows "Tr.", opens a bracket,
   starts a line or follows its quotation directly. That's a warning, as is a citation with no
   quotation. Warnings don't change the exit code of `check`.
+- A "Tr." or "page" doesn't reach a time past the end of its sentence or its brackets. Outside brackets,
+  nor does it in `Tr. 2:4, at 10:15`.
 - An `Id.` shows that a mark after a digit closed its quotation, as "Tr." does. A time or a ratio in
   brackets doesn't, unless it would be read as a citation. In a quotation inside another, the mark means
   inches only if enough marks follow to close both.

@@ -632,8 +632,9 @@ test "a time is saved as written, whatever cites or mentions the transcript befo
     "See p. 2. ",
     "She left (Tr. 2:3). ",
     "She left. (Tr. 2:3.) ",
-    "She left [Tr. 2] ",
+    "In evidence [Tr. 1:2] ",
     "See Tr. 1:1. See id. at 2:3. ",
+    "(See Tr. 2:3. ",
     "She read the transcript. ",
     "She turned the page! ",
   )
@@ -644,7 +645,7 @@ test "a time is saved as written, whatever cites or mentions the transcript befo
 }
 
 test "a time that starts a clause after a citation is saved as written" {
-  written = "She left at Tr. 2:3{each(",", ";")} at 10:15 she said \"thick fog\"."
+  written = "So it was at Tr. 1:2{each(",", ";")} at 10:15 she said \"thick fog\"."
   expect saved(written) == written
 }
 

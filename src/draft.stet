@@ -8,6 +8,7 @@ import ./documents
 import ./extent
 import ./mentions { Mention, Stretch }
 import ./pages { Warning }
+import ./prose { token_at }
 import ./references { Reference, Target }
 import ./short_forms
 
@@ -181,12 +182,30 @@ fn is_in_brackets(before: Str) -> Bool {
     and before[at] is '(' | '['
 }
 
+// Whether the last "Tr." or "page" in this text is done with, as in "Tr. 2:4. At".
+fn has_moved_on(before: Str) -> Bool {
+  var at = 0, start = 0
+  while at < before.size {
+    word = token_at(before, at)
+    if source_words.has(word.lower_ascii()) { start = at }
+    at += word.size
+  }
+
+  since = before[start..]
+  cited = references.find_references(since, 0).last()?.cited
+  if not stays_open(since) { return true }
+
+  // In brackets, a full stop may be an abbreviation's, and "at" may bring in one more of a list.
+  if is_in_brackets(before) { return cited is not none and has_a_break(since) }
+  has_a_break(since) or (cited is some(:lines(_)) and bare_words(since).last() == "at")
+}
+
 // Whether something that looks like a time of day is set out as only a citation would be. `before`
 // is the text since the last quotation.
 fn is_set_out_as_citation(before: Str) -> Bool {
   words = bare_words(before.cut_last('\n').1 else before).map(word => word.lower_ascii())
   words.is_empty()
-    or words.last_items(4).any(word => source_words.has(word))
+    or (words.last_items(4).any(word => source_words.has(word)) and not has_moved_on(before))
     or before.trim_end().bytes.last() is some('(' | '[')
     or (is_in_brackets(before) and words.last_items(2).any(word => word is "day" | "see"))
 }
@@ -199,15 +218,13 @@ fn is_led_as_citation(stretch: Stretch, reference: Reference) -> Bool {
 }
 
 // The text that may set a reference out as a citation. The "Tr." that masks an "Id." does that only
-// for its own places, and not for the time in "Id. at 4:3. At 10:15".
+// for its own places, and not for the time in "Id. at 4, by 10:15".
 fn text_leading_to(stretch: Stretch, reference: Reference) -> Str {
   Stretch { text, forms, from, .. } = stretch
   form = forms.get(forms.partition_point(form => form.end <= reference.start) - 1)
   if form is some(last) and last.rest is not :alone(_) and from <= last.start {
     since = text[last.end..reference.start]
-    if since.replace("and", "").bytes.any(b => b.is_letter() or b is '.' | ')' | ']') {
-      return since
-    }
+    if since.replace("and", "").bytes.any(b => b.is_letter()) { return since }
   }
 
   text[from..reference.start]
