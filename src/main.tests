@@ -1690,3 +1690,26 @@ test "a time that starts the sentence after a citation is saved as written" with
     }
   })
 }
+
+test "an Id. that may be a case's is saved as written" with scenarios {
+  with_tool(() => {
+    text = """
+      She blamed "thick fog" (Tr. 2:4). See Smith v Jones, 12 F.3d 45. A master must have "stopped at once" (Id. at 48).
+
+      She fished "On the Skarv Bank" (Tr. 1:4). On 14 May she "never saw any buoy" (Id. at 2:2). Of the log, "I do not recall" (Id. at 3:1).
+      """
+    expect correction_of(text, monday) == Correction {
+      verdicts: [
+        "1. CONFIRMED 2:4 (draft line 1, cited as 2:4)",
+        "2. DOUBTFUL 4:1 (draft line 1, cited as Id. at 48)",
+        "3. CONFIRMED 1:4 (draft line 3, cited as 1:4)",
+        "4. CONFIRMED 2:2 (draft line 3, cited as Id. at 2:2)",
+        "5. CORRECTED 3:3 (draft line 3, cited as Id. at 3:1)",
+      ],
+      saved: text.replace("3:1", "3:3"),
+    }
+
+    expect checked(text).stdout
+      .contains("    The citation is left as written: it may be another document's.\n")
+  })
+}
