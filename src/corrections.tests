@@ -655,3 +655,38 @@ test "what looks like a time is still mended if the words before it are its own"
   text = "See Tr. 2:3. She said \"thick fog\" ({cited})."
   expect saved(text.replace("@", "10:15")) == text.replace("@", "1:2")
 }
+
+// What may come between a citation and an "Id.", and whether that might cite something else.
+table Aside | text: Str                         | may_cite: Bool {
+  reported  | "See Smith v Jones, 12 F.3d 45. " | true
+  neutral   | "So held in [2019] UKSC 5.\n\n"   | true
+  journal   | "Holm, ICES Journal, vol. 12. "   | true
+  exhibit   | "See Exhibit C-12. "              | true
+  timed     | "She said so at 4:15. "           | true
+  narrative | "She went home. "                 | false
+  quoted    | "She wrote \"Zone 3\". "          | false
+}
+
+test "an Id. is mended only if nothing since the last citation might be another" (
+  asides: List<Aside>,
+  said: Said,
+) {
+  (cited, mended) = each(("Id.", "Id. at @"), ("Id. at 48", "Id. at @"), ("ibid., 7:1", "ibid., @"))
+  text = "See Tr. 1:1. {asides.map(aside => aside.text).join("")}She said \"{said.words}\" (#)."
+  (written, right) =
+    (text.replace("#", cited), text.replace("#", mended.replace("@", said.numeric)))
+  expect saved(written)
+    == if asides.any(aside => aside.may_cite) { copy written } else { copy right }
+  expect saved(right) == right
+}
+
+test "an Id. after one that may be another document's may be too" {
+  after = each(
+    `"That is not true" (Id. at 48). "thick fog" (Id. at 49).`,
+    `"That is not true" (Id. at 48). "thick fog" (Id.).`,
+    `See id. So "thick fog" (Id. at 49).`,
+    `(Id. at 7:1, 7:2) "thick fog"`,
+  )
+  written = "See Tr. 1:1. See Smith v Jones, 12 F.3d 45. {after}"
+  expect saved(written) == written
+}
