@@ -184,6 +184,8 @@ Several days:
   would take.
 - A corrected `Id.` keeps its closing full stop before a quotation, since a sentence starts there. It
   doesn't if the quotation starts in lower case, or the `Id.` starts its line.
+- If one may be another document's, so may its other places. So may the next `Id.`, if either of them has
+  a page with no line, as `Id. at 48` does.
 - One shares the `Day N` that it takes, so that day's number isn't corrected.
 - One isn't understood if something that isn't read seems to be the citation before it: a kind of
   document in brackets, a paragraph's number, `Berg Statement at 6`, or a day with a place.

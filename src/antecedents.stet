@@ -134,12 +134,19 @@ fn continues(text: Str, earlier: Mention, mention: Mention) -> Bool {
     and text.slice(earlier.end, mention.start)?.trim() is some("," | ";" | "and" | ", and")
 }
 
+// Whether a short form may be another document's, given that the one `before` it may be. A page
+// with no line is how a case is cited, and a form with no word is one more place of the same "Id."
+fn shares_doubt(form: ShortForm, own: Reference, before: Reference) -> Bool {
+  form.written.is_empty() or own.cited is :pages(_, _) or before.cited is :pages(_, _)
+}
+
 // What has been read of a draft so far.
 pub type Antecedents {
   last: Mention? = none,
   pub readonly shared_days: Set<DayName> = Set(),  // those that a short form relies on
   // Where a citation starts, and where the short form does that relies on its pages and lines.
   pub readonly repeats: Map<Int, Int> = Map(),
+  pub readonly doubted: Set<Int> = Set(),  // where those start that may be another document's
 }
 
 pub fn Antecedents.new() -> Antecedents { Antecedents {} }
@@ -165,7 +172,16 @@ fn Antecedents.refer_back(
     else day_names.day_at(stretch.text, stretch.days, form.start, mention.clause)
   @shared_days.extend([day, own_day].filter_map(name => name))
   if own_day is some(name) and name.number != day?.number { return :not_understood }
-  standing_for(form, mention.reading, earlier.reading)
+  reading = standing_for(form, mention.reading, earlier.reading)
+  if reading is :citation(own) and earlier.reference() is some(before) {
+    // A number may be part of a citation that isn't read, as in "12 F.3d 45".
+    follows_a_number = stretch.text[earlier.end..form.start].bytes.any(b => b.is_digit())
+    if follows_a_number or (@doubted.has(before.start) and shares_doubt(form, own, before)) {
+      @doubted.add(own.start)
+    }
+  }
+
+  reading
 }
 
 // Adds the short forms to the `full` mentions of the draft's next stretch.

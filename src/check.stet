@@ -37,6 +37,7 @@ fn company_of(quotation: Quotation, is_freed: Bool) -> Company {
     has_prose_between: quotation.has_prose_before_citation,
     shares_its_day: quotation.shares_its_day or quotation.reference?.short_form is not none,
     is_repeated: quotation.repeated_at is not none and not is_freed,
+    may_cite_another: quotation.may_cite_another,
   }
 }
 
@@ -70,6 +71,8 @@ pub fn examine(days: Days, quotation: Quotation, is_freed: Bool = false) -> Find
     quotation.reference?.target(),
     company_of(quotation, is_freed),
   )
+
+  claim if result.verdict is :corrected(_) { not quotation.may_cite_another }
 
   // An "Id." has no day's number to correct.
   claim if result.verdict is :corrected(site)

@@ -486,7 +486,7 @@ const finished_statements: List<Str> = [
   "She left. [Tr. $.]\n",
   "She left. (Tr. $) ",
   "She left. *Tr. $.* ",
-  "She left (Tr. $).[1] ",
+  "She left (Tr. $).[a] ",
   "She left. (See Tr. $ (Berg).) ",
   "She left. (Tr. $, emphasis added.) ",
   "She left (Tr. $). She hid. (Id.) ",

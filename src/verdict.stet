@@ -194,6 +194,7 @@ pub data Company {
   has_prose_between: Bool = false,  // the sentence goes on between the quotation and its citation
   shares_its_day: Bool = false,     // the citation's "Day 2" is another citation's too
   is_repeated: Bool = false,        // an "Id." would move with the citation's pages and lines
+  may_cite_another: Bool = false,   // it's an "Id." that may refer back to another document
 }
 
 // Why a citation may be right, though it doesn't name just the lines of its quotation.
@@ -206,6 +207,7 @@ pub table Doubt   | reason: Str {
   names_no_day    | "it names no day"
   on_another_day  | "the words are on another day"
   is_repeated     | "an Id. or Ibid. after it would change with it"
+  may_be_anothers | "it may be another document's"
 }
 
 fn points_to(cited: Cited, quotation: Str, spoken: [Word]) -> Bool {
@@ -348,6 +350,9 @@ pub fn judge(
   // No correction moves an "Id."
   claim if result is :corrected(_) { not company.is_repeated }
 
+  // Nor is an "Id." corrected if it may be another document's.
+  claim if result is :corrected(_) { not company.may_cite_another }
+
   // Where any day has the words on just the cited lines, no correction takes the citation off them.
   claim if result is :corrected(own) and target?.cited is some(:lines(lines)) {
     every site: Site {
@@ -405,7 +410,8 @@ pub fn judge(
   if named is none and days.share_a_page { return :doubtful(site, :names_no_day) }
   if is_right_as_written { return :confirmed(site) }
   if not is_on_its_day {
-    is_only_the_day_wrong = is_exact and not (company.shares_its_day or company.is_repeated)
+    is_only_the_day_wrong =
+      is_exact and not (company.shares_its_day or company.is_repeated or company.may_cite_another)
     return if is_only_the_day_wrong { :corrected(site) } else { :doubtful(site, :on_another_day) }
   }
 
@@ -417,7 +423,8 @@ pub fn judge(
     }
   }
 
-  if company.is_repeated { :doubtful(site, :is_repeated) } else { :corrected(site) }
+  if company.is_repeated { return :doubtful(site, :is_repeated) }
+  if company.may_cite_another { :doubtful(site, :may_be_anothers) } else { :corrected(site) }
 }
 
 // The citation that's given to a quotation is right: if the draft takes it, it's confirmed.
