@@ -1713,3 +1713,26 @@ test "an Id. that may be a case's is saved as written" with scenarios {
       .contains("    The citation is left as written: it may be another document's.\n")
   })
 }
+
+test "a day that isn't part of the citation is saved as written" with scenarios {
+  with_two_days(() => {
+    text = """
+      He said "We signalled twice" (on day 1 of the trip, Tr. 3:2).
+
+      He said "We signalled twice" (Day 1-2, 3:2).
+
+      He said "We signalled twice" (Tr. Day 1 (Dahl), 3:2).
+      """
+    result = run_command("check-days - 1 mon.txt 2 tue.txt --corrected out", input: text)
+    expect read_file("out") == text.replace("Day 1 (Dahl)", "Day 2 (Dahl)")
+    expect result.exit_code == 1
+    expect result.stdout.lines().filter(line => line.contains("(draft") or line.contains("left as"))
+      == [
+        "1. DOUBTFUL Day 2, 3:2 (draft line 1, cited as day 1 of the trip, Tr. 3:2)",
+        "    The citation is left as written: the words are on another day.",
+        "2. DOUBTFUL Day 2, 3:2 (draft line 3, cited as Day 1-2, 3:2)",
+        "    The citation is left as written: the words are on another day.",
+        "3. CORRECTED Day 2, 3:2 (draft line 5, cited as Day 1 (Dahl), 3:2)",
+      ]
+  })
+}
