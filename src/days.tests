@@ -606,3 +606,34 @@ test "a correction is right even where the saved draft would be read another way
   )
   expect outcome_of(text.replace("@", wrong)).1 == text.replace("@", right)
 }
+
+// What may stand between a day and its place, and whether the two are still one citation.
+table Link | text: Str         | joins: Bool {
+  space    | " "               | true
+  comma    | ", "              | true
+  slash    | " / "             | true
+  source   | " Tr. "           | true
+  no_break | "\u{a0}"          | true
+  phrase   | " of the trip "   | false
+  name     | " Dahl "          | false
+  range    | "-2, "            | false
+  date     | ", 9 June 2026, " | false
+  stop     | "; "              | false
+  colon    | ": "              | false
+}
+
+type Links = List<Link> where 1 <= it.size <= 3
+
+test "a day's number is corrected only if it plainly belongs to its place" (
+  links: Links,
+  has_aside: Bool,
+) {
+  between = (if has_aside { " (Dahl)" } else { "" }) + links.map(link => link.text).join("")
+  text = "He said \"We signalled twice\" (Day @{between}{each("1:4", "p. 1, l. 4")})."
+  expect outcome_of(text.replace("@", "1"))
+    == if links.all(link => link.joins) {
+      ("CORRECTED Day 2, 1:4", text.replace("@", "2"))
+    } else {
+      ("DOUBTFUL Day 2, 1:4; the words are on another day.", text.replace("@", "1"))
+    }
+}
