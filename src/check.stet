@@ -35,7 +35,9 @@ fn company_of(quotation: Quotation, is_freed: Bool) -> Company {
     citations: quotation.listed_with,
     quotations: quotation.quoted_with,
     has_prose_between: quotation.has_prose_before_citation,
-    shares_its_day: quotation.shares_its_day or quotation.reference?.short_form is not none,
+    keeps_its_day: quotation.shares_its_day
+      or quotation.is_apart_from_its_day
+      or quotation.reference?.short_form is not none,
     is_repeated: quotation.repeated_at is not none and not is_freed,
     may_cite_another: quotation.may_cite_another,
   }
@@ -74,10 +76,12 @@ pub fn examine(days: Days, quotation: Quotation, is_freed: Bool = false) -> Find
 
   claim if result.verdict is :corrected(_) { not quotation.may_cite_another }
 
-  // An "Id." has no day's number to correct.
+  // An "Id." has no day's number to correct, and a day that's shared or stands apart has to stay.
   claim if result.verdict is :corrected(site)
       and quotation.reference is some(reference)
-      and reference.short_form is not none
+      and (reference.short_form is not none
+        or quotation.shares_its_day
+        or quotation.is_apart_from_its_day)
       and reference.day is some(name) {
     days.all.get(site.index)?.number == name.number
   }

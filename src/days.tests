@@ -185,8 +185,7 @@ test "a wrong day is corrected, and nothing else changes" {
     "(Tr. Day @, 1:4)",
     "[DAY@/1/4]",
     "at day @ Tr. 1:4-1:4",
-    "(Day @ (Dahl), 9 June 2026, Page 1, line 4)",
-    "(Day @, Tr. 2 at 1:4)",
+    "(Day @ (Dahl, 9 June 2026), Page 1, line 4)",
     "(Day @, 1:4; Day 1, 1:1)",
     "(Day @, 1:4; Exhibit C-12, p. 7)",
     "(Day @, 1:4; Tr. Day 1, 2/1)",
@@ -215,6 +214,14 @@ test "a wrong day stays if the lines are wrong too, or another citation shares i
   )
   expect verdict_on("\"We signalled twice\" {cited}")
     == "DOUBTFUL Day 2, 1:4; the words are on another day."
+}
+
+test "a day that stands apart from its place is confirmed, but not corrected" {
+  cited = each("(Day @ (Dahl), 9 June 2026, Page 1, line 4)", "(Day @, Tr. 2 at 1:4)")
+  text = "He said \"We signalled twice\" {cited}."
+  expect verdict_on(text.replace("@", each("1", "01")))
+    == "DOUBTFUL Day 2, 1:4; the words are on another day."
+  expect verdict_on(text.replace("@", "2")) == "CONFIRMED Day 2, 1:4"
 }
 
 test "a day at the end of a range is shared with what follows" {
@@ -614,7 +621,7 @@ table Link | text: Str         | joins: Bool {
   slash    | " / "             | true
   source   | " Tr. "           | true
   no_break | "\u{a0}"          | true
-  phrase   | " of the trip "   | false
+  phrase   | " of the trip, "  | false
   name     | " Dahl "          | false
   range    | "-2, "            | false
   date     | ", 9 June 2026, " | false

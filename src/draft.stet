@@ -26,9 +26,10 @@ pub data Quotation {
   listed_with: List<Target> = [],  // the other citations that are given along with that one
   quoted_with: List<Text> = [],    // the quotations beside it that have no citation of their own
   has_prose_before_citation: Bool = false,
-  shares_its_day: Bool = false,    // its citation's "Day 2" is another citation's too
-  repeated_at: Int? = none,        // where an "Id." relies on its citation's pages and lines
-  may_cite_another: Bool = false,  // its "Id." may refer back to a citation that isn't read
+  shares_its_day: Bool = false,         // its citation's "Day 2" is another citation's too
+  is_apart_from_its_day: Bool = false,  // or may be no part of it, as in "day 2 of the trip, 4:3"
+  repeated_at: Int? = none,             // where an "Id." relies on its citation's pages and lines
+  may_cite_another: Bool = false,       // its "Id." may refer back to a citation that isn't read
 }
 
 pub data Draft { quotations: List<Quotation>, warnings: List<Warning> }
@@ -573,6 +574,9 @@ pub fn read(draft: Str, reads_days: Bool = false) -> Draft {
     (end, cited_at) = (quotations[index].end, reference.opening())
     quotations[index].cited_as = draft[cited_at..reference.end()]
     quotations[index].repeated_at = earlier.repeats.get(reference.start)
+    quotations[index].is_apart_from_its_day = reference.short_form is none
+      and reference.day is some(day)
+      and not day.leads(text, reference.page_start(text))
     quotations[index].may_cite_another = earlier.doubted.has(reference.start)
     quotations[index].quoted_with = uncited_beside(text, quotations, index)
     quotations[index].has_prose_before_citation =

@@ -192,7 +192,7 @@ pub data Company {
   citations: List<Target> = [],     // the others in the same list
   quotations: List<Text> = [],      // those in the same sentence that have no citation
   has_prose_between: Bool = false,  // the sentence goes on between the quotation and its citation
-  shares_its_day: Bool = false,     // the citation's "Day 2" is another citation's too
+  keeps_its_day: Bool = false,      // the citation's "Day 2" may not be its own to change
   is_repeated: Bool = false,        // an "Id." would move with the citation's pages and lines
   may_cite_another: Bool = false,   // it's an "Id." that may refer back to another document
 }
@@ -371,7 +371,7 @@ pub fn judge(
       and target is some(given)
       and given.day is some(number)
       and days.all.get(site.index)?.number != number {
-    given.cited is :lines(lines) and fills(days, site, lines) and not company.shares_its_day
+    given.cited is :lines(lines) and fills(days, site, lines) and not company.keeps_its_day
   }
 
   claim (result is :unchecked(_))
@@ -411,7 +411,7 @@ pub fn judge(
   if is_right_as_written { return :confirmed(site) }
   if not is_on_its_day {
     is_only_the_day_wrong =
-      is_exact and not (company.shares_its_day or company.is_repeated or company.may_cite_another)
+      is_exact and not (company.keeps_its_day or company.is_repeated or company.may_cite_another)
     return if is_only_the_day_wrong { :corrected(site) } else { :doubtful(site, :on_another_day) }
   }
 
