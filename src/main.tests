@@ -1736,3 +1736,75 @@ test "a day that isn't part of the citation is saved as written" with scenarios 
       ]
   })
 }
+
+const with_objections = """
+  Skarv Bank Fisheries Arbitration
+
+   1  INGRID BERG, sworn                           1  Q. Did you fish in Zone A?
+   2  Cross-examination by MR OKAFOR               2  MS LEE: Objection.
+   3  Q. Where did you set your nets?              3  THE PRESIDENT: Sustained.
+   4  MS LEE: Objection.                           4  Q. You were told to slow down.
+   5  THE PRESIDENT: On what ground?               5  A. Yes, I was.
+   6  MS LEE: I object to the form.                6  Q. Why?
+                      Page 1                                          Page 3
+
+   1  THE PRESIDENT: Overruled.                    1  MS LEE: Objection.
+   2  A. Inside the zone.                          2  THE PRESIDENT: Overruled. Who told you?
+   3  Q. Who gave the order?                       3  A. The patrol boat.
+   4  A. Do I have to answer that?                 4  Q. Thank you.
+   5  THE PRESIDENT: Yes, you do.                  5  THE PRESIDENT: We adjourn.
+   6  A. The owner gave it.                        6  (Adjourned.)
+                      Page 2                                          Page 4
+
+  """
+
+test "an answer is shown under its own question, through objections and rulings" with scenarios {
+  with_tool(() => {
+    write_file("hearing", with_objections)
+    result = checked("""
+      "Inside the zone" (Tr. 2:2).
+      "The owner gave it" (Tr. 2:6).
+      "Yes, I was" (Tr. 3:5).
+      "The patrol boat" (Tr. 4:3).
+      """)
+    expect result.exit_code == 0
+    expect result.stdout == """
+      1. CONFIRMED 2:2 (draft line 1, cited as 2:2)
+          "Inside the zone"
+          Question (MR OKAFOR):
+            1:3   Q. Where did you set your nets?
+          Then 1:4 MS LEE: Objection.
+          Then 1:5 THE PRESIDENT: On what ground?
+          Then 1:6 MS LEE: I object to the form.
+          Then 2:1 THE PRESIDENT: Overruled.
+          Passage (answer by INGRID BERG):
+            2:2   A. Inside the zone.
+
+      2. CONFIRMED 2:6 (draft line 2, cited as 2:6)
+          "The owner gave it"
+          Question (MR OKAFOR):
+            2:3   Q. Who gave the order?
+          Then 2:4 INGRID BERG: Do I have to answer that?
+          Then 2:5 THE PRESIDENT: Yes, you do.
+          Passage (answer by INGRID BERG):
+            2:6   A. The owner gave it.
+
+      3. CONFIRMED 3:5 (draft line 3, cited as 3:5)
+          "Yes, I was"
+          Question (MR OKAFOR):
+            3:4   Q. You were told to slow down.
+          Passage (answer by INGRID BERG):
+            3:5   A. Yes, I was.
+
+      4. CONFIRMED 4:3 (draft line 4, cited as 4:3)
+          "The patrol boat"
+          Question (THE PRESIDENT):
+            4:2   THE PRESIDENT: Overruled. Who told you?
+          Passage (answer by INGRID BERG):
+            4:3   A. The patrol boat.
+
+      4 quotations: 4 confirmed
+
+      """
+  })
+}
