@@ -135,3 +135,88 @@ test "whatever the hearing's staff say, the answer keeps its question" {
   )
   expect last_prompt("{question}\n{interruption}\n{answer}".lines()) == "Where?"
 }
+
+// What may happen between a question and its answer, and leave the question standing.
+const episodes: List<Str> = [
+  "MS DAHL: Objection.\nTHE CHAIR: Overruled.",
+  "MS DAHL: Objection.\nTHE CHAIR: On what ground?\nMS DAHL: I object to the form.",
+  "MS DAHL: I object.\nTHE CHAIR: Why?\nJUDGE HOLM: Is it the form?\nMS DAHL: Hearsay.",
+  "MS DAHL: Objection.\nTHE CHAIR: Why?\n(Pause.)\nTHE INTERPRETER: Slowly.\nMS DAHL: Go ahead.",
+  "MS DAHL: Objection.\nTHE CHAIR: Why?\nA. May I answer?\nMS DAHL: I object to the form.",
+  "MS DAHL: Objection.\nTHE CHAIR: That is not sustained.\nQ. You may answer.",
+  "A. Do I have to answer that?\nTHE CHAIR: Yes, you do.",
+  "THE WITNESS: Must I answer?\nMS DAHL: Is this fair?",
+  "A. Sorry. Could you repeat the question?\nQ. Please answer.",
+  "THE REPORTER: Was that the 14th?",
+]
+
+// How an exchange ends: with an answer, or with a ruling against the question.
+const endings: List<Str> = [
+  "A. At sea.",
+  "A. At sea. Does that answer the question?",
+  "MS DAHL: Objection.\nTHE CHAIR: Sustained.",
+  "MS DAHL: Leading.\nTHE CHAIR: The objection is upheld. Move on.\nBY MR LEE:",
+  "MS DAHL: Objection.\nTHE CHAIR: Sustained.\nA. Do I have to answer that?\nTHE CHAIR: No.",
+]
+
+// Most of these have a procedural phrase, or start as a broken question goes on.
+const questions: List<Str> = [
+  "Q. Where was haul #?",
+  "Q. You were told to slow down at haul #.",
+  "Q. You noted haul #.",
+  "Q. ... and haul #?",
+]
+
+type Episodes = List<u8> where it.size <= 3
+
+fn pick(choices: [Str], choice: u8) -> Str { choices[Int(choice) % choices.size] }
+
+test "whatever is argued or ruled, an answer is shown with the question that stands" (
+  exchanges: List<(u8, Episodes, u8)>,
+) {
+  var said = List<Text>(), expected = List<Text>(), was_ruled_out = false
+  for index, (question, between, ending) in exchanges {
+    // After an answer, a question that starts with dots takes up the last one.
+    choices = questions.first_items(if was_ruled_out { 4 } else { 3 })
+    asked = pick(choices, question).replace("#", "{index}")
+    said.append([copy asked] + between.map(episode => copy pick(episodes, episode)))
+    said.push(pick(endings, ending))
+    was_ruled_out = not pick(endings, ending).starts_with("A.")
+    if not was_ruled_out { expected.push(asked.trim_prefix("Q. ")) }
+  }
+
+  all = turns.follow(samples.lines_of(said.join("\n").lines()))
+  var shown = List<Text>()
+  for index, prompt in find_prompts(all) {
+    if not all[index].text.starts_with("At sea.") { continue }
+    shown.push(prompt.map(at => copy all[at].text) else "none")
+  }
+
+  expect shown == expected
+}
+
+test "the bench's question to counsel isn't put to a witness who is tagged by name" {
+  said = "MR LEE: Where?\nMS DAHL: Objection.\nTHE CHAIR: Why?\nMS DAHL: I object to the form."
+  expect last_prompt(said.lines()) == "Why?"
+  expect last_prompt("{said}\nTHE CHAIR: Overruled.\nDR BERG: At sea.".lines()) == "Where?"
+}
+
+test "once counsel has replied or the witness has answered, the bench's question is for the witness" {
+  objection: List<Str> = ["Q. Where?", "MS DAHL: Objection."]
+  replied = [
+    "THE CHAIR: Why?", "MS DAHL: Form.", "THE CHAIR: When?", "MS DAHL: I object.", "A. May.",
+  ]
+  expect last_prompt(objection + replied) == "When?"
+  answered = ["THE CHAIR: When?", "A. In --", "MS DAHL: I object.", "A. -- May."]
+  expect last_prompt(objection + answered) == "When?"
+}
+
+test "an answer that ends by asking if it will do has closed its question" {
+  said = [
+    "Q. Where?",
+    "A. At sea. Does that answer the question?",
+    "THE CHAIR: Tell us more.",
+    "A. Far.",
+  ]
+  expect last_prompt(said) == "Tell us more."
+}
