@@ -86,6 +86,12 @@ Speakers:
 - People with no name are told apart by where they start, as in "the witness from 12:3".
 - Objections, rulings and the interpreter don't replace an open question, but a question from the
   bench or the examiner does. A turn that starts with a dash takes up the one that was broken off.
+- The bench's question isn't for counsel who objected if the witness answers, or there's a `Q.`, before
+  that counsel speaks again.
+- An objection is sustained if the bench says "sustained" or "upheld", without a "not" and not as a
+  question, and doesn't then overrule one. Even a `Q.` that starts with a dash is then new.
+- A witness's question is procedural as a remark's is, and also with "I answer", "to answer", "repeat",
+  "rephrase" or "say that again". "Does that answer the question?" isn't.
 - A short remark with a phrase such as "answer that" or "objection" is procedural, unless it asks for
   evidence with a word such as "did", "why" or "explain". If it has a question, only that counts.
 - After a gap in the copy, no question is carried over, and the speaker is unknown until a tag. After
