@@ -130,7 +130,7 @@ Quotations:
 - Brackets open at a quotation even after its full stop, unless three words in lower case then come
   before the citation.
 - A citation that's followed by "and" or a semicolon doesn't lead the next quotation. One in brackets
-  does if no word comes between, or if it starts its line and has no comma after it.
+  does if no word or comma comes between. If it starts its line, it does unless both a comma and words do.
 - In a list such as `(Tr. 2:2, 2:3)`, the citation nearest the quotation is checked. It isn't
   corrected if another in the list shares a line with the words, and the verdict is then LOCATED.
 - Nor is a citation corrected if it points to another quotation in its sentence that has none, as in

@@ -501,6 +501,8 @@ const own_citations: List<Str> = [
   "# at @.",
   "#. Id. at @.",
   "#\n(Tr. @).",
+  "#.\n*Id.* at @.",
+  "# (Berg, Tr. @), \"noon\" (Tr. 1:3).",
   "#.\r\nTr. @.",
   "# (Berg, Tr. @).",
   "#. (Berg, Tr. @.)",

@@ -342,7 +342,7 @@ fn stays_open(text: Str) -> Bool {
 fn is_attached(quoted: Str, before: Str, after: Str) -> Bool {
   (gap, inside) = before.cut_in(ascii_set("(["))
   starts_an_item = gap.cut('\n').1 is some(line)
-    and (line.has('\n') or line.trim().get(0) is some('-' | '*' | '|'))
+    and (line.has('\n') or ["- ", "* ", "|"].any(bullet => line.trim_start().starts_with(bullet)))
   if quoted.ends_with(";") or before.has(';') or not stays_open(gap) or starts_an_item {
     return false
   }
@@ -369,8 +369,9 @@ fn leads_on(before: Str, after: Str) -> Bool {
   rest = after.trim_start_chars(ascii_set(")], \r\n"))
   if rest.starts_with(";") or rest.words().first() == "and" { return false }
   some(beyond) = after.cut_in(ascii_set(")]")).1 else return true
-  if not is_in_brackets(before) or bare_words(beyond).is_empty() { return true }
-  before.has('\n') and not beyond.starts_with(",")
+  if not is_in_brackets(before) { return true }
+  (has_no_words, has_no_comma) = (bare_words(beyond).is_empty(), not beyond.starts_with(","))
+  if before.has('\n') { has_no_words or has_no_comma } else { has_no_words and has_no_comma }
 }
 
 // Whether a citation is for the quotation before it, though it may not be attached. `before` is the
