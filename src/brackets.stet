@@ -37,6 +37,18 @@ pub fn clause_at(clauses: [Clause], at: Int) -> Clause? {
   if clause.start <= at { clause } else { none }
 }
 
+// Whether a bracket that opened before this text is still open at its end.
+pub fn stays_open(text: Str) -> Bool {
+  var depth = 1
+  for byte in text.bytes {
+    if byte is '(' | '[' { depth += 1 }
+    if byte is ')' | ']' { depth -= 1 }
+    if depth == 0 { return false }
+  }
+
+  true
+}
+
 test "inner brackets are part of a clause, and one with no partner isn't a bracket" {
   text = "1) a (b (c) d; e) (f [g]\n \nh)"
   expect find_clauses(text).map(clause => text[clause.start..clause.end]) == ["b (c) d", " e", "g"]

@@ -1,0 +1,91 @@
+// Decides which of a draft's double quotation marks open or close a quotation.
+import unicode
+import ./brackets
+import ./day_names
+import ./mentions { Stretch }
+import ./placing
+import ./short_forms
+
+const word_breaks = ascii_set_where(c => c is not 'a'..='z' | 'A'..='Z' | '.')
+
+pub type Mark = opening | closing
+
+// The characters on each side of the mark `c`.
+fn neighbors(draft: Str, at: Int, c: Char) -> (Char, Char) {
+  before = draft[..at].last_bytes(4).char_list().last() else ' '
+  after = draft[at + c.utf8_size()..].first_bytes(4).char_list().first() else ' '
+  (before, after)
+}
+
+// Whether a mark seems to open a quotation, where it isn't known whether one is open already.
+fn seems_to_open(draft: Str, at: Int, c: Char) -> Bool {
+  if c != '"' { return c == '“' }
+  (before, after) = neighbors(draft, at, c)
+  if before.is_digit() or after.is_space() { return false }
+  is_set_off = before.is_space() or before is '(' | '[' | '-' | '–' | '—' | '/' | ':' | '*' | '_'
+  is_punctuated = after is '.' | ',' | ';' | ')' | ']' | '/' | '—'
+    and not draft[at + 1..].first_bytes(6).replace(" ", "").starts_with("...")
+  unicode.is_letter(after) or (is_set_off and not is_punctuated)
+}
+
+// Whether the text between two marks has a "Tr.", an "Id." or a citation in brackets.
+fn has_a_citation(text: Str) -> Bool {
+  // The brackets may have opened before the first mark, or may close after the second.
+  clauses = brackets.find_clauses("{text})")
+  days = day_names.find_names(text)
+  stretch = Stretch { text, clauses: [], days, forms: [], from: 0, to: text.size }
+  text.split_in(word_breaks).any(word => word.lower_ascii().starts_with("tr."))
+    or not short_forms.find_forms(text, text, []).is_empty()
+    or stretch.references().any(reference => {
+      (brackets.clause_at(clauses, reference.start) is not none
+          or not brackets.stays_open(text[reference.end()..]))
+        and not placing.is_something_else(stretch, reference)
+    })
+}
+
+// Whether the paragraph closes `depth` quotations from this offset on, before it opens or cites
+// any.
+fn closes_later(draft: Str, from: Int, depth: Int) -> Bool {
+  var open = depth, at = from, since = from, is_line_blank = false
+  for c in draft[from..].chars {
+    if c == '\n' and is_line_blank { break }
+    is_line_blank = c == '\n' or (is_line_blank and c.is_space())
+    if c is '"' | '“' | '”' {
+      if seems_to_open(draft, at, c) or has_a_citation(draft[since..at]) { break }
+      (open, since) = (open - 1, at + c.utf8_size())
+      if open == 0 { return true }
+    }
+
+    at += c.utf8_size()
+  }
+
+  false
+}
+
+// A straight mark opens or closes according to what's around it. `depth` is how many quotations
+// are open.
+pub fn mark_at(draft: Str, at: Int, c: Char, depth: Int) -> Mark? {
+  if c == '“' { return :opening }
+  if c is not '"' | '”' { return none }
+  (before, after) = neighbors(draft, at, c)
+  is_inside = depth > 0
+
+  // Inches or seconds, as in 5" mesh.
+  if before.is_digit() and (not is_inside or closes_later(draft, at + c.utf8_size(), depth)) {
+    return none
+  }
+
+  if c == '”' { return :closing }
+  starts_a_word = before.is_space() or before is '(' | '[' | '\u{feff}'
+  if is_inside {
+    if starts_a_word and (after.is_digit() or unicode.is_letter(after)) {
+      :opening
+    } else {
+      :closing
+    }
+  } else if starts_a_word or not after.is_space() {
+    :opening
+  } else {
+    :closing
+  }
+}
