@@ -42,9 +42,10 @@ fn is_in_brackets(before: Str) -> Bool {
     and before[at] is '(' | '['
 }
 
-// Whether the last "Tr." or "page" in this text is done with, as in "Tr. 2:4. At".
+// Whether the last "Tr." or "page" in this text's last line is done with, as in "Tr. 2:4. At".
 fn has_moved_on(before: Str) -> Bool {
-  var at = 0, start = 0
+  var at = before.size - (before.cut_last('\n').1 else before).size
+  var start = at
   while at < before.size {
     word = token_at(before, at)
     if source_words.has(word.lower_ascii()) { start = at }
@@ -56,8 +57,8 @@ fn has_moved_on(before: Str) -> Bool {
   if not brackets.stays_open(since) { return true }
 
   // In brackets, a full stop may be an abbreviation's, and "at" may bring in one more of a list.
-  if is_in_brackets(before) { return cited is not none and has_a_break(since) }
-  has_a_break(since) or (cited is some(:lines(_)) and bare_words(since).last() == "at")
+  if has_a_break(since) { return cited is not none or not is_in_brackets(before) }
+  cited is some(:lines(_)) and bare_words(since).last() == "at" and not is_in_brackets(before)
 }
 
 // Whether something that looks like a time of day is set out as only a citation would be. `before`

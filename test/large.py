@@ -90,6 +90,17 @@ with open("out") as file:
         f'She said "{text}" Id. at {place(index)}-{place(index + 1)}.\n' for text, index in faithful
     )
 
+# Each follows a paraphrase with its own citation, after a long table of places that look like times.
+opening = "She left at Tr. 10:15\n" * 20000 + "\n"
+sentence = 'She left (Tr. 1:1), saying "{}" (Berg, Tr. {}).\n'
+save("draft", opening + "".join(sentence.format(text, "1:2") for text, _ in faithful[:50]))
+result = subprocess.run(command, capture_output=True, text=True, timeout=30)
+assert result.stdout.endswith("50 quotations: 50 corrected\n"), result.stdout[-200:]
+with open("out") as file:
+    assert file.read() == opening + "".join(
+        sentence.format(text, f"{place(index)}-{place(index + 1)}") for text, index in faithful[:50]
+    )
+
 # The same words, where the citation may be for the rest of the sentence and takes in many pages.
 draft = "".join(f'"{text}" is all that she said (Tr. 1500-2000).\n' for text, _ in faithful[:100])
 save("draft", draft)
