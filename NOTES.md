@@ -12,7 +12,8 @@
    counted or guessed, or taken from the sheet or a neighbor, and no citation can mean two lines.
 2. A number spoken in testimony is never taken for a line number, and a margin number never ends up
    in the testimony.
-3. A quotation is confirmed only if its words appear in order, with every omission marked.
+3. A quotation is confirmed only if all its words appear in order, with every omission marked, on the
+   page whose printed number is cited.
 4. A citation is confirmed only if it names exactly the lines on which the quotation starts and ends.
 5. One speaker's words are never passed off as another's, and an answer is shown with the question
    that prompted it, whatever interrupted.
