@@ -1675,6 +1675,39 @@ test "a place after a kind of document is saved as written, whatever comes betwe
   })
 }
 
+fn another_documents(line: Int, cited: Str) -> Text {
+  "{line}: warning: {cited} is taken for another document's page, so it isn't checked"
+}
+
+test "a deposition's Tr. isn't this transcript's" with scenarios {
+  with_tool(() => {
+    text = """
+      She blamed "thick fog" (Berg Dep. Tr. 45:12-14).
+
+      She said "We stopped at once" (Ex. 4, Berg Depo. Tr. at 45:12).
+
+      She fished "On the Skarv Bank" (Berg Deposition Tr. 46:2).
+
+      She "never saw any buoy". Berg Deposition Tr. 47:1.
+      """
+    expect correction_of(text, monday) == Correction {
+      verdicts: [
+        "1. LOCATED 2:4 (draft line 1, no citation)",
+        "2. LOCATED 4:1 (draft line 3, no citation)",
+        "3. LOCATED 1:4 (draft line 5, no citation)",
+        "4. LOCATED 2:2 (draft line 7, no citation)",
+      ],
+      warnings: [
+        another_documents(1, "Berg Dep. Tr. 45:12-14"),
+        another_documents(3, "Ex. 4, Berg Depo. Tr. at 45:12"),
+        another_documents(5, "Berg Deposition Tr. 46:2"),
+        another_documents(7, "Deposition Tr. 47:1"),
+      ],
+      saved: text,
+    }
+  })
+}
+
 test "a time that starts the sentence after a citation is saved as written" with scenarios {
   with_tool(() => {
     text = `She blamed "thick fog." Tr. 2:4. At 10:15 she said "We stopped at once".`
