@@ -627,6 +627,58 @@ test "a deposition's transcript is another document outside brackets too" {
   expect draft.read(written).warnings[0].message.contains("another document's page")
 }
 
+// Expects a source to be another document's wherever it's given. It's saved as written and gets the
+// warning, it leaves a quotation its own citation, and an "Id." after it is that document's too.
+fn expect_another_documents(source: Str) {
+  (form, cited, warning_count) = each(
+    ("She said # SOURCE.", none, 1),
+    ("Then SOURCE she said #.", none, 1),
+    ("At Tr. @ she said # SOURCE.", some("7:1"), 1),
+    ("Then SOURCE she said # (Tr. @).", some("7:1"), 1),
+    ("See Tr. 1:2-3. She left SOURCE. She said # (Id.).", none, 2),
+    ("See Tr. 1:1. She left SOURCE. She said # (Id. at 7:1).", none, 2),
+  )
+  text = form.replace("#", "\"thick fog until noon\"").replace("SOURCE", source)
+  found = draft.read(text.replace("@", "7:1"))
+  expect saved(text.replace("@", "7:1")) == text.replace("@", "1:2-3")
+  expect found.quotations[0].reference?.written == cited
+  expect found.warnings.count(warning => warning.message.contains("another document's page"))
+    == warning_count
+}
+
+const depositions: List<Str> = ["Dep.", "Depo.", "Deposition", "DEP.", "DEPOSITION"]
+const spaces: List<Str> = [" ", "\n", "\u{a0}", "  "]
+const transcripts: List<Str> = ["Tr.", "TR.", "Transcript"]
+
+const deposition_places: List<Str> =
+  places + [" 45:12-14", " 1:2-3", " 10:15", " 45", " at 45", " p. 45:12", " (45:12)"]
+
+test "a deposition's transcript is another document, however it's shortened" (
+  deposition: u8,
+  space: u8,
+  transcript: u8,
+  place: u8,
+  setting: u8,
+) {
+  name = "Berg {pick(depositions, deposition)}{pick(spaces, space)}{pick(transcripts, transcript)}"
+  form = pick(["(#)", "[Day 1, #]", "(Ex. 4, #)", "in #"], setting)
+  expect_another_documents(form.replace("#", name + pick(deposition_places, place)))
+}
+
+test "a Tr. that only comes near a deposition is still this transcript's" {
+  sentence = each(
+    "She said # (Indep. Tr. @).",
+    "She said # (on her Deposition, Tr. @).",
+    "She said # (Berg Dep.; Tr. @).",
+    "She said # (Berg Dep. Tr. 45:12, Tr. @).",
+    "She read her Deposition. Tr. @ has #.",
+    "She read the Berg Dep.\n\nTr. @: #",
+    "See Tr. 1:1. She read the Berg Dep. Id. at @ has #.",
+    "See Tr. 1:1. She read the Berg Dep. Ibid., Tr. @ has #.",
+  ).replace("#", "\"thick fog until noon\"")
+  expect saved(sentence.replace("@", "7:1")) == sentence.replace("@", "1:2-3")
+}
+
 test "a time is saved as written, whatever cites or mentions the transcript before it" {
   before = each(
     "See Tr. 2:3. ",
