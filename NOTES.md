@@ -2,9 +2,7 @@
 
 ## Open questions
 
-- **Does a semicolon inside the brackets count?** In `(Tr. 2:2), blaming "…" (emphasis added; Tr. 2:4)`,
-  the second citation is in brackets that open at the quotation, but it also follows a semicolon. Here
-  the semicolon wins, so the quotation keeps the first.
+None.
 
 ## Rules that must always hold
 
@@ -31,6 +29,7 @@
 12. An `Id.` or `Ibid.` is confirmed only if the citation that it stands for, written out in full,
     would be.
 13. Reading `Id.` and `Ibid.` changes nothing for a draft that has neither word.
+14. A citation that's taken for another document's gets a warning, and is never confirmed.
 
 ## Other rules that a user would notice
 
@@ -117,6 +116,8 @@ Quotations:
   of them are wrong. Its citation is never corrected.
 - A month's name may be shortened, as in `9 Sept.` In lower case, "may" and "march" are months only
   before a year.
+- `Depo.` is a kind of document wherever `Dep.` is, and so are `Dep. Transcript` and `Depo. Transcript`.
+  Only spaces, with at most one new line, may part the two words of such a name.
 - A quotation that has another document's page, or a citation that isn't understood, takes no
   citation from further on, unless that's in the same brackets or the very next pair. After one that
   isn't understood, "see also", "cf.", "but" and "compare" rule those out too.

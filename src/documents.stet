@@ -13,7 +13,7 @@ const kinds: List<Str> = [
   "submissions", "tab",
 ]
 
-const short_kinds: List<Str> = ["art.", "dep.", "ex.", "exh."]
+const short_kinds: List<Str> = ["art.", "dep.", "depo.", "ex.", "exh."]
 
 pub fn words_in(text: Str) -> List<Text> {
   unicode
@@ -22,13 +22,12 @@ pub fn words_in(text: Str) -> List<Text> {
     .map(word => word.lower_ascii())
 }
 
-// Whether the word after this text is the second of "Deposition Transcript".
+// Whether the word after this text is the second of "Deposition Transcript" or "Dep. Tr."
 fn names_a_deposition(before: Str, word: Str) -> Bool {
-  word.equals_no_case_ascii("transcript")
-    and unicode
-      .split_suffix_where(before, c => c.is_space()).0.bytes
-      .last_items("deposition".size)
-      .equals_no_case_ascii("deposition")
+  if word.lower_ascii() is not "tr" | "tr." | "transcript" { return false }
+  (rest, gap) = unicode.split_suffix_where(before, c => c.is_space())
+  start = unicode.split_suffix_where(rest.trim_suffix("."), unicode.is_letter).0.size
+  rest[start..].lower_ascii() is "deposition" | "depo." | "dep." and gap.count("\n") < 2
 }
 
 // Whether the word at this offset says that the hearing's transcript is meant.

@@ -234,7 +234,7 @@ pub fn read(draft: Str, reads_days: Bool = false) -> Draft {
   for next in 0..=quotations.size {
     from = quotations.get(next - 1)?.end else 0
     to = quotations.get(next)?.start else draft.size
-    stretch = Stretch { text, clauses, days, forms, from, to }
+    stretch = Stretch { text, unmasked: unquoted, clauses, days, forms, from, to }
     unchecked.append(share_out(stretch, quotations, edit given, edit earlier, next))
   }
 

@@ -33,7 +33,7 @@ fn has_a_citation(text: Str) -> Bool {
   // The brackets may have opened before the first mark, or may close after the second.
   clauses = brackets.find_clauses("{text})")
   days = day_names.find_names(text)
-  stretch = Stretch { text, clauses: [], days, forms: [], from: 0, to: text.size }
+  stretch = Stretch { text, unmasked: text, clauses: [], days, forms: [], from: 0, to: text.size }
   text.split_in(word_breaks).any(word => word.lower_ascii().starts_with("tr."))
     or not short_forms.find_forms(text, text, []).is_empty()
     or stretch.references().any(reference => {

@@ -20,9 +20,10 @@ pub data Mention {
 
 // The part of a draft between two quotations. `text` is the whole draft with its quotations blanked
 // out, `clauses` are all that it has in brackets, `days` are all the days that it names, and
-// `forms` are all its short forms.
+// `forms` are all its short forms. `text` masks those as "Tr.", and `unmasked` doesn't.
 pub data Stretch {
   text: Str,
+  unmasked: Str,
   clauses: [Clause],
   days: [DayName],
   forms: [ShortForm],
@@ -82,9 +83,10 @@ fn Stretch.whole_clause(self, clause: Clause, reading: Reading) -> Mention {
 // The reference with the name of its document, as in "Log, p. 6" or "p. 6 of the log".
 fn Stretch.in_other_document(self, reference: Reference, from: Int, clause: Clause?) -> Mention? {
   (lead, end) = (reference.lead(@text), reference.end())
-  if documents.means_the_transcript(@text, lead) { return none }
+  is_a_short_form = @text[lead] != @unmasked[lead]
+  if is_a_short_form or documents.means_the_transcript(@text, lead) { return none }
   start = min(from, lead)
-  named_before = documents.named_at_end(@text[start..lead], reference.cited is :pages(_, _))
+  named_before = documents.named_at_end(@unmasked[start..lead], reference.cited is :pages(_, _))
     else if clause is some(own) and documents.names_a_kind_last(@text[own.start..lead]) {
       max(own.start - start, 0)
     } else {
