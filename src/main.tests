@@ -1708,6 +1708,106 @@ test "a deposition's Tr. isn't this transcript's" with scenarios {
   })
 }
 
+test "a place after an abbreviation is saved as written" with scenarios {
+  with_tool(() => {
+    text = """
+      She blamed "thick fog" (Berg Decl. 6:2-3).
+
+      She said "We stopped at once" (Berg Aff. 6:2-3).
+
+      She fished "On the Skarv Bank" (Cl. Mem., p. 6, line 2).
+
+      She "never saw any buoy". (Berg Test. 2:2.)
+
+      The survey met "thick fog" (ICES J. Mar. Sci. 12:45-67).
+
+      Others met "thick fog" (Holm et al. 2019:45).
+      """
+    expect correction_of(text, monday) == Correction {
+      verdicts: [
+        "1. LOCATED 2:4 (draft line 1, no citation)",
+        "2. LOCATED 4:1 (draft line 3, no citation)",
+        "3. LOCATED 1:4 (draft line 5, no citation)",
+        "4. LOCATED 2:2 (draft line 7, no citation)",
+        "5. LOCATED 2:4 (draft line 9, no citation)",
+        "6. LOCATED 2:4 (draft line 11, no citation)",
+      ],
+      warnings: [
+        another_documents(1, "Berg Decl. 6:2-3"),
+        another_documents(3, "Berg Aff. 6:2-3"),
+        another_documents(5, "Cl. Mem., p. 6, line 2"),
+        another_documents(7, "Berg Test. 2:2."),
+        another_documents(9, "ICES J. Mar. Sci. 12:45-67"),
+        another_documents(11, "Holm et al. 2019:45"),
+      ],
+      saved: text,
+    }
+
+    expect checked(text).exit_code == 0
+  })
+}
+
+test "a place after an abbreviation displaces no citation, and passes to an Id." with scenarios {
+  with_tool(() => {
+    text = """
+      At Tr. 2:4 she blamed "thick fog" (Berg Decl. 6:2-3).
+
+      She said "We stopped at once" (Berg Decl. 7:1; Tr. 3:3).
+
+      She fished "On the Skarv Bank" (Berg Aff. 2:5). She "never saw any buoy" (Id. at 3:1).
+      """
+    expect correction_of(text, monday) == Correction {
+      verdicts: [
+        "1. CONFIRMED 2:4 (draft line 1, cited as 2:4)",
+        "2. CORRECTED 4:1 (draft line 3, cited as 3:3)",
+        "3. LOCATED 1:4 (draft line 5, no citation)",
+        "4. LOCATED 2:2 (draft line 5, no citation)",
+      ],
+      warnings: [
+        another_documents(1, "Berg Decl. 6:2-3"),
+        another_documents(3, "Berg Decl. 7:1"),
+        another_documents(5, "Berg Aff. 2:5"),
+        another_documents(5, "Id. at 3:1"),
+      ],
+      saved: text.replace("3:3", "4:1"),
+    }
+  })
+}
+
+test "an initial, a title, a date or a Tr. leaves a place to the transcript" with scenarios {
+  with_tool(() => {
+    source =
+      each("I. Berg,", "Ms. Berg,", "Hrg. Tr.", "Vol. 2,", "9 Sept. 2026,", "Tr. (Cdr. Berg)")
+    text = "She blamed \"thick fog\" ({source} 3:3)."
+    expect correction_of(text, monday) == Correction {
+      verdicts: ["1. CORRECTED 2:4 (draft line 1, cited as 3:3)"],
+      saved: text.replace("3:3", "2:4"),
+    }
+
+    expect verdict_on(text.replace("3:3", "2:4")) == "0 1. CONFIRMED 2:4"
+  })
+}
+
+test "a day leaves a place after an abbreviation to the transcript" with scenarios {
+  with_two_days(() => {
+    text = """
+      She blamed "thick fog" (Berg Decl. 6:2-3).
+
+      She said "We stopped at once" (Berg Test., Day 1, 3:3).
+
+      She fished "On the Skarv Bank" (Day 1, Berg Dep. Tr. 45:12).
+      """
+    result = run_command("check-days - 1 mon.txt 2 tue.txt --corrected out", input: text)
+    expect read_file("out") == text.replace("3:3", "4:1")
+    expect result.exit_code == 1 and result.stderr.count("another document's page") == 2
+    expect result.stdout.lines().filter(line => line.contains("(draft")) == [
+      "1. LOCATED Day 1, 2:4 (draft line 1, no citation)",
+      "2. CORRECTED Day 1, 4:1 (draft line 3, cited as Day 1, 3:3)",
+      "3. LOCATED Day 1, 1:4 (draft line 5, no citation)",
+    ]
+  })
+}
+
 test "a time that starts the sentence after a citation is saved as written" with scenarios {
   with_tool(() => {
     text = `She blamed "thick fog." Tr. 2:4. At 10:15 she said "We stopped at once".`
