@@ -681,6 +681,90 @@ test "a Tr. that only comes near a deposition is still this transcript's" {
   expect saved(sentence.replace("@", "7:1")) == sentence.replace("@", "1:2-3")
 }
 
+// Whose a place is, by something that comes before it in its brackets.
+type Sign = nothing | another | the_transcript | afresh
+
+table Opener     | text: Str                          | sign: Sign {
+  name           | "Berg"                             | :nothing
+  initials       | "I. Å. Berg"                       | :nothing
+  close_initials | "I.M. Berg"                        | :nothing
+  titles         | "Mr. Lee, Mrs. Lee, Ms. Lee"       | :nothing
+  ranks          | "Dr. Lee, PROF. LEE, ex-Capt. Lee" | :nothing
+  volume         | "Vol. II"                          | :nothing
+  pages          | "Pp. iv"                           | :nothing
+  date           | "9 Sept. 2026"                     | :nothing
+  month_first    | "Dec. 9, 2026"                     | :nothing
+  no_year        | "9th of Oct."                      | :nothing
+  lower_case     | "Berg's decl."                     | :nothing
+  no_stop        | "Holm et al"                       | :nothing
+  only_al        | "Bennet al."                       | :nothing
+  hearing        | "Hrg. Tr."                         | :the_transcript
+  in_full        | "Transcript"                       | :the_transcript
+  day            | "Day 2"                            | :the_transcript
+  semicolon      | "Berg Decl.; Berg"                 | :afresh
+}
+
+const letters: List<Str> = ["a", "e", "k", "s", "z", "ø", "é", "K", "'t", "’n", "-ex"]
+const capitals: List<Str> = ["B", "K", "Z", "Å", "É"]
+
+// No list can have every abbreviation, so most are made up.
+type Abbreviation = made_up(u8, u8, List<u8>) | known(u8)
+
+fn Abbreviation.text(self) -> Text {
+  match self {
+    :made_up(first, second, rest) => {
+      tail = ([second] + rest.first_items(4)).map(letter => pick(letters, letter)).join("")
+      "{pick(capitals, first)}{tail}."
+    }
+    :known(choice) => copy pick(
+      ["Holm et al.", "Holm et\nal.", "Berg Dec.", "J. Mar.", "(Cdr. Berg)", "*Aff.*"],
+      choice,
+    )
+  }
+}
+
+type Opening = word(Opener) | abbreviation(Abbreviation)
+type Openings = List<Opening> where it.size <= 4
+
+test "in brackets, an abbreviation makes a place another's, unless the transcript is named" (
+  drawn: Openings,
+  place: u8,
+) {
+  var parts = List<Text>(), signs = List<Sign>()
+  for part in drawn {
+    match part {
+      :word(opener) => {
+        parts.push(opener.text)
+        if opener.sign == :afresh { signs.clear() } else { signs.push(opener.sign) }
+      }
+      :abbreviation(abbreviation) => {
+        parts.push(abbreviation.text())
+        signs.push(:another)
+      }
+    }
+  }
+
+  source = "({(parts + ["@"]).join(", ")})"
+  if signs.has(:another) and not signs.has(:the_transcript) {
+    cited = pick(["6:2-3", "1:2-3", "2019:45", "p. 6, line 2", "at 45:1-46:2", "p. 6"], place)
+    expect_another_documents(source.replace("@", cited))
+  } else {
+    text = "She said \"thick fog until noon\" {source}."
+    expect saved(text.replace("@", "7:1")) == text.replace("@", "1:2-3")
+  }
+}
+
+test "an abbreviation counts only before its place, in the same brackets and outside quotations" {
+  sentence = each(
+    "She said # (@, Cdr. Berg).",
+    "Cdr. Berg said # (@).",
+    "She left (Cdr. Berg) and said # (@).",
+    "Cdr. Berg, at @, said #.",
+    "(On \"Cdr. Berg\" at 2:3, and at @ #)",
+  ).replace("#", "\"thick fog until noon\"")
+  expect saved(sentence.replace("@", "7:1")) == sentence.replace("@", "1:2-3")
+}
+
 test "a time is saved as written, whatever cites or mentions the transcript before it" {
   before = each(
     "See Tr. 2:3. ",
