@@ -118,6 +118,8 @@ Quotations:
   before a year.
 - `Depo.` is a kind of document wherever `Dep.` is, and so are `Dep. Transcript` and `Depo. Transcript`.
   Only spaces, with at most one new line, may part the two words of such a name.
+- An abbreviation may have hyphens and apostrophes, as `Ass'n.` does. Initials such as `I.M.` aren't one.
+  Case doesn't matter in the words that don't count, so `MS.` and `ex-Capt.` don't either.
 - A quotation that has another document's page, or a citation that isn't understood, takes no
   citation from further on, unless that's in the same brackets or the very next pair. After one that
   isn't understood, "see also", "cf.", "but" and "compare" rule those out too.

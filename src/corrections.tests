@@ -749,7 +749,11 @@ test "in brackets, an abbreviation makes a place another's, unless the transcrip
     cited = pick(["6:2-3", "1:2-3", "2019:45", "p. 6, line 2", "at 45:1-46:2", "p. 6"], place)
     expect_another_documents(source.replace("@", cited))
   } else {
-    text = "She said \"thick fog until noon\" {source}."
+    // After a semicolon, a citation isn't attached to the quotation before its brackets.
+    forms: List<Str> = ["Then SOURCE she said #.", "She said # SOURCE."]
+    text = each(forms.first_items(if source.has(';') { 1 } else { 2 }))
+      .replace("#", "\"thick fog until noon\"")
+      .replace("SOURCE", source)
     expect saved(text.replace("@", "7:1")) == text.replace("@", "1:2-3")
   }
 }

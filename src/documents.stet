@@ -1,5 +1,6 @@
 // Recognizes where a draft names some document other than the transcript.
 import unicode
+import ./dates
 import ./prose { is_word, token_at }
 import ./tags
 
@@ -14,6 +15,11 @@ const kinds: List<Str> = [
 ]
 
 const short_kinds: List<Str> = ["art.", "dep.", "depo.", "ex.", "exh."]
+
+// With a full stop, these are as likely in a citation of the transcript.
+const plain_abbreviations: List<Str> = [
+  "mr", "mrs", "ms", "dr", "prof", "capt", "vol", "pp", "id", "ibid",
+]
 
 pub fn words_in(text: Str) -> List<Text> {
   unicode
@@ -71,6 +77,29 @@ pub fn names_a_kind_last(text: Str) -> Bool {
   }
 
   false
+}
+
+// Whether a full stop after this text would end an abbreviation, as in "Decl." and "et al."
+fn ends_in_an_abbreviation(text: Str) -> Bool {
+  (before, word) =
+    unicode.split_suffix_where(text, c => unicode.is_letter(c) or c is '-' | '\'' | '’')
+  if word == "al" {
+    rest = unicode.split_suffix_where(before, c => c.is_space()).0
+    return unicode.split_suffix_where(rest, unicode.is_letter).1 == "et"
+  }
+
+  // It may have parts, as "Ass'n." and "ex-Capt." do.
+  parts = unicode.split_where(word, c => not unicode.is_letter(c))
+  last = parts.last() else return false
+  parts.any(tags.starts_with_capital)
+    and parts.sum(part => part.char_count()) >= 2
+    and not (last.is_empty() or plain_abbreviations.has(last.lower_ascii()))
+}
+
+// Whether there's an abbreviation here, and nothing says that the transcript is meant.
+pub fn abbreviates_another(text: Str) -> Bool {
+  if not (text.has('.') and names_another(text)) { return false }
+  dates.without_dates(text).cut_last('.').0.split('.').any(ends_in_an_abbreviation)
 }
 
 // As "C-12", "4" and "B" do.

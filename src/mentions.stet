@@ -80,19 +80,23 @@ fn Stretch.whole_clause(self, clause: Clause, reading: Reading) -> Mention {
   Mention { reading, start: max(clause.start, @from), end: min(clause.end, @to), clause }
 }
 
+// Whether an abbreviation in its brackets makes the place at this offset another document's.
+pub fn Stretch.follows_an_abbreviation(self, at: Int) -> Bool {
+  brackets.clause_at(@clauses, at) is some(own)
+    and documents.abbreviates_another(@unmasked[own.start..at])
+}
+
 // The reference with the name of its document, as in "Log, p. 6" or "p. 6 of the log".
 fn Stretch.in_other_document(self, reference: Reference, from: Int, clause: Clause?) -> Mention? {
   (lead, end) = (reference.lead(@text), reference.end())
   is_a_short_form = @text[lead] != @unmasked[lead]
   if is_a_short_form or documents.means_the_transcript(@text, lead) { return none }
   start = min(from, lead)
+  is_named_in_clause = clause is some(own)
+    and (documents.names_a_kind_last(@text[own.start..lead])
+      or @follows_an_abbreviation(reference.start))
   named_before = documents.named_at_end(@unmasked[start..lead], reference.cited is :pages(_, _))
-    else if clause is some(own) and documents.names_a_kind_last(@text[own.start..lead]) {
-      max(own.start - start, 0)
-    } else {
-      none
-    }
-
+    else if is_named_in_clause { clause.map(own => max(own.start - start, 0)) } else { none }
   named_after = documents.named_at_start(@text[end..@to])
   if named_before is none and named_after is none { return none }
   Mention {
