@@ -181,6 +181,8 @@ Several days:
   the last. A time or a ratio is passed over.
 - One that follows another document's page is that document's too. One that follows a citation that
   isn't understood isn't understood either, even if it has a place.
+- One isn't a "Tr." for the rule on abbreviations, so `(Berg Decl., id. at 6:2)` is another document's. So is
+  `(Berg Decl., id.)`, since a correction would give it a place.
 - Its place follows a comma or "at" in lower case. With neither, it has to be in the same brackets, start
   with "p" in lower case, or be a page and line on the same line of the draft.
 - "At" starts a new sentence, unless it's in brackets or just a place follows, as in `Id. At 4:3.`

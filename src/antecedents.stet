@@ -172,6 +172,7 @@ fn Antecedents.refer_back(
     else day_names.day_at(stretch.text, stretch.days, form.start, mention.clause)
   @shared_days.extend([day, own_day].filter_map(name => name))
   if own_day is some(name) and name.number != day?.number { return :not_understood }
+  if stretch.follows_an_abbreviation(form.start) { return :other_document }
   reading = standing_for(form, mention.reading, earlier.reading)
   if reading is :citation(own) and earlier.reference() is some(before) {
     // A number may be part of a citation that isn't read, as in "12 F.3d 45".

@@ -87,6 +87,17 @@ test "another document's page is never taken for the transcript's" {
   expect last_cited(`"a" (Log, p. 7). (Id. at 4:1, 4:3) "b"`).contains("another document's page")
 }
 
+test "it doesn't stand in for the Tr. that a place needs after an abbreviation" {
+  cited = each("id.", "id. at 4:3", "Ibid., page 4")
+  text = `"a" (Tr. 1:1). "b" (@)`
+  expect last_cited(text.replace("@", "Berg Decl., {cited}"))
+    == "Berg Decl., {cited} is taken for another document's page, so it isn't checked"
+  expect last_cited(text.replace("@", "{each("Ms. Berg", "Hrg. Tr. of Cdr. Berg")}, {cited}"))
+    .ends_with(" as {cited}")
+  expect last_cited(text.replace("@", "{cited}, Berg Decl. 6:2") + `. "c" (Id.)`)
+    == "Id. is taken for another document's page, so it isn't checked"
+}
+
 test "one with a place is never read in part" {
   cited = each(
     "Id. at 4/3",
