@@ -148,6 +148,8 @@ Quotations:
 - Something like `10:15` is a time and not a citation, unless it follows "Tr.", opens a bracket,
   starts a line or follows its quotation directly. That's a warning, as is a citation with no
   quotation. Warnings don't change the exit code of `check`.
+- In brackets, one that comes straight after another document's abbreviation, or its "at", is that
+  document's place, as in `(Berg Decl. 6:12)`. In `(Lt. Dahl called at 10:15)` it's a time.
 - A "Tr." or "page" doesn't reach a time past the end of its sentence or its brackets. Outside brackets,
   nor does it in `Tr. 2:4, at 10:15`.
 - An `Id.` shows that a mark after a digit closed its quotation, as "Tr." does. A time or a ratio in
@@ -200,4 +202,5 @@ Several days:
   a page with no line, as `Id. at 48` does.
 - One shares the `Day N` that it takes, so that day's number isn't corrected.
 - One isn't understood if something that isn't read seems to be the citation before it: a kind of
-  document in brackets, a paragraph's number, `Berg Statement at 6`, or a day with a place.
+  document in brackets, a paragraph's number, `Berg Statement at 6`, a day with a place, or what's taken
+  for a time or a ratio after an abbreviation in brackets, as in `(Decl. of Ingrid Berg, 6:12)`.

@@ -187,6 +187,7 @@ test "it never refers back past a citation that isn't read" {
     "[Berg Statement]",
     "Berg Statement, para. 12.",
     "Berg Dep. at 6.",
+    "(Decl. of Ingrid Berg, 6:12)",
     "See ¶¶ 4-5.",
     "See Day 2, 4/3.",
     "She said so at Day 2, 4:15.",
@@ -206,6 +207,7 @@ test "it refers back past what only speaks of a document or a day" {
     "She kept the log at 6 knots (her log, 40 pages).",
     "On Day 2, 9 June, she left (on Day 2, at 10:30 am).",
     "That paragraph was new (2026).",
+    "She called (Cdr. Berg agrees) for help (Lt. Dahl came at 10:30 am).",
   )
   expect last_cited("\"a\" (Tr. 1:1, on Exhibit C-12). {between} Then \"b\" (Id.)") == "1:1 as Id."
 }

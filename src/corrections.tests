@@ -769,6 +769,18 @@ test "an abbreviation counts only before its place, in the same brackets and out
   expect saved(sentence.replace("@", "7:1")) == sentence.replace("@", "1:2-3")
 }
 
+test "what looks like a time is a place straight after an abbreviation" {
+  name = each("Berg Decl. ", "Cl. Mem.,\n", "*Aff.* at ", "Holm et al., at\u{a0}")
+  expect_another_documents("({name}{each("6:12", "10:15-11:20")})")
+}
+
+test "any other time in brackets is still a time" {
+  before = each("Lt. Dahl called at", "Lt. Dahl,", "Ms. Berg, 9 Sept. at", "Berg Decl.; at")
+  written = "She said \"thick fog\" ({before} 10:15)."
+  expect saved(written) == written
+  expect draft.read(written).warnings.last()?.message.contains("not a time") == true
+}
+
 test "a time is saved as written, whatever cites or mentions the transcript before it" {
   before = each(
     "See Tr. 2:3. ",

@@ -78,6 +78,15 @@ fn is_led_as_citation(stretch: Stretch, reference: Reference) -> Bool {
       or is_set_out_as_citation(stretch.text[stretch.from..start]))
 }
 
+// The same, for one that comes straight after its document's abbreviation, as in "(Decl. at 6:12)".
+fn is_led_by_an_abbreviation(stretch: Stretch, reference: Reference) -> Bool {
+  before = stretch.text[stretch.from..reference.start]
+  (rest, links) = unicode.split_suffix_where(before, c => c != '.' and not c.is_digit())
+  rest.ends_with(".")
+    and bare_words(links) is [] | ["at"]
+    and stretch.follows_an_abbreviation(reference.start)
+}
+
 // The text that may set a reference out as a citation. The "Tr." that masks an "Id." does that only
 // for its own places, and not for the time in "Id. at 4, by 10:15".
 fn text_leading_to(stretch: Stretch, reference: Reference) -> Str {
@@ -110,7 +119,8 @@ pub fn is_something_else(stretch: Stretch, reference: Reference) -> Bool {
   }
 
   not (is_set_out_as_citation(text_leading_to(stretch, reference))
-    or is_led_as_citation(stretch, reference))
+    or is_led_as_citation(stretch, reference)
+    or is_led_by_an_abbreviation(stretch, reference))
 }
 
 // Whether the text between a quotation and a citation turns to other testimony, by a contrast or by
