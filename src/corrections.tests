@@ -781,6 +781,11 @@ test "any other time in brackets is still a time" {
   expect draft.read(written).warnings.last()?.message.contains("not a time") == true
 }
 
+test "a page that isn't understood stays as it is beside another document's page and line" {
+  written = `She blamed "thick fog" (Tr. 3, rows 3-4; Berg Decl. 6:2).`
+  expect saved(written) == written
+}
+
 test "a time is saved as written, whatever cites or mentions the transcript before it" {
   before = each(
     "See Tr. 2:3. ",
