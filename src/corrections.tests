@@ -786,6 +786,22 @@ test "a page that isn't understood stays as it is beside another document's page
   expect saved(written) == written
 }
 
+test "another document's place in the same brackets makes no difference to what's saved" (
+  opening: u8,
+  link: u8,
+  ending: u8,
+  document: u8,
+  place: u8,
+) {
+  rest = each("", "{pick(links + [", rows ", " (Berg), "], link)}7{pick(endings, ending)}")
+  cited = pick(openings, opening) + rest
+  other = pick(document_kinds + ["Berg Decl.", "Berg Dep. Tr."], document) + pick(places, place)
+  sentence = `She said "thick fog until noon" (@)`
+  beside = each("; {other})", ") ({other})")
+  alone = saved(sentence.replace("@", cited))
+  expect saved(sentence.replace("@)", cited + beside)) == alone.trim_suffix(")") + beside
+}
+
 test "a time is saved as written, whatever cites or mentions the transcript before it" {
   before = each(
     "See Tr. 2:3. ",
