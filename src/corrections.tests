@@ -797,7 +797,7 @@ test "another document's place in the same brackets makes no difference to what'
   cited = pick(openings, opening) + rest
   other = pick(document_kinds + ["Berg Decl.", "Berg Dep. Tr."], document) + pick(places, place)
   sentence = `She said "thick fog until noon" (@)`
-  beside = each("; {other})", ") ({other})")
+  beside = each("; {other})", ") ({other})", ", Berg Dep. Tr. 45:12)")
   alone = saved(sentence.replace("@", cited))
   expect saved(sentence.replace("@)", cited + beside)) == alone.trim_suffix(")") + beside
 }

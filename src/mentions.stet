@@ -107,14 +107,23 @@ fn Stretch.in_other_document(self, reference: Reference, from: Int, clause: Clau
   }
 }
 
-// `from` is where the last mention ended. `has_lines_in` says whether a pair of brackets holds a
-// citation by page and line.
-fn Stretch.mention_of(
-  self,
-  reference: Reference,
-  from: Int,
-  has_lines_in: fn(Int) -> Bool,
-) -> Mention {
+// Whether some other number in its clause may be the line of a page that has none. It can't be if
+// the brackets cite this transcript by page and line, or if it's part of another document's place.
+fn Stretch.may_have_a_line(self, page: Reference, own: Clause, with_lines: [Reference]) -> Bool {
+  if not extent.has_a_loose_number(@text[page.end()..own.end]) { return false }
+  var end = own.end
+  for other in with_lines[with_lines.partition_point(other => other.start < own.pair)..] {
+    clause = brackets.clause_at(@clauses, other.start)
+    if clause?.pair != own.pair { break }
+    if @in_other_document(other, @from, clause) is none { return false }
+    if other.start >= page.end() { end = min(end, other.start) }
+  }
+
+  extent.has_a_loose_number(@text[page.end()..end])
+}
+
+// `from` is where the last mention ended. `with_lines` are the references by page and line.
+fn Stretch.mention_of(self, reference: Reference, from: Int, with_lines: [Reference]) -> Mention {
   clause = brackets.clause_at(@clauses, reference.start)
   lead = reference.lead(@text)
   end = extent.end_of(@text[..@to], reference, clause is not none)
@@ -125,9 +134,7 @@ fn Stretch.mention_of(
         return @whole_clause(own, :other_document)
       }
 
-      if not has_lines_in(own.pair) and extent.has_a_loose_number(@text[reference.end()..own.end]) {
-        return @whole_clause(own, :not_understood)
-      }
+      if @may_have_a_line(reference, own, with_lines) { return @whole_clause(own, :not_understood) }
     }
 
     lines_before = extent.lines_before(@text, from, lead)
@@ -226,11 +233,10 @@ pub fn Stretch.mentions(self, found: [Reference]) -> List<Mention> {
   with_lines = found
     .filter(reference => reference.cited is :lines(_))
     .filter(reference => extent.end_of(@text[..@to], reference, true) == reference.end())
-    .filter_map(reference => brackets.clause_at(@clauses, reference.start)?.pair)
   var all = List<Mention>()
   for reference in found {
     if all.last() is some(last) and @is_part_of(last, reference) { continue }
-    mention = @mention_of(reference, all.last()?.end else @from, pair => with_lines.has(pair))
+    mention = @mention_of(reference, all.last()?.end else @from, with_lines)
     if edit all.last() is some(last) and @ends_range_of(last, reference) {
       (last.reading, last.end) = (:not_understood, mention.end)
     } else {
