@@ -101,6 +101,17 @@ with open("out") as file:
         sentence.format(text, f"{place(index)}-{place(index + 1)}") for text, index in faithful[:50]
     )
 
+# Each is cited to a declaration or a deposition, after a long run of others.
+sources = ["Berg Decl. 6:12", "Berg Dep. Tr. 45:1-2", "Holm et al. 2019:45"]
+draft = "".join(f"She left ({source}).\n" for source in sources * 7000)
+draft += "".join(f'"{text}" ({sources[index % 3]}).\n' for text, index in faithful)
+save("draft", draft)
+result = subprocess.run(command, capture_output=True, text=True, timeout=30)
+assert result.stdout.endswith("300 quotations: 300 located\n"), result.stdout[-200:]
+assert result.stderr.count("another document's page") == 21300
+with open("out") as file:
+    assert file.read() == draft
+
 # The same words, where the citation may be for the rest of the sentence and takes in many pages.
 draft = "".join(f'"{text}" is all that she said (Tr. 1500-2000).\n' for text, _ in faithful[:100])
 save("draft", draft)
