@@ -10,26 +10,19 @@ None.
    counted or guessed, or taken from the sheet or a neighbor, and no citation can mean two lines.
 2. A number spoken in testimony is never taken for a line number, and a margin number never ends up
    in the testimony.
-3. A quotation is confirmed only if all its words appear in order, with every omission marked, on the
-   page whose printed number is cited.
-4. A citation is confirmed only if it names exactly the lines on which the quotation starts and ends.
-5. One speaker's words are never passed off as another's, and an answer is shown with the question
+3. A quotation is confirmed only if all its words appear in order in one day's copy, with every omission
+   marked. Its citation has to name exactly the printed pages and lines on which it starts and ends, and
+   that day if it names one. An `Id.` or `Ibid.` is held to this as the citation that it stands for. The
+   same goes for the passage and the citation that are printed for a located or a doubtful quotation.
+4. One speaker's words are never passed off as another's, and an answer is shown with the question
    that prompted it, whatever interrupted.
-6. Testimony that can't be read is reported, and never silently dropped. The owner accepts one
+5. Testimony that can't be read is reported, and never silently dropped. The owner accepts one
    exception: a few unnumbered words that read like a title.
-7. Correcting a draft changes only mistaken or inexact citations of this transcript, and replaces
-   each one's pages and lines whole, or else its day's number. Only a CORRECTED citation is changed
-   in the saved draft, and that includes what an `Id.` stands for.
-8. What holds of a located passage and its printed citation holds of a doubtful one too.
-9. A citation that names a day is confirmed only by that day's copy, and no quotation is put together
-   from two days.
-10. A correction changes the day that's named or the pages and lines, never both, and leaves the
-    citation exactly right.
-11. The order in which the days are given changes neither the report nor the saved draft.
-12. An `Id.` or `Ibid.` is confirmed only if the citation that it stands for, written out in full,
-    would be.
-13. Reading `Id.` and `Ibid.` changes nothing for a draft that has neither word.
-14. A citation that's taken for another document's gets a warning, and is never confirmed.
+6. Only a CORRECTED citation is changed in the saved draft, and that includes what an `Id.` stands for.
+   It's a mistaken or inexact citation of this transcript. Either its pages and lines are replaced whole,
+   or its day's number is, never both, and that leaves it exactly right.
+7. The order in which the days are given changes neither the report nor the saved draft.
+8. A citation that's taken for another document's gets a warning, and is never confirmed.
 
 ## Other rules that a user would notice
 
