@@ -3,14 +3,9 @@ import tasks
 import server/scenarios {
   CommandResult, check_all_or_nothing, read_file, run_command, start_command, write_file,
 }
-
-const example: [u8] = embed "../examples/hearing.txt"
-
-fn with_tool(scene: fn()) {
-  scenarios.run(main, autostart: false, () => {
-    write_file("hearing", example)
-    scene()
-  })
+import ./commands/tool {
+  Correction, checked, correction_of, example, monday, refusal, tuesday, verdict_on, with_tool,
+  with_two_days,
 }
 
 test "unpack prints the pages in order" with scenarios {
@@ -50,10 +45,6 @@ test "what's left out is reported, and the rest is still printed" with scenarios
   })
 }
 
-fn refusal(message: Str) -> CommandResult {
-  CommandResult { exit_code: 2, stderr: "pageline: {message}\n" }
-}
-
 test "a transcript that can't be read is refused" with scenarios {
   with_tool(() => {
     write_file("latin1", [u8(0xf8)])
@@ -86,8 +77,6 @@ test "a reader that goes away ends the tool with 141" with scenarios {
   })
 }
 
-fn checked(draft_text: Str) -> CommandResult { run_command("check hearing -", input: draft_text) }
-
 test "check prints a passage with its question, and what came between" with scenarios {
   with_tool(() => {
     expect checked(`"It signalled twice" (43:7)`) == CommandResult {
@@ -107,12 +96,6 @@ test "check prints a passage with its question, and what came between" with scen
         """,
     }
   })
-}
-
-// The exit code, and the first line of the report.
-fn verdict_on(draft_text: Str) -> Text {
-  result = checked(draft_text)
-  "{result.exit_code} {result.stdout.lines()[0].cut_text(" (draft").0}"
 }
 
 test "check exits with 1 if the draft has to change" with scenarios {
@@ -169,38 +152,6 @@ test "whatever fails, the corrected draft is saved whole or not at all" with sce
     write_file("out", "an earlier draft")
     check_all_or_nothing("check hearing draft --corrected out")
   })
-}
-
-const four_pages = """
-  Skarv Bank Fisheries Arbitration
-
-   1  INGRID BERG, affirmed                1  A. It was working well.
-   2  Cross-examination by MR OKAFOR       2  Q. Who repaired the plotter?
-   3  Q. Were you the master?              3  A. The agent did, and I have
-   4  A. I was.                            4     the invoice.
-                   Page 1                                  Page 3
-
-   1  Q. Did you see the buoy?             1  Q. You knew that you were
-   2  A. There was thick fog               2     inside the zone?
-   3     until noon.                       3  A. That is not true.
-   4  Q. Was the radar working?            4  MR OKAFOR: No more questions.
-                   Page 2                                  Page 4
-
-  """
-
-// The first line of each finding, the warnings, and the draft as it's saved.
-data Correction { verdicts: List<Text>, warnings: List<Text> = [], saved: Text }
-
-fn correction_of(draft_text: Str, copy_text: Str = four_pages) -> Correction {
-  write_file("hearing", copy_text)
-  result = run_command("check hearing - --corrected out", input: draft_text)
-  Correction {
-    verdicts: result.stdout.lines()
-      .filter(line => line.contains("(draft line"))
-      .map(line => copy line),
-    warnings: result.stderr.lines().map(line => copy line.trim_prefix("pageline: standard input:")),
-    saved: read_file("out") else panic("the draft wasn't saved"),
-  }
 }
 
 test "a date isn't taken for the page" with scenarios {
@@ -790,50 +741,6 @@ test "the reporter's question doesn't replace counsel's" with scenarios {
       1 quotation: 1 confirmed
 
       """
-  })
-}
-
-const monday = """
-  Skarv Bank Fisheries Arbitration
-
-   1  INGRID BERG, sworn                   1     until noon.
-   2  Cross-examination by MR OKAFOR       2  Q. Who kept the log?
-   3  Q. Where did you set your nets?      3  A. I do not recall.
-   4  A. On the Skarv Bank.                4  Q. When did you stop?
-                  Page 1                                  Page 3
-
-   1  Q. Did you see the buoy?             1  A. We stopped at once
-   2  A. I never saw any buoy.             2     and hauled the last net.
-   3  Q. Why not?                          3  THE PRESIDENT: We adjourn.
-   4  A. There was thick fog               4  (Adjourned.)
-                  Page 2                                  Page 4
-
-  \u{000c}
-  """
-
-const tuesday = """
-  Skarv Bank Fisheries Arbitration
-
-   1  OLE DAHL, sworn                      1  Q. What did you do?
-   2  Examination by MS LINDQVIST          2  A. We signalled twice.
-   3  Q. Where was the Havbris?            3  Q. And then?
-   4  A. Two miles inside the zone.        4  A. We boarded her
-                  Page 1                                  Page 3
-
-   1  Q. Did you see the buoy?             1     and sealed the hold.
-   2  A. I never saw the buoy.             2  Q. Thank you.
-   3  Q. Who took the position?            3  THE PRESIDENT: That is all.
-   4  A. I do not recall.                  4  (Adjourned.)
-                  Page 2                                  Page 4
-
-  \u{000c}
-  """
-
-fn with_two_days(scene: fn()) {
-  with_tool(() => {
-    write_file("mon.txt", monday)
-    write_file("tue.txt", tuesday)
-    scene()
   })
 }
 
