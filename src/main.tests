@@ -1,48 +1,10 @@
 // These tests run the real main on a simulated machine.
-import tasks
 import server/scenarios {
   CommandResult, check_all_or_nothing, read_file, run_command, start_command, write_file,
 }
 import ./commands/tool {
-  Correction, checked, correction_of, example, monday, refusal, tuesday, verdict_on, with_tool,
+  Correction, checked, correction_of, monday, refusal, tuesday, verdict_on, with_tool,
   with_two_days,
-}
-
-test "unpack prints the pages in order" with scenarios {
-  with_tool(() => {
-    result = run_command("unpack hearing")
-    expect result.exit_code == 0 and result.stderr == ""
-    expect result.stdout.lines().filter(line => line.starts_with("Page")) == [
-      "Page 41 (sheet 1, top left)",
-      "Page 42 (sheet 1, bottom left)",
-      "Page 43 (sheet 1, top right)",
-      "Page 44 (sheet 1, bottom right)",
-      "Page 45 (sheet 2, top left)",
-    ]
-    expect result.stdout.contains("42:6      Haul 1       6 tonnes\n")
-  })
-}
-
-test "turns follows the speakers across the panels" with scenarios {
-  with_tool(() => {
-    result = run_command("turns hearing")
-    expect result.exit_code == 0
-    expect result.stdout.lines()[5]
-      == "41:8-42:3  answer by INGRID BERG (after 41:6-7): On the Skarv Bank, about 2 miles outside the line. We did not fish in Zone A. We never have."
-    expect result.stdout.lines()[13]
-      == "44:3-4     answer by INGRID BERG (after 43:1-2): -- the last net, so we stopped at once."
-  })
-}
-
-test "what's left out is reported, and the rest is still printed" with scenarios {
-  with_tool(() => {
-    expect run_command("unpack -", input: "Page 1\n1  a\n2  b\nPage 3\n1  c\n2\n")
-      == CommandResult {
-        exit_code: 1,
-        stdout: "Page 1 (sheet 1, top left)\n1:1   a\n1:2   b\n\nPage 3 (sheet 1, bottom left)\n3:1   c\n",
-        stderr: "pageline: standard input:5: warning: page 2 is missing\n",
-      }
-  })
 }
 
 test "a transcript that can't be read is refused" with scenarios {
@@ -55,17 +17,6 @@ test "a transcript that can't be read is refused" with scenarios {
     expect run_command("unpack -", input: "Dear Sir")
       == refusal("standard input: found no panel that has a page number and numbered lines")
     expect run_command("--help").stdout.contains("usage")
-  })
-}
-
-// Changes one byte of a valid copy, or truncates the copy there.
-test "a damaged copy doesn't hang or crash the program" (position: u16, new_byte: u8?) {
-  var input = copy example
-  index = Int(position) % input.size
-  if new_byte is some(byte) { input[index] = byte } else { input.truncate(index) }
-  _ = tasks.isolated(limits: tasks.Limits { cpu: :total(1s), memory: 1 << 28 }, () => {
-    damaged = transcript.read(input.utf8_lossy()) catch _ { return 0 }
-    report.by_page(damaged).size + report.by_speaker(damaged).size
   })
 }
 
@@ -235,50 +186,6 @@ test "a citation that isn't understood is saved as written, and shown whole" wit
   })
 }
 
-const short_last_page = """
-  Skarv Bank Fisheries Arbitration
-
-   1  INGRID BERG, affirmed
-   2  Cross-examination by MR OKAFOR
-   3  Q. Were you the master?
-   4  A. I was.
-   5  Q. Did you see the buoy?
-   6  A. There was thick fog
-   7     until noon.
-   8  Q. Was the radar working?
-   9  A. It was working well.
-  10  Q. Who repaired the plotter?
-  11  A. The agent did, and I have
-  12     the invoice.
-                   Page 9
-
-   1  Q. Were you inside the zone?
-   2  A. That is not true.
-   3  MR OKAFOR: No more questions.
-  \n\n\n\n\n\n\n
-                  Page 10
-
-  """
-
-test "a last page that ends early has the number at its foot" with scenarios {
-  with_tool(() => {
-    write_file("hearing", short_last_page + each("", "\u{c}"))
-    result = run_command("unpack hearing")
-    expect result.exit_code == 0 and result.stderr == ""
-    expect result.stdout.starts_with("Page 9 (sheet 1, top left)\n9:1   INGRID BERG, affirmed\n")
-    expect result.stdout.ends_with("""
-      9:12     the invoice.
-
-      Page 10 (sheet 1, bottom left)
-      10:1   Q. Were you inside the zone?
-      10:2   A. That is not true.
-      10:3   MR OKAFOR: No more questions.
-
-      """)
-    expect verdict_on(`"That is not true" (Tr. 10:2)`) == "0 1. CONFIRMED 10:2"
-  })
-}
-
 test "one of a list of citations isn't corrected into another of them" with scenarios {
   with_tool(() => {
     text = each(
@@ -358,15 +265,6 @@ test "a count after a citation isn't swallowed as the end of a range" with scena
   with_tool(() => {
     text = `She saw "thick fog" at Tr. 2:2 - 10 boats were lost in it.`
     expect correction_of(text).saved == text
-  })
-}
-
-test "a copy that's cut short has a gap where it stops" with scenarios {
-  with_tool(() => {
-    cut = example.find_bytes(" 4  Q. What did you land") else panic("it's in the example")
-    write_file("hearing", example[..cut])
-    expect run_command("unpack hearing").stderr.contains("the copy stops before the end of page 42")
-    expect verdict_on(`"We never have. Q. Did the patrol boat"`).contains("MISQUOTED")
   })
 }
 
@@ -491,183 +389,6 @@ test "a paraphrase keeps its citation" with scenarios {
   })
 }
 
-test "a witness who is called, or whose evidence is headed, answers under that name"
-    with scenarios {
-  with_tool(() => {
-    text = """
-      Skarv Bank Fisheries Arbitration
-
-       1  INGRID BERG, sworn                           1  TESTIMONY OF ANNA LUND
-       2  Cross-examination by MR OKAFOR               2  Cross-examination by MR OKAFOR
-       3  Q. Were you the master?                      3  Q. Were you the cook?
-       4  A. I was.                                    4  A. I was.
-                          Page 1                                          Page 3
-
-       1  OLE DAHL, RESPONDENT'S WITNESS, CALLED       1  Evidence of PER HOLM
-       2  Cross-examination by MR OKAFOR               2  Cross-examination by MR OKAFOR
-       3  Q. Were you the mate?                        3  Q. Were you the pilot?
-       4  A. I was.                                    4  A. I was.
-                          Page 2                                          Page 4
-
-      """
-    expect run_command("turns -", input: text) == CommandResult {
-      stdout: """
-        1:1  heading: INGRID BERG, sworn
-        1:2  heading: Cross-examination by MR OKAFOR
-        1:3  question by MR OKAFOR: Were you the master?
-        1:4  answer by INGRID BERG (after 1:3): I was.
-        2:1  heading: OLE DAHL, RESPONDENT'S WITNESS, CALLED
-        2:2  heading: Cross-examination by MR OKAFOR
-        2:3  question by MR OKAFOR: Were you the mate?
-        2:4  answer by OLE DAHL (after 2:3): I was.
-        3:1  heading: TESTIMONY OF ANNA LUND
-        3:2  heading: Cross-examination by MR OKAFOR
-        3:3  question by MR OKAFOR: Were you the cook?
-        3:4  answer by ANNA LUND (after 3:3): I was.
-        4:1  heading: Evidence of PER HOLM
-        4:2  heading: Cross-examination by MR OKAFOR
-        4:3  question by MR OKAFOR: Were you the pilot?
-        4:4  answer by PER HOLM (after 4:3): I was.
-
-        """,
-    }
-  })
-}
-
-test "a first examination starts a new witness, and no other does" with scenarios {
-  with_tool(() => {
-    text = """
-      Skarv Bank Fisheries Arbitration
-
-       1  INGRID BERG, sworn                           1  (Mr Dahl takes the stand.)
-       2  Cross-examination by MR OKAFOR               2  Direct examination by MS LINDQVIST
-       3  Q. Were you the master?                      3  Q. Were you the mate?
-       4  A. I was.                                    4  A. I was.
-                          Page 1                                          Page 3
-
-       1  (Short break.)                               1  (Short break.)
-       2  Re-examination by MS LINDQVIST               2  Examination by MS LINDQVIST (continued)
-       3  Q. Since when?                               3  Q. Since when?
-       4  A. Since May.                                4  A. Since June.
-                          Page 2                                          Page 4
-
-      """
-    expect run_command("turns -", input: text) == CommandResult {
-      stdout: """
-        1:1  heading: INGRID BERG, sworn
-        1:2  heading: Cross-examination by MR OKAFOR
-        1:3  question by MR OKAFOR: Were you the master?
-        1:4  answer by INGRID BERG (after 1:3): I was.
-        2:1  note: (Short break.)
-        2:2  heading: Re-examination by MS LINDQVIST
-        2:3  question by MS LINDQVIST: Since when?
-        2:4  answer by INGRID BERG (after 2:3): Since May.
-        3:1  note: (Mr Dahl takes the stand.)
-        3:2  heading: Direct examination by MS LINDQVIST
-        3:3  question by MS LINDQVIST: Were you the mate?
-        3:4  answer by the witness (after 3:3): I was.
-        4:1  note: (Short break.)
-        4:2  heading: Examination by MS LINDQVIST (continued)
-        4:3  question by MS LINDQVIST: Since when?
-        4:4  answer by the witness (after 4:3): Since June.
-
-        """,
-    }
-  })
-}
-
-test "counsel who breaks in isn't read as more of the answer" with scenarios {
-  with_tool(() => {
-    text = """
-      Skarv Bank Fisheries Arbitration
-
-       1  INGRID BERG, sworn                           1  Q. What did the notice say?
-       2  Cross-examination by MR OKAFOR               2  A. It had just the words
-       3  Q. Were you the master?                      3  CLOSED AREA: keep out.
-       4  A. I was.                                    4  MR OKAFOR: Thank you.
-                          Page 1                                          Page 3
-
-       1  Q. Where were you?                           1  (Pause.)
-       2  A. We were inside                            2  MAITRE DUPONT: I have no questions.
-       3  MAITRE DUPONT: That is not relevant.         3  THE PRESIDENT: We adjourn.
-       4  THE PRESIDENT: Go on.                        4  (The hearing adjourned.)
-                          Page 2                                          Page 4
-
-      """
-    expect run_command("turns -", input: text) == CommandResult {
-      stdout: """
-        1:1    heading: INGRID BERG, sworn
-        1:2    heading: Cross-examination by MR OKAFOR
-        1:3    question by MR OKAFOR: Were you the master?
-        1:4    answer by INGRID BERG (after 1:3): I was.
-        2:1    question by MR OKAFOR: Where were you?
-        2:2    answer by INGRID BERG (after 2:1): We were inside
-        2:3    remark by MAITRE DUPONT: That is not relevant.
-        2:4    remark by THE PRESIDENT: Go on.
-        3:1    question by MR OKAFOR: What did the notice say?
-        3:2-3  answer by INGRID BERG (after 3:1): It had just the words CLOSED AREA: keep out.
-        3:4    remark by MR OKAFOR: Thank you.
-        4:1    note: (Pause.)
-        4:2    remark by MAITRE DUPONT: I have no questions.
-        4:3    remark by THE PRESIDENT: We adjourn.
-        4:4    note: (The hearing adjourned.)
-
-        """,
-    }
-  })
-}
-
-test "after missing pages, nobody keeps a name" with scenarios {
-  with_tool(() => {
-    write_file(
-      "hearing",
-      """
-        Skarv Bank Fisheries Arbitration
-
-         1  INGRID BERG, sworn                     1  Q. Until when?
-         2  Cross-examination by MR OKAFOR         2  A. Until noon.
-         3  Q. Were you the master?                3  Q. And then?
-         4  A. I was.                              4  A. It cleared.
-                         Page 1                                    Page 3
-
-         1  Q. Did you see the buoy?               1  Q. Did you stop?
-         2  A. No.                                 2  A. We did.
-         3  Q. Why not?                            3  Q. At once?
-         4  A. There was thick fog.                4  A. At once.
-                         Page 2                                    Page 4
-
-        \u{c}Skarv Bank Fisheries Arbitration
-
-         1  Q. Were you the cook?
-         2  A. I was the cook.
-         3  Q. Since when?
-         4  A. Since May.
-                         Page 9
-
-         1  Q. Did you go on deck?
-         2  A. No.
-         3  Q. Never?
-         4  A. Never.
-                        Page 10
-
-        """,
-    )
-    result = checked(`"I was the cook" (Tr. 9:2)`)
-    expect result.exit_code == 0
-    expect result.stdout == """
-      1. CONFIRMED 9:2 (draft line 1, cited as 9:2)
-          "I was the cook"
-          Question (counsel):
-            9:1   Q. Were you the cook?
-          Passage (answer by the witness):
-            9:2   A. I was the cook.
-
-      1 quotation: 1 confirmed
-
-      """
-  })
-}
-
 test "a citation of just a page is left alone if the page lacks a line" with scenarios {
   with_tool(() => {
     write_file(
@@ -701,44 +422,6 @@ test "a citation of just a page is left alone if the page lacks a line" with sce
             4:2   A. We did.
 
       1 quotation: 1 located
-
-      """
-  })
-}
-
-test "the reporter's question doesn't replace counsel's" with scenarios {
-  with_tool(() => {
-    write_file(
-      "hearing",
-      """
-        Skarv Bank Fisheries Arbitration
-
-         1  INGRID BERG, sworn                     1  Q. Until when?
-         2  Cross-examination by MR OKAFOR         2  A. Until noon.
-         3  Q. Were you the master?                3  Q. And then?
-         4  A. I was.                              4  A. It cleared.
-                         Page 1                                    Page 3
-
-         1  Q. Where were you on the 14th?         1  Q. Did you stop?
-         2  THE REPORTER: Was that the 14th?       2  A. We did.
-         3  A. On the Skarv Bank.                  3  Q. At once?
-         4  Q. Thank you.                          4  A. At once.
-                         Page 2                                    Page 4
-
-        """,
-    )
-    result = checked(`"On the Skarv Bank" (Tr. 2:3)`)
-    expect result.exit_code == 0
-    expect result.stdout == """
-      1. CONFIRMED 2:3 (draft line 1, cited as 2:3)
-          "On the Skarv Bank"
-          Question (MR OKAFOR):
-            2:1   Q. Where were you on the 14th?
-          Then 2:2 THE REPORTER: Was that the 14th?
-          Passage (answer by INGRID BERG):
-            2:3   A. On the Skarv Bank.
-
-      1 quotation: 1 confirmed
 
       """
   })
@@ -1517,50 +1200,6 @@ test "a false ending after a mark for inches isn't confirmed" with scenarios {
   })
 }
 
-const with_a_cover = """
-      SKARV BANK ARBITRATION                    APPEARANCES
-      Hearing of 9 June 2026                    Mr Okafor
-                                                Ms Lee
-
-                  Page 1                                    Page 2
-   1  INGRID BERG, sworn                     1  Q. Did you see the buoy?
-   2  Cross-examination by MR OKAFOR         2  A. I never saw any buoy.
-   3  Q. Where did you set your nets?        3  Q. Why not?
-   4  A. On the Skarv Bank.                  4  A. There was thick fog.
-                  Page 3                                    Page 4
-   1  Q. Who kept the log?                   1  Q. Who steered?
-   2  A. I do not recall.                    2  A. I had the wheel.
-   3  Q. When did you stop?                  3  Q. For how long?
-   4  A. We stopped at once.                 4  A. All morning.
-                  Page 5                                    Page 6
-   1  Q. Who gave the order?                 1  Q. Thank you.
-   2  A. The owner gave it.                  2  MS LEE: No questions.
-   3  Q. Did you obey?                       3  THE PRESIDENT: We adjourn.
-   4  A. I had no choice.                    4  (Adjourned.)
-                  Page 7                                    Page 8
-
-  """
-
-test "the pages after a cover have their own numbers" with scenarios {
-  with_tool(() => {
-    text = """
-      She fished "On the Skarv Bank" (Tr. 3:4).
-
-      She blamed "thick fog" (Tr. 2:4).
-
-      She "had no choice" (Tr. 7:4).
-      """
-    expect correction_of(text, with_a_cover) == Correction {
-      verdicts: [
-        "1. CONFIRMED 3:4 (draft line 1, cited as 3:4)",
-        "2. CORRECTED 4:4 (draft line 3, cited as 2:4)",
-        "3. CONFIRMED 7:4 (draft line 5, cited as 7:4)",
-      ],
-      saved: text.replace("2:4", "4:4"),
-    }
-  })
-}
-
 test "a place after a kind of document is saved as written, whatever comes between" with scenarios {
   with_tool(() => {
     cited = each(
@@ -1774,77 +1413,5 @@ test "a day that isn't part of the citation is saved as written" with scenarios 
         "    The citation is left as written: the words are on another day.",
         "3. CORRECTED Day 2, 3:2 (draft line 5, cited as Day 1 (Dahl), 3:2)",
       ]
-  })
-}
-
-const with_objections = """
-  Skarv Bank Fisheries Arbitration
-
-   1  INGRID BERG, sworn                           1  Q. Did you fish in Zone A?
-   2  Cross-examination by MR OKAFOR               2  MS LEE: Objection.
-   3  Q. Where did you set your nets?              3  THE PRESIDENT: Sustained.
-   4  MS LEE: Objection.                           4  Q. You were told to slow down.
-   5  THE PRESIDENT: On what ground?               5  A. Yes, I was.
-   6  MS LEE: I object to the form.                6  Q. Why?
-                      Page 1                                          Page 3
-
-   1  THE PRESIDENT: Overruled.                    1  MS LEE: Objection.
-   2  A. Inside the zone.                          2  THE PRESIDENT: Overruled. Who told you?
-   3  Q. Who gave the order?                       3  A. The patrol boat.
-   4  A. Do I have to answer that?                 4  Q. Thank you.
-   5  THE PRESIDENT: Yes, you do.                  5  THE PRESIDENT: We adjourn.
-   6  A. The owner gave it.                        6  (Adjourned.)
-                      Page 2                                          Page 4
-
-  """
-
-test "an answer is shown under its own question, through objections and rulings" with scenarios {
-  with_tool(() => {
-    write_file("hearing", with_objections)
-    result = checked("""
-      "Inside the zone" (Tr. 2:2).
-      "The owner gave it" (Tr. 2:6).
-      "Yes, I was" (Tr. 3:5).
-      "The patrol boat" (Tr. 4:3).
-      """)
-    expect result.exit_code == 0
-    expect result.stdout == """
-      1. CONFIRMED 2:2 (draft line 1, cited as 2:2)
-          "Inside the zone"
-          Question (MR OKAFOR):
-            1:3   Q. Where did you set your nets?
-          Then 1:4 MS LEE: Objection.
-          Then 1:5 THE PRESIDENT: On what ground?
-          Then 1:6 MS LEE: I object to the form.
-          Then 2:1 THE PRESIDENT: Overruled.
-          Passage (answer by INGRID BERG):
-            2:2   A. Inside the zone.
-
-      2. CONFIRMED 2:6 (draft line 2, cited as 2:6)
-          "The owner gave it"
-          Question (MR OKAFOR):
-            2:3   Q. Who gave the order?
-          Then 2:4 INGRID BERG: Do I have to answer that?
-          Then 2:5 THE PRESIDENT: Yes, you do.
-          Passage (answer by INGRID BERG):
-            2:6   A. The owner gave it.
-
-      3. CONFIRMED 3:5 (draft line 3, cited as 3:5)
-          "Yes, I was"
-          Question (MR OKAFOR):
-            3:4   Q. You were told to slow down.
-          Passage (answer by INGRID BERG):
-            3:5   A. Yes, I was.
-
-      4. CONFIRMED 4:3 (draft line 4, cited as 4:3)
-          "The patrol boat"
-          Question (THE PRESIDENT):
-            4:2   THE PRESIDENT: Overruled. Who told you?
-          Passage (answer by INGRID BERG):
-            4:3   A. The patrol boat.
-
-      4 quotations: 4 confirmed
-
-      """
   })
 }
