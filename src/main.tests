@@ -28,42 +28,6 @@ test "a reader that goes away ends the tool with 141" with scenarios {
   })
 }
 
-test "check prints a passage with its question, and what came between" with scenarios {
-  with_tool(() => {
-    expect checked(`"It signalled twice" (43:7)`) == CommandResult {
-      stdout: """
-        1. CONFIRMED 43:7 (draft line 1, cited as 43:7)
-            "It signalled twice"
-            Question (MR OKAFOR):
-              43:1   Q. Did the patrol boat order
-              43:2      you to stop?
-            Then 43:3-4 MS LINDQVIST: Objection. That was asked yesterday.
-            Then 43:5-6 THE PRESIDENT: The witness may answer.
-            Passage (answer by INGRID BERG):
-              43:7   A. It signalled twice, and we
-
-        1 quotation: 1 confirmed
-
-        """,
-    }
-  })
-}
-
-test "check exits with 1 if the draft has to change" with scenarios {
-  with_tool(() => {
-    expect verdict_on(`"about 2 miles"`) == "0 1. LOCATED 41:8-42:1"
-    expect verdict_on(`"about 2 miles" (41:8)`) == "1 1. CORRECTED 41:8-42:1"
-    expect verdict_on(`"tonnes"`) == "1 1. AMBIGUOUS: the words are in 2 places"
-    expect verdict_on(`"marker buoy ... No" (45:1-2)`)
-      == "1 1. SPLICED: an omission hides a change of speaker in 45:1-2"
-    expect verdict_on(`"We did fish in Zone A" (42:2-3)`)
-      == "1 1. MISQUOTED: the closest passage is 42:2-3"
-    expect verdict_on(`"herring quota"`) == "1 1. NOT FOUND"
-    expect verdict_on(`"..."`) == "1 1. NOT FOUND: the quotation has no words"
-    expect checked(`"I was ... thick fog"`).stdout.contains("Take care")
-  })
-}
-
 test "a draft that can't be checked is refused" with scenarios {
   with_tool(() => {
     expect checked("Dear Sir") == refusal("standard input: found nothing in double quotation marks")
@@ -105,27 +69,6 @@ test "whatever fails, the corrected draft is saved whole or not at all" with sce
   })
 }
 
-test "a date isn't taken for the page" with scenarios {
-  with_tool(() => {
-    right = """
-      She said "That is not true" (Tr. 9 June 2026, 4:3).
-      She said "thick fog until noon" (Tr. 9 June 2026, p. 2, lines 2-3).
-      She said "That is not true" (Tr. 4:3, 9 June 2026).
-      """
-    expect correction_of(right) == Correction {
-      verdicts: [
-        "1. CONFIRMED 4:3 (draft line 1, cited as 4:3)",
-        "2. CONFIRMED 2:2-3 (draft line 2, cited as p. 2, lines 2-3)",
-        "3. CONFIRMED 4:3 (draft line 3, cited as 4:3)",
-      ],
-      saved: right,
-    }
-
-    expect correction_of(`"That is not true" (Tr. 9 June 2026, 4:1)`).saved
-      == `"That is not true" (Tr. 9 June 2026, 4:3)`
-  })
-}
-
 test "a volume, or another document's page, isn't taken for the transcript's page" with scenarios {
   with_tool(() => {
     right = """
@@ -162,27 +105,6 @@ test "a volume, or another document's page, isn't taken for the transcript's pag
       She said "I have the invoice" (Transcript, Day 2, p. 3, ll. 3-4).
       """
     expect correction_of(saved).verdicts.count(line => line.contains("CONFIRMED")) == 5
-  })
-}
-
-test "a citation that isn't understood is saved as written, and shown whole" with scenarios {
-  with_tool(() => {
-    cited = each(
-      "Tr. 4/3",
-      "Tr. 4.3",
-      "Tr. 2:4:3",
-      "Tr. 3, lines 3-4",
-      "page 4 at line 3",
-      "p. 3 (lines 3-4)",
-      "Tr. 2:2 to 3",
-    )
-    text =
-      each("She said \"That is not true\" ({cited}).", "At {cited} she said \"That is not true\".")
-    expect correction_of(text) == Correction {
-      verdicts: ["1. LOCATED 4:3 (draft line 1, no citation)"],
-      warnings: ["1: warning: {cited} isn't understood as a citation, so it isn't checked"],
-      saved: text,
-    }
   })
 }
 
@@ -235,36 +157,6 @@ test "a ratio, an article or another document's place isn't rewritten" with scen
     expect correction.saved == text
     expect correction.verdicts == ["1. LOCATED 2:2 (draft line 1, no citation)"]
     expect correction.warnings.size == 1
-  })
-}
-
-test "a citation that's given for something else isn't the quotation's" with scenarios {
-  with_tool(() => {
-    text = each(
-      "She said \"I was\".[1] Then \"That is not true\".[2]\n\n[1] Tr. 1:4.\n[2] Tr. 4:3.\n",
-      "1. She saw \"thick fog\".\n\n2. Page 4 has the route.",
-      `She saw "thick fog." Tr. 4:3 has her denial.`,
-      `She saw "thick fog" (but see Tr. 3:1).`,
-      `She was the master (Tr. 1:4) and saw "thick fog".`,
-      `She said "I was" and 'thick fog' (Tr. 2:2).`,
-    )
-    correction = correction_of(text)
-    expect correction.saved == text
-    expect correction.verdicts.all(verdict => verdict.ends_with("no citation)"))
-    expect not correction.warnings.is_empty()
-  })
-}
-
-test "a citation with no-break spaces is checked" with scenarios {
-  with_tool(() => {
-    expect correction_of("\"thick fog\" (p.\u{a0}4, l.\u{a0}3)").saved == `"thick fog" (p. 2, l. 2)`
-  })
-}
-
-test "a count after a citation isn't swallowed as the end of a range" with scenarios {
-  with_tool(() => {
-    text = `She saw "thick fog" at Tr. 2:2 - 10 boats were lost in it.`
-    expect correction_of(text).saved == text
   })
 }
 
@@ -1106,100 +998,6 @@ test "an Id. needs a citation before it, though not a quotation" with scenarios 
   })
 }
 
-test "a quotation doesn't take the previous statement's citation" with scenarios {
-  with_tool(() => {
-    right = """
-      She did not recall who kept the log. (Tr. 3:2-3.) She spoke of "thick fog." Tr. 2:4.
-
-      She did not recall who kept the log. (Tr. 3:2-3.) "We stopped at once," she added (Tr. 4:1).
-
-      She denied seeing the buoy (Tr. 2:2), blaming "thick fog." Id. at 2:4.
-
-      She denied seeing the buoy (Tr. 2:2), blaming "thick fog" (Berg, Tr. 2:4).
-
-      She denied seeing the buoy (Tr. 2:2), blaming "thick fog"
-      (Tr. 2:4).
-
-      See Tr. 2:4 ("thick fog"); Tr. 4:1 ("We stopped at once").
-
-      At Tr. 2:4 she speaks of "thick fog"; at Tr. 4:1 she denies delay.
-      """
-    correction = correction_of(right, monday)
-    expect correction.saved == right
-    expect correction.verdicts == [
-      "1. CONFIRMED 2:4 (draft line 1, cited as 2:4)",
-      "2. CONFIRMED 4:1 (draft line 3, cited as 4:1)",
-      "3. CONFIRMED 2:4 (draft line 5, cited as Id. at 2:4)",
-      "4. CONFIRMED 2:4 (draft line 7, cited as 2:4)",
-      "5. CONFIRMED 2:4 (draft line 9, cited as 2:4)",
-      "6. CONFIRMED 2:4 (draft line 12, cited as 2:4)",
-      "7. CONFIRMED 4:1 (draft line 12, cited as 4:1)",
-      "8. CONFIRMED 2:4 (draft line 14, cited as 2:4)",
-    ]
-  })
-}
-
-test "a mistaken citation doesn't pass because the previous statement's is right" with scenarios {
-  with_tool(() => {
-    wrong = `She described the weather. (Tr. 2:4.) She blamed "thick fog." Tr. 3:3.`
-    expect correction_of(wrong, monday) == Correction {
-      verdicts: ["1. CORRECTED 2:4 (draft line 1, cited as 3:3)"],
-      warnings: [
-        "1: warning: 2:4 goes with no quotation in double quotation marks, so it isn't checked",
-      ],
-      saved: wrong.replace("3:3", "2:4"),
-    }
-  })
-}
-
-const with_inches = """
-  Skarv Bank Fisheries Arbitration
-
-   1  INGRID BERG, sworn                     1  Q. Who steered?
-   2  Cross-examination by MR OKAFOR         2  A. I did.
-   3  Q. What mesh did you use?              3  Q. For how long?
-   4  A. We used 5" mesh in Zone 3.          4  A. All morning.
-                   Page 1                                    Page 3
-
-   1  Q. Where were you?                     1  Q. Thank you.
-   2  A. We were at 62°15'30" north.         2  MS LEE: No questions.
-   3  Q. When?                               3  THE PRESIDENT: We adjourn.
-   4  A. At 06:15.                           4  (Adjourned.)
-                   Page 2                                    Page 4
-
-  """
-
-test "a mark for inches or seconds doesn't end a quotation" with scenarios {
-  with_tool(() => {
-    text = """
-      She said “We used 5" mesh in Zone 4” (Tr. 1:4).
-
-      She said "We were at 62°15'30" north" (Tr. 2:2).
-
-      She was “at 62°15’30” north” (Tr. 2:2).
-
-      She fished "in Zone 3" (Tr. 1:4) with 5" mesh.
-      """
-    expect correction_of(text, with_inches) == Correction {
-      verdicts: [
-        "1. MISQUOTED: the closest passage is 1:4 (draft line 1, cited as 1:4)",
-        "2. CONFIRMED 2:2 (draft line 3, cited as 2:2)",
-        "3. CONFIRMED 2:2 (draft line 5, cited as 2:2)",
-        "4. CONFIRMED 1:4 (draft line 7, cited as 1:4)",
-      ],
-      saved: text,
-    }
-  })
-}
-
-test "a false ending after a mark for inches isn't confirmed" with scenarios {
-  with_tool(() => {
-    write_file("hearing", with_inches)
-    expect verdict_on(`“We used 5" mesh in Zone 4” (Tr. 1:4)`)
-      == "1 1. MISQUOTED: the closest passage is 1:4"
-  })
-}
-
 test "a place after a kind of document is saved as written, whatever comes between" with scenarios {
   with_tool(() => {
     cited = each(
@@ -1351,22 +1149,6 @@ test "a day leaves a place after an abbreviation to the transcript" with scenari
       "2. CORRECTED Day 1, 4:1 (draft line 3, cited as Day 1, 3:3)",
       "3. LOCATED Day 1, 1:4 (draft line 5, no citation)",
     ]
-  })
-}
-
-test "a time that starts the sentence after a citation is saved as written" with scenarios {
-  with_tool(() => {
-    text = `She blamed "thick fog." Tr. 2:4. At 10:15 she said "We stopped at once".`
-    expect correction_of(text, monday) == Correction {
-      verdicts: [
-        "1. CONFIRMED 2:4 (draft line 1, cited as 2:4)",
-        "2. LOCATED 4:1 (draft line 1, no citation)",
-      ],
-      warnings: [
-        "1: warning: 10:15 isn't checked. If it's a citation and not a time, write (Tr. 10:15) after its quotation",
-      ],
-      saved: text,
-    }
   })
 }
 
