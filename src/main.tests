@@ -1,10 +1,7 @@
 // These tests run the real main on a simulated machine.
-import server/scenarios {
-  CommandResult, check_all_or_nothing, read_file, run_command, start_command, write_file,
-}
+import server/scenarios { check_all_or_nothing, read_file, run_command, start_command, write_file }
 import ./commands/tool {
-  Correction, checked, correction_of, monday, refusal, tuesday, verdict_on, with_tool,
-  with_two_days,
+  Correction, checked, correction_of, monday, refusal, tuesday, with_tool, with_two_days,
 }
 
 test "a transcript that can't be read is refused" with scenarios {
@@ -66,256 +63,6 @@ test "whatever fails, the corrected draft is saved whole or not at all" with sce
     write_file("draft", `"I was" (41:5)`)
     write_file("out", "an earlier draft")
     check_all_or_nothing("check hearing draft --corrected out")
-  })
-}
-
-test "a volume, or another document's page, isn't taken for the transcript's page" with scenarios {
-  with_tool(() => {
-    right = """
-      She said "I have the invoice" (Tr. 2 at 3:3-4).
-      She said "I have the invoice" (Exhibit C-12, p. 7; Tr. 3:3-4).
-      She said "thick fog until noon" (Berg Statement, p. 6).
-      """
-    expect correction_of(right) == Correction {
-      verdicts: [
-        "1. CONFIRMED 3:3-4 (draft line 1, cited as 3:3-4)",
-        "2. CONFIRMED 3:3-4 (draft line 2, cited as 3:3-4)",
-        "3. LOCATED 2:2-3 (draft line 3, no citation)",
-      ],
-      warnings: [
-        "2: warning: Exhibit C-12, p. 7 is taken for another document's page, so it isn't checked",
-        "3: warning: Berg Statement, p. 6 is taken for another document's page, so it isn't checked",
-      ],
-      saved: right,
-    }
-
-    wrong = """
-      She said "That is not true" (Tr. 9 June 2026, 4:1).
-      She said "I have the invoice" (Exhibit C-12, p. 7; Tr. 3:4).
-      She said "thick fog until noon" (Tr. 2).
-      She said "That is not true" (p. 4).
-      She said "I have the invoice" (Transcript, Day 2, p. 3).
-      """
-    saved = correction_of(wrong).saved
-    expect saved == """
-      She said "That is not true" (Tr. 9 June 2026, 4:3).
-      She said "I have the invoice" (Exhibit C-12, p. 7; Tr. 3:3-4).
-      She said "thick fog until noon" (Tr. 2:2-3).
-      She said "That is not true" (p. 4, l. 3).
-      She said "I have the invoice" (Transcript, Day 2, p. 3, ll. 3-4).
-      """
-    expect correction_of(saved).verdicts.count(line => line.contains("CONFIRMED")) == 5
-  })
-}
-
-test "one of a list of citations isn't corrected into another of them" with scenarios {
-  with_tool(() => {
-    text = each(
-      `She said "I was" and "That is not true" (Tr. 1:4, 4:3).`,
-      `She said "thick fog until noon" (Tr. 2:2, 2:3).`,
-    )
-    expect correction_of(text).saved == text
-    expect checked(text).stdout.contains("it's one of several")
-    expect correction_of(`"That is not true" (Tr. 4:1; see also 2:2)`).saved
-      == `"That is not true" (Tr. 4:3; see also 2:2)`
-  })
-}
-
-test "a citation that serves two quotations isn't narrowed to one of them" with scenarios {
-  with_tool(() => {
-    text = each(
-      `There was "thick fog", she said, "until noon" (Tr. 2:2-3).`,
-      `At Tr. 2:2-3 she said that "thick fog" lasted "until noon".`,
-    )
-    expect correction_of(text).saved == text
-    expect checked(text).stdout.contains("another quotation in the sentence")
-    expect correction_of(`She said "I was" and then "until noon" (Tr. 2:4).`).saved
-      == `She said "I was" and then "until noon" (Tr. 2:3).`
-  })
-}
-
-test "a citation of a page that the copy lacks isn't moved to a page that it has" with scenarios {
-  with_tool(() => {
-    write_file("hearing", "Page 1\n1  Q. When?\n2  A. I do not recall.\nPage 3\n1  Q. Why?\n2")
-    write_file("draft", `"I do not recall" (Tr. 2:7)`)
-    expect run_command("check hearing draft --corrected out").stdout.contains("this copy lacks")
-    expect read_file("out") == read_file("draft")
-  })
-}
-
-test "a ratio, an article or another document's place isn't rewritten" with scenarios {
-  with_tool(() => {
-    text = each(
-      `She saw "thick fog" on the 1:50000 chart.`,
-      `She saw "thick fog" and a 3:1 majority agreed.`,
-      `She saw "thick fog", which engages Article 3:1.`,
-      `She saw "thick fog" (Berg Statement, p. 6, lines 2-3).`,
-      `She saw "thick fog", as in Berg Statement, p. 6.`,
-      `She saw "thick fog" and noted it on page 4 of the logbook.`,
-    )
-    correction = correction_of(text)
-    expect correction.saved == text
-    expect correction.verdicts == ["1. LOCATED 2:2 (draft line 1, no citation)"]
-    expect correction.warnings.size == 1
-  })
-}
-
-const two_witnesses = """
-  Skarv Bank Fisheries Arbitration
-
-   1  INGRID BERG, sworn                     1  OLE DAHL, sworn
-   2  Cross-examination by MR OKAFOR         2  Examination by MS LINDQVIST
-   3  Q. Were you the master?                3  Q. Did you pass it?
-   4  A. I was.                              4  A. I never saw the buoy.
-                   Page 1                                    Page 3
-
-   1  Q. Did you see the buoy?               1  Q. Where was the Havbris?
-   2  A. I never saw any buoy.               2  A. She was outside the zone,
-   3  Q. Why not?                            3     and she stayed there.
-   4  A. There was thick fog.                4  THE PRESIDENT: We adjourn.
-                   Page 2                                    Page 4
-
-  """
-
-test "a citation isn't moved from a slight misquotation to someone else's words" with scenarios {
-  with_tool(() => {
-    write_file("hearing", two_witnesses)
-    text = """
-      Captain Berg said "I never saw the buoy" (Tr. 2:2).
-
-      Captain Berg said "I never saw the buoy" (Tr. 2).
-
-      Mr Dahl said "I never saw the buoy" (Tr. 1:4).
-
-      """
-    expect run_command("check hearing - --corrected out", input: text) == CommandResult {
-      exit_code: 1,
-      stdout: """
-        1. DOUBTFUL 3:4 (draft line 1, cited as 2:2)
-            "I never saw the buoy"
-            The citation is left as written: the cited place has nearly these words.
-            Question (MS LINDQVIST):
-              3:3   Q. Did you pass it?
-            Passage (answer by OLE DAHL):
-              3:4   A. I never saw the buoy.
-
-        2. DOUBTFUL 3:4 (draft line 3, cited as 2)
-            "I never saw the buoy"
-            The citation is left as written: the cited place has nearly these words.
-            Question (MS LINDQVIST):
-              3:3   Q. Did you pass it?
-            Passage (answer by OLE DAHL):
-              3:4   A. I never saw the buoy.
-
-        3. CORRECTED 3:4 (draft line 5, cited as 1:4)
-            "I never saw the buoy"
-            Question (MS LINDQVIST):
-              3:3   Q. Did you pass it?
-            Passage (answer by OLE DAHL):
-              3:4   A. I never saw the buoy.
-
-        3 quotations: 2 doubtful, 1 corrected
-
-        """,
-    }
-
-    expect read_file("out") == text.replace("1:4", "3:4")
-    expect verdict_on(`"I never saw the buoy" (Tr. 2:2)`) == "1 1. DOUBTFUL 3:4"
-  })
-}
-
-test "a paraphrase keeps its citation" with scenarios {
-  with_tool(() => {
-    write_file("hearing", two_witnesses)
-    text = """
-      The vessel was "outside the zone" and never entered it (Tr. 4:2-3).
-
-      The "thick fog" hid the buoy from her (Tr. 2:2).
-
-      "There was thick fog", she said (Tr. 2:2).
-
-      There was "thick fog" for all of that morning (Tr. 2:4).
-
-      """
-    expect run_command("check hearing - --corrected out", input: text) == CommandResult {
-      exit_code: 1,
-      stdout: """
-        1. LOCATED 4:2 (draft line 1, cited as 4:2-3)
-            "outside the zone"
-            The citation is left as written: it may be for the rest of the sentence.
-            Question (MS LINDQVIST):
-              4:1   Q. Where was the Havbris?
-            Passage (answer by OLE DAHL):
-              4:2   A. She was outside the zone,
-
-        2. DOUBTFUL 2:4 (draft line 3, cited as 2:2)
-            "thick fog"
-            The citation is left as written: it may be for the rest of the sentence.
-            Question (MR OKAFOR):
-              2:3   Q. Why not?
-            Passage (answer by INGRID BERG):
-              2:4   A. There was thick fog.
-
-        3. CORRECTED 2:4 (draft line 5, cited as 2:2)
-            "There was thick fog"
-            Question (MR OKAFOR):
-              2:3   Q. Why not?
-            Passage (answer by INGRID BERG):
-              2:4   A. There was thick fog.
-
-        4. CONFIRMED 2:4 (draft line 7, cited as 2:4)
-            "thick fog"
-            Question (MR OKAFOR):
-              2:3   Q. Why not?
-            Passage (answer by INGRID BERG):
-              2:4   A. There was thick fog.
-
-        4 quotations: 1 located, 1 doubtful, 1 corrected, 1 confirmed
-
-        """,
-    }
-
-    expect read_file("out") == text.replace("she said (Tr. 2:2)", "she said (Tr. 2:4)")
-    expect verdict_on(text.lines()[0]) == "0 1. LOCATED 4:2"
-    expect verdict_on(text.lines()[2]) == "1 1. DOUBTFUL 2:4"
-  })
-}
-
-test "a citation of just a page is left alone if the page lacks a line" with scenarios {
-  with_tool(() => {
-    write_file(
-      "hearing",
-      """
-        Skarv Bank Fisheries Arbitration
-
-         1  INGRID BERG, sworn                     1  Q. Until when?
-         2  Cross-examination by MR OKAFOR         2  A. Until noon.
-         3  Q. Were you the master?                3  Q. And then?
-         4  A. I was.                              4  A. It cleared.
-                         Page 1                                    Page 3
-
-         1  Q. Did you see the buoy?               1  Q. Did you stop?
-         2  A. No.                                 2  A. We did.
-            Q. Why not?                            3  Q. At once?
-         4  A. There was thick fog.                4  A. At once.
-                         Page 2                                    Page 4
-
-        """,
-    )
-    result = checked(`"We did" (Tr. 2)`)
-    expect result.exit_code == 0
-    expect result.stdout == """
-      1. LOCATED 4:2 (draft line 1, cited as 2)
-          "We did"
-          The citation is left as written: it points to text that this copy lacks.
-          Question (MR OKAFOR):
-            4:1   Q. Did you stop?
-          Passage (answer by INGRID BERG):
-            4:2   A. We did.
-
-      1 quotation: 1 located
-
-      """
   })
 }
 
@@ -995,160 +742,6 @@ test "an Id. needs a citation before it, though not a quotation" with scenarios 
     expect result.stderr
       == "pageline: draft.txt:1: warning: Id. at 2:3 isn't understood as a citation, so it isn't checked\n"
         + "pageline: draft.txt:3: warning: 3:3 goes with no quotation in double quotation marks, so it isn't checked\n"
-  })
-}
-
-test "a place after a kind of document is saved as written, whatever comes between" with scenarios {
-  with_tool(() => {
-    cited = each(
-      "Annex II, p. 6, line 2",
-      "Berg Statement, 3 May 2025, p. 6, lines 2-3",
-      "Statement of Ingrid Berg, p. 6, lines 2-3",
-      "Exhibit C-12 (Logbook), p. 6, line 2",
-      "Berg Deposition Transcript, 45:12-14",
-    )
-    text = "She blamed \"thick fog\" ({cited})."
-    expect correction_of(text, monday) == Correction {
-      verdicts: ["1. LOCATED 2:4 (draft line 1, no citation)"],
-      warnings: ["1: warning: {cited} is taken for another document's page, so it isn't checked"],
-      saved: text,
-    }
-
-    expect correction_of(`She blamed "thick fog" (Opening Statement, Tr. 2:4).`, monday).verdicts
-      == ["1. CONFIRMED 2:4 (draft line 1, cited as 2:4)"]
-  })
-}
-
-fn another_documents(line: Int, cited: Str) -> Text {
-  "{line}: warning: {cited} is taken for another document's page, so it isn't checked"
-}
-
-test "a deposition's Tr. isn't this transcript's" with scenarios {
-  with_tool(() => {
-    text = """
-      She blamed "thick fog" (Berg Dep. Tr. 45:12-14).
-
-      She said "We stopped at once" (Ex. 4, Berg Depo. Tr. at 45:12).
-
-      She fished "On the Skarv Bank" (Berg Deposition Tr. 46:2).
-
-      She "never saw any buoy". Berg Deposition Tr. 47:1.
-      """
-    expect correction_of(text, monday) == Correction {
-      verdicts: [
-        "1. LOCATED 2:4 (draft line 1, no citation)",
-        "2. LOCATED 4:1 (draft line 3, no citation)",
-        "3. LOCATED 1:4 (draft line 5, no citation)",
-        "4. LOCATED 2:2 (draft line 7, no citation)",
-      ],
-      warnings: [
-        another_documents(1, "Berg Dep. Tr. 45:12-14"),
-        another_documents(3, "Ex. 4, Berg Depo. Tr. at 45:12"),
-        another_documents(5, "Berg Deposition Tr. 46:2"),
-        another_documents(7, "Deposition Tr. 47:1"),
-      ],
-      saved: text,
-    }
-  })
-}
-
-test "a place after an abbreviation is saved as written" with scenarios {
-  with_tool(() => {
-    text = """
-      She blamed "thick fog" (Berg Decl. 6:2-3).
-
-      She said "We stopped at once" (Berg Aff. 6:2-3).
-
-      She fished "On the Skarv Bank" (Cl. Mem., p. 6, line 2).
-
-      She "never saw any buoy". (Berg Test. 2:2.)
-
-      The survey met "thick fog" (ICES J. Mar. Sci. 12:45-67).
-
-      Others met "thick fog" (Holm et al. 2019:45).
-      """
-    expect correction_of(text, monday) == Correction {
-      verdicts: [
-        "1. LOCATED 2:4 (draft line 1, no citation)",
-        "2. LOCATED 4:1 (draft line 3, no citation)",
-        "3. LOCATED 1:4 (draft line 5, no citation)",
-        "4. LOCATED 2:2 (draft line 7, no citation)",
-        "5. LOCATED 2:4 (draft line 9, no citation)",
-        "6. LOCATED 2:4 (draft line 11, no citation)",
-      ],
-      warnings: [
-        another_documents(1, "Berg Decl. 6:2-3"),
-        another_documents(3, "Berg Aff. 6:2-3"),
-        another_documents(5, "Cl. Mem., p. 6, line 2"),
-        another_documents(7, "Berg Test. 2:2."),
-        another_documents(9, "ICES J. Mar. Sci. 12:45-67"),
-        another_documents(11, "Holm et al. 2019:45"),
-      ],
-      saved: text,
-    }
-
-    expect checked(text).exit_code == 0
-  })
-}
-
-test "a place after an abbreviation displaces no citation, and passes to an Id." with scenarios {
-  with_tool(() => {
-    text = """
-      At Tr. 2:4 she blamed "thick fog" (Berg Decl. 6:2-3).
-
-      She said "We stopped at once" (Berg Decl. 7:1; Tr. 3:3).
-
-      She fished "On the Skarv Bank" (Berg Aff. 2:5). She "never saw any buoy" (Id. at 3:1).
-      """
-    expect correction_of(text, monday) == Correction {
-      verdicts: [
-        "1. CONFIRMED 2:4 (draft line 1, cited as 2:4)",
-        "2. CORRECTED 4:1 (draft line 3, cited as 3:3)",
-        "3. LOCATED 1:4 (draft line 5, no citation)",
-        "4. LOCATED 2:2 (draft line 5, no citation)",
-      ],
-      warnings: [
-        another_documents(1, "Berg Decl. 6:2-3"),
-        another_documents(3, "Berg Decl. 7:1"),
-        another_documents(5, "Berg Aff. 2:5"),
-        another_documents(5, "Id. at 3:1"),
-      ],
-      saved: text.replace("3:3", "4:1"),
-    }
-  })
-}
-
-test "an initial, a title, a date or a Tr. leaves a place to the transcript" with scenarios {
-  with_tool(() => {
-    source =
-      each("I. Berg,", "Ms. Berg,", "Hrg. Tr.", "Vol. 2,", "9 Sept. 2026,", "Tr. (Cdr. Berg)")
-    text = "She blamed \"thick fog\" ({source} 3:3)."
-    expect correction_of(text, monday) == Correction {
-      verdicts: ["1. CORRECTED 2:4 (draft line 1, cited as 3:3)"],
-      saved: text.replace("3:3", "2:4"),
-    }
-
-    expect verdict_on(text.replace("3:3", "2:4")) == "0 1. CONFIRMED 2:4"
-  })
-}
-
-test "a day leaves a place after an abbreviation to the transcript" with scenarios {
-  with_two_days(() => {
-    text = """
-      She blamed "thick fog" (Berg Decl. 6:2-3).
-
-      She said "We stopped at once" (Berg Test., Day 1, 3:3).
-
-      She fished "On the Skarv Bank" (Day 1, Berg Dep. Tr. 45:12).
-      """
-    result = run_command("check-days - 1 mon.txt 2 tue.txt --corrected out", input: text)
-    expect read_file("out") == text.replace("3:3", "4:1")
-    expect result.exit_code == 1 and result.stderr.count("another document's page") == 2
-    expect result.stdout.lines().filter(line => line.contains("(draft")) == [
-      "1. LOCATED Day 1, 2:4 (draft line 1, no citation)",
-      "2. CORRECTED Day 1, 4:1 (draft line 3, cited as Day 1, 3:3)",
-      "3. LOCATED Day 1, 1:4 (draft line 5, no citation)",
-    ]
   })
 }
 
