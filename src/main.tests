@@ -20,6 +20,9 @@ test "a draft that can't be checked is refused" with scenarios {
   with_tool(() => {
     expect checked("Dear Sir") == refusal("standard input: found nothing in double quotation marks")
     expect checked("\n\"I was") == refusal("standard input:2: a quotation mark has no partner")
+    expect checked(
+      "She blamed \"thick fog\" (Tr. 2:4).\nShe said \"We stopped at once (Tr. 4:1).\n"
+    ) == refusal("standard input:2: a quotation mark has no partner")
     expect run_command("check - -")
       == refusal("the transcript and the draft can't both be standard input")
   })

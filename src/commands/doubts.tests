@@ -1,6 +1,6 @@
 // The reasons to leave a citation as written, though it isn't exact.
 import server/scenarios { CommandResult, read_file, run_command, write_file }
-import ./tool { checked, correction_of, verdict_on, with_tool }
+import ./tool { checked, correction_of, monday, verdict_on, with_tool }
 
 test "one of a list of citations isn't corrected into another of them" with scenarios {
   with_tool(() => {
@@ -193,5 +193,57 @@ test "a paraphrase keeps its citation" with scenarios {
     expect read_file("out") == text.replace("she said (Tr. 2:2)", "she said (Tr. 2:4)")
     expect verdict_on(text.lines()[0]) == "0 1. LOCATED 4:2"
     expect verdict_on(text.lines()[2]) == "1 1. DOUBTFUL 2:4"
+  })
+}
+
+test "the report says why a citation in a list, or of two quotations, is left as written"
+    with scenarios {
+  with_tool(() => {
+    write_file("hearing", monday)
+    text = """
+      She blamed "thick fog" (Tr. 2:2, 2:4).
+
+      She said "On the Skarv Bank", but see Tr. 2:2.
+
+      "We stopped at once", she said, "and hauled the last net" (Tr. 4:1-2).
+
+      """
+    expect checked(text) == CommandResult {
+      stdout: """
+        1. LOCATED 2:4 (draft line 1, cited as 2:2)
+            "thick fog"
+            The citation is left as written: it's one of several, and another points to these words.
+            Question (MR OKAFOR):
+              2:3   Q. Why not?
+            Passage (answer by INGRID BERG):
+              2:4   A. There was thick fog
+
+        2. LOCATED 1:4 (draft line 3, no citation)
+            "On the Skarv Bank"
+            Question (MR OKAFOR):
+              1:3   Q. Where did you set your nets?
+            Passage (answer by INGRID BERG):
+              1:4   A. On the Skarv Bank.
+
+        3. LOCATED 4:1 (draft line 5, no citation)
+            "We stopped at once"
+            Question (MR OKAFOR):
+              3:4   Q. When did you stop?
+            Passage (answer by INGRID BERG):
+              4:1   A. We stopped at once
+
+        4. LOCATED 4:2 (draft line 5, cited as 4:1-2)
+            "and hauled the last net"
+            The citation is left as written: it also points to another quotation in the sentence.
+            Question (MR OKAFOR):
+              3:4   Q. When did you stop?
+            Passage (answer by INGRID BERG):
+              4:2   and hauled the last net.
+
+        4 quotations: 4 located
+
+        """,
+      stderr: "pageline: standard input:1: warning: 2:4 goes with no quotation in double quotation marks, so it isn't checked\npageline: standard input:3: warning: 2:2 goes with no quotation in double quotation marks, so it isn't checked\n",
+    }
   })
 }

@@ -3,7 +3,7 @@ import tasks
 import server/scenarios { CommandResult, run_command, write_file }
 import /src/report
 import /src/transcript
-import ./tool { Correction, correction_of, example, verdict_on, with_tool }
+import ./tool { Correction, correction_of, example, monday, refusal, verdict_on, with_tool }
 
 test "unpack prints the pages in order" with scenarios {
   with_tool(() => {
@@ -136,5 +136,33 @@ test "a damaged copy doesn't hang or crash the program" (position: u16, new_byte
   _ = tasks.isolated(limits: tasks.Limits { cpu: :total(1s), memory: 1 << 28 }, () => {
     damaged = transcript.read(input.utf8_lossy()) catch _ { return 0 }
     report.by_page(damaged).size + report.by_speaker(damaged).size
+  })
+}
+
+test "a copy that has a page twice is refused" with scenarios {
+  with_tool(() => {
+    expect run_command("unpack -", input: "{monday}\u{c}{monday}") == refusal(
+      "standard input: page 1 is printed twice, on sheets 1 and 2, so a citation could mean either"
+    )
+  })
+}
+
+test "a copy is refused if its page numbers could be for either of two panels" with scenarios {
+  with_tool(() => {
+    text = """
+       1  Q. Did you see the buoy?     1  Q. When did you stop?
+       2  A. There was thick fog.      2  A. We stopped at once.
+       3  Q. Until when?               3  Q. Who kept the log?
+       4  A. Until noon.               4  A. The mate.
+                  Page 1                      Page 3
+       1  Q. Where were you?           1  Q. Was he alone?
+       2  A. On the bank.              2  A. He was.
+       3  Q. Were you fishing?         3  Q. Thank you.
+       4  A. We were.                  4  (Adjourned.)
+
+      """
+    expect run_command("unpack -", input: text) == refusal(
+      "standard input: a panel has no page number, and there's no telling whether the others are above their panels or below them"
+    )
   })
 }

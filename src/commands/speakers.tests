@@ -299,3 +299,59 @@ test "an answer is shown under its own question, through objections and rulings"
       """
   })
 }
+
+test "turns warns of missing pages, and carries no name or question past them" with scenarios {
+  with_tool(() => {
+    text = """
+      Skarv Bank Fisheries Arbitration
+
+       1  INGRID BERG, sworn                     1  Q. When did you stop?
+       2  Cross-examination by MR OKAFOR         2  A. At noon.
+       3  Q. Where did you set your nets?        3  Q. Where?
+       4  A. On the Skarv Bank.                  4  A. Off the bank.
+                       Page 1                                    Page 3
+
+       1  Q. Did you see the buoy?               1  Q. Who was on watch?
+       2  A. No.                                 2  A. The cook.
+       3  Q. Why not?                            3  Q. Was he alone?
+       4  A. It was dark.                        4  A. Yes.
+                       Page 2                                    Page 4
+
+      \u{c}Skarv Bank Fisheries Arbitration
+
+       1  A. I do not recall.
+       2  Q. Who kept the log?
+       3  A. The mate.
+       4  Q. Thank you.
+                       Page 9
+
+      """
+    expect run_command("turns -", input: text) == CommandResult {
+      exit_code: 1,
+      stdout: """
+        1:1  heading: INGRID BERG, sworn
+        1:2  heading: Cross-examination by MR OKAFOR
+        1:3  question by MR OKAFOR: Where did you set your nets?
+        1:4  answer by INGRID BERG (after 1:3): On the Skarv Bank.
+        2:1  question by MR OKAFOR: Did you see the buoy?
+        2:2  answer by INGRID BERG (after 2:1): No.
+        2:3  question by MR OKAFOR: Why not?
+        2:4  answer by INGRID BERG (after 2:3): It was dark.
+        3:1  question by MR OKAFOR: When did you stop?
+        3:2  answer by INGRID BERG (after 3:1): At noon.
+        3:3  question by MR OKAFOR: Where?
+        3:4  answer by INGRID BERG (after 3:3): Off the bank.
+        4:1  question by MR OKAFOR: Who was on watch?
+        4:2  answer by INGRID BERG (after 4:1): The cook.
+        4:3  question by MR OKAFOR: Was he alone?
+        4:4  answer by INGRID BERG (after 4:3): Yes.
+        9:1  answer by the witness: I do not recall.
+        9:2  question by counsel: Who kept the log?
+        9:3  answer by the witness (after 9:2): The mate.
+        9:4  question by counsel: Thank you.
+
+        """,
+      stderr: "pageline: standard input:17: warning: pages 5 to 8 are missing\n",
+    }
+  })
+}
