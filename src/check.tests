@@ -1,4 +1,4 @@
-import ./samples
+import ./samples { pick }
 
 type Said = question | answer | objection | cod | ling | hake | blank
 type Position = Int where 0 <= it < 30
@@ -87,7 +87,7 @@ const pieces: List<Text> = [
 
 test "any draft is either refused or reported on" (said: List<Said>, parts: List<u8>) {
   record = Hearing(samples.lines_of(said.map(line_for)))
-  text = parts.map(part => copy pieces[Int(part) % pieces.size]).join("")
+  text = parts.map(part => pick(pieces, part)).join("")
   findings = findings_in(text, record) catch _ { return }
   expect report_on(Days.of_one(record), findings).ends_with("\n")
   expect findings_in(corrected_draft(text, Days.of_one(record), findings), record)
@@ -98,7 +98,7 @@ test "any draft is either refused or reported on" (said: List<Said>, parts: List
 test "any quotation is reported on" (said: List<Said>, parts: List<u8>) {
   record = Hearing(samples.lines_of(said.map(line_for)))
   quoted = parts
-    .map(part => ["cod", "ling", "hake", "A.", "Q.", "...", "or", "sild"][Int(part) % 8])
+    .map(part => pick(["cod", "ling", "hake", "A.", "Q.", "...", "or", "sild"], part))
     .join(" ")
   findings = findings_in("“{quoted}” (1:2)", record)
   expect report_on(Days.of_one(record), findings).starts_with("1. ")

@@ -5,7 +5,7 @@ import ./citation { Place }
 import ./days { Days }
 import ./draft
 import ./hearing { Hearing }
-import ./samples
+import ./samples { pick }
 
 const testimony: List<Str> = [
   "Q. Did you see the buoy?",
@@ -69,8 +69,6 @@ fn expect_only_citations_change(sentences: [(Sentence, Text)]) -> List<Text> {
   expect found.quotations.map(quotation => copy quotation.reference?.written) == cited
   found.warnings.map(warning => copy warning.message)
 }
-
-fn pick(choices: [Str], choice: u8) -> Str { choices[Int(choice) % choices.size] }
 
 const days_of_month: List<Str> = [
   "9 ",

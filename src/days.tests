@@ -6,7 +6,7 @@ import ./draft
 import ./mentions { Stretch }
 import ./pages { Line }
 import ./references { Reference }
-import ./samples
+import ./samples { pick }
 
 const berg: List<Str> = [
   "Q. Did you see the buoy?",
@@ -383,7 +383,7 @@ test "verdicts and corrections agree with a plain model, and a correction is the
 ) {
   days = days_of(drawn)
   for named in [none, some(1), some(2), some(3)] {
-    form = if named is none { "(Tr. P:L)" } else { forms[Int(form_index) % forms.size] }
+    form = if named is none { "(Tr. P:L)" } else { pick(forms, form_index) }
     cited = Spot { day: named else 0, page, line }
     (verdict, right) = model(drawn, fish, named, page, line)
     saved = "\"{fish.name}\" {cited_in(form, right else cited)}."
@@ -404,7 +404,7 @@ data Sentence {
   spot: (DayNumber, PageNumber, LineNumber),
   fish: Fish,
   style: u8,
-  pick: u8,
+  luck: u8,
 }
 
 type Sentences = List<Sentence> where 1 <= it.size <= 6
@@ -415,7 +415,7 @@ fn Sentence.own_spot(self) -> Spot { Spot { day: @spot.0, page: @spot.1, line: @
 
 // It cites this spot, as far as its `source` shows one.
 fn Sentence.text(self, source: Source, spot: Spot) -> Text {
-  (word, link) = [("Id.", " at"), ("id.", " at"), ("Ibid.", ","), ("ibid.", ",")][Int(@style) % 4]
+  (word, link) = pick([("Id.", " at"), ("id.", " at"), ("Ibid.", ","), ("ibid.", ",")], @style)
   cited = match source {
     :with_day => "Tr. {spot.text()}"
     :with_no_day => "Tr. {spot.page}:{spot.line}"
@@ -452,10 +452,10 @@ fn mostly_right(drawn: [DrawnDay], sentences: [Sentence]) -> List<Sentence> {
   for index, cited in written_out(sentences) {
     (named, page, line) = cited else continue
     said = spots_of(drawn).first_where(((spot, _)) => {
-      (spot.page, spot.line) == (page, line) and (spot.day == named or all[index].pick % 4 == 0)
+      (spot.page, spot.line) == (page, line) and (spot.day == named or all[index].luck % 4 == 0)
     })
 
-    if said is some((_, fish)) and all[index].pick % 3 != 0 { all[index].fish = fish }
+    if said is some((_, fish)) and all[index].luck % 3 != 0 { all[index].fish = fish }
   }
 
   all
@@ -544,7 +544,7 @@ test "however a draft is cited, a correction is exactly right and moves no other
   parts: Parts,
 ) {
   days = days_of(drawn)
-  written = parts.map(part => pieces[Int(part) % pieces.size]).join("")
+  written = parts.map(part => pick(pieces, part)).join("")
   findings = findings_in(written, days)
   expect check.report_on(days, findings).ends_with("\n")
   saved = check.corrected_draft(written, days, findings)
@@ -586,7 +586,7 @@ test "however an Id. is set out, a correction changes no other citation" (
 ) {
   days = days_of(drawn)
   choices = pieces + short_pieces + short_pieces
-  written = "See Day 1, 1:1." + parts.map(part => choices[Int(part) % choices.size]).join("")
+  written = "See Day 1, 1:1." + parts.map(part => pick(choices, part)).join("")
   findings = findings_in(written, days)
   expect check.report_on(days, findings).ends_with("\n")
   again = findings_in(check.corrected_draft(written, days, findings), days)

@@ -1,3 +1,5 @@
+import ./samples { pick }
+
 // Each quotation with its citation, and then the lines that have warnings.
 fn pairs(draft: Str) -> Text {
   found = read(draft)
@@ -199,10 +201,10 @@ test "a quotation is read whole, whatever numbers and marks are in it or after i
 ) {
   var written = "", expected = List<Text>()
   for (parts, opening, after, is_curly) in drawn {
-    words = parts.map(part => quoted_parts[Int(part) % quoted_parts.size])
-    quoted = ["", "[W]e ", "... so "][Int(opening) % 3] + words.join(" ")
+    words = parts.map(part => pick(quoted_parts, part))
+    quoted = pick(["", "[W]e ", "... so "], opening) + words.join(" ")
     written.add(if is_curly { "“{quoted}”" } else { "\"{quoted}\"" })
-    written.add(unquoted_parts[Int(after) % unquoted_parts.size])
+    written.add(pick(unquoted_parts, after))
     expected.push(quoted)
   }
 

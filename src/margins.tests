@@ -1,24 +1,32 @@
-import ./grid
+import ./samples { pick }
 import ./transcript
 
-// Each run on a sheet, as its numbers and the rows that they're on.
-fn runs_in(rows: [Str]) -> List<Text> {
-  runs_of(grid.read_sheets(rows.join("\n")))[0].map(run => {
-    run.entries.map(entry => "{entry.number}@{entry.row}").join(" ")
-  })
+// The runs that are left once their stray ends are off.
+fn margins_in(rows: [Str]) -> List<Text> {
+  samples.numbers_and_rows(runs_of([samples.sheet_of(rows)])[0])
 }
 
 test "the date in a footer isn't a line" {
-  expect runs_in(["1 a", "2 b", "3 c", "", "4 May 2026"]) == ["1@0 2@1 3@2"]
-  expect runs_in(["1 a", "2 b", "3 c", "9 May 2026"]) == ["1@0 2@1 3@2"]
-  expect runs_in(["1 a    1", "2 b    2", "3 c    3", "", "4 d    4"])
+  expect margins_in(["1 a", "2 b", "3 c", "", "4 May 2026"]) == ["1@0 2@1 3@2"]
+  expect margins_in(["1 a", "2 b", "3 c", "9 May 2026"]) == ["1@0 2@1 3@2"]
+  expect margins_in(["1 a    1", "2 b    2", "3 c    3", "", "4 d    4"])
     .all(run => run.ends_with("4@4"))
 }
 
 test "a page may be longer than the others" {
   last = each("4  d", "4", "4     d", "4  17 tonnes", "4  17 18")
-  expect runs_in(["1  a", "2  b", "3  c", "1  a", "2  b", "3  c", "1  a", "2  b", "3  c", last])[2]
-    == "1@6 2@7 3@8 4@9"
+  expect margins_in([
+    "1  a",
+    "2  b",
+    "3  c",
+    "1  a",
+    "2  b",
+    "3  c",
+    "1  a",
+    "2  b",
+    "3  c",
+    last,
+  ])[2] == "1@6 2@7 3@8 4@9"
 }
 
 const width = 44
@@ -115,6 +123,6 @@ test "no footer changes what's read from a sheet, wherever it's printed" (
   expect_read_exactly(Excerpt {
     first_page: 4 * sheet - 3,
     has_labels_below,
-    footer: "\n".repeat(blank_rows) + footer_at(column, footers[Int(footer) % footers.size], sheet),
+    footer: "\n".repeat(blank_rows) + footer_at(column, pick(footers, footer), sheet),
   })
 }

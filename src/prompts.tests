@@ -1,4 +1,4 @@
-import ./samples
+import ./samples { pick }
 
 // What was said in the turn that prompted the last one.
 fn last_prompt(texts: [Str]) -> Text? {
@@ -168,8 +168,6 @@ const questions: List<Str> = [
 ]
 
 type Episodes = List<u8> where it.size <= 3
-
-fn pick(choices: [Str], choice: u8) -> Str { choices[Int(choice) % choices.size] }
 
 test "whatever is argued or ruled, an answer is shown with the question that stands" (
   exchanges: List<(u8, Episodes, u8)>,

@@ -1,10 +1,7 @@
-import ./grid
+import ./samples
 
-// Each run on a sheet, as its numbers and the rows that they're on.
 fn runs_in(rows: [Str]) -> List<Text> {
-  find_runs(grid.read_sheets(rows.join("\n"))[0]).map(run => {
-    run.entries.map(entry => "{entry.number}@{entry.row}").join(" ")
-  })
+  samples.numbers_and_rows(find_runs(samples.sheet_of(rows)))
 }
 
 test "each margin is a run, and a new one starts at the next panel" {

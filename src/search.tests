@@ -1,6 +1,6 @@
 import ./citation { Place }
 import ./hearing { Hearing }
-import ./samples
+import ./samples { pick }
 
 const testimony: List<Text> = [
   "Q. What did you see?",
@@ -97,7 +97,7 @@ test "a quotation in plain prose is only found where each of its words was spoke
   said: List<(Fish, u8)>,
   quoted: List<(Fish, Bool)>,
 ) {
-  lines = said.map(((fish, tag)) => "{["Q. ", "A. ", "THE WITNESS: "][Int(tag) % 3]}{fish.name}.")
+  lines = said.map(((fish, tag)) => "{pick(["Q. ", "A. ", "THE WITNESS: "], tag)}{fish.name}.")
   spoken = Hearing(samples.lines_of(lines.map(line => line[..]))).words
   for size in 1..=min(quoted.size, 3) {
     text = quoted[..size].map(((fish, is_a)) => if is_a { "A" } else { fish.name }).join(" ")
@@ -130,7 +130,7 @@ test "a quotation is found wherever its lines and the transcript's end" (
   transcript_ends: List<Bool>,
   draft_ends: List<Bool>,
 ) {
-  text = "So_{said.map(choice => phrases[Int(choice) % phrases.size]).join("_")}"
+  text = "So_{said.map(choice => pick(phrases, choice)).join("_")}"
   printed = wrapped("THE WITNESS (through the interpreter): {text}", transcript_ends)
   spoken = Hearing(samples.lines_of(printed.lines())).words
   quoted = wrapped("{each("", "THE WITNESS (through the interpreter): ")}{text}", draft_ends)

@@ -1,3 +1,5 @@
+import ./samples { pick }
+
 // What goes with each short form, and the text from there on. Quotations are single words.
 fn read(text: Str) -> List<(Rest, Text)> {
   find_forms(text, text, brackets.find_clauses(text))
@@ -68,7 +70,7 @@ const pieces: List<Str> = [
 ]
 
 test "a draft with neither word is read as it's written" (parts: List<u8>) {
-  text = parts.map(part => pieces[Int(part) % pieces.size]).join("")
+  text = parts.map(part => pick(pieces, part)).join("")
   forms = find_forms(text, text, brackets.find_clauses(text))
   expect forms == [] and masked(text, forms) == text
 }

@@ -1,9 +1,9 @@
-import ./grid
 import ./margins
+import ./samples
 
 // Each tier, as its rows and the columns of its margin and its rivals.
 fn tiers_in(rows: [Str]) -> List<Text> {
-  sheet = grid.read_sheets(rows.join("\n"))[0]
+  sheet = samples.sheet_of(rows)
   find_tiers(sheet, margins.runs_of([sheet])[0]).map(tier => {
     "{tier.top}-{tier.bottom} {tier.margin.column()} {tier.rivals.map(run => run.column())}"
   })

@@ -1,5 +1,5 @@
 import unicode
-import ./samples
+import ./samples { pick }
 
 fn turns_in(texts: [Str]) -> List<Text> {
   lines = samples.lines_of(texts)
@@ -220,9 +220,8 @@ test "however witnesses follow each other, each has one name, and no two share i
   var text = "", said_by = List<Int>()
   for index, appearance in appearances {
     text.add(appearance.handover.text.replace("#", "OLE DAHL{"I".repeat(index)}"))
-    headings = [first_examinations[Int(appearance.first) % first_examinations.size]]
-      + appearance.later.first_items(3)
-        .map(at => later_examinations[Int(at) % later_examinations.size])
+    headings = [pick(first_examinations, appearance.first)]
+      + appearance.later.first_items(3).map(at => pick(later_examinations, at))
     for heading in headings {
       text.add(
         "{heading}\n{if appearance.is_asked_by_name { "MS LEE:" } else { "Q." }} Cod?\nA. Yes.\n"
@@ -342,7 +341,7 @@ const speeches: List<(Str, Role)> = [
 ]
 
 test "each speech is one turn, however it's tagged and whatever it quotes" (drawn: List<u8>) {
-  chosen = drawn.map(choice => speeches[Int(choice) % speeches.size])
+  chosen = drawn.map(choice => pick(speeches, choice))
   expect roles_in(chosen.map(((text, _)) => text).join("\n").lines())
     == chosen.map(((_, role)) => role)
 }
@@ -356,13 +355,11 @@ test "a name that's a tag anywhere is one everywhere, and any other stays in the
 ) {
   var text = "", expected = List<Text>()
   for objection in objections {
-    name = untitled[Int(objection.name) % untitled.size]
+    name = pick(untitled, objection.name)
     text.add("Q. Where?\nA. We were inside{if objection.breaks_in { "" } else { "." }}\n")
     text.add("{name}{if objection.has_aside { " (interpreted)" } else { "" }}: Not relevant.\n")
     expected.append(["counsel", "the witness"])
-    if objections.any(
-      other => untitled[Int(other.name) % untitled.size] == name and not other.breaks_in
-    ) {
+    if objections.any(other => pick(untitled, other.name) == name and not other.breaks_in) {
       expected.push(unicode.upper(name))
     }
   }
