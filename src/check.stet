@@ -65,7 +65,7 @@ fn closest_of(days: Days, fragments: [Fragment], target: Target?) -> Near? {
 
 // The citation `is_freed` if the "Id." that repeats it is corrected, and so gets a place of its
 // own.
-pub fn examine(days: Days, quotation: Quotation, is_freed: Bool = false) -> Finding {
+fn examine(days: Days, quotation: Quotation, is_freed: Bool) -> Finding {
   claim result.quotation == quotation and result.fragments == search.fragments_of(quotation.text)
   claim result.verdict == verdict.judge(
     days,

@@ -16,7 +16,7 @@ fn line_for(said: Said) -> Str {
 }
 
 fn findings_in(text: Str, record: Hearing) -> List<Finding> {
-  draft.read(text).quotations.map(quotation => examine(Days.of_one(record), quotation))
+  examine_all(Days.of_one(record), draft.read(text).quotations)
 }
 
 test "a true quotation is confirmed where it is, and any correction is confirmed in turn" (

@@ -18,6 +18,15 @@ const testimony: List<Str> = [
   "A. That is not true.",
 ]
 
+fn findings_in(written: Str, days: Days) -> List<check.Finding> {
+  check.examine_all(days, draft.read(written).quotations)
+}
+
+fn saved(written: Str, record: Hearing = Hearing(samples.lines_of(testimony))) -> Text {
+  days = Days.of_one(record)
+  check.corrected_draft(written, days, findings_in(written, days))
+}
+
 table Said | words: Str             | numeric: Str | worded: Str {
   fog      | "thick fog until noon" | "1:2-3"      | "page 1, lines 2-3"
   invoice  | "I have the invoice"   | "1:5-2:1"    | "page 1, line 5 to page 2, line 1"
@@ -62,10 +71,8 @@ fn expect_only_citations_change(sentences: [(Sentence, Text)]) -> List<Text> {
     cited.push(if source.has('@') { copy sentence.written() } else { none })
   }
 
-  record = Hearing(samples.lines_of(testimony))
+  expect saved(written) == mended
   found = draft.read(written)
-  findings = found.quotations.map(quotation => check.examine(Days.of_one(record), quotation))
-  expect check.corrected_draft(written, Days.of_one(record), findings) == mended
   expect found.quotations.map(quotation => copy quotation.reference?.written) == cited
   found.warnings.map(warning => copy warning.message)
 }
@@ -205,12 +212,6 @@ test "a list that has the right citation anywhere in it stays as it is" (
   expect saved(written) == written
 }
 
-fn saved(written: Str, record: Hearing = Hearing(samples.lines_of(testimony))) -> Text {
-  findings =
-    draft.read(written).quotations.map(quotation => check.examine(Days.of_one(record), quotation))
-  check.corrected_draft(written, Days.of_one(record), findings)
-}
-
 const joints: List<Str> = [", she said, ", " and ", " ", ", and Ms. Berg\nwent on: ", "; "]
 
 type Joined = List<(Said, u8)> where 1 <= it.size <= 3
@@ -335,9 +336,8 @@ test "a count is kept, whatever citation and link come before it" (said: Said) {
 
 // The verdict on a draft's first quotation, any reason to leave its citation, and the saved draft.
 fn outcome_of(written: Str, record: Hearing) -> (Text, Text, Text) {
-  findings =
-    draft.read(written).quotations.map(quotation => check.examine(Days.of_one(record), quotation))
-  printed = check.report_on(Days.of_one(record), findings)
+  days = Days.of_one(record)
+  printed = check.report_on(days, findings_in(written, days))
   reason = printed.cut_text("left as written: ").1 else ""
   (printed.split(' ').list()[1], reason.cut('.').0, saved(written, record))
 }
