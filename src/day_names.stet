@@ -2,6 +2,7 @@
 import unicode
 import ./brackets { Clause }
 import ./dates
+import ./letters { last_char }
 import ./prose { after_spaces, token_at }
 
 // A "Day 2" that fills the bytes from `start` to `end`. It ends with `digits`.
@@ -9,7 +10,7 @@ pub data DayName { number: Int, digits: Text, start: Int, end: Int }
 
 pub fn name_at(text: Str, start: Int) -> DayName? {
   if not text.bytes[start..].first_items(3).equals_no_case_ascii("day") { return none }
-  if text[..start].last_bytes(4).char_list().last_items(1).any(unicode.is_letter) { return none }
+  if last_char(text[..start]) is some(c) and unicode.is_letter(c) { return none }
   at = after_spaces(text, start + 3)
   digits = token_at(text, at)
   (number, end) = (try digits.parse_digits(10), at + digits.size)

@@ -1,8 +1,8 @@
 // Recognizes where a draft names some document other than the transcript.
 import unicode
 import ./dates
+import ./letters { starts_with_capital }
 import ./prose { is_word, token_at }
-import ./tags
 
 // How many words after "of" may go to name a document.
 const max_name_words = 4
@@ -72,7 +72,7 @@ pub fn names_a_kind_last(text: Str) -> Bool {
   var at = 0
   while at < rest.size {
     word = token_at(rest, at)
-    if tags.starts_with_capital(word) and starts_with_a_kind(rest[at..]) { return true }
+    if starts_with_capital(word) and starts_with_a_kind(rest[at..]) { return true }
     at += word.size
   }
 
@@ -91,7 +91,7 @@ fn ends_in_an_abbreviation(text: Str) -> Bool {
   // It may have parts, as "Ass'n." and "ex-Capt." do.
   parts = unicode.split_where(word, c => not unicode.is_letter(c))
   last = parts.last() else return false
-  parts.any(tags.starts_with_capital)
+  parts.any(starts_with_capital)
     and parts.sum(part => part.char_count()) >= 2
     and not (last.is_empty() or plain_abbreviations.has(last.lower_ascii()))
 }
@@ -119,7 +119,7 @@ pub fn named_at_end(text: Str, may_be_lower_case: Bool) -> Int? {
       unicode.split_suffix_where(trimmed, c => not c.is_space() and c is not '(' | '[')
     name = word.lower_ascii()
     if kinds.has(name) or short_kinds.has(name) {
-      return if may_be_lower_case or tags.starts_with_capital(word) { before.size } else { none }
+      return if may_be_lower_case or starts_with_capital(word) { before.size } else { none }
     }
 
     if not (word == "at" or designates(word) or names_a_deposition(before, word)) { return none }

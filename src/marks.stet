@@ -2,6 +2,7 @@
 import unicode
 import ./brackets
 import ./day_names
+import ./letters { first_char, last_char }
 import ./mentions { Stretch }
 import ./placing
 import ./short_forms
@@ -12,8 +13,8 @@ pub type Mark = opening | closing
 
 // The characters on each side of the mark `c`.
 fn neighbors(draft: Str, at: Int, c: Char) -> (Char, Char) {
-  before = draft[..at].last_bytes(4).char_list().last() else ' '
-  after = draft[at + c.utf8_size()..].first_bytes(4).char_list().first() else ' '
+  before = last_char(draft[..at]) else ' '
+  after = first_char(draft[at + c.utf8_size()..]) else ' '
   (before, after)
 }
 

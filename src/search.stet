@@ -1,7 +1,7 @@
 // Finds the passages in which a quotation's words appear.
 import ./citation { Citation }
 import ./hearing { Word }
-import ./tags
+import ./letters { starts_with_capital }
 import ./words { Token }
 
 pub data QuotedWord { key: Text, shown: Text, may_be_tag: Bool }
@@ -12,7 +12,7 @@ pub type Fragment = List<QuotedWord> where it.size > 0
 // A tag keeps its capital. So does the "A" of "A few" or "Zone A", so that letter also has to be
 // set off from the words that it leads.
 fn may_be_tag(chars: [Char], token: Token, next: Token?) -> Bool {
-  if not tags.starts_with_capital(token.shown) { return false }
+  if not starts_with_capital(token.shown) { return false }
   if token.key != "a" { return true }
   following = next else return false
   between = chars[token.last + 1..following.start]

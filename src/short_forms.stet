@@ -3,6 +3,7 @@ import unicode
 import ./brackets { Clause }
 import ./dates
 import ./day_names
+import ./letters { last_char, starts_in_lower_case }
 import ./prose { after_spaces, is_number, is_word, token_at }
 import ./references
 
@@ -29,7 +30,7 @@ const emphasis = ascii_set("*_")
 const joiners = ascii_set("*_-/")
 
 fn ends_in_a_word(text: Str) -> Bool {
-  text.last_bytes(4).char_list().last_items(1).any(c => c.is_digit() or unicode.is_letter(c))
+  last_char(text) is some(c) and (c.is_digit() or unicode.is_letter(c))
 }
 
 // It's no part of a longer word, such as "said.", "vessel-id." or "id.example".
@@ -40,8 +41,6 @@ fn word_at(text: Str, at: Int) -> Text? {
   next = token_at(text, at + word.size)
   if ends_in_a_word(before) or (is_word(next) and next != "at") { none } else { copy word }
 }
-
-fn starts_in_lower_case(text: Str) -> Bool { text.first_chars(1).char_list().any(unicode.is_lower) }
 
 // Whether a sentence ends with the word from `start` to `end`. It goes on if punctuation or a word
 // in lower case comes next. But a quotation may open the next sentence, and a sign the next line.

@@ -1,5 +1,6 @@
 // Recognizes the lines that say who speaks: "Q.", "MR OKAFOR:", and the headings of an examination.
 import unicode
+import ./letters { starts_in_lower_case, starts_with_capital }
 
 const max_name_words = 6
 const punctuation = ascii_set(".,:;()[]")
@@ -48,10 +49,6 @@ pub type Speaker =
 pub data Tag { speaker: Speaker, size: Int, has_capital_name: Bool = false }
 
 fn plain(word: Str) -> Text { word.trim_chars(punctuation).lower_ascii() }
-
-pub fn starts_with_capital(word: Str) -> Bool {
-  word.char_list().first() is some(c) and unicode.is_upper(c)
-}
 
 pub fn ends_with_title(text: Str) -> Bool { titles.has(plain(text.words().last() else "")) }
 
@@ -156,8 +153,6 @@ pub fn examiner_in(words: [Str]) -> Text? {
   name = words[1..]
   if is_capital_name(name) or is_titled_name(name) { name_from(name) } else { none }
 }
-
-fn starts_in_lower_case(text: Str) -> Bool { text.char_list().first_items(1).any(unicode.is_lower) }
 
 fn is_like_a_sentence(line: Str) -> Bool {
   not is_in_capitals(line) and (line.ends_with(".") or line.ends_with("?"))

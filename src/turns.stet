@@ -1,5 +1,6 @@
 // Follows the speakers through a transcript's lines, from one page to the next.
 import ./citation { Citation }
+import ./letters { last_char }
 import ./pages { Line }
 import ./prompts
 import ./tags { Heading, Tag }
@@ -57,7 +58,7 @@ pub fn Turn.is_a_later_part(self) -> Bool {
 
 fn Turn.is_mid_sentence(self) -> Bool {
   if ["Mr.", "Mrs.", "Ms.", "Dr."].any(title => @text.ends_with(title)) { return @is_speech() }
-  last = @text.last_bytes(4).char_list().last() else return false
+  last = last_char(@text) else return false
   @is_speech()
     and not @is_cut_off()
     and last is not '.' | '?' | '!' | ')' | ']' | '"' | '”' | '\'' | '’'

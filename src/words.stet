@@ -1,6 +1,7 @@
 // Splits text into the words that are compared. Case and punctuation don't count, except where they
 // change a word or a number: "we're" isn't "were", and "1.5" isn't "15".
 import unicode
+import ./letters
 
 pub data Token {
   key: Text,    // what's compared
@@ -10,7 +11,7 @@ pub data Token {
   follows_ellipsis: Bool,
 }
 
-pub fn Token.is_lower_case(self) -> Bool { @shown.char_list().first_items(1).any(unicode.is_lower) }
+pub fn Token.is_lower_case(self) -> Bool { letters.starts_in_lower_case(@shown) }
 
 fn is_word_char(c: Char) -> Bool {
   unicode.is_letter(c)
