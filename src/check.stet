@@ -155,7 +155,10 @@ fn Finding.label(self) -> Str {
   }
 }
 
-fn on_one_line(text: Str) -> Text { printf.replace_control_chars(unicode.words(text).join(" ")) }
+// Any kind of space becomes a plain one, and a control character is replaced.
+fn printable_on_one_line(text: Str) -> Text {
+  printf.replace_control_chars(unicode.words(text).join(" "))
+}
 
 fn Finding.excerpt(self, days: Days, site: Site) -> Text {
   record = days.day_of(site).record
@@ -250,11 +253,11 @@ fn Finding.text(self, days: Days) -> Text {
   cited = if @quotation.reference is none {
     "no citation"
   } else {
-    "cited as {on_one_line(@quotation.cited_as)}"
+    "cited as {printable_on_one_line(@quotation.cited_as)}"
   }
 
   "{@label().upper_ascii()}{outcome} (draft line {@quotation.file_line}, {cited})\n"
-    + "    \"{on_one_line(@quotation.text)}\"\n{details}"
+    + "    \"{printable_on_one_line(@quotation.text)}\"\n{details}"
 }
 
 pub fn report_on(days: Days, findings: [Finding]) -> Text {

@@ -449,7 +449,7 @@ test "a citation before its quotation is mended, however much stands between the
     == `At Tr. 1:2 she told us all about the "thick fog" that hid it.`
 }
 
-test "the older reasons to leave a citation come before the rest of the sentence" {
+test "being one of a list comes before being for the rest of the sentence, as a reason to stay" {
   record = Hearing(samples.lines_of(testimony))
   expect outcome_of(`The "thick fog" hid the buoy (Tr. 2:3, 1:2).`, record).0 == "LOCATED"
 }

@@ -331,8 +331,8 @@ fn ambiguous_among(spots: [Spot]) -> Text {
   "AMBIGUOUS: the words are in {spots.size} places; {listed.join("; ")}"
 }
 
-// The ticket's rules, for a quotation that's cited to one line. It returns the verdict, and the
-// place that a correction gives.
+// README.md's rules for several days, for a quotation that's cited to one line. It returns the
+// verdict, and the place that a correction gives.
 fn model(drawn: [DrawnDay], fish: Fish, named: Int?, page: Int, line: Int) -> (Text, Spot?) {
   if named is some(number) and number > drawn.size {
     return ("UNCHECKED: there is no copy of Day {number}", none)

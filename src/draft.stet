@@ -188,12 +188,13 @@ fn shared_days(text: Str, clauses: [Clause], days: [DayName], all: [Mention]) ->
   shared
 }
 
-fn on_one_line(text: Str) -> Text { text.words().list().join(" ") }
+// A no-break space stays as it's written. Control characters are escaped when a warning is printed.
+fn unwrapped(text: Str) -> Text { text.words().list().join(" ") }
 
 fn shown_whole(draft: Str, mention: Mention, reason: Str) -> (Int, Text) {
   (start, end) = mention.whole()
   written = draft[start..end].trim_start()
-  (end - written.size, "{on_one_line(written)} {reason}, so it isn't checked")
+  (end - written.size, "{unwrapped(written)} {reason}, so it isn't checked")
 }
 
 // Where the mention's warning points to, and what it says.
@@ -207,7 +208,7 @@ fn why_unchecked(draft: Str, mention: Mention) -> (Int, Text) {
         reference.start
       }
 
-      written = on_one_line(draft[start..reference.end()])
+      written = unwrapped(draft[start..reference.end()])
       message = if reference.looks_like_a_time() and not is_short {
         "{written} isn't checked. If it's a citation and not a time, write (Tr. {written}) after its quotation"
       } else {

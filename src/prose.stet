@@ -13,6 +13,13 @@ pub fn after_spaces(text: Str, at: Int) -> Int {
   end
 }
 
+// The same, but it goes on into the next paragraph.
+pub fn after_spaces_and_blank_lines(text: [u8], at: Int) -> Int {
+  var end = at
+  while text.decode_char(end) is some((c, size)) and c.is_space() { end += size }
+  end
+}
+
 // The digits, the letters or the one other character at this offset. It's empty at the text's end.
 pub fn token_at(text: Str, at: Int) -> Str {
   digits = unicode.split_prefix_where(text[at..], c => c.is_digit()).0

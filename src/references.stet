@@ -3,6 +3,7 @@ import unicode
 import ./citation { Citation, Place }
 import ./dates
 import ./day_names { DayName }
+import ./prose { after_spaces_and_blank_lines }
 import ./short_forms { ShortForm }
 
 pub type Cited = lines(Citation) | pages(first: Int, last: Int)
@@ -71,13 +72,6 @@ const lead_words: List<Text> = transcript_words + page_words
 const commas: List<Text> = [","]
 const ands: List<Text> = ["and"]
 
-// Word processors put in no-break spaces.
-fn skip_spaces(text: [u8], at: Int) -> Int {
-  var end = at
-  while text.decode_char(end) is some((c, size)) and c.is_space() { end += size }
-  end
-}
-
 // Each of these readers takes an offset, and returns what it read and the offset after it.
 fn number_at(text: [u8], at: Int) -> (Int, Int)? {
   end = text.skip(at, digits)
@@ -85,17 +79,19 @@ fn number_at(text: [u8], at: Int) -> (Int, Int)? {
 }
 
 fn word_at(text: [u8], at: Int, choices: [Text]) -> Int? {
-  start = skip_spaces(text, at)
+  start = after_spaces_and_blank_lines(text, at)
   word =
     try choices.first_where(word => text[start..].first_items(word.size).equals_no_case_ascii(word))
   start + word.size
 }
 
 fn number_after(text: [u8], at: Int, choices: [Text]) -> (Int, Int)? {
-  number_at(text, skip_spaces(text, try word_at(text, at, choices)))
+  number_at(text, after_spaces_and_blank_lines(text, try word_at(text, at, choices)))
 }
 
-fn is_date(text: Str, at: Int) -> Bool { dates.after_date(text, skip_spaces(text, at)) is not none }
+fn is_date(text: Str, at: Int) -> Bool {
+  dates.after_date(text, after_spaces_and_blank_lines(text, at)) is not none
+}
 
 fn numeric_place(text: [u8], at: Int, separator: u8 = ':') -> (Place, Int)? {
   (page, after_page) = try number_at(text, at)
@@ -116,7 +112,7 @@ fn lines_from(first: Place, text: Str, at: Int, style: Style) -> (Cited, Int) {
   is_in_words = style is :worded | :abbreviated
   separator: u8 = if style == :slashed { '/' } else { ':' }
   if word_at(text, at, range_words) is some(after_dash) and not is_date(text, after_dash) {
-    rest = skip_spaces(text, after_dash)
+    rest = after_spaces_and_blank_lines(text, after_dash)
 
     // On a line of its own, a dash starts the next item of a list.
     is_on_one_line = not text[at..after_dash].has('\n')
@@ -173,11 +169,11 @@ fn reference_at(draft: Str, at: Int) -> Reference? {
   }
 
   if word_at(text, at, page_words) is some(after_word) {
-    (cited, end) = try pages_at(draft, skip_spaces(text, after_word))
+    (cited, end) = try pages_at(draft, after_spaces_and_blank_lines(text, after_word))
     return Reference { cited, style, start: at, written: draft[at..end] }
   }
 
-  start = skip_spaces(text, try word_at(text, at, transcript_words))
+  start = after_spaces_and_blank_lines(text, try word_at(text, at, transcript_words))
   (cited, end) = try pages_at(draft, start)
   Reference { cited, style: :numeric, start, written: draft[start..end] }
 }
@@ -194,7 +190,7 @@ fn slashed_reference_at(draft: Str, at: Int, days: [DayName]) -> Reference? {
 // The reference that starts at this offset, or just after a "Tr." or "p." that does.
 pub fn reference_from(draft: Str, at: Int) -> Reference? {
   if reference_at(draft, at) is some(reference) { return reference }
-  reference_at(draft, skip_spaces(draft, try word_at(draft, at, lead_words)))
+  reference_at(draft, after_spaces_and_blank_lines(draft, try word_at(draft, at, lead_words)))
 }
 
 // Where it starts, with any "Tr." or "p." before it.

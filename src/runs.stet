@@ -1,5 +1,5 @@
 // Finds the columns of rising numbers on a sheet. Every margin is such a run, but so is a list that
-// a witness reads out, and it's for the layout module to tell them apart.
+// a witness reads out, and it's for margins.stet, tiers.stet and panels.stet to tell them apart.
 import ./grid { Row, Sheet }
 
 // Longer numbers are years, amounts or padded page numbers.
