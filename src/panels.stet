@@ -6,6 +6,7 @@ import ./labels { Label }
 import ./numbering { Evidence, Sighting }
 import ./runs { Run }
 import ./tiers { LabelSide, Tier }
+import ./unreadable { Unreadable }
 
 // Panels are at least this many columns apart, margin to margin.
 const min_pitch = 20
@@ -25,10 +26,6 @@ pub data Layout {
 }
 
 fn Layout.first_numbered(self) -> (Int, Int, Side)? { copy @page_numbers.keys().first() }
-
-// Each page number is midway between two panels. Either the first panel or the last has none, or
-// there's one to spare, which could be for a page with no line numbers at either end.
-pub type UnclearSide = number_lacking | number_to_spare
 
 // How a copy reads if its page numbers are on one side.
 data Trial {
@@ -50,7 +47,7 @@ fn side_of(above: Trial, below: Trial, sheets: [Sheet], tiers_by_sheet: [List<Ti
     lean += (below.evidence.nearness - above.evidence.nearness).sign()
       + (above.uneven - below.uneven).sign()
       + (above.unnumbered - below.unnumbered).sign()
-    if lean == 0 { fail UnclearSide.number_to_spare }
+    if lean == 0 { fail Unreadable.number_to_spare }
   }
 
   if lean != 0 {
@@ -59,7 +56,7 @@ fn side_of(above: Trial, below: Trial, sheets: [Sheet], tiers_by_sheet: [List<Ti
 
   if above.evidence == below.evidence
       and above.layout.first_numbered() != below.layout.first_numbered() {
-    fail UnclearSide.number_lacking
+    fail Unreadable.number_lacking
   }
 
   likelier.layout.label_side

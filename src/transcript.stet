@@ -1,6 +1,7 @@
 // Puts the pages of a copy in reading order.
 import ./citation { Place }
 import ./pages { Line, Page, Warning }
+import ./unreadable { Unreadable }
 
 pub type Transcript {
   pub readonly pages: List<Page>,
@@ -14,27 +15,6 @@ spec fn comes_before(a: Place, b: Place) -> Bool {
   a.page < b.page or (a.page == b.page and a.line < b.line)
 }
 
-pub type Unreadable =
-  | no_pages
-  | unclear_side
-  | spare_number
-  | repeated_page(page: Int, first_sheet: Int, second_sheet: Int)
-
-pub fn Unreadable.message(self) -> Text {
-  match self {
-    :no_pages => "found no panel that has a page number and numbered lines"
-    :unclear_side => {
-      "a panel has no page number, and there's no telling whether the others are above their panels or below them"
-    }
-    :spare_number => {
-      "a page has no line numbers, and there's no telling whether the page numbers are above their panels or below them"
-    }
-    :repeated_page(page, first, second) => {
-      "page {page} is printed twice, on sheets {first} and {second}, so a citation could mean either"
-    }
-  }
-}
-
 fn missing_pages(after: Int, before: Int) -> Text {
   if after + 1 == before - 1 {
     "page {after + 1} is missing"
@@ -45,10 +25,7 @@ fn missing_pages(after: Int, before: Int) -> Text {
 
 // The printed page numbers decide the order, whether the panels run down the sheet or across it.
 pub fn read(text: Str) -> Transcript {
-  found = pages.read_pages(text) catch e {
-    fail if e == :number_lacking { Unreadable.unclear_side } else { Unreadable.spare_number }
-  }
-
+  found = pages.read_pages(text)
   if found.pages.is_empty() { fail Unreadable.no_pages }
   var ordered = found.pages.sorted_by(page => page.number), warnings = copy found.warnings
   for index in 1..ordered.size {

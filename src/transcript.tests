@@ -210,7 +210,7 @@ test "a page that's cut short leaves a gap before the next" {
 }
 
 test "a copy is refused if its numbers could as well belong to the panels on their other side" {
-  expect read("1  a\n2  b\nPage 9\n1  c\n2  d\nPage 10\n1  e\n2  f") fails :unclear_side
+  expect read("1  a\n2  b\nPage 9\n1  c\n2  d\nPage 10\n1  e\n2  f") fails :number_lacking
 }
 
 test "testimony that's left over is a gap after the page above it" {
@@ -359,7 +359,9 @@ test "whichever pages have no line numbers, every other has its own page number"
 
 test "a copy is refused if it has a page at each end, or at neither, for its outermost numbers" {
   (cover, index) = each(("", ""), ("COVER\nBerg\n", "INDEX\nDahl\n"))
-  expect read("{cover}Page 1\n1  a\n2  b\nPage 2\n1  c\n2  d\nPage 3\n{index}") fails :spare_number
+  expect read(
+    "{cover}Page 1\n1  a\n2  b\nPage 2\n1  c\n2  d\nPage 3\n{index}"
+  ) fails :number_to_spare
 }
 
 test "the numbers of short pages with no lines aren't a margin" {
