@@ -7,7 +7,7 @@ import ./extent
 import ./mentions { Mention, Reading, Stretch }
 import ./prose { after_spaces, is_word, token_at }
 import ./references { Reference }
-import ./short_forms { ShortForm }
+import ./short_forms { Referral, ShortForm }
 import ./unread
 
 const parting_words: List<Text> = ["and", "also", "but", "cf", "compare", "day", "see", "tr"]
@@ -89,60 +89,61 @@ fn with_short_forms(stretch: Stretch, full: [Mention]) -> List<Mention> {
   all
 }
 
-// What a short form cites, given how its `own` text reads and how the citation before it does.
-fn standing_for(form: ShortForm, own: Reading, antecedent: Reading) -> Reading {
+// What a mention that refers back cites, given how its `own` text reads and how the citation before
+// it does.
+fn standing_for(referral: Referral, own: Reading, antecedent: Reading) -> Reading {
   // It cites the transcript only if the citation before it does, and then on the same day.
   claim if result is :citation(read_as) {
     antecedent is :citation(before)
       and read_as.day == before.day
-      and read_as.short_form == form
-      and if form.rest is :alone(_) {
+      and read_as.referral == referral
+      and if referral is :by_word(ShortForm { rest: :alone(_), .. }) {
         read_as.cited == before.cited
       } else {
         own is :citation(given) and read_as.cited == given.cited
       }
   }
 
-  claim if antecedent is :citation(_) and (form.rest is :alone(_) or own is :citation(_)) {
+  claim if antecedent is :citation(_)
+      and (referral is :by_word(ShortForm { rest: :alone(_), .. }) or own is :citation(_)) {
     result is :citation(_)
   }
 
   :citation(earlier) = antecedent else return antecedent
-  if form.rest is :alone(_) {
+  if referral is :by_word(form) and form.rest is :alone(_) {
     return :citation(Reference {
       cited: earlier.cited,
       style: :numeric,
       start: form.start,
       written: form.written,
       day: earlier.day,
-      short_form: form,
+      referral,
     })
   }
 
   :citation(place) = own else return own
-  :citation(Reference { ..place, day: earlier.day, short_form: form })
+  :citation(Reference { ..place, day: earlier.day, referral })
 }
 
-// Whether the mention is one more place of the short form before it, as in "(Id. at 2:2, 2:4)".
+// Whether the mention is listed with the one before it, as the 2:4 is in "(Id. at 2:2, 2:4)".
 fn continues(text: Str, earlier: Mention, mention: Mention) -> Bool {
-  earlier.short_form is not none
-    and mention.short_form is none
-    and mention.reference() is some(reference)
+  mention.reference() is some(reference)
     and reference.day is none
     and mention.clause is some(own)
     and earlier.clause?.pair == own.pair
     and text.slice(earlier.end, mention.start)?.trim() is some("," | ";" | "and" | ", and")
 }
 
-// Whether a short form may be another document's, given that the one `before` it may be. A page
-// with no line is how a case is cited, and a form with no word is one more place of the same "Id."
-fn shares_doubt(form: ShortForm, own: Reference, before: Reference) -> Bool {
-  form.written.is_empty() or own.cited is :pages(_, _) or before.cited is :pages(_, _)
+// Whether a citation that refers back may be another document's, given that the one `before` it may
+// be. A page with no line is how a case is cited.
+fn shares_doubt(own: Reference, before: Reference) -> Bool {
+  own.referral is some(:further_place) or own.cited is :pages(_, _) or before.cited is :pages(_, _)
 }
 
 // What has been read of a draft so far.
 pub type Antecedents {
   last: Mention? = none,
+  last_refers_back: Bool = false,
   pub readonly shared_days: Set<DayName> = Set(),  // those that a short form relies on
   // Where a citation starts, and where the short form does that relies on its pages and lines.
   pub readonly repeats: Map<Int, Int> = Map(),
@@ -151,33 +152,40 @@ pub type Antecedents {
 
 pub fn Antecedents.new() -> Antecedents { Antecedents {} }
 
-// `mention` is the short form's own.
+// How the draft's next mention refers back, if it does.
+fn Antecedents.referral_of(self, text: Str, mention: Mention) -> Referral? {
+  if mention.short_form is some(form) { return :by_word(form) }
+  is_further = @last_refers_back and @last is some(earlier) and continues(text, earlier, mention)
+  if is_further { :further_place } else { none }
+}
+
 fn Antecedents.refer_back(
   edit self,
   stretch: Stretch,
-  form: ShortForm,
+  referral: Referral,
   mention: Mention,
 ) -> Reading {
   earlier = @last else return :not_understood
-  if unread.cites_something(stretch.text[..form.start], stretch.clauses, earlier.end) {
+  start = mention.short_form?.start else mention.start
+  if unread.cites_something(stretch.text[..start], stretch.clauses, earlier.end) {
     return :not_understood
   }
 
-  if earlier.reference() is some(cited) and form.rest is not :place {
-    @repeats[cited.start] = form.start
+  if earlier.reference() is some(cited) and referral is :by_word(form) and form.rest is not :place {
+    @repeats[cited.start] = start
   }
 
   day = earlier.reference()?.day
   own_day = mention.reference()?.day
-    else day_names.day_at(stretch.text, stretch.days, form.start, mention.clause)
+    else day_names.day_at(stretch.text, stretch.days, start, mention.clause)
   @shared_days.extend([day, own_day].filter_map(name => name))
   if own_day is some(name) and name.number != day?.number { return :not_understood }
-  if stretch.follows_an_abbreviation(form.start) { return :other_document }
-  reading = standing_for(form, mention.reading, earlier.reading)
+  if stretch.follows_an_abbreviation(start) { return :other_document }
+  reading = standing_for(referral, mention.reading, earlier.reading)
   if reading is :citation(own) and earlier.reference() is some(before) {
     // A number may be part of a citation that isn't read, as in "12 F.3d 45".
-    follows_a_number = stretch.text[earlier.end..form.start].bytes.any(b => b.is_digit())
-    if follows_a_number or (@doubted.has(before.start) and shares_doubt(form, own, before)) {
+    follows_a_number = stretch.text[earlier.end..start].bytes.any(b => b.is_digit())
+    if follows_a_number or (@doubted.has(before.start) and shares_doubt(own, before)) {
       @doubted.add(own.start)
     }
   }
@@ -189,17 +197,10 @@ fn Antecedents.refer_back(
 pub fn Antecedents.read(edit self, stretch: Stretch, full: [Mention]) -> List<Mention> {
   var all = with_short_forms(stretch, full)
   for edit mention in all {
-    if @last is some(earlier) and continues(stretch.text, earlier, mention) {
-      mention.short_form = ShortForm {
-        start: mention.start,
-        written: "",
-        end: mention.start,
-        rest: :place,
-      }
-    }
-
-    if mention.short_form is some(form) { mention.reading = @refer_back(stretch, form, mention) }
+    referral = @referral_of(stretch.text, mention)
+    if referral is some(own) { mention.reading = @refer_back(stretch, own, mention) }
     @last = mention
+    @last_refers_back = referral is not none
   }
 
   all

@@ -37,7 +37,7 @@ fn company_of(quotation: Quotation, is_freed: Bool) -> Company {
     has_prose_between: quotation.has_prose_before_citation,
     keeps_its_day: quotation.shares_its_day
       or quotation.is_apart_from_its_day
-      or quotation.reference?.short_form is not none,
+      or quotation.reference?.referral is not none,
     is_repeated: quotation.repeated_at is not none and not is_freed,
     may_cite_another: quotation.may_cite_another,
   }
@@ -79,7 +79,7 @@ fn examine(days: Days, quotation: Quotation, is_freed: Bool) -> Finding {
   // An "Id." has no day's number to correct, and a day that's shared or stands apart has to stay.
   claim if result.verdict is :corrected(site)
       and quotation.reference is some(reference)
-      and (reference.short_form is not none
+      and (reference.referral is not none
         or quotation.shares_its_day
         or quotation.is_apart_from_its_day)
       and reference.day is some(name) {

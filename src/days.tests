@@ -580,6 +580,14 @@ const short_pieces: List<Str> = [
   " (Log, p. 7)",
 ]
 
+// The word by which a citation refers back. A further place of the same "Id." has an empty one.
+fn word_of(reference: Reference) -> Text? {
+  match try reference.referral {
+    :by_word(form) => copy form.written
+    :further_place => ""
+  }
+}
+
 test "however an Id. is set out, a correction changes no other citation" (
   drawn: DrawnDays,
   parts: Parts,
@@ -593,7 +601,7 @@ test "however an Id. is set out, a correction changes no other citation" (
   for index, finding in findings {
     was = finding.quotation.reference else continue
     now = again[index].quotation.reference else continue
-    if was.short_form is none or now.short_form?.written != was.short_form?.written { continue }
+    if was.referral is none or word_of(now) != word_of(was) { continue }
     expect now.day?.number == was.day?.number
     expect now.cited
       == if finding.verdict is :corrected(site) {

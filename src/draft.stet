@@ -201,7 +201,7 @@ fn shown_whole(draft: Str, mention: Mention, reason: Str) -> (Int, Text) {
 fn why_unchecked(draft: Str, mention: Mention) -> (Int, Text) {
   match mention.reading {
     :citation(reference) => {
-      is_short = reference.short_form is not none
+      is_short = reference.referral is not none
       start = if is_short or reference.style == :slashed {
         reference.opening()
       } else {
@@ -254,7 +254,7 @@ pub fn read(draft: Str, reads_days: Bool = false) -> Draft {
     (end, cited_at) = (quotations[index].end, reference.opening())
     quotations[index].cited_as = draft[cited_at..reference.end()]
     quotations[index].repeated_at = earlier.repeats.get(reference.start)
-    quotations[index].is_apart_from_its_day = reference.short_form is none
+    quotations[index].is_apart_from_its_day = reference.referral is none
       and reference.day is some(day)
       and not day.leads(text, reference.page_start(text))
     quotations[index].may_cite_another = earlier.doubted.has(reference.start)

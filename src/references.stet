@@ -4,7 +4,7 @@ import ./citation { Citation, Place }
 import ./dates
 import ./day_names { DayName }
 import ./prose { after_spaces_and_blank_lines }
-import ./short_forms { ShortForm }
+import ./short_forms { Referral }
 
 pub type Cited = lines(Citation) | pages(first: Int, last: Int)
 
@@ -25,7 +25,7 @@ pub data Reference {
   start: Int,
   written: Text,
   day: DayName? = none,
-  short_form: ShortForm? = none,  // its "Id.", and then its day is an earlier citation's
+  referral: Referral? = none,  // if it refers back, its day is an earlier citation's
 }
 
 pub fn Reference.end(self) -> Int { @start + @written.size }
@@ -33,7 +33,13 @@ pub fn Reference.end(self) -> Int { @start + @written.size }
 pub fn Reference.target(self) -> Target { Target { cited: @cited, day: @day?.number } }
 
 // Where it starts, with its "Id." or its day if it has one.
-pub fn Reference.opening(self) -> Int { @short_form?.start else @day?.start else @start }
+pub fn Reference.opening(self) -> Int {
+  match @referral {
+    some(:by_word(form)) => form.start
+    some(:further_place) => @start
+    none => @day?.start else @start
+  }
+}
 
 // Whether it might as well be a time of day, as 10:30 or 10:30-11:15 might.
 pub fn Reference.looks_like_a_time(self) -> Bool {
@@ -46,7 +52,10 @@ pub fn Reference.looks_like_a_time(self) -> Bool {
 
 // The text that should stand in its place, for it to cite these lines.
 pub fn Reference.rewritten(self, right: Citation) -> Text {
-  if @short_form is some(form) and form.rest is :alone(_) { return form.with_place(right.text()) }
+  if @referral is some(:by_word(form)) and form.rest is :alone(_) {
+    return form.with_place(right.text())
+  }
+
   dash = if @written.contains("–") { "–" } else { "-" }
   if @style == :numeric { return right.text().replace("-", dash) }
   if @style == :slashed { return right.text().replace("-", dash).replace(":", "/") }

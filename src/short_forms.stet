@@ -25,6 +25,11 @@ pub fn ShortForm.with_place(self, place: Str) -> Text {
   "{@written}{link} {place}{if @rest is :alone(true) { "." } else { "" }}"
 }
 
+// How a citation refers back to the one before it.
+pub type Referral =
+  | by_word(ShortForm)
+  | further_place  // it has no word of its own, as the 2:4 of "(Id. at 2:2, 2:4)" hasn't
+
 const spellings: List<Str> = ["Id.", "id.", "Ibid.", "ibid."]
 const emphasis = ascii_set("*_")
 const joiners = ascii_set("*_-/")
