@@ -2,6 +2,7 @@
 import printf
 import unicode
 import ./citation { Citation }
+import ./company { Company }
 import ./days { Among, Days, Site }
 import ./draft { Quotation }
 import ./edits { Edit }
@@ -11,7 +12,7 @@ import ./nearest { Likeness }
 import ./references { Target }
 import ./report
 import ./search { Fragment }
-import ./verdict { Company, Doubt, Verdict }
+import ./verdict { Doubt, Verdict }
 
 // Of the places where an ambiguous quotation could be, this many are listed.
 const max_listed_places = 10
@@ -28,19 +29,6 @@ pub data Finding {
 
 fn citation_of(record: Hearing, span: Span) -> Citation {
   Citation { first: record.words[span.first].first, last: record.words[span.last].last }
-}
-
-fn company_of(quotation: Quotation, is_freed: Bool) -> Company {
-  Company {
-    citations: quotation.listed_with,
-    quotations: quotation.quoted_with,
-    has_prose_between: quotation.has_prose_before_citation,
-    keeps_its_day: quotation.shares_its_day
-      or quotation.is_apart_from_its_day
-      or quotation.reference?.referral is not none,
-    is_repeated: quotation.repeated_at is not none and not is_freed,
-    may_cite_another: quotation.may_cite_another,
-  }
 }
 
 // The cited day's closest passage, or else the closest of any day. The earliest day wins a tie.
@@ -67,28 +55,29 @@ fn closest_of(days: Days, fragments: [Fragment], target: Target?) -> Near? {
 // own.
 fn examine(days: Days, quotation: Quotation, is_freed: Bool) -> Finding {
   claim result.quotation == quotation and result.fragments == search.fragments_of(quotation.text)
-  claim result.verdict == verdict.judge(
-    days,
-    result.fragments,
-    quotation.reference?.target(),
-    company_of(quotation, is_freed),
-  )
+  claim result.verdict
+    == verdict.judge(days, result.fragments, quotation.reference?.target(), Company {
+      ..quotation.company,
+      repeated_at: if is_freed { none } else { quotation.company.repeated_at },
+    })
 
-  claim if result.verdict is :corrected(_) { not quotation.may_cite_another }
+  claim if result.verdict is :corrected(_) { not quotation.company.may_cite_another }
 
   // An "Id." has no day's number to correct, and a day that's shared or stands apart has to stay.
   claim if result.verdict is :corrected(site)
       and quotation.reference is some(reference)
       and (reference.referral is not none
-        or quotation.shares_its_day
-        or quotation.is_apart_from_its_day)
+        or quotation.company.shares_its_day
+        or quotation.company.is_apart_from_its_day)
       and reference.day is some(name) {
     days.all.get(site.index)?.number == name.number
   }
 
   fragments = search.fragments_of(quotation.text)
   target = quotation.reference?.target()
-  found = verdict.judge(days, fragments, target, company_of(quotation, is_freed))
+  var company = quotation.company
+  if is_freed { company.repeated_at = none }
+  found = verdict.judge(days, fragments, target, company)
   closest = if found is :absent { closest_of(days, fragments, target) } else { none }
   Finding { quotation, fragments, verdict: found, closest }
 }
@@ -109,21 +98,26 @@ pub fn examine_all(days: Days, quotations: [Quotation]) -> List<Finding> {
 
   // A citation that an "Id." repeats is corrected only if that "Id." is too.
   claim every finding in result {
-    if finding.verdict is :corrected(_) and finding.quotation.repeated_at is some(at) {
+    if finding.verdict is :corrected(_) and finding.quotation.company.repeated_at is some(at) {
       corrects(result, at)
     }
   }
 
   var findings = List<Finding>(), corrected = Set<Int>()
   for quotation in reverse quotations {
+    invariant every i in 0..findings.size {
+      findings[i] == examine(days, quotations[quotations.size - 1 - i], false)
+        or findings[i] == examine(days, quotations[quotations.size - 1 - i], true)
+    }
+
     invariant every start in corrected { corrects(findings, start) }
     invariant every done in findings {
-      if done.verdict is :corrected(_) and done.quotation.repeated_at is some(at) {
+      if done.verdict is :corrected(_) and done.quotation.company.repeated_at is some(at) {
         corrected.has(at)
       }
     }
 
-    is_freed = quotation.repeated_at is some(at) and corrected.has(at)
+    is_freed = quotation.company.repeated_at is some(at) and corrected.has(at)
     finding = examine(days, quotation, is_freed)
     if finding.verdict is :corrected(_) and quotation.reference is some(reference) {
       corrected.add(reference.start)

@@ -68,7 +68,8 @@ test "a time is still a time, though a day is named" {
 
 test "prose is counted up to the day" {
   found = draft.read(`"a" she said day 2, 4:3. "b" she said on day 2, 4:3.`, reads_days: true)
-  expect found.quotations.map(quotation => quotation.has_prose_before_citation) == [false, true]
+  expect found.quotations.map(quotation => quotation.company.has_prose_before_citation)
+    == [false, true]
 }
 
 test "days aren't read unless they're asked for" {

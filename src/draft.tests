@@ -14,8 +14,8 @@ test "quotations have straight or curly marks, and may hold others" {
 }
 
 test "a mark without its pair is refused" {
-  expect read("one\n\"cod and \"ling\" too") fails UnpairedMark { file_line: 2 }
-  expect read("one\ncod\" too") fails UnpairedMark { file_line: 2 }
+  expect read("one\n\"cod and \"ling\" too") fails marks.UnpairedMark { file_line: 2 }
+  expect read("one\ncod\" too") fails marks.UnpairedMark { file_line: 2 }
 }
 
 test "a citation may come before its quotation or after it" {

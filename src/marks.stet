@@ -1,4 +1,5 @@
-// Decides which of a draft's double quotation marks open or close a quotation.
+// Finds what a draft quotes, by deciding which of its double quotation marks open or close a
+// quotation.
 import unicode
 import ./brackets
 import ./day_names
@@ -9,7 +10,7 @@ import ./short_forms
 
 const word_breaks = ascii_set_where(c => c is not 'a'..='z' | 'A'..='Z' | '.')
 
-pub type Mark = opening | closing
+type Mark = opening | closing
 
 // The characters on each side of the mark `c`.
 fn neighbors(draft: Str, at: Int, c: Char) -> (Char, Char) {
@@ -65,7 +66,7 @@ fn closes_later(draft: Str, from: Int, depth: Int) -> Bool {
 
 // A straight mark opens or closes according to what's around it. `depth` is how many quotations
 // are open.
-pub fn mark_at(draft: Str, at: Int, c: Char, depth: Int) -> Mark? {
+fn mark_at(draft: Str, at: Int, c: Char, depth: Int) -> Mark? {
   if c == '“' { return :opening }
   if c is not '"' | '”' { return none }
   (before, after) = neighbors(draft, at, c)
@@ -89,4 +90,43 @@ pub fn mark_at(draft: Str, at: Int, c: Char, depth: Int) -> Mark? {
   } else {
     :closing
   }
+}
+
+// The `text` between two marks. With them, it fills the bytes from `start` to `end`.
+pub data Quoted { text: Text, start: Int, end: Int, file_line: Int }
+
+// With one mark missing, every later quotation would be turned inside out.
+pub data UnpairedMark { file_line: Int }
+
+// Quotations inside another are part of it.
+pub fn find_quoted(draft: Str) -> List<Quoted> {
+  var found = List<Quoted>(), file_line = 1, depth = 0
+  var start = 0, text_start = 0, start_line = 0
+  for (at, c) in unicode.char_indices(draft) {
+    if c == '\n' { file_line += 1 }
+    match mark_at(draft, at, c, depth) else continue {
+      :opening => {
+        if depth == 0 {
+          (start, text_start, start_line) = (at, at + c.utf8_size(), file_line)
+        }
+
+        depth += 1
+      }
+      :closing => {
+        if depth == 0 { fail UnpairedMark { file_line } }
+        depth -= 1
+        if depth == 0 {
+          found.push(Quoted {
+            text: draft[text_start..at],
+            start,
+            end: at + c.utf8_size(),
+            file_line: start_line,
+          })
+        }
+      }
+    }
+  }
+
+  if depth > 0 { fail UnpairedMark { file_line: start_line } }
+  found
 }

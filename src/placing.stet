@@ -4,12 +4,16 @@ import unicode
 import ./brackets
 import ./dates
 import ./documents
+import ./marks { Quoted }
 import ./mentions { Mention, Stretch }
 import ./prose { token_at }
 import ./references { Reference }
 
 // With this many words in lower case after a quotation, its sentence says something of its own.
 pub const min_prose_words = 3
+
+// A quotation, and the mention that goes with it. That may not be a citation of the transcript.
+pub data Pairing { quoted: Quoted, mention: Mention? = none }
 
 const punctuation = ascii_set(" \t\r\n.,;:()[]*_|-")
 const closers = ascii_set(")]*_")

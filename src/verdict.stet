@@ -1,5 +1,6 @@
 // Decides whether a quotation is in the transcript, and whether it's cited to the right place.
 import ./citation { Citation, Place }
+import ./company { Company }
 import ./days { Among, Days, Site }
 import ./hearing { Hearing, Word }
 import ./nearest
@@ -187,16 +188,6 @@ fn takes_in_part(cited: Cited, found: Citation) -> Bool {
   if cited is :lines(_) { shares_a_line(found, cited) } else { shares_a_page(found, cited) }
 }
 
-// What else the draft has along with a quotation and its citation.
-pub data Company {
-  citations: List<Target> = [],     // the others in the same list
-  quotations: List<Text> = [],      // those in the same sentence that have no citation
-  has_prose_between: Bool = false,  // the sentence goes on between the quotation and its citation
-  keeps_its_day: Bool = false,      // the citation's "Day 2" may not be its own to change
-  is_repeated: Bool = false,        // an "Id." would move with the citation's pages and lines
-  may_cite_another: Bool = false,   // it's an "Id." that may refer back to another document
-}
-
 // Why a citation may be right, though it doesn't name just the lines of its quotation.
 pub table Doubt   | reason: Str {
   one_of_a_list   | "it's one of several, and another points to these words"
@@ -278,13 +269,13 @@ fn doubt_about(
   own_day = days.day_of(site)
   among = Among.meant_by(target.day)
   (found, cited, meant) = (days.citation_of(site), target.cited, lines_meant(target.cited))
-  if company.citations.any(
+  if company.listed_with.any(
     other => Among.meant_by(other.day).has(own_day) and takes_in_part(other.cited, found)
   ) {
     return :one_of_a_list
   }
 
-  if company.quotations.any(
+  if company.quoted_with.any(
     other => days.any(among, record => points_to(cited, other, record.words))
   ) {
     return :serves_another
@@ -301,7 +292,7 @@ fn doubt_about(
     return :nearly_there
   }
 
-  if company.has_prose_between { :serves_the_rest } else { none }
+  if company.has_prose_before_citation { :serves_the_rest } else { none }
 }
 
 // The passage is on just the lines that are cited, in a copy that may be the cited day's.
@@ -345,10 +336,10 @@ pub fn judge(
   }
 
   // Only a citation that the draft has can be corrected, and not one that may be a paraphrase's.
-  claim if result is :corrected(_) { target is not none and not company.has_prose_between }
+  claim if result is :corrected(_) { target is not none and not company.has_prose_before_citation }
 
   // No correction moves an "Id."
-  claim if result is :corrected(_) { not company.is_repeated }
+  claim if result is :corrected(_) { company.repeated_at is none }
 
   // Nor is an "Id." corrected if it may be another document's.
   claim if result is :corrected(_) { not company.may_cite_another }
@@ -371,7 +362,9 @@ pub fn judge(
       and target is some(given)
       and given.day is some(number)
       and days.all.get(site.index)?.number != number {
-    given.cited is :lines(lines) and fills(days, site, lines) and not company.keeps_its_day
+    given.cited is :lines(lines)
+      and fills(days, site, lines)
+      and not (company.shares_its_day or company.is_apart_from_its_day)
   }
 
   claim (result is :unchecked(_))
@@ -409,9 +402,11 @@ pub fn judge(
 
   if named is none and days.share_a_page { return :doubtful(site, :names_no_day) }
   if is_right_as_written { return :confirmed(site) }
+  is_repeated = company.repeated_at is not none
   if not is_on_its_day {
+    keeps_its_day = company.shares_its_day or company.is_apart_from_its_day
     is_only_the_day_wrong =
-      is_exact and not (company.keeps_its_day or company.is_repeated or company.may_cite_another)
+      is_exact and not (keeps_its_day or is_repeated or company.may_cite_another)
     return if is_only_the_day_wrong { :corrected(site) } else { :doubtful(site, :on_another_day) }
   }
 
@@ -423,7 +418,7 @@ pub fn judge(
     }
   }
 
-  if company.is_repeated { return :doubtful(site, :is_repeated) }
+  if is_repeated { return :doubtful(site, :is_repeated) }
   if company.may_cite_another { :doubtful(site, :may_be_anothers) } else { :corrected(site) }
 }
 
