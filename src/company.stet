@@ -8,6 +8,7 @@ import ./extent
 import ./mentions { Mention }
 import ./placing { Pairing }
 import ./references { Reference, Target }
+import ./sentences
 
 pub data Company {
   listed_with: List<Target> = [],  // the other citations in the same list
@@ -38,7 +39,7 @@ pub fn Surroundings.company_of(self, index: Int, reference: Reference) -> Compan
     listed_with: mention?.listed_with else [],
     quoted_with: @uncited_beside(index),
     has_prose_before_citation: quoted.end <= cited_at
-      and count_prose_words(@text, @clauses, quoted.end, cited_at) >= placing.min_prose_words,
+      and count_prose_words(@text, @clauses, quoted.end, cited_at) >= sentences.min_prose_words,
     shares_its_day: reference.day is some(day) and (refers_back or @shared_days.has(day)),
     is_apart_from_its_day: not refers_back
       and reference.day is some(day)
@@ -55,7 +56,7 @@ fn Surroundings.uncited_beside(self, index: Int) -> List<Text> {
     var at = index + step
     while @quotations.get(at) is some(other) and other.mention?.reference() is none {
       (earlier, later) = (@quotations[min(at, at - step)], @quotations[max(at, at - step)])
-      if placing.has_a_break(@text[earlier.quoted.end..later.quoted.start]) { break }
+      if sentences.has_a_sentence_end(@text[earlier.quoted.end..later.quoted.start]) { break }
       found.push(other.quoted.text)
       at += step
     }

@@ -3,6 +3,7 @@ import ./antecedents { Antecedents }
 import ./brackets
 import ./company { Company, Surroundings }
 import ./day_names
+import ./lookalikes
 import ./marks { Quoted }
 import ./mentions { Mention, Stretch }
 import ./pages { Warning }
@@ -36,7 +37,7 @@ fn share_out(
   Stretch { text, to, .. } = stretch
   var found = List<Reference>(), left_over = List<Mention>()
   for reference in stretch.references() {
-    if placing.is_something_else(stretch, reference) {
+    if lookalikes.is_a_time_or_ratio(stretch, reference) {
       left_over.push(mentions.just(reference))
     } else {
       found.push(reference)

@@ -4,8 +4,8 @@ import unicode
 import ./brackets
 import ./day_names
 import ./letters { first_char, last_char }
+import ./lookalikes
 import ./mentions { Stretch }
-import ./placing
 import ./short_forms
 
 const word_breaks = ascii_set_where(c => c is not 'a'..='z' | 'A'..='Z' | '.')
@@ -41,7 +41,7 @@ fn has_a_citation(text: Str) -> Bool {
     or stretch.references().any(reference => {
       (brackets.clause_at(clauses, reference.start) is not none
           or not brackets.stays_open(text[reference.end()..]))
-        and not placing.is_something_else(stretch, reference)
+        and not lookalikes.is_a_time_or_ratio(stretch, reference)
     })
 }
 

@@ -1,131 +1,22 @@
-// Reads how a reference is placed among a draft's sentences: whether it's set out as a citation,
-// and whether it points to the quotation before it or the one after.
+// Reads whether a citation points to the quotation before it or the one after.
 import unicode
 import ./brackets
 import ./dates
 import ./documents
 import ./marks { Quoted }
 import ./mentions { Mention, Stretch }
-import ./prose { token_at }
-import ./references { Reference }
-
-// With this many words in lower case after a quotation, its sentence says something of its own.
-pub const min_prose_words = 3
+import ./sentences {
+  bare_words, ends_in_brackets, has_a_sentence_end, lead_in_words, min_prose_words,
+}
 
 // A quotation, and the mention that goes with it. That may not be a citation of the transcript.
 pub data Pairing { quoted: Quoted, mention: Mention? = none }
 
-const punctuation = ascii_set(" \t\r\n.,;:()[]*_|-")
 const closers = ascii_set(")]*_")
-const source_words: List<Text> = ["tr", "transcript", "p", "pp", "page", "pages"]
-const lead_in_words: List<Text> = source_words + ["at", "see", "day", "hearing", "vol"]
-const citing_words: List<Text> = ["and", "also", "in", "evidence", "testimony"]
 
 const contrast_words: List<Text> = [
   "but", "cf", "compare", "contra", "contrary", "contrast", "unlike", "whereas",
 ]
-
-const abbreviations: List<Text> = ["tr", "p", "pp", "vol", "mr", "mrs", "ms", "dr", "capt", "prof"]
-
-fn bare_words(text: Str) -> List<Str> {
-  text.split_in(punctuation).flat_map(unicode.words).filter(word => word is not "–" | "—")
-}
-
-// Whether a sentence or a paragraph ends in this text.
-pub fn has_a_break(text: Str) -> Bool {
-  lines = text.split('\n').list()
-  if lines.size > 2 and lines[1..lines.size - 1].any(line => line.is_blank()) { return true }
-  unicode.words(dates.without_dates(text)).any(word => {
-    word.bytes.last() is some('.' | '?' | '!')
-      and not abbreviations.has(word.trim_chars(punctuation).lower_ascii())
-  })
-}
-
-fn is_in_brackets(before: Str) -> Bool {
-  before.bytes.find_last_where(b => b is '(' | '[' | ')' | ']') is some(at)
-    and before[at] is '(' | '['
-}
-
-// Whether the last "Tr." or "page" in this text's last line is done with, as in "Tr. 2:4. At".
-fn has_moved_on(before: Str) -> Bool {
-  var at = before.size - (before.cut_last('\n').1 else before).size
-  var start = at
-  while at < before.size {
-    word = token_at(before, at)
-    if source_words.has(word.lower_ascii()) { start = at }
-    at += word.size
-  }
-
-  since = before[start..]
-  cited = references.find_references(since, 0).last()?.cited
-  if not brackets.stays_open(since) { return true }
-
-  // In brackets, a full stop may be an abbreviation's, and "at" may bring in one more of a list.
-  if has_a_break(since) { return cited is not none or not is_in_brackets(before) }
-  cited is some(:lines(_)) and bare_words(since).last() == "at" and not is_in_brackets(before)
-}
-
-// Whether something that looks like a time of day is set out as only a citation would be. `before`
-// is the text since the last quotation.
-fn is_set_out_as_citation(before: Str) -> Bool {
-  words = bare_words(before.cut_last('\n').1 else before).map(word => word.lower_ascii())
-  words.is_empty()
-    or (words.last_items(4).any(word => source_words.has(word)) and not has_moved_on(before))
-    or before.trim_end().bytes.last() is some('(' | '[')
-    or (is_in_brackets(before) and words.last_items(2).any(word => word is "day" | "see"))
-}
-
-// The same, for one that may start with its day.
-fn is_led_as_citation(stretch: Stretch, reference: Reference) -> Bool {
-  stretch.leading_day(reference, stretch.from) is some(start)
-    and (brackets.clause_at(stretch.clauses, start) is not none
-      or is_set_out_as_citation(stretch.text[stretch.from..start]))
-}
-
-// The same, for one that comes straight after its document's abbreviation, as in "(Decl. at 6:12)".
-fn is_led_by_an_abbreviation(stretch: Stretch, reference: Reference) -> Bool {
-  before = stretch.text[stretch.from..reference.start]
-  (rest, links) = unicode.split_suffix_where(before, c => c != '.' and not c.is_digit())
-  rest.ends_with(".")
-    and bare_words(links) is [] | ["at"]
-    and stretch.follows_an_abbreviation(reference.start)
-}
-
-// The text that may set a reference out as a citation. The "Tr." that masks an "Id." does that only
-// for its own places, and not for the time in "Id. at 4, by 10:15".
-fn text_leading_to(stretch: Stretch, reference: Reference) -> Str {
-  Stretch { text, forms, from, .. } = stretch
-  form = forms.get(forms.partition_point(form => form.end <= reference.start) - 1)
-  if form is some(last) and last.rest is not :alone(_) and from <= last.start {
-    since = text[last.end..reference.start]
-    if since.replace("and", "").bytes.any(b => b.is_letter()) { return since }
-  }
-
-  text[from..reference.start]
-}
-
-// Whether a lone "3:1" is a noun of its sentence, as a ratio or a chart's scale is.
-fn is_a_ratio(reference: Reference, before: Str, after: Str) -> Bool {
-  (rest, word) = unicode.split_suffix_where(before.trim_end(), unicode.is_letter)
-  reference.written.bytes.all(b => b.is_digit() or b == ':')
-    and reference.written.has(':')
-    and word.bytes.first() is some('a'..='z')
-    and not (lead_in_words.has(word) or citing_words.has(word))
-    and before[rest.size..].count("\n") < 2
-    and not after.trim_start_chars(ascii_set(" :(")).starts_with("\"")
-}
-
-// Whether a reference is really a time or a ratio.
-pub fn is_something_else(stretch: Stretch, reference: Reference) -> Bool {
-  Stretch { text, from, .. } = stretch
-  if not reference.looks_like_a_time() {
-    return is_a_ratio(reference, text[from..reference.start], text[reference.end()..])
-  }
-
-  not (is_set_out_as_citation(text_leading_to(stretch, reference))
-    or is_led_as_citation(stretch, reference)
-    or is_led_by_an_abbreviation(stretch, reference))
-}
 
 // Whether the text between a quotation and a citation turns to other testimony, by a contrast or by
 // quoting that in marks of another kind.
@@ -142,14 +33,14 @@ pub fn ends_in_a_numbered_item(text: Str) -> Bool {
   (earlier, some(line)) = text.cut_last('\n') else return false
   bare_words(dates.without_dates(line)).first() is some(first)
     and first.parse_digits(10) is not none
-    and not is_in_brackets(earlier)
+    and not ends_in_brackets(earlier)
     and not bare_words(earlier).last_items(1).any(word => lead_in_words.has(word.lower_ascii()))
 }
 
 // Whether a citation is part of the sentence after the quotation's, and not a sentence by itself.
 pub fn is_in_next_sentence(quoted: Str, before: Str, after: Str) -> Bool {
-  (quoted.bytes.last() is some('.' | '?' | '!') or has_a_break(before))
-    and not is_in_brackets(before)
+  (quoted.bytes.last() is some('.' | '?' | '!') or has_a_sentence_end(before))
+    and not ends_in_brackets(before)
     and after.trim_start_chars(ascii_set(" ")).get(0) is some('a'..='z')
 }
 
@@ -170,7 +61,7 @@ fn is_between_sentences(stretch: Stretch, mention: Mention) -> Bool {
   // A line's first word may be the number of an item.
   [_, .., last_word] = unicode.words(before.cut_last('\n').1 else before) else return false
   has_a_full_stop = mention.short_form?.rest is some(:alone(_))
-  has_a_break(last_word)
+  has_a_sentence_end(last_word)
     and not carries_on(after)
     and (has_a_full_stop or not bare_words(after).is_empty())
 }
@@ -189,7 +80,7 @@ pub fn points_forward(between: Str) -> Bool {
   rest = between.trim_start_chars(ascii_set(")], \r\n"))
   ends_a_clause =
     between.get(0) is some(')' | ']') and (rest.starts_with(";") or rest.words().first() == "and")
-  not (has_a_break(between) or turns_elsewhere(between) or ends_a_clause)
+  not (has_a_sentence_end(between) or turns_elsewhere(between) or ends_a_clause)
 }
 
 fn only_leads_in(before: Str) -> Bool {
@@ -211,7 +102,7 @@ pub fn is_attached(quoted: Str, before: Str, after: Str) -> Bool {
   // After a full stop, brackets may hold a sentence of their own.
   if inside is some(text) and bare_words(gap).is_empty() and brackets.stays_open(text) {
     is_prose = bare_words(text).count(word => word[0] is 'a'..='z') >= min_prose_words
-    return not (is_prose and has_a_break(gap))
+    return not (is_prose and has_a_sentence_end(gap))
   }
 
   // It may start a clause or a line of its own, as in `"…", at 4:3 she denies it`.
@@ -230,7 +121,7 @@ pub fn leads_on(before: Str, after: Str) -> Bool {
   rest = after.trim_start_chars(ascii_set(")], \r\n"))
   if rest.starts_with(";") or rest.words().first() == "and" { return false }
   some(beyond) = after.cut_in(ascii_set(")]")).1 else return true
-  if not is_in_brackets(before) { return true }
+  if not ends_in_brackets(before) { return true }
   (has_no_words, has_no_comma) = (bare_words(beyond).is_empty(), not beyond.starts_with(","))
   if before.has('\n') { has_no_words or has_no_comma } else { has_no_words and has_no_comma }
 }
@@ -240,11 +131,11 @@ pub fn leads_on(before: Str, after: Str) -> Bool {
 // citation. The quotation `is_cited` if it has already taken one that came before it.
 pub fn points_back(is_cited: Bool, before: Str, after: Str?) -> Bool {
   is_on_same_line = not before.has('\n')
-  is_bracketed = is_in_brackets(before)
+  is_bracketed = ends_in_brackets(before)
   follows_at_once = only_leads_in(before)
   if is_cited { return follows_at_once and is_bracketed and is_on_same_line }
   leads_its_line = after is some(text) and not text.has('\n')
   if follows_at_once and (is_on_same_line or is_bracketed or not leads_its_line) { return true }
-  not has_a_break(before)
+  not has_a_sentence_end(before)
     and (is_bracketed or after is none or (is_on_same_line and not leads_its_line))
 }
