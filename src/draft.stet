@@ -5,7 +5,7 @@ import ./company { Company, Surroundings }
 import ./day_names
 import ./lookalikes
 import ./marks { Quoted }
-import ./mentions { Mention, Stretch }
+import ./mentions { Mention, Mentions, Stretch }
 import ./pages { Warning }
 import ./placing { Pairing }
 import ./references { Reference }
@@ -25,55 +25,20 @@ pub type Quotation {
 
 pub data Draft { quotations: List<Quotation>, warnings: List<Warning> }
 
-// Gives out the mentions in the stretch before the quotation at `next`, and returns those left
-// over. One that isn't a citation is given out too, or its quotation would take a citation further
-// off.
-fn share_out(
-  stretch: Stretch,
-  edit quotations: List<Pairing>,
-  edit earlier: Antecedents,
-  next: Int,
-) -> List<Mention> {
-  Stretch { text, to, .. } = stretch
-  var found = List<Reference>(), left_over = List<Mention>()
+// The stretch's mentions, which come next after those that `antecedents` has read.
+fn mentions_in(stretch: Stretch, edit antecedents: Antecedents) -> Mentions {
+  var found = List<Reference>(), times_and_ratios = List<Mention>()
   for reference in stretch.references() {
     if lookalikes.is_a_time_or_ratio(stretch, reference) {
-      left_over.push(mentions.just(reference))
+      times_and_ratios.push(mentions.just(reference))
     } else {
       found.push(reference)
     }
   }
 
-  sorted_out = stretch.sort_out(earlier.read(stretch, stretch.mentions(found)))
-  var candidates = copy sorted_out.candidates
-  is_for_next = next < quotations.size
-    and candidates.last() is some(last)
-    and placing.points_forward(text[last.end..to])
-    and not placing.ends_its_sentence(stretch, last)
-  if candidates.first() is some(first) and edit quotations.get(next - 1) is some(previous) {
-    (before, rest) = (stretch.text_before(first), text[first.end..to])
-    after = if is_for_next and candidates.size == 1 { rest } else { none }
-    quoted = previous.quoted.text
-    is_one_list = first.listed_with.size == candidates.size - 1
-    leads_next = is_for_next
-      and is_one_list
-      and placing.leads_on(before, text[candidates[candidates.size - 1].end..to])
-    is_its_own = (placing.is_attached(quoted, before, rest) and not leads_next)
-      or placing.points_back(previous.mention is not none, before, after)
-    if is_its_own
-        and not (placing.turns_elsewhere(before) or placing.ends_in_a_numbered_item(before))
-        and not placing.is_in_next_sentence(quoted, before, rest) {
-      mention = candidates.remove(0)
-      if mention.reading is :other_document and previous.mention is not none {
-        left_over.push(mention)
-      } else if replace(edit previous.mention, mention) is some(displaced) {
-        left_over.push(displaced)
-      }
-    }
-  }
-
-  if is_for_next { quotations[next].mention = candidates.pop() }
-  left_over + sorted_out.outranked + candidates
+  var all = stretch.sort_out(antecedents.read(stretch, stretch.mentions(found)))
+  all.set_aside.append(times_and_ratios)
+  all
 }
 
 // The draft with nothing but marks in its quotations, whose brackets and numbers aren't citations.
@@ -161,7 +126,8 @@ pub fn read(draft: Str, reads_days: Bool = false) -> Draft {
     from = quotations.get(next - 1)?.quoted.end else 0
     to = quotations.get(next)?.quoted.start else draft.size
     stretch = Stretch { text, unmasked: unquoted, clauses, days, forms, from, to }
-    left_over.append(share_out(stretch, edit quotations, edit antecedents, next))
+    Mentions { candidates, set_aside } = mentions_in(stretch, edit antecedents)
+    left_over.append(set_aside + placing.share_out(stretch, candidates, edit quotations, next))
   }
 
   taken = quotations.filter_map(pairing => pairing.mention)

@@ -190,8 +190,8 @@ fn Mention.is_volume_of(self, other: Mention) -> Bool {
   @reference()?.style == :numeric and @clause == other.clause and @start < other.start
 }
 
-// The mentions that might go with a quotation, and those that give way to them.
-pub data Mentions { candidates: List<Mention> = [], outranked: List<Mention> = [] }
+// The mentions that might go with a quotation, and those that can't.
+pub data Mentions { candidates: List<Mention> = [], set_aside: List<Mention> = [] }
 
 // The candidates take up the room of those that give way, so nothing comes between them and their
 // quotation.
@@ -200,7 +200,7 @@ fn Mentions.add_group(edit self, group: [Mention]) {
   var kept = group.filter(mention => mention.rank() == best.rank())
   for mention in group {
     if mention.rank() < best.rank() and not kept.any(other => mention.is_volume_of(other)) {
-      @outranked.push(mention)
+      @set_aside.push(mention)
     }
   }
 
