@@ -3,6 +3,7 @@ import unicode
 import ./dates
 import ./letters { starts_with_capital }
 import ./prose { is_word, token_at }
+import ./vocabulary { hearing_words, neutral_abbreviations, transcript_names }
 
 // How many words after "of" may go to name a document.
 const max_name_words = 4
@@ -16,11 +17,6 @@ const kinds: List<Str> = [
 
 const short_kinds: List<Str> = ["art.", "dep.", "depo.", "ex.", "exh."]
 
-// With a full stop, these are as likely in a citation of the transcript.
-const plain_abbreviations: List<Str> = [
-  "mr", "mrs", "ms", "dr", "prof", "capt", "vol", "pp", "id", "ibid",
-]
-
 pub fn words_in(text: Str) -> List<Text> {
   unicode
     .split_where(text, c => not unicode.is_letter(c))
@@ -30,7 +26,8 @@ pub fn words_in(text: Str) -> List<Text> {
 
 // Whether the word after this text is the second of "Deposition Transcript" or "Dep. Tr."
 fn names_a_deposition(before: Str, word: Str) -> Bool {
-  if word.lower_ascii() is not "tr" | "tr." | "transcript" { return false }
+  name = word.lower_ascii()
+  if not (transcript_names.has(name) or name == "tr.") { return false }
   (rest, gap) = unicode.split_suffix_where(before, c => c.is_space())
   start = unicode.split_suffix_where(rest.trim_suffix("."), unicode.is_letter).0.size
   rest[start..].lower_ascii() is "deposition" | "depo." | "dep." and gap.count("\n") < 2
@@ -39,7 +36,7 @@ fn names_a_deposition(before: Str, word: Str) -> Bool {
 // Whether the word at this offset says that the hearing's transcript is meant.
 pub fn means_the_transcript(text: Str, at: Int) -> Bool {
   word = token_at(text, at)
-  word.lower_ascii() is "tr" | "transcript" | "day" and not names_a_deposition(text[..at], word)
+  hearing_words.has(word.lower_ascii()) and not names_a_deposition(text[..at], word)
 }
 
 // What follows the last word that means the transcript.
@@ -93,7 +90,7 @@ fn ends_in_an_abbreviation(text: Str) -> Bool {
   last = parts.last() else return false
   parts.any(starts_with_capital)
     and parts.sum(part => part.char_count()) >= 2
-    and not (last.is_empty() or plain_abbreviations.has(last.lower_ascii()))
+    and not (last.is_empty() or neutral_abbreviations.has(last.lower_ascii()))
 }
 
 // Whether there's an abbreviation here, and nothing says that the transcript is meant.

@@ -3,11 +3,11 @@ import unicode
 import ./dates
 import ./prose { after_spaces, is_number, is_word, token_at }
 import ./references { Reference }
+import ./vocabulary { line_words, lines_in_full, plural_labels, volume_words }
 
 // How many signs and small words may come between two parts of a citation.
 const max_links = 4
 
-const line_words: List<Str> = ["line", "lines", "l", "ll", "ln", "lns"]
 const part_words: List<Str> = ["para", "paras", "paragraph", "paragraphs", "col", "n", "fn"]
 const range_links: List<Str> = ["-", "--", "–", "—", "‑", "to", "through", "thru", "until"]
 const link_words: List<Str> = ["and", "or", "at", "of", "on", "from", "et", "first", "last"]
@@ -109,7 +109,7 @@ fn Trail.linked_part(self) -> Int? {
 
     if last_words.has(token) and not is_closed { return at }
     if line_words.has(word) or part_words.has(word) {
-      if line_words.has(word) and word.size > 3 and @lacks_a_line() and not is_closed { return at }
+      if lines_in_full.has(word) and @lacks_a_line() and not is_closed { return at }
       is_closed = false
       if @text.get(at) == '.' { at += 1 }
     } else if closers.has(token) {
@@ -131,7 +131,7 @@ fn may_end_in_a_count(text: Str, reference: Reference) -> Bool {
   words = unicode.words(reference.written)
   [link, last] = words.last_items(2) else return false
   is_link_word(link)
-    and not words.any(word => word.lower_ascii() is "lines" | "ll." | "pages" | "pp.")
+    and not words.any(word => plural_labels.has(word.lower_ascii()))
     and is_a_count(text, reference.end() - last.size)
 }
 
@@ -191,7 +191,7 @@ pub fn has_a_loose_number(text: Str) -> Bool {
     } else if references.reference_from(text, at) is some(time) and time.is_certainly_a_time(text) {
       at = time.end()
     } else {
-      if is_number(token) and last_word is not "day" | "vol" | "volume" { return true }
+      if is_number(token) and not volume_words.has(last_word) { return true }
       if is_number(token) or is_word(token) { last_word = token.lower_ascii() }
       at += token.size
     }

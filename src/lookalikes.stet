@@ -4,7 +4,8 @@ import ./brackets
 import ./mentions { Stretch }
 import ./prose { token_at }
 import ./references { Reference }
-import ./sentences { bare_words, ends_in_brackets, has_a_sentence_end, lead_in_words, source_words }
+import ./sentences { bare_words, ends_in_brackets, has_a_sentence_end }
+import ./vocabulary { lead_in_words, source_words }
 
 const citing_words: List<Text> = ["and", "also", "in", "evidence", "testimony"]
 

@@ -5,6 +5,7 @@ import ./documents { words_in }
 import ./extent
 import ./references { Reference, Target }
 import ./short_forms { ShortForm }
+import ./vocabulary { transcript_names }
 
 pub type Reading = citation(Reference) | other_document | not_understood
 
@@ -156,7 +157,8 @@ fn Stretch.unread_clauses(self, found: [Reference]) -> List<Mention> {
   @clauses[first..max(first, last)]
     .filter(clause => {
       text = @text[clause.start..clause.end]
-      words_in(text).first() is some("tr" | "transcript")
+      words_in(text).first() is some(word)
+        and transcript_names.has(word)
         and not found.any(reference => clause.start <= reference.start < clause.end)
         and extent.has_a_loose_number(text)
     })

@@ -7,9 +7,8 @@ import ./dates
 import ./documents
 import ./marks { Quoted }
 import ./mentions { Mention, Stretch }
-import ./sentences {
-  bare_words, ends_in_brackets, has_a_sentence_end, lead_in_words, min_prose_words,
-}
+import ./sentences { bare_words, ends_in_brackets, has_a_sentence_end, min_prose_words }
+import ./vocabulary { lead_in_words }
 
 const closers = ascii_set(")]*_")
 

@@ -5,6 +5,7 @@ import ./dates
 import ./day_names { DayName }
 import ./prose { after_spaces_and_blank_lines }
 import ./short_forms { Referral }
+import ./vocabulary { line_labels, page_labels, transcript_labels }
 
 pub type Cited = lines(Citation) | pages(first: Int, last: Int)
 
@@ -72,12 +73,9 @@ pub fn Reference.rewritten(self, right: Citation) -> Text {
 }
 
 const digits = ascii_set_where(c => c is '0'..='9')
-const page_words: List<Text> = ["pages", "page", "pp.", "p."]
-const line_words: List<Text> = ["lines", "line", "ll.", "l."]
 const dashes: List<Text> = ["--", "-", "–", "—"]
 const range_words: List<Text> = dashes + ["to", "through"]
-const transcript_words: List<Text> = ["tr. at", "tr.", "transcript at"]
-const lead_words: List<Text> = transcript_words + page_words
+const lead_labels: List<Text> = transcript_labels + page_labels
 const commas: List<Text> = [","]
 const ands: List<Text> = ["and"]
 
@@ -110,9 +108,9 @@ fn numeric_place(text: [u8], at: Int, separator: u8 = ':') -> (Place, Int)? {
 }
 
 fn worded_place(text: [u8], at: Int) -> (Place, Int)? {
-  (page, after_page) = try number_after(text, at, page_words)
+  (page, after_page) = try number_after(text, at, page_labels)
   (line, end) =
-    try number_after(text, word_at(text, after_page, commas) else after_page, line_words)
+    try number_after(text, word_at(text, after_page, commas) else after_page, line_labels)
   (Place { page, line }, end)
 }
 
@@ -133,7 +131,8 @@ fn lines_from(first: Place, text: Str, at: Int, style: Style) -> (Cited, Int) {
 
     is_range = is_on_one_line and (is_in_words or word_at(text, at, dashes) is not none)
     if is_range
-        and (number_at(text, rest) else number_after(text, rest, line_words)) is some((line, end)) {
+        and (number_at(text, rest) else number_after(text, rest, line_labels))
+          is some((line, end)) {
       return (:lines(Citation { first, last: Place { page: first.page, line } }), end)
     }
   }
@@ -177,12 +176,12 @@ fn reference_at(draft: Str, at: Int) -> Reference? {
     return Reference { cited, style, start: at, written: draft[at..end] }
   }
 
-  if word_at(text, at, page_words) is some(after_word) {
+  if word_at(text, at, page_labels) is some(after_word) {
     (cited, end) = try pages_at(draft, after_spaces_and_blank_lines(text, after_word))
     return Reference { cited, style, start: at, written: draft[at..end] }
   }
 
-  start = after_spaces_and_blank_lines(text, try word_at(text, at, transcript_words))
+  start = after_spaces_and_blank_lines(text, try word_at(text, at, transcript_labels))
   (cited, end) = try pages_at(draft, start)
   Reference { cited, style: :numeric, start, written: draft[start..end] }
 }
@@ -199,13 +198,13 @@ fn slashed_reference_at(draft: Str, at: Int, days: [DayName]) -> Reference? {
 // The reference that starts at this offset, or just after a "Tr." or "p." that does.
 pub fn reference_from(draft: Str, at: Int) -> Reference? {
   if reference_at(draft, at) is some(reference) { return reference }
-  reference_at(draft, after_spaces_and_blank_lines(draft, try word_at(draft, at, lead_words)))
+  reference_at(draft, after_spaces_and_blank_lines(draft, try word_at(draft, at, lead_labels)))
 }
 
 // Where it starts, with any "Tr." or "p." before it.
 pub fn Reference.lead(self, draft: Str) -> Int {
   before = unicode.split_suffix_where(draft[..@start], c => c.is_space()).0.bytes
-  word = lead_words.first_where(word => {
+  word = lead_labels.first_where(word => {
     before.last_items(word.size).equals_no_case_ascii(word)
       and before.get(before.size - word.size - 1) is not some('a'..='z' | 'A'..='Z')
   }) else return @start
@@ -216,7 +215,7 @@ pub fn Reference.lead(self, draft: Str) -> Int {
 // Where its page starts, which is at the "p." of "p. 4:3".
 pub fn Reference.page_start(self, draft: Str) -> Int {
   lead = @lead(draft)
-  if word_at(draft, lead, page_words) is none { @start } else { lead }
+  if word_at(draft, lead, page_labels) is none { @start } else { lead }
 }
 
 // "10:30 am" is certainly a time, and so is "10:30:15" unless it follows "Tr."

@@ -1,14 +1,12 @@
 // Reads a piece of a draft as prose: its words, and where its sentences end.
 import unicode
 import ./dates
+import ./vocabulary { mid_sentence_abbreviations }
 
 // With this many words in lower case after a quotation, its sentence says something of its own.
 pub const min_prose_words = 3
 
 const punctuation = ascii_set(" \t\r\n.,;:()[]*_|-")
-pub const source_words: List<Text> = ["tr", "transcript", "p", "pp", "page", "pages"]
-pub const lead_in_words: List<Text> = source_words + ["at", "see", "day", "hearing", "vol"]
-const abbreviations: List<Text> = ["tr", "p", "pp", "vol", "mr", "mrs", "ms", "dr", "capt", "prof"]
 
 pub fn bare_words(text: Str) -> List<Str> {
   text.split_in(punctuation).flat_map(unicode.words).filter(word => word is not "–" | "—")
@@ -20,7 +18,7 @@ pub fn has_a_sentence_end(text: Str) -> Bool {
   if lines.size > 2 and lines[1..lines.size - 1].any(line => line.is_blank()) { return true }
   unicode.words(dates.without_dates(text)).any(word => {
     word.bytes.last() is some('.' | '?' | '!')
-      and not abbreviations.has(word.trim_chars(punctuation).lower_ascii())
+      and not mid_sentence_abbreviations.has(word.trim_chars(punctuation).lower_ascii())
   })
 }
 
