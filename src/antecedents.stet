@@ -2,11 +2,12 @@
 import ./brackets
 import ./dates
 import ./day_names { DayName }
-import ./documents
 import ./extent
 import ./mentions { Mention, Reading, Stretch }
+import ./owners { Owners }
 import ./prose { after_spaces, is_word, token_at }
 import ./references { Reference }
+import ./sentences { words_in }
 import ./short_forms { Referral, ShortForm }
 import ./unread
 
@@ -42,7 +43,7 @@ fn may_be_its_place(text: Str, mention: Mention, later: Mention) -> Bool {
   if mention.short_form?.rest is not some(:alone(false) | :unclear) { return false }
   if later.reference() is none or later.reference()?.day is not none { return false }
   between = text[mention.end..later.start]
-  words = documents.words_in(dates.without_dates(between))
+  words = words_in(dates.without_dates(between))
   if mention.clause is not none {
     return mention.clause == later.clause and not words.any(word => parting_words.has(word))
   }
@@ -52,7 +53,7 @@ fn may_be_its_place(text: Str, mention: Mention, later: Mention) -> Bool {
 
 // Takes in a later mention that's part of it. One of them has a short form, and the other may be
 // its place.
-fn take_in(edit mention: Mention, later: Mention, text: Str) {
+fn take_in(edit mention: Mention, later: Mention, owners: Owners) {
   place = if mention.short_form is none { mention.reference() } else { later.reference() }
   mention.end = max(mention.end, later.end)
   mention.short_form = mention.short_form else later.short_form
@@ -60,16 +61,16 @@ fn take_in(edit mention: Mention, later: Mention, text: Str) {
   if mention.reading is :other_document or later.reading is :other_document {
     mention.reading = :other_document
   } else if place is some(reference) and mention.short_form?.rest is some(:place) {
-    size = documents.named_at_start(text[mention.end..])
-    mention.reading = if size is none { :citation(reference) } else { :other_document }
-    mention.end += size else 0
+    name_end = owners.end_of_name_after(mention.end)
+    mention.reading = if name_end is none { :citation(reference) } else { :other_document }
+    mention.end = name_end else mention.end
   } else {
     mention.reading = :not_understood
   }
 }
 
 // The mentions of a stretch in order, with its short forms.
-fn with_short_forms(stretch: Stretch, full: [Mention]) -> List<Mention> {
+fn with_short_forms(stretch: Stretch, owners: Owners, full: [Mention]) -> List<Mention> {
   first = stretch.forms.partition_point(form => form.start < stretch.from)
   last = stretch.forms.partition_point(form => form.start < stretch.to)
   short = stretch.forms[first..last]
@@ -80,7 +81,7 @@ fn with_short_forms(stretch: Stretch, full: [Mention]) -> List<Mention> {
     if edit all.last() is some(earlier)
         and (earlier.short_form else mention.short_form) is not none
         and (mention.start < earlier.end or may_be_its_place(stretch.text, earlier, mention)) {
-      take_in(edit earlier, mention, stretch.text[..stretch.to])
+      take_in(edit earlier, mention, owners)
     } else {
       all.push(mention)
     }
@@ -162,6 +163,7 @@ fn Antecedents.referral_of(self, text: Str, mention: Mention) -> Referral? {
 fn Antecedents.refer_back(
   edit self,
   stretch: Stretch,
+  owners: Owners,
   referral: Referral,
   mention: Mention,
 ) -> Reading {
@@ -180,7 +182,7 @@ fn Antecedents.refer_back(
     else day_names.day_at(stretch.text, stretch.days, start, mention.clause)
   @shared_days.extend([day, own_day].filter_map(name => name))
   if own_day is some(name) and name.number != day?.number { return :not_understood }
-  if stretch.follows_an_abbreviation(start) { return :other_document }
+  if owners.follows_an_abbreviation(start) { return :other_document }
   reading = standing_for(referral, mention.reading, earlier.reading)
   if reading is :citation(own) and earlier.reference() is some(before) {
     // A number may be part of a citation that isn't read, as in "12 F.3d 45".
@@ -194,11 +196,16 @@ fn Antecedents.refer_back(
 }
 
 // Adds the short forms to the `full` mentions of the draft's next stretch.
-pub fn Antecedents.read(edit self, stretch: Stretch, full: [Mention]) -> List<Mention> {
-  var all = with_short_forms(stretch, full)
+pub fn Antecedents.read(
+  edit self,
+  stretch: Stretch,
+  owners: Owners,
+  full: [Mention],
+) -> List<Mention> {
+  var all = with_short_forms(stretch, owners, full)
   for edit mention in all {
     referral = @referral_of(stretch.text, mention)
-    if referral is some(own) { mention.reading = @refer_back(stretch, own, mention) }
+    if referral is some(own) { mention.reading = @refer_back(stretch, owners, own, mention) }
     @last = mention
     @last_refers_back = referral is not none
   }

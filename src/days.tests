@@ -536,7 +536,7 @@ type Parts = List<u8> where it.size <= 60
 fn references_in(text: Str, from: Int) -> List<Reference> {
   clauses = brackets.find_clauses(text)
   days = day_names.find_names(text)
-  Stretch { text, unmasked: text, clauses, days, forms: [], from, to: text.size }.references()
+  Stretch { text, clauses, days, forms: [], from, to: text.size }.references()
 }
 
 test "however a draft is cited, a correction is exactly right and moves no other citation" (

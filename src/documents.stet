@@ -3,6 +3,7 @@ import unicode
 import ./dates
 import ./letters { starts_with_capital }
 import ./prose { is_word, token_at }
+import ./sentences { words_in }
 import ./vocabulary { hearing_words, neutral_abbreviations, transcript_names }
 
 // How many words after "of" may go to name a document.
@@ -16,13 +17,6 @@ const kinds: List<Str> = [
 ]
 
 const short_kinds: List<Str> = ["art.", "dep.", "depo.", "ex.", "exh."]
-
-pub fn words_in(text: Str) -> List<Text> {
-  unicode
-    .split_where(text, c => not unicode.is_letter(c))
-    .filter(word => not word.is_empty())
-    .map(word => word.lower_ascii())
-}
 
 // Whether the word after this text is the second of "Deposition Transcript" or "Dep. Tr."
 fn names_a_deposition(before: Str, word: Str) -> Bool {

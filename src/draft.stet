@@ -6,6 +6,7 @@ import ./day_names
 import ./lookalikes
 import ./marks { Quoted }
 import ./mentions { Mention, Mentions, Stretch }
+import ./owners { Owners }
 import ./pages { Warning }
 import ./placing { Pairing }
 import ./references { Reference }
@@ -26,17 +27,17 @@ pub type Quotation {
 pub data Draft { quotations: List<Quotation>, warnings: List<Warning> }
 
 // The stretch's mentions, which come next after those that `antecedents` has read.
-fn mentions_in(stretch: Stretch, edit antecedents: Antecedents) -> Mentions {
+fn mentions_in(stretch: Stretch, owners: Owners, edit antecedents: Antecedents) -> Mentions {
   var found = List<Reference>(), times_and_ratios = List<Mention>()
   for reference in stretch.references() {
-    if lookalikes.is_a_time_or_ratio(stretch, reference) {
+    if lookalikes.is_a_time_or_ratio(stretch, owners, reference) {
       times_and_ratios.push(mentions.just(reference))
     } else {
       found.push(reference)
     }
   }
 
-  var all = stretch.sort_out(antecedents.read(stretch, stretch.mentions(found)))
+  var all = stretch.sort_out(antecedents.read(stretch, owners, stretch.mentions(owners, found)))
   all.set_aside.append(times_and_ratios)
   all
 }
@@ -125,8 +126,9 @@ pub fn read(draft: Str, reads_days: Bool = false) -> Draft {
   for next in 0..=quotations.size {
     from = quotations.get(next - 1)?.quoted.end else 0
     to = quotations.get(next)?.quoted.start else draft.size
-    stretch = Stretch { text, unmasked: unquoted, clauses, days, forms, from, to }
-    Mentions { candidates, set_aside } = mentions_in(stretch, edit antecedents)
+    stretch = Stretch { text, clauses, days, forms, from, to }
+    owners = Owners { stretch, as_written: unquoted }
+    Mentions { candidates, set_aside } = mentions_in(stretch, owners, edit antecedents)
     left_over.append(set_aside + placing.share_out(stretch, candidates, edit quotations, next))
   }
 

@@ -2,6 +2,7 @@
 import unicode
 import ./brackets
 import ./mentions { Stretch }
+import ./owners { Owners }
 import ./prose { token_at }
 import ./references { Reference }
 import ./sentences { bare_words, ends_in_brackets, has_a_sentence_end }
@@ -45,15 +46,6 @@ fn is_led_as_citation(stretch: Stretch, reference: Reference) -> Bool {
       or is_set_out_as_citation(stretch.text[stretch.from..start]))
 }
 
-// The same, for one that comes straight after its document's abbreviation, as in "(Decl. at 6:12)".
-fn is_led_by_an_abbreviation(stretch: Stretch, reference: Reference) -> Bool {
-  before = stretch.text[stretch.from..reference.start]
-  (rest, links) = unicode.split_suffix_where(before, c => c != '.' and not c.is_digit())
-  rest.ends_with(".")
-    and bare_words(links) is [] | ["at"]
-    and stretch.follows_an_abbreviation(reference.start)
-}
-
 // The text that may set a reference out as a citation. The "Tr." that masks an "Id." does that only
 // for its own places, and not for the time in "Id. at 4, by 10:15".
 fn text_leading_to(stretch: Stretch, reference: Reference) -> Str {
@@ -78,7 +70,7 @@ fn is_a_ratio(reference: Reference, before: Str, after: Str) -> Bool {
     and not after.trim_start_chars(ascii_set(" :(")).starts_with("\"")
 }
 
-pub fn is_a_time_or_ratio(stretch: Stretch, reference: Reference) -> Bool {
+pub fn is_a_time_or_ratio(stretch: Stretch, owners: Owners, reference: Reference) -> Bool {
   Stretch { text, from, .. } = stretch
   if not reference.looks_like_a_time() {
     return is_a_ratio(reference, text[from..reference.start], text[reference.end()..])
@@ -86,5 +78,5 @@ pub fn is_a_time_or_ratio(stretch: Stretch, reference: Reference) -> Bool {
 
   not (is_set_out_as_citation(text_leading_to(stretch, reference))
     or is_led_as_citation(stretch, reference)
-    or is_led_by_an_abbreviation(stretch, reference))
+    or owners.is_straight_after_an_abbreviation(reference))
 }

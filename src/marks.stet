@@ -6,6 +6,7 @@ import ./day_names
 import ./letters { first_char, last_char }
 import ./lookalikes
 import ./mentions { Stretch }
+import ./owners { Owners }
 import ./short_forms
 
 const word_breaks = ascii_set_where(c => c is not 'a'..='z' | 'A'..='Z' | '.')
@@ -35,13 +36,14 @@ fn has_a_citation(text: Str) -> Bool {
   // The brackets may have opened before the first mark, or may close after the second.
   clauses = brackets.find_clauses("{text})")
   days = day_names.find_names(text)
-  stretch = Stretch { text, unmasked: text, clauses: [], days, forms: [], from: 0, to: text.size }
+  stretch = Stretch { text, clauses: [], days, forms: [], from: 0, to: text.size }
+  owners = Owners { stretch, as_written: text }
   text.split_in(word_breaks).any(word => word.lower_ascii().starts_with("tr."))
     or not short_forms.find_forms(text, text, []).is_empty()
     or stretch.references().any(reference => {
       (brackets.clause_at(clauses, reference.start) is not none
           or not brackets.stays_open(text[reference.end()..]))
-        and not lookalikes.is_a_time_or_ratio(stretch, reference)
+        and not lookalikes.is_a_time_or_ratio(stretch, owners, reference)
     })
 }
 

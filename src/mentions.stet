@@ -1,9 +1,11 @@
-// Decides which of a draft's references cite this transcript. Only those may be corrected.
+// Reads each of a draft's references as a citation of this transcript, another document's place, or
+// one that isn't understood. Only the first kind may be corrected.
 import ./brackets { Clause }
 import ./day_names { DayName }
-import ./documents { words_in }
 import ./extent
+import ./owners { Owners }
 import ./references { Reference, Target }
+import ./sentences { words_in }
 import ./short_forms { ShortForm }
 import ./vocabulary { transcript_names }
 
@@ -20,11 +22,10 @@ pub data Mention {
 }
 
 // The part of a draft between two quotations. `text` is the whole draft with its quotations blanked
-// out, `clauses` are all that it has in brackets, `days` are all the days that it names, and
-// `forms` are all its short forms. `text` masks those as "Tr.", and `unmasked` doesn't.
+// out and its short forms masked, `clauses` are all that it has in brackets, `days` are all the
+// days that it names, and `forms` are all its short forms.
 pub data Stretch {
   text: Str,
-  unmasked: Str,
   clauses: [Clause],
   days: [DayName],
   forms: [ShortForm],
@@ -41,6 +42,10 @@ pub fn Stretch.references(self) -> List<Reference> {
   }
 
   found
+}
+
+pub fn Stretch.has_a_short_form_at(self, at: Int) -> Bool {
+  @forms.get(@forms.partition_point(form => form.start < at))?.start == at
 }
 
 // Where the reference's day starts, if that leads it and isn't before the offset `from`.
@@ -81,42 +86,21 @@ fn Stretch.whole_clause(self, clause: Clause, reading: Reading) -> Mention {
   Mention { reading, start: max(clause.start, @from), end: min(clause.end, @to), clause }
 }
 
-// Whether an abbreviation in its brackets makes the place at this offset another document's.
-pub fn Stretch.follows_an_abbreviation(self, at: Int) -> Bool {
-  brackets.clause_at(@clauses, at) is some(own)
-    and documents.abbreviates_another(@unmasked[own.start..at])
-}
-
-// The reference with the name of its document, as in "Log, p. 6" or "p. 6 of the log".
-fn Stretch.in_other_document(self, reference: Reference, from: Int, clause: Clause?) -> Mention? {
-  (lead, end) = (reference.lead(@text), reference.end())
-  is_a_short_form = @text[lead] != @unmasked[lead]
-  if is_a_short_form or documents.means_the_transcript(@text, lead) { return none }
-  start = min(from, lead)
-  is_named_in_clause = clause is some(own)
-    and (documents.names_a_kind_last(@text[own.start..lead])
-      or @follows_an_abbreviation(reference.start))
-  named_before = documents.named_at_end(@unmasked[start..lead], reference.cited is :pages(_, _))
-    else if is_named_in_clause { clause.map(own => max(own.start - start, 0)) } else { none }
-  named_after = documents.named_at_start(@text[end..@to])
-  if named_before is none and named_after is none { return none }
-  Mention {
-    reading: :other_document,
-    start: named_before.map(offset => start + offset) else lead,
-    end: end + (named_after else 0),
-    clause,
-  }
-}
-
 // Whether some other number in its clause may be the line of a page that has none. It can't be if
 // the brackets cite this transcript by page and line, or if it's part of another document's place.
-fn Stretch.may_have_a_line(self, page: Reference, own: Clause, with_lines: [Reference]) -> Bool {
+fn Stretch.may_have_a_line(
+  self,
+  owners: Owners,
+  page: Reference,
+  own: Clause,
+  with_lines: [Reference],
+) -> Bool {
   if not extent.has_a_loose_number(@text[page.end()..own.end]) { return false }
   var end = own.end
   for other in with_lines[with_lines.partition_point(other => other.start < own.pair)..] {
     clause = brackets.clause_at(@clauses, other.start)
     if clause?.pair != own.pair { break }
-    if @in_other_document(other, @from, clause) is none { return false }
+    if owners.span_with_document(other, @from, clause) is none { return false }
     if other.start >= page.end() { end = min(end, other.start) }
   }
 
@@ -124,30 +108,44 @@ fn Stretch.may_have_a_line(self, page: Reference, own: Clause, with_lines: [Refe
 }
 
 // `from` is where the last mention ended. `with_lines` are the references by page and line.
-fn Stretch.mention_of(self, reference: Reference, from: Int, with_lines: [Reference]) -> Mention {
+fn Stretch.mention_of(
+  self,
+  owners: Owners,
+  reference: Reference,
+  from: Int,
+  with_lines: [Reference],
+) -> Mention {
   clause = brackets.clause_at(@clauses, reference.start)
+  if clause is some(own) and owners.is_anothers_page(reference, own) {
+    return @whole_clause(own, :other_document)
+  }
+
   lead = reference.lead(@text)
   end = extent.end_of(@text[..@to], reference, clause is not none)
   var lines_before: Int? = none
   if reference.cited is :pages(_, _) {
-    if clause is some(own) {
-      if documents.names_another(@text[own.start..reference.start]) {
-        return @whole_clause(own, :other_document)
-      }
-
-      if @may_have_a_line(reference, own, with_lines) { return @whole_clause(own, :not_understood) }
+    if clause is some(own) and @may_have_a_line(owners, reference, own, with_lines) {
+      return @whole_clause(own, :not_understood)
     }
 
     lines_before = extent.lines_before(@text, from, lead)
   }
 
   day_start = @leading_day(reference, from)
-  if end == reference.end() and lines_before is none {
-    return @in_other_document(reference, from, clause)
-      else Mention { ..just(reference), start: day_start else reference.start, clause }
+  if end != reference.end() or lines_before is not none {
+    return Mention {
+      reading: :not_understood,
+      start: day_start else lines_before else lead,
+      end,
+      clause,
+    }
   }
 
-  Mention { reading: :not_understood, start: day_start else lines_before else lead, end, clause }
+  if owners.span_with_document(reference, from, clause) is some((start, name_end)) {
+    return Mention { reading: :other_document, start, end: name_end, clause }
+  }
+
+  Mention { ..just(reference), start: day_start else reference.start, clause }
 }
 
 // The clauses that cite the transcript in a form that has no reference, as "Tr. Day 2, 4/3" does.
@@ -215,12 +213,10 @@ fn Mentions.add_group(edit self, group: [Mention]) {
   @candidates.append(kept)
 }
 
-// After another document's page, as in "Logbook, p. 7, 10:15", what looks like a time is one.
-fn Stretch.is_part_of(self, mention: Mention, reference: Reference) -> Bool {
-  reference.start < mention.end
-    and (mention.reading is :not_understood
-      or (reference.looks_like_a_time()
-        and documents.names_another(@text[mention.start..reference.start])))
+// Whether a later reference is just part of this mention.
+fn Mention.takes_in(self, owners: Owners, reference: Reference) -> Bool {
+  reference.start < @end
+    and (@reading is :not_understood or owners.is_a_time_in_another(reference, @start))
 }
 
 // Whether the reference ends a range that the mention starts, as in "Day 2/4/3 to Day 2/5/2".
@@ -231,14 +227,14 @@ fn Stretch.ends_range_of(self, mention: Mention, reference: Reference) -> Bool {
 }
 
 // Its mentions in order, without its short forms. `found` are its references, in order.
-pub fn Stretch.mentions(self, found: [Reference]) -> List<Mention> {
+pub fn Stretch.mentions(self, owners: Owners, found: [Reference]) -> List<Mention> {
   with_lines = found
     .filter(reference => reference.cited is :lines(_))
     .filter(reference => extent.end_of(@text[..@to], reference, true) == reference.end())
   var all = List<Mention>()
   for reference in found {
-    if all.last() is some(last) and @is_part_of(last, reference) { continue }
-    mention = @mention_of(reference, all.last()?.end else @from, with_lines)
+    if all.last() is some(last) and last.takes_in(owners, reference) { continue }
+    mention = @mention_of(owners, reference, all.last()?.end else @from, with_lines)
     if edit all.last() is some(last) and @ends_range_of(last, reference) {
       (last.reading, last.end) = (:not_understood, mention.end)
     } else {

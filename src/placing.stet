@@ -4,10 +4,9 @@
 import unicode
 import ./brackets
 import ./dates
-import ./documents
 import ./marks { Quoted }
 import ./mentions { Mention, Stretch }
-import ./sentences { bare_words, ends_in_brackets, has_a_sentence_end, min_prose_words }
+import ./sentences { bare_words, ends_in_brackets, has_a_sentence_end, min_prose_words, words_in }
 import ./vocabulary { lead_in_words }
 
 const closers = ascii_set(")]*_")
@@ -96,7 +95,7 @@ fn is_between_sentences(stretch: Stretch, mention: Mention) -> Bool {
 // Whether the text between a quotation and a citation turns to other testimony, by a contrast or by
 // quoting that in marks of another kind.
 fn turns_elsewhere(between: Str) -> Bool {
-  words = documents.words_in(between)
+  words = words_in(between)
   words.any(word => contrast_words.has(word))
     or words.join(" ").contains("see also")
     or ["«", "‘", " '"].any(mark => between.contains(mark))

@@ -8,6 +8,15 @@ pub const min_prose_words = 3
 
 const punctuation = ascii_set(" \t\r\n.,;:()[]*_|-")
 
+// Just the runs of letters, in lower case.
+pub fn words_in(text: Str) -> List<Text> {
+  unicode
+    .split_where(text, c => not unicode.is_letter(c))
+    .filter(word => not word.is_empty())
+    .map(word => word.lower_ascii())
+}
+
+// The words and numbers as they're written, without the punctuation between them.
 pub fn bare_words(text: Str) -> List<Str> {
   text.split_in(punctuation).flat_map(unicode.words).filter(word => word is not "–" | "—")
 }

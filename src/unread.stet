@@ -4,8 +4,8 @@ import ./dates
 import ./day_names
 import ./documents
 import ./extent
+import ./owners
 import ./prose { after_spaces, is_number, token_at }
-import ./references
 
 const paragraph_marks: List<Str> = ["para", "paras", "paragraph", "paragraphs", "¶", "§"]
 
@@ -32,13 +32,6 @@ fn is_a_day_and_place(text: Str, at: Int, clause: Clause?) -> Bool {
   extent.has_a_loose_number(text[day.end..min(clause?.end else text.size, text.size)])
 }
 
-// As in "Exhibit C-12", and in "Decl. of Berg, 6:12", whose place may have been taken for a time.
-fn cites_a_document(clause: Str) -> Bool {
-  documents.has_a_kind(clause)
-    or (references.find_references(clause, 0).last() is some(place)
-      and documents.abbreviates_another(clause[..place.start]))
-}
-
 // Whether the text seems to cite something, from the offset `from` on. It has no mention there.
 pub fn cites_something(text: Str, clauses: [Clause], from: Int) -> Bool {
   var at = from
@@ -46,7 +39,7 @@ pub fn cites_something(text: Str, clauses: [Clause], from: Int) -> Bool {
     clause = brackets.clause_at(clauses, at)
     names_a_document = clause is some(own)
       and own.start == at
-      and cites_a_document(text[at..min(own.end, text.size)])
+      and owners.cites_another_unread(text[at..min(own.end, text.size)])
     if names_a_document or is_a_pinpoint(text, from, at) or is_a_day_and_place(text, at, clause) {
       return true
     }
