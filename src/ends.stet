@@ -5,7 +5,7 @@ import ./grid { Row, Sheet }
 import ./labels { Label }
 import ./leftovers
 import ./numbering { column_tolerance, sheet_span }
-import ./tiers { Tier }
+import ./tiers { Tier, TieredSheet }
 import ./titles
 
 // What's at one end of a sheet, and how strongly that suggests a page. A lone heading may as well
@@ -66,10 +66,10 @@ fn outermost(
 
 // What comes back between the tiers is a header or a footer, though there may be too few sheets
 // for it to be marked as one.
-fn wordings_between(sheets: [Sheet], tiers_by_sheet: [List<Tier>]) -> Set<Text> {
+fn wordings_between(sheets: [TieredSheet]) -> Set<Text> {
   var found = Set<Text>(), is_first = true
-  for index, sheet in sheets {
-    for tier in tiers_by_sheet[index] {
+  for TieredSheet { sheet, tiers, .. } in sheets {
+    for tier in tiers {
       if not replace(edit is_first, false) {
         found.extend(sheet.rows[tier.top - tier.room_above..tier.top].filter_map(titles.wording_of))
       }
@@ -103,26 +103,19 @@ fn end_in(beyond: [Row], page_count: Int, gap: Int, height: Int, running: Set<Te
   }
 }
 
-// `rows_by_sheet` has the rows whose numbers were given to panels. `gaps` are the usual rows from a
-// panel's lines to the number above them, and to the one below.
-pub fn compare(
-  sheets: [Sheet],
-  tiers_by_sheet: [List<Tier>],
-  rows_by_sheet: [List<Int>],
-  gaps: (Int, Int),
-) -> Ends {
-  running = wordings_between(sheets, tiers_by_sheet)
+// `number_rows` has the rows whose numbers were given to panels, by the sheet's number. `gaps` are
+// the usual rows from a panel's lines to the number above them, and to the one below.
+pub fn compare(sheets: [TieredSheet], number_rows: Map<Int, List<Int>>, gaps: (Int, Int)) -> Ends {
+  running = wordings_between(sheets)
   var printed_on = Map<Int, Int>(), all = List<(End, End)>()
-  for index, rows in rows_by_sheet {
-    for row in rows {
-      for label in labels_at(sheets[index], row) {
-        printed_on[label.page] = sheets[index].rows[row].file_line
-      }
+  for TieredSheet { sheet, .. } in sheets {
+    for row in number_rows.get(sheet.number) else continue {
+      for label in labels_at(sheet, row) { printed_on[label.page] = sheet.rows[row].file_line }
     }
   }
 
-  for index, sheet in sheets {
-    (rows, on_sheet) = (Set.of(rows_by_sheet[index]).keys().sorted(), tiers_by_sheet[index])
+  for TieredSheet { sheet, tiers: on_sheet, .. } in sheets {
+    rows = Set.of(number_rows.get(sheet.number) else continue).keys().sorted()
 
     // Two rows are followed each way, since one may have the sheet's number.
     highest = rows.first_items(2).map(row => outermost(sheet, on_sheet, row, -1, printed_on))

@@ -2,11 +2,11 @@
 // but what could be testimony has to be reported.
 import unicode
 import ./dates
-import ./grid { Cell, Sheet }
+import ./grid { Cell }
 import ./gutter
 import ./labels
 import ./tags
-import ./tiers { Tier }
+import ./tiers { TieredSheet }
 
 // Cells this many columns apart don't belong to one phrase.
 const phrase_gap = 4
@@ -28,10 +28,10 @@ pub data Leftover { file_line: Int, cells: List<Cell> }
 // it.
 pub data Margins { columns: Set<Int> = Set(), last_line: Int = 0, are_cramped: Bool = false }
 
-pub fn margins_of(sheets: [Sheet], tiers_by_sheet: [List<Tier>], pitch: Int) -> Margins {
+pub fn margins_of(sheets: [TieredSheet], pitch: Int) -> Margins {
   var found = Margins {}
-  for index, sheet in sheets {
-    for tier in tiers_by_sheet[index] {
+  for TieredSheet { sheet, tiers, .. } in sheets {
+    for tier in tiers {
       found.columns.extend([tier.margin.column(), tier.margin.column() + pitch])
       found.last_line = max(found.last_line, tier.margin.last().number)
       found.are_cramped = found.are_cramped or tier.margin.is_cramped(sheet)

@@ -6,8 +6,7 @@ import ./labels
 import ./leftovers { Leftover, Margins }
 import ./margins
 import ./panels { Layout, Panel, Side }
-import ./runs { Run }
-import ./tiers { Tier }
+import ./tiers { Tier, TieredSheet }
 import ./titles
 
 // Text that the copy lacks, or that couldn't be read. Nothing is known about who spoke in it.
@@ -231,13 +230,8 @@ fn Pages.warn_of_text_beside(edit self, sheet: Sheet, tier: Tier) {
 }
 
 // Returns what's left of the sheet when its panels have been read, apart from the running titles.
-fn Pages.add_sheet(
-  edit self,
-  sheet: Sheet,
-  own_runs: [Run],
-  own_tiers: [Tier],
-  layout: Layout,
-) -> List<Leftover> {
+fn Pages.add_sheet(edit self, tiered: TieredSheet, layout: Layout) -> List<Leftover> {
+  TieredSheet { sheet, runs: own_runs, tiers: own_tiers } = tiered
   if own_tiers.is_empty() {
     @warn(sheet.rows[0], "sheet {sheet.number} has no numbered lines, so it's left out")
     return []
@@ -382,27 +376,31 @@ fn clear_footers(edit rows: List<Row>) {
   }
 }
 
-// Returns the pages in the order that they're printed in: by sheet, by tier, and left to right.
-pub fn read_pages(text: Str) -> Pages {
+// The copy's sheets, with their footers and running titles set aside.
+fn sheets_of(text: Str) -> List<TieredSheet> {
   var sheets = grid.read_sheets(text)
   for edit sheet in sheets { clear_footers(edit sheet.rows) }
 
   var runs_by_sheet = margins.runs_of(sheets)
   titles.set_aside(edit sheets, edit runs_by_sheet)
-  tiers_by_sheet =
-    List.filled_by(sheets.size, index => tiers.find_tiers(sheets[index], runs_by_sheet[index]))
-  layout = panels.layout_of(sheets, tiers_by_sheet)
-  known = leftovers.margins_of(sheets, tiers_by_sheet, layout.usual_pitch)
+  tiers.of_sheets(sheets, runs_by_sheet)
+}
+
+// Returns the pages in the order that they're printed in: by sheet, by tier, and left to right.
+pub fn read_pages(text: Str) -> Pages {
+  sheets = sheets_of(text)
+  layout = panels.layout_of(sheets)
+  known = leftovers.margins_of(sheets, layout.usual_pitch)
   var found = Pages { pages: [], warnings: [] }
-  for index, sheet in sheets {
-    left = found.add_sheet(sheet, runs_by_sheet[index], tiers_by_sheet[index], layout)
-    found.report_leftovers(sheet, left, known)
+  for tiered in sheets {
+    left = found.add_sheet(tiered, layout)
+    found.report_leftovers(tiered.sheet, left, known)
   }
 
   if layout.label_side == :above
-      and sheets.last() is some(sheet)
-      and tiers_by_sheet[sheets.size - 1].last() is some(tier) {
-    found.report_early_end(sheet, tier)
+      and sheets.last() is some(last)
+      and last.tiers.last() is some(tier) {
+    found.report_early_end(last.sheet, tier)
   }
 
   if layout.label_side == :below { found.drop_half_numbered(text) }

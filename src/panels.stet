@@ -5,7 +5,7 @@ import ./gutter { PanelRow }
 import ./labels { Label }
 import ./numbering { Evidence, Sighting }
 import ./runs { Run }
-import ./tiers { LabelSide, Tier }
+import ./tiers { LabelSide, Tier, TieredSheet }
 import ./unreadable { Unreadable }
 
 // Panels are at least this many columns apart, margin to margin.
@@ -31,15 +31,15 @@ fn Layout.first_numbered(self) -> (Int, Int, Side)? { copy @page_numbers.keys().
 data Trial {
   layout: Layout,
   evidence: Evidence,
-  rows_by_sheet: List<List<Int>>,  // where the panels' numbers are
+  number_rows: Map<Int, List<Int>>,  // where the panels' numbers are, by the sheet's number
   unnumbered: Int,  // how many panels with lines get none
   uneven: Int,  // and how many numbers aren't as far from their panels as the rest
 }
 
-fn side_of(above: Trial, below: Trial, sheets: [Sheet], tiers_by_sheet: [List<Tier>]) -> LabelSide {
+fn side_of(above: Trial, below: Trial, sheets: [TieredSheet]) -> LabelSide {
   likelier = if above.evidence >= below.evidence { above } else { below }
   gaps = (-above.evidence.nearness, -below.evidence.nearness)
-  outer = ends.compare(sheets, tiers_by_sheet, likelier.rows_by_sheet, gaps)
+  outer = ends.compare(sheets, likelier.number_rows, gaps)
   var lean = outer.lean
 
   // With numbers beyond the lines at both ends, each side numbers the panels about equally well.
@@ -64,24 +64,24 @@ fn side_of(above: Trial, below: Trial, sheets: [Sheet], tiers_by_sheet: [List<Ti
 
 // A transcript numbers all its pages on the same side. Between two tiers, only that says which of
 // them a number belongs to, so the whole copy is tried both ways.
-pub fn layout_of(sheets: [Sheet], tiers_by_sheet: [List<Tier>]) -> Layout {
-  above = trial_of(:above, sheets, tiers_by_sheet)
-  below = trial_of(:below, sheets, tiers_by_sheet)
-  side = side_of(above, below, sheets, tiers_by_sheet)
+pub fn layout_of(sheets: [TieredSheet]) -> Layout {
+  above = trial_of(:above, sheets)
+  below = trial_of(:below, sheets)
+  side = side_of(above, below, sheets)
   var time_lead: Int? = none
-  for index, sheet in sheets {
-    for tier in tiers_by_sheet[index] { time_lead = time_lead else gutter.time_lead(tier, sheet) }
+  for TieredSheet { sheet, tiers, .. } in sheets {
+    for tier in tiers { time_lead = time_lead else gutter.time_lead(tier, sheet) }
   }
 
   Layout { ..if side == :above { above.layout } else { below.layout }, time_lead }
 }
 
-fn trial_of(side: LabelSide, sheets: [Sheet], tiers_by_sheet: [List<Tier>]) -> Trial {
-  pitch = usual_pitch(sheets, tiers_by_sheet, side)
+fn trial_of(side: LabelSide, sheets: [TieredSheet]) -> Trial {
+  pitch = usual_pitch(sheets, side)
   var layout = Layout { label_side: side, usual_pitch: pitch else min_pitch, page_numbers: Map() }
   var places = List<(Int, Int, Side)>(), beside = List<Sighting?>()
-  for index, sheet in sheets {
-    for tier in tiers_by_sheet[index] {
+  for TieredSheet { sheet, tiers, .. } in sheets {
+    for tier in tiers {
       (margin, column) = right_panel(tier, sheet, layout)
       (left, right) = numbers_beside(tier, sheet, side, column)
       places.push((sheet.number, tier.top, :left))
@@ -94,20 +94,19 @@ fn trial_of(side: LabelSide, sheets: [Sheet], tiers_by_sheet: [List<Tier>]) -> T
   }
 
   found = numbering.number_panels(beside, pitch)
-  var rows_by_sheet = List<List<Int>>.filled(sheets.size, []), unnumbered = 0
+  var number_rows = Map<Int, List<Int>>(), unnumbered = 0
   for index, page in found.pages {
     if page is some(number) and beside[index] is some(sighting) {
       (sheet_number, top, _) = places[index]
       layout.page_numbers[places[index]] = number
-      rows_by_sheet[sheet_number - 1].push(
-        if side == :above { top - sighting.depth } else { top + sighting.depth }
-      )
+      number_rows.get_or_insert(sheet_number, [])
+        .push(if side == :above { top - sighting.depth } else { top + sighting.depth })
     } else if beside[index]?.has_lines != false {
       unnumbered += 1
     }
   }
 
-  Trial { layout, evidence: found.evidence, rows_by_sheet, unnumbered, uneven: found.uneven }
+  Trial { layout, evidence: found.evidence, number_rows, unnumbered, uneven: found.uneven }
 }
 
 // The tier's nearest row that has labels, and the next. One panel's number may be a row further off
@@ -165,10 +164,10 @@ fn right_margin(tier: Tier, sheet: Sheet, side: LabelSide, usual_pitch: Int) -> 
 }
 
 // The pitch that a tier is assumed to have if its own page numbers don't give one.
-fn usual_pitch(sheets: [Sheet], tiers_by_sheet: [List<Tier>], side: LabelSide) -> Int? {
+fn usual_pitch(sheets: [TieredSheet], side: LabelSide) -> Int? {
   var pitches = List<Int>()
-  for index, sheet in sheets {
-    for tier in tiers_by_sheet[index] {
+  for TieredSheet { sheet, tiers, .. } in sheets {
+    for tier in tiers {
       if labeled_pitch(tier, sheet, side) is none { continue }
       if right_margin(tier, sheet, side, min_pitch) is some(run) {
         pitches.push(run.column() - tier.margin.column())

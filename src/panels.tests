@@ -3,14 +3,13 @@ import ./margins
 
 // Each panel in a copy, as its page number and the column that its margin is in.
 fn panels_of(rows: [Str]) -> Text {
-  sheets = grid.read_sheets(rows.join("\n"))
-  runs_by_sheet = margins.runs_of(sheets)
-  by_sheet = List.filled_by(sheets.size, at => tiers.find_tiers(sheets[at], runs_by_sheet[at]))
-  layout = layout_of(sheets, by_sheet)
+  printed = grid.read_sheets(rows.join("\n"))
+  sheets = tiers.of_sheets(printed, margins.runs_of(printed))
+  layout = layout_of(sheets)
   var found = List<Text>()
-  for index, sheet in sheets {
-    for tier in by_sheet[index] {
-      for panel in panels_in(tier, sheet, layout) {
+  for tiered in sheets {
+    for tier in tiered.tiers {
+      for panel in panels_in(tier, tiered.sheet, layout) {
         found.push("{panel.page.map(page => "{page}") else "?"}@{margin_column(panel)}")
       }
     }

@@ -23,6 +23,9 @@ pub data Tier {
   room_below: Int = 0,
 }
 
+// A sheet, with the runs of numbers that are on it and its tiers from top to bottom.
+pub data TieredSheet { sheet: Sheet, runs: List<Run>, tiers: List<Tier> }
+
 // Whether two runs number the same rows alike, as the margins of neighboring panels do.
 fn are_level(a: Run, b: Run) -> Bool {
   if not a.shares_rows(b) { return false }
@@ -127,7 +130,7 @@ fn tier_from(margin: Run, all: [Run], sheet: Sheet) -> Tier? {
 }
 
 // Returns the tiers from top to bottom.
-pub fn find_tiers(sheet: Sheet, all_runs: [Run]) -> List<Tier> {
+fn find_tiers(sheet: Sheet, all_runs: [Run]) -> List<Tier> {
   candidates = all_runs.filter(run => is_like_a_margin(run, sheet)).sorted_by(run => run.column())
   var tiers = List<Tier>()
   for run in candidates {
@@ -144,6 +147,21 @@ pub fn find_tiers(sheet: Sheet, all_runs: [Run]) -> List<Tier> {
   }
 
   tiers
+}
+
+// Finds each sheet's tiers among its runs, which are in the same order as the sheets.
+pub fn of_sheets(
+  take sheets: List<Sheet>,
+  take runs_by_sheet: List<List<Run>>,
+) -> List<TieredSheet> {
+  var all = List<TieredSheet>()
+  for sheet in take sheets {
+    runs = replace(edit runs_by_sheet[all.size], [])
+    tiers = find_tiers(sheet, runs)
+    all.push(TieredSheet { sheet, runs, tiers })
+  }
+
+  all
 }
 
 // The rows on one side of the tier that may hold its page numbers, nearest first.
