@@ -8,8 +8,12 @@ import ./numbering { column_tolerance, sheet_span }
 import ./tiers { Tier, TieredSheet }
 import ./titles
 
-// What's at one end of a sheet, and how strongly that suggests a page. A lone heading may as well
-// be a header or a footer.
+// What's at one end of a sheet, and how strongly that suggests a page. The weights are added up
+// over all the sheets.
+// - A lone heading may as well be a header or a footer, so it only has one point, as each sign of
+//   tidiness has in sides.stet.
+// - More text is probably a page, so it outweighs a heading at the other end.
+// - Numbered lines are certainly one, so they outweigh text at the other end of two sheets.
 table End        | weight: Int {
   nothing        | 0
   heading        | 1
@@ -103,9 +107,14 @@ fn end_in(beyond: [Row], page_count: Int, gap: Int, height: Int, running: Set<Te
   }
 }
 
-// `number_rows` has the rows whose numbers were given to panels, by the sheet's number. `gaps` are
-// the usual rows from a panel's lines to the number above them, and to the one below.
-pub fn compare(sheets: [TieredSheet], number_rows: Map<Int, List<Int>>, gaps: (Int, Int)) -> Ends {
+// `number_rows` has the rows whose numbers were given to panels, by the sheet's number. The gaps
+// are the usual rows from a panel's lines to the number above them, and to the one below.
+pub fn compare(
+  sheets: [TieredSheet],
+  number_rows: Map<Int, List<Int>>,
+  gap_above: Int,
+  gap_below: Int,
+) -> Ends {
   running = wordings_between(sheets)
   var printed_on = Map<Int, Int>(), all = List<(End, End)>()
   for TieredSheet { sheet, .. } in sheets {
@@ -123,16 +132,24 @@ pub fn compare(sheets: [TieredSheet], number_rows: Map<Int, List<Int>>, gaps: (I
     (some(first), some(last)) = (highest.min(), lowest.max()) else continue
     (top, bottom) = (on_sheet[0], on_sheet[on_sheet.size - 1])
     height = top.bottom - top.top + 1
+
+    // A page before the first number would have that below it, and one after the last, above it.
     head: End = if top.top < first {
       :numbered_lines
     } else {
-      end_in(sheet.rows[..first].reversed(), labels_at(sheet, first).size, gaps.1, height, running)
+      end_in(
+        sheet.rows[..first].reversed(),
+        labels_at(sheet, first).size,
+        gap_below,
+        height,
+        running,
+      )
     }
 
     foot: End = if bottom.bottom > last {
       :numbered_lines
     } else {
-      end_in(sheet.rows[last + 1..], labels_at(sheet, last).size, gaps.0, height, running)
+      end_in(sheet.rows[last + 1..], labels_at(sheet, last).size, gap_above, height, running)
     }
 
     all.push((head, foot))

@@ -21,14 +21,18 @@ pub data Sighting {
   depth: Int,               // rows from the first numbered line
 }
 
-// What speaks for the page numbers' being on one side. The earlier fields count for more.
-pub data Evidence { votes: Int = 0, in_sequence: Int = 0, in_place: Int = 0, nearness: Int = 0 }
+// How well the numbers on one side of the panels fit them. sides.stet compares two of these.
+pub data Evidence {
+  votes: Int = 0,        // from each number, by how unlike a sheet's it is
+  in_sequence: Int = 0,  // how many numbers are close to the one before
+  in_place: Int = 0,     // how many are where the others are
+  gap: Int = 0,          // the usual rows from a panel's lines to its number
+  uneven: Int = 0,       // how many aren't as far from their panels as the rest
+  unnumbered: Int = 0,   // how many panels with lines get no number
+}
 
-pub Evidence is Ordered
-
-// `pages` has each panel's own number. `uneven` of those aren't as far from their panels as the
-// rest.
-pub data Numbering { pages: List<Int?>, evidence: Evidence = Evidence {}, uneven: Int = 0 }
+// `pages` has each panel's own number.
+pub data Numbering { pages: List<Int?>, evidence: Evidence }
 
 // A typical one of the commonest kind. The sheet's number is further out, so the nearer wins a tie.
 fn usual_of(seen: [Sighting]) -> Sighting? {
@@ -96,16 +100,17 @@ fn Sequence.is_continued_by(self, number: Sighting) -> Bool {
 pub fn number_panels(beside: [Sighting?], pitch: Int?) -> Numbering {
   seen = beside.filter_map(number => number)
   var pages = List<Int?>.filled(beside.size, none)
-  usual = usual_of(seen) else return Numbering { pages }
+  var evidence = Evidence { unnumbered: beside.count(number => number?.has_lines != false) }
+  usual = usual_of(seen) else return Numbering { pages, evidence }
 
   // If the panels have no numbers, the few that turn up are the sheets'.
   if 2 * seen.size < beside.size and not seen.any(number => number.is_paired) {
-    return Numbering { pages }
+    return Numbering { pages, evidence }
   }
 
   in_place = Set.of(seen.filter(number => number.is_in_place(usual)).map(number => number.page))
   var sequence = Sequence { usual, pitch, in_place }
-  var evidence = Evidence { in_place: in_place.size, nearness: -usual.gap }, uneven = 0
+  (evidence.in_place, evidence.gap) = (in_place.size, usual.gap)
   for index, sighting in beside {
     number = sighting else continue
     if not (number.is_in_place(usual) or sequence.is_continued_by(number)) { continue }
@@ -117,11 +122,12 @@ pub fn number_panels(beside: [Sighting?], pitch: Int?) -> Numbering {
       evidence.in_sequence += 1
     }
 
-    if number.gap != usual.gap and number.depth != usual.depth { uneven += 1 }
+    if number.gap != usual.gap and number.depth != usual.depth { evidence.uneven += 1 }
+    if number.has_lines { evidence.unnumbered -= 1 }
     pages[index] = number.page
     sequence.own.push(number.page)
     sequence.taken.add(number.page)
   }
 
-  Numbering { pages, evidence, uneven }
+  Numbering { pages, evidence }
 }

@@ -1,12 +1,11 @@
 // Cuts each tier at its gutter, and gives each panel its page number.
-import ./ends
 import ./grid { Sheet }
 import ./gutter { PanelRow }
 import ./labels { Label }
-import ./numbering { Evidence, Sighting }
+import ./numbering { Sighting }
 import ./runs { Run }
+import ./sides { Trial }
 import ./tiers { LabelSide, Tier, TieredSheet }
-import ./unreadable { Unreadable }
 
 // Panels are at least this many columns apart, margin to margin.
 const min_pitch = 20
@@ -25,49 +24,13 @@ pub data Layout {
   time_lead: Int? = none,
 }
 
-fn Layout.first_numbered(self) -> (Int, Int, Side)? { copy @page_numbers.keys().first() }
+pub fn Layout.first_numbered(self) -> (Int, Int, Side)? { copy @page_numbers.keys().first() }
 
-// How a copy reads if its page numbers are on one side.
-data Trial {
-  layout: Layout,
-  evidence: Evidence,
-  number_rows: Map<Int, List<Int>>,  // where the panels' numbers are, by the sheet's number
-  unnumbered: Int,  // how many panels with lines get none
-  uneven: Int,  // and how many numbers aren't as far from their panels as the rest
-}
-
-fn side_of(above: Trial, below: Trial, sheets: [TieredSheet]) -> LabelSide {
-  likelier = if above.evidence >= below.evidence { above } else { below }
-  gaps = (-above.evidence.nearness, -below.evidence.nearness)
-  outer = ends.compare(sheets, likelier.number_rows, gaps)
-  var lean = outer.lean
-
-  // With numbers beyond the lines at both ends, each side numbers the panels about equally well.
-  if outer.are_unlined {
-    lean += (below.evidence.nearness - above.evidence.nearness).sign()
-      + (above.uneven - below.uneven).sign()
-      + (above.unnumbered - below.unnumbered).sign()
-    if lean == 0 { fail Unreadable.number_to_spare }
-  }
-
-  if lean != 0 {
-    return if lean > 0 { :below } else { :above }
-  }
-
-  if above.evidence == below.evidence
-      and above.layout.first_numbered() != below.layout.first_numbered() {
-    fail Unreadable.number_lacking
-  }
-
-  likelier.layout.label_side
-}
-
-// A transcript numbers all its pages on the same side. Between two tiers, only that says which of
-// them a number belongs to, so the whole copy is tried both ways.
+// A transcript numbers all its pages on the same side, so the whole copy is tried both ways.
 pub fn layout_of(sheets: [TieredSheet]) -> Layout {
   above = trial_of(:above, sheets)
   below = trial_of(:below, sheets)
-  side = side_of(above, below, sheets)
+  side = sides.choose(above, below, sheets)
   var time_lead: Int? = none
   for TieredSheet { sheet, tiers, .. } in sheets {
     for tier in tiers { time_lead = time_lead else gutter.time_lead(tier, sheet) }
@@ -94,19 +57,17 @@ fn trial_of(side: LabelSide, sheets: [TieredSheet]) -> Trial {
   }
 
   found = numbering.number_panels(beside, pitch)
-  var number_rows = Map<Int, List<Int>>(), unnumbered = 0
+  var number_rows = Map<Int, List<Int>>()
   for index, page in found.pages {
     if page is some(number) and beside[index] is some(sighting) {
       (sheet_number, top, _) = places[index]
       layout.page_numbers[places[index]] = number
       number_rows.get_or_insert(sheet_number, [])
         .push(if side == :above { top - sighting.depth } else { top + sighting.depth })
-    } else if beside[index]?.has_lines != false {
-      unnumbered += 1
     }
   }
 
-  Trial { layout, evidence: found.evidence, number_rows, unnumbered, uneven: found.uneven }
+  Trial { layout, evidence: found.evidence, number_rows }
 }
 
 // The tier's nearest row that has labels, and the next. One panel's number may be a row further off
