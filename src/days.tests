@@ -580,11 +580,11 @@ const short_pieces: List<Str> = [
   " (Log, p. 7)",
 ]
 
-// The word by which a citation refers back. A further place of the same "Id." has an empty one.
-fn word_of(reference: Reference) -> Text? {
-  match try reference.referral {
-    :by_word(form) => copy form.written
-    :further_place => ""
+fn refer_back_alike(one: Reference, other: Reference) -> Bool {
+  match (one.referral, other.referral) {
+    (some(:by_word(a)), some(:by_word(b))) => a.written == b.written
+    (some(:further_place), some(:further_place)) => true
+    else => false
   }
 }
 
@@ -601,7 +601,7 @@ test "however an Id. is set out, a correction changes no other citation" (
   for index, finding in findings {
     was = finding.quotation.reference else continue
     now = again[index].quotation.reference else continue
-    if was.referral is none or word_of(now) != word_of(was) { continue }
+    if not refer_back_alike(was, now) { continue }
     expect now.day?.number == was.day?.number
     expect now.cited
       == if finding.verdict is :corrected(site) {

@@ -36,8 +36,8 @@ pub const hearing_words = transcript_names + ["day"]
 // too.
 pub const source_words = transcript_names + pages_in_full + pages_shortened
 
-// These lead in to a citation, and say nothing of their own. Unlike `volume_words`, they have no
-// "volume".
+// These lead in to a citation, and say nothing of their own. No rule calls for leaving out
+// "volume", but adding it would give some citations to other quotations.
 pub const lead_in_words = source_words + ["at", "see", "day", "hearing", "vol"]
 
 // The full stop of one of these ends no sentence. That of an "Id." may, as short_forms.stet
