@@ -132,33 +132,37 @@ fn Follower.new(
   }
 }
 
-// Whether it goes with the quotation before it. The first of these rules that applies decides.
-fn Follower.goes_back(self) -> Bool {
-  // 1. It doesn't if the draft has moved on, as in `"…" (but see Tr. 4:3)`.
-  if turns_elsewhere(@since_quotation) or @is_in_a_numbered_item() or @is_in_next_sentence() {
-    return false
-  }
+// Whether it goes with the quotation before it. Being cut off wins over any tie. It's only asked
+// second because it reads all the text in between.
+fn Follower.goes_back(self) -> Bool { @is_tied_to_quotation() and not @is_cut_off() }
 
-  // 2. It does if it's set against the quotation, as in `"…" (Berg, Tr. 4:3)`. That holds even
-  // against a rival, but not if it may be meant to lead the next quotation.
+// Whether the draft has moved on since the quotation, as in `"…" (but see Tr. 4:3)`.
+fn Follower.is_cut_off(self) -> Bool {
+  turns_elsewhere(@since_quotation) or @is_in_a_numbered_item() or @is_in_next_sentence()
+}
+
+// The first of these rules that applies decides.
+fn Follower.is_tied_to_quotation(self) -> Bool {
+  // 1. It is if it's set against the quotation, as in `"…" (Berg, Tr. 4:3)`. That holds even
+  //    against a rival, but not if it may be meant to lead the next quotation.
   if @is_set_against_quotation() and not @is_set_to_lead_next() { return true }
 
-  // 3. Otherwise it only displaces a rival from brackets on the same line, as in `"…" (4:3) "…"`.
+  // 2. Otherwise it only displaces a rival from brackets on the same line, as in `"…" (4:3) "…"`.
   is_on_same_line = not @since_quotation.has('\n')
   is_bracketed = ends_in_brackets(@since_quotation)
   if @has_a_rival {
     return is_on_same_line and is_bracketed and @is_only_led_in()
   }
 
-  // 4. With no rival, it does if nothing is said in between, as in `"…"; see Tr. 4:3`, unless it
-  // starts the next quotation's line.
+  // 3. With no rival, it is if nothing is said in between, as in `"…"; see Tr. 4:3`, unless it
+  //    starts the next quotation's line.
   is_on_next_ones_line = @is_wanted and not @until_next.has('\n')
   if (is_on_same_line or is_bracketed or not is_on_next_ones_line) and @is_only_led_in() {
     return true
   }
 
-  // 5. After other words, it has to be in the quotation's sentence, as in `"…", she said at 4:3`.
-  // If the next quotation would take it, it also needs brackets, or a line with only the first.
+  // 4. After other words, it has to be in the quotation's sentence, as in `"…", she said at 4:3`.
+  //    If the next quotation would take it, it also needs brackets, or a line with only the first.
   not has_a_sentence_end(@since_quotation)
     and (not @is_wanted or is_bracketed or (is_on_same_line and not is_on_next_ones_line))
 }

@@ -24,8 +24,7 @@ pub fn choose(above: Trial, below: Trial, sheets: [TieredSheet]) -> LabelSide {
   )
 
   // 1. If there are numbers beyond the lines at both ends, each side numbers the panels about
-  //    equally
-  // well, so strength means little. What's at the ends is weighed with how tidy each side is.
+  //    equally well, so strength means little. The ends are weighed with how tidy each side is.
   if outer.are_unlined {
     lean = outer.lean + lean_by_tidiness(above.evidence, below.evidence)
     return side_of(lean) else fail Unreadable.number_to_spare

@@ -2,7 +2,7 @@
 // list is made here from the same few, and says why it has more or fewer. All are in lower case.
 // The titles in a transcript's own tags are another matter, and are in tags.stet.
 
-// These have no full stop, and a plural comes before its singular.
+// The words themselves, with no full stop. A plural comes before its singular.
 pub const transcript_names: List<Text> = ["tr", "transcript"]
 const pages_in_full: List<Text> = ["pages", "page"]
 const pages_shortened: List<Text> = ["pp", "p"]
