@@ -62,6 +62,25 @@ test "--corrected changes mistaken citations and nothing else" with scenarios {
   })
 }
 
+const readme: Str = embed "../README.md"
+const letter: Str = embed "../examples/letter.txt"
+
+fn as_a_block(text: Str) -> Text {
+  text.lines().map(line => if line.is_empty() { "\n" } else { "    {line}\n" }).join("")
+}
+
+test "the README's example runs as it's shown" with scenarios {
+  with_tool(() => {
+    write_file("letter", letter)
+    result = run_command("check hearing letter --corrected out")
+    expect result.exit_code == 1 and result.stderr == ""
+    saved = read_file("out") else panic("the draft wasn't saved")
+    for shown in [copy letter, copy result.stdout, saved] {
+      expect readme.contains(":\n\n{as_a_block(shown)}\n")
+    }
+  })
+}
+
 test "--corrected doesn't overwrite an input, and reports a failure to save" with scenarios {
   with_tool(() => {
     write_file("draft", sample_draft)
