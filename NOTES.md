@@ -10,17 +10,18 @@ None.
    counted or guessed, or taken from the sheet or a neighbor, and no citation can mean two lines.
 2. A number spoken in testimony is never taken for a line number, and a margin number never ends up
    in the testimony.
-3. A quotation is confirmed only if all its words appear in order in one day's copy, with every omission
-   marked. Its citation has to name exactly the printed pages and lines on which it starts and ends, and
-   that day if it names one. An `Id.` or `Ibid.` is held to this as the citation that it stands for. The
-   same goes for the passage and the citation that are printed for a located or a doubtful quotation.
+3. A quotation is confirmed only if all its words appear in order in one day's copy, with every
+   omission marked. Its citation has to name exactly the printed pages and lines on which it starts
+   and ends, and that day if it names one. An `Id.` or `Ibid.` is held to this as the citation that
+   it stands for. The same goes for the passage and the citation that are printed for a located or a
+   doubtful quotation.
 4. One speaker's words are never passed off as another's, and an answer is shown with the question
    that prompted it, whatever interrupted.
 5. Testimony that can't be read is reported, and never silently dropped. The owner accepts one
    exception: a few unnumbered words that read like a title.
-6. Only a CORRECTED citation is changed in the saved draft, and that includes what an `Id.` stands for.
-   It's a mistaken or inexact citation of this transcript. Either its pages and lines are replaced whole,
-   or its day's number is, never both, and that leaves it exactly right.
+6. Only a CORRECTED citation is changed in the saved draft, and that includes what an `Id.` stands
+   for. It's a mistaken or inexact citation of this transcript. Either its pages and lines are
+   replaced whole, or its day's number is, never both, and that leaves it exactly right.
 7. The order in which the days are given changes neither the report nor the saved draft.
 8. A citation that's taken for another document's gets a warning, and is never confirmed.
 
@@ -30,170 +31,158 @@ The copy:
 
 - A page that's printed twice makes the whole copy unusable, so volumes that each start at page 1 go
   in separate files. Missing pages are a warning.
-- A panel with no printed page number is left out, even if its number could be worked out. So is a
-  line whose number is lost. A quotation needs an ellipsis to pass over either.
-- If the file stops partway down a page that isn't the last, that's a warning and a gap. It isn't
-  noticed in the page's last line, or with no earlier page to compare. If it stops in the middle of
-  a page's number, that page is left out with a warning.
+- A line whose number is lost is left out. A quotation needs an ellipsis to pass over anything that
+  is.
+- If the file stops partway down a page that isn't the last, and there's an earlier page to compare,
+  that's a warning and a gap. If it stops in the middle of a page's number, that page is left out
+  with a warning.
 - A row with no number continues the line above it, unless the margin skips a number there.
 - Text outside the panels could be testimony if it has a line's number in a margin's column, has a
-  speaker's tag, starts with a word in lower case or ends with a sentence's punctuation. It's left
-  out with a warning, and counts as a gap after the page above it.
+  speaker's tag, starts with a word in lower case or ends with a sentence's punctuation. It gets a
+  warning, and counts as a gap after the page above it. A page with no line numbers gets a warning
+  only by this rule, or if it's beside a page that has them.
 - A row that comes back at least three times, and at least once in eight pages, is a header or a
   footer, unless it's all in lower case. Its numbers may differ.
-- The right margin's number may be up to six columns too far left, if it's the same as its neighbor's.
+- The right margin's number may be up to six columns too far left, if it's the same as its
+  neighbor's.
 - A page has more lines than the others only if its neighbor does too, or the extra ones are set out
   just as the rest are.
-- Page numbers are all above their panels or all below them. A sheet has one or two panels across.
+- A sheet has one or two panels across.
 - A number is a panel's own if it's paired with its neighbor's, is printed where and as the other
   pages' are, or carries on their sequence. Any other is the sheet's. If most panels have no number
   and no two neighbors both have one, all the numbers are taken for the sheets'.
-- If the first or last panel has no number, and the others' are each midway between two panels with
-  nothing to say whose they are, the copy is refused.
-- A page with no line numbers can't be cited. It gets a warning only as any text outside the panels
-  does, or if it's beside a page that has them.
-- If there are page numbers both before the first numbered line and after the last, they're on the side
-  that leaves none without a page. Two rows of text count as a page, and one row may. Headers and footers
-  that come back between the panels don't. The spacing is weighed too, and a tie is refused.
+- Page numbers are all above their panels or all below them. If there are some both before the first
+  numbered line and after the last, they're on the side that leaves none without a page. Two rows of
+  text count as a page, and one row may. Headers and footers that come back between the panels
+  don't. The spacing is weighed too, and a tie is refused. So is a copy whose first or last panel
+  has no number, if the others' are each midway between two panels with nothing to say whose they
+  are.
 - A time before the margin isn't testimony. Nor is a time to the second at the end of a line, if
   three quarters of the copy's lines have one.
 
 Speakers:
 
-- A speaker's tag starts a line: `Q.`, `A.`, `THE WITNESS:` or a name and a colon. Headings such as
-  `INGRID BERG, sworn` and `BY MR OKAFOR:` give the witness and the examiner their names.
 - After a note such as `(The witness withdrew.)`, the witness has no name until the next heading. So
   it is after `(Witness sworn.)`, unless the one who was named hasn't yet been asked anything.
-- The bench's words of welcome, such as "Can you hear us?", aren't a question to the witness. Nothing
-  is, until an examiner is named or counsel asks something.
-- A question that's tagged with a name counts toward starting a new witness once it's answered.
+- A witness hasn't been asked a question by the bench's words of welcome, such as "Can you hear
+  us?", or by anything until an examiner is named or counsel asks something. One that's tagged with
+  a name counts once it's answered.
 - "Examined by" heads a first examination, but "Questions from" and a bare `BY MR OKAFOR:` don't.
 - "Continued" may be shortened, as in `(Cont'd)`. It or "resumed" may be in the heading, alone just
   below it, or in a `BY MR OKAFOR:` there.
-- After an unfinished sentence, `BY MR OKAFOR:` is a heading only with its colon. `QUESTIONED BY …` and
-  `EXAMINED BY …` are speech if they end in a full stop or name no person, as with `A DOCTOR`.
+- After an unfinished sentence, `BY MR OKAFOR:` is a heading only with its colon. `QUESTIONED BY …`
+  and `EXAMINED BY …` are speech if they end in a full stop or name no person, as with `A DOCTOR`.
 - "A" with one space after it is only a tag if the question's was "Q" with no full stop.
 - Testimony that's read out, from `"Q.` to its closing mark within 50 lines, is the reader's speech.
-- A tag takes the witness's name only if the heading has every word of it. After `INGRID BERG, sworn`,
-  `MS BERG:` is an answer, but under that name, and an ellipsis can't join it to her others.
+- A tag takes the witness's name only if the heading has every word of it. After
+  `INGRID BERG, sworn`, `MS BERG:` is an answer, but under that name, and an ellipsis can't join it
+  to her others.
 - People with no name are told apart by where they start, as in "the witness from 12:3".
-- Objections, rulings and the interpreter don't replace an open question, but a question from the
-  bench or the examiner does. A turn that starts with a dash takes up the one that was broken off.
-- The bench's question isn't for counsel who objected if the witness answers, or there's a `Q.`, before
-  that counsel speaks again.
+- After a gap in the copy, the speaker is unknown until a tag. After missing pages, nobody keeps a
+  name.
+
+Questions:
+
+- A turn that starts with a dash takes up the one that was broken off.
+- The bench's question isn't for counsel who objected if the witness answers, or there's a `Q.`,
+  before that counsel speaks again.
 - An objection is sustained if the bench says "sustained" or "upheld", without a "not" and not as a
-  question, and doesn't then overrule one. Even a `Q.` that starts with a dash is then new.
-- A witness's question is procedural as a remark's is, and also with "I answer", "to answer", "repeat",
-  "rephrase" or "say that again". "Does that answer the question?" isn't.
-- A short remark with a phrase such as "answer that" or "objection" is procedural, unless it asks for
-  evidence with a word such as "did", "why" or "explain". If it has a question, only that counts.
-- After a gap in the copy, no question is carried over, and the speaker is unknown until a tag. After
-  missing pages, nobody keeps a name.
+  question. Even a `Q.` that starts with a dash is then new.
+- A short remark with a phrase such as "answer that" or "objection" is procedural, unless it asks
+  for evidence with a word such as "did", "why" or "explain". If it has a question, only that
+  counts. A witness's question is procedural likewise, and also with "I answer", "to answer",
+  "repeat", "rephrase" or "say that again". "Does that answer the question?" isn't.
 
 Quotations:
 
 - Apostrophes and the signs in numbers count: "we're" isn't "were", and "1.5" isn't "15". A
-  hyphenated word is one word, and its hyphens are ignored. `[sic]` is ignored.
-- A drafter's bracketed words are compared like any others, so `"I did [not] fish"` isn't confirmed
-  against "I did fish".
-- An omission may not hide a change of speaker. The quotation has to name the new one, as in
-  `"… there? … A. Never."`
+  hyphenated word is one word, and its hyphens are ignored.
+- `[sic]` is ignored. A drafter's other bracketed words are compared, so `"I did [not] fish"` isn't
+  confirmed against "I did fish".
 - Tags, interruptions and notes such as "(Pause.)" are words, so leaving one out needs an ellipsis.
-- A quoted "A" is only the answer's tag if more words follow it, after a full stop, a colon or a dash,
-  or with a capital.
-- An omission may be of any length. One that reaches another question's answer is confirmed with a
-  caution.
-- If the words are in several places, those within one question and its answer come first, then those
-  that share a line with the citation, and then those that share a page. A tie is ambiguous.
-- A quotation counts as misquoted, and not as missing, if it has three words or more and at most half
-  of them are wrong. Its citation is never corrected.
+  An omission may be of any length.
+- A quoted "A" is only the answer's tag if more words follow it, after a full stop, a colon or a
+  dash, or with a capital.
+- If the words are in several places, those within one question and its answer come first, then
+  those that share a line with the citation, and then those that share a page.
+- A time or a ratio in brackets doesn't show that a mark after a digit closed its quotation, unless
+  it would be read as a citation. In a quotation inside another, the mark means inches only if
+  enough marks follow to close both.
+
+Reading a citation:
+
 - A month's name may be shortened, as in `9 Sept.` In lower case, "may" and "march" are months only
   before a year.
-- `Depo.` is a kind of document wherever `Dep.` is, and so are `Dep. Transcript` and `Depo. Transcript`.
-  Only spaces, with at most one new line, may part the two words of such a name.
-- An abbreviation may have hyphens and apostrophes, as `Ass'n.` does. Initials such as `I.M.` aren't one.
-  Case doesn't matter in the words that don't count, so `MS.` and `ex-Capt.` don't either.
+- Only spaces, with at most one new line, may part the two words of a name such as `Dep. Tr.`
+- An abbreviation may have hyphens and apostrophes, as `Ass'n.` does. Initials such as `I.M.` aren't
+  one. Case doesn't matter in the words that don't count, so `MS.` and `ex-Capt.` don't either.
+- `4:3 - 10 boats` and `line 3 to 5 boats` aren't understood, since each may be a range or a count.
+- `Tr. 2` in `(Tr. 2 at 4:3)` gets no warning.
+- A "Tr." or "page" doesn't reach a time past the end of its sentence or its brackets. Outside
+  brackets, nor does it in `Tr. 2:4, at 10:15`.
+
+Which quotation a citation goes with:
+
 - A quotation that has another document's page, or a citation that isn't understood, takes no
   citation from further on, unless that's in the same brackets or the very next pair. After one that
   isn't understood, "see also", "cf.", "but" and "compare" rule those out too.
 - A citation isn't a quotation's if "but", "see also", "unlike" or the like comes between them, or
-  words in single quotation marks. Nor is one in a footnote, a numbered paragraph or a sentence that
-  comes after, or one in brackets that ends the clause before, as in `… (Tr. 1:4) and said "…"`.
-- A citation ends its sentence if a full stop follows it or ends its brackets. So it does if its brackets
-  follow a full stop on the same line, and the sentence after them doesn't start in lower case.
-- A citation is straight after a quotation if only punctuation and words such as "see", "at" and "Tr."
-  come between, with at most one new line. It isn't after a closing bracket or a bullet, or if it
-  starts a clause or a line of its own, as in `"…", at 4:3 she denies it`.
+  words in single quotation marks. Nor is one in a numbered paragraph or a sentence that comes
+  after, or one in brackets that ends the clause before, as in `… (Tr. 1:4) and said "…"`.
+- A citation ends its sentence if a full stop follows it or ends its brackets. So it does if its
+  brackets follow a full stop on the same line, and the sentence after them doesn't start in lower
+  case.
+- A citation is straight after a quotation if only punctuation and words such as "see", "at" and
+  "Tr." come between, with at most one new line. It isn't after a closing bracket or a bullet, or if
+  it starts a clause or a line of its own, as in `"…", at 4:3 she denies it`.
 - Brackets open at a quotation even after its full stop, unless three words in lower case then come
   before the citation.
-- A citation that's followed by "and" or a semicolon doesn't lead the next quotation. One in brackets
-  does if no word or comma comes between. If it starts its line, it does unless both a comma and words do.
-- In a list such as `(Tr. 2:2, 2:3)`, the citation nearest the quotation is checked. It isn't
-  corrected if another in the list shares a line with the words, and the verdict is then LOCATED.
-- Nor is a citation corrected if it points to another quotation in its sentence that has none, as in
-  `"thick fog", she said, "until noon" (Tr. 2:2-3)`.
-- Nor is one that points into a gap in the copy, since the words may have been said there too.
-- A citation takes in a quoted word if it has any line of it. What an ellipsis passes over isn't quoted.
+- A citation that's followed by "and" or a semicolon doesn't lead the next quotation. One in
+  brackets does if no word or comma comes between. If it starts its line, it does unless both a
+  comma and words do.
+- Of a list, the citation that's nearest the quotation is checked.
+
+Leaving a citation as written:
+
+- A citation takes in a quoted word if it has any line of it. What an ellipsis passes over isn't
+  quoted.
 - The words between a quotation and its citation are counted up to where "cited as" starts, so the
   "at" of `she said at 4:3` is one. A hyphenated word is one, and a dash parts two.
-- `4:3 - 10 boats` and `line 3 to 5 boats` aren't understood, since each may be a range or a count.
-- `Tr. 2` in `(Tr. 2 at 4:3)` gets no warning.
-- Something like `10:15` is a time and not a citation, unless it follows "Tr.", opens a bracket,
-  starts a line or follows its quotation directly. That's a warning, as is a citation with no
-  quotation. Warnings don't change the exit code of `check`.
-- In brackets, one that comes straight after another document's abbreviation, or its "at", is that
-  document's place, as in `(Berg Decl. 6:12)`. In `(Lt. Dahl called at 10:15)` it's a time.
-- A "Tr." or "page" doesn't reach a time past the end of its sentence or its brackets. Outside brackets,
-  nor does it in `Tr. 2:4, at 10:15`.
-- An `Id.` shows that a mark after a digit closed its quotation, as "Tr." does. A time or a ratio in
-  brackets doesn't, unless it would be read as a citation. In a quotation inside another, the mark means
-  inches only if enough marks follow to close both.
-- A draft with an unpaired quotation mark, or with no quotations, is refused.
-- `--corrected` won't overwrite the draft or any copy.
+- Another citation in a list points to the words only if it names their day, or none.
+- If a citation names no day, the reasons to leave it are tried against every day's copy.
 
 Several days:
 
 - A day's name reaches past semicolons, inner brackets and quotations, to the end of the outermost
   brackets. One inside a quotation doesn't count, and nor does `Monday 9` or `day 9 June`.
-- `Day 0` and `Day 100` name days that weren't given, so their citations are UNCHECKED.
-- A citation starts at its "Day" if only spaces, commas, slashes, "Tr." and an aside such as `(Berg)`
-  come between. So `Day 2, 10:15` is a citation wherever `10:15` would be, and anywhere in brackets.
-- `Day 2/4/3 to Day 2/5/2`, with a day at each end of the range, isn't understood.
+- `Day 0` and `Day 100` name days that weren't given.
+- A citation starts at its "Day" if only spaces, commas, slashes, "Tr." and an aside such as
+  `(Berg)` come between. So `Day 2, 10:15` is a citation wherever `10:15` would be, and anywhere in
+  brackets.
 - A day is shared by any other citation that it names, even one that isn't understood, may be a time
-  or goes with no quotation. Another document's page doesn't share it.
-- Outside brackets, the `4:1` of `Day 1, 3:2, 4:1` names no day, but it shares Day 1.
-- A page with no line is never "just the cited pages and lines", so its day is never corrected.
-- Among other days' places, if none is on just the cited lines, the usual preferences choose. If those
-  days have the words only with a hidden change of speaker, the verdict is SPLICED.
-- Another citation in a list points to the words only if it names their day, or none.
-- If a citation names no day, the reasons to leave it as written are tried against every day's copy.
-- Of equally short splices, the earliest day's is shown. So is its closest passage in a tie, even if
-  the cited page is in a later day.
+  or goes with no quotation. It's also shared by the `4:1` of `Day 1, 3:2, 4:1` outside brackets,
+  though that names no day. Another document's page doesn't share it.
+- A page with no line is never "just the cited lines", so its day is never corrected.
+- Among other days' places, if none is on just the cited lines, the usual preferences choose. If
+  those days have the words only with a hidden change of speaker, the verdict is SPLICED.
+- Of equally short splices, the earliest day's is shown. That day wins a tie for the closest passage
+  even if the cited page is in a later one.
 
 `Id.` and `Ibid.`:
 
-- One stands for the citation before it as that's written, and not as it's corrected. Of a list, that's
-  the last. A time or a ratio is passed over.
-- One that follows another document's page is that document's too. One that follows a citation that
-  isn't understood isn't understood either, even if it has a place.
-- One isn't a "Tr." for the rule on abbreviations, so `(Berg Decl., id. at 6:2)` is another document's. So is
-  `(Berg Decl., id.)`, since a correction would give it a place.
-- Its place follows a comma or "at" in lower case. With neither, it has to be in the same brackets, start
-  with "p" in lower case, or be a page and line on the same line of the draft.
-- "At" starts a new sentence, unless it's in brackets or just a place follows, as in `Id. At 4:3.`
+- One refers back past a time or a ratio, unless that follows an abbreviation in its brackets.
+- Its place follows a comma or "at" in lower case. With neither, it has to be in the same brackets,
+  start with "p" in lower case, or be a page and line on the same line of the draft. "At" starts a
+  new sentence, unless it's in brackets or just a place follows, as in `Id. At 4:3.`
+- A number with a word after it, as in `id., 20 men said`, is only a page after "at". Otherwise the
+  `Id.` isn't understood.
 - The marks of `*Id.*` and `_Id._` are passed over. `vessel-id.` is no `Id.`
-- A number with a word after it, as in `id., 20 men said`, is only a page after "at". Otherwise the `Id.`
-  isn't understood.
-- The full stop of one that's alone ends the sentence wherever a correction would keep it, so the `Id.`
-  then goes with no quotation after it. Punctuation on the next line doesn't count, except for "(".
+- The full stop of one that's alone ends the sentence wherever a correction would keep it, so the
+  `Id.` then goes with no quotation after it. Punctuation on the next line doesn't count, except for
+  "(". A correction keeps it before a quotation too, unless that starts in lower case or the `Id.`
+  starts its line.
 - In brackets, the `2:4` of `(Id. at 2:2, 2:4)` is a place of the same `Id.`
-- One isn't understood if a `Day N` just before it, or earlier in its brackets, isn't the day that it
-  would take.
-- A corrected `Id.` keeps its closing full stop before a quotation, since a sentence starts there. It
-  doesn't if the quotation starts in lower case, or the `Id.` starts its line.
-- If one may be another document's, so may its other places. So may the next `Id.`, if either of them has
-  a page with no line, as `Id. at 48` does.
-- One shares the `Day N` that it takes, so that day's number isn't corrected.
-- One isn't understood if something that isn't read seems to be the citation before it: a kind of
-  document in brackets, a paragraph's number, `Berg Statement at 6`, a day with a place, or what's taken
-  for a time or a ratio after an abbreviation in brackets, as in `(Decl. of Ingrid Berg, 6:12)`.
+- One isn't understood if a `Day N` just before it, or earlier in its brackets, isn't the day that
+  it would take.
+- If one may be another document's, so may its other places. So may the next `Id.`, if either of
+  them has a page with no line, as `Id. at 48` does.
