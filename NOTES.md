@@ -68,10 +68,13 @@ Speakers:
   us?", or by anything until an examiner is named or counsel asks something. One that's tagged with
   a name counts once it's answered.
 - "Examined by" heads a first examination, but "Questions from" and a bare `BY MR OKAFOR:` don't.
-- "Continued" may be shortened, as in `(Cont'd)`. It or "resumed" may be in the heading, alone just
-  below it, or in a `BY MR OKAFOR:` there.
-- After an unfinished sentence, `BY MR OKAFOR:` is a heading only with its colon. `QUESTIONED BY …`
+  Nor does a heading that's marked "continued", `(Cont'd)` or "resumed". That may be in the heading,
+  alone just below it, or in a `BY MR OKAFOR:` there.
+- A line that's wholly an examination's heading, and names the examiner, counts even after an
+  unfinished sentence. There, `BY MR OKAFOR:` is a heading only with its colon. `QUESTIONED BY …`
   and `EXAMINED BY …` are speech if they end in a full stop or name no person, as with `A DOCTOR`.
+- A name in capitals that's a tag anywhere in the copy is one at the start of any line, unless it's
+  in testimony that's read out.
 - "A" with one space after it is only a tag if the question's was "Q" with no full stop.
 - Testimony that's read out, from `"Q.` to its closing mark within 50 lines, is the reader's speech.
 - A tag takes the witness's name only if the heading has every word of it. After
@@ -84,8 +87,8 @@ Speakers:
 Questions:
 
 - A turn that starts with a dash takes up the one that was broken off.
-- The bench's question isn't for counsel who objected if the witness answers, or there's a `Q.`,
-  before that counsel speaks again.
+- The bench's question between an objection and that counsel's next remark is for counsel, unless
+  the witness answers, or there's a `Q.`, before that remark.
 - An objection is sustained if the bench says "sustained" or "upheld", without a "not" and not as a
   question. Even a `Q.` that starts with a dash is then new.
 - A short remark with a phrase such as "answer that" or "objection" is procedural, unless it asks
@@ -116,8 +119,14 @@ Reading a citation:
 - Only spaces, with at most one new line, may part the two words of a name such as `Dep. Tr.`
 - An abbreviation may have hyphens and apostrophes, as `Ass'n.` does. Initials such as `I.M.` aren't
   one. Case doesn't matter in the words that don't count, so `MS.` and `ex-Capt.` don't either.
-- `4:3 - 10 boats` and `line 3 to 5 boats` aren't understood, since each may be a range or a count.
-- `Tr. 2` in `(Tr. 2 at 4:3)` gets no warning.
+- A citation goes on if something is attached to it, or if a number follows after only signs and
+  small words such as "at", "and" or "line". A date, a time or a count, as in `4:3 to 5 delegates`,
+  belongs to the sentence. `4:3 - 10 boats` and `line 3 to 5 boats` aren't understood, since each
+  may be a range or a count.
+- In brackets, a page with no line isn't used if another number comes before the next semicolon,
+  unless that's a date's or a time's, follows "Day" or "Vol.", or is another document's page and
+  line.
+- `Tr. 2` in `(Tr. 2 at 4:3)` gets no warning. Outside brackets, that citation isn't understood.
 - A "Tr." or "page" doesn't reach a time past the end of its sentence or its brackets. Outside
   brackets, nor does it in `Tr. 2:4, at 10:15`.
 
@@ -156,31 +165,38 @@ Several days:
 - A day's name reaches past semicolons, inner brackets and quotations, to the end of the outermost
   brackets. One inside a quotation doesn't count, and nor does `Monday 9` or `day 9 June`.
 - `Day 0` and `Day 100` name days that weren't given.
-- A citation starts at its "Day" if only spaces, commas, slashes, "Tr." and an aside such as
-  `(Berg)` come between. So `Day 2, 10:15` is a citation wherever `10:15` would be, and anywhere in
-  brackets.
+- A citation starts at its "Day" if only spaces, commas, slashes, "Tr." and one aside with no
+  brackets inside it, such as `(Berg)`, come between. So `Day 2, 10:15` is a citation wherever
+  `10:15` would be, and anywhere in brackets. Otherwise the day is apart from its place, as in
+  `(Day 1, 9 June, 3:2)` and `(Day 1, Tr. at 3:2)`. The citation is still checked against that day.
 - A day is shared by any other citation that it names, even one that isn't understood, may be a time
   or goes with no quotation. It's also shared by the `4:1` of `Day 1, 3:2, 4:1` outside brackets,
   though that names no day. Another document's page doesn't share it.
 - A page with no line is never "just the cited lines", so its day is never corrected.
 - Among other days' places, if none is on just the cited lines, the usual preferences choose. If
   those days have the words only with a hidden change of speaker, the verdict is SPLICED.
-- Of equally short splices, the earliest day's is shown. That day wins a tie for the closest passage
-  even if the cited page is in a later one.
+- A misquotation's closest passage is the cited day's, if that has one, and otherwise the closest of
+  any day. The earliest day wins a tie, even if the cited page is in a later one, as it does among
+  equally short splices.
 
 `Id.` and `Ibid.`:
 
-- One refers back past a time or a ratio, unless that follows an abbreviation in its brackets.
+- One refers back past a time or a ratio. But it isn't understood if something that isn't read seems
+  to be cited just before it, as with `(Exhibit C-12)`, `para. 12`, `Berg Statement at 6`,
+  `Day 2, 4/3` and `(Decl. of Ingrid Berg, 6:12)`.
+- One that follows another document's page is that document's too, even if it has a place. So is one
+  that follows an abbreviation in its brackets, as in `(Berg Decl., id. at 6:2)` and
+  `(Berg Decl., id.)`.
 - Its place follows a comma or "at" in lower case. With neither, it has to be in the same brackets,
   start with "p" in lower case, or be a page and line on the same line of the draft. "At" starts a
   new sentence, unless it's in brackets or just a place follows, as in `Id. At 4:3.`
 - A number with a word after it, as in `id., 20 men said`, is only a page after "at". Otherwise the
   `Id.` isn't understood.
 - The marks of `*Id.*` and `_Id._` are passed over. `vessel-id.` is no `Id.`
-- The full stop of one that's alone ends the sentence wherever a correction would keep it, so the
-  `Id.` then goes with no quotation after it. Punctuation on the next line doesn't count, except for
-  "(". A correction keeps it before a quotation too, unless that starts in lower case or the `Id.`
-  starts its line.
+- Outside brackets, the full stop of one that's alone ends the sentence, unless punctuation or a
+  word in lower case comes next. A correction then ends in a full stop too, and the `Id.` goes with
+  no quotation after it. Punctuation on the next line doesn't count, except for "(". A quotation
+  starts a new sentence, unless it starts in lower case or the `Id.` starts its line.
 - In brackets, the `2:4` of `(Id. at 2:2, 2:4)` is a place of the same `Id.`
 - One isn't understood if a `Day N` just before it, or earlier in its brackets, isn't the day that
   it would take.
